@@ -4,6 +4,7 @@ import server/members
 import server/saved_state
 import server/store
 import ./model/dam { Dam, place_key }
+import ./model/river
 import ./roles { Role }
 
 // A form shows the message that follows each `where`.
@@ -62,5 +63,22 @@ pub State is saved_state.Stored {
     same_dams = dams.all_changes(before.dams, (_, _, _) => false)
     kept_office = tx.keeps_rule("only an engineer does the office's work", is_engineer or same_dams)
     proved require kept_office
+  }
+
+  // These are checked after every change too, and on all the rows that a new release starts with.
+  fn invariants(before: State, after: State, edit checks: saved_state.Checks) {
+    State { dams, .. } = after
+    if dams.all_changes(before.dams, (_, _, _) => false) { return }
+
+    no_loose_ends = dams.all_changes(before.dams, (id, _, dam) => match dam {
+      some(saved) => saved.next_id is none or dams.has(saved.next_id else "")
+      none => dams.count_by(it => it.next, id) == 0
+    })
+
+    checks.guard_rule("the next dam downstream is a listed dam", no_loose_ends)
+
+    by_id = dams.all().to_map()
+    no_circles = dams.all_changes(before.dams, (id, _, _) => not river.runs_in_circle(by_id, id))
+    checks.guard_rule("a river never runs in a circle", no_circles)
   }
 }

@@ -38,3 +38,18 @@ test "only an engineer can change the list of dams" {
     == (role == engineer)
   expect is_allowed("ann", role, db => db.dams.remove("upper")) == (role == engineer)
 }
+
+test "the next dam downstream is a listed dam" {
+  expect is_allowed("eve", engineer, db => db.dams.put("new", dam_named("New", next_id: "upper")))
+  expect not is_allowed(
+    "eve",
+    engineer,
+    db => db.dams.put("new", dam_named("New", next_id: "gone")),
+  )
+  expect not is_allowed("eve", engineer, db => db.dams.remove("lower"))
+}
+
+test "a river never runs in a circle" {
+  looped = dam_named("Lower", next_id: each("upper", "lower"))
+  expect not is_allowed("eve", engineer, db => db.dams.put("lower", looped))
+}

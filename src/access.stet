@@ -1,0 +1,15 @@
+// Who may see and do what. An export gets its rows from here, by showing who is asking. Only the
+// server can make a `Staff`, and it only makes one for an engineer.
+import calls
+import server/backend { Staff }
+import ./model/dam { Dam }
+import ./model/river { Dams }
+import ./state { State }
+
+// ## Engineers
+
+pub fn all_dams(db: State, _: Staff) -> Dams { db.dams.all().to_map() }
+
+pub fn any_dam(db: State, _: Staff, id: Str) -> Dam {
+  db.dams.get(id) else fail calls.not_found("That dam isn't on the list.")
+}

@@ -1,0 +1,56 @@
+// The dams that most scenes use, with each one's county, the rainfall that calls for a check, and
+// its owner:
+//
+//   High Lake (Alder 3, Ann) → Quarry (Alder 4, Bo) ↘
+//                                                    Mill (Birch 2, Cy) → Town (Cedar 5, Cy)
+//                         Beaver (Birch 2.5, Ann)   ↗
+//
+//   Summit (Alder 2, Bo) → Orchard (Birch 1, Ann)
+//
+//   Lone Pond (Cedar 3, nobody)
+import calls { Edit }
+import server/scenarios { TestClient }
+import ./dams { Details }
+import ./model/dam { Inches }
+import ./people { invited }
+
+// Eve is an engineer, and the others are owners.
+pub data Valley { eve: TestClient, ann: TestClient, bo: TestClient, cy: TestClient }
+
+pub fn Valley.new() -> Valley {
+  (eve, _) = invited("eve", :engineer)
+  ((ann, ann_id), (bo, bo_id), (cy, cy_id)) = (invited("ann"), invited("bo"), invited("cy"))
+  town = add(eve, "Town", "Cedar", 5, cy_id)
+  mill = add(eve, "Mill", "Birch", 2, cy_id, next_id: town)
+  quarry = add(eve, "Quarry", "Alder", 4, bo_id, next_id: mill)
+  _ = add(eve, "High Lake", "Alder", 3, ann_id, next_id: quarry)
+  _ = add(eve, "Beaver", "Birch", 2.5, ann_id, next_id: mill)
+  orchard = add(eve, "Orchard", "Birch", 1, ann_id)
+  _ = add(eve, "Summit", "Alder", 2, bo_id, next_id: orchard)
+  _ = add(eve, "Lone Pond", "Cedar", 3, none)
+  Valley { eve, ann, bo, cy }
+}
+
+fn add(
+  eve: TestClient,
+  name: Str,
+  county: Str,
+  trigger: Inches,
+  owner_id: Text?,
+  next_id: Text? = none,
+) -> Text {
+  eve.send(Server.dams.add(Details { name, county, trigger, owner_id, next_id, phone: "555-0100" }))
+}
+
+pub fn Valley.dam_id(self, name: Str) -> Text {
+  @eve.send(Server.dams.list()).first_where(dam => dam.name == name)?.id else panic("no such dam")
+}
+
+pub fn Valley.details(self, name: Str) -> Details { @eve.send(Server.dams.one(@dam_id(name))) }
+
+pub fn Valley.change_dam(self, name: Str, make_edit: fn(edit Details)) {
+  saved = @details(name)
+  var edited = copy saved
+  make_edit(edit edited)
+  _ = @eve.send(Server.dams.change(@dam_id(name), Edit.of(saved, edited)))
+}
