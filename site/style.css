@@ -5,4 +5,6 @@
 
 .account-link { display: flex; align-items: center; gap: .5rem; color: inherit; text-decoration: none }
 .short-form { max-width: 32rem }
+.long-form { max-width: 46rem }
+.field-grid { display: grid; grid-template-columns: repeat(auto-fit, minmax(min(18rem, 100%), 1fr)); gap: 1rem 1.25rem }
 .signed-out { visibility: hidden }

@@ -1,5 +1,5 @@
 import tasks
-import test_tabs
+import test_tabs { BrowserTab, css }
 import server/scenarios
 import ./account { joined, signed_in }
 import ./main { play }
@@ -81,5 +81,77 @@ test "a dam's owner always has an account" {
     valley.change_dam("Town", dam => { dam.owner_id = di_id })
     expect valley.eve.send(Server.people.withdraw(di_id)) fails e
       and e.message == "They're listed as a dam's owner. Give it another owner first."
+  })
+}
+
+// ## Through the page
+
+// Returns the text of each cell in one column of the screen's table. The first column is 1.
+pub fn column(tab: BrowserTab, number: Int) -> List<Text> {
+  tab.texts(css("tbody tr > :nth-child({number})"))
+}
+
+test "the list shows each dam's county, owner and trigger, and what's below it" with test_tabs {
+  play(() => {
+    tab = Valley().eve.open_tab("/dams")
+    columns = List.filled_by(6, i => column(tab, i + 1).join(","))
+    expect columns == [
+      "Beaver,High Lake,Lone Pond,Mill,Orchard,Quarry,Summit,Town",
+      "Birch,Alder,Cedar,Birch,Birch,Alder,Alder,Cedar",
+      "ann,ann,No owner,cy,ann,bo,bo,cy",
+      "2.50,3.00,3.00,2.00,1.00,4.00,2.00,5.00",
+      "Mill,Quarry,,Town,,Mill,Orchard,",
+      "2,3,0,1,0,2,1,0",
+    ]
+  })
+}
+
+test "an engineer adds a dam, after a mistake is explained" with test_tabs {
+  play(() => {
+    valley = Valley()
+    tab = valley.eve.open_tab("/dams")
+    tab.click("Add a dam")
+    tab.type("Name", "Aspen")
+    tab.type("County", "ald")
+    tab.click("Alder")
+    tab.type("Next dam downstream", "high")
+    tab.click("High Lake (Alder)")
+    tab.type("Owner", "bo@")
+    tab.click("bo (bo@example.com)")
+    tab.type("Rainfall that calls for a check (inches)", "0")
+    tab.click("Add dam")
+    expect tab.is_visible("Enter from 0.01 to 99 inches.")
+    tab.type("Rainfall that calls for a check (inches)", "1.75")
+    tab.click("Add dam")
+    expect List.filled_by(6, i => column(tab, i + 1)[0])
+      == ["Aspen", "Alder", "bo", "1.75", "High Lake", "4"]
+  })
+}
+
+test "an engineer unlinks a dam, and then removes it" with test_tabs {
+  play(() => {
+    valley = Valley()
+    tab = valley.eve.open_tab("/dams")
+    tab.click("Summit")
+    expect tab.value("Next dam downstream") == "Orchard (Birch)"
+    tab.type("Next dam downstream", "")
+    tab.click("Save")
+    expect valley.details("Summit").next_id is none
+    tab.click("Summit")
+    tab.click("Remove dam")
+    tab.click("Remove")
+    expect tab.address() == "/dams" and not column(tab, 1).has("Summit")
+  })
+}
+
+test "a form that's out of date doesn't undo another engineer's change" with test_tabs {
+  play(() => {
+    valley = Valley()
+    tab = signed_in("admin").open_tab("/dams/{valley.dam_id("Mill")}")
+    tab.type("Phone to call", "555-0111")
+    valley.change_dam("Mill", dam => { dam.phone = "555-0122" })
+    tab.click("Save")
+    expect tab.has_text(css("form"), "This changed to “555-0122” while you were editing")
+    expect valley.details("Mill").phone == "555-0122"
   })
 }

@@ -1,4 +1,5 @@
 // The engineers' list of every dam.
+import icons { Icon }
 import extra/data_table { DataTable, column }
 import ../../src/dams
 import ./layout { Shell }
@@ -10,10 +11,26 @@ view DamsScreen() at "/dams" in Shell {
     column("county", "County", filter: true),
     column("owner", "Owner"),
     column("trigger", "Check at (in)"),
+    column("next_name", "Next downstream"),
+    column("dams_below", "Dams below"),
   ]
   live table = data_table.table(@listed, dam => dam.id, @columns, default_sort: "name")
 
   <title>"Dams"</title>
-  <h1>"Dams"</h1>
-  <DataTable table={@table} label="Dams" empty="No dams are listed yet."/>
+  <header>
+    <hgroup>
+      <h1>"Dams"</h1>
+      <p>"The rainfall that calls for a check at each, and where its water goes."</p>
+    </hgroup>
+    <a class="button primary" href="/dams/new"><Icon name={icons.plus}/>"Add a dam"</a>
+  </header>
+  <DataTable table={@table} label="Dams" empty="No dams are listed yet.">
+    view cell(dam, field) {
+      match field {
+        "name" => <a class="row-link" href="/dams/{dam.id}">{dam.name}</a>
+        "owner" if dam.owner.is_empty() => <span class="badge warning">"No owner"</span>
+        else => "{@table.cell_text(dam, field)}"
+      }
+    }
+  </DataTable>
 }
