@@ -4,6 +4,7 @@ import calls
 import server/backend { Staff }
 import ./model/dam { Dam }
 import ./model/river { Dams }
+import ./model/storm { Storm }
 import ./state { State }
 
 // ## Engineers
@@ -12,4 +13,8 @@ pub fn all_dams(db: State, _: Staff) -> Dams { db.dams.all().to_map() }
 
 pub fn any_dam(db: State, _: Staff, id: Str) -> Dam {
   db.dams.get(id) else fail calls.not_found("That dam isn't on the list.")
+}
+
+pub fn any_storm(db: State, _: Staff, id: Str) -> Storm {
+  db.storms.get(id) else fail calls.not_found("There's no such storm.")
 }

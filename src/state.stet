@@ -5,6 +5,7 @@ import server/saved_state
 import server/store
 import ./model/dam { Dam, place_key }
 import ./model/river
+import ./model/storm { Storm }
 import ./roles { Role }
 
 // A form shows the message that follows each `where`.
@@ -29,6 +30,7 @@ pub type State {
   // By user id. Show these to others, and not email addresses.
   pub names: store.Table<Text, UserName> = store.Table(),
   pub dams: store.Table<Text, Dam, store.InMemory, DamIndexes> = store.Table(),  // by id
+  pub storms: store.Table<Text, Storm> = store.Table(),                          // by id
 }
 
 pub State is store.Tables
@@ -54,15 +56,21 @@ pub State is saved_state.Stored {
   // This runs after every change, whichever mutation, job or sign-up made it. If a rule is broken,
   // nothing is saved. Each `proved require` shows that no mutation even tries to break its rule.
   fn rules(before: State, after: State, edit tx: saved_state.Tx) {
-    State { names, dams } = after
+    State { names, dams, storms } = after
     is_engineer = roles.is_engineer(tx.role)
 
     only_own_name = names.all_changes(before.names, (member_id, _, _) => member_id == tx.user_id)
     tx.guard_rule("only an engineer can set someone else's name", only_own_name or is_engineer)
 
-    same_dams = dams.all_changes(before.dams, (_, _, _) => false)
-    kept_office = tx.keeps_rule("only an engineer does the office's work", is_engineer or same_dams)
+    leaves_office_work = dams.all_changes(before.dams, (_, _, _) => false)
+      and storms.all_changes(before.storms, (_, _, _) => false)
+    kept_office =
+      tx.keeps_rule("only an engineer does the office's work", is_engineer or leaves_office_work)
     proved require kept_office
+
+    has_ended = storms.all_new_values(before.storms, storm => storm.ended_at, end => end <= tx.now)
+    kept_has_ended = tx.keeps_rule("no storm ends in the future", has_ended)
+    proved require kept_has_ended
   }
 
   // These are checked after every change too, and on all the rows that a new release starts with.

@@ -9,11 +9,14 @@ fn dam_named(name: dam.DamName, next_id: Text? = none) -> Dam {
   Dam { name, county: "Alder", trigger: 2, next_id, owner_id: "ann" }
 }
 
-// Ann owns two dams, one above the other.
+fn storm_ending(end: Int) -> Storm { Storm { name: "March", ended_at: hour(end), readings: [] } }
+
+// Ann owns two dams, one above the other, and a storm ended at six.
 fn sample_state() -> State {
   var sample = State {}
   sample.dams.insert("upper", dam_named("Upper", next_id: "lower"))
   sample.dams.insert("lower", dam_named("Lower"))
+  sample.storms.insert("march", storm_ending(6))
   sample
 }
 
@@ -52,4 +55,11 @@ test "the next dam downstream is a listed dam" {
 test "a river never runs in a circle" {
   looped = dam_named("Lower", next_id: each("upper", "lower"))
   expect not is_allowed("eve", engineer, db => db.dams.put("lower", looped))
+}
+
+test "only an engineer can enter or correct a storm, and only once it has ended" {
+  id = each("march", "new")
+  expect is_allowed("eve", engineer, db => db.storms.put(id, storm_ending(12)))
+  expect not is_allowed("eve", engineer, db => db.storms.put(id, storm_ending(13)))
+  expect not is_allowed("ann", db => db.storms.put(id, storm_ending(12)))
 }

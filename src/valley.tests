@@ -9,10 +9,12 @@
 //
 //   Lone Pond (Cedar 3, nobody)
 import calls { Edit }
+import time
 import server/scenarios { TestClient }
 import ./dams { Details }
 import ./model/dam { Inches }
 import ./people { invited }
+import ./storms { CountyRain }
 
 // Eve is an engineer, and the others are owners.
 pub data Valley { eve: TestClient, ann: TestClient, bo: TestClient, cy: TestClient }
@@ -53,4 +55,22 @@ pub fn Valley.change_dam(self, name: Str, make_edit: fn(edit Details)) {
   var edited = copy saved
   make_edit(edit edited)
   _ = @eve.send(Server.dams.change(@dam_id(name), Edit.of(saved, edited)))
+}
+
+// A time such as "06:00", on the day that scenes start. They start just after 09:00.
+pub fn at(time_of_day: Str) -> Moment {
+  time.parse("2027-03-01T{time_of_day}:00Z") else panic("that isn't a time")
+}
+
+// This affects every dam but Quarry and Town. Beaver and Lone Pond get exactly their triggers.
+pub fn march_storm() -> storms.Details {
+  storms.Details {
+    name: "March storm",
+    ended_at: at("06:00"),
+    rainfall: [
+      CountyRain { county: "Alder", inches: 3.5 },
+      CountyRain { county: "Birch", inches: 2.5 },
+      CountyRain { county: "Cedar", inches: 3 },
+    ],
+  }
 }

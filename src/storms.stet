@@ -1,0 +1,77 @@
+// Entering a storm, and correcting it as better readings come in.
+import calls { Edit }
+import server/backend { Staff, Tx }
+import ./access
+import ./model/dam { County, place_key }
+import ./model/river { Dams }
+import ./model/storm { Rainfall, Reading, Storm, StormName }
+import ./state { State }
+
+// `inches` is none if the county has no reading yet.
+pub data CountyRain { key county: County, inches: Rainfall? = none }
+
+// What an engineer enters about a storm.
+pub data Details { name: StormName, ended_at: Moment, rainfall: List<CountyRain> }
+
+fn Details.new(storm: Storm, dams: Dams) -> Details {
+  Details { name: storm.name, ended_at: storm.ended_at, rainfall: by_county(storm.readings, dams) }
+}
+
+// Returns a row for each county that has a reading or a dam, in alphabetical order.
+fn by_county(readings: [Reading], dams: Dams) -> List<CountyRain> {
+  var rows = Map.of(
+    readings,
+    it => (place_key(it.county), CountyRain { county: it.county, inches: it.inches }),
+  )
+  for _, dam in dams {
+    _ = rows.get_or_insert(place_key(dam.county), CountyRain { county: dam.county })
+  }
+
+  rows.values().sorted_by(row => place_key(row.county))
+}
+
+// The rows for a new storm's form.
+export query counties(staff: Staff, db: State) -> List<CountyRain> {
+  by_county([], access.all_dams(db, staff))
+}
+
+export query one(staff: Staff, db: State, id: Text) -> Details {
+  Details(access.any_storm(db, staff, id), access.all_dams(db, staff))
+}
+
+export mutation add(_: Staff, edit db: State, edit tx: Tx, details: Details) -> Text {
+  id = tx.new_id()
+  db.storms.insert(id, checked(details, tx.now))
+  id
+}
+
+export mutation correct(
+  staff: Staff,
+  edit db: State,
+  edit tx: Tx,
+  id: Text,
+  details: Edit<Details>,
+) -> Details {
+  dams = access.all_dams(db, staff)
+  storm = checked(details.over(Details(access.any_storm(db, staff, id), dams)), tx.now)
+  db.storms.put(id, storm)
+  Details(storm, dams)
+}
+
+fn checked(details: Details, now: Moment) -> Storm {
+  if details.ended_at > now {
+    fail calls.invalid("That's in the future. Enter a storm once it has ended.", field: "ended_at")
+  }
+
+  if Set.of(details.rainfall.map(row => place_key(row.county))).size < details.rainfall.size {
+    fail calls.invalid("A county can only have one reading.")
+  }
+
+  readings =
+    details.rainfall.filter_map(row => Reading { county: row.county, inches: try row.inches })
+  if readings.is_empty() {
+    fail calls.invalid("Enter the rainfall for at least one county.")
+  }
+
+  Storm { name: details.name, ended_at: details.ended_at, readings }
+}
