@@ -1,9 +1,11 @@
 // What the server saves, and the rules that it follows. Rows are held in memory, and each change is
 // synced to a log on disk before the reply is sent.
 import server/members
+import server/private_rows { Private }
 import server/saved_state
 import server/store
 import ./model/dam { Dam, place_key }
+import ./model/report { Report }
 import ./model/river
 import ./model/storm { Storm }
 import ./roles { Role }
@@ -26,11 +28,29 @@ pub DamIndexes is store.Indexes<Text, Dam> {
   }
 }
 
+pub data ReportIndexes {
+  storm: store.Index<Text>,
+  storm_and_dam: store.Index<(Text, Text)>,
+  open_concern_at: store.Index<Text>,
+}
+
+pub ReportIndexes is store.Indexes<Text, Report> {
+  fn add_keys(edit self, _id: Text, report: Report) {
+    @storm.add(report.storm_id)
+    @storm_and_dam.add((report.storm_id, report.dam_id))
+    if report.is_open_concern() { @open_concern_at.add(report.dam_id) }
+  }
+}
+
 pub type State {
   // By user id. Show these to others, and not email addresses.
   pub names: store.Table<Text, UserName> = store.Table(),
-  pub dams: store.Table<Text, Dam, store.InMemory, DamIndexes> = store.Table(),  // by id
-  pub storms: store.Table<Text, Storm> = store.Table(),                          // by id
+  pub dams: store.Table<Text, Dam, store.InMemory, DamIndexes> = store.Table(),           // by id
+  pub storms: store.Table<Text, Storm> = store.Table(),                                   // by id
+  pub reports: store.Table<Text, Report, store.InMemory, ReportIndexes> = store.Table(),  // by id
+
+  // By report id. Each belongs to whoever made the report.
+  pub notes: store.Table<Text, Private<Text>> = store.Table(),
 }
 
 pub State is store.Tables
@@ -56,7 +76,7 @@ pub State is saved_state.Stored {
   // This runs after every change, whichever mutation, job or sign-up made it. If a rule is broken,
   // nothing is saved. Each `proved require` shows that no mutation even tries to break its rule.
   fn rules(before: State, after: State, edit tx: saved_state.Tx) {
-    State { names, dams, storms } = after
+    State { names, dams, storms, reports, notes } = after
     is_engineer = roles.is_engineer(tx.role)
 
     only_own_name = names.all_changes(before.names, (member_id, _, _) => member_id == tx.user_id)
@@ -71,6 +91,39 @@ pub State is saved_state.Stored {
     has_ended = storms.all_new_values(before.storms, storm => storm.ended_at, end => end <= tx.now)
     kept_has_ended = tx.keeps_rule("no storm ends in the future", has_ended)
     proved require kept_has_ended
+
+    only_own_dams = reports.all_new_values(
+      before.reports,
+      report => (report.reporter_id, report.dam_id),
+      ((reporter_id, dam_id)) => {
+        reporter_id == tx.user_id and before.dams.get(dam_id)?.owner_id == tx.user_id
+      },
+    )
+    kept_own_dams = tx.keeps_rule("owners report only for their own dams", only_own_dams)
+    proved require kept_own_dams
+
+    is_timely = reports.all_new_values(
+      before.reports,
+      report => (report.storm_id, report.finding, report.inspected_at),
+      ((storm_id, finding, inspected_at)) => {
+        storm = storms.get(storm_id) else return false
+        inspected_at <= tx.now and (finding != :all_clear or inspected_at >= storm.ended_at)
+      },
+    )
+    kept_timely = tx.keeps_rule(
+      "an inspection is in the past, and an all clear is from after the storm",
+      is_timely,
+    )
+    proved require kept_timely
+
+    reports_stand = notes.all_old_rows(before.notes, _ => false)
+      and reports.all_old_rows(before.reports, _ => false)
+    kept_reports = tx.keeps_rule("nobody can change or remove a report or its note", reports_stand)
+    proved require kept_reports
+
+    only_own_notes = notes.all_new_values(before.notes, note => note.owner, id => id == tx.user_id)
+    kept_own_notes = tx.keeps_rule("a note belongs to whoever wrote it", only_own_notes)
+    proved require kept_own_notes
   }
 
   // These are checked after every change too, and on all the rows that a new release starts with.

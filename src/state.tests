@@ -1,9 +1,8 @@
 // These tests break each rule in `State.rules` on purpose. The mutations never do, so nothing else
 // would notice if a rule were weakened or removed.
+import ./model/report { found, hour }
 
 const engineer = Role.engineer.rank()
-
-fn hour(count: Int) -> Moment { Moment.epoch() + 1h * count }
 
 fn dam_named(name: dam.DamName, next_id: Text? = none) -> Dam {
   Dam { name, county: "Alder", trigger: 2, next_id, owner_id: "ann" }
@@ -11,12 +10,15 @@ fn dam_named(name: dam.DamName, next_id: Text? = none) -> Dam {
 
 fn storm_ending(end: Int) -> Storm { Storm { name: "March", ended_at: hour(end), readings: [] } }
 
-// Ann owns two dams, one above the other, and a storm ended at six.
+// Ann owns two dams, one above the other, and has reported a concern after a storm that ended at
+// six.
 fn sample_state() -> State {
   var sample = State {}
   sample.dams.insert("upper", dam_named("Upper", next_id: "lower"))
   sample.dams.insert("lower", dam_named("Lower"))
   sample.storms.insert("march", storm_ending(6))
+  sample.reports.insert("seep", found(:concern, 7))
+  sample.notes.insert("seep", Private("ann", "It's seeping."))
   sample
 }
 
@@ -62,4 +64,29 @@ test "only an engineer can enter or correct a storm, and only once it has ended"
   expect is_allowed("eve", engineer, db => db.storms.put(id, storm_ending(12)))
   expect not is_allowed("eve", engineer, db => db.storms.put(id, storm_ending(13)))
   expect not is_allowed("ann", db => db.storms.put(id, storm_ending(12)))
+}
+
+test "owners report only for their own dams, and in their own name" {
+  expect is_allowed("ann", db => db.reports.put("new", found(:all_clear, 8)))
+  forged = Report { ..found(:all_clear, 8), reporter_id: "bo" }
+  expect not is_allowed(each("ann", "bo"), each(0, engineer), db => db.reports.put("new", forged))
+  expect not is_allowed("bo", db => db.reports.put("new", found(:all_clear, 8)))
+}
+
+test "an inspection is in the past, and an all clear is from after the storm" {
+  expect is_allowed("ann", db => db.reports.put("new", found(:all_clear, each(6, 12))))
+  expect not is_allowed("ann", db => db.reports.put("new", found(:all_clear, each(5, 13))))
+  expect is_allowed("ann", db => db.reports.put("new", found(:concern, 5)))
+}
+
+test "nobody can change or remove a report or its note" {
+  role = each(0, engineer)
+  expect not is_allowed("ann", role, db => db.reports.remove("seep"))
+  expect not is_allowed("ann", role, db => db.reports.put("seep", found(:all_clear, 7)))
+  expect not is_allowed("ann", role, db => db.notes.put("seep", Private("ann", "It's fine.")))
+}
+
+test "a note belongs to whoever wrote it" {
+  expect is_allowed("ann", db => db.notes.put("new", Private("ann", "Dry.")))
+  expect not is_allowed("ann", db => db.notes.put("new", Private("bo", "Dry.")))
 }

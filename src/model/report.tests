@@ -1,0 +1,43 @@
+pub fn hour(count: Int) -> Moment { Moment.epoch() + 1h * count }
+
+// Ann's report on the upper dam, which she files at noon.
+pub fn found(finding: Finding, inspected: Int) -> Report {
+  Report {
+    storm_id: "march",
+    dam_id: "upper",
+    reporter_id: "ann",
+    finding,
+    inspected_at: hour(inspected),
+    filed_at: hour(12),
+  }
+}
+
+pub fn resolved(concern: Report) -> Report {
+  Report { ..concern, resolution: Resolution { engineer_id: "eve", at: hour(12) } }
+}
+
+// The storm ended at six.
+fn answer(reports: [Report]) -> Answer { answer_from(reports, hour(6)) }
+
+test "an all clear counts from the moment that the storm ended" {
+  expect answer([]) == :silent
+  expect answer([Report { ..found(:all_clear, 6), inspected_at: hour(6) - 1ms }]) == :silent
+  expect answer([found(:all_clear, 6)]) == :all_clear
+  expect answer([found(:unreachable, 7), found(:all_clear, 5)]) == :unreachable
+}
+
+test "a concern counts even from during the storm, and outlasts any later report" {
+  expect answer([found(:concern, 2), found(each(:all_clear, :unreachable), 9)]) == :concern
+}
+
+test "otherwise the owner's last word stands" {
+  expect answer([found(:unreachable, 8), found(:all_clear, each(7, 9))]) == :all_clear
+  expect answer([found(:all_clear, 8), found(:unreachable, each(7, 9))]) == :unreachable
+}
+
+test "after a concern is resolved, only a later inspection clears the dam" {
+  concern = resolved(found(:concern, 8))
+  expect answer([found(:all_clear, 7), concern]) == :silent
+  expect answer([concern, found(:all_clear, 7)]) == :silent
+  expect answer([concern, found(:all_clear, 9)]) == :all_clear
+}
