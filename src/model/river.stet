@@ -32,6 +32,18 @@ pub fn below(dams: Dams, id: Str) -> List<Text> {
 
 pub fn runs_in_circle(dams: Dams, id: Str) -> Bool { below(dams, id).has(id) }
 
+// A dam that has a concern, and those that its water would reach.
+pub data Threat { source_id: Text, below: List<Text> }
+
+pub fn threats(dams: Dams, concerned: [Text]) -> List<Threat> {
+  concerned.map(id => Threat { source_id: id, below: below(dams, id) })
+}
+
+// Returns the ids of the dams that threaten this one.
+pub fn sources_above(threats: [Threat], id: Str) -> List<Text> {
+  threats.filter(threat => threat.below.has(id)).map(threat => threat.source_id)
+}
+
 // The dam that water from this one reaches after passing `between` others.
 pub spec fn reached(dams: Dams, id: Text, between: Size) -> Text? {
   if between == 0 { return next_id(dams, id) }

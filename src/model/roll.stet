@@ -1,0 +1,133 @@
+// A storm's roll call: where each dam stands, and the order to call the silent ones in. It's worked
+// out afresh from the facts, so a correction to any of them can't leave it behind.
+import ./dam { Dam, Inches }
+import ./report { Answer, Report, answer_from }
+import ./river { Dams }
+import ./storm { Rainfall, Storm }
+
+pub data Facts {
+  storm: Storm,
+  dams: Dams,
+  reports: Map<Text, List<Report>>,  // this storm's, by dam id, oldest first
+  concerned: List<Text>,             // the dams that have an open concern, from any storm
+}
+
+pub data Line {
+  key dam_id: Text,
+  dam: Dam,
+  rainfall: Rainfall?,
+  is_asked: Bool,
+  answer: Answer,
+  has_concern: Bool,
+  concerns_above: List<Text>,  // dam ids
+  dams_below: Size,
+}
+
+pub fn Line.is_flagged(self) -> Bool { not @concerns_above.is_empty() }
+
+// A dam that has answered stays on the roll, even if a correction lowers its rainfall.
+pub fn Line.is_on_roll(self) -> Bool { @is_asked or @answer != :silent }
+
+// Whether the storm matters to this dam at all, which is when its owner may report.
+pub fn Line.is_involved(self) -> Bool { @is_on_roll() or @has_concern or @is_flagged() }
+
+// Returns a line for every dam.
+pub fn lines(facts: Facts) -> List<Line> {
+  claim every id, _ in facts.dams {
+    any line in result { line.dam_id == id }
+  }
+
+  // A dam is asked just when its county had enough rain to call for a check.
+  claim every line in result {
+    facts.dams.get(line.dam_id) is some(dam)
+      and line.is_asked == (facts.storm.rain_in(dam.county) is some(rain) and rain >= dam.trigger)
+  }
+
+  // A concern flags every dam downstream and no other, whatever they've answered.
+  claim every line in result {
+    every upper_id in facts.concerned {
+      line.concerns_above.has(upper_id) == river.below(facts.dams, upper_id).has(line.dam_id)
+    }
+  }
+
+  // Nobody is told that a dam is clear while it has a concern, or unless someone has found it so
+  // since the storm ended.
+  claim every line in result {
+    if line.answer == :all_clear {
+      not facts.concerned.has(line.dam_id)
+        and facts.reports.get(line.dam_id) is some(reports)
+        and any report in reports {
+          report.finding == :all_clear and report.inspected_at >= facts.storm.ended_at
+        }
+    }
+  }
+
+  claim every line in result { line.dams_below == river.below(facts.dams, line.dam_id).size }
+
+  threats = river.threats(facts.dams, facts.concerned)
+  facts.dams.map((id, dam) => Line {
+    dam_id: id,
+    dam,
+    rainfall: facts.storm.rain_in(dam.county),
+    is_asked: facts.storm.affects(dam),
+    answer: facts.answer_at(id),
+    has_concern: facts.concerned.has(id),
+    concerns_above: river.sources_above(threats, id),
+    dams_below: river.below(facts.dams, id).size,
+  })
+}
+
+fn Facts.answer_at(self, dam_id: Str) -> Answer {
+  reports = @reports.get(dam_id) else return :silent
+  answer = answer_from(reports, @storm.ended_at)
+
+  // A concern may still be open from another storm.
+  if answer == :all_clear and @concerned.has(dam_id) { :concern } else { answer }
+}
+
+// Returns the dams on the roll that have this answer, with the most urgent first.
+pub fn ranked(roll: [Line], answer: Answer) -> List<Line> {
+  claim is_permutation(
+    result,
+    roll.filter(line => line.answer == answer and (line.is_asked or answer != :silent)),
+  )
+
+  // Those below a concern come first, and then those with the most dams beneath them.
+  claim every later in 0..result.size {
+    every earlier in 0..later {
+      (first, second) = (result[earlier], result[later])
+      if first.concerns_above.is_empty() == second.concerns_above.is_empty() {
+        first.dams_below >= second.dams_below
+      } else {
+        second.concerns_above.is_empty()
+      }
+    }
+  }
+
+  roll
+    .filter(line => line.answer == answer and line.is_on_roll())
+    .sorted_by(
+      line => (
+        not line.is_flagged(),
+        -line.dams_below,
+        -line.excess_rain().units,
+        line.dam.name[..],
+      )
+    )
+}
+
+fn Line.excess_rain(self) -> Inches { (@rainfall else 0) - @dam.trigger }
+
+// How many of the dams on the roll have each answer. A flagged dam may have any, or be off the
+// roll.
+pub data Tally { silent: Size, concern: Size, unreachable: Size, all_clear: Size, flagged: Size }
+
+pub fn Tally.new(roll: [Line]) -> Tally {
+  Tally {
+    silent: roll.count(line => line.is_asked and line.answer == :silent),
+    concern: roll.count(line => line.answer == :concern),
+    unreachable: roll.count(line => line.answer == :unreachable),
+    all_clear: roll.count(line => line.answer == :all_clear),
+    flagged: roll.count(line => line.is_flagged()),
+  }
+}
