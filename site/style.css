@@ -3,8 +3,17 @@
 /* The build works out the page's colors from this one, which is deep water. */
 @palette { color: #14557b; gray: cool }
 
+:root { --font-size: .9375rem }
+
+.alert { max-width: none }
 .account-link { display: flex; align-items: center; gap: .5rem; color: inherit; text-decoration: none }
 .short-form { max-width: 32rem }
 .long-form { max-width: 46rem }
 .field-grid { display: grid; grid-template-columns: repeat(auto-fit, minmax(min(18rem, 100%), 1fr)); gap: 1rem 1.25rem }
 .signed-out { visibility: hidden }
+.note { white-space: pre-wrap; overflow-wrap: anywhere }
+
+.with-aside { display: grid; grid-template-columns: minmax(0, 1fr); align-items: start; gap: 2.5rem }
+@media (width >= 60rem) {
+  .with-aside { grid-template-columns: minmax(0, 1fr) 22rem }
+}

@@ -1,10 +1,15 @@
 // Who may see and do what. An export gets its rows from here, by showing who is asking. Only the
 // server can make a `Staff`, and it only makes one for an engineer.
 import calls
-import server/backend { Staff }
+import server/backend { Staff, User }
+import server/private_rows { Private }
+import ./lookups
 import ./model/dam { Dam }
+import ./model/report { Report }
 import ./model/river { Dams }
+import ./model/roll { Line }
 import ./model/storm { Storm }
+import ./roles
 import ./state { State }
 
 // ## Engineers
@@ -17,4 +22,54 @@ pub fn any_dam(db: State, _: Staff, id: Str) -> Dam {
 
 pub fn any_storm(db: State, _: Staff, id: Str) -> Storm {
   db.storms.get(id) else fail calls.not_found("There's no such storm.")
+}
+
+// ## Owners
+
+pub fn own_dams(db: State, user: User) -> Dams {
+  db.dams.all_with_key(it => it.owner, user.id).to_map()
+}
+
+// Returns the user's dams that this storm involves, with the most urgent first.
+pub fn own_lines(db: State, user: User, storm_id: Str, storm: Storm) -> List<Line> {
+  claim every line in result { line.dam.owner_id == user.id }
+
+  involved = roll.involved(lookups.roll_of(db, storm_id, storm))
+  roll.by_urgency(involved.filter(line => line.dam.owner_id == user.id))
+}
+
+// Returns the storm if the user may report on this dam for it.
+pub fn storm_to_answer(db: State, user: User, storm_id: Str, dam_id: Str) -> Storm {
+  if not owns(db, user, dam_id) { fail calls.not_found("That isn't one of your dams.") }
+  storm = db.storms.get(storm_id) else fail calls.not_found("There's no such storm.")
+  if not own_lines(db, user, storm_id, storm).any(line => line.dam_id == dam_id) {
+    fail calls.invalid(
+      "This storm doesn't call for a check at that dam. If you're worried, phone the engineer."
+    )
+  }
+
+  storm
+}
+
+fn owns(db: State, user: User, dam_id: Str) -> Bool { db.dams.get(dam_id)?.owner_id == user.id }
+
+// ## Both
+
+// The weather is no secret, and nor is a dam's name.
+pub fn open_storms(db: State, _: User) -> Map<Text, Storm> { lookups.open_storms(db) }
+pub fn dam_name(db: State, id: Str) -> Text { db.dams.get(id)?.name else "" }
+
+// These are by id, oldest first. There are none for anyone but the dam's owner and the engineers.
+pub fn reports_on(db: State, user: User, storm_id: Str, dam_id: Str) -> Map<Text, Report> {
+  if not (roles.is_engineer(user.role) or owns(db, user, dam_id)) { return Map() }
+  lookups.reports_on(db, storm_id, dam_id)
+}
+
+pub fn private_text(user: User, stored: Private<Text>?) -> Text? {
+  // An owner can't read another owner's notes.
+  claim if result is not none and user.role == 0 { stored?.owner == user.id }
+
+  row = try stored
+  if row.owner != user.id and not roles.is_engineer(user.role) { return none }
+  row.read(private_rows.read_as(row.owner))
 }

@@ -1,9 +1,13 @@
 import server/access_test { Customer }
-import server/scenarios { anonymous }
+import server/scenarios { Reply, TestClient, anonymous }
 import server/two_worlds
 import ./account { joined, signed_in }
+import ./dams { Details }
 import ./main { play }
 import ./people { invited }
+import ./valley { Valley, march_storm }
+import ./storms
+import ./checks
 
 // This fails if a user can see or change what's another's, or use what's only for staff. It finds
 // each export by itself.
@@ -12,6 +16,7 @@ test "each route keeps users apart" with scenarios {
   access_test.run(play, set_up_users, [
     :shared("/_calls/account/join"),
     :shared("/_calls/reset/*"),
+    :shared_input("POST /_calls/checks/send_report", "storm_id"),  // A storm is everyone's.
   ])
 }
 
@@ -30,6 +35,27 @@ test "only engineers can tell what a member's email address is" with scenarios {
   })
 }
 
+test "no other owner can tell what a note says, even one who is given the dam" with scenarios {
+  set_time_limit(5m)
+  two_worlds.run(play, worlds => {
+    valley = Valley.after_storm()
+    _ = worlds.secretly_either(
+      owner: valley.ann,
+      outsiders: [copy valley.bo, copy valley.cy, anonymous()],
+      () => write_notes(valley, "A crack."),
+      () => write_notes(valley, "Muddy seepage."),
+    )
+
+    bo_id = people.id_of(valley.eve, "bo")
+    valley.change_dam("Beaver", dam => { dam.owner_id = bo_id })
+  })
+}
+
+fn write_notes(valley: Valley, note: Str) -> Reply {
+  valley.ann.send(valley.report("High Lake", :concern, note: note))
+  valley.ann.post_call(valley.report("Beaver", :concern, note: note))
+}
+
 // List what a lower role may use after `except`, so that a route that's added later is refused too.
 const only_for_admins = """
   /_calls/people/* except /_calls/people/list /_calls/people/invite /_calls/people/withdraw
@@ -43,6 +69,7 @@ fn set_up_users(name: Str) -> Customer {
   expect signed_out.post("/_calls/sign_out", "").status() == 204
   ((clerk, _), (leaver, leaver_id)) =
     (invited("clerk-{name}", :engineer), invited("left-{name}", :engineer))
+  report_on_own_dam(admin, user, name)
   Customer {
     people: [user],
     staff: [copy admin, copy clerk],  // They may see every user's data.
@@ -50,4 +77,21 @@ fn set_up_users(name: Str) -> Customer {
     refused: [(signed_out, "/_calls/account/me"), (clerk, only_for_admins)],
     leavers: [(leaver, admin.new_call(Server.people.set_disabled(leaver_id, true)))],
   }
+}
+
+// Each owner gets a county of their own, or the second one's storm would rightly affect the first.
+fn report_on_own_dam(admin: TestClient, owner: TestClient, name: Str) {
+  next_id = admin.send(Server.dams.add(Details { name: "Lower {name}", county: name, trigger: 1 }))
+  owner_id = people.id_of(admin, name)
+  upper = Details { name: "Upper {name}", county: name, trigger: 1, next_id, owner_id }
+  dam_id = admin.send(Server.dams.add(upper))
+  storm = storms.Details {
+    ..march_storm(),
+    rainfall: [storms.CountyRain { county: name, inches: 2 }],
+  }
+
+  storm_id = admin.send(Server.storms.add(storm))
+  owner.send(
+    Server.checks.send_report(storm_id, dam_id, :concern, :just_now, note: "{name}'s note")
+  )
 }

@@ -8,16 +8,24 @@
 //   Summit (Alder 2, Bo) → Orchard (Birch 1, Ann)
 //
 //   Lone Pond (Cedar 3, nobody)
-import calls { Edit }
+import calls { Edit, ExportCall }
 import time
 import server/scenarios { TestClient }
+import ./checks
 import ./dams { Details }
 import ./model/dam { Inches }
+import ./model/report { Finding }
 import ./people { invited }
 import ./storms { CountyRain }
 
 // Eve is an engineer, and the others are owners.
-pub data Valley { eve: TestClient, ann: TestClient, bo: TestClient, cy: TestClient }
+pub data Valley {
+  eve: TestClient,
+  ann: TestClient,
+  bo: TestClient,
+  cy: TestClient,
+  storm_id: Text = "",
+}
 
 pub fn Valley.new() -> Valley {
   (eve, _) = invited("eve", :engineer)
@@ -73,4 +81,28 @@ pub fn march_storm() -> storms.Details {
       CountyRain { county: "Cedar", inches: 3 },
     ],
   }
+}
+
+pub fn Valley.after_storm() -> Valley {
+  var valley = Valley()
+  valley.storm_id = valley.eve.send(Server.storms.add(march_storm()))
+  valley
+}
+
+pub fn Valley.correct_storm(self, make_edit: fn(edit storms.Details)) {
+  saved = @eve.send(Server.storms.one(@storm_id))
+  var edited = copy saved
+  make_edit(edit edited)
+  _ = @eve.send(Server.storms.correct(@storm_id, Edit.of(saved, edited)))
+}
+
+// Returns the call that makes this report, for someone to send.
+pub fn Valley.report(
+  self,
+  name: Str,
+  finding: Finding,
+  time: Str = "08:00",
+  note: Str = "I looked.",
+) -> ExportCall<()> {
+  Server.checks.send_report(@storm_id, @dam_id(name), finding, :earlier(at(time)), note: note)
 }

@@ -91,7 +91,7 @@ view StormFields(edit storm: Draft<Details>) {
               inputmode="decimal"
               value={edit @storm.rainfall[i].inches}
             />
-            "in"
+            <span>"in"</span>
           </span>
         </label>
       </div>

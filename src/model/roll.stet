@@ -28,9 +28,6 @@ pub fn Line.is_flagged(self) -> Bool { not @concerns_above.is_empty() }
 // A dam that has answered stays on the roll, even if a correction lowers its rainfall.
 pub fn Line.is_on_roll(self) -> Bool { @is_asked or @answer != :silent }
 
-// Whether the storm matters to this dam at all, which is when its owner may report.
-pub fn Line.is_involved(self) -> Bool { @is_on_roll() or @has_concern or @is_flagged() }
-
 // Returns a line for every dam.
 pub fn lines(facts: Facts) -> List<Line> {
   claim every id, _ in facts.dams {
@@ -85,6 +82,13 @@ fn Facts.answer_at(self, dam_id: Str) -> Answer {
   if answer == :all_clear and @concerned.has(dam_id) { :concern } else { answer }
 }
 
+// Returns the dams whose owners may report. They're on the roll, or below a concern that is. A
+// concern that only belongs to another storm doesn't bring anyone into this one.
+pub fn involved(roll: [Line]) -> List<Line> {
+  sources = Set.of(roll.filter(line => line.answer == :concern).map(line => line.dam_id))
+  roll.filter(line => line.is_on_roll() or line.concerns_above.any(id => sources.has(id)))
+}
+
 // Returns the dams on the roll that have this answer, with the most urgent first.
 pub fn ranked(roll: [Line], answer: Answer) -> List<Line> {
   claim is_permutation(
@@ -104,16 +108,13 @@ pub fn ranked(roll: [Line], answer: Answer) -> List<Line> {
     }
   }
 
-  roll
-    .filter(line => line.answer == answer and line.is_on_roll())
-    .sorted_by(
-      line => (
-        not line.is_flagged(),
-        -line.dams_below,
-        -line.excess_rain().units,
-        line.dam.name[..],
-      )
-    )
+  by_urgency(roll.filter(line => line.answer == answer and line.is_on_roll()))
+}
+
+pub fn by_urgency(roll: [Line]) -> List<Line> {
+  roll.sorted_by(
+    line => (not line.is_flagged(), -line.dams_below, -line.excess_rain().units, line.dam.name[..])
+  )
 }
 
 fn Line.excess_rain(self) -> Inches { (@rainfall else 0) - @dam.trigger }

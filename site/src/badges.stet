@@ -1,0 +1,36 @@
+// The words, colors and icons for where a dam stands, which are the same on every screen.
+import icons { Icon }
+import ../../src/model/report { Answer, Finding }
+
+pub table label(answer: Answer) -> Str {
+  :silent      => "No answer"
+  :concern     => "Concern"
+  :unreachable => "Unable to reach"
+  :all_clear   => "All clear"
+}
+
+table tone(answer: Answer) -> Literal {
+  :silent      => ""
+  :concern     => "danger"
+  :unreachable => "warning"
+  :all_clear   => "success"
+}
+
+pub table as_answer(finding: Finding) -> Answer {
+  :concern     => :concern
+  :unreachable => :unreachable
+  :all_clear   => :all_clear
+}
+
+pub view AnswerIcon(answer: Answer) {
+  match answer {
+    :silent => <Icon name={icons.circle_dashed}/>
+    :concern => <Icon name={icons.triangle_alert}/>
+    :unreachable => <Icon name={icons.construction}/>
+    :all_clear => <Icon name={icons.circle_check}/>
+  }
+}
+
+pub view AnswerBadge(answer: Answer) {
+  <span class="badge answer {tone(answer)}"><AnswerIcon answer={answer}/>{label(answer)}</span>
+}

@@ -1,0 +1,116 @@
+// What an owner is asked to check, and how they answer.
+import calls
+import server/backend { Tx, User }
+import server/private_rows { Private }
+import ./access
+import ./history { ShownReport }
+import ./model/dam { Inches }
+import ./model/report { Answer, Finding, Report, TooEarly }
+import ./model/storm { Storm }
+import ./state { State }
+
+pub type Note = Text where it.char_count() <= 2_000, "Keep it to 2,000 characters."
+
+// `just_now` goes by the server's clock, so it works on a phone whose own is wrong.
+pub type Inspected = just_now | earlier(Moment)
+
+// One of an owner's dams, in one storm.
+pub data Check {
+  key dam_id: Text,
+  dam_name: Text,
+  county: Text,
+  trigger: Inches,
+  rainfall: Inches?,
+  is_asked: Bool,
+  answer: Answer,
+  has_concern: Bool,
+  concerns_above: List<Text>,  // dams' names
+  reports: List<ShownReport>,
+}
+
+pub data StormChecks { key id: Text, name: Text, ended_at: Moment, checks: List<Check> }
+pub data OwnDam { key id: Text, name: Text, county: Text, trigger: Inches, next_name: Text? }
+pub data OwnDams { storms: List<StormChecks>, dams: List<OwnDam> }
+
+export query mine(user: User, db: State) -> OwnDams {
+  storms = access.open_storms(db, user).map((id, storm) => StormChecks {
+    id,
+    name: storm.name,
+    ended_at: storm.ended_at,
+    checks: checks_in(db, user, id, storm),
+  })
+
+  dams = access.own_dams(db, user).map((id, dam) => OwnDam {
+    id,
+    name: dam.name,
+    county: dam.county,
+    trigger: dam.trigger,
+    next_name: dam.next_id.map(next_id => access.dam_name(db, next_id)),
+  })
+
+  OwnDams {
+    storms: storms.filter(storm => not storm.checks.is_empty()),
+    dams: dams.sorted_by(dam => dam.name[..]),
+  }
+}
+
+fn checks_in(db: State, user: User, storm_id: Str, storm: Storm) -> List<Check> {
+  access.own_lines(db, user, storm_id, storm).map(line => Check {
+    dam_id: line.dam_id,
+    dam_name: line.dam.name,
+    county: line.dam.county,
+    trigger: line.dam.trigger,
+    rainfall: line.rainfall,
+    is_asked: line.is_asked,
+    answer: line.answer,
+    has_concern: line.has_concern,
+    concerns_above: line.concerns_above.map(id => access.dam_name(db, id)),
+    reports: history.of_dam(db, user, storm_id, storm, line.dam_id),
+  })
+}
+
+export mutation send_report(
+  user: User,
+  edit db: State,
+  edit tx: Tx,
+  storm_id: Text,
+  dam_id: Text,
+  finding: Finding,
+  inspected: Inspected,
+  note: Note = "",
+) {
+  storm = access.storm_to_answer(db, user, storm_id, dam_id)
+  inspected_at = if inspected is :earlier(time) { time } else { tx.now }
+  report = Report {
+    storm_id,
+    dam_id,
+    reporter_id: user.id,
+    finding,
+    inspected_at,
+    filed_at: tx.now,
+  }
+
+  check_time(report, storm, access.reports_on(db, user, storm_id, dam_id).values())
+  if finding == :concern and note.is_blank() {
+    fail calls.invalid("Say what you saw, so that the engineer can judge it.", field: "note")
+  }
+
+  id = tx.new_id()
+  db.reports.insert(id, report)
+  db.notes.insert(id, Private(user.id, Text(note)))
+}
+
+fn check_time(report: Report, storm: Storm, earlier: [Report]) {
+  if report.inspected_at > report.filed_at {
+    fail calls.invalid("That's in the future. Report once you've been.", field: "inspected.earlier")
+  }
+
+  if report.too_early(storm.ended_at, earlier) is some(reason) {
+    fail calls.invalid(refusal(reason), field: "inspected.earlier")
+  }
+}
+
+table refusal(reason: TooEarly) -> Str {
+  :before_storm_ended => "That's before the storm ended, so it can't count as all clear. Please look again."
+  :before_concern     => "That's before the concern was seen, so it can't count as all clear."
+}

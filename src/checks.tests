@@ -1,0 +1,130 @@
+// An owner's calls, sent straight to the server as anyone could.
+import server/scenarios { TestClient, anonymous, kill, start }
+import ./account { joined }
+import ./main { play }
+import ./people
+import ./storms { CountyRain }
+import ./valley { Valley, at, march_storm }
+
+with scenarios
+
+fn checks_of(owner: TestClient) -> List<Check> {
+  owner.send(Server.checks.mine()).storms.flat_map(storm => storm.checks)
+}
+
+fn names_for(owner: TestClient) -> List<Text> { checks_of(owner).map(it => it.dam_name) }
+
+pub fn check_at(owner: TestClient, name: Str) -> Check {
+  checks_of(owner).first_where(it => it.dam_name == name) else panic("they aren't asked that")
+}
+
+test "only the owners that a storm affected are asked, and only about those dams" {
+  play(() => {
+    valley = Valley.after_storm()
+    expect names_for(valley.ann) == ["High Lake", "Beaver", "Orchard"]
+    expect names_for(valley.bo) == ["Summit"] and names_for(valley.cy) == ["Mill"]
+    expect joined("mal").send(Server.checks.mine()) == OwnDams { storms: [], dams: [] }
+    expect valley.bo.send(valley.report("Quarry", :all_clear)) fails e
+      and e.message.starts_with("This storm doesn't call for a check at that dam.")
+
+    valley.correct_storm(storm => { storm.rainfall[0].inches = 4 })
+    expect names_for(valley.bo) == ["Quarry", "Summit"]
+  })
+}
+
+test "nobody but its owner can report for a dam, not even an engineer" {
+  play(() => {
+    valley = Valley.after_storm()
+    for other in [copy valley.bo, copy valley.eve, joined("mal")] {
+      for name in ["High Lake", "Lone Pond"] {
+        expect other.send(valley.report(name, :all_clear)) fails e
+          and e.message == "That isn't one of your dams."
+      }
+    }
+
+    expect anonymous().send(valley.report("High Lake", :all_clear)) fails e
+      and e.kind is :signed_out
+    expect check_at(valley.ann, "High Lake").reports.is_empty()
+  })
+}
+
+test "an all clear has to be from between the storm's end and now" {
+  play(() => {
+    valley = Valley.after_storm()
+    expect valley.ann.send(valley.report("Beaver", :all_clear, time: "05:59")) fails e
+      and e.message.starts_with("That's before the storm ended")
+    expect valley.ann.send(valley.report("Beaver", :all_clear, time: "10:00")) fails e
+      and e.message.starts_with("That's in the future")
+    valley.ann.send(valley.report("Beaver", :all_clear, time: "06:00"))
+    expect check_at(valley.ann, "Beaver").answer == :all_clear
+  })
+}
+
+test "an all clear stops counting if the storm turns out to have ended after it" {
+  play(() => {
+    valley = Valley.after_storm()
+    valley.ann.send(valley.report("Beaver", :all_clear, time: "07:00"))
+    valley.correct_storm(storm => { storm.ended_at = at("07:30") })
+    beaver = check_at(valley.ann, "Beaver")
+    expect beaver.answer == :silent and beaver.reports[0].too_early == :before_storm_ended
+  })
+}
+
+test "a concern warns the owners below it, who may then report, and outlasts a lower reading" {
+  play(() => {
+    valley = Valley.after_storm()
+    valley.cy.send(valley.report("Mill", :all_clear))
+    valley.ann.send(valley.report("High Lake", :concern, time: "03:00"))
+    valley.correct_storm(storm => { storm.rainfall[0].inches = 0 })
+    expect check_at(valley.ann, "High Lake").answer == :concern
+    for name in ["Mill", "Town"] {
+      expect check_at(valley.cy, name).concerns_above == ["High Lake"]
+    }
+
+    expect check_at(valley.ann, "Beaver").concerns_above.is_empty()
+    valley.bo.send(valley.report("Quarry", :all_clear))
+  })
+}
+
+test "an open concern doesn't bring anyone into a later storm that missed them" {
+  play(() => {
+    valley = Valley.after_storm()
+    valley.ann.send(valley.report("High Lake", :concern))
+    shower = storms.Details {
+      ..march_storm(),
+      rainfall: [CountyRain { county: "Birch", inches: 0.5 }],
+    }
+
+    _ = valley.eve.send(Server.storms.add(shower))
+    expect names_for(valley.ann) == ["High Lake", "Beaver", "Orchard"]
+    expect names_for(valley.cy) == ["Mill", "Town"]
+  })
+}
+
+test "a dam's new owner takes over its check, but can't read the last owner's note" {
+  play(() => {
+    valley = Valley.after_storm()
+    valley.ann.send(valley.report("Beaver", :unreachable, note: "The gate's code is 1234."))
+    expect check_at(valley.ann, "Beaver").reports[0].note?.text == "The gate's code is 1234."
+    bo_id = people.id_of(valley.eve, "bo")
+    valley.change_dam("Beaver", dam => { dam.owner_id = bo_id })
+
+    expect check_at(valley.bo, "Beaver").reports[0].note is none
+    expect not names_for(valley.ann).has("Beaver")
+    expect valley.ann.send(valley.report("Beaver", :all_clear)) fails e and e.kind is :not_found
+  })
+}
+
+test "a report is saved once, even if the server crashes or its disk fails" {
+  play(() => {
+    valley = Valley.after_storm()
+    (same_call, report) =
+      (valley.ann.with_header("idempotency-key", "k1"), valley.report("Beaver", :concern))
+    _ = simulate(() => same_call.post_call(report))
+    same_call.send(report)
+    kill()
+    start([])
+    expect check_at(valley.ann, "Beaver").reports.size == 1
+    expect check_at(valley.cy, "Town").concerns_above == ["Beaver"]
+  })
+}

@@ -1,0 +1,41 @@
+// A dam's reports for one storm, as one person may see them.
+import server/backend { User }
+import ./access
+import ./account
+import ./model/report { Finding, TooEarly }
+import ./model/storm { Storm }
+import ./state { State }
+
+pub data SignedNote { author: Text, text: Text }
+
+pub data ShownReport {
+  key id: Text,
+  finding: Finding,
+  inspected_at: Moment,
+  filed_at: Moment,
+  too_early: TooEarly?,
+  note: SignedNote?,  // none if it's another owner's
+}
+
+// Gives the newest first.
+pub fn of_dam(
+  db: State,
+  user: User,
+  storm_id: Str,
+  storm: Storm,
+  dam_id: Str,
+) -> List<ShownReport> {
+  by_id = access.reports_on(db, user, storm_id, dam_id)
+  reports = by_id.values()
+  shown = by_id.map((id, report) => ShownReport {
+    id,
+    finding: report.finding,
+    inspected_at: report.inspected_at,
+    filed_at: report.filed_at,
+    too_early: report.too_early(storm.ended_at, reports),
+    note: access.private_text(user, db.notes.get(id))
+      .map(text => SignedNote { author: account.name_of(db, report.reporter_id), text }),
+  })
+
+  shown.reversed()
+}
