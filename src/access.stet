@@ -24,6 +24,10 @@ pub fn any_storm(db: State, _: Staff, id: Str) -> Storm {
   db.storms.get(id) else fail calls.not_found("There's no such storm.")
 }
 
+pub fn whole_roll(db: State, _: Staff, storm_id: Str, storm: Storm) -> List<Line> {
+  lookups.roll_of(db, storm_id, storm)
+}
+
 // ## Owners
 
 pub fn own_dams(db: State, user: User) -> Dams {

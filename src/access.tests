@@ -70,10 +70,12 @@ fn set_up_users(name: Str) -> Customer {
   ((clerk, _), (leaver, leaver_id)) =
     (invited("clerk-{name}", :engineer), invited("left-{name}", :engineer))
   report_on_own_dam(admin, user, name)
+  admin.send(Server.people.invite(name, "unwanted-{name}@example.com", :owner))
+  admin.send(Server.people.withdraw(people.id_of(admin, "unwanted-{name}")))
   Customer {
     people: [user],
     staff: [copy admin, copy clerk],  // They may see every user's data.
-    staff_only: ["/_calls/people/*", "/_calls/dams/*", "/_calls/storms/*"],
+    staff_only: ["/_calls/people/*", "/_calls/boards/*", "/_calls/dams/*", "/_calls/storms/*"],
     refused: [(signed_out, "/_calls/account/me"), (clerk, only_for_admins)],
     leavers: [(leaver, admin.new_call(Server.people.set_disabled(leaver_id, true)))],
   }

@@ -3,6 +3,7 @@ import calls { CallError }
 import site
 import ./layout { Layout }
 import ./account_screen
+import ./board/screen
 import ./dam_screens
 import ./dams_screen
 import ./home_screen

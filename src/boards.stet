@@ -1,0 +1,62 @@
+// A storm's roll call, as the engineers see it.
+import fields
+import server/backend { Staff }
+import ./access
+import ./account
+import ./model/dam { Inches }
+import ./model/report { Answer }
+import ./model/roll { Line, Tally }
+import ./state { State }
+
+pub data BoardDam {
+  key id: Text,
+  name: Text,
+  county: Text,
+  trigger: Inches,
+  rainfall: Inches?,
+  owner: Text?,
+  phone: Text,
+  answer: Answer?,  // none if it isn't on the roll
+  has_concern: Bool,
+  concerns_above: List<Text>,  // dams' names
+  dams_below: Int,
+}
+
+pub BoardDam is fields.Fields
+
+pub data Board {
+  name: Text,
+  ended_at: Moment,
+  tally: Tally,
+  unanswered: List<BoardDam>,
+  unreachable: List<BoardDam>,
+}
+
+export query board(staff: Staff, db: State, storm_id: Text) -> Board {
+  storm = access.any_storm(db, staff, storm_id)
+  lines = access.whole_roll(db, staff, storm_id, storm)
+  names = Map.of(lines, line => (line.dam_id, Text(line.dam.name)))
+  Board {
+    name: storm.name,
+    ended_at: storm.ended_at,
+    tally: Tally(lines),
+    unanswered: roll.ranked(lines, :silent).map(line => BoardDam(db, names, line)),
+    unreachable: roll.ranked(lines, :unreachable).map(line => BoardDam(db, names, line)),
+  }
+}
+
+fn BoardDam.new(db: State, dam_names: Map<Text, Text>, line: Line) -> BoardDam {
+  BoardDam {
+    id: line.dam_id,
+    name: line.dam.name,
+    county: line.dam.county,
+    trigger: line.dam.trigger,
+    rainfall: line.rainfall,
+    owner: line.dam.owner_id.map(id => account.name_of(db, id)),
+    phone: line.dam.phone,
+    answer: if line.is_on_roll() { line.answer } else { none },
+    has_concern: line.has_concern,
+    concerns_above: line.concerns_above.filter_map(id => dam_names.get(id)),
+    dams_below: line.dams_below,
+  }
+}

@@ -1,0 +1,81 @@
+// The engineers' board. Each expected order is worked out by hand from the picture in valley.tests.
+import tasks
+import test_tabs { BrowserTab, css }
+import server/scenarios { becomes_true }
+import ./main { play }
+import ./valley { Valley, at }
+
+with scenarios, test_tabs
+
+pub fn open_board(valley: Valley) -> BrowserTab { valley.eve.open_tab("/storms/{valley.storm_id}") }
+
+pub fn call_list(tab: BrowserTab) -> Text { tab.texts(css(".unanswered h3")).join(", ") }
+
+// No answer, concern, unable to reach, all clear, and below a concern.
+pub fn counts(tab: BrowserTab) -> Text { tab.texts(css(".counts dd")).join(" ") }
+
+test "the affected dams are ranked by how many lie beneath them" {
+  play(() => {
+    tab = open_board(Valley.after_storm())
+    expect call_list(tab) == "High Lake, Beaver, Summit, Mill, Orchard, Lone Pond"
+    expect tab.texts(css(".rank")).join(" ") == "1 2 3 4 5 6"
+    expect tab.texts(css(".beneath strong")).join(" ") == "3 2 1 1 0 0"
+    expect tab.texts(css(".contact > span")).join(", ") == "ann, ann, bo, cy, ann, No owner to ask"
+    expect tab.texts(css(".rain"))[0] == "Alder · 3.50 in fell · check at 3.00 in"
+    expect tab.attribute(css("li:first-child .phone"), "href") == "tel:555-0100"
+    expect counts(tab) == "6 0 0 0 0" and tab.is_visible("Heard from 0 of 6 dams")
+  })
+}
+
+test "a concern moves the silent dams below it to the top, while the engineer watches" {
+  play(() => {
+    valley = Valley.after_storm()
+    tab = open_board(valley)
+    valley.bo.send(valley.report("Summit", :concern))
+    expect becomes_true(15s, () => call_list(tab) == "Orchard, High Lake, Beaver, Mill, Lone Pond")
+    expect tab.texts(css(".ranked .flag")) == ["Below the concern at Summit"]
+    expect counts(tab) == "5 1 0 0 1"
+  })
+}
+
+test "reports that come in at once are all counted, and unreachable dams are listed apart" {
+  play(() => {
+    valley = Valley.after_storm()
+    sending = [
+      (copy valley.ann, valley.report("High Lake", :concern)),
+      (copy valley.ann, valley.report("Beaver", :unreachable)),
+      (copy valley.cy, valley.report("Mill", :unreachable)),
+      (copy valley.bo, valley.report("Summit", :all_clear)),
+    ]
+
+    _ = tasks.map_index(sending.size, i => sending[i].0.post_call(sending[i].1))
+    tab = open_board(valley)
+    expect call_list(tab) == "Orchard, Lone Pond"
+    expect tab.texts(css(".out-of-reach h3")) == ["Mill", "Beaver"]
+    expect counts(tab) == "2 1 2 1 3" and tab.is_visible("Heard from 4 of 6 dams")
+    expect tab.attribute(css(".bar .unreachable"), "style") == "flex-grow: 2;"
+  })
+}
+
+test "a dam is back on the call list if its all clear turns out to be from during the storm" {
+  play(() => {
+    valley = Valley.after_storm()
+    valley.ann.send(valley.report("High Lake", :all_clear, time: "07:00"))
+    valley.ann.send(valley.report("Beaver", :all_clear, time: "08:00"))
+    valley.correct_storm(storm => { storm.ended_at = at("07:30") })
+    expect call_list(open_board(valley)) == "High Lake, Summit, Mill, Orchard, Lone Pond"
+  })
+}
+
+test "a storm that affects no dam says so" {
+  play(() => {
+    valley = Valley.after_storm()
+    valley.correct_storm(storm => {
+      for edit row in storm.rainfall { row.inches = 0.5 }
+    })
+
+    tab = open_board(valley)
+    expect tab.is_visible("This storm's rainfall doesn't call for a check at any dam.")
+    expect call_list(tab) == ""
+  })
+}
