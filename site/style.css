@@ -6,6 +6,7 @@
 :root { --font-size: .9375rem }
 
 .alert { max-width: none }
+.badge.not-asked { color: var(--muted-foreground); background: none; box-shadow: inset 0 0 0 1px var(--border) }
 .account-link { display: flex; align-items: center; gap: .5rem; color: inherit; text-decoration: none }
 .short-form { max-width: 32rem }
 .long-form { max-width: 46rem }

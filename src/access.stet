@@ -25,8 +25,11 @@ pub fn any_storm(db: State, _: Staff, id: Str) -> Storm {
 }
 
 pub fn whole_roll(db: State, _: Staff, storm_id: Str, storm: Storm) -> List<Line> {
-  lookups.roll_of(db, storm_id, storm)
+  roll.relevant(lookups.roll_of(db, storm_id, storm))
 }
+
+// These are by report id.
+pub fn open_concerns(db: State, _: Staff) -> Map<Text, Report> { lookups.open_concerns(db) }
 
 // ## Owners
 

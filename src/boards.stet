@@ -3,6 +3,7 @@ import fields
 import server/backend { Staff }
 import ./access
 import ./account
+import ./concerns { Concern }
 import ./model/dam { Inches }
 import ./model/report { Answer }
 import ./model/roll { Line, Tally }
@@ -28,6 +29,8 @@ pub data Board {
   name: Text,
   ended_at: Moment,
   tally: Tally,
+  concerns: List<Concern>,
+  dams: List<BoardDam>,
   unanswered: List<BoardDam>,
   unreachable: List<BoardDam>,
 }
@@ -40,6 +43,8 @@ export query board(staff: Staff, db: State, storm_id: Text) -> Board {
     name: storm.name,
     ended_at: storm.ended_at,
     tally: Tally(lines),
+    concerns: concerns.all_open(db, staff),
+    dams: lines.map(line => BoardDam(db, names, line)),
     unanswered: roll.ranked(lines, :silent).map(line => BoardDam(db, names, line)),
     unreachable: roll.ranked(lines, :unreachable).map(line => BoardDam(db, names, line)),
   }

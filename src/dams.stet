@@ -79,6 +79,10 @@ export mutation change(
 export mutation remove(staff: Staff, edit db: State, id: Text, seen: Seen<Details>) {
   dam = access.any_dam(db, staff, id)
   seen.check_unchanged(Details(dam))
+  if db.reports.count_by(it => it.open_concern_at, id) > 0 {
+    fail calls.invalid("This dam has an open concern. Resolve that first.")
+  }
+
   for upper_id in db.dams.all_with_key(it => it.next, id).keys() {
     _ = db.dams.update(upper_id, upper => { upper.next_id = dam.next_id })
   }

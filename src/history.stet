@@ -8,6 +8,8 @@ import ./state { State }
 
 pub data SignedNote { author: Text, text: Text }
 
+pub data ShownResolution { at: Moment, engineer: Text, reason: Text? }
+
 pub data ShownReport {
   key id: Text,
   finding: Finding,
@@ -15,6 +17,7 @@ pub data ShownReport {
   filed_at: Moment,
   too_early: TooEarly?,
   note: SignedNote?,  // none if it's another owner's
+  resolution: ShownResolution?,
 }
 
 // Gives the newest first.
@@ -35,6 +38,11 @@ pub fn of_dam(
     too_early: report.too_early(storm.ended_at, reports),
     note: access.private_text(user, db.notes.get(id))
       .map(text => SignedNote { author: account.name_of(db, report.reporter_id), text }),
+    resolution: report.resolution.map(resolution => ShownResolution {
+      at: resolution.at,
+      engineer: account.name_of(db, resolution.engineer_id),
+      reason: access.private_text(user, db.reasons.get(id)),
+    }),
   })
 
   shown.reversed()

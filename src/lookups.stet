@@ -5,6 +5,10 @@ import ./model/roll { Facts, Line }
 import ./model/storm { Storm }
 import ./state { State }
 
+pub fn open_concerns(db: State) -> Map<Text, Report> {
+  db.reports.all_by(it => it.open_concern_at).to_map()
+}
+
 // The ids of the dams that have an open concern.
 pub fn concerned(db: State) -> List<Text> {
   db.dams.all().keys().filter(id => db.reports.count_by(it => it.open_concern_at, id) > 0)

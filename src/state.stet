@@ -49,8 +49,10 @@ pub type State {
   pub storms: store.Table<Text, Storm> = store.Table(),                                   // by id
   pub reports: store.Table<Text, Report, store.InMemory, ReportIndexes> = store.Table(),  // by id
 
-  // By report id. Each belongs to whoever made the report.
+  // What the owner wrote, and why an engineer resolved their concern. Both are by report id, and
+  // belong to whoever made the report.
   pub notes: store.Table<Text, Private<Text>> = store.Table(),
+  pub reasons: store.Table<Text, Private<Text>> = store.Table(),
 }
 
 pub State is store.Tables
@@ -76,7 +78,7 @@ pub State is saved_state.Stored {
   // This runs after every change, whichever mutation, job or sign-up made it. If a rule is broken,
   // nothing is saved. Each `proved require` shows that no mutation even tries to break its rule.
   fn rules(before: State, after: State, edit tx: saved_state.Tx) {
-    State { names, dams, storms, reports, notes } = after
+    State { names, dams, storms, reports, notes, reasons } = after
     is_engineer = roles.is_engineer(tx.role)
 
     only_own_name = names.all_changes(before.names, (member_id, _, _) => member_id == tx.user_id)
@@ -84,6 +86,8 @@ pub State is saved_state.Stored {
 
     leaves_office_work = dams.all_changes(before.dams, (_, _, _) => false)
       and storms.all_changes(before.storms, (_, _, _) => false)
+      and reasons.all_changes(before.reasons, (_, _, _) => false)
+      and reports.all_new_values(before.reports, report => report.resolution, it => it is none)
     kept_office =
       tx.keeps_rule("only an engineer does the office's work", is_engineer or leaves_office_work)
     proved require kept_office
@@ -117,13 +121,26 @@ pub State is saved_state.Stored {
     proved require kept_timely
 
     reports_stand = notes.all_old_rows(before.notes, _ => false)
-      and reports.all_old_rows(before.reports, _ => false)
+      and reasons.all_old_rows(before.reasons, _ => false)
+      and reports.all_changes(before.reports, (_, old_report, new_report) => {
+        earlier = old_report else return true
+        earlier.is_open_concern()
+          and new_report == Report { ..earlier, resolution: new_report?.resolution }
+      })
+
     kept_reports = tx.keeps_rule("nobody can change or remove a report or its note", reports_stand)
     proved require kept_reports
 
     only_own_notes = notes.all_new_values(before.notes, note => note.owner, id => id == tx.user_id)
     kept_own_notes = tx.keeps_rule("a note belongs to whoever wrote it", only_own_notes)
     proved require kept_own_notes
+
+    concerns_stay = dams.all_changes(before.dams, (id, _, dam) => {
+      dam is not none or reports.count_by(it => it.open_concern_at, id) == 0
+    })
+
+    kept_concerns = tx.keeps_rule("a dam that has an open concern isn't removed", concerns_stay)
+    proved require kept_concerns
   }
 
   // These are checked after every change too, and on all the rows that a new release starts with.

@@ -1,6 +1,6 @@
 // These tests break each rule in `State.rules` on purpose. The mutations never do, so nothing else
 // would notice if a rule were weakened or removed.
-import ./model/report { found, hour }
+import ./model/report { found, hour, resolved }
 
 const engineer = Role.engineer.rank()
 
@@ -10,12 +10,13 @@ fn dam_named(name: dam.DamName, next_id: Text? = none) -> Dam {
 
 fn storm_ending(end: Int) -> Storm { Storm { name: "March", ended_at: hour(end), readings: [] } }
 
-// Ann owns two dams, one above the other, and has reported a concern after a storm that ended at
+// Ann owns three dams, and has reported a concern after a storm that ended at
 // six.
 fn sample_state() -> State {
   var sample = State {}
   sample.dams.insert("upper", dam_named("Upper", next_id: "lower"))
   sample.dams.insert("lower", dam_named("Lower"))
+  sample.dams.insert("spare", dam_named("Spare"))
   sample.storms.insert("march", storm_ending(6))
   sample.reports.insert("seep", found(:concern, 7))
   sample.notes.insert("seep", Private("ann", "It's seeping."))
@@ -41,7 +42,7 @@ test "only an engineer can change the list of dams" {
   role = each(0, engineer)
   expect is_allowed("ann", role, db => db.dams.put(each("upper", "new"), dam_named("New")))
     == (role == engineer)
-  expect is_allowed("ann", role, db => db.dams.remove("upper")) == (role == engineer)
+  expect is_allowed("ann", role, db => db.dams.remove("spare")) == (role == engineer)
 }
 
 test "the next dam downstream is a listed dam" {
@@ -89,4 +90,12 @@ test "nobody can change or remove a report or its note" {
 test "a note belongs to whoever wrote it" {
   expect is_allowed("ann", db => db.notes.put("new", Private("ann", "Dry.")))
   expect not is_allowed("ann", db => db.notes.put("new", Private("bo", "Dry.")))
+}
+
+test "only an engineer can resolve a concern, and until then its dam can't be removed" {
+  settled = resolved(found(:concern, 7))
+  expect is_allowed("eve", engineer, db => db.reports.put("seep", settled))
+  expect not is_allowed("ann", db => db.reports.put(each("seep", "new"), settled))
+  expect not is_allowed("ann", db => db.reasons.put("seep", Private("ann", "Fine.")))
+  expect not is_allowed("eve", engineer, db => db.dams.remove("upper"))
 }

@@ -31,6 +31,11 @@ pub view AnswerIcon(answer: Answer) {
   }
 }
 
-pub view AnswerBadge(answer: Answer) {
-  <span class="badge answer {tone(answer)}"><AnswerIcon answer={answer}/>{label(answer)}</span>
+// `answer` is none for a dam that isn't on the roll.
+pub view AnswerBadge(answer: Answer?) {
+  if answer is some(given) {
+    <span class="badge {tone(given)}"><AnswerIcon answer={given}/>{label(given)}</span>
+  } else {
+    <span class="badge not-asked">"Not asked"</span>
+  }
 }

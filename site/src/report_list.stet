@@ -33,5 +33,13 @@ view ReportItem(report: ShownReport) {
     } else {
       <small class="muted">"Sent by an earlier owner, whose notes are private"</small>
     }
+    if report.resolution is some(resolution) {
+      <div class="resolution">
+        <small class="muted">
+          "Resolved by {resolution.engineer}, {locale.date_time(resolution.at)}"
+        </small>
+        if resolution.reason is some(reason) { <p class="note">{reason}</p> }
+      </div>
+    }
   </li>
 }

@@ -89,6 +89,15 @@ pub fn involved(roll: [Line]) -> List<Line> {
   roll.filter(line => line.is_on_roll() or line.concerns_above.any(id => sources.has(id)))
 }
 
+// Leaves out the dams that have nothing to do with this storm. What's left is on the roll, or has a
+// concern, or is downstream of one of those.
+pub fn relevant(roll: [Line]) -> List<Line> {
+  dams = Map.of(roll, line => (line.dam_id, line.dam))
+  sources = roll.filter(line => line.is_on_roll() or line.has_concern)
+  downstream = Set.of(sources.flat_map(line => river.below(dams, line.dam_id)))
+  roll.filter(line => line.is_on_roll() or line.has_concern or downstream.has(line.dam_id))
+}
+
 // Returns the dams on the roll that have this answer, with the most urgent first.
 pub fn ranked(roll: [Line], answer: Answer) -> List<Line> {
   claim is_permutation(

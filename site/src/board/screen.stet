@@ -5,10 +5,12 @@ import widgets/relative_time { RelativeTime }
 import ../../../src/boards
 import ../layout { Shell }
 import ./call_list { CallList }
+import ./concern_card { ConcernCard }
 import ./summary { Summary }
 
 view BoardScreen(id: Text) at "/storms/{id}" in Shell {
   live board = await Server.boards.board(id)
+  live dams = Map.of(@board.dams, dam => (dam.id, dam))
 
   <title>{@board.name}</title>
   <header>
@@ -24,5 +26,8 @@ view BoardScreen(id: Text) at "/storms/{id}" in Shell {
     </a>
   </header>
   <Summary tally={@board.tally}/>
+  for concern in @board.concerns {
+    <ConcernCard concern={concern} storm_id={id} dams={@dams}/>
+  }
   <CallList board={@board}/>
 }

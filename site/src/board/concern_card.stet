@@ -1,0 +1,73 @@
+// An open concern, with every dam that it flags.
+import icons { Icon }
+import locale
+import widgets/dialog
+import ../../../src/boards { BoardDam }
+import ../../../src/concerns { Concern }
+import ../badges { AnswerBadge }
+import ./call_list { Contact }
+
+pub view ConcernCard(concern: Concern, storm_id: Text, dams: Map<Text, BoardDam>) {
+  var is_resolving = false
+
+  dam = dams.get(concern.dam_id) else return
+
+  <div class="concern-card" role="group" aria-label="Concern at {dam.name}">
+    <div class="row">
+      <h2><Icon name={icons.triangle_alert}/>"Concern at {dam.name}"</h2>
+      <button
+        class="small end"
+        aria-label="Resolve the concern at {dam.name}"
+        on.click={@is_resolving = true}
+      >
+        "Resolve"
+      </button>
+    </div>
+    <p class="note">{concern.note}</p>
+    <p class="row byline">
+      <Contact dam={dam}/>
+      <span class="muted">"Seen {locale.date_time(concern.inspected_at)}"</span>
+      if concern.storm_id != storm_id {
+        <a href="/storms/{concern.storm_id}">"Reported after {concern.storm_name}"</a>
+      }
+    </p>
+    if concern.flagged_ids.is_empty() {
+      <p class="muted">"No listed dam lies below it."</p>
+    } else {
+      <ol class="chain" aria-label="Flagged downstream">
+        for id in concern.flagged_ids {
+          lower = dams.get(id) else continue
+          <li>
+            <Icon name={icons.arrow_right}/>
+            <strong>{lower.name}</strong>
+            <AnswerBadge answer={lower.answer}/>
+          </li>
+        }
+      </ol>
+    }
+  </div>
+  if @is_resolving {
+    <ResolveDialog concern={concern} dam_name={dam.name} on.close={@is_resolving = false}/>
+  }
+}
+
+view ResolveDialog(concern: Concern, dam_name: Text, on.close) {
+  <dialog.Dialog aria-label="Resolve a concern" on.close={on.close()}>
+    <form key={concern.id} on.submit={await Server.concerns.resolve(concern.id, form)}>
+      <h2>"Resolve the concern at {dam_name}?"</h2>
+      <p>
+        "It will stop flagging the dams below. The dam isn't all clear until its owner says so."
+      </p>
+      <div>
+        <label>
+          "What was found or done" <textarea name="reason" rows="3" required autofocus></textarea>
+        </label>
+        <small class="muted">"The owner who reported it can read this."</small>
+      </div>
+      <footer>
+        <button type="button" on.click={on.close()}>"Cancel"</button>
+        <button class="primary">"Resolve it"</button>
+      </footer>
+    </form>
+  </dialog.Dialog>
+}

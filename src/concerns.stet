@@ -1,0 +1,51 @@
+// The concerns that are open, and how an engineer resolves one.
+import calls
+import server/backend { Staff, Tx, User }
+import server/private_rows { Private }
+import ./access
+import ./model/report { Resolution }
+import ./model/river
+import ./state { State }
+
+pub type Reason = Text
+  where not it.is_blank() and it.char_count() <= 2_000, "Say why, in up to 2,000 characters."
+
+pub data Concern {
+  key id: Text,
+  dam_id: Text,
+  storm_id: Text,
+  storm_name: Text,
+  inspected_at: Moment,
+  note: Text,
+  flagged_ids: List<Text>,  // nearest first
+}
+
+// A dam is no safer because another storm has come, so these are from every storm. The one that
+// flags the most dams comes first.
+pub fn all_open(db: State, staff: Staff) -> List<Concern> {
+  dams = access.all_dams(db, staff)
+  found = access.open_concerns(db, staff).map((id, report) => Concern {
+    id,
+    dam_id: report.dam_id,
+    storm_id: report.storm_id,
+    storm_name: access.any_storm(db, staff, report.storm_id).name,
+    inspected_at: report.inspected_at,
+    note: access.private_text(User.of_staff(staff), db.notes.get(id)) else "",
+    flagged_ids: river.below(dams, report.dam_id),
+  })
+
+  found.sorted_by(concern => -concern.flagged_ids.size)
+}
+
+// A report never changes, so its id is enough to say what the engineer saw. A newer concern at the
+// same dam has another id, and stays open.
+export mutation resolve(staff: Staff, edit db: State, edit tx: Tx, id: Text, reason: Reason) {
+  var report = db.reports.get(id) else fail calls.not_found("There's no such concern.")
+  if not report.is_open_concern() {
+    fail calls.invalid("That concern has already been resolved.")
+  }
+
+  report.resolution = Resolution { engineer_id: staff.id, at: tx.now }
+  db.reasons.insert(id, Private(report.reporter_id, Text(reason)))
+  db.reports.put(id, report)
+}

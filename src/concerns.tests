@@ -1,0 +1,89 @@
+import calls { Seen }
+import test_tabs { css }
+import server/scenarios
+import ./boards { call_list, counts, open_board }
+import ./checks { check_at }
+import ./dams
+import ./main { play }
+import ./storms
+import ./valley { Valley, at, march_storm }
+
+with scenarios, test_tabs
+
+pub fn open_ids(valley: Valley) -> List<Text> {
+  valley.eve.send(Server.boards.board(valley.storm_id)).concerns.map(it => it.id)
+}
+
+test "a concern flags every dam downstream, even one that's cleared, until it's resolved" {
+  play(() => {
+    valley = Valley.after_storm()
+    valley.cy.send(valley.report("Mill", :all_clear))
+    valley.ann.send(valley.report("High Lake", :concern, note: "Muddy seepage."))
+    tab = open_board(valley)
+    expect tab.is_visible("Concern at High Lake") and tab.is_visible("Muddy seepage.")
+    expect tab.texts(css(".chain strong")) == ["Quarry", "Mill", "Town"]
+    expect tab.texts(css(".chain .badge")) == ["Not asked", "All clear", "Not asked"]
+    expect counts(tab) == "4 1 0 1 3"
+
+    tab.click("Resolve the concern at High Lake")
+    tab.type("What was found or done", "It's a spring.")
+    tab.click("Resolve it")
+    expect counts(tab) == "5 0 0 1 0" and call_list(tab).starts_with("High Lake")
+    expect valley.ann.open_tab("/").is_visible("It's a spring.")
+    expect valley.ann.send(valley.report("High Lake", :all_clear, time: "07:00")) fails e
+      and e.message.starts_with("That's before the concern was seen")
+    valley.ann.send(valley.report("High Lake", :all_clear, time: "08:30"))
+    expect check_at(valley.ann, "High Lake").answer == :all_clear
+  })
+}
+
+test "an owner can't end their own concern, and its dam can't be removed" {
+  play(() => {
+    valley = Valley.after_storm()
+    valley.bo.send(valley.report("Summit", :concern))
+    valley.bo.send(valley.report("Summit", :all_clear, time: "08:30"))
+    expect valley.bo.send(Server.concerns.resolve(open_ids(valley)[0], "Fine.")) fails e
+      and e.kind is :forbidden
+    removing = Server.dams.remove(valley.dam_id("Summit"), Seen.of(valley.details("Summit")))
+    expect valley.eve.send(removing) fails e
+      and e.message == "This dam has an open concern. Resolve that first."
+    expect counts(open_board(valley)) == "5 1 0 0 1"
+  })
+}
+
+test "a concern is resolved once, and a second at the same dam stays open" {
+  play(() => {
+    valley = Valley.after_storm()
+    valley.bo.send(valley.report("Summit", :concern))
+    resolving = Server.concerns.resolve(open_ids(valley)[0], "Debris cleared.")
+    valley.bo.send(valley.report("Summit", :concern, time: "08:30"))
+    valley.eve.send(resolving)
+    expect valley.eve.send(resolving) fails e
+      and e.message == "That concern has already been resolved."
+    expect check_at(valley.ann, "Orchard").concerns_above == ["Summit"]
+  })
+}
+
+test "a concern that's still open ranks the next storm's dams too" {
+  play(() => {
+    var valley = Valley.after_storm()
+    valley.bo.send(valley.report("Summit", :concern))
+    valley.ann.send(valley.report("High Lake", :all_clear))
+    second = storms.Details { ..march_storm(), name: "Second storm", ended_at: at("08:30") }
+    valley.storm_id = valley.eve.send(Server.storms.add(second))
+    tab = open_board(valley)
+    expect call_list(tab) == "Orchard, High Lake, Beaver, Summit, Mill, Lone Pond"
+    expect tab.is_visible("Reported after March storm")
+      and tab.is_visible("Has a concern from another storm")
+  })
+}
+
+test "the flags follow a correction to the river" {
+  play(() => {
+    valley = Valley.after_storm()
+    valley.bo.send(valley.report("Summit", :concern))
+    beaver = valley.dam_id("Beaver")
+    valley.change_dam("Summit", dam => { dam.next_id = beaver })
+    expect call_list(open_board(valley)) == "Beaver, Mill, High Lake, Orchard, Lone Pond"
+  })
+}
