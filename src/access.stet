@@ -24,8 +24,13 @@ pub fn any_storm(db: State, _: Staff, id: Str) -> Storm {
   db.storms.get(id) else fail calls.not_found("There's no such storm.")
 }
 
+pub fn open_storm(db: State, staff: Staff, id: Str) -> Storm {
+  if db.closings.has(id) { fail calls.invalid("This roll call has been closed.") }
+  any_storm(db, staff, id)
+}
+
 pub fn whole_roll(db: State, _: Staff, storm_id: Str, storm: Storm) -> List<Line> {
-  roll.relevant(lookups.roll_of(db, storm_id, storm))
+  db.closings.get(storm_id)?.lines else roll.relevant(lookups.roll_of(db, storm_id, storm))
 }
 
 // These are by report id.
@@ -49,6 +54,10 @@ pub fn own_lines(db: State, user: User, storm_id: Str, storm: Storm) -> List<Lin
 pub fn storm_to_answer(db: State, user: User, storm_id: Str, dam_id: Str) -> Storm {
   if not owns(db, user, dam_id) { fail calls.not_found("That isn't one of your dams.") }
   storm = db.storms.get(storm_id) else fail calls.not_found("There's no such storm.")
+  if db.closings.has(storm_id) {
+    fail calls.invalid("This roll call has been closed. If you're worried, phone the engineer.")
+  }
+
   if not own_lines(db, user, storm_id, storm).any(line => line.dam_id == dam_id) {
     fail calls.invalid(
       "This storm doesn't call for a check at that dam. If you're worried, phone the engineer."

@@ -28,6 +28,7 @@ pub BoardDam is fields.Fields
 pub data Board {
   name: Text,
   ended_at: Moment,
+  closed_at: Moment?,
   tally: Tally,
   concerns: List<Concern>,
   dams: List<BoardDam>,
@@ -38,12 +39,14 @@ pub data Board {
 export query board(staff: Staff, db: State, storm_id: Text) -> Board {
   storm = access.any_storm(db, staff, storm_id)
   lines = access.whole_roll(db, staff, storm_id, storm)
+  closed_at = db.closings.read(storm_id, closing => closing.at)
   names = Map.of(lines, line => (line.dam_id, Text(line.dam.name)))
   Board {
     name: storm.name,
     ended_at: storm.ended_at,
+    closed_at,
     tally: Tally(lines),
-    concerns: concerns.all_open(db, staff),
+    concerns: if closed_at is none { concerns.all_open(db, staff) } else { [] },
     dams: lines.map(line => BoardDam(db, names, line)),
     unanswered: roll.ranked(lines, :silent).map(line => BoardDam(db, names, line)),
     unreachable: roll.ranked(lines, :unreachable).map(line => BoardDam(db, names, line)),

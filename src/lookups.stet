@@ -30,4 +30,8 @@ pub fn reports_on(db: State, storm_id: Str, dam_id: Str) -> Map<Text, Report> {
 }
 
 // By id, newest first.
-pub fn open_storms(db: State) -> Map<Text, Storm> { db.storms.all().reversed().to_map() }
+pub fn open_storms(db: State) -> Map<Text, Storm> {
+  var storms = db.storms.all().reversed().to_map()
+  storms.retain((id, _) => not db.closings.has(id))
+  storms
+}

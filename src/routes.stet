@@ -5,6 +5,7 @@ import ./account
 import ./account_mail
 import ./boards
 import ./checks
+import ./closing
 import ./concerns
 import ./dams
 import ./people
@@ -24,6 +25,7 @@ pub fn add(edit router: backend.Router) {
   account.add_routes(edit router)
   boards.add_routes(edit router)
   checks.add_routes(edit router)
+  closing.add_routes(edit router)
   concerns.add_routes(edit router)
   dams.add_routes(edit router)
   people.add_routes(edit router)

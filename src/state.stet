@@ -7,6 +7,7 @@ import server/store
 import ./model/dam { Dam, place_key }
 import ./model/report { Report }
 import ./model/river
+import ./model/roll { Line }
 import ./model/storm { Storm }
 import ./roles { Role }
 
@@ -31,22 +32,30 @@ pub DamIndexes is store.Indexes<Text, Dam> {
 pub data ReportIndexes {
   storm: store.Index<Text>,
   storm_and_dam: store.Index<(Text, Text)>,
-  open_concern_at: store.Index<Text>,
+  open_concern_at: store.Index<Text>,  // by dam id
+  open_concern_in: store.Index<Text>,  // by storm id
 }
 
 pub ReportIndexes is store.Indexes<Text, Report> {
   fn add_keys(edit self, _id: Text, report: Report) {
     @storm.add(report.storm_id)
     @storm_and_dam.add((report.storm_id, report.dam_id))
-    if report.is_open_concern() { @open_concern_at.add(report.dam_id) }
+    if report.is_open_concern() {
+      @open_concern_at.add(report.dam_id)
+      @open_concern_in.add(report.storm_id)
+    }
   }
 }
+
+// A roll call as it stood when it was closed, so that later changes to the dams don't rewrite it.
+pub data Closing { at: Moment, lines: List<Line> }
 
 pub type State {
   // By user id. Show these to others, and not email addresses.
   pub names: store.Table<Text, UserName> = store.Table(),
-  pub dams: store.Table<Text, Dam, store.InMemory, DamIndexes> = store.Table(),           // by id
-  pub storms: store.Table<Text, Storm> = store.Table(),                                   // by id
+  pub dams: store.Table<Text, Dam, store.InMemory, DamIndexes> = store.Table(),  // by id
+  pub storms: store.Table<Text, Storm> = store.Table(),  // by id
+  pub closings: store.Table<Text, Closing> = store.Table(),  // by storm id
   pub reports: store.Table<Text, Report, store.InMemory, ReportIndexes> = store.Table(),  // by id
 
   // What the owner wrote, and why an engineer resolved their concern. Both are by report id, and
@@ -78,7 +87,7 @@ pub State is saved_state.Stored {
   // This runs after every change, whichever mutation, job or sign-up made it. If a rule is broken,
   // nothing is saved. Each `proved require` shows that no mutation even tries to break its rule.
   fn rules(before: State, after: State, edit tx: saved_state.Tx) {
-    State { names, dams, storms, reports, notes, reasons } = after
+    State { names, dams, storms, closings, reports, notes, reasons } = after
     is_engineer = roles.is_engineer(tx.role)
 
     only_own_name = names.all_changes(before.names, (member_id, _, _) => member_id == tx.user_id)
@@ -86,6 +95,7 @@ pub State is saved_state.Stored {
 
     leaves_office_work = dams.all_changes(before.dams, (_, _, _) => false)
       and storms.all_changes(before.storms, (_, _, _) => false)
+      and closings.all_changes(before.closings, (_, _, _) => false)
       and reasons.all_changes(before.reasons, (_, _, _) => false)
       and reports.all_new_values(before.reports, report => report.resolution, it => it is none)
     kept_office =
@@ -141,6 +151,22 @@ pub State is saved_state.Stored {
 
     kept_concerns = tx.keeps_rule("a dam that has an open concern isn't removed", concerns_stay)
     proved require kept_concerns
+
+    stays_closed = storms.all_changes(before.storms, (id, _, _) => not closings.has(id))
+      and reports.all_new_values(
+        before.reports,
+        report => report.storm_id,
+        id => not closings.has(id),
+      )
+    kept_closed = tx.keeps_rule("a closed roll call takes no reports or corrections", stays_closed)
+    proved require kept_closed
+
+    is_settled = closings.all_changes(before.closings, (id, _, closing) => {
+      closing is none or reports.count_by(it => it.open_concern_in, id) == 0
+    })
+
+    kept_settled = tx.keeps_rule("a roll call isn't closed while its concerns are open", is_settled)
+    proved require kept_settled
   }
 
   // These are checked after every change too, and on all the rows that a new release starts with.

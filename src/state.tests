@@ -18,6 +18,8 @@ fn sample_state() -> State {
   sample.dams.insert("lower", dam_named("Lower"))
   sample.dams.insert("spare", dam_named("Spare"))
   sample.storms.insert("march", storm_ending(6))
+  sample.storms.insert("january", storm_ending(1))
+  sample.closings.insert("january", Closing { at: hour(2), lines: [] })
   sample.reports.insert("seep", found(:concern, 7))
   sample.notes.insert("seep", Private("ann", "It's seeping."))
   sample
@@ -98,4 +100,17 @@ test "only an engineer can resolve a concern, and until then its dam can't be re
   expect not is_allowed("ann", db => db.reports.put(each("seep", "new"), settled))
   expect not is_allowed("ann", db => db.reasons.put("seep", Private("ann", "Fine.")))
   expect not is_allowed("eve", engineer, db => db.dams.remove("upper"))
+}
+
+test "only an engineer can close a roll call, and only once its concerns are resolved" {
+  closing = Closing { at: hour(12), lines: [] }
+  expect not is_allowed("eve", engineer, db => db.closings.put("march", closing))
+  expect is_allowed("eve", engineer, db => db.closings.put("january", closing))
+  expect not is_allowed("ann", db => db.closings.put("january", closing))
+}
+
+test "a closed roll call takes no reports or corrections" {
+  late = Report { ..found(:all_clear, 8), storm_id: "january" }
+  expect not is_allowed("ann", db => db.reports.put("new", late))
+  expect not is_allowed("eve", engineer, db => db.storms.put("january", storm_ending(2)))
 }

@@ -53,7 +53,7 @@ export mutation correct(
   details: Edit<Details>,
 ) -> Details {
   dams = access.all_dams(db, staff)
-  storm = checked(details.over(Details(access.any_storm(db, staff, id), dams)), tx.now)
+  storm = checked(details.over(Details(access.open_storm(db, staff, id), dams)), tx.now)
   db.storms.put(id, storm)
   Details(storm, dams)
 }

@@ -1,9 +1,9 @@
 // One storm's roll call, where an engineer spends the day after it.
-import icons { Icon }
 import locale
 import widgets/relative_time { RelativeTime }
 import ../../../src/boards
 import ../layout { Shell }
+import ./actions { Actions }
 import ./call_list { CallList }
 import ./concern_card { ConcernCard }
 import ./summary { Summary }
@@ -21,10 +21,13 @@ view BoardScreen(id: Text) at "/storms/{id}" in Shell {
         <RelativeTime at={@board.ended_at} is_past={true}/>
       </p>
     </hgroup>
-    <a class="button" href="/storms/{id}/correct">
-      <Icon name={icons.pencil}/>"Correct rainfall or time"
-    </a>
+    <Actions storm_id={id} board={@board}/>
   </header>
+  if @board.closed_at is some(closed_at) {
+    <p class="alert">
+      "This roll call was closed {locale.date_time(closed_at)}, and is shown as it stood then."
+    </p>
+  }
   <Summary tally={@board.tally}/>
   for concern in @board.concerns {
     <ConcernCard concern={concern} storm_id={id} dams={@dams}/>
