@@ -152,7 +152,10 @@ pub State is saved_state.Stored {
     kept_concerns = tx.keeps_rule("a dam that has an open concern isn't removed", concerns_stay)
     proved require kept_concerns
 
-    stays_closed = storms.all_changes(before.storms, (id, _, _) => not closings.has(id))
+    stays_closed = storms.all_changes(
+      before.storms,
+      (id, old_storm, _) => old_storm is none or not closings.has(id),
+    )
       and reports.all_new_values(
         before.reports,
         report => report.storm_id,

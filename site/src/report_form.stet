@@ -18,6 +18,7 @@ pub view ReportForm(storm_id: Text, dam_id: Text, dam_name: Text, on.close) {
   <form
     key={dam_id}
     on.submit={
+      // allow(unchecked-edit): The form starts blank, and adds a report without replacing any.
       await Server.checks.send_report(storm_id, dam_id, form)
       toasts.show("Your report on {dam_name} has been sent.", kind: :success)
       on.close()
