@@ -20,6 +20,8 @@ pub fn any_dam(db: State, _: Staff, id: Str) -> Dam {
   db.dams.get(id) else fail calls.not_found("That dam isn't on the list.")
 }
 
+pub fn all_storms(db: State, _: Staff) -> Map<Text, Storm> { db.storms.all().to_map() }
+
 pub fn any_storm(db: State, _: Staff, id: Str) -> Storm {
   db.storms.get(id) else fail calls.not_found("There's no such storm.")
 }

@@ -2,6 +2,7 @@
 import calls
 import server/backend { Password, Session, User }
 import ../share/joining { anyone_may_join }
+import ./access
 import ./account_mail
 import ./roles { Role }
 import ./state { database, State }
@@ -10,13 +11,14 @@ pub type UserName = state.UserName
 
 pub fn name_of(db: State, user_id: Str) -> Text { db.names.get(user_id) else "" }
 
-pub data Me { name: Text, is_engineer: Bool, is_admin: Bool }
+pub data Me { name: Text, is_engineer: Bool, is_admin: Bool, owns_dams: Bool }
 
 export query me(user: User, db: State) -> Me {
   Me {
     name: name_of(db, user.id),
     is_engineer: roles.is_engineer(user.role),
     is_admin: user.role >= Role.admin.rank(),
+    owns_dams: not access.own_dams(db, user).is_empty(),
   }
 }
 

@@ -8,6 +8,7 @@ import ./checks
 import ./closing
 import ./concerns
 import ./dams
+import ./overview
 import ./people
 import ./reset
 import ./state { database }
@@ -28,6 +29,7 @@ pub fn add(edit router: backend.Router) {
   closing.add_routes(edit router)
   concerns.add_routes(edit router)
   dams.add_routes(edit router)
+  overview.add_routes(edit router)
   people.add_routes(edit router)
   reset.add_routes(edit router)
   storms.add_routes(edit router)

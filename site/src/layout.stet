@@ -43,6 +43,11 @@ pub view Shell(children: view()) in Layout {
           <a href="/people" aria-current={if @section == "people" { "page" }}>
             <Icon name={icons.users}/>"People"
           </a>
+          if @me.owns_dams {
+            <a href="/your-dams" aria-current={if @section == "your-dams" { "page" }}>
+              <Icon name={icons.clipboard_check}/>"Your dams"
+            </a>
+          }
         </nav>
       }
       <div class="row end">

@@ -1,0 +1,46 @@
+import test_tabs { css }
+import server/scenarios
+import ./account { signed_in }
+import ./boards { counts }
+import ./closing { close_now }
+import ./main { play }
+import ./people
+import ./storms
+import ./valley { Valley, at, march_storm }
+
+with scenarios, test_tabs
+
+test "a new server tells the engineer where to begin" {
+  play(() => {
+    expect signed_in("admin").open_tab("/").is_visible("Begin with the dams")
+    expect Valley().eve.open_tab("/").is_visible("No roll call is open")
+  })
+}
+
+test "the first screen sums up each open roll call, and lists the closed ones" {
+  play(() => {
+    var valley = Valley.after_storm()
+    for name in ["Beaver", "Orchard"] { valley.ann.send(valley.report(name, :all_clear)) }
+    valley.cy.send(valley.report("Mill", :unreachable))
+    close_now(valley)
+    second = storms.Details { ..march_storm(), name: "Second storm", ended_at: at("07:00") }
+    valley.storm_id = valley.eve.send(Server.storms.add(second))
+    valley.bo.send(valley.report("Summit", :concern))
+
+    tab = valley.eve.open_tab("/")
+    expect tab.texts(css(".open-storm h2")) == ["Second storm"] and counts(tab) == "5 1 0 0 1"
+    expect tab.is_visible("Ended Mar 1, 2027, 7:00 AM · First to call: Orchard")
+    expect tab.texts(css("tbody tr > *")) == ["March storm", "Mar 1, 2027, 6:00 AM", "2", "1", "3"]
+  })
+}
+
+test "an engineer who is listed as a dam's owner is asked about it" {
+  play(() => {
+    valley = Valley.after_storm()
+    eve_id = people.id_of(valley.eve, "eve")
+    valley.change_dam("Lone Pond", dam => { dam.owner_id = eve_id })
+    tab = valley.eve.open_tab("/")
+    tab.click("Your dams")
+    expect tab.texts(css(".check h3")) == ["Lone Pond"]
+  })
+}
