@@ -7,6 +7,8 @@
 
 .alert { max-width: none }
 .badge.not-asked { color: var(--muted-foreground); background: none; box-shadow: inset 0 0 0 1px var(--border) }
+.dam-link { font: inherit; font-weight: 600; text-align: start }
+.dam-link:hover { text-decoration: underline }
 .account-link { display: flex; align-items: center; gap: .5rem; color: inherit; text-decoration: none }
 .short-form { max-width: 32rem }
 .long-form { max-width: 46rem }

@@ -5,6 +5,7 @@ import server/backend { Staff, User }
 import server/private_rows { Private }
 import ./lookups
 import ./model/dam { Dam }
+import ./model/phone_call { PhoneCall }
 import ./model/report { Report }
 import ./model/river { Dams }
 import ./model/roll { Line }
@@ -37,6 +38,11 @@ pub fn whole_roll(db: State, _: Staff, storm_id: Str, storm: Storm) -> List<Line
 
 // These are by report id.
 pub fn open_concerns(db: State, _: Staff) -> Map<Text, Report> { lookups.open_concerns(db) }
+
+// Gives the newest first.
+pub fn phone_calls(db: State, _: Staff, storm_id: Str, dam_id: Str) -> List<PhoneCall> {
+  db.phone_calls.all().under((storm_id, dam_id)).reversed().values()
+}
 
 // ## Owners
 

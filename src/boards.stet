@@ -4,6 +4,7 @@ import server/backend { Staff }
 import ./access
 import ./account
 import ./concerns { Concern }
+import ./follow_up { ShownCall }
 import ./model/dam { Inches }
 import ./model/report { Answer }
 import ./model/roll { Line, Tally }
@@ -25,6 +26,9 @@ pub data BoardDam {
 
 pub BoardDam is fields.Fields
 
+pub data RankedDam { key id: Text, last_call: ShownCall? }
+
+// The concerns and the two ranked lists refer to `dams` by id.
 pub data Board {
   name: Text,
   ended_at: Moment,
@@ -32,8 +36,8 @@ pub data Board {
   tally: Tally,
   concerns: List<Concern>,
   dams: List<BoardDam>,
-  unanswered: List<BoardDam>,
-  unreachable: List<BoardDam>,
+  unanswered: List<RankedDam>,
+  unreachable: List<RankedDam>,
 }
 
 export query board(staff: Staff, db: State, storm_id: Text) -> Board {
@@ -48,8 +52,15 @@ export query board(staff: Staff, db: State, storm_id: Text) -> Board {
     tally: Tally(lines),
     concerns: if closed_at is none { concerns.all_open(db, staff) } else { [] },
     dams: lines.map(line => BoardDam(db, names, line)),
-    unanswered: roll.ranked(lines, :silent).map(line => BoardDam(db, names, line)),
-    unreachable: roll.ranked(lines, :unreachable).map(line => BoardDam(db, names, line)),
+    unanswered: roll.ranked(lines, :silent).map(line => RankedDam(db, staff, storm_id, line)),
+    unreachable: roll.ranked(lines, :unreachable).map(line => RankedDam(db, staff, storm_id, line)),
+  }
+}
+
+fn RankedDam.new(db: State, staff: Staff, storm_id: Str, line: Line) -> RankedDam {
+  RankedDam {
+    id: line.dam_id,
+    last_call: follow_up.calls_about(db, staff, storm_id, line.dam_id).first(),
   }
 }
 

@@ -21,7 +21,7 @@ test "a concern flags every dam downstream, even one that's cleared, until it's 
     valley.ann.send(valley.report("High Lake", :concern, note: "Muddy seepage."))
     tab = open_board(valley)
     expect tab.is_visible("Concern at High Lake") and tab.is_visible("Muddy seepage.")
-    expect tab.texts(css(".chain strong")) == ["Quarry", "Mill", "Town"]
+    expect tab.texts(css(".chain button")) == ["Quarry", "Mill", "Town"]
     expect tab.texts(css(".chain .badge")) == ["Not asked", "All clear", "Not asked"]
     expect counts(tab) == "4 1 0 1 3"
 

@@ -8,6 +8,7 @@ import ./checks
 import ./closing
 import ./concerns
 import ./dams
+import ./follow_up
 import ./overview
 import ./people
 import ./reset
@@ -29,6 +30,7 @@ pub fn add(edit router: backend.Router) {
   closing.add_routes(edit router)
   concerns.add_routes(edit router)
   dams.add_routes(edit router)
+  follow_up.add_routes(edit router)
   overview.add_routes(edit router)
   people.add_routes(edit router)
   reset.add_routes(edit router)

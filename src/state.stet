@@ -5,6 +5,7 @@ import server/private_rows { Private }
 import server/saved_state
 import server/store
 import ./model/dam { Dam, place_key }
+import ./model/phone_call { PhoneCall }
 import ./model/report { Report }
 import ./model/river
 import ./model/roll { Line }
@@ -58,6 +59,9 @@ pub type State {
   pub closings: store.Table<Text, Closing> = store.Table(),  // by storm id
   pub reports: store.Table<Text, Report, store.InMemory, ReportIndexes> = store.Table(),  // by id
 
+  // By storm id, dam id and the call's own id.
+  pub phone_calls: store.Table<(Text, Text, Text), PhoneCall> = store.Table(),
+
   // What the owner wrote, and why an engineer resolved their concern. Both are by report id, and
   // belong to whoever made the report.
   pub notes: store.Table<Text, Private<Text>> = store.Table(),
@@ -87,7 +91,7 @@ pub State is saved_state.Stored {
   // This runs after every change, whichever mutation, job or sign-up made it. If a rule is broken,
   // nothing is saved. Each `proved require` shows that no mutation even tries to break its rule.
   fn rules(before: State, after: State, edit tx: saved_state.Tx) {
-    State { names, dams, storms, closings, reports, notes, reasons } = after
+    State { names, dams, storms, closings, reports, phone_calls, notes, reasons } = after
     is_engineer = roles.is_engineer(tx.role)
 
     only_own_name = names.all_changes(before.names, (member_id, _, _) => member_id == tx.user_id)
@@ -96,6 +100,7 @@ pub State is saved_state.Stored {
     leaves_office_work = dams.all_changes(before.dams, (_, _, _) => false)
       and storms.all_changes(before.storms, (_, _, _) => false)
       and closings.all_changes(before.closings, (_, _, _) => false)
+      and phone_calls.all_changes(before.phone_calls, (_, _, _) => false)
       and reasons.all_changes(before.reasons, (_, _, _) => false)
       and reports.all_new_values(before.reports, report => report.resolution, it => it is none)
     kept_office =

@@ -114,3 +114,10 @@ test "a closed roll call takes no reports or corrections" {
   expect not is_allowed("ann", db => db.reports.put("new", late))
   expect not is_allowed("eve", engineer, db => db.storms.put("january", storm_ending(2)))
 }
+
+test "only an engineer can log a call" {
+  (role, call) =
+    (each(0, engineer), PhoneCall { engineer_id: "ann", at: hour(12), outcome: :spoke })
+  expect is_allowed("ann", role, db => db.phone_calls.put(("march", "upper", "1"), call))
+    == (role == engineer)
+}

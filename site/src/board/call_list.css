@@ -10,7 +10,12 @@
 .about, .contact { display: grid; justify-items: start; overflow-wrap: anywhere }
 .about { grid-area: about }
 .contact { grid-area: contact; font-size: .875rem }
-.flag { display: flex; align-items: center; gap: .3rem; font-weight: 550; color: var(--destructive) }
+.last-call { display: flex; align-items: center; gap: .3rem; color: var(--primary-text) }
+
+/* The dam's button covers its whole row, apart from the phone number. */
+.dam-link::after { content: ""; position: absolute; inset: 0 }
+.ranked li:hover { background: var(--muted) }
+.contact :global(a) { position: relative }
 
 .beneath { grid-area: beneath; display: grid; margin: 0; text-align: end; white-space: nowrap }
 .beneath strong { font-size: 1.25rem; line-height: 1.1 }

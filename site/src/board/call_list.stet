@@ -1,12 +1,14 @@
 // The dams that nobody has seen since the storm, in the order to chase them.
 import icons { Icon }
-import locale
-import ../../../src/boards { Board, BoardDam }
+import widgets/relative_time { RelativeTime }
+import ../../../src/boards { Board, BoardDam, RankedDam }
+import ../../../src/follow_up { ShownCall }
+import ./dam_facts { Contact, Warnings, outcome_label, rain_summary }
 
 // A storm across the whole state may ask about a thousand dams.
 const page_size = 25
 
-pub view CallList(board: Board) {
+pub view CallList(board: Board, dams: Map<Text, BoardDam>, on.pick: Text) {
   <div class="stack unanswered">
     <hgroup>
       <h2>"No answer yet"</h2>
@@ -15,7 +17,7 @@ pub view CallList(board: Board) {
     if board.unanswered.is_empty() {
       <p class="empty">"No dam is waiting for an answer."</p>
     } else {
-      <RankedDams dams={board.unanswered}/>
+      <RankedDams ranking={board.unanswered} dams={dams} on.pick={on.pick(value)}/>
     }
   </div>
   if not board.unreachable.is_empty() {
@@ -24,29 +26,41 @@ pub view CallList(board: Board) {
         <h2>"Owners couldn't get there"</h2>
         <p>"Nobody has seen these since the storm. They're ranked in the same way."</p>
       </hgroup>
-      <RankedDams dams={board.unreachable}/>
+      <RankedDams ranking={board.unreachable} dams={dams} on.pick={on.pick(value)}/>
     </div>
   }
 }
 
-view RankedDams(dams: [BoardDam]) {
+view RankedDams(ranking: [RankedDam], dams: Map<Text, BoardDam>, on.pick: Text) {
   var limit = page_size
 
   <ol class="ranked">
-    for i, dam in dams[..min(@limit, dams.size)] { <RankedDam rank={i + 1} dam={dam}/> }
+    for i, ranked in ranking[..min(@limit, ranking.size)] {
+      dam = dams.get(ranked.id) else continue
+      <RankedRow rank={i + 1} dam={dam} last_call={ranked.last_call} on.pick={on.pick(ranked.id)}/>
+    }
   </ol>
-  if dams.size > @limit {
-    <button on.click={@limit = dams.size}>"Show all {dams.size}"</button>
+  if ranking.size > @limit {
+    <button on.click={@limit = ranking.size}>"Show all {ranking.size}"</button>
   }
 }
 
-view RankedDam(rank: Int, dam: BoardDam) {
+view RankedRow(rank: Int, dam: BoardDam, last_call: ShownCall?, on.pick) {
   <li class.flagged={not dam.concerns_above.is_empty()}>
     <span class="rank">"{rank}"</span>
     <div class="about">
-      <h3>{dam.name}</h3>
+      <h3><button class="plain dam-link" on.click={on.pick()}>{dam.name}</button></h3>
       <small class="muted rain">{rain_summary(dam)}</small>
       <Warnings dam={dam}/>
+      if last_call is some(call) {
+        <small class="last-call">
+          <Icon name={icons.phone_outgoing}/>
+          <span>
+            "{outcome_label(call.outcome)} · {call.engineer}, "
+            <RelativeTime at={call.at} is_past={true}/>
+          </span>
+        </small>
+      }
     </div>
     <div class="contact"><Contact dam={dam}/></div>
     <p class="beneath">
@@ -56,31 +70,4 @@ view RankedDam(rank: Int, dam: BoardDam) {
       </small>
     </p>
   </li>
-}
-
-pub fn rain_summary(dam: BoardDam) -> Text {
-  rain = if dam.rainfall is some(inches) { "{inches} in fell" } else { "no reading" }
-  "{dam.county} · {rain} · check at {dam.trigger} in"
-}
-
-pub view Warnings(dam: BoardDam) {
-  if not dam.concerns_above.is_empty() {
-    <small class="flag">
-      <Icon name={icons.flag}/>"Below the concern at {locale.list(dam.concerns_above)}"
-    </small>
-  }
-  if dam.has_concern and dam.answer != :concern {
-    <small class="flag">
-      <Icon name={icons.triangle_alert}/>"Has a concern from another storm"
-    </small>
-  }
-}
-
-pub view Contact(dam: BoardDam) {
-  if dam.owner is some(owner) {
-    <span>{owner}</span>
-  } else {
-    <span class="warning">"No owner to ask"</span>
-  }
-  if not dam.phone.is_blank() { <a class="phone" href="tel:{dam.phone}">{dam.phone}</a> }
 }

@@ -5,16 +5,21 @@ import widgets/dialog
 import ../../../src/boards { BoardDam }
 import ../../../src/concerns { Concern }
 import ../badges { AnswerBadge }
-import ./call_list { Contact }
+import ./dam_facts { Contact }
 
-pub view ConcernCard(concern: Concern, storm_id: Text, dams: Map<Text, BoardDam>) {
+pub view ConcernCard(concern: Concern, storm_id: Text, dams: Map<Text, BoardDam>, on.pick: Text) {
   var is_resolving = false
 
   dam = dams.get(concern.dam_id) else return
 
   <div class="concern-card" role="group" aria-label="Concern at {dam.name}">
     <div class="row">
-      <h2><Icon name={icons.triangle_alert}/>"Concern at {dam.name}"</h2>
+      <h2>
+        <Icon name={icons.triangle_alert}/>
+        <button class="plain dam-link" on.click={on.pick(concern.dam_id)}>
+          "Concern at {dam.name}"
+        </button>
+      </h2>
       <button
         class="small end"
         aria-label="Resolve the concern at {dam.name}"
@@ -39,7 +44,7 @@ pub view ConcernCard(concern: Concern, storm_id: Text, dams: Map<Text, BoardDam>
           lower = dams.get(id) else continue
           <li>
             <Icon name={icons.arrow_right}/>
-            <strong>{lower.name}</strong>
+            <button class="plain dam-link" on.click={on.pick(id)}>{lower.name}</button>
             <AnswerBadge answer={lower.answer}/>
           </li>
         }

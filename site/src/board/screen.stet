@@ -6,11 +6,13 @@ import ../layout { Shell }
 import ./actions { Actions }
 import ./call_list { CallList }
 import ./concern_card { ConcernCard }
+import ./dam_sheet { DamSheet }
 import ./summary { Summary }
 
 view BoardScreen(id: Text) at "/storms/{id}" in Shell {
   live board = await Server.boards.board(id)
   live dams = Map.of(@board.dams, dam => (dam.id, dam))
+  var picked_id: Text? = none
 
   <title>{@board.name}</title>
   <header>
@@ -30,7 +32,15 @@ view BoardScreen(id: Text) at "/storms/{id}" in Shell {
   }
   <Summary tally={@board.tally}/>
   for concern in @board.concerns {
-    <ConcernCard concern={concern} storm_id={id} dams={@dams}/>
+    <ConcernCard concern={concern} storm_id={id} dams={@dams} on.pick={@picked_id = value}/>
   }
-  <CallList board={@board}/>
+  <CallList board={@board} dams={@dams} on.pick={@picked_id = value}/>
+  if @picked_id is some(dam_id) and @dams.get(dam_id) is some(dam) {
+    <DamSheet
+      storm_id={id}
+      dam={dam}
+      is_open={@board.closed_at is none}
+      on.close={@picked_id = none}
+    />
+  }
 }

@@ -1,0 +1,1 @@
+.flag { display: flex; align-items: center; gap: .3rem; font-weight: 550; color: var(--destructive) }

@@ -1,0 +1,68 @@
+// All that's known about one dam in a roll call, in a drawer beside the board.
+import icons { Icon }
+import locale
+import widgets/dialog
+import ../../../src/boards { BoardDam }
+import ../../../src/follow_up { ShownCall }
+import ../../../src/model/phone_call { Outcome }
+import ../badges { AnswerBadge }
+import ../report_list { ReportList }
+import ./dam_facts { Contact, Warnings, outcome_label, rain_summary }
+
+pub view DamSheet(storm_id: Text, dam: BoardDam, is_open: Bool, on.close) {
+  live record = Server.follow_up.record(storm_id, dam.id)
+
+  <dialog.Sheet side={:right} aria-label={dam.name} on.close={on.close()}>
+    <div class="stack">
+      <div class="row">
+        <h2>{dam.name}</h2>
+        <AnswerBadge answer={dam.answer}/>
+        <button class="ghost icon end" aria-label="Close" on.click={on.close()}>
+          <Icon name={icons.x}/>
+        </button>
+      </div>
+      <div>
+        <p class="muted">{rain_summary(dam)}</p>
+        <Warnings dam={dam}/>
+      </div>
+      <p class="row">
+        <Contact dam={dam}/>
+        if is_open { <a class="end" href="/dams/{dam.id}">"Edit dam"</a> }
+      </p>
+      if @record is some(record) {
+        <h3>"Reports"</h3>
+        if record.reports.is_empty() {
+          <p class="muted">"There's no report for this storm."</p>
+        } else {
+          <ReportList reports={record.reports}/>
+        }
+        <h3>"Calls to the owner"</h3>
+        if is_open { <CallButtons storm_id={storm_id} dam_id={dam.id}/> }
+        <CallLog calls={record.calls}/>
+      }
+    </div>
+  </dialog.Sheet>
+}
+
+view CallButtons(storm_id: Text, dam_id: Text) {
+  <div class="row" role="group" aria-label="Log a call">
+    for outcome in Outcome.all {
+      <button class="small" on.click={await Server.follow_up.log_call(storm_id, dam_id, outcome)}>
+        {outcome_label(outcome)}
+      </button>
+    }
+  </div>
+}
+
+view CallLog(calls: [ShownCall]) {
+  if calls.is_empty() { <p class="muted">"No call has been logged."</p> }
+  <ul class="list calls">
+    for i, call in calls key i {
+      <li>
+        <div>
+          {outcome_label(call.outcome)}<small>"{call.engineer}, {locale.date_time(call.at)}"</small>
+        </div>
+      </li>
+    }
+  </ul>
+}

@@ -1,0 +1,52 @@
+import test_tabs { css }
+import server/scenarios { becomes_true }
+import ./account { signed_in }
+import ./boards { counts, open_board }
+import ./closing { close_now }
+import ./main { play }
+import ./valley { Valley }
+
+with scenarios, test_tabs
+
+test "another engineer sees the last call to a dam, which stays unanswered" {
+  play(() => {
+    valley = Valley.after_storm()
+    (tab, other) = (open_board(valley), signed_in("admin").open_tab("/storms/{valley.storm_id}"))
+    tab.click(css(".ranked button", text: "Summit"))
+    tab.click("Nobody picked up")
+    tab.click("Left a message")
+    expect tab.texts(css(".calls small"))
+      == ["eve, Mar 1, 2027, 9:00 AM", "eve, Mar 1, 2027, 9:00 AM"]
+    expect becomes_true(
+      15s,
+      () => other.count(css(".ranked li:nth-child(3)"), showing: "Left a message · eve") == 1,
+    )
+    expect other.count(css(".last-call")) == 1 and counts(other) == "6 0 0 0 0"
+  })
+}
+
+test "an engineer reads all of a dam's reports, newest first" {
+  play(() => {
+    valley = Valley.after_storm()
+    valley.ann.send(valley.report("Beaver", :all_clear, time: "07:00", note: "Dry."))
+    valley.ann.send(valley.report("Beaver", :unreachable, note: "The bridge is out."))
+    valley.ann.send(valley.report("Orchard", :all_clear))
+    tab = open_board(valley)
+    tab.click(css(".ranked button", text: "Beaver"))
+    expect tab.texts(css("dialog .note")) == ["The bridge is out.", "Dry."]
+    expect tab.texts(css(".inspected"))
+      == ["Tried Mar 1, 2027, 8:00 AM", "Inspected Mar 1, 2027, 7:00 AM"]
+  })
+}
+
+test "no call is logged once the roll call is closed" {
+  play(() => {
+    valley = Valley.after_storm()
+    close_now(valley)
+    tab = open_board(valley)
+    tab.click(css(".ranked button", text: "Summit"))
+    expect tab.is_visible("No call has been logged.") and not tab.is_visible("Left a message")
+    logging = Server.follow_up.log_call(valley.storm_id, valley.dam_id("Summit"), :spoke)
+    expect valley.eve.send(logging) fails e and e.message == "This roll call has been closed."
+  })
+}
