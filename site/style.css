@@ -14,6 +14,7 @@
 .long-form { max-width: 46rem }
 .field-grid { display: grid; grid-template-columns: repeat(auto-fit, minmax(min(18rem, 100%), 1fr)); gap: 1rem 1.25rem }
 .signed-out { visibility: hidden }
+.roomy { gap: 1.75rem }
 .note { white-space: pre-wrap; overflow-wrap: anywhere }
 
 .with-aside { display: grid; grid-template-columns: minmax(0, 1fr); align-items: start; gap: 2.5rem }

@@ -18,6 +18,7 @@ pub data BoardDam {
   rainfall: Inches?,
   owner: Text?,
   phone: Text,
+  next_id: Text?,
   answer: Answer?,  // none if it isn't on the roll
   has_concern: Bool,
   concerns_above: List<Text>,  // dams' names
@@ -73,6 +74,7 @@ fn BoardDam.new(db: State, dam_names: Map<Text, Text>, line: Line) -> BoardDam {
     rainfall: line.rainfall,
     owner: line.dam.owner_id.map(id => account.name_of(db, id)),
     phone: line.dam.phone,
+    next_id: line.dam.next_id,
     answer: if line.is_on_roll() { line.answer } else { none },
     has_concern: line.has_concern,
     concerns_above: line.concerns_above.filter_map(id => dam_names.get(id)),

@@ -1,5 +1,3 @@
-.out-of-reach { margin-top: 2rem }
-
 .ranked { margin: 0; padding: 0; overflow: hidden; list-style: none; background: var(--card); border: 1px solid var(--border); border-radius: calc(var(--radius) * 1.5) }
 .ranked li { position: relative; display: grid; grid-template: "rank about contact beneath" / 2rem minmax(0, 1fr) 12rem 4.75rem; align-items: center; gap: .25rem .875rem; padding: .75rem 1rem; break-inside: avoid }
 .ranked li + li { border-top: 1px solid var(--border) }

@@ -7,6 +7,7 @@ import ./actions { Actions }
 import ./call_list { CallList }
 import ./concern_card { ConcernCard }
 import ./dam_sheet { DamSheet }
+import ./river_map { RiverMap }
 import ./summary { Summary }
 
 view BoardScreen(id: Text) at "/storms/{id}" in Shell {
@@ -31,10 +32,15 @@ view BoardScreen(id: Text) at "/storms/{id}" in Shell {
     </p>
   }
   <Summary tally={@board.tally}/>
-  for concern in @board.concerns {
-    <ConcernCard concern={concern} storm_id={id} dams={@dams} on.pick={@picked_id = value}/>
-  }
-  <CallList board={@board} dams={@dams} on.pick={@picked_id = value}/>
+  <div class="with-aside">
+    <div class="stack roomy">
+      for concern in @board.concerns {
+        <ConcernCard concern={concern} storm_id={id} dams={@dams} on.pick={@picked_id = value}/>
+      }
+      <CallList board={@board} dams={@dams} on.pick={@picked_id = value}/>
+    </div>
+    <aside class="stack"><RiverMap dams={@dams} on.pick={@picked_id = value}/></aside>
+  </div>
   if @picked_id is some(dam_id) and @dams.get(dam_id) is some(dam) {
     <DamSheet
       storm_id={id}

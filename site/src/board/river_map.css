@@ -1,0 +1,16 @@
+.river { display: flex; align-items: start; gap: .5rem; padding: .5rem 1rem .5rem .75rem; background: var(--card); border: 1px solid var(--border); border-radius: calc(var(--radius) * 1.5); break-inside: avoid }
+
+svg { flex: none; height: auto }
+path { fill: none; stroke: light-dark(#9ccbe6, #35627f); stroke-width: 4 }
+path.threatened { stroke: var(--destructive) }
+
+circle { fill: var(--card); stroke: var(--card); stroke-width: 2 }
+circle.silent { stroke: var(--foreground); r: 6px }
+circle.concern { fill: var(--destructive); r: 10px }
+circle.unreachable { fill: var(--warning-mark); r: 8px }
+circle.all_clear { fill: var(--success-mark); r: 8px }
+circle.not-asked { fill: var(--input); r: 5px }
+
+ol { flex: 1; min-width: 0; margin: 0; padding: 0; list-style: none }
+li { display: flex; align-items: center; justify-content: space-between; gap: .75rem; height: 2.25rem; margin: 0; white-space: nowrap }
+li button { display: block; min-width: 0; overflow: hidden; font-size: .875rem; font-weight: 500; text-overflow: ellipsis; white-space: nowrap }
