@@ -5,10 +5,11 @@ import ./access
 import ./account
 import ./concerns { Concern }
 import ./follow_up { ShownCall }
-import ./model/dam { Inches }
+import ./model/dam { Inches, place_key }
 import ./model/report { Answer }
 import ./model/roll { Line, Tally }
 import ./state { State }
+import ./storms { CountyRain }
 
 pub data BoardDam {
   key id: Text,
@@ -29,12 +30,17 @@ pub BoardDam is fields.Fields
 
 pub data RankedDam { key id: Text, last_call: ShownCall? }
 
+pub data CountyTotal { key county: Text, inches: Inches?, dams_asked: Int }
+
+pub CountyTotal is fields.Fields
+
 // The concerns and the two ranked lists refer to `dams` by id.
 pub data Board {
   name: Text,
   ended_at: Moment,
   closed_at: Moment?,
   tally: Tally,
+  counties: List<CountyTotal>,
   concerns: List<Concern>,
   dams: List<BoardDam>,
   unanswered: List<RankedDam>,
@@ -51,11 +57,25 @@ export query board(staff: Staff, db: State, storm_id: Text) -> Board {
     ended_at: storm.ended_at,
     closed_at,
     tally: Tally(lines),
+    counties: county_totals(storms.by_county(storm.readings, access.all_dams(db, staff)), lines),
     concerns: if closed_at is none { concerns.all_open(db, staff) } else { [] },
     dams: lines.map(line => BoardDam(db, names, line)),
     unanswered: roll.ranked(lines, :silent).map(line => RankedDam(db, staff, storm_id, line)),
     unreachable: roll.ranked(lines, :unreachable).map(line => RankedDam(db, staff, storm_id, line)),
   }
+}
+
+fn county_totals(rainfall: [CountyRain], lines: [Line]) -> List<CountyTotal> {
+  var asked = Map<Text, Int>()
+  for line in lines {
+    if line.is_asked { asked.get_or_insert(place_key(line.dam.county), 0) += 1 }
+  }
+
+  rainfall.map(row => CountyTotal {
+    county: row.county,
+    inches: row.inches,
+    dams_asked: asked.get(place_key(row.county)) else 0,
+  })
 }
 
 fn RankedDam.new(db: State, staff: Staff, storm_id: Str, line: Line) -> RankedDam {

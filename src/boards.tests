@@ -2,6 +2,7 @@
 import tasks
 import test_tabs { BrowserTab, css }
 import server/scenarios { becomes_true }
+import ./dams { column }
 import ./main { play }
 import ./valley { Valley, at }
 
@@ -99,5 +100,33 @@ test "the rivers are drawn from top to bottom, and are red just below a concern"
     }
 
     expect tab.attribute(css("circle.all_clear"), "cy") == "126"
+  })
+}
+
+test "a table has every answer, and shows the flag on a dam that's cleared" {
+  play(() => {
+    valley = Valley.after_storm()
+    valley.ann.send(valley.report("Orchard", :all_clear))
+    valley.bo.send(valley.report("Summit", :concern))
+    tab = open_board(valley)
+    tab.click("Every answer")
+    expect tab.texts(css("tbody button")).join(",")
+      == "Beaver,High Lake,Lone Pond,Mill,Orchard,Quarry,Summit,Town"
+    expect column(tab, 2)[3..].join(",") == "No answer,All clear,Not asked,Concern,Not asked"
+    expect column(tab, 5).join(" ") == "2.50 3.50 3.00 2.50 2.50 3.50 3.50 3.00"
+    expect column(tab, 1)[4].ends_with("Below the concern at Summit")
+  })
+}
+
+test "a county that has no reading is pointed out" {
+  play(() => {
+    valley = Valley.after_storm()
+    expect open_board(valley).count(css(".alert")) == 0
+    valley.correct_storm(storm => { storm.rainfall[2].inches = none })
+    tab = open_board(valley)
+    expect tab.has_text(css(".alert"), "There's no reading for Cedar, so no owner there")
+    tab.click("Rainfall")
+    expect tab.texts(css("tbody tr > *")).join(" ")
+      == "Alder 3.50 2 Birch 2.50 3 Cedar No reading 0"
   })
 }

@@ -18,7 +18,7 @@ fn Details.new(storm: Storm, dams: Dams) -> Details {
 }
 
 // Returns a row for each county that has a reading or a dam, in alphabetical order.
-fn by_county(readings: [Reading], dams: Dams) -> List<CountyRain> {
+pub fn by_county(readings: [Reading], dams: Dams) -> List<CountyRain> {
   var rows = Map.of(
     readings,
     it => (place_key(it.county), CountyRain { county: it.county, inches: it.inches }),

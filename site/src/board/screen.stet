@@ -1,7 +1,8 @@
 // One storm's roll call, where an engineer spends the day after it.
 import locale
 import widgets/relative_time { RelativeTime }
-import ../../../src/boards
+import widgets/tabs
+import ../../../src/boards { Board, BoardDam }
 import ../layout { Shell }
 import ./actions { Actions }
 import ./call_list { CallList }
@@ -9,8 +10,15 @@ import ./concern_card { ConcernCard }
 import ./dam_sheet { DamSheet }
 import ./river_map { RiverMap }
 import ./summary { Summary }
+import ./tables { DamTable, RainfallTable }
 
-view BoardScreen(id: Text) at "/storms/{id}" in Shell {
+table Tab  | title: Str {
+  calls    | "Call list"
+  dams     | "Every answer"
+  rainfall | "Rainfall"
+}
+
+view BoardScreen(id: Text, edit tab: Tab = :calls) at "/storms/{id}" in Shell {
   live board = await Server.boards.board(id)
   live dams = Map.of(@board.dams, dam => (dam.id, dam))
   var picked_id: Text? = none
@@ -32,15 +40,23 @@ view BoardScreen(id: Text) at "/storms/{id}" in Shell {
     </p>
   }
   <Summary tally={@board.tally}/>
-  <div class="with-aside">
-    <div class="stack roomy">
-      for concern in @board.concerns {
-        <ConcernCard concern={concern} storm_id={id} dams={@dams} on.pick={@picked_id = value}/>
-      }
-      <CallList board={@board} dams={@dams} on.pick={@picked_id = value}/>
-    </div>
-    <aside class="stack"><RiverMap dams={@dams} on.pick={@picked_id = value}/></aside>
-  </div>
+  if @board.closed_at is none { <MissingReadings storm_id={id} board={@board}/> }
+  <tabs.Tabs
+    id="board"
+    aria-label="Views of the roll call"
+    items={Tab.all}
+    selected={@tab}
+    on.select={@tab = value}
+  >
+    view label(item) { {item.title} }
+  </tabs.Tabs>
+  <tabs.Panel id="board">
+    match @tab {
+      :calls => <CallsTab storm_id={id} board={@board} dams={@dams} on.pick={@picked_id = value}/>
+      :dams => <DamTable dams={@board.dams} on.pick={@picked_id = value}/>
+      :rainfall => <RainfallTable counties={@board.counties}/>
+    }
+  </tabs.Panel>
   if @picked_id is some(dam_id) and @dams.get(dam_id) is some(dam) {
     <DamSheet
       storm_id={id}
@@ -48,5 +64,36 @@ view BoardScreen(id: Text) at "/storms/{id}" in Shell {
       is_open={@board.closed_at is none}
       on.close={@picked_id = none}
     />
+  }
+}
+
+view CallsTab(storm_id: Text, board: Board, dams: Map<Text, BoardDam>, on.pick: Text) {
+  <div class="with-aside">
+    <div class="stack roomy">
+      for concern in board.concerns {
+        <ConcernCard concern={concern} storm_id={storm_id} dams={dams} on.pick={on.pick(value)}/>
+      }
+      <CallList board={board} dams={dams} on.pick={on.pick(value)}/>
+    </div>
+    <aside class="stack"><RiverMap dams={dams} on.pick={on.pick(value)}/></aside>
+  </div>
+}
+
+// A county that was forgotten would otherwise look just like one that stayed dry.
+view MissingReadings(storm_id: Text, board: Board) {
+  live missing = board.counties.filter(row => row.inches is none).map(row => row.county)
+  live places: Text = if @missing.size <= 4 {
+    locale.list(@missing)
+  } else {
+    "{@missing.size} counties"
+  }
+
+  if not @missing.is_empty() {
+    <p class="alert warning">
+      <span>
+        "There's no reading for {@places}, so no owner there has been asked. "
+        <a href="/storms/{storm_id}/correct">"Add rainfall"</a>
+      </span>
+    </p>
   }
 }
