@@ -67,8 +67,11 @@ const only_for_admins = """
 fn set_up_users(name: Str) -> Customer {
   (user, signed_out, admin) = (joined(name), joined("old-{name}"), signed_in("admin"))
   expect signed_out.post("/_calls/sign_out", "").status() == 204
+
+  // Engineers are mailed about every owner's concerns, so they aren't named after one of them.
+  number = access_test.names.find(name) else panic("that's one of the names")
   ((clerk, _), (leaver, leaver_id)) =
-    (invited("clerk-{name}", :engineer), invited("left-{name}", :engineer))
+    (invited("clerk-{number}", :engineer), invited("left-{number}", :engineer))
   report_on_own_dam(admin, user, name)
   admin.send(Server.people.invite(name, "unwanted-{name}@example.com", :owner))
   admin.send(Server.people.withdraw(people.id_of(admin, "unwanted-{name}")))

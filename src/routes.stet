@@ -9,6 +9,7 @@ import ./closing
 import ./concerns
 import ./dams
 import ./follow_up
+import ./letters
 import ./overview
 import ./people
 import ./reset
@@ -38,6 +39,7 @@ pub fn add(edit router: backend.Router) {
   backend.add_sign_out(edit router, database)
   router.background(() => account_mail.send_codes(database))
   router.background(() => account_mail.send_links(database))
+  router.background(() => letters.deliver_all())
 }
 
 // Says who sent each request.

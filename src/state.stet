@@ -10,6 +10,7 @@ import ./model/report { Report }
 import ./model/river
 import ./model/roll { Line }
 import ./model/storm { Storm }
+import ./notices
 import ./roles { Role }
 
 // A form shows the message that follows each `where`.
@@ -87,6 +88,10 @@ pub State is saved_state.Stored {
   keeps_members = true
   keeps_jobs = true
   staff_role = Role.engineer.rank()  // The lowest rank for an export that takes `Staff`.
+
+  fn add_to_change(before: State, edit after: State, edit tx: saved_state.Tx) {
+    notices.send_new(before, after, edit tx)
+  }
 
   // This runs after every change, whichever mutation, job or sign-up made it. If a rule is broken,
   // nothing is saved. Each `proved require` shows that no mutation even tries to break its rule.

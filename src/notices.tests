@@ -1,0 +1,79 @@
+import server/scenarios { Checkpoint, checkpoint, kill, last_as_reply, start, wait }
+import ./main { play }
+import ./people
+import ./storms
+import ./valley { Valley, at, march_storm }
+
+with scenarios
+
+// Returns the listed lines of each mail that they've been sent.
+fn mail_to(name: Str, since: Checkpoint) -> List<Text> {
+  wait(30s)
+  sent = since.outgoing_calls("MAIL {name}@example.com")
+  List.filled_by(sent.size, i => {
+    body = copy last_as_reply(sent[..=i]).body
+    expect not body.contains("I looked.")  // That's the note on each of these scenes' reports.
+    body.lines().filter(line => line.starts_with("- ")).join(" ")
+  })
+}
+
+fn once_mail_has_gone() -> Checkpoint {
+  wait(30s)
+  checkpoint()
+}
+
+test "a storm mails just the owners that it affected, once each" {
+  play(() => {
+    (valley, since) = (Valley(), once_mail_has_gone())
+    var storm = march_storm()
+    storm.rainfall[1].inches = 1
+    _ = valley.eve.send(Server.storms.add(storm))
+    expect mail_to("ann", since)
+      == ["- High Lake needs a check after March storm. - Orchard needs a check after March storm."]
+    expect mail_to("bo", since) == ["- Summit needs a check after March storm."]
+    expect mail_to("cy", since).is_empty() and mail_to("eve", since).is_empty()
+  })
+}
+
+test "a correction mails only those whom it asks for something new" {
+  play(() => {
+    valley = Valley.after_storm()
+    valley.ann.send(valley.report("Beaver", :all_clear, time: "07:00"))
+    since = once_mail_has_gone()
+    valley.correct_storm(storm => {
+      storm.rainfall[0].inches = 4
+      storm.ended_at = at("07:30")
+    })
+
+    expect mail_to("bo", since) == ["- Quarry needs a check after March storm."]
+    expect mail_to("ann", since) == ["- Beaver needs a check after March storm."]
+    expect mail_to("cy", since).is_empty()
+    cy_id = people.id_of(valley.eve, "cy")
+    valley.change_dam("Lone Pond", dam => { dam.owner_id = cy_id })
+    expect mail_to("cy", since) == ["- Lone Pond needs a check after March storm."]
+  })
+}
+
+test "a concern mails the engineers and the owners below it, even if the server is killed" {
+  play(() => {
+    (valley, since) = (Valley.after_storm(), once_mail_has_gone())
+    valley.bo.send(valley.report("Summit", :concern))
+    kill()
+    start([])
+    for name in ["eve", "admin"] {
+      expect mail_to(name, since) == ["- There's a concern at Summit, in Alder."]
+    }
+
+    expect mail_to("ann", since) == ["- Orchard is below the concern at Summit."]
+    expect mail_to("bo", since).is_empty() and mail_to("cy", since).is_empty()
+  })
+}
+
+test "someone whose account is disabled gets no mail" {
+  play(() => {
+    (valley, since) = (Valley(), once_mail_has_gone())
+    valley.eve.send(Server.people.set_disabled(people.id_of(valley.eve, "bo"), true))
+    _ = valley.eve.send(Server.storms.add(march_storm()))
+    expect mail_to("bo", since).is_empty()
+  })
+}
