@@ -80,7 +80,8 @@ fn set_up_users(name: Str) -> Customer {
     staff: [copy admin, copy clerk],  // They may see every user's data.
     staff_only: [
       "/_calls/people/*", "/_calls/boards/*", "/_calls/closing/*", "/_calls/concerns/*",
-      "/_calls/dams/*", "/_calls/follow_up/*", "/_calls/overview/*", "/_calls/storms/*",
+      "/_calls/dams/*", "/_calls/follow_up/*", "/_calls/importing/*", "/_calls/overview/*",
+      "/_calls/storms/*",
     ],
     refused: [(signed_out, "/_calls/account/me"), (clerk, only_for_admins)],
     leavers: [(leaver, admin.new_call(Server.people.set_disabled(leaver_id, true)))],

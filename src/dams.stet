@@ -90,7 +90,7 @@ export mutation remove(staff: Staff, edit db: State, id: Text, seen: Seen<Detail
   db.dams.remove(id)
 }
 
-fn save(edit db: State, tx: Tx, id: Str, details: Details) {
+pub fn save(edit db: State, tx: Tx, id: Str, details: Details) {
   Details { name, county, trigger, next_id, owner_id, phone } = details
   if db.dams.find(it => it.place, (place_key(name), place_key(county))) is some((other_id, _))
       and other_id != id {

@@ -9,6 +9,7 @@ import ./closing
 import ./concerns
 import ./dams
 import ./follow_up
+import ./importing
 import ./letters
 import ./overview
 import ./people
@@ -32,6 +33,7 @@ pub fn add(edit router: backend.Router) {
   concerns.add_routes(edit router)
   dams.add_routes(edit router)
   follow_up.add_routes(edit router)
+  importing.add_routes(edit router)
   overview.add_routes(edit router)
   people.add_routes(edit router)
   reset.add_routes(edit router)

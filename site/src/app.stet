@@ -7,6 +7,7 @@ import ./board/screen
 import ./dam_screens
 import ./dams_screen
 import ./home_screen
+import ./import_screen
 import ./people_screen
 import ./reset_screens
 import ./sign_in { Welcome }

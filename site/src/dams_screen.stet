@@ -22,6 +22,7 @@ view DamsScreen() at "/dams" in Shell {
       <h1>"Dams"</h1>
       <p>"The rainfall that calls for a check at each, and where its water goes."</p>
     </hgroup>
+    <a class="button" href="/dams/import"><Icon name={icons.clipboard_paste}/>"Import"</a>
     <a class="button primary" href="/dams/new"><Icon name={icons.plus}/>"Add a dam"</a>
   </header>
   <DataTable table={@table} label="Dams" empty="No dams are listed yet.">

@@ -1,0 +1,54 @@
+import test_tabs
+import server/scenarios
+import ./main { play }
+import ./people
+import ./valley { Valley }
+
+with scenarios
+
+test "an engineer pastes rows that lead to each other, and to a listed dam" with test_tabs {
+  play(() => {
+    valley = Valley()
+    tab = valley.eve.open_tab("/dams/import")
+    rows = "Name,County,Inches,Downstream,Owner,Phone\nTop,Dale,1.5,middle,Bo@example.com,555-0111\nMiddle,Dale,2,Town,,"
+    tab.type("Rows, beginning with their headings", rows.replace(",", each(",", "\t")))
+    tab.click("Import")
+    expect tab.is_visible("Added 2 dams.")
+    expect valley.details("Middle").next_id == valley.dam_id("Town")
+    expect valley.details("Top") == Details {
+      name: "Top",
+      county: "Dale",
+      trigger: 1.5,
+      next_id: valley.dam_id("Middle"),
+      owner_id: people.id_of(valley.eve, "bo"),
+      phone: "555-0111",
+    }
+  })
+}
+
+fn importing(rows: Str) -> calls.ExportCall<Int> {
+  Server.importing.add_dams("name,county,inches,downstream,owner\n{rows}")
+}
+
+test "a wrong row is pointed out, and nothing is added" {
+  play(() => {
+    eve = Valley().eve
+    mistakes: [(Str, Str)] = [
+      ("", "Paste a row of headings"),
+      ("A,Dale,1,,\nB,Dale,lots,,", "line 3"),
+      ("A,Dale,0,,", "Enter from 0.01 to 99 inches."),
+      ("A,Dale,1,,\na,dale,2,,", "Line 3: That county already has a dam by this name."),
+      ("A,Dale,1,Nowhere,", "Line 2: The dam downstream isn't on the list"),
+      ("A,Dale,1,B,\nB,Dale,1,A,", "Line 2: The river would run in a circle."),
+      ("A,Dale,1,,mal@example.com", "Line 2: That owner has no account."),
+      ("Mill,Dale,1,,\nA,Dale,1,Mill,", "Line 3: Several dams have that downstream name."),
+    ]
+
+    for (rows, message) in mistakes {
+      expect eve.send(importing(rows)) fails e and e.message.contains(message)
+    }
+
+    expect eve.send(Server.dams.list()).size == 8
+    expect eve.send(importing("Mill,Dale,1,,\nA,Dale,1,Mill (Birch),")) == 2
+  })
+}
