@@ -8,6 +8,7 @@ import ./people { invited }
 import ./valley { Valley, march_storm }
 import ./storms
 import ./checks
+import ./importing
 
 // This fails if a user can see or change what's another's, or use what's only for staff. It finds
 // each export by itself.
@@ -48,6 +49,10 @@ test "no other owner can tell what a note says, even one who is given the dam" w
 
     bo_id = people.id_of(valley.eve, "bo")
     valley.change_dam("Beaver", dam => { dam.owner_id = bo_id })
+    rows = "name,county,inches,downstream\nSpy,Birch,1,Beaver"
+    for outsider in [copy valley.bo, copy valley.cy, anonymous()] {
+      expect outsider.send(Server.importing.add_dams(rows)) fails _
+    }
   })
 }
 
@@ -100,6 +105,7 @@ fn report_on_own_dam(admin: TestClient, owner: TestClient, name: Str) {
   }
 
   storm_id = admin.send(Server.storms.add(storm))
+  owner.send(Server.checks.send_report(storm_id, dam_id, :all_clear, :earlier(storm.ended_at)))
   owner.send(
     Server.checks.send_report(storm_id, dam_id, :concern, :just_now, note: "{name}'s note")
   )

@@ -1,10 +1,12 @@
 import test_tabs { open_tab }
 import server/scenarios { TestClient, anonymous, checkpoint }
 import ./account { mailed_code, signed_in }
+import ./dams { column }
 import ./main { play }
 import ./people
 import ./reset
 import ./roles { Role }
+import ./valley { Valley }
 
 // Returns someone whom the admin has invited, and their account's id.
 pub fn invited(name: Str, role: Role = :owner) -> (TestClient, Text) {
@@ -23,6 +25,7 @@ test "an admin invites an engineer, demotes them, and disables them" with scenar
   play(() => {
     (office, since) = (signed_in("admin").open_tab("/account"), checkpoint())
     office.click("People")
+    office.click("Invite someone")
     office.type("Their name", "ann")
     office.type("Their email", "ann@example.com")
     office.type("Their role", "engineer")
@@ -31,9 +34,11 @@ test "an admin invites an engineer, demotes them, and disables them" with scenar
 
     ann = signed_in("ann")
     expect ann.send(Server.people.list()).size == 2
-    office.click("Make ann@example.com owner")
+    office.click("Change ann@example.com")
+    office.click("Make owner")
     expect ann.send(Server.people.list()) fails e and e.kind is :forbidden
-    office.click("Disable ann@example.com")
+    office.click("Change ann@example.com")
+    office.click("Disable")
     expect ann.send(Server.people.list()) fails e and e.kind is :signed_out
   })
 }
@@ -55,5 +60,13 @@ test "an admin can disable another, even the first, but not themselves" with sce
     ann.send(Server.people.set_disabled(id_of(ann, "admin"), true))
     expect first.send(Server.people.list()) fails e and e.kind is :signed_out
     expect ann.send(Server.people.set_disabled(ann_id, true)) fails e and e.kind is :forbidden
+  })
+}
+
+test "the list says how many dams each person has" with scenarios, test_tabs {
+  play(() => {
+    tab = Valley().eve.open_tab("/people")
+    expect column(tab, 1) == ["Admin", "ann", "bo", "cy", "eve"]
+    expect column(tab, 4) == ["0", "3", "2", "2", "0"]
   })
 }
