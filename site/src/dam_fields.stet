@@ -18,13 +18,13 @@ pub view DamFields(edit dam: Draft<Details>, others: [ListedDam], everyone: [Per
   <div class="field-grid">
     <Field label="Name" value={edit @dam.name} required autocomplete="off"/>
     <CountyField county={edit @dam.county} known={others.map(it => it.county)}/>
+    <Picker label="Next dam downstream" blank="None" id={edit @dam.next_id} options={@lower_dams}/>
     <Field
       label="Rainfall that calls for a check (inches)"
       value={edit @dam.trigger}
       inputmode="decimal"
       required
     />
-    <Picker label="Next dam downstream" blank="None" id={edit @dam.next_id} options={@lower_dams}/>
     <Picker label="Owner" blank="Nobody yet" id={edit @dam.owner_id} options={@owners}/>
     <Field label="Phone to call" type="tel" value={edit @dam.phone}/>
   </div>

@@ -7,6 +7,7 @@
 
 .about, .contact { display: grid; justify-items: start; overflow-wrap: anywhere }
 .about { grid-area: about }
+.about h3 { margin: 0 }
 .contact { grid-area: contact; font-size: .875rem }
 .last-call { display: flex; align-items: center; gap: .3rem; color: var(--primary-text) }
 
@@ -19,5 +20,5 @@
 .beneath strong { font-size: 1.25rem; line-height: 1.1 }
 
 @media (width < 40rem) {
-  .ranked li { grid-template: "rank about beneath" ". contact contact" / 2rem minmax(0, 1fr) auto; align-items: start; column-gap: .625rem; padding-inline: .75rem }
+  .ranked li { grid-template: "rank about about" ". contact beneath" / 2rem minmax(0, 1fr) auto; align-items: start; column-gap: .625rem; padding-inline: .75rem }
 }

@@ -45,6 +45,7 @@ pub view DamSheet(storm_id: Text, dam: BoardDam, is_open: Bool, on.close) {
 }
 
 view CallButtons(storm_id: Text, dam_id: Text) {
+  <p class="muted">"Log how your call went, so that the other engineers know."</p>
   <div class="row" role="group" aria-label="Log a call">
     for outcome in Outcome.all {
       <button class="small" on.click={await Server.follow_up.log_call(storm_id, dam_id, outcome)}>

@@ -12,5 +12,6 @@ circle.all_clear { fill: var(--success-mark); r: 8px }
 circle.not-asked { fill: var(--input); r: 5px }
 
 ol { flex: 1; min-width: 0; margin: 0; padding: 0; list-style: none }
-li { display: flex; align-items: center; justify-content: space-between; gap: .75rem; height: 2.25rem; margin: 0; white-space: nowrap }
-li button { display: block; min-width: 0; overflow: hidden; font-size: .875rem; font-weight: 500; text-overflow: ellipsis; white-space: nowrap }
+li { display: flex; align-items: center; justify-content: space-between; gap: .75rem; height: 2.25rem; margin: 0; font-size: .875rem; line-height: 1.15 }
+li button { max-height: 2.3em; overflow: hidden }
+li small { flex: none }
