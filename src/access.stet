@@ -8,7 +8,7 @@ import ./model/dam { Dam }
 import ./model/phone_call { PhoneCall }
 import ./model/report { Report }
 import ./model/river { Dams }
-import ./model/roll { Line }
+import ./model/roll { Line, Tally }
 import ./model/storm { Storm }
 import ./roles
 import ./state { State }
@@ -21,7 +21,7 @@ pub fn any_dam(db: State, _: Staff, id: Str) -> Dam {
   db.dams.get(id) else fail calls.not_found("That dam isn't on the list.")
 }
 
-pub fn all_storms(db: State, _: Staff) -> Map<Text, Storm> { db.storms.all().to_map() }
+pub fn all_storms(db: State, _: Staff) -> List<(Text, Storm)> { db.storms.all().to_list() }
 
 pub fn any_storm(db: State, _: Staff, id: Str) -> Storm {
   db.storms.get(id) else fail calls.not_found("There's no such storm.")
@@ -33,7 +33,17 @@ pub fn open_storm(db: State, staff: Staff, id: Str) -> Storm {
 }
 
 pub fn whole_roll(db: State, _: Staff, storm_id: Str, storm: Storm) -> List<Line> {
-  db.closings.get(storm_id)?.lines else roll.relevant(lookups.roll_of(db, storm_id, storm))
+  db.closings.get(storm_id)?.lines
+    else roll.relevant(lookups.roll_of(db, storm_id, storm, db.dams.all().keys()))
+}
+
+// These two are none while the roll call is open.
+pub fn closed_at(db: State, _: Staff, storm_id: Str) -> Moment? {
+  db.closings.read(storm_id, closing => closing.at)
+}
+
+pub fn final_tally(db: State, _: Staff, storm_id: Str) -> Tally? {
+  db.closings.read(storm_id, closing => Tally(closing.lines))
 }
 
 // These are by report id.
@@ -54,7 +64,7 @@ pub fn own_dams(db: State, user: User) -> Dams {
 pub fn own_lines(db: State, user: User, storm_id: Str, storm: Storm) -> List<Line> {
   claim every line in result { line.dam.owner_id == user.id }
 
-  involved = roll.involved(lookups.roll_of(db, storm_id, storm))
+  involved = roll.involved(lookups.roll_of(db, storm_id, storm, own_dams(db, user).keys()))
   roll.by_urgency(involved.filter(line => line.dam.owner_id == user.id))
 }
 

@@ -50,14 +50,17 @@ pub data Board {
 export query board(staff: Staff, db: State, storm_id: Text) -> Board {
   storm = access.any_storm(db, staff, storm_id)
   lines = access.whole_roll(db, staff, storm_id, storm)
-  closed_at = db.closings.read(storm_id, closing => closing.at)
+  closed_at = access.closed_at(db, staff, storm_id)
   names = Map.of(lines, line => (line.dam_id, Text(line.dam.name)))
   Board {
     name: storm.name,
     ended_at: storm.ended_at,
     closed_at,
     tally: Tally(lines),
-    counties: county_totals(storms.by_county(storm.readings, access.all_dams(db, staff)), lines),
+    counties: county_totals(
+      storms.by_county(storm.readings.values(), access.all_dams(db, staff)),
+      lines,
+    ),
     concerns: if closed_at is none { concerns.all_open(db, staff) } else { [] },
     dams: lines.map(line => BoardDam(db, names, line)),
     unanswered: roll.ranked(lines, :silent).map(line => RankedDam(db, staff, storm_id, line)),

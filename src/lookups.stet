@@ -1,6 +1,7 @@
 // Gathers the saved rows that the model works from. These don't ask who is looking, so a query
 // reaches them through access.stet.
 import ./model/report { Report }
+import ./model/river { Dams }
 import ./model/roll { Facts, Line }
 import ./model/storm { Storm }
 import ./state { State }
@@ -9,19 +10,36 @@ pub fn open_concerns(db: State) -> Map<Text, Report> {
   db.reports.all_by(it => it.open_concern_at).to_map()
 }
 
-// The ids of the dams that have an open concern.
-pub fn concerned(db: State) -> List<Text> {
-  db.dams.all().keys().filter(id => db.reports.count_by(it => it.open_concern_at, id) > 0)
+// Returns a line for each of these dams, and for the others that their lines depend on. Those are
+// the ones that have a concern, and everything downstream. So an owner's screen doesn't cost as
+// much as the whole state's.
+pub fn roll_of(db: State, storm_id: Str, storm: Storm, dam_ids: [Text]) -> List<Line> {
+  concerned = concerned_ids(db)
+  dams = with_all_below(db, concerned + dam_ids)
+  reports = Map.of(dams.keys(), id => (id, reports_on(db, storm_id, id).values()))
+  roll.lines(Facts { storm, dams, reports, concerned })
 }
 
-// Returns a line for every dam in the state.
-pub fn roll_of(db: State, storm_id: Str, storm: Storm) -> List<Line> {
-  var reports = Map<Text, List<Report>>()
-  for report in db.reports.all_with_key(it => it.storm, storm_id).values() {
-    reports.get_or_insert(report.dam_id, []).push(report)
+fn concerned_ids(db: State) -> List<Text> {
+  var ids = List<Text>()
+  for _, concern in open_concerns(db) {
+    if not ids.has(concern.dam_id) { ids.push(concern.dam_id) }
   }
 
-  roll.lines(Facts { storm, dams: db.dams.all().to_map(), reports, concerned: concerned(db) })
+  ids
+}
+
+fn with_all_below(db: State, dam_ids: [Text]) -> Dams {
+  var dams = Dams()
+  for first_id in dam_ids {
+    var next_id: Text? = first_id
+    while next_id is some(id) and not dams.has(id) and db.dams.get(id) is some(dam) {
+      dams[id] = dam
+      next_id = dam.next_id
+    }
+  }
+
+  dams
 }
 
 // By id, oldest first.

@@ -20,11 +20,12 @@ data Notice { member_id: Text, kind: Kind, cause_id: Text, dam_id: Text }
 
 // Each person gets one mail of each kind, however many dams it's about.
 pub fn send_new(before: State, after: State, edit tx: Tx) {
-  if not affects_roll_calls(before, after) { return }
+  dam_ids = touched_dams(before, after)
+  if dam_ids.is_empty() { return }
   engineer_ids = tx.members.list().items.filter(it => roles.is_engineer(it.role)).map(it => it.id)
-  already_sent = standing(before, engineer_ids)
+  already_sent = standing(before, dam_ids, engineer_ids)
   var lists = Map<(Text, Kind), Text>()
-  for notice, line in standing(after, engineer_ids) {
+  for notice, line in standing(after, dam_ids, engineer_ids) {
     if already_sent.has(notice) { continue }
     lists.get_or_insert((notice.member_id, notice.kind), "").add("- {line}\n")
   }
@@ -38,18 +39,31 @@ pub fn send_new(before: State, after: State, edit tx: Tx) {
   }
 }
 
-fn affects_roll_calls(before: State, after: State) -> Bool {
-  not (after.dams.all_changes(before.dams, (_, _, _) => false)
-    and after.storms.all_changes(before.storms, (_, _, _) => false)
+// Returns the dams for which this change could bring a request.
+fn touched_dams(before: State, after: State) -> List<Text> {
+  same_storms = after.storms.all_changes(before.storms, (_, _, _) => false)
     and after.closings.all_changes(before.closings, (_, _, _) => false)
-    and after.reports.all_changes(before.reports, (_, _, _) => false))
+  if not same_storms { return after.dams.all().keys() }
+
+  var ids = List<Text>()
+  _ = after.dams.all_changes(before.dams, (id, _, _) => {
+    ids.push(id)
+    true
+  })
+
+  _ = after.reports.all_changes(before.reports, (_, _, report) => {
+    if report is some(saved) { ids.push(saved.dam_id) }
+    true
+  })
+
+  ids
 }
 
 // Returns each notice with its line in a mail.
-fn standing(db: State, engineer_ids: [Text]) -> Map<Notice, Text> {
+fn standing(db: State, dam_ids: [Text], engineer_ids: [Text]) -> Map<Notice, Text> {
   var notices = Map<Notice, Text>()
   add_warnings(edit notices, db, engineer_ids)
-  add_requests(edit notices, db)
+  add_requests(edit notices, db, dam_ids)
   notices
 }
 
@@ -71,10 +85,11 @@ fn add_warnings(edit notices: Map<Notice, Text>, db: State, engineer_ids: [Text]
   }
 }
 
-fn add_requests(edit notices: Map<Notice, Text>, db: State) {
+fn add_requests(edit notices: Map<Notice, Text>, db: State, dam_ids: [Text]) {
+  touched = Set.of(dam_ids)
   for cause_id, storm in lookups.open_storms(db) {
-    for line in lookups.roll_of(db, cause_id, storm) {
-      if not line.is_asked or line.answer != :silent { continue }
+    for line in lookups.roll_of(db, cause_id, storm, dam_ids) {
+      if not (touched.has(line.dam_id) and line.is_asked and line.answer == :silent) { continue }
       member_id = line.dam.owner_id else continue
       notice = Notice { member_id, kind: :asked, cause_id, dam_id: line.dam_id }
       notices[notice] = "{line.dam.name} needs a check after {storm.name}."

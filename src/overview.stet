@@ -3,6 +3,7 @@ import fields
 import server/backend { Staff }
 import ./access
 import ./model/roll { Tally }
+import ./model/storm { Storm }
 import ./state { State }
 
 pub data StormSummary {
@@ -19,21 +20,17 @@ pub data Overview { has_dams: Bool, open: List<StormSummary>, closed: List<Storm
 
 // The storm that ended last comes first.
 export query all(staff: Staff, db: State) -> Overview {
-  summaries = access.all_storms(db, staff).map((id, storm) => {
-    lines = access.whole_roll(db, staff, id, storm)
-    StormSummary {
-      id,
-      name: storm.name,
-      ended_at: storm.ended_at,
-      tally: Tally(lines),
-      first_to_call: roll.ranked(lines, :silent).first()?.dam.name,
+  var overview = Overview { has_dams: db.dams.size() > 0, open: [], closed: [] }
+  for (id, storm) in access.all_storms(db, staff).sorted_by(((_, it)) => it.ended_at).reversed() {
+    Storm { name, ended_at, .. } = storm
+    if access.final_tally(db, staff, id) is some(tally) {
+      overview.closed.push(StormSummary { id, name, ended_at, tally, first_to_call: none })
+    } else {
+      lines = access.whole_roll(db, staff, id, storm)
+      first_to_call = roll.ranked(lines, :silent).first().map(line => Text(line.dam.name))
+      overview.open.push(StormSummary { id, name, ended_at, tally: Tally(lines), first_to_call })
     }
-  })
-
-  newest_first = summaries.sorted_by(storm => storm.ended_at).reversed()
-  Overview {
-    has_dams: db.dams.size() > 0,
-    open: newest_first.filter(storm => not db.closings.has(storm.id)),
-    closed: newest_first.filter(storm => db.closings.has(storm.id)),
   }
+
+  overview
 }

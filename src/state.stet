@@ -32,7 +32,6 @@ pub DamIndexes is store.Indexes<Text, Dam> {
 }
 
 pub data ReportIndexes {
-  storm: store.Index<Text>,
   storm_and_dam: store.Index<(Text, Text)>,
   open_concern_at: store.Index<Text>,  // by dam id
   open_concern_in: store.Index<Text>,  // by storm id
@@ -40,7 +39,6 @@ pub data ReportIndexes {
 
 pub ReportIndexes is store.Indexes<Text, Report> {
   fn add_keys(edit self, _id: Text, report: Report) {
-    @storm.add(report.storm_id)
     @storm_and_dam.add((report.storm_id, report.dam_id))
     if report.is_open_concern() {
       @open_concern_at.add(report.dam_id)

@@ -8,7 +8,7 @@ fn dam_named(name: dam.DamName, next_id: Text? = none) -> Dam {
   Dam { name, county: "Alder", trigger: 2, next_id, owner_id: "ann" }
 }
 
-fn storm_ending(end: Int) -> Storm { Storm { name: "March", ended_at: hour(end), readings: [] } }
+fn storm_ending(end: Int) -> Storm { Storm("March", hour(end), []) }
 
 // Ann owns three dams, and has reported a concern after a storm that ended at
 // six.

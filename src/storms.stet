@@ -14,7 +14,11 @@ pub data CountyRain { key county: County, inches: Rainfall? = none }
 pub data Details { name: StormName, ended_at: Moment, rainfall: List<CountyRain> }
 
 fn Details.new(storm: Storm, dams: Dams) -> Details {
-  Details { name: storm.name, ended_at: storm.ended_at, rainfall: by_county(storm.readings, dams) }
+  Details {
+    name: storm.name,
+    ended_at: storm.ended_at,
+    rainfall: by_county(storm.readings.values(), dams),
+  }
 }
 
 // Returns a row for each county that has a reading or a dam, in alphabetical order.
@@ -73,5 +77,5 @@ fn checked(details: Details, now: Moment) -> Storm {
     fail calls.invalid("Enter the rainfall for at least one county.")
   }
 
-  Storm { name: details.name, ended_at: details.ended_at, readings }
+  Storm(details.name, details.ended_at, readings)
 }

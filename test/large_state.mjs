@@ -1,0 +1,69 @@
+#!/usr/bin/env node
+// Holds a roll call of 8,000 dams, which is more than Texas has, on the built server. It fails if a
+// figure is wrong, and prints how long each call took.
+import assert from "node:assert/strict";
+import { spawn } from "node:child_process";
+import { once } from "node:events";
+import { setTimeout as sleep } from "node:timers/promises";
+
+const damCount = 8000, countyCount = 250, riverLength = 20;
+const admin = { email: "admin@example.com", password: "a-password" };
+const { PROGRAM: program, PORT: port, URL: origin } = process.env;
+const server = spawn(program, {
+  env: { PORT: port, ADMIN_EMAIL: admin.email, ADMIN_PASSWORD: admin.password },
+  stdio: "ignore",
+  timeout: 120_000,
+});
+const stopped = once(server, "exit");
+let cookie = "";
+
+try {
+  await untilListening();
+  await call("account/sign_in", admin);
+  await holdRollCall();
+} finally {
+  server.kill();
+  await stopped;
+}
+
+async function holdRollCall() {
+  assert.equal(await call("importing/add_dams", { rows: damRows() }), damCount);
+  const rainfall = (await call("storms/counties")).map(({ county }) => ({ county, inches: 4 }));
+  const details = { name: "Statewide", ended_at: "2020-01-01T00:00:00Z", rainfall };
+  const storm_id = await call("storms/add", { details });
+
+  const dam_id = (await call("checks/mine")).dams[0].id;
+  await call("checks/send_report", { storm_id, dam_id, finding: "concern", inspected: "just_now", note: "Seepage." });
+  const { tally, unanswered, concerns } = await call("boards/board", { storm_id });
+  assert.deepEqual([tally.silent, tally.flagged], [damCount - 1, riverLength - 1]);
+  assert.deepEqual(unanswered.slice(0, tally.flagged).map(dam => dam.id), concerns[0].flagged_ids);
+  assert.equal((await call("overview/all")).open[0].first_to_call, "Dam 1");
+}
+
+// The admin owns the first dam, which is at the top of its river.
+function damRows() {
+  const rows = Array.from({ length: damCount }, (_, i) => {
+    const next = (i + 1) % riverLength === 0 ? "" : `Dam ${i + 1}`;
+    return `Dam ${i},County ${i % countyCount},3,${next},${i === 0 ? admin.email : ""}`;
+  });
+  return ["name,county,inches,downstream,owner", ...rows].join("\n");
+}
+
+async function call(name, args = {}) {
+  const started = performance.now();
+  const headers = { "content-type": "application/json", origin, cookie };
+  const reply = await fetch(`${origin}/_calls/${name}`, { method: "POST", headers, body: JSON.stringify(args) });
+  const text = await reply.text();
+  assert.ok(reply.ok, `${name}: ${text}`);
+  console.log(`${name}: ${Math.round(performance.now() - started)} ms`);
+  cookie ||= reply.headers.getSetCookie().map(line => line.split(";")[0]).join("; ");
+  return text && JSON.parse(text);
+}
+
+async function untilListening() {
+  for (let tries = 0; tries < 300; tries++) {
+    if (await fetch(`${origin}/healthz`).then(reply => reply.ok, () => false)) return;
+    await sleep(100);
+  }
+  assert.fail("The server didn't start.");
+}
