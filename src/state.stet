@@ -7,11 +7,11 @@ import server/store
 import ./model/dam { Dam, place_key }
 import ./model/phone_call { PhoneCall }
 import ./model/report { Report }
-import ./model/river
 import ./model/roll { Line }
 import ./model/storm { Storm }
 import ./notices
 import ./roles { Role }
+import ./rules
 
 // A form shows the message that follows each `where`.
 pub type UserName = Text
@@ -94,106 +94,80 @@ pub State is saved_state.Stored {
   // This runs after every change, whichever mutation, job or sign-up made it. If a rule is broken,
   // nothing is saved. Each `proved require` shows that no mutation even tries to break its rule.
   fn rules(before: State, after: State, edit tx: saved_state.Tx) {
-    State { names, dams, storms, closings, reports, phone_calls, notes, reasons } = after
+    // A new table won't compile until it's listed here, as a reminder to give it a rule.
+    State {
+      names: _,
+      dams: _,
+      storms: _,
+      closings: _,
+      reports: _,
+      phone_calls: _,
+      notes: _,
+      reasons: _,
+    } = after
+
     is_engineer = roles.is_engineer(tx.role)
+    tx.guard_rule(
+      "only an engineer can set someone else's name",
+      is_engineer or rules.leaves_others_names(before, after, tx.user_id),
+    )
 
-    only_own_name = names.all_changes(before.names, (member_id, _, _) => member_id == tx.user_id)
-    tx.guard_rule("only an engineer can set someone else's name", only_own_name or is_engineer)
-
-    leaves_office_work = dams.all_changes(before.dams, (_, _, _) => false)
-      and storms.all_changes(before.storms, (_, _, _) => false)
-      and closings.all_changes(before.closings, (_, _, _) => false)
-      and phone_calls.all_changes(before.phone_calls, (_, _, _) => false)
-      and reasons.all_changes(before.reasons, (_, _, _) => false)
-      and reports.all_new_values(before.reports, report => report.resolution, it => it is none)
-    kept_office =
-      tx.keeps_rule("only an engineer does the office's work", is_engineer or leaves_office_work)
+    kept_office = tx.keeps_rule(
+      "only an engineer does the office's work",
+      is_engineer or rules.leaves_office_work(before, after),
+    )
     proved require kept_office
 
-    has_ended = storms.all_new_values(before.storms, storm => storm.ended_at, end => end <= tx.now)
-    kept_has_ended = tx.keeps_rule("no storm ends in the future", has_ended)
-    proved require kept_has_ended
-
-    only_own_dams = reports.all_new_values(
-      before.reports,
-      report => (report.reporter_id, report.dam_id),
-      ((reporter_id, dam_id)) => {
-        reporter_id == tx.user_id and before.dams.get(dam_id)?.owner_id == tx.user_id
-      },
+    kept_own_dams = tx.keeps_rule(
+      "owners report only for their own dams",
+      rules.reports_are_own(before, after, tx.user_id),
     )
-    kept_own_dams = tx.keeps_rule("owners report only for their own dams", only_own_dams)
     proved require kept_own_dams
 
-    is_timely = reports.all_new_values(
-      before.reports,
-      report => (report.storm_id, report.finding, report.inspected_at),
-      ((storm_id, finding, inspected_at)) => {
-        storm = storms.get(storm_id) else return false
-        inspected_at <= tx.now and (finding != :all_clear or inspected_at >= storm.ended_at)
-      },
+    kept_own_notes = tx.keeps_rule(
+      "a note belongs to whoever wrote it",
+      rules.notes_are_own(before, after, tx.user_id),
     )
+    proved require kept_own_notes
+
     kept_timely = tx.keeps_rule(
       "an inspection is in the past, and an all clear is from after the storm",
-      is_timely,
+      rules.reports_are_timely(before, after, tx.now),
     )
     proved require kept_timely
 
-    reports_stand = notes.all_old_rows(before.notes, _ => false)
-      and reasons.all_old_rows(before.reasons, _ => false)
-      and reports.all_changes(before.reports, (_, old_report, new_report) => {
-        earlier = old_report else return true
-        earlier.is_open_concern()
-          and new_report == Report { ..earlier, resolution: new_report?.resolution }
-      })
-
-    kept_reports = tx.keeps_rule("nobody can change or remove a report or its note", reports_stand)
+    kept_reports = tx.keeps_rule(
+      "nobody can change or remove a report or its note",
+      rules.reports_stand(before, after),
+    )
     proved require kept_reports
 
-    only_own_notes = notes.all_new_values(before.notes, note => note.owner, id => id == tx.user_id)
-    kept_own_notes = tx.keeps_rule("a note belongs to whoever wrote it", only_own_notes)
-    proved require kept_own_notes
+    kept_ended =
+      tx.keeps_rule("no storm ends in the future", rules.storms_have_ended(before, after, tx.now))
+    proved require kept_ended
 
-    concerns_stay = dams.all_changes(before.dams, (id, _, dam) => {
-      dam is not none or reports.count_by(it => it.open_concern_at, id) == 0
-    })
-
-    kept_concerns = tx.keeps_rule("a dam that has an open concern isn't removed", concerns_stay)
-    proved require kept_concerns
-
-    stays_closed = storms.all_changes(
-      before.storms,
-      (id, old_storm, _) => old_storm is none or not closings.has(id),
+    kept_closed = tx.keeps_rule(
+      "a closed roll call takes no reports or corrections",
+      rules.leaves_closed_storms(before, after),
     )
-      and reports.all_new_values(
-        before.reports,
-        report => report.storm_id,
-        id => not closings.has(id),
-      )
-    kept_closed = tx.keeps_rule("a closed roll call takes no reports or corrections", stays_closed)
     proved require kept_closed
 
-    is_settled = closings.all_changes(before.closings, (id, _, closing) => {
-      closing is none or reports.count_by(it => it.open_concern_in, id) == 0
-    })
-
-    kept_settled = tx.keeps_rule("a roll call isn't closed while its concerns are open", is_settled)
+    kept_settled = tx.keeps_rule(
+      "a roll call isn't closed while its concerns are open",
+      rules.closings_are_settled(before, after),
+    )
     proved require kept_settled
+
+    kept_dams = tx.keeps_rule(
+      "a dam that has an open concern isn't removed",
+      rules.concerns_keep_dams(before, after),
+    )
+    proved require kept_dams
   }
 
   // These are checked after every change too, and on all the rows that a new release starts with.
   fn invariants(before: State, after: State, edit checks: saved_state.Checks) {
-    State { dams, .. } = after
-    if dams.all_changes(before.dams, (_, _, _) => false) { return }
-
-    no_loose_ends = dams.all_changes(before.dams, (id, _, dam) => match dam {
-      some(saved) => saved.next_id is none or dams.has(saved.next_id else "")
-      none => dams.count_by(it => it.next, id) == 0
-    })
-
-    checks.guard_rule("the next dam downstream is a listed dam", no_loose_ends)
-
-    by_id = dams.all().to_map()
-    no_circles = dams.all_changes(before.dams, (id, _, _) => not river.runs_in_circle(by_id, id))
-    checks.guard_rule("a river never runs in a circle", no_circles)
+    checks.guard_rule("the next dam downstream is listed", rules.has_no_loose_ends(before, after))
+    checks.guard_rule("a river never runs in a circle", rules.has_no_circles(before, after))
   }
 }

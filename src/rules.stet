@@ -1,0 +1,97 @@
+// The tests that `State.rules` and `State.invariants` put to every change, which name each one.
+import ./model/report { Report }
+import ./model/river
+import ./state { State }
+
+pub fn leaves_others_names(before: State, after: State, user_id: Str) -> Bool {
+  after.names.all_changes(before.names, (member_id, _, _) => member_id == user_id)
+}
+
+pub fn leaves_office_work(before: State, after: State) -> Bool {
+  after.dams.all_changes(before.dams, (_, _, _) => false)
+    and after.storms.all_changes(before.storms, (_, _, _) => false)
+    and after.closings.all_changes(before.closings, (_, _, _) => false)
+    and after.phone_calls.all_changes(before.phone_calls, (_, _, _) => false)
+    and after.reasons.all_changes(before.reasons, (_, _, _) => false)
+    and after.reports.all_new_values(before.reports, report => report.resolution, it => it is none)
+}
+
+// ## Reports
+
+pub fn reports_are_own(before: State, after: State, user_id: Str) -> Bool {
+  after.reports.all_new_values(
+    before.reports,
+    report => (report.reporter_id, report.dam_id),
+    ((by, dam_id)) => by == user_id and before.dams.get(dam_id)?.owner_id == user_id,
+  )
+}
+
+pub fn notes_are_own(before: State, after: State, user_id: Str) -> Bool {
+  after.notes.all_new_values(before.notes, note => note.owner, owner => owner == user_id)
+}
+
+pub fn reports_are_timely(before: State, after: State, now: Moment) -> Bool {
+  after.reports.all_new_values(
+    before.reports,
+    report => (report.storm_id, report.finding, report.inspected_at),
+    ((storm_id, finding, inspected_at)) => {
+      storm = after.storms.get(storm_id) else return false
+      inspected_at <= now and (finding != :all_clear or inspected_at >= storm.ended_at)
+    },
+  )
+}
+
+// All that can happen to a report is that an open concern is resolved.
+pub fn reports_stand(before: State, after: State) -> Bool {
+  after.notes.all_old_rows(before.notes, _ => false)
+    and after.reasons.all_old_rows(before.reasons, _ => false)
+    and after.reports.all_changes(before.reports, (_, old_report, new_report) => {
+      earlier = old_report else return true
+      earlier.is_open_concern()
+        and new_report == Report { ..earlier, resolution: new_report?.resolution }
+    })
+}
+
+// ## Storms
+
+pub fn storms_have_ended(before: State, after: State, now: Moment) -> Bool {
+  after.storms.all_new_values(before.storms, storm => storm.ended_at, end => end <= now)
+}
+
+pub fn leaves_closed_storms(before: State, after: State) -> Bool {
+  State { storms, closings, reports, .. } = after
+  no_corrections = storms.all_changes(
+    before.storms,
+    (id, old_storm, _) => old_storm is none or not closings.has(id),
+  )
+  no_corrections
+    and reports.all_new_values(before.reports, it => it.storm_id, id => not closings.has(id))
+}
+
+pub fn closings_are_settled(before: State, after: State) -> Bool {
+  after.closings.all_changes(before.closings, (id, _, closing) => {
+    closing is none or after.reports.count_by(it => it.open_concern_in, id) == 0
+  })
+}
+
+// ## Dams
+
+pub fn concerns_keep_dams(before: State, after: State) -> Bool {
+  after.dams.all_changes(before.dams, (id, _, dam) => {
+    dam is not none or after.reports.count_by(it => it.open_concern_at, id) == 0
+  })
+}
+
+pub fn has_no_loose_ends(before: State, after: State) -> Bool {
+  after.dams.all_changes(before.dams, (id, _, dam) => match dam {
+    some(saved) => if saved.next_id is some(next_id) { after.dams.has(next_id) } else { true }
+    none => after.dams.count_by(it => it.next, id) == 0
+  })
+}
+
+pub fn has_no_circles(before: State, after: State) -> Bool {
+  // Most changes leave the dams alone, and needn't pay for a copy of them.
+  if after.dams.all_changes(before.dams, (_, _, _) => false) { return true }
+  dams = after.dams.all().to_map()
+  after.dams.all_changes(before.dams, (id, _, _) => not river.runs_in_circle(dams, id))
+}
