@@ -1,4 +1,6 @@
+import calls { Seen }
 import server/access_test { Customer }
+import server/request_search
 import server/scenarios { Reply, TestClient, anonymous }
 import server/two_worlds
 import ./account { joined, signed_in }
@@ -9,6 +11,8 @@ import ./valley { Valley, march_storm }
 import ./storms
 import ./checks
 import ./importing
+import ./closing
+import ./boards
 
 // This fails if a user can see or change what's another's, or use what's only for staff. It finds
 // each export by itself.
@@ -21,7 +25,12 @@ test "each route keeps users apart" with scenarios {
   ])
 }
 
-// The test above lets a `:shared` route send anything. This one plays a scene twice, changing only
+test "no request breaks a rule" (seed: request_search.Seed) with scenarios {
+  set_time_limit(5m)
+  request_search.run(play, seed, set_up_users)
+}
+
+// The first test lets a `:shared` route send anything. This one plays a scene twice, changing only
 // a secret, and fails if any route then sends an outsider something different.
 test "only engineers can tell what a member's email address is" with scenarios {
   set_time_limit(5m)
@@ -78,8 +87,7 @@ fn set_up_users(name: Str) -> Customer {
   ((clerk, _), (leaver, leaver_id)) =
     (invited("clerk-{number}", :engineer), invited("left-{number}", :engineer))
   report_on_own_dam(admin, user, name)
-  admin.send(Server.people.invite(name, "unwanted-{name}@example.com", :owner))
-  admin.send(Server.people.withdraw(people.id_of(admin, "unwanted-{name}")))
+  tidy_up(admin, name)
   Customer {
     people: [user],
     staff: [copy admin, copy clerk],  // They may see every user's data.
@@ -108,5 +116,20 @@ fn report_on_own_dam(admin: TestClient, owner: TestClient, name: Str) {
   owner.send(Server.checks.send_report(storm_id, dam_id, :all_clear, :earlier(storm.ended_at)))
   owner.send(
     Server.checks.send_report(storm_id, dam_id, :concern, :just_now, note: "{name}'s note")
+  )
+}
+
+// Sends the calls that the tests can't make up by themselves.
+fn tidy_up(admin: TestClient, name: Str) {
+  admin.send(Server.people.invite(name, "unwanted-{name}@example.com", :owner))
+  admin.send(Server.people.withdraw(people.id_of(admin, "unwanted-{name}")))
+
+  _ = admin.send(Server.importing.add_dams("name,county,inches,downstream\nPond,{name},9,"))
+  breached = Details { name: "Breached", county: name, trigger: 1 }
+  admin.send(Server.dams.remove(admin.send(Server.dams.add(breached)), Seen.of(breached)))
+
+  storm_id = admin.send(Server.storms.add(march_storm()))
+  admin.send(
+    Server.closing.close(storm_id, Seen.of(admin.send(Server.boards.board(storm_id)).tally))
   )
 }

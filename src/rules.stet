@@ -76,12 +76,6 @@ pub fn closings_are_settled(before: State, after: State) -> Bool {
 
 // ## Dams
 
-pub fn concerns_keep_dams(before: State, after: State) -> Bool {
-  after.dams.all_changes(before.dams, (id, _, dam) => {
-    dam is not none or after.reports.count_by(it => it.open_concern_at, id) == 0
-  })
-}
-
 pub fn has_no_loose_ends(before: State, after: State) -> Bool {
   after.dams.all_changes(before.dams, (id, _, dam) => match dam {
     some(saved) => if saved.next_id is some(next_id) { after.dams.has(next_id) } else { true }

@@ -97,10 +97,10 @@ pub State is saved_state.Stored {
     // A new table won't compile until it's listed here, as a reminder to give it a rule.
     State {
       names: _,
-      dams: _,
+      dams,
       storms: _,
       closings: _,
-      reports: _,
+      reports,
       phone_calls: _,
       notes: _,
       reasons: _,
@@ -158,10 +158,13 @@ pub State is saved_state.Stored {
     )
     proved require kept_settled
 
-    kept_dams = tx.keeps_rule(
-      "a dam that has an open concern isn't removed",
-      rules.concerns_keep_dams(before, after),
-    )
+    // This one is written out here, where the prover can follow it through the loops that edit
+    // dams.
+    concerns_stay = dams.all_changes(before.dams, (id, _, dam) => {
+      dam is not none or reports.count_by(it => it.open_concern_at, id) == 0
+    })
+
+    kept_dams = tx.keeps_rule("a dam that has an open concern isn't removed", concerns_stay)
     proved require kept_dams
   }
 

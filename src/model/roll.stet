@@ -47,6 +47,15 @@ pub fn lines(facts: Facts) -> List<Line> {
     }
   }
 
+  claim every line in result { line.concerns_above.all(id => facts.concerned.has(id)) }
+
+  // Silence is never taken for an answer.
+  claim every line in result {
+    if line.answer != :silent {
+      facts.reports.get(line.dam_id) is some(reports) and not reports.is_empty()
+    }
+  }
+
   // Nobody is told that a dam is clear while it has a concern, or unless someone has found it so
   // since the storm ended.
   claim every line in result {
@@ -92,10 +101,21 @@ pub fn involved(roll: [Line]) -> List<Line> {
 // Leaves out the dams that have nothing to do with this storm. What's left is on the roll, or has a
 // concern, or is downstream of one of those.
 pub fn relevant(roll: [Line]) -> List<Line> {
+  claim every line in roll {
+    if line.is_asked or line.answer != :silent or not line.concerns_above.is_empty() {
+      result.has(line)
+    }
+  }
+
   dams = Map.of(roll, line => (line.dam_id, line.dam))
   sources = roll.filter(line => line.is_on_roll() or line.has_concern)
   downstream = Set.of(sources.flat_map(line => river.below(dams, line.dam_id)))
-  roll.filter(line => line.is_on_roll() or line.has_concern or downstream.has(line.dam_id))
+  roll.filter(
+    line => line.is_on_roll()
+      or line.has_concern
+      or line.is_flagged()
+      or downstream.has(line.dam_id)
+  )
 }
 
 // Returns the dams on the roll that have this answer, with the most urgent first.
