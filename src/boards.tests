@@ -5,6 +5,7 @@ import server/scenarios { becomes_true }
 import ./dams { column }
 import ./main { play }
 import ./valley { Valley, at }
+import ./importing
 
 with scenarios, test_tabs
 
@@ -128,5 +129,20 @@ test "a county that has no reading is pointed out" {
     tab.click("Rainfall")
     expect tab.texts(css("tbody tr > *")).join(" ")
       == "Alder 3.50 2 Birch 2.50 3 Cedar No reading 0"
+  })
+}
+
+test "a long call list and many rivers are shown in part, until the rest are asked for" {
+  play(() => {
+    valley = Valley.after_storm()
+    pairs = List.filled_by(10, i => "Upper {i},Alder,1,Lower {i}\nLower {i},Alder,1,")
+    _ = valley.eve.send(
+      Server.importing.add_dams("name,county,inches,downstream\n{pairs.join("\n")}")
+    )
+    tab = open_board(valley)
+    expect tab.count(css(".rank")) == 25 and tab.count(css(".river")) == 6
+    tab.click("Show all 26")
+    tab.click("Show all 12 rivers")
+    expect call_list(tab).ends_with("Orchard, Lone Pond") and tab.count(css(".river")) == 12
   })
 }

@@ -7,6 +7,7 @@ import ./dams
 import ./main { play }
 import ./storms
 import ./valley { Valley, at, march_storm }
+import ./people
 
 with scenarios, test_tabs
 
@@ -85,5 +86,17 @@ test "the flags follow a correction to the river" {
     beaver = valley.dam_id("Beaver")
     valley.change_dam("Summit", dam => { dam.next_id = beaver })
     expect call_list(open_board(valley)) == "Beaver, Mill, High Lake, Orchard, Lone Pond"
+  })
+}
+
+test "a dam's next owner can't read why a concern was resolved" {
+  play(() => {
+    valley = Valley.after_storm()
+    valley.bo.send(valley.report("Summit", :concern))
+    valley.eve.send(Server.concerns.resolve(open_ids(valley)[0], "Bo's crack is harmless."))
+    cy_id = people.id_of(valley.eve, "cy")
+    valley.change_dam("Summit", dam => { dam.owner_id = cy_id })
+    expect check_at(valley.cy, "Summit").reports[0].resolution is some(resolution)
+      and resolution.reason is none
   })
 }

@@ -1,5 +1,6 @@
 import test_tabs
 import server/scenarios
+import ./account { signed_in }
 import ./main { play }
 import ./people
 import ./valley { Valley }
@@ -50,5 +51,13 @@ test "a wrong row is pointed out, and nothing is added" {
 
     expect eve.send(Server.dams.list()).size == 8
     expect eve.send(importing("Mill,Dale,1,,\nA,Dale,1,Mill (Birch),")) == 2
+  })
+}
+
+const sample_rows: Str = embed "../docs/sample-dams.csv"
+
+test "the sample that the README suggests can be imported" {
+  play(() => {
+    expect signed_in("admin").send(Server.importing.add_dams(sample_rows)) == 16
   })
 }
