@@ -100,3 +100,14 @@ test "a dam's next owner can't read why a concern was resolved" {
       and resolution.reason is none
   })
 }
+
+test "a river with a concern is drawn first, and the concern that flags the most is listed first" {
+  play(() => {
+    valley = Valley.after_storm()
+    valley.ann.send(valley.report("Orchard", :concern))
+    expect open_board(valley).texts(css(".river button"))[0] == "Summit"
+    valley.ann.send(valley.report("Beaver", :concern))
+    expect open_board(valley).texts(css(".concern-card h2"))
+      == ["Concern at Beaver", "Concern at Orchard"]
+  })
+}

@@ -44,3 +44,18 @@ test "an engineer who is listed as a dam's owner is asked about it" {
     expect tab.texts(css(".check h3")) == ["Lone Pond"]
   })
 }
+
+test "the storm that ended last comes first, whenever it was entered" {
+  play(() => {
+    eve = Valley.after_storm().eve
+    for end in ["08:00", "01:00"] {
+      _ = eve.send(Server.storms.add(storms.Details {
+        ..march_storm(),
+        name: end,
+        ended_at: at(end),
+      }))
+    }
+
+    expect eve.open_tab("/").texts(css(".open-storm h2")) == ["08:00", "March storm", "01:00"]
+  })
+}
