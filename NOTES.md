@@ -13,11 +13,11 @@ The brief leaves these open. Each says what the app does today.
 ## Rules that always hold
 ### Who may see and do what
 - A visitor can only sign in, join or reset a password.
-- An **owner** sees their own dams, the reports on them, and the names of the dams below them and of any dam above them that has a concern. Someone who has just joined is an owner with no dams, and sees nothing.
+- An **owner** sees their own dams, the reports on them, and the names of the next dam below each and of any dam above that has a concern. Someone who has just joined is an owner with no dams, and sees nothing.
 - An **engineer** sees everything, and can invite owners. Only an engineer can change the list of dams, enter or correct a storm, log a call, resolve a concern or close a roll call.
 - An **admin** is an engineer who also gives out roles.
 - Owners report only for their own dams, and in their own name. That goes for engineers too.
-- An owner can't read another owner's notes, even on a dam that has since become theirs.
+- An owner can't read another owner's notes, or why their concern was resolved, even on a dam that has since become theirs.
 
 ### The roll call
 - A dam is asked just when its county's rainfall is at least the rainfall that calls for a check there.
@@ -31,3 +31,30 @@ The brief leaves these open. Each says what the app does today.
 - The next dam downstream is always a listed dam, and a river never runs in a circle.
 
 ## Other rules
+### Dams
+- Rainfall is in inches, to two places. A dam's trigger is from 0.01 to 99.
+- Names of dams and counties are compared without regard to case or to spaces at their ends. No two dams in a county share a name.
+- A dam may have no owner. It's still put on the call list.
+- An invitation can't be withdrawn while that person is listed as an owner.
+- A change to a dam applies at once to every open roll call. When one is removed, those above it lead to the one below it.
+- An import only adds dams, and adds none if any row is wrong.
+
+### Storms
+- A storm has one end for the whole state, and at least one reading. A county with no reading asks nobody, and the board says so.
+- Times are entered and shown in the device's time zone. "Just now" goes by the server's clock.
+- Each storm needs its own report, even if two are open at once.
+- A storm can't be deleted. One that was entered by mistake is corrected or closed.
+- A roll call can be closed with dams unseen, after a warning. It's then shown to engineers as it stood, and not at all to owners. Reopening it works it out again from today's dams.
+
+### Reports
+- An inspection at the very moment that the storm ended counts. A concern, or being unable to reach the site, counts from any time.
+- A concern needs a note.
+- Unless a concern is open, the last report that was sent and that counts is the dam's answer.
+- After a concern is resolved, its dam is unanswered again, unless the owner has reported since. An all clear from before the concern was seen doesn't count.
+- A dam that has answered stays on the roll, even if its rainfall is corrected downward.
+- A tie in the ranking goes to the dam whose rain is furthest over its trigger, and then by name.
+- A logged call is seen only by engineers, and doesn't change a dam's answer or rank.
+
+### Mail
+- An owner is mailed when one of their dams comes onto a call list, or falls below a new concern. Every engineer is mailed each concern.
+- No mail has a note in it. There are no reminders, and a disabled account gets none.
