@@ -50,7 +50,8 @@ The brief leaves these open. Each says what the app does today.
 - An inspection at the very moment that the storm ended counts. A concern, or being unable to reach the site, counts from any time.
 - A concern needs a note.
 - Unless a concern is open, the last report that was sent and that counts is the dam's answer.
-- After a concern is resolved, its dam is unanswered again, unless the owner has reported since. An all clear from before the concern was seen doesn't count.
+- After a concern is resolved, its dam is unanswered again in every open roll call, unless the owner has reported in that one since the concern was sent. An all clear from before the concern was seen doesn't count, for any storm.
+- While a dam's concern from another storm is open, its owner is still asked, and their all clear shows as a concern.
 - A dam that has answered stays on the roll, even if its rainfall is corrected downward.
 - A tie in the ranking goes to the dam whose rain is furthest over its trigger, and then by name.
 - A logged call is seen only by engineers, and doesn't change a dam's answer or rank.

@@ -95,8 +95,16 @@ pub fn dam_name(db: State, id: Str) -> Text { db.dams.get(id)?.name else "" }
 
 // These are by id, oldest first. There are none for anyone but the dam's owner and the engineers.
 pub fn reports_on(db: State, user: User, storm_id: Str, dam_id: Str) -> Map<Text, Report> {
-  if not (roles.is_engineer(user.role) or owns(db, user, dam_id)) { return Map() }
-  lookups.reports_on(db, storm_id, dam_id)
+  if may_see_reports(db, user, dam_id) { lookups.reports_on(db, storm_id, dam_id) } else { Map() }
+}
+
+// The same goes for these, which are from every storm.
+pub fn concerns_at(db: State, user: User, dam_id: Str) -> List<Report> {
+  if may_see_reports(db, user, dam_id) { lookups.concerns_at(db, dam_id) } else { [] }
+}
+
+fn may_see_reports(db: State, user: User, dam_id: Str) -> Bool {
+  roles.is_engineer(user.role) or owns(db, user, dam_id)
 }
 
 pub fn private_text(user: User, stored: Private<Text>?) -> Text? {

@@ -90,7 +90,7 @@ export mutation send_report(
     filed_at: tx.now,
   }
 
-  check_time(report, storm, access.reports_on(db, user, storm_id, dam_id).values())
+  check_time(report, storm, access.concerns_at(db, user, dam_id))
   if finding == :concern and note.is_blank() {
     fail calls.invalid("Say what you saw, so that the engineer can judge it.", field: "note")
   }
@@ -100,12 +100,12 @@ export mutation send_report(
   db.notes.insert(id, Private(user.id, Text(note)))
 }
 
-fn check_time(report: Report, storm: Storm, earlier: [Report]) {
+fn check_time(report: Report, storm: Storm, concerns: [Report]) {
   if report.inspected_at > report.filed_at {
     fail calls.invalid("That's in the future. Report once you've been.", field: "inspected.earlier")
   }
 
-  if report.too_early(storm.ended_at, earlier) is some(reason) {
+  if report.too_early(storm.ended_at, concerns) is some(reason) {
     fail calls.invalid(refusal(reason), field: "inspected.earlier")
   }
 }

@@ -28,14 +28,13 @@ pub fn of_dam(
   storm: Storm,
   dam_id: Str,
 ) -> List<ShownReport> {
-  by_id = access.reports_on(db, user, storm_id, dam_id)
-  reports = by_id.values()
-  shown = by_id.map((id, report) => ShownReport {
+  concerns = access.concerns_at(db, user, dam_id)
+  shown = access.reports_on(db, user, storm_id, dam_id).map((id, report) => ShownReport {
     id,
     finding: report.finding,
     inspected_at: report.inspected_at,
     filed_at: report.filed_at,
-    too_early: report.too_early(storm.ended_at, reports),
+    too_early: report.too_early(storm.ended_at, concerns),
     note: access.private_text(user, db.notes.get(id))
       .map(text => SignedNote { author: account.name_of(db, report.reporter_id), text }),
     resolution: report.resolution.map(resolution => ShownResolution {

@@ -16,7 +16,7 @@ pub fn open_concerns(db: State) -> Map<Text, Report> {
 pub fn roll_of(db: State, storm_id: Str, storm: Storm, dam_ids: [Text]) -> List<Line> {
   concerned = concerned_ids(db)
   dams = with_all_below(db, concerned + dam_ids)
-  reports = Map.of(dams.keys(), id => (id, reports_on(db, storm_id, id).values()))
+  reports = Map.of(dams.keys(), id => (id, reports_to_weigh(db, storm_id, id)))
   roll.lines(Facts { storm, dams, reports, concerned })
 }
 
@@ -40,6 +40,22 @@ fn with_all_below(db: State, dam_ids: [Text]) -> Dams {
   }
 
   dams
+}
+
+// Returns what a dam's answer is worked out from, oldest first. A concern calls for another look in
+// every roll call, so that includes the ones that were reported for other storms and are resolved.
+fn reports_to_weigh(db: State, storm_id: Str, dam_id: Str) -> List<Report> {
+  sent = db.reports.all_with_key(it => it.storm_and_dam, (storm_id, dam_id)).to_list()
+  resolved_elsewhere = db.reports
+    .all_with_key(it => it.concern_at, dam_id)
+    .to_list()
+    .filter(((_, concern)) => concern.storm_id != storm_id and concern.resolution is not none)
+  (sent + resolved_elsewhere).sorted_by(row => row.0[..]).map(row => row.1)
+}
+
+// These are from every storm, and may be resolved.
+pub fn concerns_at(db: State, dam_id: Str) -> List<Report> {
+  db.reports.all_with_key(it => it.concern_at, dam_id).values()
 }
 
 // By id, oldest first.

@@ -33,6 +33,7 @@ pub DamIndexes is store.Indexes<Text, Dam> {
 
 pub data ReportIndexes {
   storm_and_dam: store.Index<(Text, Text)>,
+  concern_at: store.Index<Text>,       // by dam id, whether it's open or resolved
   open_concern_at: store.Index<Text>,  // by dam id
   open_concern_in: store.Index<Text>,  // by storm id
 }
@@ -40,6 +41,7 @@ pub data ReportIndexes {
 pub ReportIndexes is store.Indexes<Text, Report> {
   fn add_keys(edit self, _id: Text, report: Report) {
     @storm_and_dam.add((report.storm_id, report.dam_id))
+    if report.finding == :concern { @concern_at.add(report.dam_id) }
     if report.is_open_concern() {
       @open_concern_at.add(report.dam_id)
       @open_concern_in.add(report.storm_id)

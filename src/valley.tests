@@ -89,6 +89,12 @@ pub fn Valley.after_storm() -> Valley {
   valley
 }
 
+// Returns the same valley, in the roll call of a second storm with the same rainfall.
+pub fn Valley.after_another_storm(self) -> Valley {
+  storm = storms.Details { ..march_storm(), name: "Second storm", ended_at: at("06:30") }
+  Valley { ..self, storm_id: @eve.send(Server.storms.add(storm)) }
+}
+
 pub fn Valley.correct_storm(self, make_edit: fn(edit storms.Details)) {
   saved = @eve.send(Server.storms.one(@storm_id))
   var edited = copy saved

@@ -20,8 +20,8 @@ pub fn Report.is_open_concern(self) -> Bool { @finding == :concern and @resoluti
 // Why an all clear doesn't count.
 pub type TooEarly = before_storm_ended | before_concern
 
-// Returns none if the report counts. Bad news counts whenever it was seen. `reports` are all those
-// on the same dam for the same storm.
+// Returns none if the report counts. Bad news counts whenever it was seen. `reports` has the same
+// dam's concerns, from any storm.
 pub fn Report.too_early(self, ended_at: Moment, reports: [Report]) -> TooEarly? {
   if @finding != :all_clear { return none }
   if @inspected_at < ended_at { return :before_storm_ended }
@@ -34,9 +34,9 @@ pub fn Report.too_early(self, ended_at: Moment, reports: [Report]) -> TooEarly? 
 
 pub type Answer = silent | concern | unreachable | all_clear
 
-// Returns where a dam stands, given its reports for one storm in the order that they were filed.
-// Unless a concern is open, the last report that counts decides. So after a concern is resolved,
-// the dam needs another look.
+// Returns where a dam stands, given its reports in the order that they were filed. Unless a concern
+// is open, the last report that counts decides. So after a concern is resolved, the dam needs
+// another look.
 pub fn answer_from(reports: [Report], ended_at: Moment) -> Answer {
   // An inspection made before the storm ended never counts as all clear.
   claim if result == :all_clear {

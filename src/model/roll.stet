@@ -8,8 +8,10 @@ import ./storm { Rainfall, Storm }
 pub data Facts {
   storm: Storm,
   dams: Dams,
-  reports: Map<Text, List<Report>>,  // this storm's, by dam id, oldest first
-  concerned: List<Text>,             // the dams that have an open concern, from any storm
+
+  // By dam id, oldest first. They're this storm's reports, and other storms' resolved concerns.
+  reports: Map<Text, List<Report>>,
+  concerned: List<Text>,  // the dams that have an open concern, from any storm
 }
 
 pub data Line {
