@@ -38,6 +38,8 @@ pub type Answer = silent | concern | unreachable | all_clear
 // is open, the last report that counts decides. So after a concern is resolved, the dam needs
 // another look.
 pub fn answer_from(reports: [Report], ended_at: Moment) -> Answer {
+  claim result == due_answer(reports, ended_at)
+
   // An inspection made before the storm ended never counts as all clear.
   claim if result == :all_clear {
     any report in reports {
@@ -63,4 +65,55 @@ pub fn answer_from(reports: [Report], ended_at: Moment) -> Answer {
     some(:unreachable) => :unreachable
     some(:concern) | none => :silent
   }
+}
+
+// ## The rules, for claims
+// These call none of the code above, so that one slip can't change both.
+
+pub spec fn due_answer(reports: [Report], ended_at: Moment) -> Answer {
+  if any report in reports { report.finding == :concern and report.resolution is none } {
+    :concern
+  } else if last_word_is(reports, ended_at, :unreachable) {
+    :unreachable
+  } else if last_word_is(reports, ended_at, :all_clear) {
+    :all_clear
+  } else {
+    :silent
+  }
+}
+
+spec fn last_word_is(reports: [Report], ended_at: Moment, finding: Finding) -> Bool {
+  any last, report in reports {
+    report.finding == finding
+      and counts(report, reports, ended_at)
+      and every later in last + 1..reports.size { not counts(reports[later], reports, ended_at) }
+  }
+}
+
+pub spec fn counts(report: Report, reports: [Report], ended_at: Moment) -> Bool {
+  report.finding != :all_clear
+    or (report.inspected_at >= ended_at and every other in reports {
+      if other.finding == :concern { other.inspected_at <= report.inspected_at }
+    })
+}
+
+// Resolving a concern never clears a dam, or brings back an earlier answer. It's unanswered until
+// its owner sends something other than an all clear from before the concern was seen.
+pub proof fn resolved_concern_needs_another_look(reports: [Report], ended_at: Moment, at: Size) {
+  require at < reports.size and reports[at].finding == :concern
+  require every report in reports { report.finding != :concern or report.resolution is not none }
+  require every later in at + 1..reports.size {
+    reports[later].finding == :all_clear and reports[later].inspected_at < reports[at].inspected_at
+  }
+
+  claim answer_from(reports, ended_at) == :silent
+}
+
+// An all clear from too early doesn't take a dam off the call list, as clear or as unreachable.
+pub proof fn early_all_clear_is_no_answer(reports: [Report], ended_at: Moment) {
+  require every report in reports {
+    report.finding == :all_clear and report.inspected_at < ended_at
+  }
+
+  claim answer_from(reports, ended_at) == :silent
 }

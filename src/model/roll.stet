@@ -1,7 +1,7 @@
 // A storm's roll call: where each dam stands, and the order to call the silent ones in. It's worked
 // out afresh from the facts, so a correction to any of them can't leave it behind.
 import ./dam { Dam, Inches }
-import ./report { Answer, Report, answer_from }
+import ./report { Answer, Report, answer_from, due_answer }
 import ./river { Dams }
 import ./storm { Rainfall, Storm }
 
@@ -36,6 +36,14 @@ pub fn lines(facts: Facts) -> List<Line> {
     any line in result { line.dam_id == id }
   }
 
+  // No dam has two lines, and each line is about the dam that it names.
+  claim result.all_distinct(line => line.dam_id)
+  claim every line in result {
+    facts.dams.get(line.dam_id) == line.dam
+      and line.rainfall == facts.storm.rain_in(line.dam.county)
+      and line.has_concern == facts.concerned.has(line.dam_id)
+  }
+
   // A dam is asked just when its county had enough rain to call for a check.
   claim every line in result {
     facts.dams.get(line.dam_id) is some(dam)
@@ -50,6 +58,12 @@ pub fn lines(facts: Facts) -> List<Line> {
   }
 
   claim every line in result { line.concerns_above.all(id => facts.concerned.has(id)) }
+
+  // Each answer follows from the dam's reports, but an open concern overrules an all clear.
+  claim every line in result {
+    due = due_answer(facts.reports.get(line.dam_id) else [], facts.storm.ended_at)
+    line.answer == if due == :all_clear and line.has_concern { :concern } else { due }
+  }
 
   // Silence is never taken for an answer.
   claim every line in result {
