@@ -8,6 +8,9 @@ fn next_id(dams: Dams, id: Str) -> Text? { dams.get(id)?.next_id }
 // Returns the ids of the dams downstream of this one, nearest first. If the river runs in a circle,
 // this goes round it once.
 pub fn below(dams: Dams, id: Str) -> List<Text> {
+  // It has each dam downstream once, however far away, and no other.
+  claim lists_downstream(result, SpecMap.of(dams), id)
+
   // It begins at the next dam, follows the river, and doesn't stop while there's a dam left.
   claim result.first() == next_id(dams, id)
   claim every i in 1..result.size { next_id(dams, result[i - 1]) == result[i] }
@@ -17,7 +20,8 @@ pub fn below(dams: Dams, id: Str) -> List<Text> {
 
   var found = List<Text>(), seen = Set<Text>(), next = next_id(dams, id)
   while next is some(current) and not seen.has(current) {
-    invariant every passed in seen { found.has(passed) }
+    invariant every passed: Text { seen.has(passed) == found.has(passed) }
+    invariant found.all_distinct(it => it)
     invariant every passed in found {
       if next_id(dams, passed) is some(lower) { found.has(lower) or next == lower }
     }
@@ -27,6 +31,7 @@ pub fn below(dams: Dams, id: Str) -> List<Text> {
     next = next_id(dams, current)
   }
 
+  proof course_lists_downstream(found, SpecMap.of(dams), id)
   found
 }
 
@@ -44,15 +49,35 @@ pub fn sources_above(threats: [Threat], id: Str) -> List<Text> {
   threats.filter(threat => threat.below.has(id)).map(threat => threat.source_id)
 }
 
+// ## The rules, for claims
+// These take a SpecMap, so that they can describe the saved table as well as a copy of part of it.
+
 // The dam that water from this one reaches after passing `between` others.
-pub spec fn reached(dams: Dams, id: Text, between: Size) -> Text? {
-  if between == 0 { return next_id(dams, id) }
-  next_id(dams, try reached(dams, id, between - 1))
+spec fn reached(dams: SpecMap<Text, Dam>, id: Text, between: Size) -> Text? {
+  if between == 0 { return dams.get(id)?.next_id }
+  dams.get(try reached(dams, id, between - 1))?.next_id
 }
 
-// However far downstream a dam is, `below` has it.
-pub proof fn below_misses_nothing(dams: Dams, id: Text, between: Size) {
-  claim if reached(dams, id, between) is some(lower) { below(dams, id).has(lower) }
+pub spec fn flows_to(dams: SpecMap<Text, Dam>, upper_id: Text, lower_id: Text) -> Bool {
+  any between: Size { reached(dams, upper_id, between) == lower_id }
+}
 
-  if between > 0 { below_misses_nothing(dams, id, between - 1) }
+pub spec fn lists_downstream(ids: [Text], dams: SpecMap<Text, Dam>, upper_id: Text) -> Bool {
+  ids.all_distinct(id => id) and every id: Text { ids.has(id) == flows_to(dams, upper_id, id) }
+}
+
+proof fn course_lists_downstream(course: [Text], dams: SpecMap<Text, Dam>, id: Text) {
+  require course.size <= 1 << 56 and course.all_distinct(it => it)
+  require course.first() == dams.get(id)?.next_id
+  require every i in 1..course.size { dams.get(course[i - 1])?.next_id == course[i] }
+  require every passed in course {
+    if dams.get(passed)?.next_id is some(next) { course.has(next) }
+  }
+
+  claim lists_downstream(course, dams, id)
+
+  prove every i in 0..course.size { reached(dams, id, i) == course[i] }
+  prove every between in 0..=1 << 56 {
+    if reached(dams, id, between) is some(lower_id) { course.has(lower_id) }
+  }
 }
