@@ -100,7 +100,7 @@ pub fn reports_on(db: State, user: User, storm_id: Str, dam_id: Str) -> Map<Text
 
 // The same goes for these, which are from every storm.
 pub fn concerns_at(db: State, user: User, dam_id: Str) -> List<Report> {
-  if may_see_reports(db, user, dam_id) { lookups.concerns_at(db, dam_id) } else { [] }
+  if may_see_reports(db, user, dam_id) { lookups.concerns_at(db, dam_id).values() } else { [] }
 }
 
 fn may_see_reports(db: State, user: User, dam_id: Str) -> Bool {

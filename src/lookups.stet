@@ -1,5 +1,6 @@
 // Gathers the saved rows that the model works from. These don't ask who is looking, so a query
 // reaches them through access.stet.
+import ./meaning
 import ./model/report { Report }
 import ./model/river { Dams }
 import ./model/roll { Facts, Line }
@@ -7,6 +8,12 @@ import ./model/storm { Storm }
 import ./state { State }
 
 pub fn open_concerns(db: State) -> Map<Text, Report> {
+  claim every id: Text {
+    saved = db.reports.row(id)
+    is_open = saved is some(report) and report.finding == :concern and report.resolution is none
+    result.get(id) == if is_open { saved } else { none }
+  }
+
   db.reports.all_by(it => it.open_concern_at).to_map()
 }
 
@@ -14,13 +21,55 @@ pub fn open_concerns(db: State) -> Map<Text, Report> {
 // the ones that have a concern, and everything downstream. So an owner's screen doesn't cost as
 // much as the whole state's.
 pub fn roll_of(db: State, storm_id: Str, storm: Storm, dam_ids: [Text]) -> List<Line> {
+  claim every line in result { meaning.is_true(db, storm_id, storm, line) }
+  claim result.all_distinct(line => line.dam_id)
+  claim every id: Text {
+    if db.dams.row(id) is not none and (dam_ids.has(id) or meaning.has_open_concern(db, id)) {
+      any line in result { line.dam_id == id }
+    }
+  }
+
   concerned = concerned_ids(db)
   dams = with_all_below(db, concerned + dam_ids)
-  reports = Map.of(dams.keys(), id => (id, reports_to_weigh(db, storm_id, id)))
+  var reports = Map<Text, List<Report>>()
+  for id, _ in dams {
+    invariant every other: Text {
+      if dams.has(other) and not _rest.has(other) {
+        reports.get(other) is some(found) and found == meaning.evidence(db, storm_id, other)
+      }
+    }
+
+    reports[id] = reports_to_weigh(db, storm_id, id)
+  }
+
+  prove every id: Text {
+    if dams.has(id) or concerned.has(id) {
+      every lower_id: Text {
+        river.flows_to(SpecMap.of(dams), id, lower_id)
+          == river.flows_to(db.dams.contents(), id, lower_id)
+      }
+        and every count: Int {
+          if river.counts_downstream(count, SpecMap.of(dams), id) {
+            river.counts_downstream(count, db.dams.contents(), id)
+          }
+        }
+    }
+  } by {
+    river.flows_alike(SpecMap.of(dams), db.dams.contents(), id)
+  }
+
+  prove every id: Text {
+    if dams.has(id) {
+      reports.get(id) is some(found) and found == meaning.evidence(db, storm_id, id)
+    }
+  }
+
   roll.lines(Facts { storm, dams, reports, concerned })
 }
 
 fn concerned_ids(db: State) -> List<Text> {
+  claim every id: Text { result.has(id) == meaning.has_open_concern(db, id) }
+
   var ids = List<Text>()
   for _, concern in open_concerns(db) {
     if not ids.has(concern.dam_id) { ids.push(concern.dam_id) }
@@ -30,10 +79,21 @@ fn concerned_ids(db: State) -> List<Text> {
 }
 
 fn with_all_below(db: State, dam_ids: [Text]) -> Dams {
+  // No river is cut short.
+  claim river.has_whole_rivers(SpecMap.of(result), db.dams.contents())
+  claim every id in dam_ids { result.has(id) == db.dams.contents().has(id) }
+
   var dams = Dams()
-  for first_id in dam_ids {
+  for done, first_id in dam_ids {
+    invariant is_whole_up_to(db, dams, none)
+    invariant every i in 0..done { dams.has(dam_ids[i]) or db.dams.row(dam_ids[i]) is none }
+
     var next_id: Text? = first_id
     while next_id is some(id) and not dams.has(id) and db.dams.get(id) is some(dam) {
+      invariant is_whole_up_to(db, dams, next_id)
+      invariant every i in 0..done { dams.has(dam_ids[i]) or db.dams.row(dam_ids[i]) is none }
+      invariant dams.has(first_id) or next_id == first_id
+
       dams[id] = dam
       next_id = dam.next_id
     }
@@ -42,24 +102,78 @@ fn with_all_below(db: State, dam_ids: [Text]) -> Dams {
   dams
 }
 
+// Whether these are saved dams, and each leads to another of them, or else to `pending`.
+spec fn is_whole_up_to(db: State, dams: Dams, pending: Text?) -> Bool {
+  every id: Text {
+    if dams.get(id) is some(dam) {
+      db.dams.row(id) == dam
+        and if dam.next_id is some(next) {
+          dams.has(next) or pending == next or db.dams.row(next) is none
+        }
+    }
+  }
+}
+
 // Returns what a dam's answer is worked out from, oldest first. A concern calls for another look in
 // every roll call, so that includes the ones that were reported for other storms and are resolved.
 fn reports_to_weigh(db: State, storm_id: Str, dam_id: Str) -> List<Report> {
-  sent = db.reports.all_with_key(it => it.storm_and_dam, (storm_id, dam_id)).to_list()
-  resolved_elsewhere = db.reports
-    .all_with_key(it => it.concern_at, dam_id)
-    .to_list()
-    .filter(((_, concern)) => concern.storm_id != storm_id and concern.resolution is not none)
-  (sent + resolved_elsewhere).sorted_by(row => row.0[..]).map(row => row.1)
+  claim result == meaning.evidence(db, storm_id, dam_id)
+
+  var by_id = reports_on(db, storm_id, dam_id)
+  concerns = concerns_at(db, dam_id)
+  for id, concern in concerns {
+    invariant every other: Text {
+      saved = db.reports.row(other)
+      is_in = saved is some(report)
+        and meaning.bears_on(report, storm_id, dam_id)
+        and (report.storm_id == storm_id or not _rest.has(other))
+      by_id.get(other) == if is_in { saved } else { none }
+    }
+
+    if concern.resolution is not none { by_id[id] = concern }
+  }
+
+  rows = oldest_first(by_id)
+  spec due = db.reports.entries().filter(row => meaning.bears_on(row.1, storm_id, dam_id))
+  prove due.strictly_sorted((a, b) => a.0 < b.0)
+  prove every row in rows {
+    db.reports.row(row.0) == row.1 and meaning.bears_on(row.1, storm_id, dam_id)
+  }
+
+  prove every row in rows { db.reports.entries().has(row) }
+  prove every row in rows { due.has(row) }
+  prove every row in due { by_id.get(row.0) == row.1 }
+  prove every row in due { rows.has(row) }
+  proof same_members_sorted(rows, due, (a, b) => a.0 < b.0)
+  rows.map(row => row.1)
 }
 
-// These are from every storm, and may be resolved.
-pub fn concerns_at(db: State, dam_id: Str) -> List<Report> {
-  db.reports.all_with_key(it => it.concern_at, dam_id).values()
+fn oldest_first(by_id: Map<Text, Report>) -> List<(Text, Report)> {
+  claim result.strictly_sorted((a, b) => a.0 < b.0)
+  claim every row: (Text, Report) { result.has(row) == (by_id.get(row.0) == row.1) }
+
+  by_id.map((id, report) => (id, report)).sorted_by(row => row.0[..])
+}
+
+// By id. These are from every storm, and may be resolved.
+pub fn concerns_at(db: State, dam_id: Str) -> Map<Text, Report> {
+  claim every id: Text {
+    saved = db.reports.row(id)
+    is_wanted = saved is some(report) and report.dam_id == dam_id and report.finding == :concern
+    result.get(id) == if is_wanted { saved } else { none }
+  }
+
+  db.reports.all_with_key(it => it.concern_at, dam_id).to_map()
 }
 
 // By id, oldest first.
 pub fn reports_on(db: State, storm_id: Str, dam_id: Str) -> Map<Text, Report> {
+  claim every id: Text {
+    saved = db.reports.row(id)
+    is_wanted = saved is some(report) and report.dam_id == dam_id and report.storm_id == storm_id
+    result.get(id) == if is_wanted { saved } else { none }
+  }
+
   db.reports.all_with_key(it => it.storm_and_dam, (storm_id, dam_id)).to_map()
 }
 

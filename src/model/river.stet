@@ -10,6 +10,7 @@ fn next_id(dams: Dams, id: Str) -> Text? { dams.get(id)?.next_id }
 pub fn below(dams: Dams, id: Str) -> List<Text> {
   // It has each dam downstream once, however far away, and no other.
   claim lists_downstream(result, SpecMap.of(dams), id)
+  claim counts_downstream(result.size, SpecMap.of(dams), id)
 
   // It begins at the next dam, follows the river, and doesn't stop while there's a dam left.
   claim result.first() == next_id(dams, id)
@@ -41,11 +42,24 @@ pub fn runs_in_circle(dams: Dams, id: Str) -> Bool { below(dams, id).has(id) }
 pub data Threat { source_id: Text, below: List<Text> }
 
 pub fn threats(dams: Dams, concerned: [Text]) -> List<Threat> {
+  claim every id: Text {
+    concerned.has(id) == any threat in result { threat.source_id == id }
+  }
+
+  claim every threat in result {
+    lists_downstream(threat.below, SpecMap.of(dams), threat.source_id)
+  }
+
   concerned.map(id => Threat { source_id: id, below: below(dams, id) })
 }
 
 // Returns the ids of the dams that threaten this one.
 pub fn sources_above(threats: [Threat], id: Str) -> List<Text> {
+  claim every source_id: Text {
+    result.has(source_id)
+      == any threat in threats { threat.source_id == source_id and threat.below.has(id) }
+  }
+
   threats.filter(threat => threat.below.has(id)).map(threat => threat.source_id)
 }
 
@@ -59,11 +73,19 @@ spec fn reached(dams: SpecMap<Text, Dam>, id: Text, between: Size) -> Text? {
 }
 
 pub spec fn flows_to(dams: SpecMap<Text, Dam>, upper_id: Text, lower_id: Text) -> Bool {
+  opaque
+
   any between: Size { reached(dams, upper_id, between) == lower_id }
 }
 
 pub spec fn lists_downstream(ids: [Text], dams: SpecMap<Text, Dam>, upper_id: Text) -> Bool {
   ids.all_distinct(id => id) and every id: Text { ids.has(id) == flows_to(dams, upper_id, id) }
+}
+
+pub spec fn counts_downstream(count: Int, dams: SpecMap<Text, Dam>, upper_id: Text) -> Bool {
+  opaque
+
+  any ids: List<Text> { lists_downstream(ids, dams, upper_id) and ids.size == count }
 }
 
 proof fn course_lists_downstream(course: [Text], dams: SpecMap<Text, Dam>, id: Text) {
@@ -79,5 +101,31 @@ proof fn course_lists_downstream(course: [Text], dams: SpecMap<Text, Dam>, id: T
   prove every i in 0..course.size { reached(dams, id, i) == course[i] }
   prove every between in 0..=1 << 56 {
     if reached(dams, id, between) is some(lower_id) { course.has(lower_id) }
+  }
+}
+
+// Whether `part` is some of the dams in `whole`, with every listed dam below each of them.
+pub spec fn has_whole_rivers(part: SpecMap<Text, Dam>, whole: SpecMap<Text, Dam>) -> Bool {
+  every id: Text {
+    if part.get(id) is some(dam) {
+      whole.get(id) == dam and if dam.next_id is some(next) { part.has(next) == whole.has(next) }
+    }
+  }
+}
+
+pub proof fn flows_alike(part: SpecMap<Text, Dam>, whole: SpecMap<Text, Dam>, id: Text) {
+  require has_whole_rivers(part, whole) and part.has(id) == whole.has(id)
+
+  claim every lower_id: Text {
+    flows_to(part, id, lower_id) == flows_to(whole, id, lower_id)
+  }
+
+  claim every count: Int {
+    if counts_downstream(count, part, id) { counts_downstream(count, whole, id) }
+  }
+
+  prove every between in 0..=1 << 56 {
+    reached(part, id, between) == reached(whole, id, between)
+      and if reached(part, id, between) is some(next) { part.has(next) == whole.has(next) }
   }
 }

@@ -52,12 +52,12 @@ pub fn lines(facts: Facts) -> List<Line> {
 
   // A concern flags every dam downstream and no other, whatever they've answered.
   claim every line in result {
-    every upper_id in facts.concerned {
-      line.concerns_above.has(upper_id) == river.below(facts.dams, upper_id).has(line.dam_id)
+    every upper_id: Text {
+      line.concerns_above.has(upper_id)
+        == (facts.concerned.has(upper_id)
+          and river.flows_to(SpecMap.of(facts.dams), upper_id, line.dam_id))
     }
   }
-
-  claim every line in result { line.concerns_above.all(id => facts.concerned.has(id)) }
 
   // Each answer follows from the dam's reports, but an open concern overrules an all clear.
   claim every line in result {
@@ -84,7 +84,9 @@ pub fn lines(facts: Facts) -> List<Line> {
     }
   }
 
-  claim every line in result { line.dams_below == river.below(facts.dams, line.dam_id).size }
+  claim every line in result {
+    river.counts_downstream(line.dams_below, SpecMap.of(facts.dams), line.dam_id)
+  }
 
   threats = river.threats(facts.dams, facts.concerned)
   facts.dams.map((id, dam) => Line {

@@ -1,0 +1,59 @@
+// What the saved rows say about a roll call, written from NOTES.md for the claims to use. None of it
+// is ever run. It reads whole tables, and shares no index or lookup with the code that it judges.
+import ./model/dam { Dam }
+import ./model/report { Answer, Report, due_answer }
+import ./model/river
+import ./model/roll { Line }
+import ./model/storm { Storm }
+import ./state { State }
+
+pub spec fn is_asked(storm: Storm, dam: Dam) -> Bool {
+  storm.rain_in(dam.county) is some(rain) and rain >= dam.trigger
+}
+
+// It may be from any storm.
+pub spec fn has_open_concern(db: State, dam_id: Text) -> Bool {
+  opaque
+
+  any id: Text {
+    db.reports.row(id) is some(report)
+      and report.dam_id == dam_id
+      and report.finding == :concern
+      and report.resolution is none
+  }
+}
+
+pub spec fn threatens(db: State, upper_id: Text, lower_id: Text) -> Bool {
+  has_open_concern(db, upper_id) and river.flows_to(db.dams.contents(), upper_id, lower_id)
+}
+
+pub spec fn bears_on(report: Report, storm_id: Text, dam_id: Text) -> Bool {
+  report.dam_id == dam_id
+    and (report.storm_id == storm_id
+      or (report.finding == :concern and report.resolution is not none))
+}
+
+// Ids sort in the order that they were given out, so the oldest comes first.
+pub spec fn evidence(db: State, storm_id: Text, dam_id: Text) -> [Report] {
+  opaque
+
+  db.reports.entries().filter(row => bears_on(row.1, storm_id, dam_id)).map(row => row.1)
+}
+
+pub spec fn answer(db: State, storm_id: Text, storm: Storm, dam_id: Text) -> Answer {
+  due = due_answer(evidence(db, storm_id, dam_id), storm.ended_at)
+  if due == :all_clear and has_open_concern(db, dam_id) { :concern } else { due }
+}
+
+// Whether all that the line says is so.
+pub spec fn is_true(db: State, storm_id: Text, storm: Storm, line: Line) -> Bool {
+  db.dams.row(line.dam_id) == line.dam
+    and line.rainfall == storm.rain_in(line.dam.county)
+    and line.is_asked == is_asked(storm, line.dam)
+    and line.answer == answer(db, storm_id, storm, line.dam_id)
+    and line.has_concern == has_open_concern(db, line.dam_id)
+    and every upper_id: Text {
+      line.concerns_above.has(upper_id) == threatens(db, upper_id, line.dam_id)
+    }
+    and river.counts_downstream(line.dams_below, db.dams.contents(), line.dam_id)
+}
