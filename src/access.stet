@@ -4,6 +4,7 @@ import calls
 import server/backend { Staff, User }
 import server/private_rows { Private }
 import ./lookups
+import ./meaning
 import ./model/dam { Dam }
 import ./model/phone_call { PhoneCall }
 import ./model/report { Report }
@@ -57,12 +58,21 @@ pub fn phone_calls(db: State, _: Staff, storm_id: Str, dam_id: Str) -> List<Phon
 // ## Owners
 
 pub fn own_dams(db: State, user: User) -> Dams {
+  claim every id: Text {
+    result.get(id) == if meaning.owns(db, user.id, id) { db.dams.row(id) } else { none }
+  }
+
   db.dams.all_with_key(it => it.owner, user.id).to_map()
 }
 
 // Returns the user's dams that this storm involves, with the most urgent first.
 pub fn own_lines(db: State, user: User, storm_id: Str, storm: Storm) -> List<Line> {
   claim every line in result { line.dam.owner_id == user.id }
+  claim every line in result { meaning.is_true(db, storm_id, storm, line) }
+  claim every id: Text {
+    (any line in result { line.dam_id == id })
+      == (meaning.owns(db, user.id, id) and meaning.is_involved(db, storm_id, storm, id))
+  }
 
   involved = roll.involved(lookups.roll_of(db, storm_id, storm, own_dams(db, user).keys()))
   roll.by_urgency(involved.filter(line => line.dam.owner_id == user.id))
@@ -70,6 +80,9 @@ pub fn own_lines(db: State, user: User, storm_id: Str, storm: Storm) -> List<Lin
 
 // Returns the storm if the user may report on this dam for it.
 pub fn storm_to_answer(db: State, user: User, storm_id: Str, dam_id: Str) -> Storm {
+  claim succeeds == meaning.may_report(db, user.id, storm_id, dam_id)
+  claim if succeeds { identical(db.storms.row(storm_id), some(result)) }
+
   if not owns(db, user, dam_id) { fail calls.not_found("That isn't one of your dams.") }
   storm = db.storms.get(storm_id) else fail calls.not_found("There's no such storm.")
   if db.closings.has(storm_id) {

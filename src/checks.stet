@@ -4,6 +4,7 @@ import server/backend { Tx, User }
 import server/private_rows { Private }
 import ./access
 import ./history { ShownReport }
+import ./meaning
 import ./model/dam { Inches }
 import ./model/report { Answer, Finding, Report, TooEarly }
 import ./model/storm { Storm }
@@ -33,6 +34,26 @@ pub data OwnDam { key id: Text, name: Text, county: Text, trigger: Inches, next_
 pub data OwnDams { storms: List<StormChecks>, dams: List<OwnDam> }
 
 export query mine(user: User, db: State) -> OwnDams {
+  // An owner is shown each of their dams that an open storm involves, as it stands, and no other.
+  claim succeeds and every shown in result.storms {
+    meaning.open_storm(db, shown.id) is some(storm)
+      and every check in shown.checks { is_due(db, user.id, shown.id, storm, check) }
+  }
+
+  claim every storm_id: Text {
+    every dam_id: Text {
+      if meaning.may_report(db, user.id, storm_id, dam_id) {
+        succeeds and any shown in result.storms {
+          shown.id == storm_id and any check in shown.checks { check.dam_id == dam_id }
+        }
+      }
+    }
+  }
+
+  claim every id: Text {
+    succeeds and meaning.owns(db, user.id, id) == any dam in result.dams { dam.id == id }
+  }
+
   storms = access.open_storms(db, user).map((id, storm) => StormChecks {
     id,
     name: storm.name,
@@ -55,6 +76,13 @@ export query mine(user: User, db: State) -> OwnDams {
 }
 
 fn checks_in(db: State, user: User, storm_id: Str, storm: Storm) -> List<Check> {
+  claim every check in result { is_due(db, user.id, storm_id, storm, check) }
+  claim every id: Text {
+    if meaning.owns(db, user.id, id) and meaning.is_involved(db, storm_id, storm, id) {
+      any check in result { check.dam_id == id }
+    }
+  }
+
   access.own_lines(db, user, storm_id, storm).map(line => Check {
     dam_id: line.dam_id,
     dam_name: line.dam.name,
@@ -67,6 +95,16 @@ fn checks_in(db: State, user: User, storm_id: Str, storm: Storm) -> List<Check> 
     concerns_above: line.concerns_above.map(id => access.dam_name(db, id)),
     reports: history.of_dam(db, user, storm_id, storm, line.dam_id),
   })
+}
+
+spec fn is_due(db: State, user_id: Text, storm_id: Text, storm: Storm, check: Check) -> Bool {
+  db.dams.row(check.dam_id) is some(dam)
+    and dam.owner_id == user_id
+    and meaning.is_involved(db, storm_id, storm, check.dam_id)
+    and check.is_asked == meaning.is_asked(storm, dam)
+    and check.answer == meaning.answer(db, storm_id, storm, check.dam_id)
+    and check.has_concern == meaning.has_open_concern(db, check.dam_id)
+    and check.concerns_above.is_empty() != meaning.is_flagged(db, check.dam_id)
 }
 
 export mutation send_report(

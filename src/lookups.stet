@@ -179,6 +179,8 @@ pub fn reports_on(db: State, storm_id: Str, dam_id: Str) -> Map<Text, Report> {
 
 // By id, newest first.
 pub fn open_storms(db: State) -> Map<Text, Storm> {
+  claim every id: Text { identical(result.get(id), meaning.open_storm(db, id)) }
+
   var storms = db.storms.all().reversed().to_map()
   storms.retain((id, _) => not db.closings.has(id))
   storms

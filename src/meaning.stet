@@ -27,6 +27,10 @@ pub spec fn threatens(db: State, upper_id: Text, lower_id: Text) -> Bool {
   has_open_concern(db, upper_id) and river.flows_to(db.dams.contents(), upper_id, lower_id)
 }
 
+pub spec fn is_flagged(db: State, dam_id: Text) -> Bool {
+  any upper_id: Text { threatens(db, upper_id, dam_id) }
+}
+
 pub spec fn bears_on(report: Report, storm_id: Text, dam_id: Text) -> Bool {
   report.dam_id == dam_id
     and (report.storm_id == storm_id
@@ -41,6 +45,8 @@ pub spec fn evidence(db: State, storm_id: Text, dam_id: Text) -> [Report] {
 }
 
 pub spec fn answer(db: State, storm_id: Text, storm: Storm, dam_id: Text) -> Answer {
+  opaque
+
   due = due_answer(evidence(db, storm_id, dam_id), storm.ended_at)
   if due == :all_clear and has_open_concern(db, dam_id) { :concern } else { due }
 }
@@ -56,4 +62,29 @@ pub spec fn is_true(db: State, storm_id: Text, storm: Storm, line: Line) -> Bool
       line.concerns_above.has(upper_id) == threatens(db, upper_id, line.dam_id)
     }
     and river.counts_downstream(line.dams_below, db.dams.contents(), line.dam_id)
+}
+
+pub spec fn owns(db: State, user_id: Text, dam_id: Text) -> Bool {
+  db.dams.row(dam_id) is some(dam) and dam.owner_id == user_id
+}
+
+// Whether the dam's owner is shown this storm, and may report for it.
+pub spec fn is_involved(db: State, storm_id: Text, storm: Storm, dam_id: Text) -> Bool {
+  db.dams.row(dam_id) is some(dam)
+    and (is_asked(storm, dam)
+      or answer(db, storm_id, storm, dam_id) != :silent
+      or any upper_id: Text {
+        threatens(db, upper_id, dam_id) and answer(db, storm_id, storm, upper_id) == :concern
+      })
+}
+
+// This is none if there's no such storm, or its roll call is closed.
+pub spec fn open_storm(db: State, storm_id: Text) -> Storm? {
+  if db.closings.row(storm_id) is none { db.storms.row(storm_id) } else { none }
+}
+
+pub spec fn may_report(db: State, user_id: Text, storm_id: Text, dam_id: Text) -> Bool {
+  owns(db, user_id, dam_id)
+    and open_storm(db, storm_id) is some(storm)
+    and is_involved(db, storm_id, storm, dam_id)
 }

@@ -68,12 +68,15 @@ pub fn sources_above(threats: [Threat], id: Str) -> List<Text> {
 
 // The dam that water from this one reaches after passing `between` others.
 spec fn reached(dams: SpecMap<Text, Dam>, id: Text, between: Size) -> Text? {
+  claim if result is not none { dams.has(id) }
+
   if between == 0 { return dams.get(id)?.next_id }
   dams.get(try reached(dams, id, between - 1))?.next_id
 }
 
 pub spec fn flows_to(dams: SpecMap<Text, Dam>, upper_id: Text, lower_id: Text) -> Bool {
   opaque
+  claim if result { dams.has(upper_id) }
 
   any between: Size { reached(dams, upper_id, between) == lower_id }
 }

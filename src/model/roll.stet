@@ -110,8 +110,17 @@ fn Facts.answer_at(self, dam_id: Str) -> Answer {
 }
 
 // Returns the dams whose owners may report. They're on the roll, or below a concern that is. A
-// concern that only belongs to another storm doesn't bring anyone into this one.
+// concern from another storm only brings anyone into this one once it's the dam's answer here too.
 pub fn involved(roll: [Line]) -> List<Line> {
+  claim every line in result { roll.has(line) }
+  claim every line in roll {
+    is_below_concern = any upper in roll {
+      upper.answer == :concern and line.concerns_above.has(upper.dam_id)
+    }
+
+    result.has(line) == (line.is_asked or line.answer != :silent or is_below_concern)
+  }
+
   sources = Set.of(roll.filter(line => line.answer == :concern).map(line => line.dam_id))
   roll.filter(line => line.is_on_roll() or line.concerns_above.any(id => sources.has(id)))
 }
