@@ -113,6 +113,13 @@ pub fn reports_on(db: State, user: User, storm_id: Str, dam_id: Str) -> Map<Text
 
 // The same goes for these, which are from every storm.
 pub fn concerns_at(db: State, user: User, dam_id: Str) -> List<Report> {
+  claim if meaning.owns(db, user.id, dam_id) {
+    every report: Report {
+      result.has(report)
+        == (report.dam_id == dam_id and report.finding == :concern and meaning.is_saved(db, report))
+    }
+  }
+
   if may_see_reports(db, user, dam_id) { lookups.concerns_at(db, dam_id).values() } else { [] }
 }
 

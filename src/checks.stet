@@ -117,6 +117,28 @@ export mutation send_report(
   inspected: Inspected,
   note: Note = "",
 ) {
+  spec seen_at = if inspected is :earlier(time) { time } else { old tx.now }
+  claim succeeds
+    == (meaning.may_report(old db, user.id, storm_id, dam_id)
+      and seen_at <= old tx.now
+      and (finding != :concern or not note.is_blank())
+      and (finding != :all_clear or meaning.could_clear(old db, storm_id, dam_id, seen_at)))
+
+  // What's saved is what was sent.
+  claim if succeeds {
+    any id: Text {
+      (old db).reports.row(id) is none
+        and db.reports.row(id) == Report {
+          storm_id,
+          dam_id,
+          reporter_id: user.id,
+          finding,
+          inspected_at: seen_at,
+          filed_at: old tx.now,
+        }
+    }
+  }
+
   storm = access.storm_to_answer(db, user, storm_id, dam_id)
   inspected_at = if inspected is :earlier(time) { time } else { tx.now }
   report = Report {

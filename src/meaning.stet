@@ -88,3 +88,19 @@ pub spec fn may_report(db: State, user_id: Text, storm_id: Text, dam_id: Text) -
     and open_storm(db, storm_id) is some(storm)
     and is_involved(db, storm_id, storm, dam_id)
 }
+
+pub spec fn is_saved(db: State, report: Report) -> Bool {
+  any id: Text { db.reports.row(id) == report }
+}
+
+// Whether an inspection at this time is late enough for an all clear. The concerns may be from any
+// storm.
+pub spec fn could_clear(db: State, storm_id: Text, dam_id: Text, inspected_at: Moment) -> Bool {
+  db.storms.row(storm_id) is some(storm)
+    and inspected_at >= storm.ended_at
+    and every other: Report {
+      if is_saved(db, other) and other.dam_id == dam_id and other.finding == :concern {
+        other.inspected_at <= inspected_at
+      }
+    }
+}
