@@ -4,7 +4,7 @@ import server/backend { Staff, Tx }
 import ./access
 import ./model/dam { County, place_key }
 import ./model/river { Dams }
-import ./model/storm { Rainfall, Reading, Storm, StormName }
+import ./model/storm { Rainfall, Reading, Storm, StormName, is_reading_for, is_same_county }
 import ./state { State }
 
 // `inches` is none if the county has no reading yet.
@@ -44,6 +44,10 @@ export query one(staff: Staff, db: State, id: Text) -> Details {
 }
 
 export mutation add(_: Staff, edit db: State, edit tx: Tx, details: Details) -> Text {
+  claim if succeeds {
+    identical(db.storms.row(result), some(checked(details, old tx.now)))
+  }
+
   id = tx.new_id()
   db.storms.insert(id, checked(details, tx.now))
   id
@@ -63,6 +67,24 @@ export mutation correct(
 }
 
 fn checked(details: Details, now: Moment) -> Storm {
+  claim succeeds
+    == (details.ended_at <= now
+      and details.rainfall.all_distinct(row => place_key(row.county))
+      and any row in details.rainfall { row.inches is not none })
+  claim if succeeds { result.ended_at == details.ended_at }
+
+  // Each county finds just the reading that the engineer entered for it, and no other finds any.
+  claim if succeeds {
+    every row in details.rainfall { result.rain_in(row.county) == row.inches }
+  }
+
+  claim if succeeds {
+    every county: Text {
+      result.rain_in(county) is none
+        or any row in details.rainfall { is_same_county(row.county, county) }
+    }
+  }
+
   if details.ended_at > now {
     fail calls.invalid("That's in the future. Enter a storm once it has ended.", field: "ended_at")
   }
@@ -77,5 +99,21 @@ fn checked(details: Details, now: Moment) -> Storm {
     fail calls.invalid("Enter the rainfall for at least one county.")
   }
 
-  Storm(details.name, details.ended_at, readings)
+  prove details.rainfall.all_distinct(row => place_key(row.county))
+  prove every row in details.rainfall {
+    if row.inches is some(inches) { readings.has(Reading { county: row.county, inches }) }
+  }
+
+  prove every row in details.rainfall {
+    every reading in readings {
+      if is_same_county(reading.county, row.county) { row.inches == reading.inches }
+    }
+  }
+
+  storm = Storm(details.name, details.ended_at, readings)
+  prove every row in details.rainfall {
+    is_reading_for(row.county, readings, storm.rain_in(row.county))
+  }
+
+  storm
 }
