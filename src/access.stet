@@ -34,6 +34,11 @@ pub fn open_storm(db: State, staff: Staff, id: Str) -> Storm {
 }
 
 pub fn whole_roll(db: State, _: Staff, storm_id: Str, storm: Storm) -> List<Line> {
+  claim match db.closings.row(storm_id) {
+    some(closing) => result == closing.lines
+    none => meaning.is_whole_roll(db, storm_id, storm, result)
+  }
+
   db.closings.get(storm_id)?.lines
     else roll.relevant(lookups.roll_of(db, storm_id, storm, db.dams.all().keys()))
 }

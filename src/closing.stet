@@ -2,11 +2,12 @@
 import calls { Seen }
 import server/backend { Staff, Tx }
 import ./access
+import ./meaning
 import ./model/roll { Tally }
 import ./state { Closing, State }
 
-// `seen` is the tally that the engineer was shown, so she can't close over an answer that she
-// hasn't seen.
+// `seen` is the tally that the engineer was shown, so she can't close on counts that have changed
+// since.
 export mutation close(
   staff: Staff,
   edit db: State,
@@ -14,12 +15,32 @@ export mutation close(
   storm_id: Text,
   seen: Seen<Tally>,
 ) {
+  // The tally that she closes on counts every dam as it stands, and so do the lines that are kept.
+  claim if succeeds {
+    meaning.open_storm(old db, storm_id) is some(open)
+      and meaning.is_tally(old db, storm_id, open, seen.value)
+      and db.closings.row(storm_id) is some(closing)
+      and meaning.is_whole_roll(old db, storm_id, open, closing.lines)
+  }
+
+  // She isn't refused if her tally is right and this storm's concerns are resolved.
+  claim if meaning.open_storm(old db, storm_id) is some(open)
+      and meaning.is_tally(old db, storm_id, open, seen.value)
+      and every id: Text {
+        if (old db).reports.row(id) is some(report) and report.storm_id == storm_id {
+          report.finding != :concern or report.resolution is not none
+        }
+      } {
+    succeeds
+  }
+
   storm = access.open_storm(db, staff, storm_id)
   if db.reports.count_by(it => it.open_concern_in, storm_id) > 0 {
     fail calls.invalid("Resolve this storm's concerns before you close its roll call.")
   }
 
   lines = access.whole_roll(db, staff, storm_id, storm)
+  proof meaning.tally_misses_nothing(db, storm_id, storm, lines)
   seen.check_unchanged(Tally(lines))
   db.closings.insert(storm_id, Closing { at: tx.now, lines })
 }

@@ -3,7 +3,7 @@
 import ./model/dam { Dam }
 import ./model/report { Answer, Report, due_answer }
 import ./model/river
-import ./model/roll { Line }
+import ./model/roll { Line, Tally }
 import ./model/storm { Storm }
 import ./state { State }
 
@@ -28,6 +28,8 @@ pub spec fn threatens(db: State, upper_id: Text, lower_id: Text) -> Bool {
 }
 
 pub spec fn is_flagged(db: State, dam_id: Text) -> Bool {
+  opaque
+
   any upper_id: Text { threatens(db, upper_id, dam_id) }
 }
 
@@ -58,11 +60,22 @@ pub spec fn is_true(db: State, storm_id: Text, storm: Storm, line: Line) -> Bool
     and line.is_asked == is_asked(storm, line.dam)
     and line.answer == answer(db, storm_id, storm, line.dam_id)
     and line.has_concern == has_open_concern(db, line.dam_id)
-    and every upper_id: Text {
-      line.concerns_above.has(upper_id) == threatens(db, upper_id, line.dam_id)
-    }
+    and names_threats(db, line)
     and river.counts_downstream(line.dams_below, db.dams.contents(), line.dam_id)
 }
+
+spec fn names_threats(db: State, line: Line) -> Bool {
+  every upper_id: Text { line.concerns_above.has(upper_id) == threatens(db, upper_id, line.dam_id) }
+}
+
+proof fn shows_flag(db: State, line: Line) {
+  about names_threats(db, line)
+  claim if names_threats(db, line) { line.concerns_above.is_empty() != is_flagged(db, line.dam_id) }
+
+  prove if line.concerns_above.first() is some(upper_id) { line.concerns_above.has(upper_id) }
+}
+
+// ## Owners
 
 pub spec fn owns(db: State, user_id: Text, dam_id: Text) -> Bool {
   db.dams.row(dam_id) is some(dam) and dam.owner_id == user_id
@@ -103,4 +116,61 @@ pub spec fn could_clear(db: State, storm_id: Text, dam_id: Text, inspected_at: M
         other.inspected_at <= inspected_at
       }
     }
+}
+
+// ## The whole state
+
+// The dam's answer, or none if it isn't on the roll.
+pub spec fn standing(db: State, storm_id: Text, storm: Storm, dam_id: Text) -> Answer? {
+  dam = try db.dams.row(dam_id)
+  given = answer(db, storm_id, storm, dam_id)
+  if is_asked(storm, dam) or given != :silent { given } else { none }
+}
+
+// Whether each dam that's on the roll or flagged has one line, and every line is true.
+pub spec fn is_whole_roll(db: State, storm_id: Text, storm: Storm, lines: [Line]) -> Bool {
+  lines.all_distinct(line => line.dam_id)
+    and every line in lines { is_true(db, storm_id, storm, line) }
+    and every id in db.dams.contents().keys() {
+      if standing(db, storm_id, storm, id) is not none or is_flagged(db, id) {
+        any line in lines { line.dam_id == id }
+      }
+    }
+}
+
+pub spec fn is_tally(db: State, storm_id: Text, storm: Storm, tally: Tally) -> Bool {
+  opaque
+
+  ids = db.dams.contents().keys()
+  tally.silent == ids.count(id => standing(db, storm_id, storm, id) == :silent)
+    and tally.concern == ids.count(id => standing(db, storm_id, storm, id) == :concern)
+    and tally.unreachable == ids.count(id => standing(db, storm_id, storm, id) == :unreachable)
+    and tally.all_clear == ids.count(id => standing(db, storm_id, storm, id) == :all_clear)
+    and tally.flagged == ids.count(id => is_flagged(db, id))
+}
+
+// A whole roll leaves out some dams, but none that the tally should count.
+pub proof fn tally_misses_nothing(db: State, storm_id: Text, storm: Storm, lines: List<Line>) {
+  require is_whole_roll(db, storm_id, storm, lines)
+
+  claim is_tally(db, storm_id, storm, Tally(lines))
+
+  ids = db.dams.contents().keys()
+  counts_agree(lines, ids, line => line.is_asked and line.answer == :silent, id => standing(db, storm_id, storm, id) == :silent)
+  counts_agree(lines, ids, line => line.answer == :concern, id => standing(db, storm_id, storm, id) == :concern)
+  counts_agree(lines, ids, line => line.answer == :unreachable, id => standing(db, storm_id, storm, id) == :unreachable)
+  counts_agree(lines, ids, line => line.answer == :all_clear, id => standing(db, storm_id, storm, id) == :all_clear)
+  prove every line in lines { line.concerns_above.is_empty() != is_flagged(db, line.dam_id) } by { shows_flag(db, line) }
+  counts_agree(lines, ids, line => not line.concerns_above.is_empty(), id => is_flagged(db, id))
+}
+
+proof fn counts_agree(lines: [Line], ids: [Text], of_line: fn(Line) -> Bool, of_id: fn(Text) -> Bool) {
+  require lines.all_distinct(line => line.dam_id) and ids.all_distinct(id => id)
+  require every line in lines { ids.has(line.dam_id) and of_line(line) == of_id(line.dam_id) }
+  require every id in ids { if of_id(id) { any line in lines { line.dam_id == id } } }
+
+  claim lines.count(of_line) == ids.count(of_id)
+
+  pigeonhole(lines.filter(of_line), line => line.dam_id, ids.filter(of_id))
+  pigeonhole(ids.filter(of_id), id => id, lines.filter(of_line).map(line => line.dam_id))
 }

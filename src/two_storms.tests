@@ -6,7 +6,6 @@ import ./concerns { open_ids }
 import ./follow_up
 import ./main { play }
 import ./model/report { Answer }
-import ./storms
 import ./valley { Valley }
 
 with scenarios

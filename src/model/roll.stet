@@ -128,8 +128,10 @@ pub fn involved(roll: [Line]) -> List<Line> {
 // Leaves out the dams that have nothing to do with this storm. What's left is on the roll, or has a
 // concern, or is downstream of one of those.
 pub fn relevant(roll: [Line]) -> List<Line> {
+  claim every line in result { roll.has(line) }
+  claim if roll.all_distinct(line => line.dam_id) { result.all_distinct(line => line.dam_id) }
   claim every line in roll {
-    if line.is_asked or line.answer != :silent or not line.concerns_above.is_empty() {
+    if line.is_asked or line.answer != :silent or line.has_concern or not line.concerns_above.is_empty() {
       result.has(line)
     }
   }
@@ -180,6 +182,10 @@ fn Line.excess_rain(self) -> Inches { (@rainfall else 0) - @dam.trigger }
 pub data Tally { silent: Size, concern: Size, unreachable: Size, all_clear: Size, flagged: Size }
 
 pub fn Tally.new(roll: [Line]) -> Tally {
+  // Each dam on the roll is counted once.
+  claim result.silent + result.concern + result.unreachable + result.all_clear
+    == roll.count(line => line.is_asked or line.answer != :silent)
+
   Tally {
     silent: roll.count(line => line.is_asked and line.answer == :silent),
     concern: roll.count(line => line.answer == :concern),
