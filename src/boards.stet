@@ -5,6 +5,7 @@ import ./access
 import ./account
 import ./concerns { Concern }
 import ./follow_up { ShownCall }
+import ./meaning
 import ./model/dam { Inches, place_key }
 import ./model/report { Answer }
 import ./model/roll { Line, Tally }
@@ -48,10 +49,56 @@ pub data Board {
 }
 
 export query board(staff: Staff, db: State, storm_id: Text) -> Board {
+  claim if succeeds and meaning.open_storm(db, storm_id) is some(open) {
+    meaning.is_tally(db, storm_id, open, result.tally)
+      and meaning.is_ranking(db, storm_id, open, :silent, result.unanswered.map(dam => dam.id))
+      and meaning.is_ranking(
+        db,
+        storm_id,
+        open,
+        :unreachable,
+        result.unreachable.map(dam => dam.id),
+      )
+  }
+
+  // Each dam is shown as it stands, and none that's on the roll or flagged is left out.
+  claim if succeeds and meaning.open_storm(db, storm_id) is some(open) {
+    every dam in result.dams {
+      dam.answer == meaning.standing(db, storm_id, open, dam.id)
+        and dam.has_concern == meaning.has_open_concern(db, dam.id)
+        and dam.concerns_above.is_empty() != meaning.is_flagged(db, dam.id)
+    }
+      and every id in db.dams.contents().keys() {
+        if meaning.standing(db, storm_id, open, id) is not none or meaning.is_flagged(db, id) {
+          any dam in result.dams { dam.id == id }
+        }
+      }
+  }
+
   storm = access.any_storm(db, staff, storm_id)
   lines = access.whole_roll(db, staff, storm_id, storm)
   closed_at = access.closed_at(db, staff, storm_id)
-  names = Map.of(lines, line => (line.dam_id, Text(line.dam.name)))
+  (silent, unreachable) = (roll.ranked(lines, :silent), roll.ranked(lines, :unreachable))
+  prove if closed_at is none {
+    meaning.is_tally(db, storm_id, storm, Tally(lines))
+      and meaning.is_ranking(db, storm_id, storm, :silent, silent.map(line => line.dam_id))
+      and meaning.is_ranking(
+        db,
+        storm_id,
+        storm,
+        :unreachable,
+        unreachable.map(line => line.dam_id),
+      )
+      and every line in lines {
+        meaning.is_flagged(db, line.dam_id) == meaning.has_source(line, lines)
+      }
+  } by {
+    meaning.tally_misses_nothing(db, storm_id, storm, lines)
+    meaning.ranking_misses_nothing(db, storm_id, storm, lines, :silent)
+    meaning.ranking_misses_nothing(db, storm_id, storm, lines, :unreachable)
+    meaning.flags_have_sources(db, storm_id, storm, lines)
+  }
+
   Board {
     name: storm.name,
     ended_at: storm.ended_at,
@@ -62,9 +109,9 @@ export query board(staff: Staff, db: State, storm_id: Text) -> Board {
       lines,
     ),
     concerns: if closed_at is none { concerns.all_open(db, staff) } else { [] },
-    dams: lines.map(line => BoardDam(db, names, line)),
-    unanswered: roll.ranked(lines, :silent).map(line => RankedDam(db, staff, storm_id, line)),
-    unreachable: roll.ranked(lines, :unreachable).map(line => RankedDam(db, staff, storm_id, line)),
+    dams: board_dams(db, lines),
+    unanswered: ranked_dams(db, staff, storm_id, silent),
+    unreachable: ranked_dams(db, staff, storm_id, unreachable),
   }
 }
 
@@ -81,11 +128,27 @@ fn county_totals(rainfall: [CountyRain], lines: [Line]) -> List<CountyTotal> {
   })
 }
 
-fn RankedDam.new(db: State, staff: Staff, storm_id: Str, line: Line) -> RankedDam {
-  RankedDam {
+fn ranked_dams(db: State, staff: Staff, storm_id: Str, lines: [Line]) -> List<RankedDam> {
+  claim identical(result.map(dam => dam.id), lines.map(line => line.dam_id))
+
+  lines.map(line => RankedDam {
     id: line.dam_id,
     last_call: follow_up.calls_about(db, staff, storm_id, line.dam_id).first(),
+  })
+}
+
+fn board_dams(db: State, lines: [Line]) -> List<BoardDam> {
+  claim result.size == lines.size
+  claim every i, line in lines {
+    result[i].id == line.dam_id
+      and result[i].answer
+        == (if line.is_asked or line.answer != :silent { some(line.answer) } else { none })
+      and result[i].has_concern == line.has_concern
+      and result[i].concerns_above.is_empty() != meaning.has_source(line, lines)
   }
+
+  names = Map.of(lines, line => (line.dam_id, Text(line.dam.name)))
+  lines.map(line => BoardDam(db, names, line))
 }
 
 fn BoardDam.new(db: State, dam_names: Map<Text, Text>, line: Line) -> BoardDam {

@@ -127,12 +127,12 @@ pub spec fn standing(db: State, storm_id: Text, storm: Storm, dam_id: Text) -> A
   if is_asked(storm, dam) or given != :silent { given } else { none }
 }
 
-// Whether each dam that's on the roll or flagged has one line, and every line is true.
+// Whether each dam that's on the roll, is flagged or has a concern has one line, and every line is true.
 pub spec fn is_whole_roll(db: State, storm_id: Text, storm: Storm, lines: [Line]) -> Bool {
   lines.all_distinct(line => line.dam_id)
     and every line in lines { is_true(db, storm_id, storm, line) }
     and every id in db.dams.contents().keys() {
-      if standing(db, storm_id, storm, id) is not none or is_flagged(db, id) {
+      if standing(db, storm_id, storm, id) is not none or is_flagged(db, id) or has_open_concern(db, id) {
         any line in lines { line.dam_id == id }
       }
     }
@@ -147,6 +147,65 @@ pub spec fn is_tally(db: State, storm_id: Text, storm: Storm, tally: Tally) -> B
     and tally.unreachable == ids.count(id => standing(db, storm_id, storm, id) == :unreachable)
     and tally.all_clear == ids.count(id => standing(db, storm_id, storm, id) == :all_clear)
     and tally.flagged == ids.count(id => is_flagged(db, id))
+}
+
+// Whether these are the dams on the roll that have this answer, once each and in the right order.
+pub spec fn is_ranking(db: State, storm_id: Text, storm: Storm, wanted: Answer, ids: [Text]) -> Bool {
+  opaque
+
+  ids.all_distinct(id => id)
+    and every id: Text { ids.has(id) == (standing(db, storm_id, storm, id) == wanted) }
+    and every later in 0..ids.size {
+      every earlier in 0..later { may_precede(db, ids[earlier], ids[later]) }
+    }
+}
+
+// Those below a concern come first, and then those with the most dams beneath them.
+spec fn may_precede(db: State, first_id: Text, second_id: Text) -> Bool {
+  opaque
+
+  if is_flagged(db, first_id) != is_flagged(db, second_id) { return is_flagged(db, first_id) }
+  any more: Size {
+    any fewer: Size {
+      river.counts_downstream(more, db.dams.contents(), first_id)
+        and river.counts_downstream(fewer, db.dams.contents(), second_id)
+        and more >= fewer
+    }
+  }
+}
+
+pub proof fn ranking_misses_nothing(db: State, storm_id: Text, storm: Storm, lines: List<Line>, wanted: Answer) {
+  require is_whole_roll(db, storm_id, storm, lines)
+  require roll.ranked(lines, wanted) returns _
+
+  claim is_ranking(db, storm_id, storm, wanted, roll.ranked(lines, wanted).map(line => line.dam_id))
+
+  ranked = roll.ranked(lines, wanted)
+  ids = ranked.map(line => line.dam_id)
+  prove ranked.all_distinct(line => line.dam_id)
+  prove every line in ranked { lines.has(line) }
+  prove every line in ranked { standing(db, storm_id, storm, line.dam_id) == wanted }
+  prove every line in lines { if standing(db, storm_id, storm, line.dam_id) == wanted { ranked.has(line) } }
+  prove every id: Text { if standing(db, storm_id, storm, id) == wanted { ids.has(id) } }
+  prove every line in ranked {
+    line.concerns_above.is_empty() != is_flagged(db, line.dam_id) and river.counts_downstream(line.dams_below, db.dams.contents(), line.dam_id)
+  }
+  prove every later in 0..ranked.size {
+    every earlier in 0..later { may_precede(db, ranked[earlier].dam_id, ranked[later].dam_id) }
+  }
+}
+
+pub spec fn has_source(line: Line, lines: [Line]) -> Bool {
+  opaque
+
+  any upper in lines { line.concerns_above.has(upper.dam_id) }
+}
+
+// The board names a concern by its dam's line, so it would lose a flag if that line were missing.
+pub proof fn flags_have_sources(db: State, storm_id: Text, storm: Storm, lines: List<Line>) {
+  require is_whole_roll(db, storm_id, storm, lines)
+
+  claim every line in lines { is_flagged(db, line.dam_id) == has_source(line, lines) }
 }
 
 // A whole roll leaves out some dams, but none that the tally should count.
