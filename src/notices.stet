@@ -4,6 +4,7 @@
 import server/backend { Tx }
 import ./letters { Letter }
 import ./lookups
+import ./meaning
 import ./model/river
 import ./roles
 import ./state { State }
@@ -68,15 +69,44 @@ fn standing(db: State, dam_ids: [Text], engineer_ids: [Text]) -> Map<Notice, Tex
 }
 
 fn add_warnings(edit notices: Map<Notice, Text>, db: State, engineer_ids: [Text]) {
+  claim every notice: Notice {
+    notices.has(notice) == ((old notices).has(notice) or is_warning(db, engineer_ids, notice))
+  }
+
   dams = db.dams.all().to_map()
-  for cause_id, concern in lookups.open_concerns(db) {
+  concerns = lookups.open_concerns(db)
+  for cause_id, concern in concerns {
+    invariant every other: Notice {
+      notices.has(other)
+        == ((old notices).has(other)
+          or (is_warning(db, engineer_ids, other) and not _rest.has(other.cause_id)))
+    }
+
+    spec earlier = notices
     source = dams.get(concern.dam_id) else continue
-    for member_id in engineer_ids {
+    for done, member_id in engineer_ids {
+      invariant every other: Notice {
+        is_done = other.cause_id == cause_id
+          and other.kind == :concern
+          and any i in 0..done { engineer_ids[i] == other.member_id }
+        notices.has(other)
+          == (earlier.has(other) or (is_warning(db, engineer_ids, other) and is_done))
+      }
+
       notice = Notice { member_id, kind: :concern, cause_id, dam_id: concern.dam_id }
       notices[notice] = "There's a concern at {source.name}, in {source.county}."
     }
 
-    for dam_id in river.below(dams, concern.dam_id) {
+    below = river.below(dams, concern.dam_id)
+    proof river.flows_alike(SpecMap.of(dams), db.dams.contents(), concern.dam_id)
+    for done, dam_id in below {
+      invariant every other: Notice {
+        is_done = other.cause_id == cause_id
+          and (other.kind == :concern or any i in 0..done { below[i] == other.dam_id })
+        notices.has(other)
+          == (earlier.has(other) or (is_warning(db, engineer_ids, other) and is_done))
+      }
+
       dam = dams.get(dam_id) else continue
       member_id = dam.owner_id else continue
       notice = Notice { member_id, kind: :flagged, cause_id, dam_id }
@@ -86,13 +116,57 @@ fn add_warnings(edit notices: Map<Notice, Text>, db: State, engineer_ids: [Text]
 }
 
 fn add_requests(edit notices: Map<Notice, Text>, db: State, dam_ids: [Text]) {
+  claim every notice: Notice {
+    notices.has(notice) == ((old notices).has(notice) or is_request(db, dam_ids, notice))
+  }
+
   touched = Set.of(dam_ids)
-  for cause_id, storm in lookups.open_storms(db) {
-    for line in lookups.roll_of(db, cause_id, storm, dam_ids) {
+  storms = lookups.open_storms(db)
+  for cause_id, storm in storms {
+    invariant every other: Notice {
+      notices.has(other)
+        == ((old notices).has(other)
+          or (is_request(db, dam_ids, other) and not _rest.has(other.cause_id)))
+    }
+
+    spec earlier = notices
+    lines = lookups.roll_of(db, cause_id, storm, dam_ids)
+    for done, line in lines {
+      invariant every other: Notice {
+        is_done = other.cause_id == cause_id
+          and any i in 0..done { lines[i].dam_id == other.dam_id }
+        notices.has(other) == (earlier.has(other) or (is_request(db, dam_ids, other) and is_done))
+      }
+
       if not (touched.has(line.dam_id) and line.is_asked and line.answer == :silent) { continue }
       member_id = line.dam.owner_id else continue
       notice = Notice { member_id, kind: :asked, cause_id, dam_id: line.dam_id }
       notices[notice] = "{line.dam.name} needs a check after {storm.name}."
     }
   }
+}
+
+// ## The rules, for claims
+
+// An owner is asked about each of their dams that's on an open storm's call list.
+spec fn is_request(db: State, dam_ids: [Text], notice: Notice) -> Bool {
+  notice.kind == :asked
+    and dam_ids.has(notice.dam_id)
+    and meaning.owns(db, notice.member_id, notice.dam_id)
+    and meaning.open_storm(db, notice.cause_id) is some(storm)
+    and meaning.standing(db, notice.cause_id, storm, notice.dam_id) == :silent
+}
+
+// Each engineer is warned of an open concern, and so is the owner of each dam below it.
+spec fn is_warning(db: State, engineer_ids: [Text], notice: Notice) -> Bool {
+  report = db.reports.row(notice.cause_id) else return false
+  report.finding == :concern
+    and report.resolution is none
+    and db.dams.row(report.dam_id) is not none
+    and match notice.kind {
+      :asked => false
+      :concern => engineer_ids.has(notice.member_id) and notice.dam_id == report.dam_id
+      :flagged => meaning.owns(db, notice.member_id, notice.dam_id)
+        and river.flows_to(db.dams.contents(), report.dam_id, notice.dam_id)
+    }
 }
