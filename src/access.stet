@@ -53,7 +53,7 @@ pub fn final_tally(db: State, _: Staff, storm_id: Str) -> Tally? {
 }
 
 // These are by report id.
-pub fn open_concerns(db: State, _: Staff) -> Map<Text, Report> { lookups.open_concerns(db) }
+pub fn open_concerns(db: State, _: Staff) -> Map<Text, Report> { lookups.open_concerns(db.reports) }
 
 // Gives the newest first.
 pub fn phone_calls(db: State, _: Staff, storm_id: Str, dam_id: Str) -> List<PhoneCall> {
@@ -113,7 +113,11 @@ pub fn dam_name(db: State, id: Str) -> Text { db.dams.get(id)?.name else "" }
 
 // These are by id, oldest first. There are none for anyone but the dam's owner and the engineers.
 pub fn reports_on(db: State, user: User, storm_id: Str, dam_id: Str) -> Map<Text, Report> {
-  if may_see_reports(db, user, dam_id) { lookups.reports_on(db, storm_id, dam_id) } else { Map() }
+  if may_see_reports(db, user, dam_id) {
+    lookups.reports_on(db.reports, storm_id, dam_id)
+  } else {
+    Map()
+  }
 }
 
 // The same goes for these, which are from every storm.
@@ -125,7 +129,11 @@ pub fn concerns_at(db: State, user: User, dam_id: Str) -> List<Report> {
     }
   }
 
-  if may_see_reports(db, user, dam_id) { lookups.concerns_at(db, dam_id).values() } else { [] }
+  if may_see_reports(db, user, dam_id) {
+    lookups.concerns_at(db.reports, dam_id).values()
+  } else {
+    []
+  }
 }
 
 fn may_see_reports(db: State, user: User, dam_id: Str) -> Bool {
@@ -135,6 +143,9 @@ fn may_see_reports(db: State, user: User, dam_id: Str) -> Bool {
 pub fn private_text(user: User, stored: Private<Text>?) -> Text? {
   // An owner can't read another owner's notes.
   claim if result is not none and user.role == 0 { stored?.owner == user.id }
+
+  // Its author can, and so can the engineers.
+  claim if stored is some(kept) and (kept.owner == user.id or user.role >= 1) { result is not none }
 
   row = try stored
   if row.owner != user.id and not roles.is_engineer(user.role) { return none }

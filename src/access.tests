@@ -4,6 +4,7 @@ import server/request_search
 import server/scenarios { Reply, TestClient, anonymous }
 import server/two_worlds
 import ./account { joined, signed_in }
+import ./concerns { open_ids }
 import ./dams { Details }
 import ./main { play }
 import ./people { invited }
@@ -45,7 +46,8 @@ test "only engineers can tell what a member's email address is" with scenarios {
   })
 }
 
-test "no other owner can tell what a note says, even one who is given the dam" with scenarios {
+test "no other owner can tell what a note or a reason says, even once it's their dam"
+    with scenarios {
   set_time_limit(5m)
   two_worlds.run(play, worlds => {
     valley = Valley.after_storm()
@@ -66,6 +68,8 @@ test "no other owner can tell what a note says, even one who is given the dam" w
 }
 
 fn write_notes(valley: Valley, note: Str) -> Reply {
+  valley.ann.send(valley.report("Beaver", :concern))
+  valley.eve.send(Server.concerns.resolve(open_ids(valley)[0], note))
   valley.ann.send(valley.report("High Lake", :concern, note: note))
   valley.ann.post_call(valley.report("Beaver", :concern, note: note))
 }

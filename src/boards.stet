@@ -65,7 +65,7 @@ export query board(staff: Staff, db: State, storm_id: Text) -> Board {
   claim if succeeds and meaning.open_storm(db, storm_id) is some(open) {
     every dam in result.dams {
       dam.answer == meaning.standing(db, storm_id, open, dam.id)
-        and dam.has_concern == meaning.has_open_concern(db, dam.id)
+        and dam.has_concern == meaning.has_open_concern(db.reports, dam.id)
         and dam.concerns_above.is_empty() != meaning.is_flagged(db, dam.id)
     }
       and every id in db.dams.contents().keys() {

@@ -75,7 +75,7 @@ export query mine(user: User, db: State) -> OwnDams {
   }
 }
 
-fn checks_in(db: State, user: User, storm_id: Str, storm: Storm) -> List<Check> {
+pub fn checks_in(db: State, user: User, storm_id: Str, storm: Storm) -> List<Check> {
   claim every check in result { is_due(db, user.id, storm_id, storm, check) }
   claim every id: Text {
     if meaning.owns(db, user.id, id) and meaning.is_involved(db, storm_id, storm, id) {
@@ -103,7 +103,7 @@ spec fn is_due(db: State, user_id: Text, storm_id: Text, storm: Storm, check: Ch
     and meaning.is_involved(db, storm_id, storm, check.dam_id)
     and check.is_asked == meaning.is_asked(storm, dam)
     and check.answer == meaning.answer(db, storm_id, storm, check.dam_id)
-    and check.has_concern == meaning.has_open_concern(db, check.dam_id)
+    and check.has_concern == meaning.has_open_concern(db.reports, check.dam_id)
     and check.concerns_above.is_empty() != meaning.is_flagged(db, check.dam_id)
 }
 

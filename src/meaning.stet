@@ -1,22 +1,23 @@
-// What the saved rows say about a roll call, written from NOTES.md for the claims to use. None of it
-// is ever run. It reads whole tables, and shares no index or lookup with the code that it judges.
+// What the saved rows say about a roll call, written from NOTES.md for the claims to use. None of
+// it is ever run. It reads whole tables, and shares no index or lookup with the code that it
+// judges.
 import ./model/dam { Dam }
 import ./model/report { Answer, Report, due_answer }
 import ./model/river
 import ./model/roll { Line, Tally }
 import ./model/storm { Storm }
-import ./state { State }
+import ./state { ReportTable, State }
 
 pub spec fn is_asked(storm: Storm, dam: Dam) -> Bool {
   storm.rain_in(dam.county) is some(rain) and rain >= dam.trigger
 }
 
 // It may be from any storm.
-pub spec fn has_open_concern(db: State, dam_id: Text) -> Bool {
+pub spec fn has_open_concern(reports: ReportTable, dam_id: Text) -> Bool {
   opaque
 
   any id: Text {
-    db.reports.row(id) is some(report)
+    reports.row(id) is some(report)
       and report.dam_id == dam_id
       and report.finding == :concern
       and report.resolution is none
@@ -24,7 +25,7 @@ pub spec fn has_open_concern(db: State, dam_id: Text) -> Bool {
 }
 
 pub spec fn threatens(db: State, upper_id: Text, lower_id: Text) -> Bool {
-  has_open_concern(db, upper_id) and river.flows_to(db.dams.contents(), upper_id, lower_id)
+  has_open_concern(db.reports, upper_id) and river.flows_to(db.dams.contents(), upper_id, lower_id)
 }
 
 pub spec fn is_flagged(db: State, dam_id: Text) -> Bool {
@@ -40,17 +41,17 @@ pub spec fn bears_on(report: Report, storm_id: Text, dam_id: Text) -> Bool {
 }
 
 // Ids sort in the order that they were given out, so the oldest comes first.
-pub spec fn evidence(db: State, storm_id: Text, dam_id: Text) -> [Report] {
+pub spec fn evidence(reports: ReportTable, storm_id: Text, dam_id: Text) -> [Report] {
   opaque
 
-  db.reports.entries().filter(row => bears_on(row.1, storm_id, dam_id)).map(row => row.1)
+  reports.entries().filter(row => bears_on(row.1, storm_id, dam_id)).map(row => row.1)
 }
 
 pub spec fn answer(db: State, storm_id: Text, storm: Storm, dam_id: Text) -> Answer {
   opaque
 
-  due = due_answer(evidence(db, storm_id, dam_id), storm.ended_at)
-  if due == :all_clear and has_open_concern(db, dam_id) { :concern } else { due }
+  due = due_answer(evidence(db.reports, storm_id, dam_id), storm.ended_at)
+  if due == :all_clear and has_open_concern(db.reports, dam_id) { :concern } else { due }
 }
 
 // Whether all that the line says is so.
@@ -59,18 +60,22 @@ pub spec fn is_true(db: State, storm_id: Text, storm: Storm, line: Line) -> Bool
     and line.rainfall == storm.rain_in(line.dam.county)
     and line.is_asked == is_asked(storm, line.dam)
     and line.answer == answer(db, storm_id, storm, line.dam_id)
-    and line.has_concern == has_open_concern(db, line.dam_id)
+    and line.has_concern == has_open_concern(db.reports, line.dam_id)
     and names_threats(db, line)
     and river.counts_downstream(line.dams_below, db.dams.contents(), line.dam_id)
 }
 
 spec fn names_threats(db: State, line: Line) -> Bool {
-  every upper_id: Text { line.concerns_above.has(upper_id) == threatens(db, upper_id, line.dam_id) }
+  every upper_id: Text {
+    line.concerns_above.has(upper_id) == threatens(db, upper_id, line.dam_id)
+  }
 }
 
 proof fn shows_flag(db: State, line: Line) {
   about names_threats(db, line)
-  claim if names_threats(db, line) { line.concerns_above.is_empty() != is_flagged(db, line.dam_id) }
+  claim if names_threats(db, line) {
+    line.concerns_above.is_empty() != is_flagged(db, line.dam_id)
+  }
 
   prove if line.concerns_above.first() is some(upper_id) { line.concerns_above.has(upper_id) }
 }
@@ -127,12 +132,15 @@ pub spec fn standing(db: State, storm_id: Text, storm: Storm, dam_id: Text) -> A
   if is_asked(storm, dam) or given != :silent { given } else { none }
 }
 
-// Whether each dam that's on the roll, is flagged or has a concern has one line, and every line is true.
+// Whether each dam that's on the roll, is flagged or has a concern has one line, and every line is
+// true.
 pub spec fn is_whole_roll(db: State, storm_id: Text, storm: Storm, lines: [Line]) -> Bool {
   lines.all_distinct(line => line.dam_id)
     and every line in lines { is_true(db, storm_id, storm, line) }
     and every id in db.dams.contents().keys() {
-      if standing(db, storm_id, storm, id) is not none or is_flagged(db, id) or has_open_concern(db, id) {
+      if standing(db, storm_id, storm, id) is not none
+          or is_flagged(db, id)
+          or has_open_concern(db.reports, id) {
         any line in lines { line.dam_id == id }
       }
     }
@@ -150,7 +158,13 @@ pub spec fn is_tally(db: State, storm_id: Text, storm: Storm, tally: Tally) -> B
 }
 
 // Whether these are the dams on the roll that have this answer, once each and in the right order.
-pub spec fn is_ranking(db: State, storm_id: Text, storm: Storm, wanted: Answer, ids: [Text]) -> Bool {
+pub spec fn is_ranking(
+  db: State,
+  storm_id: Text,
+  storm: Storm,
+  wanted: Answer,
+  ids: [Text],
+) -> Bool {
   opaque
 
   ids.all_distinct(id => id)
@@ -174,7 +188,13 @@ spec fn may_precede(db: State, first_id: Text, second_id: Text) -> Bool {
   }
 }
 
-pub proof fn ranking_misses_nothing(db: State, storm_id: Text, storm: Storm, lines: List<Line>, wanted: Answer) {
+pub proof fn ranking_misses_nothing(
+  db: State,
+  storm_id: Text,
+  storm: Storm,
+  lines: List<Line>,
+  wanted: Answer,
+) {
   require is_whole_roll(db, storm_id, storm, lines)
   require roll.ranked(lines, wanted) returns _
 
@@ -185,13 +205,23 @@ pub proof fn ranking_misses_nothing(db: State, storm_id: Text, storm: Storm, lin
   prove ranked.all_distinct(line => line.dam_id)
   prove every line in ranked { lines.has(line) }
   prove every line in ranked { standing(db, storm_id, storm, line.dam_id) == wanted }
-  prove every line in lines { if standing(db, storm_id, storm, line.dam_id) == wanted { ranked.has(line) } }
-  prove every id: Text { if standing(db, storm_id, storm, id) == wanted { ids.has(id) } }
-  prove every line in ranked {
-    line.concerns_above.is_empty() != is_flagged(db, line.dam_id) and river.counts_downstream(line.dams_below, db.dams.contents(), line.dam_id)
+  prove every line in lines {
+    if standing(db, storm_id, storm, line.dam_id) == wanted { ranked.has(line) }
   }
+
+  prove every id: Text {
+    if standing(db, storm_id, storm, id) == wanted { ids.has(id) }
+  }
+
+  prove every line in ranked {
+    line.concerns_above.is_empty() != is_flagged(db, line.dam_id)
+      and river.counts_downstream(line.dams_below, db.dams.contents(), line.dam_id)
+  }
+
   prove every later in 0..ranked.size {
-    every earlier in 0..later { may_precede(db, ranked[earlier].dam_id, ranked[later].dam_id) }
+    every earlier in 0..later {
+      may_precede(db, ranked[earlier].dam_id, ranked[later].dam_id)
+    }
   }
 }
 
@@ -215,18 +245,52 @@ pub proof fn tally_misses_nothing(db: State, storm_id: Text, storm: Storm, lines
   claim is_tally(db, storm_id, storm, Tally(lines))
 
   ids = db.dams.contents().keys()
-  counts_agree(lines, ids, line => line.is_asked and line.answer == :silent, id => standing(db, storm_id, storm, id) == :silent)
-  counts_agree(lines, ids, line => line.answer == :concern, id => standing(db, storm_id, storm, id) == :concern)
-  counts_agree(lines, ids, line => line.answer == :unreachable, id => standing(db, storm_id, storm, id) == :unreachable)
-  counts_agree(lines, ids, line => line.answer == :all_clear, id => standing(db, storm_id, storm, id) == :all_clear)
-  prove every line in lines { line.concerns_above.is_empty() != is_flagged(db, line.dam_id) } by { shows_flag(db, line) }
+  counts_agree(
+    lines,
+    ids,
+    line => line.is_asked and line.answer == :silent,
+    id => standing(db, storm_id, storm, id) == :silent,
+  )
+  counts_agree(
+    lines,
+    ids,
+    line => line.answer == :concern,
+    id => standing(db, storm_id, storm, id) == :concern,
+  )
+  counts_agree(
+    lines,
+    ids,
+    line => line.answer == :unreachable,
+    id => standing(db, storm_id, storm, id) == :unreachable,
+  )
+  counts_agree(
+    lines,
+    ids,
+    line => line.answer == :all_clear,
+    id => standing(db, storm_id, storm, id) == :all_clear,
+  )
+  prove every line in lines {
+    line.concerns_above.is_empty() != is_flagged(db, line.dam_id)
+  } by {
+    shows_flag(db, line)
+  }
+
   counts_agree(lines, ids, line => not line.concerns_above.is_empty(), id => is_flagged(db, id))
 }
 
-proof fn counts_agree(lines: [Line], ids: [Text], of_line: fn(Line) -> Bool, of_id: fn(Text) -> Bool) {
+proof fn counts_agree(
+  lines: [Line],
+  ids: [Text],
+  of_line: fn(Line) -> Bool,
+  of_id: fn(Text) -> Bool,
+) {
   require lines.all_distinct(line => line.dam_id) and ids.all_distinct(id => id)
   require every line in lines { ids.has(line.dam_id) and of_line(line) == of_id(line.dam_id) }
-  require every id in ids { if of_id(id) { any line in lines { line.dam_id == id } } }
+  require every id in ids {
+    if of_id(id) {
+      any line in lines { line.dam_id == id }
+    }
+  }
 
   claim lines.count(of_line) == ids.count(of_id)
 

@@ -74,7 +74,7 @@ fn add_warnings(edit notices: Map<Notice, Text>, db: State, engineer_ids: [Text]
   }
 
   dams = db.dams.all().to_map()
-  concerns = lookups.open_concerns(db)
+  concerns = lookups.open_concerns(db.reports)
   for cause_id, concern in concerns {
     invariant every other: Notice {
       notices.has(other)

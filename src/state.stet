@@ -49,16 +49,19 @@ pub ReportIndexes is store.Indexes<Text, Report> {
   }
 }
 
+pub type DamTable = store.Table<Text, Dam, store.InMemory, DamIndexes>
+pub type ReportTable = store.Table<Text, Report, store.InMemory, ReportIndexes>
+
 // A roll call as it stood when it was closed, so that later changes to the dams don't rewrite it.
 pub data Closing { at: Moment, lines: List<Line> }
 
 pub type State {
   // By user id. Show these to others, and not email addresses.
   pub names: store.Table<Text, UserName> = store.Table(),
-  pub dams: store.Table<Text, Dam, store.InMemory, DamIndexes> = store.Table(),  // by id
-  pub storms: store.Table<Text, Storm> = store.Table(),  // by id
+  pub dams: DamTable = store.Table(),                        // by id
+  pub storms: store.Table<Text, Storm> = store.Table(),      // by id
   pub closings: store.Table<Text, Closing> = store.Table(),  // by storm id
-  pub reports: store.Table<Text, Report, store.InMemory, ReportIndexes> = store.Table(),  // by id
+  pub reports: ReportTable = store.Table(),                  // by id
 
   // By storm id, dam id and the call's own id.
   pub phone_calls: store.Table<(Text, Text, Text), PhoneCall> = store.Table(),

@@ -76,6 +76,7 @@ spec fn reached(dams: SpecMap<Text, Dam>, id: Text, between: Size) -> Text? {
 
 pub spec fn flows_to(dams: SpecMap<Text, Dam>, upper_id: Text, lower_id: Text) -> Bool {
   opaque
+
   claim if result { dams.has(upper_id) }
 
   any between: Size { reached(dams, upper_id, between) == lower_id }

@@ -131,7 +131,10 @@ pub fn relevant(roll: [Line]) -> List<Line> {
   claim every line in result { roll.has(line) }
   claim if roll.all_distinct(line => line.dam_id) { result.all_distinct(line => line.dam_id) }
   claim every line in roll {
-    if line.is_asked or line.answer != :silent or line.has_concern or not line.concerns_above.is_empty() {
+    if line.is_asked
+        or line.answer != :silent
+        or line.has_concern
+        or not line.concerns_above.is_empty() {
       result.has(line)
     }
   }
