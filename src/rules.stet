@@ -30,6 +30,13 @@ pub fn notes_are_own(before: State, after: State, user_id: Str) -> Bool {
   after.notes.all_new_values(before.notes, note => note.owner, owner => owner == user_id)
 }
 
+// Its owner decides who can read it.
+pub fn reasons_are_reporters(before: State, after: State) -> Bool {
+  after.reasons.all_changes(before.reasons, (id, _, reason) => {
+    reason is none or reason?.owner == after.reports.get(id)?.reporter_id
+  })
+}
+
 pub fn reports_are_timely(before: State, after: State, now: Moment) -> Bool {
   after.reports.all_new_values(
     before.reports,
@@ -56,6 +63,18 @@ pub fn reports_stand(before: State, after: State) -> Bool {
 
 pub fn storms_have_ended(before: State, after: State, now: Moment) -> Bool {
   after.storms.all_new_values(before.storms, storm => storm.ended_at, end => end <= now)
+}
+
+pub fn storms_stay(before: State, after: State) -> Bool {
+  after.storms.all_changes(before.storms, (_, _, storm) => storm is not none)
+}
+
+// It can be reopened, which removes it.
+pub fn closings_stand(before: State, after: State) -> Bool {
+  after.closings.all_changes(
+    before.closings,
+    (_, old_one, new_one) => old_one is none or new_one is none,
+  )
 }
 
 pub fn leaves_closed_storms(before: State, after: State) -> Bool {

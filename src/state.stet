@@ -135,6 +135,12 @@ pub State is saved_state.Stored {
     )
     proved require kept_own_notes
 
+    kept_own_reasons = tx.keeps_rule(
+      "why a concern was resolved belongs to whoever reported it",
+      rules.reasons_are_reporters(before, after),
+    )
+    proved require kept_own_reasons
+
     kept_timely = tx.keeps_rule(
       "an inspection is in the past, and an all clear is from after the storm",
       rules.reports_are_timely(before, after, tx.now),
@@ -150,6 +156,13 @@ pub State is saved_state.Stored {
     kept_ended =
       tx.keeps_rule("no storm ends in the future", rules.storms_have_ended(before, after, tx.now))
     proved require kept_ended
+
+    kept_storms = tx.keeps_rule("a storm isn't deleted", rules.storms_stay(before, after))
+    proved require kept_storms
+
+    kept_closings =
+      tx.keeps_rule("a closed roll call stays as it stood", rules.closings_stand(before, after))
+    proved require kept_closings
 
     kept_closed = tx.keeps_rule(
       "a closed roll call takes no reports or corrections",

@@ -18,6 +18,7 @@ fn sample_state() -> State {
   sample.dams.insert("lower", dam_named("Lower"))
   sample.dams.insert("spare", dam_named("Spare"))
   sample.storms.insert("march", storm_ending(6))
+  sample.storms.insert("february", storm_ending(3))
   sample.storms.insert("january", storm_ending(1))
   sample.closings.insert("january", Closing { at: hour(2), lines: [] })
   sample.reports.insert("seep", found(:concern, 7))
@@ -94,6 +95,12 @@ test "a note belongs to whoever wrote it" {
   expect not is_allowed("ann", db => db.notes.put("new", Private("bo", "Dry.")))
 }
 
+test "why a concern was resolved belongs to whoever reported it" {
+  owner_id = each("ann", "bo", "eve")
+  expect is_allowed("eve", engineer, db => db.reasons.put("seep", Private(owner_id, "Fine.")))
+    == (owner_id == "ann")
+}
+
 test "only an engineer can resolve a concern, and until then its dam can't be removed" {
   settled = resolved(found(:concern, 7))
   expect is_allowed("eve", engineer, db => db.reports.put("seep", settled))
@@ -105,8 +112,18 @@ test "only an engineer can resolve a concern, and until then its dam can't be re
 test "only an engineer can close a roll call, and only once its concerns are resolved" {
   closing = Closing { at: hour(12), lines: [] }
   expect not is_allowed("eve", engineer, db => db.closings.put("march", closing))
-  expect is_allowed("eve", engineer, db => db.closings.put("january", closing))
-  expect not is_allowed("ann", db => db.closings.put("january", closing))
+  expect is_allowed("eve", engineer, db => db.closings.put("february", closing))
+  expect not is_allowed("ann", db => db.closings.put("february", closing))
+}
+
+test "a closed roll call isn't rewritten, and only an engineer can reopen it" {
+  (role, later) = (each(0, engineer), Closing { at: hour(12), lines: [] })
+  expect not is_allowed("ann", role, db => db.closings.put("january", later))
+  expect is_allowed("ann", role, db => db.closings.remove("january")) == (role == engineer)
+}
+
+test "a storm isn't deleted" {
+  expect not is_allowed("eve", engineer, db => db.storms.remove(each("february", "march")))
 }
 
 test "a closed roll call takes no reports or corrections" {
