@@ -23,6 +23,15 @@ pub data Concern {
 // A dam is no safer because another storm has come, so these are from every storm. The one that
 // flags the most dams comes first.
 pub fn all_open(db: State, staff: Staff) -> List<Concern> {
+  claim if succeeds {
+    every id: Text {
+      (any concern in result { concern.id == id })
+        == (db.reports.row(id) is some(saved)
+          and saved.finding == :concern
+          and saved.resolution is none)
+    }
+  }
+
   dams = access.all_dams(db, staff)
   found = access.open_concerns(db, staff).map((id, report) => Concern {
     id,
