@@ -7,7 +7,7 @@ import ./valley { Valley, at, march_storm }
 with scenarios
 
 // Returns the listed lines of each mail that they've been sent.
-fn mail_to(name: Str, since: Checkpoint) -> List<Text> {
+pub fn mail_to(name: Str, since: Checkpoint) -> List<Text> {
   wait(30s)
   sent = since.outgoing_calls("MAIL {name}@example.com")
   List.filled_by(sent.size, i => {
@@ -17,7 +17,7 @@ fn mail_to(name: Str, since: Checkpoint) -> List<Text> {
   })
 }
 
-fn once_mail_has_gone() -> Checkpoint {
+pub fn once_mail_has_gone() -> Checkpoint {
   wait(30s)
   checkpoint()
 }

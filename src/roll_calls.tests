@@ -1,0 +1,288 @@
+// Plays generated steps on the server, with two roll calls, and on a plain model of NOTES.md. This
+// covers what the proofs don't: that each edit is saved as it was meant, the first screen, the
+// names on a flag, and which change sends which mail.
+import server/scenarios { TestClient }
+import ./boards
+import ./closing { close_now }
+import ./concerns
+import ./dams { Details }
+import ./follow_up
+import ./main { play }
+import ./model/dam { DamName, Trigger }
+import ./model/report { Answer, Finding }
+import ./model/storm { Rainfall }
+import ./notices { mail_to, once_mail_has_gone }
+import ./overview
+import ./people { id_of, invited }
+import ./storms
+import ./valley { Valley, at, march_storm }
+
+with scenarios
+
+type Owner = ann | bo
+
+// Three dams in Alder. Each flows to the next, while it's linked.
+table Site | label: DamName | trigger: Trigger {
+  top      | "Top"          | 3
+  middle   | "Middle"       | 4
+  foot     | "Foot"         | 2
+}
+
+table Roll | label: Str {
+  march    | "March storm"
+  second   | "Second storm"
+}
+
+table Time  | label: Str {
+  six       | "06:00"
+  half_past | "06:30"
+  eight     | "08:00"
+}
+
+table Rain | inches: Rainfall? {
+  usual    | 3.5
+  heavy    | 4
+  light    | 2
+  unread   | none
+}
+
+type Step =
+  | report(Roll, Site, Finding, Time)
+  | resolve(Roll, Site)
+  | correct(Roll, Time, Rain)
+  | change_dam(Site, Owner, is_linked: Bool)
+  | close_or_reopen(Roll)
+
+type Steps = List<Step> where it.size <= 24
+
+test "the server agrees with a plain model of two roll calls" (steps: Steps) {
+  set_time_limit(5m)
+  compare_after_each(steps)
+}
+
+test "it agrees through a concern that crosses from one roll call to the other" {
+  compare_after_each([
+    :report(:second, :top, :all_clear, :half_past),
+    :report(:march, :top, :concern, :eight),
+    :report(:march, :middle, :unreachable, :six),
+    :change_dam(:middle, :bo, is_linked: false),
+    :change_dam(:middle, :bo, is_linked: true),
+    :resolve(:march, :top),
+    :close_or_reopen(:second),
+    :correct(:march, :eight, :unread),
+    :close_or_reopen(:second),
+    :report(:second, :top, :all_clear, :eight),
+  ])
+}
+
+fn compare_after_each(steps: [Step]) {
+  play(() => {
+    rolls = start_roll_calls()
+    var model = Model {}
+    for step in steps {
+      (since, earlier) = (once_mail_has_gone(), copy model)
+      if model.take_step(step) {
+        send(rolls, earlier, step)
+      } else {
+        expect send(rolls, earlier, step) fails e and e.kind is :invalid
+      }
+
+      for roll in Roll.all { compare_board(rolls[Int(roll)], model, roll) }
+      for owner in Owner.all {
+        due = model.notices(owner).filter(notice => not earlier.notices(owner).has(notice))
+        mailed =
+          " {mail_to(owner.name, since).join(" ")}".split_text(" - ")[1..].map(it => Text(it))
+        expect mailed.sorted() == due.map(notice => notice.line).sorted()
+      }
+    }
+  })
+}
+
+// ## The model
+
+data ModelStorm { ended: Time, rain: Rain = :usual, is_closed: Bool = false }
+data ModelDam { owner: Owner = :ann, is_linked: Bool = true }
+data ModelReport { roll: Roll, site: Site, finding: Finding, time: Time, is_open: Bool }
+data ModelNotice { line: Text, concern_number: Int? = none }
+
+data Model {
+  storms: List<ModelStorm> = [ModelStorm { ended: :six }, ModelStorm { ended: :half_past }],
+  dams: List<ModelDam> = [ModelDam {}, ModelDam {}, ModelDam {}],
+  reports: List<ModelReport> = [],
+}
+
+// Returns false if the step has to be refused.
+fn Model.take_step(edit self, step: Step) -> Bool {
+  match step {
+    :report(roll, site, finding, time) => {
+      is_stale =
+        Int(time) < Int(@storms[Int(roll)].ended) or not @concerns_after(site, time).is_empty()
+      if not @may_report(roll, site) or (finding == :all_clear and is_stale) { return false }
+      @reports.push(ModelReport { roll, site, finding, time, is_open: finding == :concern })
+    }
+    :resolve(roll, site) => for edit sent in @reports {
+      if sent.roll == roll and sent.site == site { sent.is_open = false }
+    }
+    :correct(roll, ended, rain) => {
+      if @storms[Int(roll)].is_closed { return false }
+      @storms[Int(roll)] = ModelStorm { ended, rain }
+    }
+    :change_dam(site, owner, is_linked) => @dams[Int(site)] = ModelDam { owner, is_linked }
+    :close_or_reopen(roll) => {
+      if @reports.any(sent => sent.roll == roll and sent.is_open) { return false }
+      @storms[Int(roll)].is_closed = not @storms[Int(roll)].is_closed
+    }
+  }
+
+  true
+}
+
+fn Model.concerns_after(self, site: Site, time: Time) -> List<ModelReport> {
+  @reports.filter(it => it.site == site and it.finding == :concern and Int(it.time) > Int(time))
+}
+
+fn Model.flows_to(self, upper: Site, lower: Site) -> Bool {
+  Int(upper) < Int(lower) and @dams[Int(upper)..Int(lower)].all(it => it.is_linked)
+}
+
+fn Model.has_concern(self, site: Site) -> Bool {
+  @reports.any(it => it.site == site and it.is_open)
+}
+
+fn Model.concerns_above(self, site: Site) -> List<Site> {
+  Site.all.filter(upper => @has_concern(upper) and @flows_to(upper, site))
+}
+
+// Returns none if the dam isn't on the roll.
+fn Model.answer(self, roll: Roll, site: Site) -> Answer? {
+  ModelStorm { ended, rain, .. } = @storms[Int(roll)]
+  var said = Answer.silent
+  for sent in @reports.filter(it => it.site == site) {
+    if sent.finding == :concern and not sent.is_open { said = :silent }
+    if sent.roll != roll { continue }
+    if sent.is_open { return :concern }
+    if sent.finding == :unreachable { said = :unreachable }
+    if sent.finding == :all_clear
+        and Int(sent.time) >= Int(ended)
+        and @concerns_after(site, sent.time).all(it => it.is_open) {
+      said = if @has_concern(site) { :concern } else { :all_clear }
+    }
+  }
+
+  if said != :silent or (rain.inches else 0) >= site.trigger { said } else { none }
+}
+
+fn Model.may_report(self, roll: Roll, site: Site) -> Bool {
+  is_warned = @concerns_above(site).any(upper => @answer(roll, upper) == :concern)
+  not @storms[Int(roll)].is_closed and (@answer(roll, site) is not none or is_warned)
+}
+
+fn Model.call_list(self, roll: Roll) -> List<Site> {
+  Site.all
+    .filter(site => @answer(roll, site) == :silent)
+    .sorted_by(
+      site => (
+        @concerns_above(site).is_empty(),
+        -Site.all.count(lower => @flows_to(site, lower)),
+        site.trigger.units,
+      )
+    )
+}
+
+fn Model.notices(self, owner: Owner) -> List<ModelNotice> {
+  var due = List<ModelNotice>()
+  for site in Site.all.filter(it => @dams[Int(it)].owner == owner) {
+    for roll in Roll.all {
+      if not @storms[Int(roll)].is_closed and @answer(roll, site) == :silent {
+        due.push(ModelNotice { line: "{site.label} needs a check after {roll.label}." })
+      }
+    }
+
+    for concern_number, sent in @reports {
+      if sent.is_open and @flows_to(sent.site, site) {
+        line = "{site.label} is below the concern at {sent.site.label}."
+        due.push(ModelNotice { line, concern_number })
+      }
+    }
+  }
+
+  due
+}
+
+// ## The server
+
+fn start_roll_calls() -> List<Valley> {
+  ((eve, _), (ann, owner_id)) = (invited("eve", :engineer), invited("ann"))
+  var next_id: Text? = none
+  for site in Site.all.reversed() {
+    details = Details {
+      name: site.label,
+      county: "Alder",
+      trigger: site.trigger,
+      next_id,
+      owner_id,
+    }
+
+    next_id = eve.send(Server.dams.add(details))
+  }
+
+  storm_id = eve.send(Server.storms.add(march_storm()))
+  first = Valley { eve, ann, bo: invited("bo").0, cy: invited("cy").0, storm_id }
+  [copy first, first.after_another_storm()]
+}
+
+fn send(rolls: [Valley], model: Model, step: Step) {
+  eve = rolls[0].eve
+  match step {
+    :report(roll, site, finding, time) => {
+      owner = if model.dams[Int(site)].owner == :ann { rolls[0].ann } else { rolls[0].bo }
+      owner.send(rolls[Int(roll)].report(site.label, finding, time: time.label))
+    }
+    :resolve(roll, site) => {
+      record = Server.follow_up.record(rolls[Int(roll)].storm_id, rolls[0].dam_id(site.label))
+      for sent in eve.send(record).reports {
+        if sent.finding == :concern and sent.resolution is none {
+          eve.send(Server.concerns.resolve(sent.id, "Mended."))
+        }
+      }
+    }
+    :correct(roll, ended, rain) => rolls[Int(roll)].correct_storm(details => {
+      details.ended_at = at(ended.label)
+      details.rainfall[0].inches = rain.inches
+    })
+    :change_dam(site, owner, is_linked) => {
+      next_id = Site.all.get(Int(site) + 1).map(next => rolls[0].dam_id(next.label))
+      owner_id = id_of(eve, owner.name)
+      rolls[0].change_dam(site.label, details => {
+        details.owner_id = owner_id
+        details.next_id = if is_linked { next_id } else { none }
+      })
+    }
+    :close_or_reopen(roll) if model.storms[Int(roll)].is_closed =>
+      eve.send(Server.closing.reopen(rolls[Int(roll)].storm_id))
+    :close_or_reopen(roll) => close_now(rolls[Int(roll)])
+  }
+}
+
+fn compare_board(valley: Valley, model: Model, roll: Roll) {
+  board = valley.eve.send(Server.boards.board(valley.storm_id))
+  first_screen = valley.eve.send(Server.overview.all())
+  is_closed = model.storms[Int(roll)].is_closed
+  summaries = if is_closed { first_screen.closed } else { first_screen.open }
+  summary = summaries.first_where(it => it.id == valley.storm_id)
+  expect summary?.tally == board.tally
+  if is_closed { return }
+
+  for site in Site.all {
+    shown = board.dams.first_where(it => it.name == site.label)
+    expect shown?.answer == model.answer(roll, site)
+    expect (shown?.concerns_above else []).sorted()
+      == model.concerns_above(site).map(upper => Text(upper.label)).sorted()
+  }
+
+  to_call = model.call_list(roll).map(site => Text(site.label))
+  expect board.unanswered.filter_map(
+    ranked => board.dams.first_where(it => it.id == ranked.id)?.name
+  ) == to_call
+  expect summary?.first_to_call == to_call.first()
+}
