@@ -23,6 +23,9 @@ pub fn below(dams: Dams, id: Str) -> List<Text> {
   while next is some(current) and not seen.has(current) {
     invariant every passed: Text { seen.has(passed) == found.has(passed) }
     invariant found.all_distinct(it => it)
+    invariant next_id(dams, id) == if found.is_empty() { next } else { found.first() }
+    invariant if found.last() is some(last) { next == next_id(dams, last) }
+    invariant every i in 1..found.size { next_id(dams, found[i - 1]) == found[i] }
     invariant every passed in found {
       if next_id(dams, passed) is some(lower) { found.has(lower) or next == lower }
     }
