@@ -73,7 +73,6 @@ fn with_all_below(listed: DamTable, dam_ids: [Text]) -> Dams {
   var dams = Dams()
   for done, first_id in dam_ids {
     invariant is_whole_up_to(listed, dams, none)
-    invariant every i in 0..done { dams.has(dam_ids[i]) or listed.row(dam_ids[i]) is none }
 
     var next_id: Text? = first_id
     while next_id is some(id) and not dams.has(id) and listed.get(id) is some(dam) {
@@ -109,15 +108,7 @@ fn reports_by_dam(reports: ReportTable, storm_id: Str, dams: Dams) -> Map<Text, 
   }
 
   var by_dam = Map<Text, List<Report>>()
-  for id, _ in dams {
-    invariant every other: Text {
-      if dams.has(other) and not _rest.has(other) {
-        by_dam.get(other) is some(found) and found == meaning.evidence(reports, storm_id, other)
-      }
-    }
-
-    by_dam[id] = reports_to_weigh(reports, storm_id, id)
-  }
+  for id, _ in dams { by_dam[id] = reports_to_weigh(reports, storm_id, id) }
 
   by_dam
 }
@@ -148,10 +139,6 @@ fn reports_to_weigh(reports: ReportTable, storm_id: Str, dam_id: Str) -> List<Re
     reports.row(row.0) == row.1 and meaning.bears_on(row.1, storm_id, dam_id)
   }
 
-  prove every row in rows { reports.entries().has(row) }
-  prove every row in rows { due.has(row) }
-  prove every row in due { by_id.get(row.0) == row.1 }
-  prove every row in due { rows.has(row) }
   proof same_members_sorted(rows, due, (a, b) => a.0 < b.0)
   rows.map(row => row.1)
 }

@@ -76,8 +76,6 @@ proof fn shows_flag(db: State, line: Line) {
   claim if names_threats(db, line) {
     line.concerns_above.is_empty() != is_flagged(db, line.dam_id)
   }
-
-  prove if line.concerns_above.first() is some(upper_id) { line.concerns_above.has(upper_id) }
 }
 
 // ## Owners
@@ -269,11 +267,6 @@ pub proof fn tally_misses_nothing(db: State, storm_id: Text, storm: Storm, lines
     line => line.answer == :all_clear,
     id => standing(db, storm_id, storm, id) == :all_clear,
   )
-  prove every line in lines {
-    line.concerns_above.is_empty() != is_flagged(db, line.dam_id)
-  } by {
-    shows_flag(db, line)
-  }
 
   counts_agree(lines, ids, line => not line.concerns_above.is_empty(), id => is_flagged(db, id))
 }

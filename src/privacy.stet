@@ -42,7 +42,6 @@ pub proof fn mine_keeps_secrets(one: State, other: State, user: User) {
 
   claim identical(checks.mine(user, one), checks.mine(user, other))
 
-  storms_agree(one, other, user)
   storms = lookups.open_storms(one)
   prove identical(storms, lookups.open_storms(other))
   prove every id, storm in storms {
@@ -81,12 +80,6 @@ fn refusal<E>(call: fn() fails E) -> E? {
 }
 
 // ## What they call
-
-proof fn storms_agree(one: State, other: State, user: User) {
-  require differ_in_secrets(one, other, user)
-
-  claim identical(lookups.open_storms(one), lookups.open_storms(other))
-}
 
 proof fn checks_agree(one: State, other: State, user: User, id: Text, storm: Storm) {
   require differ_in_secrets(one, other, user)

@@ -99,11 +99,6 @@ fn checked(details: Details, now: Moment) -> Storm {
     fail calls.invalid("Enter the rainfall for at least one county.")
   }
 
-  prove details.rainfall.all_distinct(row => place_key(row.county))
-  prove every row in details.rainfall {
-    if row.inches is some(inches) { readings.has(Reading { county: row.county, inches }) }
-  }
-
   prove every row in details.rainfall {
     every reading in readings {
       if is_same_county(reading.county, row.county) { row.inches == reading.inches }
@@ -111,9 +106,6 @@ fn checked(details: Details, now: Moment) -> Storm {
   }
 
   storm = Storm(details.name, details.ended_at, readings)
-  prove every row in details.rainfall {
-    is_reading_for(row.county, readings, storm.rain_in(row.county))
-  }
 
   storm
 }

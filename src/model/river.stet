@@ -25,7 +25,8 @@ pub fn below(dams: Dams, id: Str) -> List<Text> {
     invariant found.all_distinct(it => it)
     invariant next_id(dams, id) == if found.is_empty() { next } else { found.first() }
     invariant if found.last() is some(last) { next == next_id(dams, last) }
-    invariant every i in 1..found.size { next_id(dams, found[i - 1]) == found[i] }
+
+    // Only `next` can lead on to a dam that hasn't been found.
     invariant every passed in found {
       if next_id(dams, passed) is some(lower) { found.has(lower) or next == lower }
     }
@@ -131,6 +132,7 @@ pub proof fn flows_alike(part: SpecMap<Text, Dam>, whole: SpecMap<Text, Dam>, id
     if counts_downstream(count, part, id) { counts_downstream(count, whole, id) }
   }
 
+  // Each step down the river reaches the same dam in both, and stays within `part`.
   prove every between in 0..=1 << 56 {
     reached(part, id, between) == reached(whole, id, between)
       and if reached(part, id, between) is some(next) { part.has(next) == whole.has(next) }
