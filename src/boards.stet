@@ -51,6 +51,7 @@ pub data Board {
 export query board(staff: Staff, db: State, storm_id: Text) -> Board {
   claim if succeeds and meaning.open_storm(db, storm_id) is some(open) {
     meaning.is_tally(db, storm_id, open, result.tally)
+      and concerns.is_every_open_concern(db, result.concerns)
       and meaning.is_ranking(db, storm_id, open, :silent, result.unanswered.map(dam => dam.id))
       and meaning.is_ranking(
         db,

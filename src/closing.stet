@@ -23,16 +23,11 @@ export mutation close(
       and meaning.is_whole_roll(old db, storm_id, open, closing.lines)
   }
 
-  // She isn't refused if her tally is right and this storm's concerns are resolved.
-  claim if meaning.open_storm(old db, storm_id) is some(open)
+  // It's closed just when her tally is right, and this storm's concerns are resolved.
+  claim succeeds
+    == (meaning.open_storm(old db, storm_id) is some(open)
       and meaning.is_tally(old db, storm_id, open, seen.value)
-      and every id: Text {
-        if (old db).reports.row(id) is some(report) and report.storm_id == storm_id {
-          report.finding != :concern or report.resolution is not none
-        }
-      } {
-    succeeds
-  }
+      and every id: Text { meaning.open_concern(old db, id)?.storm_id != storm_id })
 
   storm = access.open_storm(db, staff, storm_id)
   if db.reports.count_by(it => it.open_concern_in, storm_id) > 0 {

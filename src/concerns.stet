@@ -3,6 +3,7 @@ import calls
 import server/backend { Staff, Tx, User }
 import server/private_rows { Private }
 import ./access
+import ./meaning
 import ./model/report { Resolution }
 import ./model/river
 import ./state { State }
@@ -23,14 +24,7 @@ pub data Concern {
 // A dam is no safer because another storm has come, so these are from every storm. The one that
 // flags the most dams comes first.
 pub fn all_open(db: State, staff: Staff) -> List<Concern> {
-  claim if succeeds {
-    every id: Text {
-      (any concern in result { concern.id == id })
-        == (db.reports.row(id) is some(saved)
-          and saved.finding == :concern
-          and saved.resolution is none)
-    }
-  }
+  claim if succeeds { is_every_open_concern(db, result) }
 
   dams = access.all_dams(db, staff)
   found = access.open_concerns(db, staff).map((id, report) => Concern {
@@ -44,6 +38,14 @@ pub fn all_open(db: State, staff: Staff) -> List<Concern> {
   })
 
   found.sorted_by(concern => -concern.flagged_ids.size)
+}
+
+pub spec fn is_every_open_concern(db: State, concerns: [Concern]) -> Bool {
+  opaque
+
+  every id: Text {
+    (meaning.open_concern(db, id) is not none) == any concern in concerns { concern.id == id }
+  }
 }
 
 // A report never changes, so its id is enough to say what the engineer saw. A newer concern at the

@@ -5,6 +5,7 @@ import unicode
 import server/backend { Staff, Tx }
 import ./access
 import ./account
+import ./meaning
 import ./model/dam { County, Dam, DamName, Inches, Phone, Trigger, place_key }
 import ./model/river
 import ./state { State }
@@ -77,6 +78,9 @@ export mutation change(
 
 // The water still runs the same way, so the dams above this one now lead to the one below it.
 export mutation remove(staff: Staff, edit db: State, id: Text, seen: Seen<Details>) {
+  // The rule in state.stet says this too, but trusts the same index as the code below.
+  claim if succeeds { not meaning.has_open_concern((old db).reports, id) }
+
   dam = access.any_dam(db, staff, id)
   seen.check_unchanged(Details(dam))
   if db.reports.count_by(it => it.open_concern_at, id) > 0 {

@@ -12,6 +12,12 @@ pub spec fn is_asked(storm: Storm, dam: Dam) -> Bool {
   storm.rain_in(dam.county) is some(rain) and rain >= dam.trigger
 }
 
+// This is none unless the report with this id is a concern that hasn't been resolved.
+pub spec fn open_concern(db: State, id: Text) -> Report? {
+  report = try db.reports.row(id)
+  if report.finding == :concern and report.resolution is none { report } else { none }
+}
+
 // It may be from any storm.
 pub spec fn has_open_concern(reports: ReportTable, dam_id: Text) -> Bool {
   opaque

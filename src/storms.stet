@@ -105,7 +105,5 @@ fn checked(details: Details, now: Moment) -> Storm {
     }
   }
 
-  storm = Storm(details.name, details.ended_at, readings)
-
-  storm
+  Storm(details.name, details.ended_at, readings)
 }
