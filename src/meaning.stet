@@ -1,6 +1,8 @@
 // What the saved rows say about a roll call, written from NOTES.md for the claims to use. None of
-// it is ever run. It reads whole tables, and shares no index or lookup with the code that it
-// judges.
+// it is ever run. It reads whole tables and no index. The only code that it calls is
+// `Storm.rain_in`, which has claims of its own in model/storm.stet.
+part meaning_lemmas
+
 import ./model/dam { Dam }
 import ./model/report { Answer, Report, due_answer }
 import ./model/river
@@ -74,13 +76,6 @@ pub spec fn is_true(db: State, storm_id: Text, storm: Storm, line: Line) -> Bool
 spec fn names_threats(db: State, line: Line) -> Bool {
   every upper_id: Text {
     line.concerns_above.has(upper_id) == threatens(db, upper_id, line.dam_id)
-  }
-}
-
-proof fn shows_flag(db: State, line: Line) {
-  about names_threats(db, line)
-  claim if names_threats(db, line) {
-    line.concerns_above.is_empty() != is_flagged(db, line.dam_id)
   }
 }
 
@@ -190,109 +185,4 @@ spec fn may_precede(db: State, first_id: Text, second_id: Text) -> Bool {
         and more >= fewer
     }
   }
-}
-
-pub proof fn ranking_misses_nothing(
-  db: State,
-  storm_id: Text,
-  storm: Storm,
-  lines: List<Line>,
-  wanted: Answer,
-) {
-  require is_whole_roll(db, storm_id, storm, lines)
-  require roll.ranked(lines, wanted) returns _
-
-  claim is_ranking(db, storm_id, storm, wanted, roll.ranked(lines, wanted).map(line => line.dam_id))
-
-  ranked = roll.ranked(lines, wanted)
-  ids = ranked.map(line => line.dam_id)
-  prove ranked.all_distinct(line => line.dam_id)
-  prove every line in ranked { lines.has(line) }
-  prove every line in ranked { standing(db, storm_id, storm, line.dam_id) == wanted }
-  prove every line in lines {
-    if standing(db, storm_id, storm, line.dam_id) == wanted { ranked.has(line) }
-  }
-
-  prove every id: Text {
-    if standing(db, storm_id, storm, id) == wanted { ids.has(id) }
-  }
-
-  prove every line in ranked {
-    line.concerns_above.is_empty() != is_flagged(db, line.dam_id)
-      and river.counts_downstream(line.dams_below, db.dams.contents(), line.dam_id)
-  }
-
-  prove every later in 0..ranked.size {
-    every earlier in 0..later {
-      may_precede(db, ranked[earlier].dam_id, ranked[later].dam_id)
-    }
-  }
-}
-
-pub spec fn has_source(line: Line, lines: [Line]) -> Bool {
-  opaque
-
-  any upper in lines { line.concerns_above.has(upper.dam_id) }
-}
-
-// The board names a concern by its dam's line, so it would lose a flag if that line were missing.
-pub proof fn flags_have_sources(db: State, storm_id: Text, storm: Storm, lines: List<Line>) {
-  require is_whole_roll(db, storm_id, storm, lines)
-
-  claim every line in lines { is_flagged(db, line.dam_id) == has_source(line, lines) }
-}
-
-// A whole roll leaves out some dams, but none that the tally should count.
-pub proof fn tally_misses_nothing(db: State, storm_id: Text, storm: Storm, lines: List<Line>) {
-  require is_whole_roll(db, storm_id, storm, lines)
-
-  claim is_tally(db, storm_id, storm, Tally(lines))
-
-  ids = db.dams.contents().keys()
-  counts_agree(
-    lines,
-    ids,
-    line => line.is_asked and line.answer == :silent,
-    id => standing(db, storm_id, storm, id) == :silent,
-  )
-  counts_agree(
-    lines,
-    ids,
-    line => line.answer == :concern,
-    id => standing(db, storm_id, storm, id) == :concern,
-  )
-  counts_agree(
-    lines,
-    ids,
-    line => line.answer == :unreachable,
-    id => standing(db, storm_id, storm, id) == :unreachable,
-  )
-  counts_agree(
-    lines,
-    ids,
-    line => line.answer == :all_clear,
-    id => standing(db, storm_id, storm, id) == :all_clear,
-  )
-
-  counts_agree(lines, ids, line => not line.concerns_above.is_empty(), id => is_flagged(db, id))
-}
-
-proof fn counts_agree(
-  lines: [Line],
-  ids: [Text],
-  of_line: fn(Line) -> Bool,
-  of_id: fn(Text) -> Bool,
-) {
-  require lines.all_distinct(line => line.dam_id) and ids.all_distinct(id => id)
-  require every line in lines { ids.has(line.dam_id) and of_line(line) == of_id(line.dam_id) }
-  require every id in ids {
-    if of_id(id) {
-      any line in lines { line.dam_id == id }
-    }
-  }
-
-  claim lines.count(of_line) == ids.count(of_id)
-
-  pigeonhole(lines.filter(of_line), line => line.dam_id, ids.filter(of_id))
-  pigeonhole(ids.filter(of_id), id => id, lines.filter(of_line).map(line => line.dam_id))
 }
