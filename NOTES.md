@@ -6,9 +6,11 @@ The brief leaves these open. Each says what the app does today.
 1. **Who ends a concern?** Only an engineer, who says why. An owner's later all clear doesn't, so no concern can come and go unseen.
 2. **Does a concern carry over to the next storm?** Yes. While it's open, it flags the dams below it in every open roll call.
 3. **Is "unable to reach" an answer?** Yes, so the dam leaves the call list. But nobody has seen it, so it goes on a second list, in the same order, and never counts as clear.
-4. **Is a dam asked if it's below a concern, but had too little rain?** No, so it isn't on the call list. It's flagged, and its owner is warned and may report.
+4. **Is a dam asked if it's below a concern, but had too little rain?** No, so it isn't on the call list. It's flagged, and its owner is warned and may report in a roll call that shows that concern as an answer.
 5. **What are the dams "beneath" a dam?** Every dam on its way down the river, whether or not the storm affected them.
 6. **May an engineer record an answer that she took by phone?** No, since owners report only for their own dams. She can log the call.
+7. **Does a concern undo the dam's answer in another open roll call?** Yes. Once it's resolved, the dam needs a new report in each, since nobody has vouched for it after the trouble.
+8. **Is a dam that had too little rain asked for another look once its concern is resolved?** No. It has no answer then, so it leaves the roll, and its owner can't report unless it's below another concern.
 
 ## Rules that always hold
 ### Who may see and do what
@@ -44,6 +46,7 @@ The brief leaves these open. Each says what the app does today.
 - Times are entered and shown in the device's time zone. "Just now" goes by the server's clock.
 - Each storm needs its own report, even if two are open at once.
 - A storm can't be deleted. One that was entered by mistake is corrected or closed.
+- Closing is refused if the tally has changed since the engineer saw it. Two answers that cancel out, and leave every count the same, don't stop it.
 - A roll call can be closed with dams unseen, after a warning. It's then shown to engineers as it stood, and not at all to owners. Reopening it works it out again from today's dams.
 
 ### Reports
@@ -52,7 +55,7 @@ The brief leaves these open. Each says what the app does today.
 - Unless a concern is open, the last report that was sent and that counts is the dam's answer.
 - After a concern is resolved, its dam is unanswered again in every open roll call, unless the owner has reported in that one since the concern was sent. An all clear from before the concern was seen doesn't count, for any storm.
 - While a dam's concern from another storm is open, its owner is still asked, and their all clear shows as a concern.
-- A dam that has answered stays on the roll, even if its rainfall is corrected downward.
+- A dam stays on the roll while it has an answer, even if its rainfall is corrected downward.
 - A tie in the ranking goes to the dam whose rain is furthest over its trigger, and then by name.
 - A logged call is seen only by engineers, and doesn't change a dam's answer or rank.
 

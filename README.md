@@ -14,26 +14,42 @@ Sign in at http://127.0.0.1:8080. Under Dams, choose Import and paste in docs/sa
 Anyone can join, but sees nothing until a dam is listed in their name. Admins make people engineers, and can demote or disable each other.
 
 ## How sure each rule is
-`stet prove` proves these for every mutation, taking Stet's store on trust:
+The proofs take Stet's store and its sign-in on trust, and say nothing of a call that panics.
+
+### Proved of every change
 - Owners report only for their own dams, and in their own name.
 - No all clear is saved from before the storm ended, and no inspection or storm's end is in the future.
-- No report or note is changed or removed, except that a concern can be resolved.
+- No report or note is changed or removed, except that a concern can be resolved. No storm is deleted.
+- A note belongs to whoever sent it, and why a concern was resolved belongs to whoever reported it.
 - Only an engineer changes dams or storms, logs a call, resolves a concern or closes a roll call.
-- A closed roll call takes no reports or corrections. While a concern is open, its roll call isn't closed and its dam isn't removed.
+- A closed roll call takes no reports or corrections, and isn't rewritten. While a concern is open, its roll call isn't closed and its dam isn't removed.
 
-It proves these of the functions in src/model/ that work out a roll call. Gathering their rows from the store, and showing their answers, are only tested.
-- A dam is asked just when its county's reading reaches its trigger. Finding that reading is only tested.
-- A dam is all clear only if it was found so since the storm ended, and it has no open concern.
-- A concern flags every dam downstream, however far and whatever it has answered, and no other.
-- The call list has just the dams that are asked and silent. Those below a concern come first, and then those with the most dams beneath them.
+### Proved of an open roll call
+These go from the saved rows to the server's reply, however many roll calls are open.
+- **Who is asked.** An owner is asked about a dam just when it's theirs and its county's reading reaches its trigger. They're also shown their dams that have an answer, or are below a concern on that roll, and no one else's.
+- **The answer.** A dam that reported a concern shows it until it's resolved. Otherwise its last report that counts makes it all clear or unreachable. An all clear doesn't count if it's from before the storm ended, or before a concern from any storm was seen. No dam is clear while it has an open concern, and once that's resolved the dam is unanswered in every open roll call where its owner hasn't reported since.
+- **Flags.** Every open concern is on the board. It flags every dam downstream, however far and whatever it has answered, and no other.
+- **The call list** has each dam that's asked and silent, once, and no other. Those below a concern come first, and then those with the most dams beneath them. The unreachable dams are listed likewise.
+- **The tally** counts every dam as it stands. A roll call closes just when the engineer's tally is right and its concerns are resolved, and it's kept as it stood.
+- **A report** is accepted just when its owner is shown that check, its time is allowed, and a concern has a note. Its finding and time are saved as they were sent.
 
-Only one function can read a saved note, and it's proved never to give an owner someone else's. That no reply to another owner depends on a note is tested.
+### Proved in part
+- **Readings.** In a new storm, each county finds just the reading that was entered for it. Which spellings are one county is left to Stet's `unicode.name_key`. A correction goes through the same proved function, but saving it is only tested.
+- **Mail.** Of the dams that a change touches, just the owners of those on a call list are due a request. Each owner below an open concern is due a warning. Finding the touched dams and the engineers, and mailing each notice once, are only tested.
+- **Notes.** Only one function can read a saved note, or why a concern was resolved, and it never gives an owner someone else's. Nor does any reply or refusal from the three calls that give an owner the app's data depend on one. A new call has to be added to src/privacy.stet, though a test tries every route by itself. That no mail has a note is only tested.
 
-That a river never runs in a circle, or to an unlisted dam, is checked on every change. Everything else is only tested, including the page, the mail, the import, and which dams an owner sees. `stet test --scripts` runs the tests, which need Node 22.15 or later and Chromium. One holds a roll call of 8,000 dams. Nothing has tried hundreds of people online at once.
+### Checked as it runs
+That a river never runs in a circle or to an unlisted dam, and that an owner sets nobody else's name, are checked on every change.
+
+### Only tested
+Everything else is only tested. That includes the page, the import, edits to dams, the engineers' first screen, a closed roll call's board, ties in the ranking, the totals by county, and the names and figures beside a dam. One test compares the server and its mail with a plain model of two roll calls, on generated steps. Another holds a roll call of 8,000 dams. Nothing has tried hundreds of people online at once.
+
+`stet prove` proves the claims. `stet test --scripts` runs the tests, which need Node 22.15 or later and Chromium.
 
 ## Finding your way
 - src/model/ has the rules of a roll call, as plain functions. Start at roll.stet.
 - src/state.stet and src/rules.stet say what's saved and how it may change. src/access.stet says who may see it.
+- src/meaning.stet says what the saved rows mean, and the claims on a reply are in its terms. The rules for an answer and a river are at the ends of src/model/report.stet and river.stet.
 - The rest of src/ is what the page calls, and the mail. The tests share the valley that's drawn in src/valley.tests.
 - site/src/ is the page, and its board/ is the engineer's roll call.
 
