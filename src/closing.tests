@@ -3,7 +3,9 @@ import server/scenarios
 import ./boards { call_list, open_board }
 import ./checks
 import ./dams
+import ./follow_up
 import ./main { play }
+import ./people
 import ./valley { Valley }
 
 with scenarios, test_tabs
@@ -56,5 +58,48 @@ test "a roll call isn't closed over an answer that the engineer hasn't seen, or 
     valley.ann.send(valley.report("Beaver", :concern))
     expect not open_board(valley).is_visible("Close roll call")
     expect close_now(valley) fails e and e.message.starts_with("Resolve this storm's concerns")
+  })
+}
+
+test "a later storm's concern doesn't discredit an all clear in a closed roll call" {
+  play(() => {
+    first = Valley.after_storm()
+    first.bo.send(first.report("Summit", :all_clear, time: "06:10"))
+    close_now(first)
+    second = first.after_another_storm()
+    second.bo.send(second.report("Summit", :concern))
+    record = first.eve.send(Server.follow_up.record(first.storm_id, first.dam_id("Summit")))
+    expect record.reports.map(report => report.too_early) == [none]
+  })
+}
+
+test "a closed roll call lists the counties that had dams then, and not today's" {
+  play(() => {
+    valley = Valley.after_storm()
+    valley.change_dam("Lone Pond", dam => { dam.county = "Dale" })
+    close_now(valley)
+    valley.change_dam("Lone Pond", dam => { dam.county = "Elm" })
+    counties = valley.eve.send(Server.boards.board(valley.storm_id)).counties
+    expect counties.map(row => row.county) == ["Alder", "Birch", "Cedar", "Dale"]
+  })
+}
+
+// Gives Lone Pond to someone who never accepts, and returns their id.
+fn invite_di(valley: Valley) -> Text {
+  valley.eve.send(Server.people.invite("di", "di@example.com", :owner))
+  di_id = people.id_of(valley.eve, "di")
+  valley.change_dam("Lone Pond", dam => { dam.owner_id = di_id })
+  di_id
+}
+
+test "a closed roll call still names an owner whose invitation has been withdrawn" {
+  play(() => {
+    valley = Valley.after_storm()
+    di_id = invite_di(valley)
+    close_now(valley)
+    valley.change_dam("Lone Pond", dam => { dam.owner_id = none })
+    valley.eve.send(Server.people.withdraw(di_id))
+    board = valley.eve.send(Server.boards.board(valley.storm_id))
+    expect board.dams.first_where(dam => dam.name == "Lone Pond")?.owner == "di"
   })
 }
