@@ -2,9 +2,11 @@ import test_tabs { css }
 import server/scenarios
 import ./boards { call_list, open_board }
 import ./checks
+import ./concerns { open_ids }
 import ./dams
 import ./follow_up
 import ./main { play }
+import ./model/report { Finding }
 import ./people
 import ./valley { Valley }
 
@@ -102,4 +104,76 @@ test "a closed roll call still names an owner whose invitation has been withdraw
     board = valley.eve.send(Server.boards.board(valley.storm_id))
     expect board.dams.first_where(dam => dam.name == "Lone Pond")?.owner == "di"
   })
+}
+
+// ## Whatever happens later
+
+table Site  | dam: Str {
+  summit    | "Summit"
+  beaver    | "Beaver"
+  lone_pond | "Lone Pond"
+}
+
+type Change =
+  | report(Site, Finding)
+  | resolve_concerns
+  | rewrite(Site)
+  | remove(Site)
+  | move_town
+  | withdraw_di
+
+type Changes = List<Change> where it.size <= 8
+
+test "nothing that happens later changes what a closed roll call shows" (changes: Changes) {
+  set_time_limit(5m)
+  play(() => {
+    first = Valley.after_storm()
+    di_id = invite_di(first)
+    first.change_dam("Town", dam => { dam.county = "Dale" })
+    first.bo.send(first.report("Summit", :all_clear, time: "06:10"))
+    first.ann.send(first.report("Beaver", :concern, time: "06:10"))
+    resolve_all(first)
+    first.ann.send(first.report("Beaver", :all_clear, time: "06:20"))
+    close_now(first)
+
+    (as_closed, second) = (all_shown(first), first.after_another_storm())
+    for change in changes {
+      make_change(second, di_id, change) catch e { expect e.kind is :invalid | :not_found }
+      expect all_shown(first) == as_closed
+    }
+  })
+}
+
+fn all_shown(valley: Valley) -> (boards.Board, List<follow_up.DamRecord>) {
+  board = valley.eve.send(Server.boards.board(valley.storm_id))
+  records = board.dams.map(dam => valley.eve.send(Server.follow_up.record(valley.storm_id, dam.id)))
+  (board, records)
+}
+
+fn resolve_all(valley: Valley) {
+  for id in open_ids(valley) { valley.eve.send(Server.concerns.resolve(id, "Mended.")) }
+}
+
+fn make_change(valley: Valley, di_id: Str, change: Change) {
+  listed = valley.eve.send(Server.dams.list())
+  if change is :report(site, _) | :rewrite(site) | :remove(site)
+      and not listed.any(dam => dam.name == site.dam) {
+    return
+  }
+
+  match change {
+    :report(site, finding) => {
+      owner = if site == :summit { valley.bo } else { valley.ann }
+      owner.send(valley.report(site.dam, finding))
+    }
+    :resolve_concerns => resolve_all(valley)
+    :rewrite(site) => valley.change_dam(site.dam, dam => {
+      dam = dams.Details { name: dam.name, county: "Elm", trigger: 9 }
+    })
+    :remove(site) => valley.eve.send(
+      Server.dams.remove(valley.dam_id(site.dam), Seen.of(valley.details(site.dam)))
+    )
+    :move_town => valley.change_dam("Town", dam => { dam.county = "Fir" })
+    :withdraw_di => valley.eve.send(Server.people.withdraw(di_id))
+  }
 }
