@@ -37,7 +37,7 @@ The brief leaves these open. Each says what the app does today.
 - Rainfall is in inches, to two places. A dam's trigger is from 0.01 to 99.
 - Names of dams and counties are compared without regard to case or to spaces at their ends. No two dams in a county share a name.
 - A dam may have no owner. It's still put on the call list.
-- An invitation can't be withdrawn while that person is listed as an owner.
+- An invitation can't be withdrawn while that person is listed as an owner. Their name stays in any closed roll call that has it.
 - A change to a dam applies at once to every open roll call. When one is removed, those above it lead to the one below it.
 - An import only adds dams, and adds none if any row is wrong.
 

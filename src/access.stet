@@ -5,7 +5,7 @@ import server/backend { Staff, User }
 import server/private_rows { Private }
 import ./lookups
 import ./meaning
-import ./model/dam { Dam }
+import ./model/dam { County, Dam }
 import ./model/phone_call { PhoneCall }
 import ./model/report { Report }
 import ./model/river { Dams }
@@ -20,6 +20,11 @@ pub fn all_dams(db: State, _: Staff) -> Dams { db.dams.all().to_map() }
 
 pub fn any_dam(db: State, _: Staff, id: Str) -> Dam {
   db.dams.get(id) else fail calls.not_found("That dam isn't on the list.")
+}
+
+// Those that have a dam.
+pub fn counties(db: State, _: Staff) -> List<County> {
+  Set.of(db.dams.all().map(row => row.value().county)).into_list()
 }
 
 pub fn all_storms(db: State, _: Staff) -> List<(Text, Storm)> { db.storms.all().to_list() }
@@ -41,6 +46,10 @@ pub fn whole_roll(db: State, _: Staff, storm_id: Str, storm: Storm) -> List<Line
 
   db.closings.get(storm_id)?.lines
     else roll.relevant(lookups.roll_of(db, storm_id, storm, db.dams.all().keys()))
+}
+
+pub fn counties_in_roll(db: State, staff: Staff, storm_id: Str) -> List<County> {
+  db.closings.read(storm_id, closing => closing.counties) else counties(db, staff)
 }
 
 // These two are none while the roll call is open.
@@ -134,6 +143,13 @@ pub fn concerns_at(db: State, user: User, dam_id: Str) -> List<Report> {
   } else {
     []
   }
+}
+
+// Leaves out any that were sent after the roll call was closed.
+pub fn concerns_known_to(db: State, user: User, storm_id: Str, dam_id: Str) -> List<Report> {
+  concerns = concerns_at(db, user, dam_id)
+  closed = db.closings.read(storm_id, closing => closing.at) else return concerns
+  concerns.filter(concern => concern.filed_at <= closed)
 }
 
 fn may_see_reports(db: State, user: User, dam_id: Str) -> Bool {

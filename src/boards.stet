@@ -106,7 +106,7 @@ export query board(staff: Staff, db: State, storm_id: Text) -> Board {
     closed_at,
     tally: Tally(lines),
     counties: county_totals(
-      storms.by_county(storm.readings.values(), access.all_dams(db, staff)),
+      storms.by_county(storm.readings.values(), access.counties_in_roll(db, staff, storm_id)),
       lines,
     ),
     concerns: if closed_at is none { concerns.all_open(db, staff) } else { [] },

@@ -37,7 +37,7 @@ export mutation close(
   lines = access.whole_roll(db, staff, storm_id, storm)
   proof meaning.tally_misses_nothing(db, storm_id, storm, lines)
   seen.check_unchanged(Tally(lines))
-  db.closings.insert(storm_id, Closing { at: tx.now, lines })
+  db.closings.insert(storm_id, Closing { at: tx.now, lines, counties: access.counties(db, staff) })
 }
 
 export mutation reopen(staff: Staff, edit db: State, storm_id: Text) {

@@ -28,7 +28,7 @@ pub fn of_dam(
   storm: Storm,
   dam_id: Str,
 ) -> List<ShownReport> {
-  concerns = access.concerns_at(db, user, dam_id)
+  concerns = access.concerns_known_to(db, user, storm_id, dam_id)
   shown = access.reports_on(db, user, storm_id, dam_id).map((id, report) => ShownReport {
     id,
     finding: report.finding,

@@ -4,7 +4,7 @@ import server/members
 import server/private_rows { Private }
 import server/saved_state
 import server/store
-import ./model/dam { Dam, place_key }
+import ./model/dam { County, Dam, place_key }
 import ./model/phone_call { PhoneCall }
 import ./model/report { Report }
 import ./model/roll { Line }
@@ -53,7 +53,11 @@ pub type DamTable = store.Table<Text, Dam, store.InMemory, DamIndexes>
 pub type ReportTable = store.Table<Text, Report, store.InMemory, ReportIndexes>
 
 // A roll call as it stood when it was closed, so that later changes to the dams don't rewrite it.
-pub data Closing { at: Moment, lines: List<Line> }
+pub data Closing {
+  at: Moment,
+  lines: List<Line>,
+  counties: List<County> = [],  // those that had a dam
+}
 
 pub type State {
   // By user id. Show these to others, and not email addresses.

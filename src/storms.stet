@@ -3,7 +3,6 @@ import calls { Edit }
 import server/backend { Staff, Tx }
 import ./access
 import ./model/dam { County, place_key }
-import ./model/river { Dams }
 import ./model/storm { Rainfall, Reading, Storm, StormName, is_reading_for, is_same_county }
 import ./state { State }
 
@@ -13,22 +12,22 @@ pub data CountyRain { key county: County, inches: Rainfall? = none }
 // What an engineer enters about a storm.
 pub data Details { name: StormName, ended_at: Moment, rainfall: List<CountyRain> }
 
-fn Details.new(storm: Storm, dams: Dams) -> Details {
+fn Details.new(storm: Storm, listed: [County]) -> Details {
   Details {
     name: storm.name,
     ended_at: storm.ended_at,
-    rainfall: by_county(storm.readings.values(), dams),
+    rainfall: by_county(storm.readings.values(), listed),
   }
 }
 
-// Returns a row for each county that has a reading or a dam, in alphabetical order.
-pub fn by_county(readings: [Reading], dams: Dams) -> List<CountyRain> {
+// Returns a row for each county that has a reading or is listed, in alphabetical order.
+pub fn by_county(readings: [Reading], listed: [County]) -> List<CountyRain> {
   var rows = Map.of(
     readings,
     it => (place_key(it.county), CountyRain { county: it.county, inches: it.inches }),
   )
-  for _, dam in dams {
-    _ = rows.get_or_insert(place_key(dam.county), CountyRain { county: dam.county })
+  for county in listed {
+    _ = rows.get_or_insert(place_key(county), CountyRain { county })
   }
 
   rows.values().sorted_by(row => place_key(row.county))
@@ -36,11 +35,11 @@ pub fn by_county(readings: [Reading], dams: Dams) -> List<CountyRain> {
 
 // The rows for a new storm's form.
 export query counties(staff: Staff, db: State) -> List<CountyRain> {
-  by_county([], access.all_dams(db, staff))
+  by_county([], access.counties(db, staff))
 }
 
 export query one(staff: Staff, db: State, id: Text) -> Details {
-  Details(access.any_storm(db, staff, id), access.all_dams(db, staff))
+  Details(access.any_storm(db, staff, id), access.counties(db, staff))
 }
 
 export mutation add(_: Staff, edit db: State, edit tx: Tx, details: Details) -> Text {
@@ -60,10 +59,10 @@ export mutation correct(
   id: Text,
   details: Edit<Details>,
 ) -> Details {
-  dams = access.all_dams(db, staff)
-  storm = checked(details.over(Details(access.open_storm(db, staff, id), dams)), tx.now)
+  listed = access.counties(db, staff)
+  storm = checked(details.over(Details(access.open_storm(db, staff, id), listed)), tx.now)
   db.storms.put(id, storm)
-  Details(storm, dams)
+  Details(storm, listed)
 }
 
 fn checked(details: Details, now: Moment) -> Storm {
