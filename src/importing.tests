@@ -61,3 +61,12 @@ test "the sample that the README suggests can be imported" {
     expect signed_in("admin").send(Server.importing.add_dams(sample_rows)) == 16
   })
 }
+
+test "owners aren't dropped because their column has another heading" {
+  play(() => {
+    eve = Valley().eve
+    rows = "Name,County,Inches,Downstream,Owner email\nTop,Dale,1,,bo@example.com"
+    expect eve.send(Server.importing.add_dams(rows)) fails e and e.message.contains("owner email")
+    expect eve.send(Server.dams.list()).size == 8
+  })
+}
