@@ -70,3 +70,43 @@ test "owners aren't dropped because their column has another heading" {
     expect eve.send(Server.dams.list()).size == 8
   })
 }
+
+// How a spreadsheet has a column that an import can do without.
+type Column = absent | headed | misnamed | unnamed
+
+test "an import keeps every owner and phone that's pasted, or adds nothing" {
+  play(() => {
+    valley = Valley()
+    (owner, phone, has_height) = (each(Column.all), each(Column.all), each(false, true))
+
+    // A spreadsheet's empty columns are often pasted too.
+    var headings = "name,county,inches,downstream,", cells = "Top,Dale,1,,"
+    add_column(edit headings, edit cells, owner, "Owner", "bo@example.com")
+    add_column(edit headings, edit cells, phone, "Phone", "555-0111")
+    if has_height {
+      add_column(edit headings, edit cells, :headed, "Height", "30")
+    }
+
+    is_plain = (owner == :headed and phone == :headed)
+      or (not has_height and [owner, phone].all(it => it is :absent | :headed))
+    _ = valley.eve.send(Server.importing.add_dams("{headings}\n{cells}")) catch e {
+      expect e.kind is :invalid and not is_plain
+      expect valley.eve.send(Server.dams.list()).size == 8
+      return
+    }
+
+    expect (valley.details("Top").owner_id is none) == (owner == :absent)
+    expect valley.details("Top").phone.is_empty() == (phone == :absent)
+  })
+}
+
+fn add_column(edit headings: Text, edit cells: Text, column: Column, heading: Str, cell: Str) {
+  match column {
+    :absent => return
+    :headed => headings.add(",{heading}")
+    :misnamed => headings.add(",{heading} details")
+    :unnamed => headings.add(",")
+  }
+
+  cells.add(",{cell}")
+}
