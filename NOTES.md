@@ -40,6 +40,7 @@ The brief leaves these open. Each says what the app does today.
 - An invitation can't be withdrawn while that person is listed as an owner. Their name stays in any closed roll call that has it.
 - A change to a dam applies at once to every open roll call. When one is removed, those above it lead to the one below it.
 - An import only adds dams, and adds none if any row is wrong.
+- An import ignores other columns only if it has both `owner` and `phone`. Otherwise one that has text is refused, since it may be one of those under another heading.
 
 ### Storms
 - A storm has one end for the whole state, and at least one reading. A county with no reading asks nobody, and the board says so.

@@ -20,13 +20,17 @@ data Row {
 
 Row is csv.Csv
 
-data NumberedRow { line: Int, row: Row }
+const needed_headings: [Str] = ["name", "county", "inches", "downstream"]
+const optional_headings: [Str] = ["owner", "phone"]
+
+data NumberedRow { line: Int, row: Row, stray_heading: Text? }
 
 // Returns how many were added.
 export mutation add_dams(staff: Staff, edit db: State, edit tx: Tx, rows: Text) -> Int {
   // A row may lead to a later one, so they're all added before any is linked.
   var added = Map<Text, NumberedRow>()
   for numbered in read_rows(rows) {
+    if numbered.stray_heading is some(heading) { fail problem(numbered.line, not_read(heading)) }
     id = tx.new_id()
     add_unlinked(edit db, tx, id, numbered.row) catch e { fail problem(numbered.line, e.message) }
     added[id] = numbered
@@ -65,14 +69,34 @@ fn read_rows(text: Str) -> List<NumberedRow> {
 }
 
 fn parse(text: Str) -> List<NumberedRow> {
-  options = csv.RecordOptions { allow_missing: ["owner", "phone"], trim_cells: true }
+  options = csv.RecordOptions { allow_missing: optional_headings, trim_cells: true }
   var reader = csv.named_reader(text, csv.guess_separator(text)), found = List<NumberedRow>()
   reader.rename_columns(name => name.trim().lower_ascii())
   while reader.next() {
-    found.push(NumberedRow { line: reader.line, row: reader.decode<Row>(records: options) })
+    found.push(NumberedRow {
+      line: reader.line,
+      row: reader.decode<Row>(records: options),
+      stray_heading: stray_heading(reader),
+    })
   }
 
   found
+}
+
+// Finds a cell that isn't read, and may be the owner or the phone that this row seems to lack.
+fn stray_heading(reader: csv.Reader) -> Text? {
+  if optional_headings.all(heading => reader.names.has(heading)) { return none }
+  for i, heading in reader.names {
+    is_read = needed_headings.has(heading) or optional_headings.has(heading)
+    if not is_read and not reader.row[i].is_blank() { return heading }
+  }
+
+  none
+}
+
+fn not_read(heading: Str) -> Text {
+  column: Text = if heading.is_empty() { "A column with no heading" } else { "“{heading}”" }
+  "{column} wouldn't be imported. If it has owners or phone numbers, head it “owner” or “phone”. If not, leave it out."
 }
 
 fn add_unlinked(edit db: State, tx: Tx, id: Str, row: Row) {
