@@ -76,3 +76,21 @@ test "an owner who has reported all clear is warned of a concern above, but not 
     expect not tab.received_text().contains("Muddy")
   })
 }
+
+test "a look from during the storm isn't sent later as just now" {
+  play(() => {
+    valley = Valley.after_storm()
+    tab = valley.bo.open_tab("/")
+    tab.click("Report on Summit")
+    tab.click("All clear")
+    tab.click("Just now")
+    tab.set_network(:offline)  // There's no signal at the dam.
+    tab.click("Send report")
+    wait(20m)
+    valley.correct_storm(storm => { storm.ended_at = at("09:15") })
+    tab.set_network(:ok)
+    tab.click("Send report")
+    wait(45s)
+    expect check_at(valley.bo, "Summit").answer == :silent
+  })
+}
