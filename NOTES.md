@@ -52,6 +52,7 @@ The brief leaves these open. Each says what the app does today.
 
 ### Reports
 - An inspection at the very moment that the storm ended counts. A concern, or being unable to reach the site, counts from any time.
+- If an all clear is sent over five minutes after "Just now" was chosen, the page holds it back, and offers the time of that choice to confirm. Other findings go at once.
 - A concern needs a note.
 - Unless a concern is open, the last report that was sent and that counts is the dam's answer.
 - After a concern is resolved, its dam is unanswered again in every open roll call, unless the owner has reported in that one since the concern was sent. An all clear from before the concern was seen doesn't count, for any storm.

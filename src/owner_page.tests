@@ -92,6 +92,12 @@ test "a look from during the storm isn't sent later as just now" {
     tab.click("Send report")
     wait(45s)
     expect check_at(valley.bo, "Summit").answer == :silent
+    expect tab.is_checked("Earlier") and tab.value("Date and time") == "2027-03-01T09:00"
+
+    // They go and look again.
+    tab.click("Just now")
+    tab.click("Send report")
+    expect check_at(valley.bo, "Summit").answer == :all_clear
   })
 }
 
@@ -111,7 +117,9 @@ test "however long a report waits, it's saved once, and an all clear has the tim
       tab.click("Send report")
     }
 
+    tab.hide()
     wait(delay)
+    tab.show()
     tab.set_network(:ok)
     tab.click("Send report")
 

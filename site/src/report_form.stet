@@ -1,4 +1,5 @@
 // The form that an owner answers with, often on a phone at the dam.
+import calls
 import widgets/toasts
 import ../../src/checks
 import ../../src/model/report { Finding }
@@ -10,14 +11,32 @@ table hint(finding: Finding) -> Str {
   :unreachable => "I can't get there safely"
 }
 
+const just_now_lasts = 5m
+
 // Nothing is chosen to begin with, so that a look from last night isn't sent as "just now".
 pub view ReportForm(storm_id: Text, dam_id: Text, dam_name: Text, on.close) {
   var chosen: Finding? = none
   var is_earlier = false
+  var just_now_at: Moment? = none  // when they chose it, by the device's clock
+  var suggested_time: Moment? = none
+
+  // The server dates "just now" as it arrives, which may be hours later if there's no signal at the
+  // dam. Bad news counts from any time, so only an all clear is held back.
+  fn check_still_just_now() {
+    chosen_at = @just_now_at else return
+    if @is_earlier or @chosen != :all_clear or Clock.now() - chosen_at <= just_now_lasts { return }
+    @suggested_time = chosen_at
+    @is_earlier = true
+    fail calls.invalid(
+      "That wasn't sent. You chose “Just now” a while ago, so check the time and send it again."
+    )
+  }
 
   <form
     key={dam_id}
     on.submit={
+      check_still_just_now()
+
       // allow(unchecked-edit): The form starts blank, and adds a report without replacing any.
       await Server.checks.send_report(storm_id, dam_id, form)
       toasts.show("Your report on {dam_name} has been sent.", kind: :success)
@@ -47,7 +66,8 @@ pub view ReportForm(storm_id: Text, dam_id: Text, dam_name: Text, on.close) {
         }
       </div>
     </fieldset>
-    <fieldset name="inspected">
+    // A new key starts these over, with Earlier chosen.
+    <fieldset name="inspected" key={@suggested_time}>
       <legend>
         if @chosen == :unreachable { "When did you try?" } else { "When did you inspect it?" }
       </legend>
@@ -58,7 +78,10 @@ pub view ReportForm(storm_id: Text, dam_id: Text, dam_name: Text, on.close) {
             name="inspected"
             value="just_now"
             required
-            on.change={@is_earlier = false}
+            on.change={
+              @is_earlier = false
+              @just_now_at = Clock.now()
+            }
           />
           "Just now"
         </label>
@@ -68,6 +91,7 @@ pub view ReportForm(storm_id: Text, dam_id: Text, dam_name: Text, on.close) {
             name="inspected"
             value="earlier"
             required
+            checked={@suggested_time is not none}
             on.change={@is_earlier = true}
           />
           "Earlier"
@@ -77,7 +101,7 @@ pub view ReportForm(storm_id: Text, dam_id: Text, dam_name: Text, on.close) {
     if @is_earlier {
       <div class="time">
         <label>
-          "Date and time" <input type="datetime-local" name="inspected.earlier" required/>
+          "Date and time" <input type="datetime-local" name="inspected.earlier" value={@suggested_time} required/>
         </label>
       </div>
     }
