@@ -111,3 +111,23 @@ test "a river with a concern is drawn first, and the concern that flags the most
       == ["Concern at Beaver", "Concern at Orchard"]
   })
 }
+
+test "a dam that had too little rain stays in sight once its concern is resolved" {
+  play(() => {
+    valley = Valley.after_storm()
+    valley.bo.send(valley.report("Summit", :concern, note: "A crack."))
+    valley.correct_storm(storm => { storm.rainfall[0].inches = 1 })
+    valley.eve.send(Server.concerns.resolve(open_ids(valley)[0], "Patched. Keep an eye on it."))
+
+    tab = open_board(valley)
+    expect call_list(tab) == "Beaver, Mill, Orchard, Lone Pond"
+    tab.click("Every answer")
+    expect tab.texts(css("tbody button")).has("Summit")
+    tab.click(css("tbody button", text: "Summit"))
+    expect tab.texts(css("dialog .note")) == ["A crack.", "Patched. Keep an eye on it."]
+
+    expect valley.bo.open_tab("/").is_visible("Patched. Keep an eye on it.")
+    valley.bo.send(valley.report("Summit", :concern, time: "08:30", note: "It's opened again."))
+    expect check_at(valley.ann, "Orchard").concerns_above == ["Summit"]
+  })
+}
