@@ -76,6 +76,15 @@ export query board(staff: Staff, db: State, storm_id: Text) -> Board {
       }
   }
 
+  // Nothing that an owner has sent for this storm drops out of sight while its dam is listed.
+  claim if succeeds and meaning.open_storm(db, storm_id) is not none {
+    every id in db.dams.contents().keys() {
+      if meaning.has_report(db.reports, storm_id, id) {
+        any dam in result.dams { dam.id == id }
+      }
+    }
+  }
+
   storm = access.any_storm(db, staff, storm_id)
   lines = access.whole_roll(db, staff, storm_id, storm)
   closed_at = access.closed_at(db, staff, storm_id)

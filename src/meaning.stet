@@ -32,6 +32,15 @@ pub spec fn has_open_concern(reports: ReportTable, dam_id: Text) -> Bool {
   }
 }
 
+// It needn't count, and may be a concern that has been resolved.
+pub spec fn has_report(reports: ReportTable, storm_id: Text, dam_id: Text) -> Bool {
+  opaque
+
+  any id: Text {
+    reports.row(id) is some(report) and report.storm_id == storm_id and report.dam_id == dam_id
+  }
+}
+
 pub spec fn threatens(db: State, upper_id: Text, lower_id: Text) -> Bool {
   has_open_concern(db.reports, upper_id) and river.flows_to(db.dams.contents(), upper_id, lower_id)
 }
@@ -90,6 +99,7 @@ pub spec fn is_involved(db: State, storm_id: Text, storm: Storm, dam_id: Text) -
   db.dams.row(dam_id) is some(dam)
     and (is_asked(storm, dam)
       or answer(db, storm_id, storm, dam_id) != :silent
+      or has_report(db.reports, storm_id, dam_id)
       or any upper_id: Text {
         threatens(db, upper_id, dam_id) and answer(db, storm_id, storm, upper_id) == :concern
       })
@@ -131,15 +141,16 @@ pub spec fn standing(db: State, storm_id: Text, storm: Storm, dam_id: Text) -> A
   if is_asked(storm, dam) or given != :silent { given } else { none }
 }
 
-// Whether each dam that's on the roll, is flagged or has a concern has one line, and every line is
-// true.
+// Whether each dam that's on the roll, is flagged, or has a concern or a report has one line, and
+// every line is true.
 pub spec fn is_whole_roll(db: State, storm_id: Text, storm: Storm, lines: [Line]) -> Bool {
   lines.all_distinct(line => line.dam_id)
     and every line in lines { is_true(db, storm_id, storm, line) }
     and every id in db.dams.contents().keys() {
       if standing(db, storm_id, storm, id) is not none
           or is_flagged(db, id)
-          or has_open_concern(db.reports, id) {
+          or has_open_concern(db.reports, id)
+          or has_report(db.reports, storm_id, id) {
         any line in lines { line.dam_id == id }
       }
     }

@@ -172,9 +172,14 @@ fn Model.answer(self, roll: Roll, site: Site) -> Answer? {
   if said != :silent or (rain.inches else 0) >= site.trigger { said } else { none }
 }
 
+fn Model.has_report(self, roll: Roll, site: Site) -> Bool {
+  @reports.any(it => it.roll == roll and it.site == site)
+}
+
 fn Model.may_report(self, roll: Roll, site: Site) -> Bool {
   is_warned = @concerns_above(site).any(upper => @answer(roll, upper) == :concern)
-  not @storms[Int(roll)].is_closed and (@answer(roll, site) is not none or is_warned)
+  not @storms[Int(roll)].is_closed
+    and (@answer(roll, site) is not none or is_warned or @has_report(roll, site))
 }
 
 fn Model.call_list(self, roll: Roll) -> List<Site> {
@@ -276,6 +281,7 @@ fn compare_board(valley: Valley, model: Model, roll: Roll) {
   for site in Site.all {
     shown = board.dams.first_where(it => it.name == site.label)
     expect shown?.answer == model.answer(roll, site)
+    expect shown is not none or not model.has_report(roll, site)
     expect (shown?.concerns_above else []).sorted()
       == model.concerns_above(site).map(upper => Text(upper.label)).sorted()
   }
