@@ -101,7 +101,8 @@ pub view ReportForm(storm_id: Text, dam_id: Text, dam_name: Text, on.close) {
     if @is_earlier {
       <div class="time">
         <label>
-          "Date and time" <input type="datetime-local" name="inspected.earlier" value={@suggested_time} required/>
+          "Date and time"
+          <input type="datetime-local" name="inspected.earlier" value={@suggested_time} required/>
         </label>
       </div>
     }
