@@ -10,7 +10,7 @@ The brief leaves these open. Each says what the app does today.
 5. **What are the dams "beneath" a dam?** Every dam on its way down the river, whether or not the storm affected them.
 6. **May an engineer record an answer that she took by phone?** No, since owners report only for their own dams. She can log the call.
 7. **Does a concern undo the dam's answer in another open roll call?** Yes. Once it's resolved, the dam needs a new report in each, since nobody has vouched for it after the trouble.
-8. **Is a dam that had too little rain asked for another look once its concern is resolved?** No. It has no answer then, so it leaves the roll, and its owner can't report unless it's below another concern.
+8. **Is a dam that had too little rain asked for another look once its concern is resolved?** No, since only rainfall asks. It shows as "Not asked", with its reports, and its owner may report again. But it isn't on the call list or in the warning at closing, so a roll call can close with nobody having looked since the trouble.
 
 ## Rules that always hold
 ### Who may see and do what
@@ -55,9 +55,9 @@ The brief leaves these open. Each says what the app does today.
 - If an all clear is sent over five minutes after "Just now" was chosen, the page holds it back, and offers the time of that choice to confirm. Other findings go at once.
 - A concern needs a note.
 - Unless a concern is open, the last report that was sent and that counts is the dam's answer.
-- After a concern is resolved, its dam is unanswered again in every open roll call, unless the owner has reported in that one since the concern was sent. An all clear from before the concern was seen doesn't count, for any storm.
+- After a concern is resolved, its dam is unanswered again in every open roll call that asks it, unless the owner has reported in that one since the concern was sent. An all clear from before the concern was seen doesn't count, for any storm.
 - While a dam's concern from another storm is open, its owner is still asked, and their all clear shows as a concern.
-- A dam stays on the roll while it has an answer, even if its rainfall is corrected downward.
+- A dam stays on the roll while it has an answer, even if its rainfall is corrected downward. If it has reports but none counts, it's off the roll, but is still shown to the engineers and its owner, who may report again.
 - A tie in the ranking goes to the dam whose rain is furthest over its trigger, and then by name.
 - A logged call is seen only by engineers, and doesn't change a dam's answer or rank.
 

@@ -51,7 +51,7 @@ pub fn roll_of(db: State, storm_id: Str, storm: Storm, dam_ids: [Text]) -> List<
     river.flows_alike(SpecMap.of(dams), db.dams.contents(), id)
   }
 
-  roll.lines(Facts { storm, dams, reports, concerned })
+  roll.lines(Facts { storm_id, storm, dams, reports, concerned })
 }
 
 fn concerned_ids(reports: ReportTable) -> List<Text> {
@@ -103,7 +103,9 @@ spec fn is_whole_up_to(listed: DamTable, dams: Dams, pending: Text?) -> Bool {
 fn reports_by_dam(reports: ReportTable, storm_id: Str, dams: Dams) -> Map<Text, List<Report>> {
   claim every id: Text {
     if dams.has(id) {
-      result.get(id) is some(found) and found == meaning.evidence(reports, storm_id, id)
+      result.get(id) is some(found)
+        and found == meaning.evidence(reports, storm_id, id)
+        and meaning.has_report(reports, storm_id, id) == any it in found { it.storm_id == storm_id }
     }
   }
 
@@ -117,6 +119,7 @@ fn reports_by_dam(reports: ReportTable, storm_id: Str, dams: Dams) -> Map<Text, 
 // every roll call, so that includes the ones that were reported for other storms and are resolved.
 fn reports_to_weigh(reports: ReportTable, storm_id: Str, dam_id: Str) -> List<Report> {
   claim result == meaning.evidence(reports, storm_id, dam_id)
+  claim meaning.has_report(reports, storm_id, dam_id) == any it in result { it.storm_id == storm_id }
 
   var by_id = reports_on(reports, storm_id, dam_id)
   concerns = concerns_at(reports, dam_id)

@@ -78,6 +78,7 @@ pub spec fn is_true(db: State, storm_id: Text, storm: Storm, line: Line) -> Bool
     and line.is_asked == is_asked(storm, line.dam)
     and line.answer == answer(db, storm_id, storm, line.dam_id)
     and line.has_concern == has_open_concern(db.reports, line.dam_id)
+    and line.has_report == has_report(db.reports, storm_id, line.dam_id)
     and names_threats(db, line)
     and river.counts_downstream(line.dams_below, db.dams.contents(), line.dam_id)
 }

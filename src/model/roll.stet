@@ -6,6 +6,7 @@ import ./river { Dams }
 import ./storm { Rainfall, Storm }
 
 pub data Facts {
+  storm_id: Text,
   storm: Storm,
   dams: Dams,
 
@@ -23,12 +24,16 @@ pub data Line {
   has_concern: Bool,
   concerns_above: List<Text>,  // dam ids
   dams_below: Size,
+  has_report: Bool = false,  // for this storm, whether or not it counts
 }
 
 pub fn Line.is_flagged(self) -> Bool { not @concerns_above.is_empty() }
 
 // A dam that has answered stays on the roll, even if a correction lowers its rainfall.
 pub fn Line.is_on_roll(self) -> Bool { @is_asked or @answer != :silent }
+
+// One whose report no longer counts may be off the roll, but what was sent can still be read.
+fn Line.is_in_sight(self) -> Bool { @is_on_roll() or @has_report }
 
 // Returns a line for every dam.
 pub fn lines(facts: Facts) -> List<Line> {
@@ -65,6 +70,11 @@ pub fn lines(facts: Facts) -> List<Line> {
     line.answer == if due == :all_clear and line.has_concern { :concern } else { due }
   }
 
+  claim every line in result {
+    line.has_report
+      == any report in facts.reports.get(line.dam_id) else [] { report.storm_id == facts.storm_id }
+  }
+
   // Silence is never taken for an answer.
   claim every line in result {
     if line.answer != :silent {
@@ -98,7 +108,12 @@ pub fn lines(facts: Facts) -> List<Line> {
     has_concern: facts.concerned.has(id),
     concerns_above: river.sources_above(threats, id),
     dams_below: river.below(facts.dams, id).size,
+    has_report: facts.has_report_at(id),
   })
+}
+
+fn Facts.has_report_at(self, dam_id: Str) -> Bool {
+  @reports.get(dam_id) is some(reports) and reports.any(report => report.storm_id == @storm_id)
 }
 
 fn Facts.answer_at(self, dam_id: Str) -> Answer {
@@ -109,8 +124,9 @@ fn Facts.answer_at(self, dam_id: Str) -> Answer {
   if answer == :all_clear and @concerned.has(dam_id) { :concern } else { answer }
 }
 
-// Returns the dams whose owners may report. They're on the roll, or below a concern that is. A
-// concern from another storm only brings anyone into this one once it's the dam's answer here too.
+// Returns the dams whose owners may report. They're on the roll, have reported already, or are
+// below a concern that's on it. A concern from another storm only brings anyone into this one once
+// it's the dam's answer here too.
 pub fn involved(roll: [Line]) -> List<Line> {
   claim every line in result { roll.has(line) }
   claim every line in roll {
@@ -118,21 +134,23 @@ pub fn involved(roll: [Line]) -> List<Line> {
       upper.answer == :concern and line.concerns_above.has(upper.dam_id)
     }
 
-    result.has(line) == (line.is_asked or line.answer != :silent or is_below_concern)
+    result.has(line)
+      == (line.is_asked or line.answer != :silent or line.has_report or is_below_concern)
   }
 
   sources = Set.of(roll.filter(line => line.answer == :concern).map(line => line.dam_id))
-  roll.filter(line => line.is_on_roll() or line.concerns_above.any(id => sources.has(id)))
+  roll.filter(line => line.is_in_sight() or line.concerns_above.any(id => sources.has(id)))
 }
 
 // Leaves out the dams that have nothing to do with this storm. What's left is on the roll, or has a
-// concern, or is downstream of one of those.
+// report or a concern, or is downstream of one of those.
 pub fn relevant(roll: [Line]) -> List<Line> {
   claim every line in result { roll.has(line) }
   claim if roll.all_distinct(line => line.dam_id) { result.all_distinct(line => line.dam_id) }
   claim every line in roll {
     if line.is_asked
         or line.answer != :silent
+        or line.has_report
         or line.has_concern
         or not line.concerns_above.is_empty() {
       result.has(line)
@@ -140,10 +158,10 @@ pub fn relevant(roll: [Line]) -> List<Line> {
   }
 
   dams = Map.of(roll, line => (line.dam_id, line.dam))
-  sources = roll.filter(line => line.is_on_roll() or line.has_concern)
+  sources = roll.filter(line => line.is_in_sight() or line.has_concern)
   downstream = Set.of(sources.flat_map(line => river.below(dams, line.dam_id)))
   roll.filter(
-    line => line.is_on_roll()
+    line => line.is_in_sight()
       or line.has_concern
       or line.is_flagged()
       or downstream.has(line.dam_id)

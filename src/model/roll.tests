@@ -5,7 +5,7 @@ import ./storm { Reading }
 // Three inches have fallen on each of these dams, which is enough to call for a check.
 fn after_rain(links: Str, concerned: List<Text> = []) -> Facts {
   storm = Storm("March", hour(6), [Reading { county: "Alder", inches: 3 }])
-  var facts = Facts { storm, dams: linked(links), reports: Map(), concerned }
+  var facts = Facts { storm_id: "march", storm, dams: linked(links), reports: Map(), concerned }
   for id in concerned { facts.reports[id] = [found(:concern, 7)] }
   facts
 }
