@@ -22,6 +22,8 @@ pub fn any_dam(db: State, _: Staff, id: Str) -> Dam {
   db.dams.get(id) else fail calls.not_found("That dam isn't on the list.")
 }
 
+pub fn dams_below(db: State, _: Staff, id: Text) -> List<Text> { lookups.dams_below(db.dams, id) }
+
 // Those that have a dam.
 pub fn counties(db: State, _: Staff) -> List<County> {
   Set.of(db.dams.all().map(row => row.value().county)).into_list()

@@ -76,10 +76,10 @@ export query board(staff: Staff, db: State, storm_id: Text) -> Board {
       }
   }
 
-  // Nothing that an owner has sent for this storm drops out of sight while its dam is listed.
+  // No report for this storm, and no open concern, drops out of sight for want of its dam's line.
   claim if succeeds and meaning.open_storm(db, storm_id) is not none {
     every id in db.dams.contents().keys() {
-      if meaning.has_report(db.reports, storm_id, id) {
+      if meaning.has_report(db.reports, storm_id, id) or meaning.has_open_concern(db.reports, id) {
         any dam in result.dams { dam.id == id }
       }
     }

@@ -26,16 +26,24 @@ pub data Concern {
 pub fn all_open(db: State, staff: Staff) -> List<Concern> {
   claim if succeeds { is_every_open_concern(db, result) }
 
-  dams = access.all_dams(db, staff)
-  found = access.open_concerns(db, staff).map((id, report) => Concern {
-    id,
-    dam_id: report.dam_id,
-    storm_id: report.storm_id,
-    storm_name: access.any_storm(db, staff, report.storm_id).name,
-    inspected_at: report.inspected_at,
-    note: access.private_text(User.of_staff(staff), db.notes.get(id)) else "",
-    flagged_ids: river.below(dams, report.dam_id),
-  })
+  var found = List<Concern>()
+  open = access.open_concerns(db, staff)
+  for id, report in open {
+    invariant every concern in found { is_placed(db, concern) }
+    invariant every other: Text {
+      (open.has(other) and not _rest.has(other)) == any concern in found { concern.id == other }
+    }
+
+    found.push(Concern {
+      id,
+      dam_id: report.dam_id,
+      storm_id: report.storm_id,
+      storm_name: access.any_storm(db, staff, report.storm_id).name,
+      inspected_at: report.inspected_at,
+      note: access.private_text(User.of_staff(staff), db.notes.get(id)) else "",
+      flagged_ids: access.dams_below(db, staff, report.dam_id),
+    })
+  }
 
   found.sorted_by(concern => -concern.flagged_ids.size)
 }
@@ -45,7 +53,15 @@ pub spec fn is_every_open_concern(db: State, concerns: [Concern]) -> Bool {
 
   every id: Text {
     (meaning.open_concern(db, id) is not none) == any concern in concerns { concern.id == id }
-  }
+  } and every concern in concerns { is_placed(db, concern) }
+}
+
+// Whether it's at the dam that it was reported for, and lists just the dams below that.
+spec fn is_placed(db: State, concern: Concern) -> Bool {
+  opaque
+
+  meaning.open_concern(db, concern.id)?.dam_id == concern.dam_id
+    and river.lists_downstream(concern.flagged_ids, db.dams.contents(), concern.dam_id)
 }
 
 // A report never changes, so its id is enough to say what the engineer saw. A newer concern at the

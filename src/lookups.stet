@@ -65,6 +65,15 @@ fn concerned_ids(reports: ReportTable) -> List<Text> {
   ids
 }
 
+// Gives their ids, nearest first.
+pub fn dams_below(listed: DamTable, dam_id: Text) -> List<Text> {
+  claim river.lists_downstream(result, listed.contents(), dam_id)
+
+  dams = with_all_below(listed, [dam_id])
+  proof river.flows_alike(SpecMap.of(dams), listed.contents(), dam_id)
+  river.below(dams, dam_id)
+}
+
 fn with_all_below(listed: DamTable, dam_ids: [Text]) -> Dams {
   // No river is cut short.
   claim river.has_whole_rivers(SpecMap.of(result), listed.contents())
@@ -119,7 +128,8 @@ fn reports_by_dam(reports: ReportTable, storm_id: Str, dams: Dams) -> Map<Text, 
 // every roll call, so that includes the ones that were reported for other storms and are resolved.
 fn reports_to_weigh(reports: ReportTable, storm_id: Str, dam_id: Str) -> List<Report> {
   claim result == meaning.evidence(reports, storm_id, dam_id)
-  claim meaning.has_report(reports, storm_id, dam_id) == any it in result { it.storm_id == storm_id }
+  claim meaning.has_report(reports, storm_id, dam_id)
+    == any it in result { it.storm_id == storm_id }
 
   var by_id = reports_on(reports, storm_id, dam_id)
   concerns = concerns_at(reports, dam_id)
