@@ -11,6 +11,11 @@ The brief leaves these open. Each says what the app does today.
 6. **May an engineer record an answer that she took by phone?** No, since owners report only for their own dams. She can log the call.
 7. **Does a concern undo the dam's answer in another open roll call?** Yes. Once it's resolved, the dam needs a new report in each, since nobody has vouched for it after the trouble.
 8. **Is a dam that had too little rain asked for another look once its concern is resolved?** No, since only rainfall asks. It shows as "Not asked", with its reports, and its owner may report again. But it isn't on the call list or in the warning at closing, so a roll call can close with nobody having looked since the trouble.
+9. **Can an owner report a concern at a dam that no open roll call involves?** No. They're told to phone, but an engineer can't record it either (question 6), so nothing downstream is flagged. An owner who is writing a concern when the roll call closes loses the form, and is only shown what they had typed.
+10. **Does an answer outlast its dam's change of owner?** Yes. If a dam was listed under the wrong person, their all clear stands, and the right owner isn't asked.
+11. **Is an engineer told that an owner is disabled, and so wasn't mailed?** Only under People. The dam is on the call list with their name, and enabling them sends no mail.
+12. **Is there a limit on an owner's reports?** No. Each concern mails every engineer and every owner below, and is resolved by itself. An engineer can disable an owner who abuses that.
+13. **Should any change of answer stop a closing?** Only one that changes the tally does. If one dam goes from clear to unreachable as another goes the other way, it closes without a word, and keeps the new answers.
 
 ## Rules that always hold
 ### Who may see and do what
@@ -44,10 +49,10 @@ The brief leaves these open. Each says what the app does today.
 
 ### Storms
 - A storm has one end for the whole state, and at least one reading. A county with no reading asks nobody, and the board says so.
-- Times are entered and shown in the device's time zone. "Just now" goes by the server's clock.
+- Times are entered and shown in the device's time zone. "Just now" goes by the server's clock. A time in the hour that's repeated when the clocks go back is taken as the first of the two.
 - Each storm needs its own report, even if two are open at once.
 - A storm can't be deleted. One that was entered by mistake is corrected or closed.
-- Closing is refused if the tally has changed since the engineer saw it. Two answers that cancel out, and leave every count the same, don't stop it.
+- Closing is refused if the tally has changed since the engineer saw it.
 - A roll call can be closed with dams unseen, after a warning. It's then shown to engineers as it stood, and not at all to owners. Reopening it works it out again from today's dams.
 
 ### Reports

@@ -26,15 +26,17 @@ The proofs take Stet's store and its sign-in on trust, and say nothing of a call
 
 ### Proved of an open roll call
 These go from the saved rows to the server's reply, however many roll calls are open.
-- **Who is asked.** An owner is asked about a dam just when it's theirs and its county's reading reaches its trigger. They're also shown their dams that have an answer, or are below a concern on that roll, and no one else's.
-- **The answer.** A dam that reported a concern shows it until it's resolved. Otherwise its last report that counts makes it all clear or unreachable. An all clear doesn't count if it's from before the storm ended, or before a concern from any storm was seen. No dam is clear while it has an open concern, and once that's resolved the dam is unanswered in every open roll call where its owner hasn't reported since.
-- **Flags.** Every open concern is on the board. It flags every dam downstream, however far and whatever it has answered, and no other.
+- **Who is asked.** An owner is asked about a dam just when it's theirs and its county's reading reaches its trigger. They're also shown their dams that have a report for that storm, or are below a concern on that roll, and no one else's.
+- **The answer.** A dam that reported a concern shows it until it's resolved. Otherwise its last report that counts makes it all clear or unreachable. An all clear doesn't count if it's from before the storm ended, or before a concern from any storm was seen. No dam is clear while it has an open concern, and once that's resolved the dam has no answer in any open roll call where its owner hasn't reported since. It's only back on the call list if it had enough rain.
+- **Flags.** Every open concern is on the board, at its own dam. It flags every dam downstream, however far and whatever it has answered, and no other.
+- **Nothing drops out of sight.** A listed dam that has a report for the storm is on the board, even if the report no longer counts.
 - **The call list** has each dam that's asked and silent, once, and no other. Those below a concern come first, and then those with the most dams beneath them. The unreachable dams are listed likewise.
 - **The tally** counts every dam as it stands. A roll call closes just when the engineer's tally is right and its concerns are resolved, and it's kept as it stood.
 - **A report** is accepted just when its owner is shown that check, its time is allowed, and a concern has a note. Its finding and time are saved as they were sent.
 
 ### Proved in part
 - **Readings.** In a new storm, each county finds just the reading that was entered for it. Which spellings are one county is left to Stet's `unicode.name_key`. A correction goes through the same proved function, but saving it is only tested.
+- **Times.** The proofs go by the time that a report gives, and "Just now" is when it reaches the server. That the page doesn't send an all clear as "Just now" over five minutes after that was chosen is only tested.
 - **Mail.** Of the dams that a change touches, just the owners of those on a call list are due a request. Each owner below an open concern is due a warning. Finding the touched dams and the engineers, and mailing each notice once, are only tested.
 - **Notes.** Only one function can read a saved note, or why a concern was resolved, and it never gives an owner someone else's. Nor does any reply or refusal from the three calls that give an owner the app's data depend on one. A new call has to be added to src/privacy.stet, though a test tries every route by itself. That no mail has a note is only tested.
 
@@ -42,7 +44,9 @@ These go from the saved rows to the server's reply, however many roll calls are 
 That a river never runs in a circle or to an unlisted dam, and that an owner sets nobody else's name, are checked on every change.
 
 ### Only tested
-Everything else is only tested. That includes the page, the import, edits to dams, the engineers' first screen, a closed roll call's board, ties in the ranking, the totals by county, and the names and figures beside a dam. One test compares the server and its mail with a plain model of two roll calls, on generated steps. Another holds a roll call of 8,000 dams. Nothing has tried hundreds of people online at once.
+Everything else is only tested. That includes the page, the import, edits to dams, the engineers' first screen, that a board is never refused, what a closed roll call shows, ties in the ranking, the totals by county, and the names and figures beside a dam. One test compares the server and its mail with a plain model of two roll calls, on generated steps. Another holds a roll call of 8,000 dams. No test has hundreds of people online at once.
+
+Each open concern slows every owner's screen and report. With 8,000 dams, 300 owners' screens took 0.6 seconds in all to refresh with 50 concerns open, and 3.6 seconds with 200.
 
 `stet prove` proves the claims. `stet test --scripts` runs the tests, which need Node 22.15 or later and Chromium.
 
