@@ -150,7 +150,7 @@ fn all_shown(valley: Valley) -> (boards.Board, List<follow_up.DamRecord>) {
   (board, records)
 }
 
-fn resolve_all(valley: Valley) {
+pub fn resolve_all(valley: Valley) {
   for id in open_ids(valley) { valley.eve.send(Server.concerns.resolve(id, "Mended.")) }
 }
 

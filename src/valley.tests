@@ -10,11 +10,12 @@
 //   Lone Pond (Cedar 3, nobody)
 import calls { Edit, ExportCall }
 import time
-import server/scenarios { TestClient }
+import server/scenarios { TestClient, move_clock }
 import ./checks
 import ./dams { Details }
 import ./model/dam { Inches }
 import ./model/report { Finding }
+import ./model/storm { Rainfall }
 import ./people { invited }
 import ./storms { CountyRain }
 
@@ -39,6 +40,23 @@ pub fn Valley.new() -> Valley {
   _ = add(eve, "Summit", "Alder", 2, bo_id, next_id: orchard)
   _ = add(eve, "Lone Pond", "Cedar", 3, none)
   Valley { eve, ann, bo, cy }
+}
+
+// A smaller valley, where it's noon: Up (X 2, Ann) → Low (Y 2, Bo).
+pub fn Valley.up_and_low() -> Valley {
+  move_clock(3h)
+  (eve, _) = invited("eve", :engineer)
+  ((ann, ann_id), (bo, bo_id), (cy, _)) = (invited("ann"), invited("bo"), invited("cy"))
+  _ = add(eve, "Up", "X", 2, ann_id, next_id: add(eve, "Low", "Y", 2, bo_id))
+  Valley { eve, ann, bo, cy }
+}
+
+// Returns the smaller valley, in the roll call of a storm that left 3 inches in X.
+pub fn Valley.after_rain(self, in_y: Rainfall?, ended_at: Moment = at("06:00")) -> Valley {
+  rainfall: List<CountyRain> =
+    [CountyRain { county: "X", inches: 3 }, CountyRain { county: "Y", inches: in_y }]
+  storm = storms.Details { name: "March storm", ended_at, rainfall }
+  Valley { ..self, storm_id: @eve.send(Server.storms.add(storm)) }
 }
 
 fn add(

@@ -1,0 +1,67 @@
+// A dam that had too little rain, but reported a concern, needs another look once that's resolved.
+import test_tabs { css }
+import server/scenarios
+import ./boards { call_list, counts, open_board }
+import ./closing { resolve_all }
+import ./main { play }
+import ./model/storm { Rainfall }
+import ./notices { mail_to, once_mail_has_gone }
+import ./valley { Valley, at }
+
+with scenarios, test_tabs
+
+fn report_concerns(valley: Valley) {
+  valley.ann.send(valley.report("Up", :concern, time: "08:00"))
+  valley.bo.send(valley.report("Low", :concern, time: "09:00"))
+}
+
+test "a dam that had a concern is asked for another look, whatever its rainfall" {
+  play(() => {
+    in_y: Rainfall? = each(some(1), none)
+    valley = Valley.up_and_low().after_rain(in_y)
+    report_concerns(valley)
+    since = once_mail_has_gone()
+    resolve_all(valley)
+
+    tab = open_board(valley)
+    expect call_list(tab) == "Up, Low" and counts(tab) == "2 0 0 0 0"
+    tab.click("Close roll call")
+    expect tab.has_text(css("dialog"), "Nobody has seen 2 dams since the storm.")
+    expect mail_to("bo", since) == ["- Low needs a check after March storm."]
+    counties = valley.eve.send(Server.boards.board(valley.storm_id)).counties
+    expect counties.map(row => row.dams_asked) == [1, 0]
+
+    own = valley.bo.open_tab("/")
+    expect own.is_visible("The state is waiting for 1 report from you.")
+    expect own.is_visible("Check needed")
+    expect own.texts(css(".reason"))
+      == ["A concern was reported here, so the dam needs another look, whatever its rainfall."]
+
+    expect valley.bo.send(valley.report("Low", :all_clear, time: "08:30")) fails e
+      and e.message.starts_with("That's before the concern was seen")
+    valley.bo.send(valley.report("Low", :all_clear, time: "10:00"))
+    expect counts(open_board(valley)) == "1 0 0 1 0"
+  })
+}
+
+test "it isn't added to another roll call" {
+  play(() => {
+    first = Valley.up_and_low().after_rain(1)
+    second = first.after_rain(1)
+    report_concerns(first)
+    resolve_all(first)
+    expect call_list(open_board(second)) == "Up"
+  })
+}
+
+test "a dam that was only flagged isn't asked when its all clear stops counting" {
+  play(() => {
+    valley = Valley.up_and_low().after_rain(1)
+    valley.ann.send(valley.report("Up", :concern))
+    valley.bo.send(valley.report("Low", :all_clear, time: "07:00"))
+    valley.correct_storm(storm => { storm.ended_at = at("07:30") })
+    tab = open_board(valley)
+    expect tab.texts(css(".chain button")) == ["Low"]
+    expect call_list(tab) == "" and counts(tab) == "0 1 0 0 1"
+  })
+}
