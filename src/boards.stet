@@ -85,6 +85,19 @@ export query board(staff: Staff, db: State, storm_id: Text) -> Board {
     }
   }
 
+  // A dam that has had trouble is never forgotten. It has an answer, or it's on the call list.
+  claim if succeeds and meaning.open_storm(db, storm_id) is not none {
+    every id in db.dams.contents().keys() {
+      if meaning.reported_concern(db.reports, storm_id, id) {
+        any dam in result.dams {
+          dam.id == id
+            and dam.answer is not none
+            and (dam.answer != :silent or result.unanswered.map(it => it.id).has(id))
+        }
+      }
+    }
+  }
+
   storm = access.any_storm(db, staff, storm_id)
   lines = access.whole_roll(db, staff, storm_id, storm)
   closed_at = access.closed_at(db, staff, storm_id)

@@ -41,6 +41,18 @@ pub spec fn has_report(reports: ReportTable, storm_id: Text, dam_id: Text) -> Bo
   }
 }
 
+// It's from this storm, and may have been resolved.
+pub spec fn reported_concern(reports: ReportTable, storm_id: Text, dam_id: Text) -> Bool {
+  opaque
+
+  any id: Text {
+    reports.row(id) is some(report)
+      and report.storm_id == storm_id
+      and report.dam_id == dam_id
+      and report.finding == :concern
+  }
+}
+
 pub spec fn threatens(db: State, upper_id: Text, lower_id: Text) -> Bool {
   has_open_concern(db.reports, upper_id) and river.flows_to(db.dams.contents(), upper_id, lower_id)
 }

@@ -169,7 +169,8 @@ fn Model.answer(self, roll: Roll, site: Site) -> Answer? {
     }
   }
 
-  if said != :silent or (rain.inches else 0) >= site.trigger { said } else { none }
+  had_trouble = @reports.any(it => it.roll == roll and it.site == site and it.finding == :concern)
+  if said != :silent or had_trouble or (rain.inches else 0) >= site.trigger { said } else { none }
 }
 
 fn Model.has_report(self, roll: Roll, site: Site) -> Bool {

@@ -53,8 +53,10 @@ pub fn Valley.up_and_low() -> Valley {
 
 // Returns the smaller valley, in the roll call of a storm that left 3 inches in X.
 pub fn Valley.after_rain(self, in_y: Rainfall?, ended_at: Moment = at("06:00")) -> Valley {
-  rainfall: List<CountyRain> =
-    [CountyRain { county: "X", inches: 3 }, CountyRain { county: "Y", inches: in_y }]
+  rainfall: List<CountyRain> = [
+    CountyRain { county: "X", inches: 3 },
+    CountyRain { county: "Y", inches: in_y },
+  ]
   storm = storms.Details { name: "March storm", ended_at, rainfall }
   Valley { ..self, storm_id: @eve.send(Server.storms.add(storm)) }
 }
