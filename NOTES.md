@@ -10,7 +10,6 @@ The brief leaves these open. Each says what the app does today.
 5. **What are the dams "beneath" a dam?** Every dam on its way down the river, whether or not the storm affected them.
 6. **May an engineer record an answer that she took by phone?** No, since owners report only for their own dams. She can log the call.
 7. **Does a concern undo the dam's answer in another open roll call?** Yes. Once it's resolved, the dam needs a new report in each, since nobody has vouched for it after the trouble.
-8. **Is a dam that had too little rain asked for another look once its concern is resolved?** No, since only rainfall asks. It shows as "Not asked", with its reports, and its owner may report again. But it isn't on the call list or in the warning at closing, so a roll call can close with nobody having looked since the trouble.
 9. **Can an owner report a concern at a dam that no open roll call involves?** No. They're told to phone, but an engineer can't record it either (question 6), so nothing downstream is flagged. An owner who is writing a concern when the roll call closes loses the form, and is only shown what they had typed.
 10. **Does an answer outlast its dam's change of owner?** Yes. If a dam was listed under the wrong person, their all clear stands, and the right owner isn't asked.
 11. **Is an engineer told that an owner is disabled, and so wasn't mailed?** Only under People. The dam is on the call list with their name, and enabling them sends no mail.
@@ -27,7 +26,8 @@ The brief leaves these open. Each says what the app does today.
 - An owner can't read another owner's notes, or why their concern was resolved, even on a dam that has since become theirs.
 
 ### The roll call
-- A dam is asked just when its county's rainfall is at least the rainfall that calls for a check there.
+- A dam is asked just when its county's rainfall is at least the rainfall that calls for a check there, or it has reported a concern in that roll call.
+- A listed dam that reported a concern in an open roll call stays on that roll, and is on its call list whenever it has no answer.
 - An inspection made before the storm ended never counts as all clear for that storm, even if the end is corrected afterward.
 - A concern flags every dam downstream, even ones already cleared.
 - Unanswered dams below a concern come first, and then those with the most dams beneath them.
@@ -48,7 +48,8 @@ The brief leaves these open. Each says what the app does today.
 - An import ignores other columns only if it has both `owner` and `phone`. Otherwise one that has text is refused, since it may be one of those under another heading.
 
 ### Storms
-- A storm has one end for the whole state, and at least one reading. A county with no reading asks nobody, and the board says so.
+- A storm has one end for the whole state, and at least one reading. A county with no reading asks nobody because of rain, and the board says so.
+- The totals by county count only the dams that rainfall asked.
 - Times are entered and shown in the device's time zone. "Just now" goes by the server's clock. A time in the hour that's repeated when the clocks go back is taken as the first of the two.
 - Each storm needs its own report, even if two are open at once.
 - A storm can't be deleted. One that was entered by mistake is corrected or closed.
@@ -62,8 +63,8 @@ The brief leaves these open. Each says what the app does today.
 - Unless a concern is open, the last report that was sent and that counts is the dam's answer.
 - After a concern is resolved, its dam is unanswered again in every open roll call that asks it, unless the owner has reported in that one since the concern was sent. An all clear from before the concern was seen doesn't count, for any storm.
 - While a dam's concern from another storm is open, its owner is still asked, and their all clear shows as a concern.
-- A dam stays on the roll while it has an answer, even if its rainfall is corrected downward. If it has reports but none counts, it's off the roll, but is still shown to the engineers and its owner, who may report again.
-- A tie in the ranking goes to the dam whose rain is furthest over its trigger, and then by name.
+- A dam stays on the roll while it has an answer, even if its rainfall is corrected downward. If it has reports but none counts, and none was a concern, it's off the roll, but is still shown to the engineers and its owner, who may report again.
+- A tie in the ranking goes to the dam whose rain is furthest over its trigger, and then by name. No reading counts as no rain.
 - A logged call is seen only by engineers, and doesn't change a dam's answer or rank.
 
 ### Mail

@@ -26,10 +26,10 @@ The proofs take Stet's store and its sign-in on trust, and say nothing of a call
 
 ### Proved of an open roll call
 These go from the saved rows to the server's reply, however many roll calls are open.
-- **Who is asked.** An owner is asked about a dam just when it's theirs and its county's reading reaches its trigger. They're also shown their dams that have a report for that storm, or are below a concern on that roll, and no one else's.
-- **The answer.** A dam that reported a concern shows it until it's resolved. Otherwise its last report that counts makes it all clear or unreachable. An all clear doesn't count if it's from before the storm ended, or before a concern from any storm was seen. No dam is clear while it has an open concern, and once that's resolved the dam has no answer in any open roll call where its owner hasn't reported since. It's only back on the call list if it had enough rain.
+- **Who is asked.** An owner is asked about a dam just when it's theirs, and its county's reading reaches its trigger or it has reported a concern for that storm. They're also shown their dams that have a report for that storm, or are below a concern on that roll, and no one else's.
+- **The answer.** A dam that reported a concern shows it until it's resolved. Otherwise its last report that counts makes it all clear or unreachable. An all clear doesn't count if it's from before the storm ended, or before a concern from any storm was seen. No dam is clear while it has an open concern, and once that's resolved the dam has no answer in any open roll call where its owner hasn't reported since.
 - **Flags.** Every open concern is on the board, at its own dam. It flags every dam downstream, however far and whatever it has answered, and no other.
-- **Nothing drops out of sight.** A listed dam that has a report for the storm is on the board, even if the report no longer counts.
+- **Nothing drops out of sight.** A listed dam that has a report for the storm is on the board, even if the report no longer counts. One that reported a concern for it has an answer or is on the call list, whatever its rainfall.
 - **The call list** has each dam that's asked and silent, once, and no other. Those below a concern come first, and then those with the most dams beneath them. The unreachable dams are listed likewise.
 - **The tally** counts every dam as it stands. A roll call closes just when the engineer's tally is right and its concerns are resolved, and it's kept as it stood.
 - **A report** is accepted just when its owner is shown that check, its time is allowed, and a concern has a note. Its finding and time are saved as they were sent.

@@ -165,7 +165,11 @@ fn board_dams(db: State, lines: [Line]) -> List<BoardDam> {
   claim every i, line in lines {
     result[i].id == line.dam_id
       and result[i].answer
-        == (if line.is_asked or line.answer != :silent { some(line.answer) } else { none })
+        == (if line.is_asked or line.had_concern or line.answer != :silent {
+          some(line.answer)
+        } else {
+          none
+        })
       and result[i].has_concern == line.has_concern
       and result[i].concerns_above.is_empty() != meaning.has_source(line, lines)
   }

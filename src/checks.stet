@@ -22,7 +22,8 @@ pub data Check {
   county: Text,
   trigger: Inches,
   rainfall: Inches?,
-  is_asked: Bool,
+  is_asked: Bool,    // by its rainfall
+  is_waiting: Bool,  // It's on the call list.
   answer: Answer,
   has_concern: Bool,
   concerns_above: List<Text>,  // dams' names
@@ -90,6 +91,7 @@ pub fn checks_in(db: State, user: User, storm_id: Str, storm: Storm) -> List<Che
     trigger: line.dam.trigger,
     rainfall: line.rainfall,
     is_asked: line.is_asked,
+    is_waiting: line.is_on_call_list(),
     answer: line.answer,
     has_concern: line.has_concern,
     concerns_above: line.concerns_above.map(id => access.dam_name(db, id)),
@@ -102,6 +104,7 @@ spec fn is_due(db: State, user_id: Text, storm_id: Text, storm: Storm, check: Ch
     and dam.owner_id == user_id
     and meaning.is_involved(db, storm_id, storm, check.dam_id)
     and check.is_asked == meaning.is_asked(storm, dam)
+    and check.is_waiting == (meaning.standing(db, storm_id, storm, check.dam_id) == :silent)
     and check.answer == meaning.answer(db, storm_id, storm, check.dam_id)
     and check.has_concern == meaning.has_open_concern(db.reports, check.dam_id)
     and check.concerns_above.is_empty() != meaning.is_flagged(db, check.dam_id)

@@ -120,7 +120,7 @@ test "a dam that had too little rain stays in sight once its concern is resolved
     valley.eve.send(Server.concerns.resolve(open_ids(valley)[0], "Patched. Keep an eye on it."))
 
     tab = open_board(valley)
-    expect call_list(tab) == "Beaver, Mill, Orchard, Lone Pond"
+    expect call_list(tab) == "Beaver, Mill, Summit, Orchard, Lone Pond"
     tab.click("Every answer")
     expect tab.texts(css("tbody button")).has("Summit")
     tab.click(css("tbody button", text: "Summit"))

@@ -115,6 +115,8 @@ fn reports_by_dam(reports: ReportTable, storm_id: Str, dams: Dams) -> Map<Text, 
       result.get(id) is some(found)
         and found == meaning.evidence(reports, storm_id, id)
         and meaning.has_report(reports, storm_id, id) == any it in found { it.storm_id == storm_id }
+        and meaning.reported_concern(reports, storm_id, id)
+          == any it in found { it.storm_id == storm_id and it.finding == :concern }
     }
   }
 
@@ -130,6 +132,8 @@ fn reports_to_weigh(reports: ReportTable, storm_id: Str, dam_id: Str) -> List<Re
   claim result == meaning.evidence(reports, storm_id, dam_id)
   claim meaning.has_report(reports, storm_id, dam_id)
     == any it in result { it.storm_id == storm_id }
+  claim meaning.reported_concern(reports, storm_id, dam_id)
+    == any it in result { it.storm_id == storm_id and it.finding == :concern }
 
   var by_id = reports_on(reports, storm_id, dam_id)
   concerns = concerns_at(reports, dam_id)

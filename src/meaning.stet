@@ -45,6 +45,8 @@ pub spec fn has_report(reports: ReportTable, storm_id: Text, dam_id: Text) -> Bo
 pub spec fn reported_concern(reports: ReportTable, storm_id: Text, dam_id: Text) -> Bool {
   opaque
 
+  claim if result { has_report(reports, storm_id, dam_id) }
+
   any id: Text {
     reports.row(id) is some(report)
       and report.storm_id == storm_id
@@ -91,6 +93,7 @@ pub spec fn is_true(db: State, storm_id: Text, storm: Storm, line: Line) -> Bool
     and line.answer == answer(db, storm_id, storm, line.dam_id)
     and line.has_concern == has_open_concern(db.reports, line.dam_id)
     and line.has_report == has_report(db.reports, storm_id, line.dam_id)
+    and line.had_concern == reported_concern(db.reports, storm_id, line.dam_id)
     and names_threats(db, line)
     and river.counts_downstream(line.dams_below, db.dams.contents(), line.dam_id)
 }
@@ -151,7 +154,8 @@ pub spec fn could_clear(db: State, storm_id: Text, dam_id: Text, inspected_at: M
 pub spec fn standing(db: State, storm_id: Text, storm: Storm, dam_id: Text) -> Answer? {
   dam = try db.dams.row(dam_id)
   given = answer(db, storm_id, storm, dam_id)
-  if is_asked(storm, dam) or given != :silent { given } else { none }
+  is_due = is_asked(storm, dam) or reported_concern(db.reports, storm_id, dam_id)
+  if is_due or given != :silent { given } else { none }
 }
 
 // Whether each dam that's on the roll, is flagged, or has a concern or a report has one line, and

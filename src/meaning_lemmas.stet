@@ -68,7 +68,7 @@ pub proof fn tally_misses_nothing(db: State, storm_id: Text, storm: Storm, lines
   counts_agree(
     lines,
     ids,
-    line => line.is_asked and line.answer == :silent,
+    line => (line.is_asked or line.had_concern) and line.answer == :silent,
     id => standing(db, storm_id, storm, id) == :silent,
   )
   counts_agree(

@@ -138,7 +138,7 @@ fn add_requests(edit notices: Map<Notice, Text>, db: State, dam_ids: [Text]) {
         notices.has(other) == (earlier.has(other) or (is_request(db, dam_ids, other) and is_done))
       }
 
-      if not (touched.has(line.dam_id) and line.is_asked and line.answer == :silent) { continue }
+      if not (touched.has(line.dam_id) and line.is_on_call_list()) { continue }
       member_id = line.dam.owner_id else continue
       notice = Notice { member_id, kind: :asked, cause_id, dam_id: line.dam_id }
       notices[notice] = "{line.dam.name} needs a check after {storm.name}."

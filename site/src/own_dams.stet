@@ -7,7 +7,7 @@ import ./report_form { ReportForm }
 import ./report_list { ReportList }
 
 pub view OwnDamsPage(mine: OwnDams) {
-  live waiting = mine.storms.sum(storm => storm.checks.count(is_waiting))
+  live waiting = mine.storms.sum(storm => storm.checks.count(check => check.is_waiting))
 
   <title>"Your dams"</title>
   <hgroup>
@@ -42,8 +42,6 @@ pub view OwnDamsPage(mine: OwnDams) {
   }
 }
 
-fn is_waiting(check: Check) -> Bool { check.is_asked and check.answer == :silent }
-
 view StormSection(storm: StormChecks) {
   <div class="stack">
     <hgroup>
@@ -64,7 +62,7 @@ view CheckCard(storm_id: Text, check: Check) {
   <div role="group" class="card stack check" aria-label={check.dam_name}>
     <div class="row">
       <h3>{check.dam_name}</h3>
-      if is_waiting(check) {
+      if check.is_waiting {
         <span class="badge primary end">"Check needed"</span>
       } else if check.answer != :silent {
         <span class="end"><AnswerBadge answer={check.answer}/></span>
@@ -93,7 +91,7 @@ view CheckCard(storm_id: Text, check: Check) {
     } else {
       <div>
         <button
-          class.primary={is_waiting(check)}
+          class.primary={check.is_waiting}
           aria-label="Report on {check.dam_name}"
           on.click={@is_reporting = true}
         >
@@ -107,6 +105,10 @@ view CheckCard(storm_id: Text, check: Check) {
 fn reason_for(check: Check) -> Text {
   if check.is_asked and check.rainfall is some(inches) {
     return "{inches} in of rain fell in {check.county}, and {check.trigger} in calls for a check."
+  }
+
+  if check.is_waiting {
+    return "A concern was reported here, so the dam needs another look, whatever its rainfall."
   }
 
   "The rainfall that's been entered doesn't call for a check here."

@@ -19,18 +19,22 @@ pub data Line {
   key dam_id: Text,
   dam: Dam,
   rainfall: Rainfall?,
-  is_asked: Bool,
+  is_asked: Bool,  // by its rainfall
   answer: Answer,
   has_concern: Bool,
   concerns_above: List<Text>,  // dam ids
   dams_below: Size,
-  has_report: Bool = false,  // for this storm, whether or not it counts
+  has_report: Bool = false,   // for this storm, whether or not it counts
+  had_concern: Bool = false,  // for this storm, whether or not it's resolved
 }
 
 pub fn Line.is_flagged(self) -> Bool { not @concerns_above.is_empty() }
 
-// A dam that has answered stays on the roll, even if a correction lowers its rainfall.
-pub fn Line.is_on_roll(self) -> Bool { @is_asked or @answer != :silent }
+// A dam that has answered stays on the roll, even if a correction lowers its rainfall. One that has
+// had a concern stays for good, so that it gets another look.
+pub fn Line.is_on_roll(self) -> Bool { @is_asked or @had_concern or @answer != :silent }
+
+pub fn Line.is_on_call_list(self) -> Bool { @is_on_roll() and @answer == :silent }
 
 // One whose report no longer counts may be off the roll, but what was sent can still be read.
 fn Line.is_in_sight(self) -> Bool { @is_on_roll() or @has_report }
@@ -75,6 +79,12 @@ pub fn lines(facts: Facts) -> List<Line> {
       == any report in facts.reports.get(line.dam_id) else [] { report.storm_id == facts.storm_id }
   }
 
+  claim every line in result {
+    line.had_concern == any report in facts.reports.get(line.dam_id) else [] {
+      report.storm_id == facts.storm_id and report.finding == :concern
+    }
+  }
+
   // Silence is never taken for an answer.
   claim every line in result {
     if line.answer != :silent {
@@ -109,11 +119,17 @@ pub fn lines(facts: Facts) -> List<Line> {
     concerns_above: river.sources_above(threats, id),
     dams_below: river.below(facts.dams, id).size,
     has_report: facts.has_report_at(id),
+    had_concern: facts.had_concern_at(id),
   })
 }
 
 fn Facts.has_report_at(self, dam_id: Str) -> Bool {
   @reports.get(dam_id) is some(reports) and reports.any(report => report.storm_id == @storm_id)
+}
+
+fn Facts.had_concern_at(self, dam_id: Str) -> Bool {
+  @reports.get(dam_id) is some(reports)
+    and reports.any(report => report.storm_id == @storm_id and report.finding == :concern)
 }
 
 fn Facts.answer_at(self, dam_id: Str) -> Answer {
@@ -135,7 +151,11 @@ pub fn involved(roll: [Line]) -> List<Line> {
     }
 
     result.has(line)
-      == (line.is_asked or line.answer != :silent or line.has_report or is_below_concern)
+      == (line.is_asked
+        or line.had_concern
+        or line.answer != :silent
+        or line.has_report
+        or is_below_concern)
   }
 
   sources = Set.of(roll.filter(line => line.answer == :concern).map(line => line.dam_id))
@@ -149,6 +169,7 @@ pub fn relevant(roll: [Line]) -> List<Line> {
   claim if roll.all_distinct(line => line.dam_id) { result.all_distinct(line => line.dam_id) }
   claim every line in roll {
     if line.is_asked
+        or line.had_concern
         or line.answer != :silent
         or line.has_report
         or line.has_concern
@@ -172,7 +193,9 @@ pub fn relevant(roll: [Line]) -> List<Line> {
 pub fn ranked(roll: [Line], answer: Answer) -> List<Line> {
   claim is_permutation(
     result,
-    roll.filter(line => line.answer == answer and (line.is_asked or answer != :silent)),
+    roll.filter(
+      line => line.answer == answer and (line.is_asked or line.had_concern or answer != :silent)
+    ),
   )
 
   // Those below a concern come first, and then those with the most dams beneath them.
@@ -205,10 +228,10 @@ pub data Tally { silent: Size, concern: Size, unreachable: Size, all_clear: Size
 pub fn Tally.new(roll: [Line]) -> Tally {
   // Each dam on the roll is counted once.
   claim result.silent + result.concern + result.unreachable + result.all_clear
-    == roll.count(line => line.is_asked or line.answer != :silent)
+    == roll.count(line => line.is_asked or line.had_concern or line.answer != :silent)
 
   Tally {
-    silent: roll.count(line => line.is_asked and line.answer == :silent),
+    silent: roll.count(line => line.is_on_call_list()),
     concern: roll.count(line => line.answer == :concern),
     unreachable: roll.count(line => line.answer == :unreachable),
     all_clear: roll.count(line => line.answer == :all_clear),

@@ -91,7 +91,7 @@ view MissingReadings(storm_id: Text, board: Board) {
   if not @missing.is_empty() {
     <p class="alert warning">
       <span>
-        "There's no reading for {@places}, so no owner there has been asked. "
+        "There's no reading for {@places}, so no owner there has been asked because of rain. "
         <a href="/storms/{storm_id}/correct">"Add rainfall"</a>
       </span>
     </p>
