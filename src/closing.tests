@@ -1,5 +1,6 @@
+import calls { ExportCall }
 import test_tabs { css }
-import server/scenarios
+import server/scenarios { becomes_true }
 import ./boards { call_list, open_board }
 import ./checks
 import ./concerns { open_ids }
@@ -12,11 +13,13 @@ import ./valley { Valley }
 
 with scenarios, test_tabs
 
-fn tally(valley: Valley) -> Tally { valley.eve.send(Server.boards.board(valley.storm_id)).tally }
-
-pub fn close_now(valley: Valley) {
-  valley.eve.send(Server.closing.close(valley.storm_id, Seen.of(tally(valley))))
+// Looks at the board, and returns the call that closes the roll call on what it showed.
+fn closing_as_seen(valley: Valley) -> ExportCall<()> {
+  board = valley.eve.send(Server.boards.board(valley.storm_id))
+  Server.closing.close(valley.storm_id, Seen.of(board.tally))
 }
+
+pub fn close_now(valley: Valley) { valley.eve.send(closing_as_seen(valley)) }
 
 test "a closed roll call stays as it stood, until it's reopened" {
   play(() => {
@@ -54,12 +57,62 @@ test "a closed roll call asks nobody, and takes no reports or corrections" {
 test "a roll call isn't closed over an answer that the engineer hasn't seen, or an open concern" {
   play(() => {
     valley = Valley.after_storm()
-    stale = Server.closing.close(valley.storm_id, Seen.of(tally(valley)))
+    stale = closing_as_seen(valley)
     valley.ann.send(valley.report("Beaver", :unreachable))
     expect valley.eve.send(stale) fails e and e.code == "changed_elsewhere"
     valley.ann.send(valley.report("Beaver", :concern))
     expect not open_board(valley).is_visible("Close roll call")
     expect close_now(valley) fails e and e.message.starts_with("Resolve this storm's concerns")
+  })
+}
+
+fn one_clear_and_one_unreachable() -> Valley {
+  valley = Valley.up_and_low().after_rain(3)
+  valley.ann.send(valley.report("Up", :all_clear))
+  valley.bo.send(valley.report("Low", :unreachable))
+  valley
+}
+
+fn swap_answers(valley: Valley) {
+  valley.ann.send(valley.report("Up", :unreachable))
+  valley.bo.send(valley.report("Low", :all_clear))
+}
+
+test "two answers that cancel out stop a closing, but a repeated one or a call doesn't" {
+  play(() => {
+    valley = one_clear_and_one_unreachable()
+    stale = closing_as_seen(valley)
+    swap_answers(valley)
+    expect valley.eve.send(stale) fails e and e.code == "changed_elsewhere"
+
+    fresh = closing_as_seen(valley)
+    valley.bo.send(valley.report("Low", :all_clear, time: "09:00"))
+    valley.eve.send(Server.follow_up.log_call(valley.storm_id, valley.dam_id("Up"), :spoke))
+    valley.eve.send(fresh)
+    expect open_board(valley).is_visible("Reopen")
+  })
+}
+
+test "the page says that the answers changed while she was asked, and lets her try again" {
+  play(() => {
+    valley = one_clear_and_one_unreachable()
+    tab = open_board(valley)
+    tab.click("Close roll call")
+    has_heard = each(false, true)
+    if not has_heard { tab.set_network(:offline) }
+    swap_answers(valley)
+    if has_heard {
+      expect becomes_true(15s, () => tab.texts(css(".out-of-reach h3")) == ["Up"])
+    }
+
+    tab.set_network(:ok)
+    tab.click("Close it")
+    expect not tab.is_visible("Reopen")
+    expect tab.has_text(css("#notices"), "changed")
+    expect becomes_true(15s, () => tab.texts(css(".out-of-reach h3")) == ["Up"])
+    tab.click("Close roll call")
+    tab.click("Close it")
+    expect tab.is_visible("Reopen")
   })
 }
 
