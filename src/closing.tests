@@ -7,7 +7,7 @@ import ./concerns { open_ids }
 import ./dams
 import ./follow_up
 import ./main { play }
-import ./model/report { Finding }
+import ./model/report { Answer, Finding }
 import ./people
 import ./valley { Valley }
 
@@ -157,6 +157,68 @@ test "a closed roll call still names an owner whose invitation has been withdraw
     board = valley.eve.send(Server.boards.board(valley.storm_id))
     expect board.dams.first_where(dam => dam.name == "Lone Pond")?.owner == "di"
   })
+}
+
+// ## Whatever happens while she decides
+
+type Meanwhile =
+  | clear_to_unreachable
+  | unreachable_to_clear
+  | dam_joins
+  | dam_leaves
+  | flags_move
+  | second_concern_above
+  | call_logged
+  | dry_dam_rerouted
+
+test "a roll call closes just when each dam's answer and flag are as she saw them" {
+  set_time_limit(5m)
+  play(() => {
+    first = Valley.after_storm()
+    second = first.after_another_storm()
+    first.ann.send(first.report("High Lake", :all_clear))
+    first.ann.send(first.report("Orchard", :unreachable))
+    second.ann.send(second.report("Beaver", :concern))
+
+    (seen, stale) = (answers_and_flags(first), closing_as_seen(first))
+    one = each(0..Meanwhile.all.size)
+    for i in [one, each(one..Meanwhile.all.size)] { let_happen(first, second, Meanwhile.all[i]) }
+    if answers_and_flags(first) == seen {
+      first.eve.send(stale)
+    } else {
+      expect first.eve.send(stale) fails e and e.code == "changed_elsewhere"
+      seen_again = answers_and_flags(first)
+      close_now(first)
+      expect answers_and_flags(first) == seen_again
+    }
+  })
+}
+
+fn answers_and_flags(valley: Valley) -> List<(Text, Answer?, List<Text>)> {
+  valley.eve.send(Server.boards.board(valley.storm_id)).dams
+    .filter(dam => dam.answer is not none or not dam.concerns_above.is_empty())
+    .sorted_by(dam => dam.name[..])
+    .map(dam => (dam.name, dam.answer, dam.concerns_above.sorted()))
+}
+
+fn let_happen(first: Valley, second: Valley, change: Meanwhile) {
+  match change {
+    :clear_to_unreachable => first.ann.send(first.report("High Lake", :unreachable))
+    :unreachable_to_clear => first.ann.send(first.report("Orchard", :all_clear))
+    :dam_joins => first.change_dam("Quarry", dam => { dam.trigger = 3 })
+    :dam_leaves => first.change_dam("Lone Pond", dam => { dam.trigger = 9 })
+    :flags_move => {
+      summit_id = first.dam_id("Summit")
+      first.change_dam("Beaver", dam => { dam.next_id = summit_id })
+    }
+    :second_concern_above => second.cy.send(second.report("Mill", :concern))
+    :call_logged =>
+      first.eve.send(Server.follow_up.log_call(first.storm_id, first.dam_id("Mill"), :spoke))
+    :dry_dam_rerouted => {
+      town_id = first.dam_id("Town")
+      first.change_dam("Quarry", dam => { dam.next_id = town_id })
+    }
+  }
 }
 
 // ## Whatever happens later
