@@ -14,7 +14,6 @@ The brief leaves these open. Each says what the app does today.
 10. **Does an answer outlast its dam's change of owner?** Yes. If a dam was listed under the wrong person, their all clear stands, and the right owner isn't asked.
 11. **Is an engineer told that an owner is disabled, and so wasn't mailed?** Only under People. The dam is on the call list with their name, and enabling them sends no mail.
 12. **Is there a limit on an owner's reports?** No. Each concern mails every engineer and every owner below, and is resolved by itself. An engineer can disable an owner who abuses that.
-13. **Should any change of answer stop a closing?** Only one that changes the tally does. If one dam goes from clear to unreachable as another goes the other way, it closes without a word, and keeps the new answers.
 
 ## Rules that always hold
 ### Who may see and do what
@@ -33,6 +32,7 @@ The brief leaves these open. Each says what the app does today.
 - Unanswered dams below a concern come first, and then those with the most dams beneath them.
 - Nobody can change or remove a report or its note.
 - No storm ends, and no inspection is made, in the future.
+- A roll call closes only on the answers and flags that the engineer was shown.
 - A closed roll call takes no reports or corrections, and one can't be closed while a concern that was reported in it is open.
 - A dam that has an open concern can't be removed.
 - The next dam downstream is always a listed dam, and a river never runs in a circle.
@@ -53,7 +53,7 @@ The brief leaves these open. Each says what the app does today.
 - Times are entered and shown in the device's time zone. "Just now" goes by the server's clock. A time in the hour that's repeated when the clocks go back is taken as the first of the two.
 - Each storm needs its own report, even if two are open at once.
 - A storm can't be deleted. One that was entered by mistake is corrected or closed.
-- Closing is refused if the tally has changed since the engineer saw it.
+- Closing is refused if a dam has joined or left the roll since the engineer saw the board, or its answer or flag differs. A flag differs if it names other dams, even on a dam that's off the roll. She's told, and can try again. A logged call, or a report that changes no answer or flag, doesn't stop it.
 - A roll call can be closed with dams unseen, after a warning. It's then shown to engineers as it stood, and not at all to owners. Reopening it works it out again from today's dams.
 
 ### Reports

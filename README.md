@@ -31,7 +31,8 @@ These go from the saved rows to the server's reply, however many roll calls are 
 - **Flags.** Every open concern is on the board, at its own dam. It flags every dam downstream, however far and whatever it has answered, and no other.
 - **Nothing drops out of sight.** A listed dam that has a report for the storm is on the board, even if the report no longer counts. One that reported a concern for it has an answer or is on the call list, whatever its rainfall.
 - **The call list** has each dam that's asked and silent, once, and no other. Those below a concern come first, and then those with the most dams beneath them. The unreachable dams are listed likewise.
-- **The tally** counts every dam as it stands. A roll call closes just when the engineer's tally is right and its concerns are resolved, and it's kept as it stood.
+- **The tally** counts every dam as it stands.
+- **Closing.** The board gives the page each answer and flag, to send back. A roll call closes just when those are still right, dam by dam, and its concerns are resolved. It's kept as it stood. That the page sends back the ones that it showed is only tested.
 - **A report** is accepted just when its owner is shown that check, its time is allowed, and a concern has a note. Its finding and time are saved as they were sent.
 
 ### Proved in part

@@ -134,6 +134,6 @@ fn tidy_up(admin: TestClient, name: Str) {
 
   storm_id = admin.send(Server.storms.add(march_storm()))
   admin.send(
-    Server.closing.close(storm_id, Seen.of(admin.send(Server.boards.board(storm_id)).tally))
+    Server.closing.close(storm_id, Seen.of(admin.send(Server.boards.board(storm_id)).standings))
   )
 }

@@ -8,7 +8,7 @@ import ./follow_up { ShownCall }
 import ./meaning
 import ./model/dam { Inches, place_key }
 import ./model/report { Answer }
-import ./model/roll { Line, Tally }
+import ./model/roll { Line, Standings, Tally }
 import ./state { State }
 import ./storms { CountyRain }
 
@@ -41,6 +41,7 @@ pub data Board {
   ended_at: Moment,
   closed_at: Moment?,
   tally: Tally,
+  standings: Standings,  // for the page to send back when she closes it
   counties: List<CountyTotal>,
   concerns: List<Concern>,
   dams: List<BoardDam>,
@@ -51,6 +52,7 @@ pub data Board {
 export query board(staff: Staff, db: State, storm_id: Text) -> Board {
   claim if succeeds and meaning.open_storm(db, storm_id) is some(open) {
     meaning.is_tally(db, storm_id, open, result.tally)
+      and meaning.are_standings(db, storm_id, open, result.standings)
       and concerns.is_every_open_concern(db, result.concerns)
       and meaning.is_ranking(db, storm_id, open, :silent, result.unanswered.map(dam => dam.id))
       and meaning.is_ranking(
@@ -102,8 +104,10 @@ export query board(staff: Staff, db: State, storm_id: Text) -> Board {
   lines = access.whole_roll(db, staff, storm_id, storm)
   closed_at = access.closed_at(db, staff, storm_id)
   (silent, unreachable) = (roll.ranked(lines, :silent), roll.ranked(lines, :unreachable))
+  standings = Standings(lines)
   prove if closed_at is none {
     meaning.is_tally(db, storm_id, storm, Tally(lines))
+      and meaning.are_standings(db, storm_id, storm, standings)
       and meaning.is_ranking(db, storm_id, storm, :silent, silent.map(line => line.dam_id))
       and meaning.is_ranking(
         db,
@@ -117,6 +121,7 @@ export query board(staff: Staff, db: State, storm_id: Text) -> Board {
       }
   } by {
     meaning.tally_misses_nothing(db, storm_id, storm, lines)
+    meaning.standings_miss_nothing(db, storm_id, storm, lines)
     meaning.ranking_misses_nothing(db, storm_id, storm, lines, :silent)
     meaning.ranking_misses_nothing(db, storm_id, storm, lines, :unreachable)
     meaning.flags_have_sources(db, storm_id, storm, lines)
@@ -127,6 +132,7 @@ export query board(staff: Staff, db: State, storm_id: Text) -> Board {
     ended_at: storm.ended_at,
     closed_at,
     tally: Tally(lines),
+    standings,
     counties: county_totals(
       storms.by_county(storm.readings.values(), access.counties_in_roll(db, staff, storm_id)),
       lines,

@@ -3,30 +3,30 @@ import calls { Seen }
 import server/backend { Staff, Tx }
 import ./access
 import ./meaning
-import ./model/roll { Tally }
+import ./model/roll { Standings }
 import ./state { Closing, State }
 
-// `seen` is the tally that the engineer was shown, so she can't close on counts that have changed
-// since.
+// `seen` is what the engineer's board showed, so she can't close on answers or flags that have
+// changed since.
 export mutation close(
   staff: Staff,
   edit db: State,
   edit tx: Tx,
   storm_id: Text,
-  seen: Seen<Tally>,
+  seen: Seen<Standings>,
 ) {
-  // The tally that she closes on counts every dam as it stands, and so do the lines that are kept.
+  // What she closes on has every dam as it stands, and so do the lines that are kept.
   claim if succeeds {
     meaning.open_storm(old db, storm_id) is some(open)
-      and meaning.is_tally(old db, storm_id, open, seen.value)
+      and meaning.are_standings(old db, storm_id, open, seen.value)
       and db.closings.row(storm_id) is some(closing)
       and meaning.is_whole_roll(old db, storm_id, open, closing.lines)
   }
 
-  // It's closed just when her tally is right, and this storm's concerns are resolved.
+  // It's closed just when she saw what stands, and this storm's concerns are resolved.
   claim succeeds
     == (meaning.open_storm(old db, storm_id) is some(open)
-      and meaning.is_tally(old db, storm_id, open, seen.value)
+      and meaning.are_standings(old db, storm_id, open, seen.value)
       and every id: Text { meaning.open_concern(old db, id)?.storm_id != storm_id })
 
   storm = access.open_storm(db, staff, storm_id)
@@ -35,8 +35,13 @@ export mutation close(
   }
 
   lines = access.whole_roll(db, staff, storm_id, storm)
-  proof meaning.tally_misses_nothing(db, storm_id, storm, lines)
-  seen.check_unchanged(Tally(lines))
+  standings = Standings(lines)
+  proof meaning.standings_miss_nothing(db, storm_id, storm, lines)
+  prove if meaning.are_standings(db, storm_id, storm, seen.value) { seen.value == standings } by {
+    meaning.same_standings_are_equal(seen.value, standings)
+  }
+
+  seen.check_unchanged(standings)
   db.closings.insert(storm_id, Closing { at: tx.now, lines, counties: access.counties(db, staff) })
 }
 

@@ -16,7 +16,7 @@ with scenarios, test_tabs
 // Looks at the board, and returns the call that closes the roll call on what it showed.
 fn closing_as_seen(valley: Valley) -> ExportCall<()> {
   board = valley.eve.send(Server.boards.board(valley.storm_id))
-  Server.closing.close(valley.storm_id, Seen.of(board.tally))
+  Server.closing.close(valley.storm_id, Seen.of(board.standings))
 }
 
 pub fn close_now(valley: Valley) { valley.eve.send(closing_as_seen(valley)) }
@@ -108,7 +108,7 @@ test "the page says that the answers changed while she was asked, and lets her t
     tab.set_network(:ok)
     tab.click("Close it")
     expect not tab.is_visible("Reopen")
-    expect tab.has_text(css("#notices"), "changed")
+    expect tab.has_text(css("#notices"), "It wasn't closed, because the answers or flags have")
     expect becomes_true(15s, () => tab.texts(css(".out-of-reach h3")) == ["Up"])
     tab.click("Close roll call")
     tab.click("Close it")

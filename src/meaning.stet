@@ -6,7 +6,7 @@ part meaning_lemmas
 import ./model/dam { Dam }
 import ./model/report { Answer, Report, due_answer }
 import ./model/river
-import ./model/roll { Line, Tally }
+import ./model/roll { Flag, Line, Standings, Tally }
 import ./model/storm { Storm }
 import ./state { ReportTable, State }
 
@@ -182,6 +182,16 @@ pub spec fn is_tally(db: State, storm_id: Text, storm: Storm, tally: Tally) -> B
     and tally.unreachable == ids.count(id => standing(db, storm_id, storm, id) == :unreachable)
     and tally.all_clear == ids.count(id => standing(db, storm_id, storm, id) == :all_clear)
     and tally.flagged == ids.count(id => is_flagged(db, id))
+}
+
+// Whether these have just the dams on the roll, each with its answer, and just the flags that
+// stand.
+pub spec fn are_standings(db: State, storm_id: Text, storm: Storm, shown: Standings) -> Bool {
+  every id: Text { shown.answers.get(id) == standing(db, storm_id, storm, id) }
+    and every flag: Flag {
+      shown.flags.has(flag)
+        == (db.dams.row(flag.dam_id) is not none and threatens(db, flag.source_id, flag.dam_id))
+    }
 }
 
 // Whether these are the dams on the roll that have this answer, once each and in the right order.

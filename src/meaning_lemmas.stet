@@ -58,6 +58,28 @@ pub proof fn flags_have_sources(db: State, storm_id: Text, storm: Storm, lines: 
   claim every line in lines { is_flagged(db, line.dam_id) == has_source(line, lines) }
 }
 
+pub proof fn standings_miss_nothing(db: State, storm_id: Text, storm: Storm, lines: List<Line>) {
+  require is_whole_roll(db, storm_id, storm, lines)
+  require Standings(lines) returns _
+
+  claim are_standings(db, storm_id, storm, Standings(lines))
+}
+
+// So a closing isn't refused over the order that they come in.
+pub proof fn same_standings_are_equal(one: Standings, other: Standings) {
+  require every id: Text { one.answers.get(id) == other.answers.get(id) }
+  require every flag: Flag { one.flags.has(flag) == other.flags.has(flag) }
+
+  claim one == other
+
+  pigeonhole(one.answers.keys(), id => id, other.answers.keys())
+  pigeonhole(other.answers.keys(), id => id, one.answers.keys())
+  prove one.answers == other.answers
+  pigeonhole(one.flags.into_list(), flag => flag, other.flags.into_list())
+  pigeonhole(other.flags.into_list(), flag => flag, one.flags.into_list())
+  prove one.flags == other.flags
+}
+
 // A whole roll leaves out some dams, but none that the tally should count.
 pub proof fn tally_misses_nothing(db: State, storm_id: Text, storm: Storm, lines: List<Line>) {
   require is_whole_roll(db, storm_id, storm, lines)

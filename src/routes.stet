@@ -24,12 +24,16 @@ pub fn config() -> http.Config {
   }
 }
 
+// A closing sends back every dam's answer and flags, so the usual limit would keep a very large
+// roll call open for good. Only an engineer can send one.
+const closing_options = http.Options { max_body: 20_000_000 }
+
 // A file's add_routes serves its queries and mutations.
 pub fn add(edit router: backend.Router) {
   account.add_routes(edit router)
   boards.add_routes(edit router)
   checks.add_routes(edit router)
-  closing.add_routes(edit router)
+  router.with(closing_options, group => closing.add_routes(edit group))
   concerns.add_routes(edit router)
   dams.add_routes(edit router)
   follow_up.add_routes(edit router)

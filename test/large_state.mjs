@@ -38,6 +38,11 @@ async function holdRollCall() {
   assert.deepEqual([tally.silent, tally.flagged], [damCount - 1, riverLength - 1]);
   assert.deepEqual(unanswered.slice(0, tally.flagged).map(dam => dam.id), concerns[0].flagged_ids);
   assert.equal((await call("overview/all")).open[0].first_to_call, "Dam 1");
+
+  await call("concerns/resolve", { id: concerns[0].id, reason: "A spring." });
+  const { standings } = await call("boards/board", { storm_id });
+  await call("closing/close", { storm_id, seen: standings });
+  assert.equal((await call("overview/all")).closed[0].tally.silent, damCount);
 }
 
 // The admin owns the first dam, which is at the top of its river.

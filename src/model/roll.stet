@@ -238,3 +238,36 @@ pub fn Tally.new(roll: [Line]) -> Tally {
     flagged: roll.count(line => line.is_flagged()),
   }
 }
+
+// What an engineer closes a roll call on. A tally won't do, since two changes can cancel out.
+pub data Standings {
+  answers: Map<Text, Answer>,  // by id, for the dams on the roll
+  flags: Set<Flag>,
+}
+
+pub data Flag { dam_id: Text, source_id: Text }
+
+pub fn Standings.new(roll: [Line]) -> Standings {
+  claim every id: Text {
+    match result.answers.get(id) {
+      some(answer) => any line in roll {
+        line.dam_id == id and line.is_on_roll() and line.answer == answer
+      }
+      none => every line in roll { line.dam_id != id or not line.is_on_roll() }
+    }
+  }
+
+  claim every flag: Flag {
+    result.flags.has(flag) == any line in roll {
+      line.dam_id == flag.dam_id and line.concerns_above.has(flag.source_id)
+    }
+  }
+
+  Standings {
+    answers: Map.of(roll.filter(line => line.is_on_roll()), line => (line.dam_id, line.answer)),
+    flags: Set.of(roll.flat_map(line => line.concerns_above.map(source_id => Flag {
+      dam_id: line.dam_id,
+      source_id,
+    }))),
+  }
+}

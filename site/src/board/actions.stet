@@ -6,7 +6,7 @@ import ../../../src/boards { Board }
 import ../../../src/closing
 
 pub view Actions(storm_id: Text, board: Board) {
-  live decision = calls.deciding_on(board.tally)
+  live decision = calls.deciding_on(board.standings)
   live unseen = board.tally.silent + board.tally.unreachable
 
   fn close() {
@@ -23,7 +23,12 @@ pub view Actions(storm_id: Text, board: Board) {
       accept: "Close it",
       is_destructive: @unseen > 0,
     ) {
-      await Server.closing.close(storm_id, @decision.seen)
+      await Server.closing.close(storm_id, @decision.seen) catch e {
+        if e.code != "changed_elsewhere" { fail e }
+        fail calls.invalid(
+          "It wasn't closed, because the answers or flags have changed. Look again, and then close it."
+        )
+      }
     }
   }
 
