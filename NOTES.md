@@ -50,7 +50,8 @@ The brief leaves these open. Each says what the app does today.
 ### Storms
 - A storm has one end for the whole state, and at least one reading. A county with no reading asks nobody because of rain, and the board says so.
 - The totals by county count only the dams that rainfall asked.
-- Times are entered and shown in the device's time zone. "Just now" goes by the server's clock. A time in the hour that's repeated when the clocks go back is taken as the first of the two.
+- Times are entered and shown in the device's time zone. "Just now" goes by the server's clock.
+- In the hour that's repeated when the clocks go back, a storm's typed end is the second of the two, unless that's still in the future by the server's clock. A report's typed time is the first. A correction that doesn't touch the end never moves it.
 - Each storm needs its own report, even if two are open at once.
 - A storm can't be deleted. One that was entered by mistake is corrected or closed.
 - Closing is refused if a dam has joined or left the roll since the engineer saw the board, or its answer or flag differs. A flag differs if it names other dams, even on a dam that's off the roll. She's told, and can try again. A logged call, or a report that changes no answer or flag, doesn't stop it.

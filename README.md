@@ -13,6 +13,9 @@ Sign in at http://127.0.0.1:8080. Under Dams, choose Import and paste in docs/sa
 
 Anyone can join, but sees nothing until a dam is listed in their name. Admins make people engineers, and can demote or disable each other.
 
+## When the clocks go back
+A time that's typed in the repeated hour could be either of two, and the app can't ask which, so it takes the safe side. A storm's end is the second, unless that's still in the future, and a report's time is the first. So an end can be saved an hour late, and a good all clear from that hour can be refused. Its owner has to look again, and choose "Just now" or a time after that hour. A correction that doesn't touch the end never moves it, so to move an end that was saved as the first of the two, type it again.
+
 ## How sure each rule is
 The proofs take Stet's store and its sign-in on trust, and say nothing of a call that panics.
 
@@ -37,7 +40,7 @@ These go from the saved rows to the server's reply, however many roll calls are 
 
 ### Proved in part
 - **Readings.** In a new storm, each county finds just the reading that was entered for it. Which spellings are one county is left to Stet's `unicode.name_key`. A correction goes through the same proved function, but saving it is only tested.
-- **Times.** The proofs go by the time that a report gives, and "Just now" is when it reaches the server. That the page doesn't send an all clear as "Just now" over five minutes after that was chosen is only tested.
+- **Times.** The proofs go by the time that a report gives, and "Just now" is when it reaches the server. That the page doesn't send an all clear as "Just now" over five minutes after that was chosen is only tested. So is finding the two moments that a repeated time could be, and that a correction leaves an untouched end alone. Given the two, a new storm is proved to end at the later one that has passed.
 - **Mail.** Of the dams that a change touches, just the owners of those on a call list are due a request. Each owner below an open concern is due a warning. Finding the touched dams and the engineers, and mailing each notice once, are only tested.
 - **Notes.** Only one function can read a saved note, or why a concern was resolved, and it never gives an owner someone else's. Nor does any reply or refusal from the three calls that give an owner the app's data depend on one. A new call has to be added to src/privacy.stet, though a test tries every route by itself. That no mail has a note is only tested.
 

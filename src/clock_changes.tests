@@ -123,3 +123,14 @@ test "a typed end is the first of the two while the second is still to come" {
     expect saved_end(valley) == utc("2027-11-07T{due}")
   })
 }
+
+test "a typed end is still the second of the two after a reload" {
+  play(() => {
+    valley = Valley.up_and_low().after_rain(3)
+    tab = open_in(new_york, "eve", "/storms/{valley.storm_id}/correct")
+    tab.type("When it ended", "2026-11-01T01:30")
+    tab.reload()
+    tab.click("Save")
+    expect saved_end(valley) == utc("2026-11-01T06:30")
+  })
+}

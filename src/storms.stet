@@ -42,13 +42,21 @@ export query one(staff: Staff, db: State, id: Text) -> Details {
   Details(access.any_storm(db, staff, id), access.counties(db, staff))
 }
 
-export mutation add(_: Staff, edit db: State, edit tx: Tx, details: Details) -> Text {
+// If the end was typed in the hour that's repeated when the clocks go back, the page gives the
+// first such moment in `details`, and the other as `second_end`.
+export mutation add(
+  _: Staff,
+  edit db: State,
+  edit tx: Tx,
+  details: Details,
+  second_end: Moment? = none,
+) -> Text {
   claim if succeeds {
-    identical(db.storms.row(result), some(checked(details, old tx.now)))
+    identical(db.storms.row(result), some(checked(details, second_end, old tx.now)))
   }
 
   id = tx.new_id()
-  db.storms.insert(id, checked(details, tx.now))
+  db.storms.insert(id, checked(details, second_end, tx.now))
   id
 }
 
@@ -58,19 +66,27 @@ export mutation correct(
   edit tx: Tx,
   id: Text,
   details: Edit<Details>,
+  second_end: Moment? = none,
 ) -> Details {
   listed = access.counties(db, staff)
-  storm = checked(details.over(Details(access.open_storm(db, staff, id), listed)), tx.now)
+  edited = details.over(Details(access.open_storm(db, staff, id), listed))
+  storm = checked(edited, second_end, tx.now)
   db.storms.put(id, storm)
   Details(storm, listed)
 }
 
-fn checked(details: Details, now: Moment) -> Storm {
+fn checked(details: Details, second_end: Moment?, now: Moment) -> Storm {
   claim succeeds
     == (details.ended_at <= now
       and details.rainfall.all_distinct(row => place_key(row.county))
       and any row in details.rainfall { row.inches is not none })
-  claim if succeeds { result.ended_at == details.ended_at }
+
+  // The end is one of the moments that she could have meant, and none that has passed is later.
+  claim if succeeds {
+    (result.ended_at == details.ended_at or result.ended_at == second_end)
+      and details.ended_at <= result.ended_at <= now
+      and if second_end is some(second) and second <= now { second <= result.ended_at }
+  }
 
   // Each county finds just the reading that the engineer entered for it, and no other finds any.
   claim if succeeds {
@@ -104,5 +120,12 @@ fn checked(details: Details, now: Moment) -> Storm {
     }
   }
 
-  Storm(details.name, details.ended_at, readings)
+  // The later end is the safe one, since no look from before it counts as all clear.
+  ended_at = if second_end is some(second) and details.ended_at < second <= now {
+    second
+  } else {
+    details.ended_at
+  }
+
+  Storm(details.name, ended_at, readings)
 }

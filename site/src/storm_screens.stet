@@ -68,10 +68,7 @@ view StormFields(edit storm: Draft<Details>) {
       required
       autocomplete="off"
     />
-    <div>
-      <Field label="When it ended" type="datetime-local" value={edit @storm.ended_at} required/>
-      <small class="muted">"In your time zone, {locale.zone_name() else "UTC"}"</small>
-    </div>
+    <EndField end={edit @storm.ended_at}/>
   </div>
   <hgroup>
     <h2>"Rainfall by county"</h2>
@@ -97,4 +94,31 @@ view StormFields(edit storm: Draft<Details>) {
       </div>
     }
   </div>
+}
+
+// A field reads a repeated time as the first of the two. This sends the second as well, and the
+// server chooses by its own clock. An end that wasn't typed here is already settled.
+view EndField(edit end: Draft<Moment>) {
+  var typed: Moment? = none
+
+  <div>
+    <Field
+      label="When it ended"
+      type="datetime-local"
+      value={edit @end}
+      required
+      on.input={@typed = @end.value()}
+    />
+    <small class="muted">"In your time zone, {locale.zone_name() else "UTC"}"</small>
+    if @typed is some(first) and @end.value() == first and repeat_of(first) is some(second) {
+      <input type="hidden" name="second_end" value="{second}"/>
+    }
+  </div>
+}
+
+// Returns when the device's clocks show this time again, if they're about to go back over it.
+fn repeat_of(first: Moment) -> Moment? {
+  (offset, later_offset) = (try locale.utc_offset(first), try locale.utc_offset(first + 24h))
+  second = first + (offset - later_offset)
+  if second > first and locale.utc_offset(second) == later_offset { second } else { none }
 }
