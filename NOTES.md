@@ -12,7 +12,6 @@ The brief leaves these open. Each says what the app does today.
 7. **Does a concern undo the dam's answer in another open roll call?** Yes. Once it's resolved, the dam needs a new report in each, since nobody has vouched for it after the trouble.
 9. **Can an owner report a concern at a dam that no open roll call involves?** No. They're told to phone, but an engineer can't record it either (question 6), so nothing downstream is flagged. An owner who is writing a concern when the roll call closes loses the form, and is only shown what they had typed.
 10. **Does an answer outlast its dam's change of owner?** Yes. If a dam was listed under the wrong person, their all clear stands, and the right owner isn't asked.
-11. **Is an engineer told that an owner is disabled, and so wasn't mailed?** Only under People. The dam is on the call list with their name, and enabling them sends no mail.
 12. **Is there a limit on an owner's reports?** No. Each concern mails every engineer and every owner below, and is resolved by itself. An engineer can disable an owner who abuses that.
 
 ## Rules that always hold
@@ -71,3 +70,4 @@ The brief leaves these open. Each says what the app does today.
 ### Mail
 - An owner is mailed when one of their dams comes onto a call list, or falls below a new concern. Every engineer is mailed each concern.
 - No mail has a note in it. There are no reminders, and a disabled account gets none.
+- Wherever an open roll call shows a disabled owner beside a dam, it adds "Account disabled". The dam's rank is the same. Enabling them removes the words, and sends no mail. A closed roll call doesn't show them.

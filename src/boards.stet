@@ -19,6 +19,8 @@ pub data BoardDam {
   trigger: Inches,
   rainfall: Inches?,
   owner: Text?,
+  owner_id: Text?,
+  is_owner_disabled: Bool = false,  // The page fills this in, from `people.disabled_ids`.
   phone: Text,
   next_id: Text?,
   answer: Answer?,  // none if it isn't on the roll
@@ -192,6 +194,7 @@ fn BoardDam.new(db: State, dam_names: Map<Text, Text>, line: Line) -> BoardDam {
     trigger: line.dam.trigger,
     rainfall: line.rainfall,
     owner: line.dam.owner_id.map(id => account.name_of(db, id)),
+    owner_id: line.dam.owner_id,
     phone: line.dam.phone,
     next_id: line.dam.next_id,
     answer: if line.is_on_roll() { line.answer } else { none },

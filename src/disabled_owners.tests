@@ -54,10 +54,10 @@ test "the words are beside each mention of a disabled owner, but only in an open
       close_now(valley)
     }
 
-    // Each of her three dams is on the first two tabs, and one is in the drawer as well.
+    // Each of her three dams is on the first two tabs, and the drawer opens over the second.
     tab = open_board(valley)
     for (target, named) in [
-      ("Call list", 3), ("Rainfall", 0), ("Every answer", 3), ("Orchard", 1),
+      ("Call list", 3), ("Rainfall", 0), ("Every answer", 3), ("Orchard", 4),
     ] {
       tab.click(target)
       marked = if is_disabled and not is_closed { named } else { 0 }

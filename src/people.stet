@@ -55,6 +55,11 @@ export query list(staff: Staff) -> List<Person> {
   })
 }
 
+// For the board. Its own query can't say, since one that's given the State can't read the accounts.
+export query disabled_ids(_: Staff) -> Set<Text> {
+  Set.of(database.members().list().items.filter(member => member.disabled).map(member => member.id))
+}
+
 // Adds a member, and mails them a link. Until they've used it, inviting them again sends a new one.
 // Checking the mail settings needs a port, which a transaction can't use. So this returns `After`,
 // and Invitation's `save` is the transaction.

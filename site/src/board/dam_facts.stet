@@ -22,9 +22,14 @@ pub view Warnings(dam: BoardDam) {
   }
 }
 
+pub view OwnerName(dam: BoardDam) {
+  if dam.owner is some(owner) { <span>{owner}</span> }
+  if dam.is_owner_disabled { " " <span class="badge warning">"Account disabled"</span> }
+}
+
 pub view Contact(dam: BoardDam) {
-  if dam.owner is some(owner) {
-    <span>{owner}</span>
+  if dam.owner is not none {
+    <OwnerName dam={dam}/>
   } else {
     <span class="warning">"No owner to ask"</span>
   }

@@ -3,6 +3,7 @@ import locale
 import widgets/relative_time { RelativeTime }
 import widgets/tabs
 import ../../../src/boards { Board, BoardDam }
+import ../../../src/people
 import ../layout { Shell }
 import ./actions { Actions }
 import ./call_list { CallList }
@@ -20,7 +21,8 @@ table Tab  | title: Str {
 
 view BoardScreen(id: Text, edit tab: Tab = :calls) at "/storms/{id}" in Shell {
   live board = await Server.boards.board(id)
-  live dams = Map.of(@board.dams, dam => (dam.id, dam))
+  live disabled_ids = await Server.people.disabled_ids()
+  live dams = dams_by_id(@board, @disabled_ids)
   var picked_id: Text? = none
 
   <title>{@board.name}</title>
@@ -53,7 +55,7 @@ view BoardScreen(id: Text, edit tab: Tab = :calls) at "/storms/{id}" in Shell {
   <tabs.Panel id="board">
     match @tab {
       :calls => <CallsTab storm_id={id} board={@board} dams={@dams} on.pick={@picked_id = value}/>
-      :dams => <DamTable dams={@board.dams} on.pick={@picked_id = value}/>
+      :dams => <DamTable dams={@dams.values()} on.pick={@picked_id = value}/>
       :rainfall => <RainfallTable counties={@board.counties}/>
     }
   </tabs.Panel>
@@ -65,6 +67,14 @@ view BoardScreen(id: Text, edit tab: Tab = :calls) at "/storms/{id}" in Shell {
       on.close={@picked_id = none}
     />
   }
+}
+
+// A closed roll call is shown as it stood, so it says nothing of today's accounts.
+fn dams_by_id(board: Board, disabled_ids: Set<Text>) -> Map<Text, BoardDam> {
+  Map.of(board.dams, dam => {
+    is_owner_disabled = board.closed_at is none and dam.owner_id is some(id) and disabled_ids.has(id)
+    (dam.id, BoardDam { ..dam, is_owner_disabled })
+  })
 }
 
 view CallsTab(storm_id: Text, board: Board, dams: Map<Text, BoardDam>, on.pick: Text) {

@@ -3,7 +3,7 @@ import extra/data_table { DataTable, FilterOption, column }
 import ../../../src/boards { BoardDam, CountyTotal }
 import ../../../src/model/report { Answer }
 import ../badges { AnswerBadge }
-import ./dam_facts { Warnings }
+import ./dam_facts { OwnerName, Warnings }
 
 pub view DamTable(dams: List<BoardDam>, on.pick: Text) {
   live answers =
@@ -26,6 +26,7 @@ pub view DamTable(dams: List<BoardDam>, on.pick: Text) {
           <button class="plain dam-link" on.click={on.pick(dam.id)}>{dam.name}</button>
           <Warnings dam={dam}/>
         }
+        "owner" if dam.owner is not none => <OwnerName dam={dam}/>
         "answer" => <AnswerBadge answer={dam.answer}/>
         else => "{@table.cell_text(dam, field)}"
       }
