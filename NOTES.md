@@ -66,6 +66,7 @@ The brief leaves these open. Each says what the app does today.
 - A dam stays on the roll while it has an answer, even if its rainfall is corrected downward. If it has reports but none counts, and none was a concern, it's off the roll, but is still shown to the engineers and its owner, who may report again.
 - A tie in the ranking goes to the dam whose rain is furthest over its trigger, and then by name. No reading counts as no rain.
 - A logged call is seen only by engineers, and doesn't change a dam's answer or rank.
+- In a concern's card and in the river drawing, each flagged dam has a flag and the words "Below a concern" beside its answer. A flagged dam's all clear isn't green on any screen, apart from in its list of reports.
 
 ### Mail
 - An owner is mailed when one of their dams comes onto a call list, or falls below a new concern. Every engineer is mailed each concern.

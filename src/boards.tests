@@ -90,17 +90,18 @@ test "the rivers are drawn from top to bottom, and are red just below a concern"
     tab = open_board(valley)
     expect tab.texts(css(".river button")).join(", ")
       == "High Lake, Quarry, Beaver, Mill, Town, Summit, Orchard"
-    expect tab.texts(css(".river small")).join(", ")
+    expect tab.texts(css(".river small.muted")).join(", ")
       == "No answer, Not asked, Concern, All clear, Not asked, No answer, No answer"
 
     // Beaver is in the third row and the second lane. Its water bends in to Mill, and goes on to
     // Town.
-    expect tab.count(css(".river path")) == 5 and tab.count(css(".threatened")) == 2
+    expect tab.count(css(".river > svg path")) == 5 and tab.count(css(".threatened")) == 2
     for path in ["M 36 90 C 36 108 12 108 12 126 V 126", "M 12 126 C 12 144 12 144 12 162 V 162"] {
       expect tab.count(css(".threatened[d='{path}']")) == 1
     }
 
-    expect tab.attribute(css("circle.all_clear"), "cy") == "126"
+    expect tab.count(css(".river .flag")) == 2
+    expect tab.attribute(css("circle.clear-but-flagged"), "cy") == "126"
   })
 }
 

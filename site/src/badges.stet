@@ -9,11 +9,13 @@ pub table label(answer: Answer) -> Str {
   :all_clear   => "All clear"
 }
 
-table tone(answer: Answer) -> Literal {
-  :silent      => ""
-  :concern     => "danger"
-  :unreachable => "warning"
-  :all_clear   => "success"
+// Green says that a dam is safe, which one below a concern isn't.
+table tone(answer: Answer, is_flagged: Bool) -> Literal {
+  :silent      | _     => ""
+  :concern     | _     => "danger"
+  :unreachable | _     => "warning"
+  :all_clear   | true  => ""
+  :all_clear   | false => "success"
 }
 
 pub table as_answer(finding: Finding) -> Answer {
@@ -32,9 +34,9 @@ pub view AnswerIcon(answer: Answer) {
 }
 
 // `answer` is none for a dam that isn't on the roll.
-pub view AnswerBadge(answer: Answer?) {
+pub view AnswerBadge(answer: Answer?, is_flagged: Bool) {
   if answer is some(given) {
-    <span class="badge {tone(given)}"><AnswerIcon answer={given}/>{label(given)}</span>
+    <span class="badge {tone(given, is_flagged)}"><AnswerIcon answer={given}/>{label(given)}</span>
   } else {
     <span class="badge not-asked">"Not asked"</span>
   }

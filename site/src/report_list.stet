@@ -12,7 +12,7 @@ pub view ReportList(reports: [ShownReport]) {
 view ReportItem(report: ShownReport) {
   <li>
     <p class="row">
-      <AnswerBadge answer={as_answer(report.finding)}/>
+      <AnswerBadge answer={as_answer(report.finding)} is_flagged={false}/>
       <span class="inspected">
         if report.finding == :unreachable { "Tried " } else { "Inspected " }
         {locale.date_time(report.inspected_at)}

@@ -3,7 +3,7 @@ import icons { Icon }
 import widgets/relative_time { RelativeTime }
 import ../../../src/boards { Board, BoardDam, RankedDam }
 import ../../../src/follow_up { ShownCall }
-import ./dam_facts { Contact, Warnings, outcome_label, rain_summary }
+import ./dam_facts { Contact, Warnings, is_flagged, outcome_label, rain_summary }
 
 // A storm across the whole state may ask about a thousand dams.
 const page_size = 25
@@ -46,7 +46,7 @@ view RankedDams(ranking: [RankedDam], dams: Map<Text, BoardDam>, on.pick: Text) 
 }
 
 view RankedRow(rank: Int, dam: BoardDam, last_call: ShownCall?, on.pick) {
-  <li class.flagged={not dam.concerns_above.is_empty()}>
+  <li class.flagged={is_flagged(dam)}>
     <span class="rank">"{rank}"</span>
     <div class="about">
       <h3><button class="plain dam-link" on.click={on.pick()}>{dam.name}</button></h3>

@@ -4,5 +4,5 @@
 .byline { gap: .125rem 1rem; font-size: .875rem }
 
 .chain { display: flex; flex-wrap: wrap; gap: .5rem .75rem; margin: .25rem 0 0; padding: .75rem 0 0; font-size: .875rem; list-style: none; border-top: 1px solid var(--border) }
-.chain li { display: flex; align-items: center; gap: .5rem }
+.chain li { display: flex; flex-wrap: wrap; align-items: center; gap: .125rem .5rem }
 .chain li > :global(svg) { color: var(--destructive) }

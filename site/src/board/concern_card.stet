@@ -5,7 +5,7 @@ import widgets/dialog
 import ../../../src/boards { BoardDam }
 import ../../../src/concerns { Concern }
 import ../badges { AnswerBadge }
-import ./dam_facts { Contact }
+import ./dam_facts { Contact, FlagMark, is_flagged }
 
 pub view ConcernCard(concern: Concern, storm_id: Text, dams: Map<Text, BoardDam>, on.pick: Text) {
   var is_resolving = false
@@ -45,7 +45,8 @@ pub view ConcernCard(concern: Concern, storm_id: Text, dams: Map<Text, BoardDam>
           <li>
             <Icon name={icons.arrow_right}/>
             <button class="plain dam-link" on.click={on.pick(id)}>{lower.name}</button>
-            <AnswerBadge answer={lower.answer}/>
+            <AnswerBadge answer={lower.answer} is_flagged={is_flagged(lower)}/>
+            <FlagMark dam={lower}/>
           </li>
         }
       </ol>

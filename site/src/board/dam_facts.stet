@@ -9,8 +9,15 @@ pub fn rain_summary(dam: BoardDam) -> Text {
   "{dam.county} · {rain} · check at {dam.trigger} in"
 }
 
+pub fn is_flagged(dam: BoardDam) -> Bool { not dam.concerns_above.is_empty() }
+
+// For where there's no room to name the concerns.
+pub view FlagMark(dam: BoardDam) {
+  if is_flagged(dam) { <small class="flag"><Icon name={icons.flag}/>"Below a concern"</small> }
+}
+
 pub view Warnings(dam: BoardDam) {
-  if not dam.concerns_above.is_empty() {
+  if is_flagged(dam) {
     <small class="flag">
       <Icon name={icons.flag}/>"Below the concern at {locale.list(dam.concerns_above)}"
     </small>

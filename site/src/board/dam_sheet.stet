@@ -7,7 +7,7 @@ import ../../../src/follow_up { ShownCall }
 import ../../../src/model/phone_call { Outcome }
 import ../badges { AnswerBadge }
 import ../report_list { ReportList }
-import ./dam_facts { Contact, Warnings, outcome_label, rain_summary }
+import ./dam_facts { Contact, Warnings, is_flagged, outcome_label, rain_summary }
 
 pub view DamSheet(storm_id: Text, dam: BoardDam, is_open: Bool, on.close) {
   live record = Server.follow_up.record(storm_id, dam.id)
@@ -16,7 +16,7 @@ pub view DamSheet(storm_id: Text, dam: BoardDam, is_open: Bool, on.close) {
     <div class="stack">
       <div class="row">
         <h2>{dam.name}</h2>
-        <AnswerBadge answer={dam.answer}/>
+        <AnswerBadge answer={dam.answer} is_flagged={is_flagged(dam)}/>
         <button class="ghost icon end" aria-label="Close" on.click={on.close()}>
           <Icon name={icons.x}/>
         </button>

@@ -1,6 +1,8 @@
 // A drawing of the storm's rivers, in which the water below a concern runs red.
 import ../../../src/boards { BoardDam }
+import ../../../src/model/report { Answer }
 import ../badges
+import ./dam_facts { FlagMark, is_flagged }
 import ./river_layout { Link, Stop }
 
 // These are in sixteenths of a rem, and river_map.css gives its rows the same height.
@@ -53,9 +55,10 @@ view River(stops: [Stop], dams: Map<Text, BoardDam>, on.pick: Text) {
         />
       }
       for row, stop in stops {
+        dam = dams.get(stop.id) else continue
         center = center_of(row, stop)
         <circle
-          class={dams.get(stop.id)?.answer?.name else "not-asked"}
+          class={dot_class(dam.answer, is_flagged(dam))}
           cx={center.x}
           cy={center.y}
           r="7"
@@ -67,13 +70,25 @@ view River(stops: [Stop], dams: Map<Text, BoardDam>, on.pick: Text) {
         dam = dams.get(stop.id) else continue
         <li>
           <button class="plain dam-link" on.click={on.pick(dam.id)}>{dam.name}</button>
-          <small class="muted">
-            {dam.answer.map(answer => Text(badges.label(answer))) else "Not asked"}
-          </small>
+          <div class="standing">
+            <small class="muted">
+              {dam.answer.map(answer => Text(badges.label(answer))) else "Not asked"}
+            </small>
+            <FlagMark dam={dam}/>
+          </div>
         </li>
       }
     </ol>
   </div>
+}
+
+table dot_class(answer: Answer?, is_below_concern: Bool) -> Literal {
+  none               | _     => "not-asked"
+  some(:silent)      | _     => "silent"
+  some(:concern)     | _     => "concern"
+  some(:unreachable) | _     => "unreachable"
+  some(:all_clear)   | true  => "clear-but-flagged"
+  some(:all_clear)   | false => "all_clear"
 }
 
 data Point { x: Int, y: Int }
@@ -95,7 +110,7 @@ fn reaches(stops: [Stop], dams: Map<Text, BoardDam>) -> List<Reach> {
       id: dam.id,
       from: try centers.get(dam.id),
       to: try centers.get(try dam.next_id),
-      is_threatened: dam.has_concern or not dam.concerns_above.is_empty(),
+      is_threatened: dam.has_concern or is_flagged(dam),
     }
   })
 

@@ -3,7 +3,7 @@ import extra/data_table { DataTable, FilterOption, column }
 import ../../../src/boards { BoardDam, CountyTotal }
 import ../../../src/model/report { Answer }
 import ../badges { AnswerBadge }
-import ./dam_facts { OwnerName, Warnings }
+import ./dam_facts { OwnerName, Warnings, is_flagged }
 
 pub view DamTable(dams: List<BoardDam>, on.pick: Text) {
   live answers =
@@ -27,7 +27,7 @@ pub view DamTable(dams: List<BoardDam>, on.pick: Text) {
           <Warnings dam={dam}/>
         }
         "owner" if dam.owner is not none => <OwnerName dam={dam}/>
-        "answer" => <AnswerBadge answer={dam.answer}/>
+        "answer" => <AnswerBadge answer={dam.answer} is_flagged={is_flagged(dam)}/>
         else => "{@table.cell_text(dam, field)}"
       }
     }
