@@ -1,18 +1,7 @@
 # Notes
 
 ## Open questions
-The brief leaves these open. Each says what the app does today.
-
-1. **Who ends a concern?** Only an engineer, who says why. An owner's later all clear doesn't, so no concern can come and go unseen.
-2. **Does a concern carry over to the next storm?** Yes. While it's open, it flags the dams below it in every open roll call.
-3. **Is "unable to reach" an answer?** Yes, so the dam leaves the call list. But nobody has seen it, so it goes on a second list, in the same order, and never counts as clear.
-4. **Is a dam asked if it's below a concern, but had too little rain?** No, so it isn't on the call list. It's flagged, and its owner is warned and may report in a roll call that shows that concern as an answer.
-5. **What are the dams "beneath" a dam?** Every dam on its way down the river, whether or not the storm affected them.
-6. **May an engineer record an answer that she took by phone?** No, since owners report only for their own dams. She can log the call.
-7. **Does a concern undo the dam's answer in another open roll call?** Yes. Once it's resolved, the dam needs a new report in each, since nobody has vouched for it after the trouble.
-9. **Can an owner report a concern at a dam that no open roll call involves?** No. They're told to phone, but an engineer can't record it either (question 6), so nothing downstream is flagged. An owner who is writing a concern when the roll call closes loses the form, and is only shown what they had typed.
-10. **Does an answer outlast its dam's change of owner?** Yes. If a dam was listed under the wrong person, their all clear stands, and the right owner isn't asked.
-12. **Is there a limit on an owner's reports?** No. Each concern mails every engineer and every owner below, and is resolved by itself. An engineer can disable an owner who abuses that.
+There are none.
 
 ## Rules that always hold
 ### Who may see and do what
@@ -20,15 +9,16 @@ The brief leaves these open. Each says what the app does today.
 - An **owner** sees their own dams, the reports on them, and the names of the next dam below each and of any dam above that has a concern. Someone who has just joined is an owner with no dams, and sees nothing.
 - An **engineer** sees everything, and can invite owners. Only an engineer can change the list of dams, enter or correct a storm, log a call, resolve a concern or close a roll call.
 - An **admin** is an engineer who also gives out roles.
-- Owners report only for their own dams, and in their own name. That goes for engineers too.
+- Owners report only for their own dams, and in their own name. That goes for engineers too, who can log a call but can't record an answer that they took by phone.
 - An owner can't read another owner's notes, or why their concern was resolved, even on a dam that has since become theirs.
 
 ### The roll call
 - A dam is asked just when its county's rainfall is at least the rainfall that calls for a check there, or it has reported a concern in that roll call.
 - A listed dam that reported a concern in an open roll call stays on that roll, and is on its call list whenever it has no answer.
 - An inspection made before the storm ended never counts as all clear for that storm, even if the end is corrected afterward.
-- A concern flags every dam downstream, even ones already cleared.
-- Unanswered dams below a concern come first, and then those with the most dams beneath them.
+- A concern flags every dam downstream, even ones already cleared. It does so in every open roll call, for as long as it's open.
+- Only an engineer ends a concern, and she says why. An owner's later all clear doesn't.
+- Unanswered dams below a concern come first, and then those with the most dams beneath them. That's every dam on the way down the river, whether or not the storm affected it.
 - Nobody can change or remove a report or its note.
 - No storm ends, and no inspection is made, in the future.
 - A roll call closes only on the answers and flags that the engineer was shown.
@@ -42,6 +32,7 @@ The brief leaves these open. Each says what the app does today.
 - Names of dams and counties are compared without regard to case or to spaces at their ends. No two dams in a county share a name.
 - A dam may have no owner. It's still put on the call list.
 - An invitation can't be withdrawn while that person is listed as an owner. Their name stays in any closed roll call that has it.
+- A dam's answer stands when its owner changes, and the new owner isn't asked again.
 - A change to a dam applies at once to every open roll call. When one is removed, those above it lead to the one below it.
 - An import only adds dams, and adds none if any row is wrong.
 - An import ignores other columns only if it has both `owner` and `phone`. Otherwise one that has text is refused, since it may be one of those under another heading.
@@ -60,6 +51,10 @@ The brief leaves these open. Each says what the app does today.
 - An inspection at the very moment that the storm ended counts. A concern, or being unable to reach the site, counts from any time.
 - If an all clear is sent over five minutes after "Just now" was chosen, the page holds it back, and offers the time of that choice to confirm. Other findings go at once.
 - A concern needs a note.
+- Being unable to reach the site is an answer, so the dam leaves the call list. It goes on a second list, in the same order, and never counts as clear.
+- Being below a concern doesn't put a dam on the call list. Its owner is warned, and may report in a roll call that shows that concern as an answer.
+- Nobody can record a concern at a dam that no open roll call involves, so it flags nothing. Its owner is told to phone. One who is writing a concern when the roll call closes loses the form, and is shown what they had typed.
+- There's no limit on an owner's reports. Each concern is mailed, and has to be resolved, by itself. An engineer can disable an owner who abuses that.
 - Unless a concern is open, the last report that was sent and that counts is the dam's answer.
 - After a concern is resolved, its dam is unanswered again in every open roll call that asks it, unless the owner has reported in that one since the concern was sent. An all clear from before the concern was seen doesn't count, for any storm.
 - While a dam's concern from another storm is open, its owner is still asked, and their all clear shows as a concern.

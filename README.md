@@ -2,7 +2,7 @@
 
 A dam safety roll call, written in Stet. A state engineer lists the dams, and after a storm enters its rainfall by county. The owners that it affected are mailed, and report all clear, a concern, or that they can't reach the site. Her board follows their reports as they come in. It ranks the silent dams by what lies downstream, draws each river, and flags every dam below a concern.
 
-NOTES.md has the rules, and the questions that the brief left open.
+NOTES.md has the rules.
 
 ## Trying it
 
@@ -48,7 +48,7 @@ These go from the saved rows to the server's reply, however many roll calls are 
 That a river never runs in a circle or to an unlisted dam, and that an owner sets nobody else's name, are checked on every change.
 
 ### Only tested
-Everything else is only tested. That includes the page, the import, edits to dams, the engineers' first screen, that a board is never refused, what a closed roll call shows, ties in the ranking, the totals by county, which owners are shown as disabled, and the names and figures beside a dam. One test compares the server and its mail with a plain model of two roll calls, on generated steps. Another holds a roll call of 8,000 dams. No test has hundreds of people online at once.
+Everything else is only tested. That includes the page, the import, edits to dams, the engineers' first screen, that a board is never refused, what a closed roll call shows, ties in the ranking, the totals by county, which owners are shown as disabled, and the names and figures beside a dam. One test compares the server and its mail with a plain model of two roll calls, on generated steps. Another holds and closes a roll call of 8,000 dams. No test has hundreds of people online at once.
 
 Each open concern slows every owner's screen and report. With 8,000 dams, 300 owners' screens took 0.6 seconds in all to refresh with 50 concerns open, and 3.6 seconds with 200.
 
