@@ -71,13 +71,6 @@ pub proof fn same_standings_are_equal(one: Standings, other: Standings) {
   require every flag: Flag { one.flags.has(flag) == other.flags.has(flag) }
 
   claim one == other
-
-  pigeonhole(one.answers.keys(), id => id, other.answers.keys())
-  pigeonhole(other.answers.keys(), id => id, one.answers.keys())
-  prove one.answers == other.answers
-  pigeonhole(one.flags.into_list(), flag => flag, other.flags.into_list())
-  pigeonhole(other.flags.into_list(), flag => flag, one.flags.into_list())
-  prove one.flags == other.flags
 }
 
 // A whole roll leaves out some dams, but none that the tally should count.

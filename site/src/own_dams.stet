@@ -65,7 +65,9 @@ view CheckCard(storm_id: Text, check: Check) {
       if check.is_waiting {
         <span class="badge primary end">"Check needed"</span>
       } else if check.answer != :silent {
-        <span class="end"><AnswerBadge answer={check.answer} is_flagged={not check.concerns_above.is_empty()}/></span>
+        <span class="end">
+          <AnswerBadge answer={check.answer} is_flagged={not check.concerns_above.is_empty()}/>
+        </span>
       }
     </div>
     <p class="muted reason">{reason_for(check)}</p>

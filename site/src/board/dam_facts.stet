@@ -13,7 +13,9 @@ pub fn is_flagged(dam: BoardDam) -> Bool { not dam.concerns_above.is_empty() }
 
 // For where there's no room to name the concerns.
 pub view FlagMark(dam: BoardDam) {
-  if is_flagged(dam) { <small class="flag"><Icon name={icons.flag}/>"Below a concern"</small> }
+  if is_flagged(dam) {
+    <small class="flag"><Icon name={icons.flag}/>"Below a concern"</small>
+  }
 }
 
 pub view Warnings(dam: BoardDam) {

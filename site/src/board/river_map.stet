@@ -57,12 +57,7 @@ view River(stops: [Stop], dams: Map<Text, BoardDam>, on.pick: Text) {
       for row, stop in stops {
         dam = dams.get(stop.id) else continue
         center = center_of(row, stop)
-        <circle
-          class={dot_class(dam.answer, is_flagged(dam))}
-          cx={center.x}
-          cy={center.y}
-          r="7"
-        />
+        <circle class={dot_class(dam.answer, is_flagged(dam))} cx={center.x} cy={center.y} r="7"/>
       }
     </svg>
     <ol>

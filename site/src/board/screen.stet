@@ -72,7 +72,8 @@ view BoardScreen(id: Text, edit tab: Tab = :calls) at "/storms/{id}" in Shell {
 // A closed roll call is shown as it stood, so it says nothing of today's accounts.
 fn dams_by_id(board: Board, disabled_ids: Set<Text>) -> Map<Text, BoardDam> {
   Map.of(board.dams, dam => {
-    is_owner_disabled = board.closed_at is none and dam.owner_id is some(id) and disabled_ids.has(id)
+    is_owner_disabled =
+      board.closed_at is none and dam.owner_id is some(id) and disabled_ids.has(id)
     (dam.id, BoardDam { ..dam, is_owner_disabled })
   })
 }
