@@ -8,7 +8,7 @@ import ./concerns { open_ids }
 import ./dams { Details }
 import ./main { play }
 import ./people { invited }
-import ./valley { Valley, march_storm }
+import ./valley { Valley, at, march_storm }
 import ./storms
 import ./checks
 import ./importing
@@ -106,9 +106,12 @@ fn set_up_users(name: Str) -> Customer {
 }
 
 // Each owner gets a county of their own, or the second one's storm would rightly affect the first.
+// The concern is at the foot of the river, since the two set-ups have to send closings of the same
+// size, and the second's would have the first's flags as well as its own.
 fn report_on_own_dam(admin: TestClient, owner: TestClient, name: Str) {
-  next_id = admin.send(Server.dams.add(Details { name: "Lower {name}", county: name, trigger: 1 }))
   owner_id = people.id_of(admin, name)
+  lower = Details { name: "Lower {name}", county: name, trigger: 1, owner_id }
+  next_id = admin.send(Server.dams.add(lower))
   upper = Details { name: "Upper {name}", county: name, trigger: 1, next_id, owner_id }
   dam_id = admin.send(Server.dams.add(upper))
   storm = storms.Details {
@@ -119,21 +122,21 @@ fn report_on_own_dam(admin: TestClient, owner: TestClient, name: Str) {
   storm_id = admin.send(Server.storms.add(storm))
   owner.send(Server.checks.send_report(storm_id, dam_id, :all_clear, :earlier(storm.ended_at)))
   owner.send(
-    Server.checks.send_report(storm_id, dam_id, :concern, :just_now, note: "{name}'s note")
+    Server.checks.send_report(storm_id, next_id, :concern, :just_now, note: "{name}'s note")
   )
 }
 
 // Sends the calls that the tests can't make up by themselves.
 fn tidy_up(admin: TestClient, name: Str) {
-  admin.send(Server.people.invite(name, "unwanted-{name}@example.com", :owner))
-  admin.send(Server.people.withdraw(people.id_of(admin, "unwanted-{name}")))
-
   _ = admin.send(Server.importing.add_dams("name,county,inches,downstream\nPond,{name},9,"))
   breached = Details { name: "Breached", county: name, trigger: 1 }
   admin.send(Server.dams.remove(admin.send(Server.dams.add(breached)), Seen.of(breached)))
 
-  storm_id = admin.send(Server.storms.add(march_storm()))
+  storm_id = admin.send(Server.storms.add(march_storm(), second_end: at("07:00")))
   admin.send(
     Server.closing.close(storm_id, Seen.of(admin.send(Server.boards.board(storm_id)).standings))
   )
+
+  admin.send(Server.people.invite(name, "unwanted-{name}@example.com", :owner))
+  admin.send(Server.people.withdraw(people.id_of(admin, "unwanted-{name}")))
 }
