@@ -7,22 +7,24 @@ There are none.
 ### Who may see and do what
 - A visitor can only sign in, join or reset a password.
 - An **owner** sees their own dams, the reports on them, and the names of the next dam below each and of any dam above that has a concern. Someone who has just joined is an owner with no dams, and sees nothing.
-- An **engineer** sees everything, and can invite owners. Only an engineer can change the list of dams, enter or correct a storm, log a call, resolve a concern or close a roll call.
+- An **engineer** sees everything, and can invite owners. Only an engineer can change the list of dams, enter or correct a storm, log a call, record or withdraw an answer, resolve a concern or close a roll call.
 - An **admin** is an engineer who also gives out roles.
-- Owners report only for their own dams, and in their own name. That goes for engineers too, who can log a call but can't record an answer that they took by phone.
+- Owners report only for their own dams, and in their own name. An answer that an engineer records is in her name and has its source, so it never passes as the owner's own report, even at a dam that's hers.
 - An owner can't read another owner's notes, or why their concern was resolved, even on a dam that has since become theirs.
+- No owner can read a recorded answer's note, why it was resolved or withdrawn, or who "Someone else" was. That includes whoever recorded it, once she's no longer an engineer.
 
 ### The roll call
-- A dam is asked just when its county's rainfall is at least the rainfall that calls for a check there, or it has reported a concern in that roll call.
+- A dam is asked just when its county's rainfall is at least the rainfall that calls for a check there, or it has reported a concern in that roll call. A recorded answer is a report like any other, here and below.
 - A listed dam that reported a concern in an open roll call stays on that roll, and is on its call list whenever it has no answer.
 - An inspection made before the storm ended never counts as all clear for that storm, even if the end is corrected afterward.
+- No dam is ever cleared by the word of "Someone else", who can only raise a concern, or by a withdrawn answer.
 - A concern flags every dam downstream, even ones already cleared. It does so in every open roll call, for as long as it's open.
 - Only an engineer ends a concern, and she says why. An owner's later all clear doesn't.
 - Unanswered dams below a concern come first, and then those with the most dams beneath them. That's every dam on the way down the river, whether or not the storm affected it.
-- Nobody can change or remove a report or its note.
+- Nobody can change or remove a report or its note. A recorded all clear or unable to reach can be withdrawn, once, and then stays listed but never counts again. An owner's own report can't be, and nor can a concern.
 - No storm ends, and no inspection is made, in the future.
 - A roll call closes only on the answers and flags that the engineer was shown.
-- A closed roll call takes no reports or corrections, and one can't be closed while a concern that was reported in it is open.
+- A closed roll call takes no reports, withdrawals or corrections, and one can't be closed while a concern that was reported in it is open.
 - A dam that has an open concern can't be removed.
 - The next dam downstream is always a listed dam, and a river never runs in a circle.
 
@@ -53,17 +55,26 @@ There are none.
 - A concern needs a note.
 - Being unable to reach the site is an answer, so the dam leaves the call list. It goes on a second list, in the same order, and never counts as clear.
 - Being below a concern doesn't put a dam on the call list. Its owner is warned, and may report in a roll call that shows that concern as an answer.
-- Nobody can record a concern at a dam that no open roll call involves, so it flags nothing. Its owner is told to phone. One who is writing a concern when the roll call closes loses the form, and is shown what they had typed.
+- An owner can't report on a dam that no open roll call involves, and is told to phone. One who is writing a concern when the roll call closes loses the form, and is shown what they had typed.
 - There's no limit on an owner's reports. Each concern is mailed, and has to be resolved, by itself. An engineer can disable an owner who abuses that.
-- Unless a concern is open, the last report that was sent and that counts is the dam's answer.
-- After a concern is resolved, its dam is unanswered again in every open roll call that asks it, unless the owner has reported in that one since the concern was sent. An all clear from before the concern was seen doesn't count, for any storm.
+- Unless a concern is open, the dam's answer is the all clear or unable to reach that was seen latest, of those that count. A tie goes to the one sent last.
+- A resolved concern sets aside every report that was sent before it, whenever that was seen. So its dam is unanswered again in every open roll call that asks it, unless it has had a report in that one since. An all clear from before the concern was seen doesn't count, for any storm.
 - While a dam's concern from another storm is open, its owner is still asked, and their all clear shows as a concern.
 - A dam stays on the roll while it has an answer, even if its rainfall is corrected downward. If it has reports but none counts, and none was a concern, it's off the roll, but is still shown to the engineers and its owner, who may report again.
 - A tie in the ranking goes to the dam whose rain is furthest over its trigger, and then by name. No reading counts as no rain.
 - A logged call is seen only by engineers, and doesn't change a dam's answer or rank.
 - In a concern's card and in the river drawing, each flagged dam has a flag and the words "Below a concern" beside its answer. A flagged dam's all clear isn't green on any screen, apart from in its list of reports.
 
+### Recorded answers
+- In an open roll call, an engineer can record an answer for any listed dam, even one that has no owner or that the storm doesn't involve. It's for that roll call alone.
+- She types when the dam was seen. The form has no default for that, and no "Just now", which would too easily be when the call came.
+- The source is "The owner", "State inspection" or "Someone else", whom she names in 1 to 100 characters, not all blank.
+- A refusal keeps what she typed, even if the roll call has closed meanwhile.
+- The dam's list of reports and a concern's card say "Recorded by", with her name and the source. The dam's owner sees those in the list, with the finding and times.
+- Any engineer can withdraw one, with a reason of up to 2,000 characters, not blank. It's then marked "Withdrawn", with who did that and when, and the dam stands as its other reports leave it.
+
 ### Mail
 - An owner is mailed when one of their dams comes onto a call list, or falls below a new concern. Every engineer is mailed each concern.
-- No mail has a note in it. There are no reminders, and a disabled account gets none.
+- Whoever owns a dam when an answer is recorded gets one mail, naming the dam and the finding. A withdrawal mails nobody, unless it puts the dam back on the call list.
+- No mail has a note in it, names "Someone else", or says that an owner reported what an engineer recorded. There are no reminders, and a disabled account gets none.
 - Wherever an open roll call shows a disabled owner beside a dam, it adds "Account disabled". The dam's rank is the same. Enabling them removes the words, and sends no mail. A closed roll call doesn't show them.
