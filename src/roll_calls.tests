@@ -156,17 +156,23 @@ fn Model.concerns_above(self, site: Site) -> List<Site> {
 // Returns none if the dam isn't on the roll.
 fn Model.answer(self, roll: Roll, site: Site) -> Answer? {
   ModelStorm { ended, rain, .. } = @storms[Int(roll)]
-  var said = Answer.silent
+  var in_force = List<ModelReport>()
   for sent in @reports.filter(it => it.site == site) {
-    if sent.finding == :concern and not sent.is_open { said = :silent }
+    if sent.finding == :concern and not sent.is_open { in_force.clear() }
     if sent.roll != roll { continue }
     if sent.is_open { return :concern }
-    if sent.finding == :unreachable { said = :unreachable }
-    if sent.finding == :all_clear
-        and Int(sent.time) >= Int(ended)
-        and @concerns_after(site, sent.time).all(it => it.is_open) {
-      said = if @has_concern(site) { :concern } else { :all_clear }
+    is_timely =
+      Int(sent.time) >= Int(ended) and @concerns_after(site, sent.time).all(it => it.is_open)
+    if sent.finding == :unreachable or (sent.finding == :all_clear and is_timely) {
+      in_force.push(sent)
     }
+  }
+
+  // The sort is stable, so a tie goes to the one that was sent last.
+  said: Answer = match in_force.sorted_by(it => Int(it.time)).last()?.finding {
+    none => :silent
+    some(:unreachable) => :unreachable
+    else => if @has_concern(site) { :concern } else { :all_clear }
   }
 
   had_trouble = @reports.any(it => it.roll == roll and it.site == site and it.finding == :concern)

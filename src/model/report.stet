@@ -35,8 +35,9 @@ pub fn Report.too_early(self, ended_at: Moment, reports: [Report]) -> TooEarly? 
 pub type Answer = silent | concern | unreachable | all_clear
 
 // Returns where a dam stands, given its reports in the order that they were filed. Unless a concern
-// is open, the last report that counts decides. So after a concern is resolved, the dam needs
-// another look.
+// is open, the report that counts and was seen latest decides, since messages arrive out of order.
+// A concern sets aside all that was filed before it, so once it's resolved the dam needs another
+// look.
 pub fn answer_from(reports: [Report], ended_at: Moment) -> Answer {
   claim result == due_answer(reports, ended_at)
 
@@ -51,20 +52,30 @@ pub fn answer_from(reports: [Report], ended_at: Moment) -> Answer {
   claim (result == :concern)
     == any report in reports { report.finding == :concern and report.resolution is none }
 
-  // At a dam that has had no concern, an all clear from after the storm does count.
+  // At a dam that has had no concern, an all clear from after the storm does count, unless
+  // something else was seen later.
   claim if reports.last() is some(last)
       and last.finding == :all_clear
       and last.inspected_at >= ended_at
-      and reports.all(report => report.finding != :concern) {
+      and reports.all(it => it.finding != :concern and it.inspected_at <= last.inspected_at) {
     result == :all_clear
   }
 
-  if reports.any(report => report.is_open_concern()) { return :concern }
-  match reports.last_where(report => report.too_early(ended_at, reports) is none)?.finding {
-    some(:all_clear) => :all_clear
-    some(:unreachable) => :unreachable
-    some(:concern) | none => :silent
+  concerns = reports.filter(report => report.finding == :concern)
+  if concerns.any(concern => concern.is_open_concern()) { return :concern }
+
+  var latest: Size? = none
+  for at, report in reports {
+    if report.finding == :concern {
+      latest = none
+    } else if report.too_early(ended_at, concerns) is none {
+      is_stale = latest is some(best) and reports[best].inspected_at > report.inspected_at
+      if not is_stale { latest = at }
+    }
   }
+
+  deciding = latest else return :silent
+  if reports[deciding].finding == :all_clear { :all_clear } else { :unreachable }
 }
 
 // ## The rules, for claims
@@ -73,21 +84,34 @@ pub fn answer_from(reports: [Report], ended_at: Moment) -> Answer {
 pub spec fn due_answer(reports: [Report], ended_at: Moment) -> Answer {
   if any report in reports { report.finding == :concern and report.resolution is none } {
     :concern
-  } else if last_word_is(reports, ended_at, :unreachable) {
+  } else if latest_word_is(reports, ended_at, :unreachable) {
     :unreachable
-  } else if last_word_is(reports, ended_at, :all_clear) {
+  } else if latest_word_is(reports, ended_at, :all_clear) {
     :all_clear
   } else {
     :silent
   }
 }
 
-spec fn last_word_is(reports: [Report], ended_at: Moment, finding: Finding) -> Bool {
-  any last, report in reports {
+// Of the reports that are in force, it's the one that was seen latest, and then filed last.
+spec fn latest_word_is(reports: [Report], ended_at: Moment, finding: Finding) -> Bool {
+  any at, report in reports {
     report.finding == finding
-      and counts(report, reports, ended_at)
-      and every later in last + 1..reports.size { not counts(reports[later], reports, ended_at) }
+      and is_in_force(reports, ended_at, at)
+      and every other_at, other in reports {
+        if is_in_force(reports, ended_at, other_at) {
+          other.inspected_at < report.inspected_at
+            or (other.inspected_at == report.inspected_at and other_at <= at)
+        }
+      }
   }
+}
+
+// Whether the report at this place counts, and comes after every concern.
+spec fn is_in_force(reports: [Report], ended_at: Moment, at: Int) -> Bool {
+  reports.get(at) is some(report)
+    and counts(report, reports, ended_at)
+    and every later in at..reports.size { reports[later].finding != :concern }
 }
 
 pub spec fn counts(report: Report, reports: [Report], ended_at: Moment) -> Bool {

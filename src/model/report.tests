@@ -30,9 +30,22 @@ test "a concern counts even from during the storm, and outlasts any later report
   expect answer([found(:concern, 2), found(each(:all_clear, :unreachable), 9)]) == :concern
 }
 
-test "otherwise the owner's last word stands" {
-  expect answer([found(:unreachable, 8), found(:all_clear, each(7, 9))]) == :all_clear
-  expect answer([found(:all_clear, 8), found(:unreachable, each(7, 9))]) == :unreachable
+test "otherwise what was seen latest stands, and a tie goes to what was sent last" {
+  expect answer([found(:unreachable, 8), found(:all_clear, each(8, 9))]) == :all_clear
+  expect answer([found(:all_clear, 8), found(:unreachable, each(8, 9))]) == :unreachable
+  expect answer([found(:unreachable, 8), found(:all_clear, 7)]) == :unreachable
+  expect answer([found(:all_clear, 8), found(:unreachable, 7)]) == :all_clear
+}
+
+test "an all clear that doesn't count doesn't outrank an earlier try" {
+  expect answer([found(:all_clear, 5), found(:unreachable, 4)]) == :unreachable
+}
+
+test "a resolved concern sets aside what was sent before it, even if that was seen later" {
+  (earlier, concern) = (found(each(:all_clear, :unreachable), 11), resolved(found(:concern, 8)))
+  expect answer([earlier, concern]) == :silent
+  expect answer([earlier, concern, found(:all_clear, 10)]) == :all_clear
+  expect answer([earlier, concern, found(:unreachable, 7)]) == :unreachable
 }
 
 test "after a concern is resolved, only a later inspection clears the dam" {
