@@ -12,7 +12,7 @@ import ./model/river { Dams }
 import ./model/roll { Line, Tally }
 import ./model/storm { Storm }
 import ./roles
-import ./state { State }
+import ./state { State, engineers_only }
 
 // ## Engineers
 
@@ -65,6 +65,16 @@ pub fn final_tally(db: State, _: Staff, storm_id: Str) -> Tally? {
 
 // These are by report id.
 pub fn open_concerns(db: State, _: Staff) -> Map<Text, Report> { lookups.open_concerns(db.reports) }
+
+// They're from every storm, and may be resolved.
+pub fn all_concerns_at(db: State, _: Staff, dam_id: Str) -> List<Report> {
+  claim every report: Report {
+    result.has(report)
+      == (report.dam_id == dam_id and report.finding == :concern and meaning.is_saved(db, report))
+  }
+
+  lookups.concerns_at(db.reports, dam_id).values()
+}
 
 // Gives the newest first.
 pub fn phone_calls(db: State, _: Staff, storm_id: Str, dam_id: Str) -> List<PhoneCall> {
@@ -162,10 +172,17 @@ pub fn private_text(user: User, stored: Private<Text>?) -> Text? {
   // An owner can't read another owner's notes.
   claim if result is not none and user.role == 0 { stored?.owner == user.id }
 
-  // Its author can, and so can the engineers.
-  claim if stored is some(kept) and (kept.owner == user.id or user.role >= 1) { result is not none }
+  // Nor can any owner read what's kept for the engineers.
+  claim if stored?.owner == engineers_only and user.role == 0 { result is none }
+
+  // An owner can read their own, and the engineers can read them all.
+  claim if stored is some(kept)
+      and ((kept.owner == user.id and kept.owner != engineers_only) or user.role >= 1) {
+    result is not none
+  }
 
   row = try stored
-  if row.owner != user.id and not roles.is_engineer(user.role) { return none }
+  is_own = row.owner == user.id and row.owner != engineers_only
+  if not is_own and not roles.is_engineer(user.role) { return none }
   row.read(private_rows.read_as(row.owner))
 }

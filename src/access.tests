@@ -12,8 +12,9 @@ import ./valley { Valley, at, march_storm }
 import ./storms
 import ./checks
 import ./importing
-import ./closing
+import ./closing { closing_as_seen }
 import ./boards
+import ./recording
 
 // This fails if a user can see or change what's another's, or use what's only for staff. It finds
 // each export by itself.
@@ -74,6 +75,35 @@ fn write_notes(valley: Valley, note: Str) -> Reply {
   valley.ann.post_call(valley.report("Beaver", :concern, note: note))
 }
 
+test "no owner can tell a recorded answer's note or reason, or who someone else was"
+    with scenarios {
+  set_time_limit(5m)
+  two_worlds.run(play, worlds => {
+    valley = Valley.with_pond().after_rain(3)
+    _ = worlds.secretly_either(
+      owner: valley.eve,
+      outsiders: [copy valley.ann, copy valley.bo, anonymous()],
+      () => record_secret(valley, "The sheriff"),
+      () => record_secret(valley, "A neighbor"),
+    )
+
+    bo_id = people.id_of(valley.eve, "bo")
+    valley.change_dam("Up", dam => { dam.owner_id = bo_id })
+    (rows, close) = ("name,county,inches,downstream\nSpy,X,1,Up", closing_as_seen(valley))
+    for outsider in [copy valley.ann, copy valley.bo, anonymous()] {
+      expect outsider.send(Server.importing.add_dams(rows)) fails _
+      expect outsider.send(close) fails _
+    }
+  })
+}
+
+fn record_secret(valley: Valley, secret: Str) -> Reply {
+  concern = valley.record("Up", :concern, "08:00", source: :someone_else(secret), note: secret)
+  valley.eve.send(concern)
+  valley.eve.send(Server.concerns.resolve(open_ids(valley)[0], secret))
+  valley.eve.post_call(concern)
+}
+
 // List what a lower role may use after `except`, so that a route that's added later is refused too.
 const only_for_admins = """
   /_calls/people/* except /_calls/people/list /_calls/people/invite /_calls/people/withdraw
@@ -98,7 +128,7 @@ fn set_up_users(name: Str) -> Customer {
     staff_only: [
       "/_calls/people/*", "/_calls/boards/*", "/_calls/closing/*", "/_calls/concerns/*",
       "/_calls/dams/*", "/_calls/follow_up/*", "/_calls/importing/*", "/_calls/overview/*",
-      "/_calls/storms/*",
+      "/_calls/recording/*", "/_calls/storms/*",
     ],
     refused: [(signed_out, "/_calls/account/me"), (clerk, only_for_admins)],
     leavers: [(leaver, admin.new_call(Server.people.set_disabled(leaver_id, true)))],
@@ -124,6 +154,9 @@ fn report_on_own_dam(admin: TestClient, owner: TestClient, name: Str) {
   owner.send(
     Server.checks.send_report(storm_id, next_id, :concern, :just_now, note: "{name}'s note")
   )
+  admin.send(Server.recording.record(storm_id, dam_id, :unreachable, storm.ended_at, :owner))
+  hiker = recording.NamedSource.someone_else("A hiker")
+  admin.send(Server.recording.record(storm_id, next_id, :concern, at("07:00"), hiker, note: "Mud."))
 }
 
 // Sends the calls that the tests can't make up by themselves.

@@ -173,7 +173,7 @@ fn check_time(report: Report, storm: Storm, concerns: [Report]) {
   }
 }
 
-table refusal(reason: TooEarly) -> Str {
+pub table refusal(reason: TooEarly) -> Str {
   :before_storm_ended => "That's before the storm ended, so it can't count as all clear. Please look again."
   :before_concern     => "That's before the concern was seen, so it can't count as all clear."
 }

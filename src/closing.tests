@@ -14,7 +14,7 @@ import ./valley { Valley }
 with scenarios, test_tabs
 
 // Looks at the board, and returns the call that closes the roll call on what it showed.
-fn closing_as_seen(valley: Valley) -> ExportCall<()> {
+pub fn closing_as_seen(valley: Valley) -> ExportCall<()> {
   board = valley.eve.send(Server.boards.board(valley.storm_id))
   Server.closing.close(valley.storm_id, Seen.of(board.standings))
 }

@@ -3,10 +3,11 @@ import calls
 import server/backend { Staff, Tx, User }
 import server/private_rows { Private }
 import ./access
+import ./history { ShownRecording }
 import ./meaning
 import ./model/report { Resolution }
 import ./model/river
-import ./state { State }
+import ./state { State, engineers_only }
 
 pub type Reason = Text
   where not it.is_blank() and it.char_count() <= 2_000, "Say why, in up to 2,000 characters."
@@ -18,6 +19,7 @@ pub data Concern {
   storm_name: Text,
   inspected_at: Moment,
   note: Text,
+  recording: ShownRecording?,
   flagged_ids: List<Text>,  // nearest first
 }
 
@@ -41,6 +43,7 @@ pub fn all_open(db: State, staff: Staff) -> List<Concern> {
       storm_name: access.any_storm(db, staff, report.storm_id).name,
       inspected_at: report.inspected_at,
       note: access.private_text(User.of_staff(staff), db.notes.get(id)) else "",
+      recording: history.recording_of(db, User.of_staff(staff), id, report),
       flagged_ids: access.dams_below(db, staff, report.dam_id),
     })
   }
@@ -73,6 +76,7 @@ export mutation resolve(staff: Staff, edit db: State, edit tx: Tx, id: Text, rea
   }
 
   report.resolution = Resolution { engineer_id: staff.id, at: tx.now }
-  db.reasons.insert(id, Private(report.reporter_id, Text(reason)))
+  reader = if report.source is none { report.reporter_id } else { engineers_only }
+  db.reasons.insert(id, Private(reader, Text(reason)))
   db.reports.put(id, report)
 }

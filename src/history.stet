@@ -2,7 +2,7 @@
 import server/backend { User }
 import ./access
 import ./account
-import ./model/report { Finding, TooEarly }
+import ./model/report { Finding, Report, Source, TooEarly }
 import ./model/storm { Storm }
 import ./state { State }
 
@@ -10,13 +10,17 @@ pub data SignedNote { author: Text, text: Text }
 
 pub data ShownResolution { at: Moment, engineer: Text, reason: Text? }
 
+// `informant` is who "someone else" was, which only an engineer is shown.
+pub data ShownRecording { engineer: Text, source: Source, informant: Text? }
+
 pub data ShownReport {
   key id: Text,
   finding: Finding,
   inspected_at: Moment,
   filed_at: Moment,
   too_early: TooEarly?,
-  note: SignedNote?,  // none if it's another owner's
+  recording: ShownRecording?,  // none if it's an owner's own
+  note: SignedNote?,           // none if this person may not read it
   resolution: ShownResolution?,
 }
 
@@ -35,6 +39,7 @@ pub fn of_dam(
     inspected_at: report.inspected_at,
     filed_at: report.filed_at,
     too_early: report.too_early(storm.ended_at, concerns),
+    recording: recording_of(db, user, id, report),
     note: access.private_text(user, db.notes.get(id))
       .map(text => SignedNote { author: account.name_of(db, report.reporter_id), text }),
     resolution: report.resolution.map(resolution => ShownResolution {
@@ -45,4 +50,15 @@ pub fn of_dam(
   })
 
   shown.reversed()
+}
+
+pub fn recording_of(db: State, user: User, id: Str, report: Report) -> ShownRecording? {
+  // A recorded answer never passes as the owner's own.
+  claim result?.source == report.source
+
+  ShownRecording {
+    engineer: account.name_of(db, report.reporter_id),
+    source: try report.source,
+    informant: access.private_text(user, db.informants.get(id)),
+  }
 }

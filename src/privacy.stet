@@ -1,6 +1,7 @@
-// Proves that no reply to an owner depends on another owner's notes, or on why their concerns were
-// resolved. Nothing calls this code. It covers each export that takes a `User` and the State, so
-// add any new one. It says nothing of mail, of timing, or of what an engineer passes on.
+// Proves that no reply to an owner depends on another owner's notes, on why their concerns were
+// resolved, or on the notes, reasons and names that are kept for the engineers. Nothing calls this
+// code. It covers each export that takes a `User` and the State, so add any new one. It says
+// nothing of mail, of timing, or of what an engineer passes on.
 import server/backend { Tx, User }
 import server/private_rows { Private }
 import ./access
@@ -10,20 +11,30 @@ import ./history
 import ./lookups
 import ./model/report { Finding }
 import ./model/storm { Storm }
-import ./state { State }
+import ./state { State, engineers_only }
 
-// Whether the user is an owner, and these differ only in other people's notes and reasons.
+// Whether the user is an owner, and these differ only in other people's private rows.
 spec fn differ_in_secrets(one: State, other: State, user: User) -> Bool {
   user.role == 0
-    and identical(one, State { ..other, notes: one.notes, reasons: one.reasons })
+    and identical(one, State {
+      ..other,
+      notes: one.notes,
+      reasons: one.reasons,
+      informants: one.informants,
+    })
     and every id: Text {
       is_same_or_hidden(one.notes.row(id), other.notes.row(id), user.id)
         and is_same_or_hidden(one.reasons.row(id), other.reasons.row(id), user.id)
+        and is_same_or_hidden(one.informants.row(id), other.informants.row(id), user.id)
     }
 }
 
 spec fn is_same_or_hidden(one: Private<Text>?, other: Private<Text>?, user_id: Text) -> Bool {
-  identical(one, other) or (one?.owner != user_id and other?.owner != user_id)
+  identical(one, other) or (is_hidden(one, user_id) and is_hidden(other, user_id))
+}
+
+spec fn is_hidden(row: Private<Text>?, user_id: Text) -> Bool {
+  row?.owner != user_id or row?.owner == engineers_only
 }
 
 // ## The exports

@@ -13,6 +13,7 @@ import ./importing
 import ./letters
 import ./overview
 import ./people
+import ./recording
 import ./reset
 import ./state { database }
 import ./storms
@@ -40,6 +41,7 @@ pub fn add(edit router: backend.Router) {
   importing.add_routes(edit router)
   overview.add_routes(edit router)
   people.add_routes(edit router)
+  recording.add_routes(edit router)
   reset.add_routes(edit router)
   storms.add_routes(edit router)
   backend.add_sign_out(edit router, database)

@@ -1,7 +1,7 @@
 // The tests that `State.rules` and `State.invariants` put to every change, which name each one.
 import ./model/report { Report }
 import ./model/river
-import ./state { State }
+import ./state { State, engineers_only }
 
 pub fn leaves_others_names(before: State, after: State, user_id: Str) -> Bool {
   after.names.all_changes(before.names, (member_id, _, _) => member_id == user_id)
@@ -14,27 +14,42 @@ pub fn leaves_office_work(before: State, after: State) -> Bool {
     and after.phone_calls.all_changes(before.phone_calls, (_, _, _) => false)
     and after.reasons.all_changes(before.reasons, (_, _, _) => false)
     and after.reports.all_new_values(before.reports, report => report.resolution, it => it is none)
+    and after.reports.all_new_values(before.reports, report => report.source, it => it is none)
+    and after.informants.all_changes(before.informants, (_, _, _) => false)
 }
 
 // ## Reports
 
+// So an engineer can't leave out the source, and have her entry pass as the owner's.
 pub fn reports_are_own(before: State, after: State, user_id: Str) -> Bool {
   after.reports.all_new_values(
     before.reports,
-    report => (report.reporter_id, report.dam_id),
-    ((by, dam_id)) => by == user_id and before.dams.get(dam_id)?.owner_id == user_id,
+    report => (report.reporter_id, report.dam_id, report.source),
+    ((by, dam_id, source)) => {
+      dam = before.dams.get(dam_id) else return false
+      by == user_id and (source is not none or dam.owner_id == user_id)
+    },
   )
 }
 
+// A private row's owner decides who can read it.
 pub fn notes_are_own(before: State, after: State, user_id: Str) -> Bool {
-  after.notes.all_new_values(before.notes, note => note.owner, owner => owner == user_id)
+  after.notes.all_changes(before.notes, (id, _, note) => {
+    is_recorded = after.reports.get(id)?.source is not none
+    note is none or note?.owner == if is_recorded { engineers_only } else { user_id }
+  })
 }
 
-// Its owner decides who can read it.
 pub fn reasons_are_reporters(before: State, after: State) -> Bool {
   after.reasons.all_changes(before.reasons, (id, _, reason) => {
-    reason is none or reason?.owner == after.reports.get(id)?.reporter_id
+    owner = reason?.owner else return true
+    report = after.reports.get(id) else return false
+    owner == if report.source is none { report.reporter_id } else { engineers_only }
   })
+}
+
+pub fn informants_are_hidden(before: State, after: State) -> Bool {
+  after.informants.all_new_values(before.informants, it => it.owner, id => id == engineers_only)
 }
 
 pub fn reports_are_timely(before: State, after: State, now: Moment) -> Bool {
@@ -52,6 +67,7 @@ pub fn reports_are_timely(before: State, after: State, now: Moment) -> Bool {
 pub fn reports_stand(before: State, after: State) -> Bool {
   after.notes.all_old_rows(before.notes, _ => false)
     and after.reasons.all_old_rows(before.reasons, _ => false)
+    and after.informants.all_old_rows(before.informants, _ => false)
     and after.reports.all_changes(before.reports, (_, old_report, new_report) => {
       earlier = old_report else return true
       earlier.is_open_concern()

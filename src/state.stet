@@ -59,6 +59,10 @@ pub data Closing {
   counties: List<County> = [],  // those that had a dam
 }
 
+// Stands in for the owner of a private row that only the engineers may read. The engineer who wrote
+// it won't do, since she may be an owner one day.
+pub const engineers_only = "engineers"
+
 pub type State {
   // By user id. Show these to others, and not email addresses.
   pub names: store.Table<Text, UserName> = store.Table(),
@@ -70,10 +74,11 @@ pub type State {
   // By storm id, dam id and the call's own id.
   pub phone_calls: store.Table<(Text, Text, Text), PhoneCall> = store.Table(),
 
-  // What the owner wrote, and why an engineer resolved their concern. Both are by report id, and
-  // belong to whoever made the report.
+  // A report's note, why an engineer resolved it, and who "someone else" was. Each is by report id,
+  // and belongs to the owner who made the report, or to `engineers_only` if it was recorded.
   pub notes: store.Table<Text, Private<Text>> = store.Table(),
   pub reasons: store.Table<Text, Private<Text>> = store.Table(),
+  pub informants: store.Table<Text, Private<Text>> = store.Table(),
 }
 
 pub State is store.Tables
@@ -113,6 +118,7 @@ pub State is saved_state.Stored {
       phone_calls: _,
       notes: _,
       reasons: _,
+      informants: _,
     } = after
 
     is_engineer = roles.is_engineer(tx.role)
@@ -128,22 +134,28 @@ pub State is saved_state.Stored {
     proved require kept_office
 
     kept_own_dams = tx.keeps_rule(
-      "owners report only for their own dams",
+      "a report is in its sender's name, and is for their own dam unless it's recorded",
       rules.reports_are_own(before, after, tx.user_id),
     )
     proved require kept_own_dams
 
     kept_own_notes = tx.keeps_rule(
-      "a note belongs to whoever wrote it",
+      "a note belongs to the owner who wrote it, or to the engineers if it's recorded",
       rules.notes_are_own(before, after, tx.user_id),
     )
     proved require kept_own_notes
 
     kept_own_reasons = tx.keeps_rule(
-      "why a concern was resolved belongs to whoever reported it",
+      "a reason belongs to the owner who made the report, or to the engineers if it's recorded",
       rules.reasons_are_reporters(before, after),
     )
     proved require kept_own_reasons
+
+    kept_informants = tx.keeps_rule(
+      "who someone else was belongs to the engineers",
+      rules.informants_are_hidden(before, after),
+    )
+    proved require kept_informants
 
     kept_timely = tx.keeps_rule(
       "an inspection is in the past, and an all clear is from after the storm",

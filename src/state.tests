@@ -10,8 +10,8 @@ fn dam_named(name: dam.DamName, next_id: Text? = none) -> Dam {
 
 fn storm_ending(end: Int) -> Storm { Storm("March", hour(end), []) }
 
-// Ann owns three dams, and has reported a concern after a storm that ended at
-// six.
+// Ann owns three dams, and has reported a concern after a storm that ended at six. Eve has recorded
+// an all clear.
 fn sample_state() -> State {
   var sample = State {}
   sample.dams.insert("upper", dam_named("Upper", next_id: "lower"))
@@ -23,7 +23,13 @@ fn sample_state() -> State {
   sample.closings.insert("january", Closing { at: hour(2), lines: [] })
   sample.reports.insert("seep", found(:concern, 7))
   sample.notes.insert("seep", Private("ann", "It's seeping."))
+  sample.reports.insert("phoned", recorded(:all_clear))
+  sample.informants.insert("tip", Private(engineers_only, "A hiker"))
   sample
+}
+
+fn recorded(finding: report.Finding) -> Report {
+  Report { ..found(finding, 8), reporter_id: "eve", source: :owner }
 }
 
 // Returns whether the rules let `user_id` make this edit at noon.
@@ -75,6 +81,28 @@ test "owners report only for their own dams, and in their own name" {
   forged = Report { ..found(:all_clear, 8), reporter_id: "bo" }
   expect not is_allowed(each("ann", "bo"), each(0, engineer), db => db.reports.put("new", forged))
   expect not is_allowed("bo", db => db.reports.put("new", found(:all_clear, 8)))
+}
+
+test "only an engineer records an answer, in her own name, and never as the owner's own" {
+  (role, answer) = (each(0, engineer), recorded(:all_clear))
+  expect is_allowed("eve", role, db => db.reports.put("new", answer)) == (role == engineer)
+  expect not is_allowed("ann", role, db => db.reports.put("new", answer))
+  expect not is_allowed("ann", db => db.reports.put("new", Report { ..answer, reporter_id: "ann" }))
+  for forged in [Report { ..answer, source: none }, Report { ..answer, dam_id: "gone" }] {
+    expect not is_allowed("eve", role, db => db.reports.put("new", forged))
+  }
+
+  expect not is_allowed("eve", role, db => db.reports.put("phoned", found(:all_clear, 8)))
+}
+
+test "a recorded answer's note, reason and informant belong to the engineers" {
+  owner_id: Text = each("ann", "eve", engineers_only)
+  (row, is_hidden) = (Private(owner_id, Text("Words.")), owner_id == engineers_only)
+  expect is_allowed("eve", engineer, db => db.notes.put("phoned", row)) == is_hidden
+  expect is_allowed("eve", engineer, db => db.reasons.put("phoned", row)) == is_hidden
+  expect is_allowed("eve", engineer, db => db.informants.put("phoned", row)) == is_hidden
+  expect not is_allowed("ann", db => db.informants.put("phoned", row))
+  expect not is_allowed("eve", engineer, db => db.informants.put("tip", Private(owner_id, "Di")))
 }
 
 test "an inspection is in the past, and an all clear is from after the storm" {

@@ -10,7 +10,7 @@ import ./valley { Valley }
 
 with scenarios
 
-fn answer_at(valley: Valley, name: Str) -> Answer? {
+pub fn answer_at(valley: Valley, name: Str) -> Answer? {
   board = valley.eve.send(Server.boards.board(valley.storm_id))
   board.dams.first_where(dam => dam.name == name)?.answer
 }

@@ -17,6 +17,7 @@ import ./model/dam { Inches }
 import ./model/report { Finding }
 import ./model/storm { Rainfall }
 import ./people { invited }
+import ./recording { NamedSource }
 import ./storms { CountyRain }
 
 // Eve is an engineer, and the others are owners.
@@ -49,6 +50,13 @@ pub fn Valley.up_and_low() -> Valley {
   ((ann, ann_id), (bo, bo_id), (cy, _)) = (invited("ann"), invited("bo"), invited("cy"))
   _ = add(eve, "Up", "X", 2, ann_id, next_id: add(eve, "Low", "Y", 2, bo_id))
   Valley { eve, ann, bo, cy }
+}
+
+// The same, with Pond (X 2, nobody), which stands alone.
+pub fn Valley.with_pond() -> Valley {
+  valley = Valley.up_and_low()
+  _ = add(valley.eve, "Pond", "X", 2, none)
+  valley
 }
 
 // Returns the smaller valley, in the roll call of a storm that left 3 inches in X.
@@ -131,4 +139,16 @@ pub fn Valley.report(
   note: Str = "I looked.",
 ) -> ExportCall<()> {
   Server.checks.send_report(@storm_id, @dam_id(name), finding, :earlier(at(time)), note: note)
+}
+
+// The same for an answer that an engineer records.
+pub fn Valley.record(
+  self,
+  name: Str,
+  finding: Finding,
+  time: Str,
+  source: NamedSource = :owner,
+  note: Str = "I looked.",
+) -> ExportCall<()> {
+  Server.recording.record(@storm_id, @dam_id(name), finding, at(time), source, note: note)
 }

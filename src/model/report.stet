@@ -1,19 +1,24 @@
-// What an owner found at a dam, and what their reports add up to.
+// What was found at a dam, and what its reports add up to.
 
 pub type Finding = all_clear | concern | unreachable
 
+// Whose word an engineer recorded.
+pub type Source = owner | state_inspection | someone_else
+
 pub data Resolution { engineer_id: Text, at: Moment }
 
-// A report's note is kept apart from it, so that nothing that's worked out here can give one away.
+// A report's note is kept apart from it, and so is who "someone else" was, so that nothing that's
+// worked out here can give one away.
 pub data Report {
   storm_id: Text,
   dam_id: Text,
-  reporter_id: Text,
+  reporter_id: Text,  // the owner who sent it, or the engineer who recorded it
   finding: Finding,
   inspected_at: Moment,  // when they looked, or tried to get there
   filed_at: Moment,
   resolution: Resolution? = none,  // only for a concern
-}
+  source: Source? = none,          // none if it's the owner's own
+} where source != :someone_else or finding == :concern
 
 pub fn Report.is_open_concern(self) -> Bool { @finding == :concern and @resolution is none }
 
@@ -45,6 +50,15 @@ pub fn answer_from(reports: [Report], ended_at: Moment) -> Answer {
   claim if result == :all_clear {
     any report in reports {
       report.finding == :all_clear and report.inspected_at >= ended_at
+    }
+  }
+
+  // No dam is cleared by the word of someone else.
+  claim if result == :all_clear {
+    any report in reports {
+      report.finding == :all_clear
+        and report.inspected_at >= ended_at
+        and report.source != :someone_else
     }
   }
 

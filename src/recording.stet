@@ -1,0 +1,100 @@
+// Answers that an engineer records, from what she's told or what the state saw.
+import calls
+import server/backend { Staff, Tx }
+import server/private_rows { Private }
+import ./access
+import ./checks { Note }
+import ./meaning
+import ./model/report { Finding, Report, Source }
+import ./model/storm { Storm }
+import ./state { State, engineers_only }
+
+pub type Informant = Text
+  where not it.is_blank() and it.char_count() <= 100, "Say who it was, in up to 100 characters."
+
+// A `Source`, with the name that's saved apart from the report.
+pub type NamedSource = owner | state_inspection | someone_else(Informant)
+
+table without_name(source: NamedSource) -> Source {
+  :owner            => :owner
+  :state_inspection => :state_inspection
+  :someone_else(_)  => :someone_else
+}
+
+// The storm needn't involve the dam.
+export mutation record(
+  staff: Staff,
+  edit db: State,
+  edit tx: Tx,
+  storm_id: Text,
+  dam_id: Text,
+  finding: Finding,
+  seen_at: Moment,
+  source: NamedSource,
+  note: Note = "",
+) {
+  claim succeeds
+    == (meaning.open_storm(old db, storm_id) is not none
+      and (old db).dams.row(dam_id) is not none
+      and (finding == :concern or source is :owner | :state_inspection)
+      and seen_at <= old tx.now
+      and (finding != :concern or not note.is_blank())
+      and (finding != :all_clear or meaning.could_clear(old db, storm_id, dam_id, seen_at)))
+
+  // What's saved is what she entered, in her name.
+  claim if succeeds {
+    any id: Text {
+      (old db).reports.row(id) is none
+        and db.reports.row(id) is some(saved)
+        and (saved.storm_id, saved.dam_id, saved.reporter_id) == (storm_id, dam_id, staff.id)
+        and (saved.finding, saved.inspected_at, saved.filed_at) == (finding, seen_at, old tx.now)
+        and saved.resolution is none
+        and match source {
+          :owner => saved.source == :owner
+          :state_inspection => saved.source == :state_inspection
+          :someone_else(_) => saved.source == :someone_else
+        }
+    }
+  }
+
+  storm = access.open_storm(db, staff, storm_id)
+  _ = access.any_dam(db, staff, dam_id)
+  if source is :someone_else(_) and finding != :concern {
+    fail calls.invalid(
+      "“Someone else” can only raise a concern. It takes the owner or a state inspection to say that a dam is clear, or can't be reached.",
+      field: "source",
+    )
+  }
+
+  report = Report {
+    storm_id,
+    dam_id,
+    reporter_id: staff.id,
+    finding,
+    inspected_at: seen_at,
+    filed_at: tx.now,
+    source: without_name(source),
+  }
+
+  check_time(report, storm, access.all_concerns_at(db, staff, dam_id))
+  if finding == :concern and note.is_blank() {
+    fail calls.invalid("Say what was seen. A concern needs a note.", field: "note")
+  }
+
+  id = tx.new_id()
+  db.reports.insert(id, report)
+  db.notes.insert(id, Private(engineers_only, Text(note)))
+  if source is :someone_else(name) {
+    db.informants.insert(id, Private(engineers_only, Text(name)))
+  }
+}
+
+fn check_time(report: Report, storm: Storm, concerns: [Report]) {
+  if report.inspected_at > report.filed_at {
+    fail calls.invalid("That's in the future.", field: "seen_at")
+  }
+
+  if report.too_early(storm.ended_at, concerns) is some(reason) {
+    fail calls.invalid(checks.refusal(reason), field: "seen_at")
+  }
+}

@@ -1,0 +1,167 @@
+// An engineer records answers for Up, Low and Pond. The storm ended at six, and it's now noon.
+import test_tabs
+import server/scenarios { anonymous }
+import ./account { signed_in }
+import ./boards { call_list, counts, open_board }
+import ./checks { check_at }
+import ./closing { close_now, closing_as_seen, resolve_all }
+import ./follow_up
+import ./history { ShownRecording, ShownReport }
+import ./main { play }
+import ./notices { mail_to, once_mail_has_gone }
+import ./people
+import ./two_storms { answer_at }
+import ./valley { Valley, at }
+
+with scenarios, test_tabs
+
+pub fn noon_after_rain() -> Valley { Valley.with_pond().after_rain(3) }
+
+// As an engineer sees them, with the newest first.
+pub fn reports_at(valley: Valley, name: Str) -> List<ShownReport> {
+  valley.eve.send(Server.follow_up.record(valley.storm_id, valley.dam_id(name))).reports
+}
+
+pub fn concerns_above(valley: Valley, name: Str) -> List<Text> {
+  board = valley.eve.send(Server.boards.board(valley.storm_id))
+  board.dams.first_where(dam => dam.name == name)?.concerns_above else panic("it isn't shown")
+}
+
+test "a recorded all clear counts from the storm's end, even at a dam with no owner" {
+  play(() => {
+    valley = noon_after_rain()
+    expect valley.eve.send(valley.record("Up", :all_clear, "05:59")) fails e
+      and e.message.starts_with("That's before the storm ended")
+    valley.eve.send(valley.record("Up", :all_clear, "06:00"))
+    valley.eve.send(valley.record("Pond", :all_clear, "09:00", source: :state_inspection))
+    tab = open_board(valley)
+    expect call_list(tab) == "Low" and counts(tab) == "1 0 0 2 0"
+
+    [shown] = check_at(valley.ann, "Up").reports else panic("it isn't listed once")
+    expect shown.finding == :all_clear and shown.inspected_at == at("06:00") and shown.note is none
+    expect shown.recording == ShownRecording { engineer: "eve", source: :owner, informant: none }
+    expect reports_at(valley, "Up")[0].note?.text == "I looked."
+
+    valley.correct_storm(storm => { storm.ended_at = at("07:00") })
+    expect call_list(open_board(valley)) == "Up, Low" and answer_at(valley, "Pond") == :all_clear
+  })
+}
+
+test "an answer that breaks a rule is refused, saves nothing and mails nobody" {
+  play(() => {
+    (valley, since) = (noon_after_rain(), once_mail_has_gone())
+    sheriff = NamedSource.someone_else("County sheriff")
+    for (call, why) in [
+      (valley.record("Up", :all_clear, "09:00", source: sheriff), "can only raise a concern"),
+      (valley.record("Up", :unreachable, "09:00", source: sheriff), "can only raise a concern"),
+      (valley.record("Up", :concern, "09:00", note: " "), "A concern needs a note."),
+      (valley.record("Up", :all_clear, "12:30"), "That's in the future."),
+      (valley.record("Up", :concern, "12:30"), "That's in the future."),
+      (
+        Server.recording.record(valley.storm_id, "gone", :unreachable, at("09:00"), :owner),
+        "isn't on the list",
+      ),
+    ] {
+      expect valley.eve.send(call) fails e and e.message.contains(why)
+    }
+
+    sound = valley.record("Up", :all_clear, "09:00")
+    expect valley.ann.send(sound) fails e and e.kind is :forbidden
+    expect anonymous().send(sound) fails e and e.kind is :signed_out
+    close_now(valley)
+    expect valley.eve.send(sound) fails e and e.message == "This roll call has been closed."
+    expect reports_at(valley, "Up").is_empty()
+    for name in ["ann", "bo", "eve", "admin"] { expect mail_to(name, since).is_empty() }
+  })
+}
+
+test "the server needs a time, and a name of 1 to 100 characters for someone else" {
+  play(() => {
+    valley = noon_after_rain()
+    start = `{"storm_id":"`
+      + valley.storm_id
+      + `","dam_id":"`
+      + valley.dam_id("Up")
+      + `","finding":"concern","note":"A slide.",`
+    for (rest, is_accepted) in [
+      (`"source":"owner"}`, false),
+      (named(""), false),
+      (named(" \u{a0}"), false),
+      (named("é".repeat(101)), false),
+      (named("é".repeat(100)), true),
+    ] {
+      status = valley.eve.post("/_calls/recording/record", start + rest).status()
+      expect status == if is_accepted { 200 } else { 400 }
+    }
+
+    expect reports_at(valley, "Up").size == 1
+  })
+}
+
+fn named(name: Str) -> Text {
+  `"seen_at":"2027-03-01T09:00:00Z","source":{"someone_else":"` + name + `"}}`
+}
+
+test "the answer is what was seen latest, whoever sent it and whenever" {
+  play(() => {
+    valley = noon_after_rain()
+    valley.ann.send(valley.report("Up", :all_clear, time: "10:00"))
+    valley.eve.send(valley.record("Up", :unreachable, "07:00"))
+    expect reports_at(valley, "Up").size == 2 and answer_at(valley, "Up") == :all_clear
+    valley.eve.send(valley.record("Up", :unreachable, "10:00"))
+    expect answer_at(valley, "Up") == :unreachable
+    valley.ann.send(valley.report("Up", :all_clear, time: "09:00"))
+    expect answer_at(valley, "Up") == :unreachable
+    valley.ann.send(valley.report("Up", :all_clear, time: "11:00"))
+    expect answer_at(valley, "Up") == :all_clear
+    valley.ann.send(valley.report("Up", :unreachable, time: "08:00"))
+    expect answer_at(valley, "Up") == :all_clear
+  })
+}
+
+test "another engineer's answer stops a closing, and a closed roll call says who recorded it" {
+  play(() => {
+    valley = noon_after_rain()
+    valley.eve.send(Server.people.set_disabled(people.id_of(valley.eve, "ann"), true))
+    (stale, since) = (closing_as_seen(valley), once_mail_has_gone())
+    signed_in("admin").send(valley.record("Up", :all_clear, "09:00"))
+    expect mail_to("ann", since).is_empty()
+    expect valley.eve.send(stale) fails e and e.code == "changed_elsewhere"
+    close_now(valley)
+    expect answer_at(valley, "Up") == :all_clear
+    expect reports_at(valley, "Up")[0].recording
+      == ShownRecording { engineer: "Admin", source: :owner, informant: none }
+  })
+}
+
+test "a recorded all clear is for one roll call, but a recorded concern flags dams in both" {
+  play(() => {
+    first = noon_after_rain()
+    second = first.after_rain(3, ended_at: at("06:30"))
+    first.eve.send(first.record("Low", :all_clear, "09:00"))
+    expect call_list(open_board(first)) == "Up, Pond"
+    expect call_list(open_board(second)) == "Up, Low, Pond"
+    first.eve.send(first.record("Up", :concern, "09:00"))
+    expect concerns_above(first, "Low") == ["Up"] and concerns_above(second, "Low") == ["Up"]
+    expect second.eve.send(second.record("Up", :all_clear, "08:59")) fails e
+      and e.message.starts_with("That's before the concern was seen")
+  })
+}
+
+test "an engineer who becomes an owner can't read what she recorded, even at her own dam" {
+  play(() => {
+    valley = noon_after_rain()
+    eve_id = people.id_of(valley.eve, "eve")
+    valley.change_dam("Up", dam => { dam.owner_id = eve_id })
+    valley.eve.send(valley.record("Up", :concern, "08:00", source: :someone_else("A hiker")))
+    resolve_all(valley)
+    before = check_at(valley.eve, "Up").reports[0]
+    expect before.recording?.informant == "A hiker" and before.resolution?.reason == "Mended."
+
+    signed_in("admin").send(Server.people.set_role(eve_id, :owner))
+    after = check_at(signed_in("eve"), "Up").reports[0]
+    expect after.recording
+      == ShownRecording { engineer: "eve", source: :someone_else, informant: none }
+    expect after.note is none and after.resolution is some(resolution) and resolution.reason is none
+  })
+}
