@@ -5,15 +5,17 @@ import server/backend { Tx }
 import ./letters { Letter }
 import ./lookups
 import ./meaning
+import ./model/report { Finding, Report }
 import ./model/river
 import ./roles
 import ./state { State }
 
 // No mail has a note in it, since mail is forwarded and left on screens.
-table Kind | subject: Str                             | request: Str {
-  asked    | "Please check your dam"                  | "Once it's safe, inspect each of these and tell us what you found. Only an inspection made after the storm ended can count as all clear."
-  flagged  | "There's a concern upstream of your dam" | "More water may be coming, even if you've reported all clear."
-  concern  | "An owner has reported a concern"        | "Every dam downstream of it has been flagged."
+table Kind         | subject: Str                             | request: Str {
+  asked            | "Please check your dam"                  | "Once it's safe, inspect each of these and tell us what you found. Only an inspection made after the storm ended can count as all clear."
+  flagged          | "There's a concern upstream of your dam" | "More water may be coming, even if you've reported all clear."
+  concern          | "An owner has reported a concern"        | "Every dam downstream of it has been flagged."
+  recorded_concern | "An engineer has recorded a concern"     | "Every dam downstream of it has been flagged."
 }
 
 // `cause_id` is a storm's or a concern's.
@@ -23,6 +25,7 @@ data Notice { member_id: Text, kind: Kind, cause_id: Text, dam_id: Text }
 pub fn send_new(before: State, after: State, edit tx: Tx) {
   dam_ids = touched_dams(before, after)
   if dam_ids.is_empty() { return }
+  send_receipts(before, after, edit tx)
   engineer_ids = tx.members.list().items.filter(it => roles.is_engineer(it.role)).map(it => it.id)
   already_sent = standing(before, dam_ids, engineer_ids)
   var lists = Map<(Text, Kind), Text>()
@@ -38,6 +41,37 @@ pub fn send_new(before: State, after: State, edit tx: Tx) {
       text: "{list}\n{kind.request}",
     })
   }
+}
+
+// Tells an owner what was recorded for their dam, so that they can catch a mistake. That isn't a
+// notice that stands, or the dam's next owner would be sent it too.
+fn send_receipts(before: State, after: State, edit tx: Tx) {
+  var recorded = List<Report>()
+  _ = after.reports.all_changes(before.reports, (_, earlier, report) => {
+    if earlier is none and report is some(added) and added.source is not none {
+      recorded.push(added)
+    }
+
+    true
+  })
+
+  for report in recorded {
+    dam = after.dams.get(report.dam_id) else continue
+    member_id = dam.owner_id else continue
+    storm = after.storms.get(report.storm_id) else continue
+    line = "An engineer recorded {in_words(report.finding)} for {dam.name}, after {storm.name}."
+    letters.send(edit tx, Letter {
+      member_id,
+      subject: "An answer was recorded for your dam",
+      text: "- {line}\n\nIf that's a mistake, phone the engineer.",
+    })
+  }
+}
+
+table in_words(finding: Finding) -> Str {
+  :all_clear   => "an all clear"
+  :concern     => "a concern"
+  :unreachable => "“unable to reach”"
 }
 
 // Returns the dams for which this change could bring a request.
@@ -84,16 +118,17 @@ fn add_warnings(edit notices: Map<Notice, Text>, db: State, engineer_ids: [Text]
 
     spec earlier = notices
     source = dams.get(concern.dam_id) else continue
+    kind: Kind = if concern.source is none { :concern } else { :recorded_concern }
     for done, member_id in engineer_ids {
       invariant every other: Notice {
         is_done = other.cause_id == cause_id
-          and other.kind == :concern
+          and other.kind == kind
           and any i in 0..done { engineer_ids[i] == other.member_id }
         notices.has(other)
           == (earlier.has(other) or (is_warning(db, engineer_ids, other) and is_done))
       }
 
-      notice = Notice { member_id, kind: :concern, cause_id, dam_id: concern.dam_id }
+      notice = Notice { member_id, kind, cause_id, dam_id: concern.dam_id }
       notices[notice] = "There's a concern at {source.name}, in {source.county}."
     }
 
@@ -102,7 +137,7 @@ fn add_warnings(edit notices: Map<Notice, Text>, db: State, engineer_ids: [Text]
     for done, dam_id in below {
       invariant every other: Notice {
         is_done = other.cause_id == cause_id
-          and (other.kind == :concern or any i in 0..done { below[i] == other.dam_id })
+          and (other.kind == kind or any i in 0..done { below[i] == other.dam_id })
         notices.has(other)
           == (earlier.has(other) or (is_warning(db, engineer_ids, other) and is_done))
       }
@@ -157,7 +192,8 @@ spec fn is_request(db: State, dam_ids: [Text], notice: Notice) -> Bool {
     and meaning.standing(db, notice.cause_id, storm, notice.dam_id) == :silent
 }
 
-// Each engineer is warned of an open concern, and so is the owner of each dam below it.
+// Each engineer is warned of an open concern, and so is the owner of each dam below it. It's only
+// called an owner's if it is one.
 spec fn is_warning(db: State, engineer_ids: [Text], notice: Notice) -> Bool {
   report = db.reports.row(notice.cause_id) else return false
   report.finding == :concern
@@ -165,7 +201,9 @@ spec fn is_warning(db: State, engineer_ids: [Text], notice: Notice) -> Bool {
     and db.dams.row(report.dam_id) is not none
     and match notice.kind {
       :asked => false
-      :concern => engineer_ids.has(notice.member_id) and notice.dam_id == report.dam_id
+      :concern | :recorded_concern => engineer_ids.has(notice.member_id)
+        and notice.dam_id == report.dam_id
+        and (notice.kind == :concern) == (report.source is none)
       :flagged => meaning.owns(db, notice.member_id, notice.dam_id)
         and river.flows_to(db.dams.contents(), report.dam_id, notice.dam_id)
     }

@@ -17,6 +17,16 @@ pub fn mail_to(name: Str, since: Checkpoint) -> List<Text> {
   })
 }
 
+// Returns all of every mail that they've been sent.
+pub fn whole_mail_to(name: Str, since: Checkpoint) -> Text {
+  wait(30s)
+  sent = since.outgoing_calls("MAIL {name}@example.com")
+  List
+    .filled_by(sent.size, i => last_as_reply(sent[..=i]))
+    .map(it => it.header_text + it.body)
+    .join("\n")
+}
+
 pub fn once_mail_has_gone() -> Checkpoint {
   wait(30s)
   checkpoint()
@@ -75,5 +85,40 @@ test "someone whose account is disabled gets no mail" {
     valley.eve.send(Server.people.set_disabled(people.id_of(valley.eve, "bo"), true))
     _ = valley.eve.send(Server.storms.add(march_storm()))
     expect mail_to("bo", since).is_empty()
+  })
+}
+
+test "an owner gets one mail for each recorded answer, and the dam's next owner gets none" {
+  play(() => {
+    (valley, since) = (Valley.with_pond().after_rain(3), once_mail_has_gone())
+    valley.eve.send(valley.record("Pond", :all_clear, "09:00", source: :state_inspection))
+    valley.eve.send(valley.record("Up", :all_clear, "06:00"))
+    valley.eve.send(valley.record("Up", :all_clear, "08:00"))
+    valley.eve.send(valley.record("Up", :unreachable, "07:00"))
+    valley.ann.send(valley.report("Up", :all_clear))
+    cy_id = people.id_of(valley.eve, "cy")
+    valley.change_dam("Up", dam => { dam.owner_id = cy_id })
+    expect mail_to("ann", since) == [
+      "- An engineer recorded an all clear for Up, after March storm.",
+      "- An engineer recorded an all clear for Up, after March storm.",
+      "- An engineer recorded “unable to reach” for Up, after March storm.",
+    ]
+    for name in ["bo", "cy", "eve", "admin"] { expect mail_to(name, since).is_empty() }
+  })
+}
+
+test "the engineers are told that an owner reported a concern only if one did" {
+  play(() => {
+    (valley, since) = (Valley.up_and_low().after_rain(3), once_mail_has_gone())
+    is_recorded = each(false, true)
+    if is_recorded {
+      valley.eve.send(valley.record("Up", :concern, "08:00"))
+    } else {
+      valley.ann.send(valley.report("Up", :concern))
+    }
+
+    mail = whole_mail_to("admin", since)
+    expect mail.contains("An engineer has recorded a concern") == is_recorded
+    expect mail.contains("An owner has reported a concern") != is_recorded
   })
 }

@@ -8,7 +8,7 @@ import ./closing { close_now, closing_as_seen, resolve_all }
 import ./follow_up
 import ./history { ShownRecording, ShownReport }
 import ./main { play }
-import ./notices { mail_to, once_mail_has_gone }
+import ./notices { mail_to, once_mail_has_gone, whole_mail_to }
 import ./people
 import ./two_storms { answer_at }
 import ./valley { Valley, at }
@@ -29,13 +29,15 @@ pub fn concerns_above(valley: Valley, name: Str) -> List<Text> {
 
 test "a recorded all clear counts from the storm's end, even at a dam with no owner" {
   play(() => {
-    valley = noon_after_rain()
+    (valley, since) = (noon_after_rain(), once_mail_has_gone())
     expect valley.eve.send(valley.record("Up", :all_clear, "05:59")) fails e
       and e.message.starts_with("That's before the storm ended")
     valley.eve.send(valley.record("Up", :all_clear, "06:00"))
     valley.eve.send(valley.record("Pond", :all_clear, "09:00", source: :state_inspection))
     tab = open_board(valley)
     expect call_list(tab) == "Low" and counts(tab) == "1 0 0 2 0"
+    expect mail_to("ann", since)
+      == ["- An engineer recorded an all clear for Up, after March storm."]
 
     [shown] = check_at(valley.ann, "Up").reports else panic("it isn't listed once")
     expect shown.finding == :all_clear and shown.inspected_at == at("06:00") and shown.note is none
@@ -44,6 +46,38 @@ test "a recorded all clear counts from the storm's end, even at a dam with no ow
 
     valley.correct_storm(storm => { storm.ended_at = at("07:00") })
     expect call_list(open_board(valley)) == "Up, Low" and answer_at(valley, "Pond") == :all_clear
+  })
+}
+
+test "someone else's concern at a dam that wasn't asked warns everyone, and keeps its secrets" {
+  play(() => {
+    valley = Valley.with_pond().after_rain(3, in_x: 1)
+    valley.bo.send(valley.report("Low", :all_clear))
+    (since, sheriff) = (once_mail_has_gone(), NamedSource.someone_else("County sheriff"))
+    valley.eve.send(
+      valley.record("Up", :concern, "08:00", source: sheriff, note: "Water over the crest")
+    )
+    expect concerns_above(valley, "Low") == ["Up"]
+    expect mail_to("bo", since) == ["- Low is below the concern at Up."]
+    expect mail_to("ann", since) == ["- An engineer recorded a concern for Up, after March storm."]
+    for name in ["eve", "admin"] {
+      expect mail_to(name, since) == ["- There's a concern at Up, in X."]
+    }
+
+    expect close_now(valley) fails e and e.message.starts_with("Resolve this storm's concerns")
+    (ann_tab, bo_tab) = (valley.ann.open_tab("/"), valley.bo.open_tab("/"))
+    resolve_all(valley)
+    expect call_list(open_board(valley)) == "Up"
+    ann_tab.reload()
+    bo_id = people.id_of(valley.eve, "bo")
+    valley.change_dam("Up", dam => { dam.owner_id = bo_id })
+    bo_tab.reload()
+
+    for tab in [ann_tab, bo_tab] { expect tab.received_text().contains("someone_else") }
+    for secret in ["Water over", "sheriff", "Mended"] {
+      for tab in [ann_tab, bo_tab] { expect not tab.received_text().contains(secret) }
+      for name in ["ann", "bo", "eve"] { expect not whole_mail_to(name, since).contains(secret) }
+    }
   })
 }
 

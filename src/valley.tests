@@ -59,10 +59,10 @@ pub fn Valley.with_pond() -> Valley {
   valley
 }
 
-// Returns the smaller valley, in the roll call of a storm that left 3 inches in X.
-pub fn Valley.after_rain(self, in_y: Rainfall?, ended_at: Moment = at("06:00")) -> Valley {
+// Returns the smaller valley, in the roll call of a storm that left 3 inches in X by default.
+pub fn Valley.after_rain(self, in_y: Rainfall?, ended_at: Moment = at("06:00"), in_x: Rainfall = 3) -> Valley {
   rainfall: List<CountyRain> = [
-    CountyRain { county: "X", inches: 3 },
+    CountyRain { county: "X", inches: in_x },
     CountyRain { county: "Y", inches: in_y },
   ]
   storm = storms.Details { name: "March storm", ended_at, rainfall }
