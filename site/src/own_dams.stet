@@ -97,7 +97,7 @@ view CheckCard(storm_id: Text, check: Check) {
           aria-label="Report on {check.dam_name}"
           on.click={@is_reporting = true}
         >
-          if check.reports.is_empty() { "Report" } else { "Report again" }
+          if check.reports.any(it => it.recording is none) { "Report again" } else { "Report" }
         </button>
       </div>
     }

@@ -2,3 +2,4 @@
 .reports li { display: grid; gap: .375rem; padding-inline-start: .875rem; border-inline-start: 2px solid var(--border) }
 .reports p { margin: 0 }
 .resolution { padding: .5rem .75rem; background: var(--secondary); border-radius: var(--radius) }
+.sender { overflow-wrap: anywhere }

@@ -1,6 +1,7 @@
 // A dam's reports, as its owner and the engineers see them.
 import locale
-import ../../src/history { ShownReport }
+import ../../src/history { ShownRecording, ShownReport }
+import ../../src/model/report { Source }
 import ./badges { AnswerBadge, as_answer }
 
 pub view ReportList(reports: [ShownReport]) {
@@ -27,12 +28,16 @@ view ReportItem(report: ShownReport) {
       </p>
       none => {}
     }
-    if report.note is some(note) {
-      if not note.text.is_blank() { <p class="note">{note.text}</p> }
-      <small class="muted">"Sent by {note.author}, {locale.date_time(report.filed_at)}"</small>
-    } else {
-      <small class="muted">"Sent by an earlier owner, whose notes are private"</small>
-    }
+    if report.note is some(note) and not note.text.is_blank() { <p class="note">{note.text}</p> }
+    <small class="muted sender">
+      if report.recording is some(recording) {
+        "Recorded by {recording.engineer}, {locale.date_time(report.filed_at)} · {source_of(recording)}"
+      } else if report.note is some(note) {
+        "Sent by {note.author}, {locale.date_time(report.filed_at)}"
+      } else {
+        "Sent by an earlier owner, whose notes are private"
+      }
+    </small>
     if report.resolution is some(resolution) {
       <div class="resolution">
         <small class="muted">
@@ -42,4 +47,15 @@ view ReportItem(report: ShownReport) {
       </div>
     }
   </li>
+}
+
+pub table source_label(source: Source) -> Str {
+  :owner            => "The owner"
+  :state_inspection => "State inspection"
+  :someone_else     => "Someone else"
+}
+
+pub fn source_of(recording: ShownRecording) -> Text {
+  name: Text = if recording.informant is some(informant) { " ({informant})" } else { "" }
+  "Source: {source_label(recording.source)}{name}"
 }

@@ -23,7 +23,7 @@ pub view CallList(board: Board, dams: Map<Text, BoardDam>, on.pick: Text) {
   if not board.unreachable.is_empty() {
     <div class="stack out-of-reach">
       <hgroup>
-        <h2>"Owners couldn't get there"</h2>
+        <h2>"Couldn't be reached"</h2>
         <p>"Nobody has seen these since the storm. They're ranked in the same way."</p>
       </hgroup>
       <RankedDams ranking={board.unreachable} dams={dams} on.pick={on.pick(value)}/>

@@ -5,6 +5,7 @@ import widgets/dialog
 import ../../../src/boards { BoardDam }
 import ../../../src/concerns { Concern }
 import ../badges { AnswerBadge }
+import ../report_list { source_of }
 import ./dam_facts { Contact, FlagMark, is_flagged }
 
 pub view ConcernCard(concern: Concern, storm_id: Text, dams: Map<Text, BoardDam>, on.pick: Text) {
@@ -29,6 +30,9 @@ pub view ConcernCard(concern: Concern, storm_id: Text, dams: Map<Text, BoardDam>
       </button>
     </div>
     <p class="note">{concern.note}</p>
+    if concern.recording is some(recording) {
+      <p class="recorded">"Recorded by {recording.engineer} · {source_of(recording)}"</p>
+    }
     <p class="row byline">
       <Contact dam={dam}/>
       <span class="muted">"Seen {locale.date_time(concern.inspected_at)}"</span>
@@ -62,13 +66,19 @@ view ResolveDialog(concern: Concern, dam_name: Text, on.close) {
     <form key={concern.id} on.submit={await Server.concerns.resolve(concern.id, form)}>
       <h2>"Resolve the concern at {dam_name}?"</h2>
       <p>
-        "It will stop flagging the dams below. The dam isn't all clear until its owner says so."
+        "It will stop flagging the dams below. That doesn't make the dam all clear, which takes another look."
       </p>
       <div>
         <label>
           "What was found or done" <textarea name="reason" rows="3" required autofocus></textarea>
         </label>
-        <small class="muted">"The owner who reported it can read this."</small>
+        <small class="muted">
+          if concern.recording is none {
+            "The owner who reported it can read this."
+          } else {
+            "Only engineers can read this."
+          }
+        </small>
       </div>
       <footer>
         <button type="button" on.click={on.close()}>"Cancel"</button>
