@@ -1,9 +1,11 @@
 // Recorded answers, as the engineers and the owners see them.
-import test_tabs { css }
-import server/scenarios
-import ./boards { open_board }
+import test_tabs { BrowserTab, css, role }
+import server/scenarios { becomes_true, wait }
+import ./boards { call_list, counts, open_board }
+import ./closing { close_now }
 import ./main { play }
-import ./recording { noon_after_rain }
+import ./recording { noon_after_rain, reports_at }
+import ./valley { Valley, at }
 
 with scenarios, test_tabs
 
@@ -51,5 +53,92 @@ test "a concern's card names someone else, whom the dam's owner isn't shown" {
     expect own.texts(css(".sender"))
       == ["Recorded by eve, Mar 1, 2027, 12:00 PM · Source: Someone else"]
     expect own.texts(css(".check button")) == ["Report"]
+  })
+}
+
+const seen_field = "When the dam was seen"
+
+fn fill_in(tab: BrowserTab, finding: Str, time: Str, source: Str) {
+  tab.click(role(:radio, finding))
+  tab.type(seen_field, "2027-03-01T{time}")
+  tab.click(role(:radio, source))
+}
+
+test "an answer is recorded once from a dam's drawer, and the next form starts blank" {
+  play(() => {
+    valley = noon_after_rain()
+    tab = open_board(valley)
+    tab.click(css(".ranked button", text: "Pond"))
+    tab.click("Record an answer for Pond")
+    fill_in(tab, "All clear", "09:00", "State inspection")
+    tab.set_network(each(:ok, :lost_request(1), :lost_reply(1)))
+    tab.click("Record it")
+    wait(45s)
+    expect tab.texts(css(".sender"))
+      == ["Recorded by eve, Mar 1, 2027, 12:00 PM · Source: State inspection"]
+    expect reports_at(valley, "Pond").map(it => it.inspected_at) == [at("09:00")]
+    tab.click("Close")
+    expect call_list(tab) == "Up, Low" and counts(tab) == "2 0 0 1 0"
+
+    tab.click(css(".ranked button", text: "Up"))
+    tab.click("Record an answer for Up")
+    expect tab.value(seen_field) == "" and tab.count(css("input:checked")) == 0
+    for label in ["All clear", "The owner"] { tab.click(role(:radio, label)) }
+    tab.click("Record it")
+    expect tab.count(css(".field-error")) == 1 and reports_at(valley, "Up").is_empty()
+  })
+}
+
+test "she picks a dam that isn't on the board, and each refusal keeps what she typed" {
+  play(() => {
+    valley = Valley.with_pond().after_rain(3, in_x: 1)
+    tab = open_board(valley)
+    tab.click("Record an answer")
+    tab.type("Dam", "u")
+    tab.click(role(:option, "Up (X)"))
+    fill_in(tab, "All clear", "12:30", "Someone else")
+    tab.type("Who was it?", " ")
+    refused(tab, "Say who it was")
+    tab.type("Who was it?", "County sheriff")
+    refused(tab, "“Someone else” can only raise a concern.")
+    tab.click(role(:radio, "Concern"))
+    refused(tab, "That's in the future.")
+    tab.type(seen_field, "2027-03-01T08:00")
+    refused(tab, "A concern needs a note.")
+    tab.type("Note", "Water over the crest")
+    tab.click("Record it")
+
+    expect tab.count(css("dialog")) == 0 and counts(tab) == "1 1 0 0 1"
+    expect tab.texts(css(".concern-card :is(h2, .note, .recorded)")) == [
+      "Concern at Up",
+      "Water over the crest",
+      "Recorded by eve · Source: Someone else (County sheriff)",
+    ]
+    expect tab.is_visible("Seen Mar 1, 2027, 8:00 AM")
+  })
+}
+
+fn refused(tab: BrowserTab, why: Str) {
+  tab.click("Record it")
+  expect tab.count(css(".field-error"), showing: why) == 1
+}
+
+test "what she typed stays if the roll call closes meanwhile, and then she can't record" {
+  play(() => {
+    valley = noon_after_rain()
+    tab = open_board(valley)
+    tab.click(css(".ranked button", text: "Up"))
+    tab.click("Record an answer for Up")
+    fill_in(tab, "Concern", "09:00", "The owner")
+    tab.type("Note", "A slide.")
+    close_now(valley)
+    expect becomes_true(15s, () => tab.count(css(".alert"), showing: "was closed") == 1)
+    tab.click("Record it")
+    expect tab.has_text(css(".form-error"), "This roll call has been closed.")
+    expect tab.value("Note") == "A slide." and tab.value(seen_field) == "2027-03-01T09:00"
+    tab.click("Cancel")
+    expect not tab.screen().contains("Record an answer")
+    tab.click("Close")
+    expect not tab.screen().contains("Record an answer")
   })
 }

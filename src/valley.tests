@@ -60,7 +60,12 @@ pub fn Valley.with_pond() -> Valley {
 }
 
 // Returns the smaller valley, in the roll call of a storm that left 3 inches in X by default.
-pub fn Valley.after_rain(self, in_y: Rainfall?, ended_at: Moment = at("06:00"), in_x: Rainfall = 3) -> Valley {
+pub fn Valley.after_rain(
+  self,
+  in_y: Rainfall?,
+  ended_at: Moment = at("06:00"),
+  in_x: Rainfall = 3,
+) -> Valley {
   rainfall: List<CountyRain> = [
     CountyRain { county: "X", inches: in_x },
     CountyRain { county: "Y", inches: in_y },

@@ -78,7 +78,7 @@ view Picker(label: Str, blank: Str, edit id: Draft<Text?>, options: [Option]) {
   </div>
 }
 
-fn matching_options(options: [Option], typed: Str) -> List<Option> {
+pub fn matching_options(options: [Option], typed: Str) -> List<Option> {
   var found = options.filter(option => text_search.contains(option.label, typed))
   locale.sort_by(edit found, option => option.label)
   found.truncate(most_suggestions)

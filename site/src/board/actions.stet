@@ -1,11 +1,11 @@
-// The buttons that correct, close and reopen a roll call.
+// The buttons that record an answer, and correct, close and reopen a roll call.
 import calls
 import icons { Icon }
 import widgets/dialog
 import ../../../src/boards { Board }
 import ../../../src/closing
 
-pub view Actions(storm_id: Text, board: Board) {
+pub view Actions(storm_id: Text, board: Board, on.record) {
   live decision = calls.deciding_on(board.standings)
   live unseen = board.tally.silent + board.tally.unreachable
 
@@ -42,6 +42,7 @@ pub view Actions(storm_id: Text, board: Board) {
 
   <div class="row">
     if board.closed_at is none {
+      <button on.click={on.record()}><Icon name={icons.clipboard_pen}/>"Record an answer"</button>
       <a class="button" href="/storms/{storm_id}/correct">
         <Icon name={icons.pencil}/>"Correct storm"
       </a>

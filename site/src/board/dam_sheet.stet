@@ -9,7 +9,7 @@ import ../badges { AnswerBadge }
 import ../report_list { ReportList }
 import ./dam_facts { Contact, Warnings, is_flagged, outcome_label, rain_summary }
 
-pub view DamSheet(storm_id: Text, dam: BoardDam, is_open: Bool, on.close) {
+pub view DamSheet(storm_id: Text, dam: BoardDam, is_open: Bool, on.record, on.close) {
   live record = Server.follow_up.record(storm_id, dam.id)
 
   <dialog.Sheet side={:right} aria-label={dam.name} on.close={on.close()}>
@@ -35,6 +35,13 @@ pub view DamSheet(storm_id: Text, dam: BoardDam, is_open: Bool, on.close) {
           <p class="muted">"There's no report for this storm."</p>
         } else {
           <ReportList reports={record.reports}/>
+        }
+        if is_open {
+          <div>
+            <button aria-label="Record an answer for {dam.name}" on.click={on.record()}>
+              <Icon name={icons.clipboard_pen}/>"Record an answer"
+            </button>
+          </div>
         }
         <h3>"Calls to the owner"</h3>
         if is_open { <CallButtons storm_id={storm_id} dam_id={dam.id}/> }

@@ -9,6 +9,7 @@ import ./actions { Actions }
 import ./call_list { CallList }
 import ./concern_card { ConcernCard }
 import ./dam_sheet { DamSheet }
+import ./record_dialog { RecordDialog, Subject }
 import ./river_map { RiverMap }
 import ./summary { Summary }
 import ./tables { DamTable, RainfallTable }
@@ -24,6 +25,7 @@ view BoardScreen(id: Text, edit tab: Tab = :calls) at "/storms/{id}" in Shell {
   live disabled_ids = await Server.people.disabled_ids()
   live dams = dams_by_id(@board, @disabled_ids)
   var picked_id: Text? = none
+  var recording_for: Subject? = none
 
   <title>{@board.name}</title>
   <header>
@@ -34,7 +36,7 @@ view BoardScreen(id: Text, edit tab: Tab = :calls) at "/storms/{id}" in Shell {
         <RelativeTime at={@board.ended_at} is_past={true}/>
       </p>
     </hgroup>
-    <Actions storm_id={id} board={@board}/>
+    <Actions storm_id={id} board={@board} on.record={@recording_for = :any_dam}/>
   </header>
   if @board.closed_at is some(closed_at) {
     <p class="alert">
@@ -64,8 +66,15 @@ view BoardScreen(id: Text, edit tab: Tab = :calls) at "/storms/{id}" in Shell {
       storm_id={id}
       dam={dam}
       is_open={@board.closed_at is none}
+      on.record={@recording_for = :one_dam(dam.id, dam.name)}
       on.close={@picked_id = none}
     />
+  }
+
+  // This is outside the drawer, so that what she has typed stays if the roll call closes or the dam
+  // leaves the board.
+  if @recording_for is some(subject) {
+    <RecordDialog storm_id={id} subject={subject} on.close={@recording_for = none}/>
   }
 }
 
