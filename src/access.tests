@@ -14,7 +14,8 @@ import ./checks
 import ./importing
 import ./closing { closing_as_seen }
 import ./boards
-import ./recording
+import ./follow_up
+import ./recording { reports_at }
 
 // This fails if a user can see or change what's another's, or use what's only for staff. It finds
 // each export by itself.
@@ -101,6 +102,8 @@ fn record_secret(valley: Valley, secret: Str) -> Reply {
   concern = valley.record("Up", :concern, "08:00", source: :someone_else(secret), note: secret)
   valley.eve.send(concern)
   valley.eve.send(Server.concerns.resolve(open_ids(valley)[0], secret))
+  valley.eve.send(valley.record("Low", :all_clear, "08:00", note: secret))
+  valley.eve.send(Server.recording.withdraw(reports_at(valley, "Low")[0].id, secret))
   valley.eve.post_call(concern)
 }
 
@@ -155,6 +158,9 @@ fn report_on_own_dam(admin: TestClient, owner: TestClient, name: Str) {
     Server.checks.send_report(storm_id, next_id, :concern, :just_now, note: "{name}'s note")
   )
   admin.send(Server.recording.record(storm_id, dam_id, :unreachable, storm.ended_at, :owner))
+  admin.send(Server.recording.record(storm_id, dam_id, :all_clear, at("07:00"), :state_inspection))
+  mistake = admin.send(Server.follow_up.record(storm_id, dam_id)).reports[0]
+  admin.send(Server.recording.withdraw(mistake.id, "The wrong dam."))
   hiker = recording.NamedSource.someone_else("A hiker")
   admin.send(Server.recording.record(storm_id, next_id, :concern, at("07:00"), hiker, note: "Mud."))
 }

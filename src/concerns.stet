@@ -67,8 +67,8 @@ spec fn is_placed(db: State, concern: Concern) -> Bool {
     and river.lists_downstream(concern.flagged_ids, db.dams.contents(), concern.dam_id)
 }
 
-// A report never changes, so its id is enough to say what the engineer saw. A newer concern at the
-// same dam has another id, and stays open.
+// What a report says never changes, so its id is enough to say what the engineer saw. A newer
+// concern at the same dam has another id, and stays open.
 export mutation resolve(staff: Staff, edit db: State, edit tx: Tx, id: Text, reason: Reason) {
   var report = db.reports.get(id) else fail calls.not_found("There's no such concern.")
   if not report.is_open_concern() {

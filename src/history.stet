@@ -8,7 +8,8 @@ import ./state { State }
 
 pub data SignedNote { author: Text, text: Text }
 
-pub data ShownResolution { at: Moment, engineer: Text, reason: Text? }
+// An engineer's decision to resolve a concern, or to withdraw an answer.
+pub data ShownDecision { at: Moment, engineer: Text, reason: Text? }
 
 // `informant` is who "someone else" was, which only an engineer is shown.
 pub data ShownRecording { engineer: Text, source: Source, informant: Text? }
@@ -21,7 +22,8 @@ pub data ShownReport {
   too_early: TooEarly?,
   recording: ShownRecording?,  // none if it's an owner's own
   note: SignedNote?,           // none if this person may not read it
-  resolution: ShownResolution?,
+  resolution: ShownDecision?,
+  withdrawal: ShownDecision?,
 }
 
 // Gives the newest first.
@@ -42,14 +44,19 @@ pub fn of_dam(
     recording: recording_of(db, user, id, report),
     note: access.private_text(user, db.notes.get(id))
       .map(text => SignedNote { author: account.name_of(db, report.reporter_id), text }),
-    resolution: report.resolution.map(resolution => ShownResolution {
-      at: resolution.at,
-      engineer: account.name_of(db, resolution.engineer_id),
-      reason: access.private_text(user, db.reasons.get(id)),
-    }),
+    resolution: report.resolution.map(it => decision(db, user, id, it.engineer_id, it.at)),
+    withdrawal: report.withdrawal.map(it => decision(db, user, id, it.engineer_id, it.at)),
   })
 
   shown.reversed()
+}
+
+fn decision(db: State, user: User, id: Str, engineer_id: Str, at: Moment) -> ShownDecision {
+  ShownDecision {
+    at,
+    engineer: account.name_of(db, engineer_id),
+    reason: access.private_text(user, db.reasons.get(id)),
+  }
 }
 
 pub fn recording_of(db: State, user: User, id: Str, report: Report) -> ShownRecording? {

@@ -1,11 +1,13 @@
-// Answers that an engineer records, from what she's told or what the state saw.
+// Answers that an engineer records, from what she's told or what the state saw, and how she
+// withdraws a mistake.
 import calls
 import server/backend { Staff, Tx }
 import server/private_rows { Private }
 import ./access
 import ./checks { Note }
+import ./concerns { Reason }
 import ./meaning
-import ./model/report { Finding, Report, Source }
+import ./model/report { Finding, Report, Source, Withdrawal }
 import ./model/storm { Storm }
 import ./state { State, engineers_only }
 
@@ -49,6 +51,7 @@ export mutation record(
         and (saved.storm_id, saved.dam_id, saved.reporter_id) == (storm_id, dam_id, staff.id)
         and (saved.finding, saved.inspected_at, saved.filed_at) == (finding, seen_at, old tx.now)
         and saved.resolution is none
+        and saved.withdrawal is none
         and match source {
           :owner => saved.source == :owner
           :state_inspection => saved.source == :state_inspection
@@ -97,4 +100,37 @@ fn check_time(report: Report, storm: Storm, concerns: [Report]) {
   if report.too_early(storm.ended_at, concerns) is some(reason) {
     fail calls.invalid(checks.refusal(reason), field: "seen_at")
   }
+}
+
+// What a report says never changes, so its id is enough to say what the engineer saw.
+export mutation withdraw(staff: Staff, edit db: State, edit tx: Tx, id: Text, reason: Reason) {
+  claim succeeds
+    == ((old db).reports.row(id) is some(saved)
+      and meaning.open_storm(old db, saved.storm_id) is not none
+      and saved.source is not none
+      and saved.finding != :concern
+      and saved.withdrawal is none)
+
+  claim if succeeds {
+    db.reports.row(id)?.withdrawal == Withdrawal { engineer_id: staff.id, at: old tx.now }
+      and db.reports.differs_only_at((old db).reports, id)
+  }
+
+  var report = db.reports.get(id) else fail calls.not_found("There's no such answer.")
+  _ = access.open_storm(db, staff, report.storm_id)
+  if report.source is none {
+    fail calls.invalid("An owner's own report can't be withdrawn.")
+  }
+
+  if report.finding == :concern {
+    fail calls.invalid("A concern can't be withdrawn. Resolve it instead.")
+  }
+
+  if report.withdrawal is not none {
+    fail calls.invalid("That answer has already been withdrawn.")
+  }
+
+  report.withdrawal = Withdrawal { engineer_id: staff.id, at: tx.now }
+  db.reasons.insert(id, Private(engineers_only, Text(reason)))
+  db.reports.put(id, report)
 }

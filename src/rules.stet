@@ -15,6 +15,7 @@ pub fn leaves_office_work(before: State, after: State) -> Bool {
     and after.reasons.all_changes(before.reasons, (_, _, _) => false)
     and after.reports.all_new_values(before.reports, report => report.resolution, it => it is none)
     and after.reports.all_new_values(before.reports, report => report.source, it => it is none)
+    and after.reports.all_new_values(before.reports, report => report.withdrawal, it => it is none)
     and after.informants.all_changes(before.informants, (_, _, _) => false)
 }
 
@@ -63,15 +64,22 @@ pub fn reports_are_timely(before: State, after: State, now: Moment) -> Bool {
   )
 }
 
-// All that can happen to a report is that an open concern is resolved.
+// All that can happen to a report is that an open concern is resolved, or that any other answer
+// that was recorded is withdrawn.
 pub fn reports_stand(before: State, after: State) -> Bool {
   after.notes.all_old_rows(before.notes, _ => false)
     and after.reasons.all_old_rows(before.reasons, _ => false)
     and after.informants.all_old_rows(before.informants, _ => false)
     and after.reports.all_changes(before.reports, (_, old_report, new_report) => {
       earlier = old_report else return true
-      earlier.is_open_concern()
-        and new_report == Report { ..earlier, resolution: new_report?.resolution }
+      if earlier.finding == :concern {
+        earlier.resolution is none
+          and new_report == Report { ..earlier, resolution: new_report?.resolution }
+      } else {
+        earlier.source is not none
+          and earlier.withdrawal is none
+          and new_report == Report { ..earlier, withdrawal: new_report?.withdrawal }
+      }
     })
 }
 
@@ -100,7 +108,11 @@ pub fn leaves_closed_storms(before: State, after: State) -> Bool {
     (id, old_storm, _) => old_storm is none or not closings.has(id),
   )
   no_corrections
-    and reports.all_new_values(before.reports, it => it.storm_id, id => not closings.has(id))
+    and reports.all_new_values(
+      before.reports,
+      it => (it.storm_id, it.withdrawal),
+      ((id, _)) => not closings.has(id),
+    )
 }
 
 pub fn closings_are_settled(before: State, after: State) -> Bool {

@@ -74,8 +74,9 @@ pub type State {
   // By storm id, dam id and the call's own id.
   pub phone_calls: store.Table<(Text, Text, Text), PhoneCall> = store.Table(),
 
-  // A report's note, why an engineer resolved it, and who "someone else" was. Each is by report id,
-  // and belongs to the owner who made the report, or to `engineers_only` if it was recorded.
+  // A report's note, why an engineer resolved or withdrew it, and who "someone else" was. Each is
+  // by report id, and belongs to the owner who made the report, or to `engineers_only` if it was
+  // recorded.
   pub notes: store.Table<Text, Private<Text>> = store.Table(),
   pub reasons: store.Table<Text, Private<Text>> = store.Table(),
   pub informants: store.Table<Text, Private<Text>> = store.Table(),
@@ -181,7 +182,7 @@ pub State is saved_state.Stored {
     proved require kept_closings
 
     kept_closed = tx.keeps_rule(
-      "a closed roll call takes no reports or corrections",
+      "a closed roll call takes no reports, withdrawals or corrections",
       rules.leaves_closed_storms(before, after),
     )
     proved require kept_closed

@@ -1,6 +1,6 @@
 // These tests break each rule in `State.rules` on purpose. The mutations never do, so nothing else
 // would notice if a rule were weakened or removed.
-import ./model/report { found, hour, resolved }
+import ./model/report { found, hour, resolved, withdrawn }
 
 const engineer = Role.engineer.rank()
 
@@ -11,7 +11,7 @@ fn dam_named(name: dam.DamName, next_id: Text? = none) -> Dam {
 fn storm_ending(end: Int) -> Storm { Storm("March", hour(end), []) }
 
 // Ann owns three dams, and has reported a concern after a storm that ended at six. Eve has recorded
-// an all clear.
+// some answers.
 fn sample_state() -> State {
   var sample = State {}
   sample.dams.insert("upper", dam_named("Upper", next_id: "lower"))
@@ -24,6 +24,10 @@ fn sample_state() -> State {
   sample.reports.insert("seep", found(:concern, 7))
   sample.notes.insert("seep", Private("ann", "It's seeping."))
   sample.reports.insert("phoned", recorded(:all_clear))
+  sample.reports.insert("own", found(:all_clear, 8))
+  sample.reports.insert("mistake", withdrawn(recorded(:all_clear)))
+  sample.reports.insert("tip", recorded(:concern))
+  sample.reports.insert("old", Report { ..recorded(:all_clear), storm_id: "january" })
   sample.informants.insert("tip", Private(engineers_only, "A hiker"))
   sample
 }
@@ -93,6 +97,20 @@ test "only an engineer records an answer, in her own name, and never as the owne
   }
 
   expect not is_allowed("eve", role, db => db.reports.put("phoned", found(:all_clear, 8)))
+}
+
+test "only an engineer withdraws, and only a recorded answer in an open roll call" {
+  (id, role) = (each("phoned", "own", "seep", "tip", "old"), each(0, engineer))
+  saved = sample_state().reports.get(id) else panic("it's in the sample")
+  expect is_allowed(each("ann", "eve"), role, db => db.reports.put(id, withdrawn(saved)))
+    == (id == "phoned" and role == engineer)
+}
+
+test "a withdrawal changes nothing else, and is never undone" {
+  expect not is_allowed("eve", engineer, db => db.reports.put("mistake", recorded(:all_clear)))
+  expect not is_allowed("eve", engineer, db => db.reports.remove(each("phoned", "mistake")))
+  altered = withdrawn(recorded(:unreachable))
+  expect not is_allowed("eve", engineer, db => db.reports.put("phoned", altered))
 }
 
 test "a recorded answer's note, reason and informant belong to the engineers" {

@@ -6,6 +6,7 @@ pub type Finding = all_clear | concern | unreachable
 pub type Source = owner | state_inspection | someone_else
 
 pub data Resolution { engineer_id: Text, at: Moment }
+pub data Withdrawal { engineer_id: Text, at: Moment }
 
 // A report's note is kept apart from it, and so is who "someone else" was, so that nothing that's
 // worked out here can give one away.
@@ -18,6 +19,7 @@ pub data Report {
   filed_at: Moment,
   resolution: Resolution? = none,  // only for a concern
   source: Source? = none,          // none if it's the owner's own
+  withdrawal: Withdrawal? = none,  // only for a recorded answer that isn't a concern
 } where source != :someone_else or finding == :concern
 
 pub fn Report.is_open_concern(self) -> Bool { @finding == :concern and @resolution is none }
@@ -25,8 +27,8 @@ pub fn Report.is_open_concern(self) -> Bool { @finding == :concern and @resoluti
 // Why an all clear doesn't count.
 pub type TooEarly = before_storm_ended | before_concern
 
-// Returns none if the report counts. Bad news counts whenever it was seen. `reports` has the same
-// dam's concerns, from any storm.
+// Returns none if the report is late enough to count. Bad news counts whenever it was seen.
+// `reports` has the same dam's concerns, from any storm.
 pub fn Report.too_early(self, ended_at: Moment, reports: [Report]) -> TooEarly? {
   if @finding != :all_clear { return none }
   if @inspected_at < ended_at { return :before_storm_ended }
@@ -53,12 +55,13 @@ pub fn answer_from(reports: [Report], ended_at: Moment) -> Answer {
     }
   }
 
-  // No dam is cleared by the word of someone else.
+  // No dam is cleared by the word of someone else, or by a withdrawn answer.
   claim if result == :all_clear {
     any report in reports {
       report.finding == :all_clear
         and report.inspected_at >= ended_at
         and report.source != :someone_else
+        and report.withdrawal is none
     }
   }
 
@@ -66,11 +69,12 @@ pub fn answer_from(reports: [Report], ended_at: Moment) -> Answer {
   claim (result == :concern)
     == any report in reports { report.finding == :concern and report.resolution is none }
 
-  // At a dam that has had no concern, an all clear from after the storm does count, unless
-  // something else was seen later.
+  // At a dam that has had no concern, an all clear from after the storm does count, unless it's
+  // withdrawn or something else was seen later.
   claim if reports.last() is some(last)
       and last.finding == :all_clear
       and last.inspected_at >= ended_at
+      and last.withdrawal is none
       and reports.all(it => it.finding != :concern and it.inspected_at <= last.inspected_at) {
     result == :all_clear
   }
@@ -82,7 +86,7 @@ pub fn answer_from(reports: [Report], ended_at: Moment) -> Answer {
   for at, report in reports {
     if report.finding == :concern {
       latest = none
-    } else if report.too_early(ended_at, concerns) is none {
+    } else if report.withdrawal is none and report.too_early(ended_at, concerns) is none {
       is_stale = latest is some(best) and reports[best].inspected_at > report.inspected_at
       if not is_stale { latest = at }
     }
@@ -129,6 +133,7 @@ spec fn is_in_force(reports: [Report], ended_at: Moment, at: Int) -> Bool {
 }
 
 pub spec fn counts(report: Report, reports: [Report], ended_at: Moment) -> Bool {
+  if report.withdrawal is not none { return false }
   report.finding != :all_clear
     or (report.inspected_at >= ended_at and every other in reports {
       if other.finding == :concern { other.inspected_at <= report.inspected_at }
@@ -154,4 +159,16 @@ pub proof fn early_all_clear_is_no_answer(reports: [Report], ended_at: Moment) {
   }
 
   claim answer_from(reports, ended_at) == :silent
+}
+
+// A mistake that's withdrawn leaves no trace on the answer.
+pub proof fn withdrawn_answer_changes_nothing(
+  earlier: List<Report>,
+  mistake: Report,
+  later: List<Report>,
+  ended_at: Moment,
+) {
+  require mistake.withdrawal is not none and mistake.finding != :concern
+
+  claim due_answer(earlier + [mistake] + later, ended_at) == due_answer(earlier + later, ended_at)
 }

@@ -16,6 +16,10 @@ pub fn resolved(concern: Report) -> Report {
   Report { ..concern, resolution: Resolution { engineer_id: "eve", at: hour(12) } }
 }
 
+pub fn withdrawn(mistake: Report) -> Report {
+  Report { ..mistake, withdrawal: Withdrawal { engineer_id: "eve", at: hour(12) } }
+}
+
 // The storm ended at six.
 fn answer(reports: [Report]) -> Answer { answer_from(reports, hour(6)) }
 
@@ -53,4 +57,12 @@ test "after a concern is resolved, only a later inspection clears the dam" {
   expect answer([found(:all_clear, 7), concern]) == :silent
   expect answer([concern, found(:all_clear, 7)]) == :silent
   expect answer([concern, found(:all_clear, 9)]) == :all_clear
+}
+
+test "a withdrawn answer never counts, and the dam stands as its other reports leave it" {
+  mistake = withdrawn(found(each(:all_clear, :unreachable), 10))
+  expect answer([mistake]) == :silent
+  expect answer([found(:unreachable, 7), mistake]) == :unreachable
+  expect answer([mistake, found(:all_clear, 7)]) == :all_clear
+  expect answer([found(:all_clear, 9), resolved(found(:concern, 8)), mistake]) == :silent
 }

@@ -1,0 +1,146 @@
+// An engineer withdraws an answer that was recorded by mistake, in recording.tests' valley.
+import calls { ExportCall }
+import tasks
+import test_tabs
+import server/scenarios
+import ./account { signed_in }
+import ./boards { call_list, counts, open_board }
+import ./checks { check_at }
+import ./closing { close_now, closing_as_seen, resolve_all }
+import ./main { play }
+import ./notices { mail_to, once_mail_has_gone }
+import ./recording { concerns_above, noon_after_rain, reports_at }
+import ./two_storms { answer_at }
+import ./valley { Valley, at }
+
+with scenarios, test_tabs
+
+fn withdraw_newest(valley: Valley, name: Str) -> ExportCall<()> {
+  Server.recording.withdraw(reports_at(valley, name)[0].id, "The wrong dam.")
+}
+
+test "a dam stands as its other reports leave it, and its owner is asked again if there are none" {
+  play(() => {
+    valley = noon_after_rain()
+    valley.ann.send(valley.report("Up", :unreachable, time: "07:00"))
+    for name in ["Up", "Low"] { valley.eve.send(valley.record(name, :all_clear, "09:00")) }
+    since = once_mail_has_gone()
+    valley.eve.send(withdraw_newest(valley, "Up"))
+    signed_in("admin").send(withdraw_newest(valley, "Low"))
+
+    expect answer_at(valley, "Up") == :unreachable and call_list(open_board(valley)) == "Low, Pond"
+    expect mail_to("bo", since) == ["- Low needs a check after March storm."]
+    for name in ["ann", "eve", "admin"] { expect mail_to(name, since).is_empty() }
+    for (owner, name, engineer) in [
+      (copy valley.ann, "Up", "eve"),
+      (copy valley.bo, "Low", "Admin"),
+    ] {
+      withdrawal = check_at(owner, name).reports[0].withdrawal else panic("it isn't marked")
+      expect withdrawal.engineer == engineer and withdrawal.reason is none
+      expect reports_at(valley, name)[0].withdrawal?.reason == "The wrong dam."
+    }
+  })
+}
+
+test "only an engineer withdraws, once, and never an owner's report, a concern or a closed answer" {
+  play(() => {
+    valley = noon_after_rain()
+    valley.eve.send(valley.record("Up", :all_clear, "09:00"))
+    valley.bo.send(valley.report("Low", :all_clear))
+    valley.eve.send(valley.record("Pond", :unreachable, "09:00"))
+    twice = withdraw_newest(valley, "Pond")
+    valley.eve.send(twice)
+    valley.eve.send(valley.record("Pond", :concern, "09:00"))
+    resolve_all(valley)
+    valley.eve.send(valley.record("Pond", :concern, "10:00"))
+    (since, before) =
+      (once_mail_has_gone(), ["Up", "Low", "Pond"].map(it => reports_at(valley, it)))
+
+    for (call, why) in [
+      (twice, "That answer has already been withdrawn."),
+      (withdraw_newest(valley, "Low"), "An owner's own report can't be withdrawn."),
+      (withdraw_newest(valley, "Pond"), "A concern can't be withdrawn."),
+      (Server.recording.withdraw(before[2][1].id, "Oops."), "A concern can't be withdrawn."),
+      (Server.recording.withdraw("gone", "Oops."), "There's no such answer."),
+    ] {
+      expect valley.eve.send(call) fails e and e.message.starts_with(why)
+    }
+
+    expect valley.ann.send(withdraw_newest(valley, "Up")) fails e and e.kind is :forbidden
+    for reason in [Text(""), Text(" "), "a".repeat(2_001)] {
+      body = `{"id":"` + before[0][0].id + `","reason":"` + reason + `"}`
+      expect valley.eve.post("/_calls/recording/withdraw", body).status() == 400
+    }
+
+    expect ["Up", "Low", "Pond"].map(it => reports_at(valley, it)) == before
+    resolve_all(valley)
+    close_now(valley)
+    expect valley.eve.send(withdraw_newest(valley, "Up")) fails e
+      and e.message == "This roll call has been closed."
+    expect reports_at(valley, "Up") == before[0]
+    for name in ["ann", "bo", "eve", "admin"] { expect mail_to(name, since).is_empty() }
+  })
+}
+
+test "a withdrawal doesn't bring back a report that a resolved concern set aside" {
+  play(() => {
+    valley = noon_after_rain()
+    valley.ann.send(valley.report("Up", :unreachable, time: "11:00"))
+    valley.eve.send(valley.record("Up", :concern, "08:00", source: :state_inspection))
+    expect valley.eve.send(valley.record("Up", :all_clear, "07:30")) fails e
+      and e.message.starts_with("That's before the concern was seen")
+    valley.eve.send(valley.record("Up", :all_clear, "10:00"))
+    expect answer_at(valley, "Up") == :concern and concerns_above(valley, "Low") == ["Up"]
+    resolve_all(valley)
+    expect answer_at(valley, "Up") == :all_clear
+    valley.eve.send(withdraw_newest(valley, "Up"))
+    expect call_list(open_board(valley)) == "Up, Low, Pond"
+  })
+}
+
+test "a dam that wasn't asked leaves the roll again, but its withdrawn answer stays in sight" {
+  play(() => {
+    valley = Valley.with_pond().after_rain(3, in_x: 1)
+    valley.eve.send(valley.record("Up", :all_clear, "09:00"))
+    expect counts(open_board(valley)) == "1 0 0 1 0"
+    since = once_mail_has_gone()
+    valley.eve.send(withdraw_newest(valley, "Up"))
+    tab = open_board(valley)
+    expect counts(tab) == "1 0 0 0 0" and tab.is_visible("Up")
+    expect check_at(valley.ann, "Up").reports.size == 1 and mail_to("ann", since).is_empty()
+  })
+}
+
+test "an all clear can be withdrawn after a correction has left it before the storm's end" {
+  play(() => {
+    valley = noon_after_rain()
+    valley.eve.send(valley.record("Up", :all_clear, "06:30"))
+    valley.correct_storm(storm => { storm.ended_at = at("07:00") })
+    valley.eve.send(withdraw_newest(valley, "Up"))
+    valley.correct_storm(storm => { storm.ended_at = at("06:00") })
+    expect answer_at(valley, "Up") == :silent
+  })
+}
+
+test "of two withdrawals and a closing at the same time, just one goes through" {
+  play(() => {
+    (valley, admin) = (noon_after_rain(), signed_in("admin"))
+    valley.eve.send(valley.record("Up", :all_clear, "09:00"))
+    sending = [
+      (copy valley.eve, withdraw_newest(valley, "Up")),
+      (copy admin, withdraw_newest(valley, "Up")),
+      (copy admin, closing_as_seen(valley)),
+    ]
+
+    first = each(0..3)
+    statuses = tasks.map_index(3, i => {
+      (engineer, call) = sending[(first + i) % 3]
+      engineer.post_call(call).status()
+    })
+
+    expect statuses.count(it => it == 200) == 1 and statuses.all(it => it < 500)
+    is_closed = valley.eve.send(Server.boards.board(valley.storm_id)).closed_at is not none
+    expect answer_at(valley, "Up") == if is_closed { :all_clear } else { :silent }
+    expect (reports_at(valley, "Up")[0].withdrawal is none) == is_closed
+  })
+}
