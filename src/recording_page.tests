@@ -2,7 +2,7 @@
 import test_tabs { BrowserTab, css, role }
 import server/scenarios { becomes_true, wait }
 import ./boards { call_list, counts, open_board }
-import ./closing { close_now }
+import ./closing { close_now, resolve_all }
 import ./main { play }
 import ./recording { noon_after_rain, reports_at }
 import ./valley { Valley, at }
@@ -140,5 +140,52 @@ test "what she typed stays if the roll call closes meanwhile, and then she can't
     expect not tab.screen().contains("Record an answer")
     tab.click("Close")
     expect not tab.screen().contains("Record an answer")
+  })
+}
+
+test "she withdraws an answer in the drawer, and its owner sees that without the reason" {
+  play(() => {
+    valley = noon_after_rain()
+    valley.eve.send(valley.record("Up", :all_clear, "09:00", note: ""))
+    valley.eve.send(valley.record("Up", :unreachable, "07:00", note: ""))
+    tab = open_board(valley)
+    tab.click(css(".river button", text: "Up"))
+    tab.click("Withdraw “All clear” from Mar 1, 2027, 9:00 AM")
+    tab.type("Reason", " ")
+    tab.click("Withdraw it")
+    expect tab.has_text(css(".field-error"), "Say why")
+    tab.type("Reason", "That was Low.")
+    tab.click("Withdraw it")
+    expect tab.count(css("dialog")) == 1 and counts(tab) == "2 0 1 0 0"
+    expect tab.texts(css(".decision .note")) == ["That was Low."]
+    expect tab.count(css(".reports button")) == 1
+
+    own = valley.ann.open_tab("/")
+    for shown in [tab, own] {
+      expect shown.texts(css(".reports .badge")) == ["Unable to reach", "Withdrawn"]
+      expect shown.texts(css(".reports del")) == ["All clear"]
+      expect shown.texts(css(".decision small")) == ["Withdrawn by eve, Mar 1, 2027, 12:00 PM"]
+      expect shown.count(css(".badge.success")) == 0
+    }
+
+    expect own.count(css(".reports button")) == 0 and not own.received_text().contains("That was")
+  })
+}
+
+test "only a recorded answer that isn't a concern has the button, and only in an open roll call" {
+  play(() => {
+    valley = noon_after_rain()
+    valley.ann.send(valley.report("Up", :all_clear))
+    valley.eve.send(valley.record("Up", :concern, "08:00"))
+    resolve_all(valley)
+    valley.eve.send(valley.record("Up", :all_clear, "09:00"))
+    is_closed = each(false, true)
+    if is_closed { close_now(valley) }
+    tab = open_board(valley)
+    tab.click(css(".river button", text: "Up"))
+    expect tab.count(css(".reports li")) == 3
+    expect tab.count(css(".reports button")) == if is_closed { 0 } else { 1 }
+    expect tab.texts(css(".sender"))[0]
+      == "Recorded by eve, Mar 1, 2027, 12:00 PM · Source: The owner"
   })
 }

@@ -1,19 +1,26 @@
 // A dam's reports, as its owner and the engineers see them.
 import locale
-import ../../src/history { ShownRecording, ShownReport }
+import ../../src/history { ShownDecision, ShownRecording, ShownReport }
 import ../../src/model/report { Source }
 import ./badges { AnswerBadge, as_answer }
 
-pub view ReportList(reports: [ShownReport]) {
+pub view ReportList(reports: [ShownReport], may_withdraw: Bool = false, on.withdraw: ShownReport) {
   <ol class="reports">
-    for report in reports { <ReportItem report={report}/> }
+    for report in reports {
+      <ReportItem report={report} may_withdraw={may_withdraw} on.withdraw={on.withdraw(report)}/>
+    }
   </ol>
 }
 
-view ReportItem(report: ShownReport) {
+view ReportItem(report: ShownReport, may_withdraw: Bool, on.withdraw) {
   <li>
     <p class="row">
-      <AnswerBadge answer={as_answer(report.finding)} is_flagged={false}/>
+      if report.withdrawal is none {
+        <AnswerBadge answer={as_answer(report.finding)} is_flagged={false}/>
+      } else {
+        <span class="badge warning">"Withdrawn"</span>
+        <del>{badges.label(as_answer(report.finding))}</del>
+      }
       <span class="inspected">
         if report.finding == :unreachable { "Tried " } else { "Inspected " }
         {locale.date_time(report.inspected_at)}
@@ -38,15 +45,28 @@ view ReportItem(report: ShownReport) {
         "Sent by an earlier owner, whose notes are private"
       }
     </small>
-    if report.resolution is some(resolution) {
-      <div class="resolution">
-        <small class="muted">
-          "Resolved by {resolution.engineer}, {locale.date_time(resolution.at)}"
-        </small>
-        if resolution.reason is some(reason) { <p class="note">{reason}</p> }
+    if report.resolution is some(resolution) { <Decision verb="Resolved" decision={resolution}/> }
+    if report.withdrawal is some(withdrawal) {
+      <Decision verb="Withdrawn" decision={withdrawal}/>
+    } else if may_withdraw and report.recording is not none and report.finding != :concern {
+      <div>
+        <button class="small" aria-label="Withdraw {summary(report)}" on.click={on.withdraw()}>
+          "Withdraw"
+        </button>
       </div>
     }
   </li>
+}
+
+view Decision(verb: Str, decision: ShownDecision) {
+  <div class="decision">
+    <small class="muted">"{verb} by {decision.engineer}, {locale.date_time(decision.at)}"</small>
+    if decision.reason is some(reason) { <p class="note">{reason}</p> }
+  </div>
+}
+
+pub fn summary(report: ShownReport) -> Text {
+  "“{badges.label(as_answer(report.finding))}” from {locale.date_time(report.inspected_at)}"
 }
 
 pub table source_label(source: Source) -> Str {

@@ -4,13 +4,16 @@ import locale
 import widgets/dialog
 import ../../../src/boards { BoardDam }
 import ../../../src/follow_up { ShownCall }
+import ../../../src/history { ShownReport }
 import ../../../src/model/phone_call { Outcome }
+import ../../../src/recording
 import ../badges { AnswerBadge }
 import ../report_list { ReportList }
 import ./dam_facts { Contact, Warnings, is_flagged, outcome_label, rain_summary }
 
 pub view DamSheet(storm_id: Text, dam: BoardDam, is_open: Bool, on.record, on.close) {
   live record = Server.follow_up.record(storm_id, dam.id)
+  var mistake: ShownReport? = none
 
   <dialog.Sheet side={:right} aria-label={dam.name} on.close={on.close()}>
     <div class="stack">
@@ -34,7 +37,11 @@ pub view DamSheet(storm_id: Text, dam: BoardDam, is_open: Bool, on.record, on.cl
         if record.reports.is_empty() {
           <p class="muted">"There's no report for this storm."</p>
         } else {
-          <ReportList reports={record.reports}/>
+          <ReportList
+            reports={record.reports}
+            may_withdraw={is_open}
+            on.withdraw={@mistake = value}
+          />
         }
         if is_open {
           <div>
@@ -49,6 +56,32 @@ pub view DamSheet(storm_id: Text, dam: BoardDam, is_open: Bool, on.record, on.cl
       }
     </div>
   </dialog.Sheet>
+  if @mistake is some(report) {
+    <WithdrawDialog report={report} dam_name={dam.name} on.close={@mistake = none}/>
+  }
+}
+
+view WithdrawDialog(report: ShownReport, dam_name: Text, on.close) {
+  <dialog.Dialog aria-label="Withdraw an answer" on.close={on.close()}>
+    <form
+      key={report.id}
+      on.submit={
+        await Server.recording.withdraw(report.id, form)
+        on.close()
+      }
+    >
+      <h2>"Withdraw this answer for {dam_name}?"</h2>
+      <p>"{report_list.summary(report)} will stay in the list, but will never count again."</p>
+      <div>
+        <label>"Reason" <textarea name="reason" rows="3" required autofocus></textarea></label>
+        <small class="muted">"Only engineers can read this."</small>
+      </div>
+      <footer>
+        <button type="button" on.click={on.close()}>"Cancel"</button>
+        <button class="primary">"Withdraw it"</button>
+      </footer>
+    </form>
+  </dialog.Dialog>
 }
 
 view CallButtons(storm_id: Text, dam_id: Text) {
