@@ -59,11 +59,13 @@ pub spec fn is_every_open_concern(db: State, concerns: [Concern]) -> Bool {
   } and every concern in concerns { is_placed(db, concern) }
 }
 
-// Whether it's at the dam that it was reported for, and lists just the dams below that.
+// Whether it's at the dam that it was reported for, has its source if it was recorded, and lists
+// just the dams below it.
 spec fn is_placed(db: State, concern: Concern) -> Bool {
   opaque
 
   meaning.open_concern(db, concern.id)?.dam_id == concern.dam_id
+    and meaning.open_concern(db, concern.id)?.source == concern.recording?.source
     and river.lists_downstream(concern.flagged_ids, db.dams.contents(), concern.dam_id)
 }
 

@@ -34,6 +34,13 @@ pub fn of_dam(
   storm: Storm,
   dam_id: Str,
 ) -> List<ShownReport> {
+  // A recorded answer never passes as the owner's own, or a withdrawn one as still standing.
+  claim every listed in result {
+    db.reports.row(listed.id) is some(saved)
+      and listed.recording?.source == saved.source
+      and (listed.withdrawal is none) == (saved.withdrawal is none)
+  }
+
   concerns = access.concerns_known_to(db, user, storm_id, dam_id)
   shown = access.reports_on(db, user, storm_id, dam_id).map((id, report) => ShownReport {
     id,
@@ -60,9 +67,6 @@ fn decision(db: State, user: User, id: Str, engineer_id: Str, at: Moment) -> Sho
 }
 
 pub fn recording_of(db: State, user: User, id: Str, report: Report) -> ShownRecording? {
-  // A recorded answer never passes as the owner's own.
-  claim result?.source == report.source
-
   ShownRecording {
     engineer: account.name_of(db, report.reporter_id),
     source: try report.source,

@@ -48,7 +48,7 @@ export mutation record(
     any id: Text {
       (old db).reports.row(id) is none
         and db.reports.row(id) is some(saved)
-        and (saved.storm_id, saved.dam_id, saved.reporter_id) == (storm_id, dam_id, staff.id)
+        and (saved.storm_id, saved.dam_id, saved.reporter_id) == (storm_id, dam_id, old tx.user_id)
         and (saved.finding, saved.inspected_at, saved.filed_at) == (finding, seen_at, old tx.now)
         and saved.resolution is none
         and saved.withdrawal is none
@@ -72,7 +72,7 @@ export mutation record(
   report = Report {
     storm_id,
     dam_id,
-    reporter_id: staff.id,
+    reporter_id: tx.user_id,
     finding,
     inspected_at: seen_at,
     filed_at: tx.now,

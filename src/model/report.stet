@@ -65,6 +65,17 @@ pub fn answer_from(reports: [Report], ended_at: Moment) -> Answer {
     }
   }
 
+  // At a dam that has had no concern, stale good news never hides that it can't be reached now.
+  claim if result == :all_clear and reports.all(report => report.finding != :concern) {
+    every tried in reports {
+      if tried.finding == :unreachable and tried.withdrawal is none {
+        any it in reports {
+          it.finding == :all_clear and it.inspected_at >= tried.inspected_at
+        }
+      }
+    }
+  }
+
   // Nothing that's reported afterward hides a concern.
   claim (result == :concern)
     == any report in reports { report.finding == :concern and report.resolution is none }
@@ -84,6 +95,11 @@ pub fn answer_from(reports: [Report], ended_at: Moment) -> Answer {
 
   var latest: Size? = none
   for at, report in reports {
+    invariant match latest {
+      some(best) => is_latest(reports, ended_at, best, at)
+      none => every other in 0..at { not is_in_force(reports, ended_at, other, at) }
+    }
+
     if report.finding == :concern {
       latest = none
     } else if report.withdrawal is none and report.too_early(ended_at, concerns) is none {
@@ -111,25 +127,28 @@ pub spec fn due_answer(reports: [Report], ended_at: Moment) -> Answer {
   }
 }
 
-// Of the reports that are in force, it's the one that was seen latest, and then filed last.
 spec fn latest_word_is(reports: [Report], ended_at: Moment, finding: Finding) -> Bool {
   any at, report in reports {
-    report.finding == finding
-      and is_in_force(reports, ended_at, at)
-      and every other_at, other in reports {
-        if is_in_force(reports, ended_at, other_at) {
-          other.inspected_at < report.inspected_at
-            or (other.inspected_at == report.inspected_at and other_at <= at)
-        }
-      }
+    report.finding == finding and is_latest(reports, ended_at, at, reports.size)
   }
 }
 
-// Whether the report at this place counts, and comes after every concern.
-spec fn is_in_force(reports: [Report], ended_at: Moment, at: Int) -> Bool {
-  reports.get(at) is some(report)
-    and counts(report, reports, ended_at)
-    and every later in at..reports.size { reports[later].finding != :concern }
+// Whether, of the first `filed` reports, the one at `at` is in force, and each other that's in
+// force was seen before it, or else was seen at the same time and filed before it.
+spec fn is_latest(reports: [Report], ended_at: Moment, at: Int, filed: Int) -> Bool {
+  is_in_force(reports, ended_at, at, filed) and every other in 0..filed {
+    if is_in_force(reports, ended_at, other, filed) {
+      reports[other].inspected_at < reports[at].inspected_at
+        or (reports[other].inspected_at == reports[at].inspected_at and other <= at)
+    }
+  }
+}
+
+// Whether it's one of the first `filed` reports, counts, and comes after every concern among them.
+spec fn is_in_force(reports: [Report], ended_at: Moment, at: Int, filed: Int) -> Bool {
+  0 <= at < filed <= reports.size
+    and counts(reports[at], reports, ended_at)
+    and every later in at..filed { reports[later].finding != :concern }
 }
 
 pub spec fn counts(report: Report, reports: [Report], ended_at: Moment) -> Bool {
