@@ -9,11 +9,12 @@ import ./dams { Details }
 import ./follow_up
 import ./main { play }
 import ./model/dam { DamName, Trigger }
-import ./model/report { Answer, Finding }
+import ./model/report { Answer, Finding, Source }
 import ./model/storm { Rainfall }
 import ./notices { mail_to, once_mail_has_gone }
 import ./overview
 import ./people { id_of, invited }
+import ./recording { NamedSource, reports_at }
 import ./storms
 import ./valley { Valley, at, march_storm }
 
@@ -48,6 +49,8 @@ table Rain | inches: Rainfall? {
 
 type Step =
   | report(Roll, Site, Finding, Time)
+  | record(Roll, Site, Finding, Time, Source)
+  | withdraw(Roll, Site)  // its newest recorded answer that hasn't been withdrawn
   | resolve(Roll, Site)
   | correct(Roll, Time, Rain)
   | change_dam(Site, Owner, is_linked: Bool)
@@ -72,6 +75,24 @@ test "it agrees through a concern that crosses from one roll call to the other" 
     :correct(:march, :eight, :unread),
     :close_or_reopen(:second),
     :report(:second, :top, :all_clear, :eight),
+  ])
+}
+
+test "it agrees through answers that are recorded out of order, and withdrawn" {
+  compare_after_each([
+    :record(:march, :middle, :all_clear, :eight, :state_inspection),
+    :report(:march, :middle, :unreachable, :half_past),
+    :withdraw(:march, :middle),
+    :record(:march, :top, :all_clear, :eight, :owner),
+    :record(:second, :top, :concern, :half_past, :someone_else),
+    :withdraw(:second, :top),
+    :change_dam(:top, :bo, is_linked: true),
+    :record(:march, :top, :unreachable, :six, :owner),
+    :resolve(:second, :top),
+    :close_or_reopen(:march),
+    :withdraw(:march, :top),
+    :close_or_reopen(:march),
+    :withdraw(:march, :top),
   ])
 }
 
@@ -102,8 +123,18 @@ fn compare_after_each(steps: [Step]) {
 
 data ModelStorm { ended: Time, rain: Rain = :usual, is_closed: Bool = false }
 data ModelDam { owner: Owner = :ann, is_linked: Bool = true }
-data ModelReport { roll: Roll, site: Site, finding: Finding, time: Time, is_open: Bool }
-data ModelNotice { line: Text, concern_number: Int? = none }
+
+data ModelReport {
+  roll: Roll,
+  site: Site,
+  finding: Finding,
+  time: Time,
+  is_open: Bool,
+  recorded_for: Owner? = none,
+  is_withdrawn: Bool = false,
+}
+
+data ModelNotice { line: Text, report_number: Int? = none }
 
 data Model {
   storms: List<ModelStorm> = [ModelStorm { ended: :six }, ModelStorm { ended: :half_past }],
@@ -115,10 +146,24 @@ data Model {
 fn Model.take_step(edit self, step: Step) -> Bool {
   match step {
     :report(roll, site, finding, time) => {
-      is_stale =
-        Int(time) < Int(@storms[Int(roll)].ended) or not @concerns_after(site, time).is_empty()
-      if not @may_report(roll, site) or (finding == :all_clear and is_stale) { return false }
+      if not @may_report(roll, site) or @is_stale(roll, site, finding, time) { return false }
       @reports.push(ModelReport { roll, site, finding, time, is_open: finding == :concern })
+    }
+    :record(roll, site, finding, time, source) => {
+      if @storms[Int(roll)].is_closed or @is_stale(roll, site, finding, time) { return false }
+      if source == :someone_else and finding != :concern { return false }
+      (is_open, recorded_for) = (finding == :concern, @dams[Int(site)].owner)
+      @reports.push(ModelReport { roll, site, finding, time, is_open, recorded_for })
+    }
+    :withdraw(roll, site) => {
+      newest = @reports.find_last_where(
+        it => it.roll == roll
+          and it.site == site
+          and it.recorded_for is not none
+          and not it.is_withdrawn
+      ) else return true
+      if @storms[Int(roll)].is_closed or @reports[newest].finding == :concern { return false }
+      @reports[newest].is_withdrawn = true
     }
     :resolve(roll, site) => for edit sent in @reports {
       if sent.roll == roll and sent.site == site { sent.is_open = false }
@@ -135,6 +180,11 @@ fn Model.take_step(edit self, step: Step) -> Bool {
   }
 
   true
+}
+
+fn Model.is_stale(self, roll: Roll, site: Site, finding: Finding, time: Time) -> Bool {
+  finding == :all_clear
+    and (Int(time) < Int(@storms[Int(roll)].ended) or not @concerns_after(site, time).is_empty())
 }
 
 fn Model.concerns_after(self, site: Site, time: Time) -> List<ModelReport> {
@@ -159,7 +209,7 @@ fn Model.answer(self, roll: Roll, site: Site) -> Answer? {
   var in_force = List<ModelReport>()
   for sent in @reports.filter(it => it.site == site) {
     if sent.finding == :concern and not sent.is_open { in_force.clear() }
-    if sent.roll != roll { continue }
+    if sent.roll != roll or sent.is_withdrawn { continue }
     if sent.is_open { return :concern }
     is_timely =
       Int(sent.time) >= Int(ended) and @concerns_after(site, sent.time).all(it => it.is_open)
@@ -210,12 +260,24 @@ fn Model.notices(self, owner: Owner) -> List<ModelNotice> {
       }
     }
 
-    for concern_number, sent in @reports {
+    for report_number, sent in @reports {
       if sent.is_open and @flows_to(sent.site, site) {
         line = "{site.label} is below the concern at {sent.site.label}."
-        due.push(ModelNotice { line, concern_number })
+        due.push(ModelNotice { line, report_number })
       }
     }
+  }
+
+  for report_number, sent in @reports {
+    if sent.recorded_for != owner { continue }
+    what = match sent.finding {
+      :all_clear => "an all clear"
+      :concern => "a concern"
+      :unreachable => "“unable to reach”"
+    }
+
+    line = "An engineer recorded {what} for {sent.site.label}, after {sent.roll.label}."
+    due.push(ModelNotice { line, report_number })
   }
 
   due
@@ -249,6 +311,20 @@ fn send(rolls: [Valley], model: Model, step: Step) {
     :report(roll, site, finding, time) => {
       owner = if model.dams[Int(site)].owner == :ann { rolls[0].ann } else { rolls[0].bo }
       owner.send(rolls[Int(roll)].report(site.label, finding, time: time.label))
+    }
+    :record(roll, site, finding, time, source) => {
+      named: NamedSource = match source {
+        :owner => :owner
+        :state_inspection => :state_inspection
+        :someone_else => :someone_else("A hiker")
+      }
+
+      eve.send(rolls[Int(roll)].record(site.label, finding, time.label, source: named))
+    }
+    :withdraw(roll, site) => {
+      listed = reports_at(rolls[Int(roll)], site.label)
+      newest = listed.first_where(it => it.recording is not none and it.withdrawal is none)
+      if newest is some(mistake) { eve.send(Server.recording.withdraw(mistake.id, "Oops.")) }
     }
     :resolve(roll, site) => {
       record = Server.follow_up.record(rolls[Int(roll)].storm_id, rolls[0].dam_id(site.label))
