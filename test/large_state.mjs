@@ -40,9 +40,26 @@ async function holdRollCall() {
   assert.equal((await call("overview/all")).open[0].first_to_call, "Dam 1");
 
   await call("concerns/resolve", { id: concerns[0].id, reason: "A spring." });
+  await recordAndWithdraw(storm_id, dam_id);
   const { standings } = await call("boards/board", { storm_id });
   await call("closing/close", { storm_id, seen: standings });
   assert.equal((await call("overview/all")).closed[0].tally.silent, damCount);
+}
+
+// Each text is as long as it may be, in the widest characters. The dam ends up unanswered again.
+async function recordAndWithdraw(storm_id, dam_id) {
+  const text = "🌊".repeat(2000), seen_at = new Date().toISOString();
+  const answer = { storm_id, dam_id, seen_at, note: text };
+  assert.equal((await call("dams/list")).length, damCount);
+  await call("recording/record", { ...answer, finding: "concern", source: { someone_else: "🌊".repeat(100) } });
+  const [concern] = (await call("boards/board", { storm_id })).concerns;
+  assert.equal(concern.flagged_ids.length, riverLength - 1);
+  await call("concerns/resolve", { id: concern.id, reason: text });
+
+  await call("recording/record", { ...answer, finding: "all_clear", source: "state_inspection" });
+  assert.equal((await call("overview/all")).open[0].tally.all_clear, 1);
+  const [mistake] = (await call("follow_up/record", { storm_id, dam_id })).reports;
+  await call("recording/withdraw", { id: mistake.id, reason: text });
 }
 
 // The admin owns the first dam, which is at the top of its river.
