@@ -1,7 +1,7 @@
 # Notes
 
 ## Open questions
-There are none.
+- **Should an all clear be listed under a storm that ended after the dam was seen?** The ticket says that it goes to every open roll call that asks the dam, but such an inspection never counts for that storm, and would be refused there. So it isn't saved there, the owner isn't told that it answered that storm, and they're still asked.
 
 ## Rules that always hold
 ### Who may see and do what
@@ -10,7 +10,7 @@ There are none.
 - An **engineer** sees everything, and can invite owners. Only an engineer can change the list of dams, enter or correct a storm, log a call, record or withdraw an answer, resolve a concern or close a roll call.
 - An **admin** is an engineer who also gives out roles.
 - Owners report only for their own dams, and in their own name. An answer that an engineer records is in her name and has its source, so it never passes as the owner's own report, even at a dam that's hers.
-- An owner can't read another owner's notes, or why their concern was resolved, even on a dam that has since become theirs.
+- An owner can't read another owner's notes, or why their concern was resolved, in any roll call, even on a dam that has since become theirs.
 - No owner can read a recorded answer's note, why it was resolved or withdrawn, or who "Someone else" was. That includes whoever recorded it, once she's no longer an engineer.
 
 ### The roll call
@@ -22,6 +22,8 @@ There are none.
 - Only an engineer ends a concern, and she says why. An owner's later all clear doesn't.
 - Unanswered dams below a concern come first, and then those with the most dams beneath them. That's every dam on the way down the river, whether or not the storm affected it.
 - Nobody can change or remove a report or its note. A recorded all clear or unable to reach can be withdrawn, once, and then stays listed but never counts again. An owner's own report can't be, and nor can a concern.
+- An all clear never spreads to another dam, to a closed roll call, or to one that doesn't ask the dam.
+- A report that's refused is saved in no roll call.
 - No storm ends, and no inspection is made, in the future.
 - A roll call closes only on the answers and flags that the engineer was shown.
 - A closed roll call takes no reports, withdrawals or corrections, and one can't be closed while a concern that was reported in it is open.
@@ -44,7 +46,6 @@ There are none.
 - The totals by county count only the dams that rainfall asked.
 - Times are entered and shown in the device's time zone. "Just now" goes by the server's clock.
 - In the hour that's repeated when the clocks go back, a storm's typed end is the second of the two, unless that's still in the future by the server's clock. A report's typed time is the first. A correction that doesn't touch the end never moves it.
-- Each storm needs its own report, even if two are open at once.
 - A storm can't be deleted. One that was entered by mistake is corrected or closed.
 - Closing is refused if a dam has joined or left the roll since the engineer saw the board, or its answer or flag differs. A flag differs if it names other dams, even on a dam that's off the roll. She's told, and can try again. A logged call, or a report that changes no answer or flag, doesn't stop it.
 - A roll call can be closed with dams unseen, after a warning. It's then shown to engineers as it stood, and not at all to owners. Reopening it works it out again from today's dams.
@@ -64,6 +65,13 @@ There are none.
 - A tie in the ranking goes to the dam whose rain is furthest over its trigger, and then by name. No reading counts as no rain.
 - A logged call is seen only by engineers, and doesn't change a dam's answer or rank.
 - In a concern's card and in the river drawing, each flagged dam has a flag and the words "Below a concern" beside its answer. A flagged dam's all clear isn't green on any screen, apart from in its list of reports.
+
+### Several roll calls at once
+- An owner's all clear that's accepted is also their report in every other open roll call that asks the dam, and whose storm had ended when the dam was seen. That's so even if the dam has an answer there. It's listed once in each, with the same time, name and note, and is weighed like any other report. It sends no mail.
+- Being below a concern, or staying on a roll only because of an answer, isn't being asked.
+- That goes by the roll calls as they are when it's sent. One that's entered, reopened or corrected later, or only later comes to ask the dam, doesn't pick it up.
+- A concern, an unable to reach and a recorded answer are saved only in the roll call that they were given in.
+- Once any report is sent, its owner is told the names of the storms that it answered, beginning with the one that it was sent for. Those are all that list it, even where something else decides the dam's answer.
 
 ### Recorded answers
 - In an open roll call, an engineer can record an answer for any listed dam, even one that has no owner or that the storm doesn't involve. It's for that roll call alone.
