@@ -158,9 +158,26 @@ export mutation send_report(
     fail calls.invalid("Say what you saw, so that the engineer can judge it.", field: "note")
   }
 
+  others = also_answered(db, user, report)
+  save(edit db, edit tx, report, note)
+  for other_id, _ in others {
+    save(edit db, edit tx, Report { ..report, storm_id: other_id }, note)
+  }
+}
+
+// Returns the other storms that this report answers. An inspection says nothing about a storm that
+// hadn't ended yet.
+fn also_answered(db: State, user: User, report: Report) -> Map<Text, Storm> {
+  if report.finding != :all_clear { return Map() }
+  var storms = access.storms_asking(db, user, report.dam_id)
+  storms.retain((id, storm) => id != report.storm_id and storm.ended_at <= report.inspected_at)
+  storms
+}
+
+fn save(edit db: State, edit tx: Tx, report: Report, note: Note) {
   id = tx.new_id()
   db.reports.insert(id, report)
-  db.notes.insert(id, Private(user.id, Text(note)))
+  db.notes.insert(id, Private(report.reporter_id, Text(note)))
 }
 
 fn check_time(report: Report, storm: Storm, concerns: [Report]) {

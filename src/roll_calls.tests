@@ -96,6 +96,21 @@ test "it agrees through answers that are recorded out of order, and withdrawn" {
   ])
 }
 
+test "it agrees on which all clears reach the other roll call" {
+  compare_after_each([
+    :report(:march, :top, :all_clear, :six),
+    :report(:march, :top, :all_clear, :half_past),
+    :correct(:march, :six, :heavy),
+    :report(:march, :middle, :all_clear, :eight),
+    :record(:second, :middle, :concern, :eight, :owner),
+    :resolve(:second, :middle),
+    :report(:march, :middle, :all_clear, :eight),
+    :close_or_reopen(:march),
+    :report(:second, :foot, :all_clear, :eight),
+    :close_or_reopen(:march),
+  ])
+}
+
 fn compare_after_each(steps: [Step]) {
   play(() => {
     rolls = start_roll_calls()
@@ -108,7 +123,11 @@ fn compare_after_each(steps: [Step]) {
         expect send(rolls, earlier, step) fails e and e.kind is :invalid
       }
 
-      for roll in Roll.all { compare_board(rolls[Int(roll)], model, roll) }
+      for roll in Roll.all {
+        compare_board(rolls[Int(roll)], model, roll)
+        if step is :report(_, site, _, _) { compare_list(rolls[Int(roll)], model, roll, site) }
+      }
+
       for owner in Owner.all {
         due = model.notices(owner).filter(notice => not earlier.notices(owner).has(notice))
         mailed =
@@ -147,7 +166,10 @@ fn Model.take_step(edit self, step: Step) -> Bool {
   match step {
     :report(roll, site, finding, time) => {
       if not @may_report(roll, site) or @is_stale(roll, site, finding, time) { return false }
-      @reports.push(ModelReport { roll, site, finding, time, is_open: finding == :concern })
+      for answered in @answered_by(roll, site, finding, time) {
+        is_open = finding == :concern
+        @reports.push(ModelReport { roll: answered, site, finding, time, is_open })
+      }
     }
     :record(roll, site, finding, time, source) => {
       if @storms[Int(roll)].is_closed or @is_stale(roll, site, finding, time) { return false }
@@ -182,6 +204,21 @@ fn Model.take_step(edit self, step: Step) -> Bool {
   true
 }
 
+// The roll calls that an owner's report is saved in, beginning with the one that it's sent for.
+fn Model.answered_by(self, roll: Roll, site: Site, finding: Finding, time: Time) -> List<Roll> {
+  other: Roll = if roll == :march { :second } else { :march }
+  spreads = finding == :all_clear
+    and not @storms[Int(other)].is_closed
+    and @asks(other, site)
+    and not @is_stale(other, site, finding, time)
+  if spreads { [roll, other] } else { [roll] }
+}
+
+fn Model.asks(self, roll: Roll, site: Site) -> Bool {
+  (@storms[Int(roll)].rain.inches else 0) >= site.trigger
+    or @reports.any(it => it.roll == roll and it.site == site and it.finding == :concern)
+}
+
 fn Model.is_stale(self, roll: Roll, site: Site, finding: Finding, time: Time) -> Bool {
   finding == :all_clear
     and (Int(time) < Int(@storms[Int(roll)].ended) or not @concerns_after(site, time).is_empty())
@@ -205,7 +242,7 @@ fn Model.concerns_above(self, site: Site) -> List<Site> {
 
 // Returns none if the dam isn't on the roll.
 fn Model.answer(self, roll: Roll, site: Site) -> Answer? {
-  ModelStorm { ended, rain, .. } = @storms[Int(roll)]
+  ended = @storms[Int(roll)].ended
   var in_force = List<ModelReport>()
   for sent in @reports.filter(it => it.site == site) {
     if sent.finding == :concern and not sent.is_open { in_force.clear() }
@@ -225,8 +262,7 @@ fn Model.answer(self, roll: Roll, site: Site) -> Answer? {
     else => if @has_concern(site) { :concern } else { :all_clear }
   }
 
-  had_trouble = @reports.any(it => it.roll == roll and it.site == site and it.finding == :concern)
-  if said != :silent or had_trouble or (rain.inches else 0) >= site.trigger { said } else { none }
+  if said != :silent or @asks(roll, site) { said } else { none }
 }
 
 fn Model.has_report(self, roll: Roll, site: Site) -> Bool {
@@ -350,6 +386,12 @@ fn send(rolls: [Valley], model: Model, step: Step) {
       eve.send(Server.closing.reopen(rolls[Int(roll)].storm_id))
     :close_or_reopen(roll) => close_now(rolls[Int(roll)])
   }
+}
+
+fn compare_list(valley: Valley, model: Model, roll: Roll, site: Site) {
+  due = model.reports.filter(it => it.roll == roll and it.site == site).reversed()
+  expect reports_at(valley, site.label).map(it => (it.finding, it.inspected_at))
+    == due.map(it => (it.finding, at(it.time.label)))
 }
 
 fn compare_board(valley: Valley, model: Model, roll: Roll) {

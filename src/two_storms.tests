@@ -29,7 +29,7 @@ test "once a concern is resolved, its dam is unanswered in both roll calls" {
     expect answer_at(first, "Summit") == :silent and answer_at(second, "Summit") == :silent
 
     second.bo.send(second.report("Summit", :all_clear, time: "08:30"))
-    expect answer_at(first, "Summit") == :silent and answer_at(second, "Summit") == :all_clear
+    expect answer_at(first, "Summit") == :all_clear and answer_at(second, "Summit") == :all_clear
   })
 }
 

@@ -15,7 +15,7 @@ import ./checks
 import ./dams { Details }
 import ./model/dam { Inches }
 import ./model/report { Finding }
-import ./model/storm { Rainfall }
+import ./model/storm { Rainfall, StormName }
 import ./people { invited }
 import ./recording { NamedSource }
 import ./storms { CountyRain }
@@ -65,12 +65,13 @@ pub fn Valley.after_rain(
   in_y: Rainfall?,
   ended_at: Moment = at("06:00"),
   in_x: Rainfall = 3,
+  name: StormName = "March storm",
 ) -> Valley {
   rainfall: List<CountyRain> = [
     CountyRain { county: "X", inches: in_x },
     CountyRain { county: "Y", inches: in_y },
   ]
-  storm = storms.Details { name: "March storm", ended_at, rainfall }
+  storm = storms.Details { name, ended_at, rainfall }
   Valley { ..self, storm_id: @eve.send(Server.storms.add(storm)) }
 }
 

@@ -1,0 +1,221 @@
+// An owner's all clear answers every open roll call that asks the dam. The dams are Up, Low and
+// Pond. First ended at six and Second at seven, and it's now noon.
+import tasks
+import test_tabs
+import server/scenarios { kill, start }
+import ./boards { call_list, counts, open_board }
+import ./checks
+import ./closing { close_now, closing_as_seen, resolve_all }
+import ./history { SignedNote }
+import ./main { play }
+import ./model/storm { Rainfall }
+import ./notices { mail_to, once_mail_has_gone }
+import ./people
+import ./recording { concerns_above, reports_at }
+import ./two_storms { answer_at }
+import ./valley { Valley, at }
+
+with scenarios, test_tabs
+
+fn first_and_second(second_in_x: Rainfall = 3, second_in_y: Rainfall = 3) -> (Valley, Valley) {
+  first = Valley.with_pond().after_rain(3, name: "First")
+  second = first.after_rain(second_in_y, ended_at: at("07:00"), in_x: second_in_x, name: "Second")
+  (first, second)
+}
+
+test "one all clear answers both storms, and sends no mail" {
+  play(() => {
+    ((first, second), since) = (first_and_second(), once_mail_has_gone())
+    first.ann.send(first.report("Up", :all_clear, time: "09:00", note: "Spillway clear"))
+    expect first.ann.open_tab("/").is_visible("The state isn't waiting for any report from you.")
+    for roll in [copy first, copy second] {
+      expect call_list(open_board(roll)) == "Low, Pond"
+      [listed] = reports_at(roll, "Up") else panic("it isn't listed once")
+      expect listed.finding == :all_clear and listed.inspected_at == at("09:00")
+      expect listed.note == SignedNote { author: "ann", text: "Spillway clear" }
+      expect listed.recording is none
+    }
+
+    low = second.dam_id("Low")
+    second.bo.send(Server.checks.send_report(second.storm_id, low, :all_clear, :just_now))
+    expect reports_at(first, "Low")[0].inspected_at == reports_at(second, "Low")[0].inspected_at
+    for roll in [first, second] {
+      tab = open_board(roll)
+      expect call_list(tab) == "Pond" and counts(tab) == "1 0 0 2 0"
+    }
+
+    for name in ["ann", "bo", "eve", "admin"] { expect mail_to(name, since).is_empty() }
+  })
+}
+
+test "a roll call that only later comes to ask the dam doesn't pick it up" {
+  play(() => {
+    ((first, second), since) = (first_and_second(second_in_x: 1), once_mail_has_gone())
+    first.ann.send(first.report("Up", :all_clear, time: "09:00"))
+    expect reports_at(second, "Up").is_empty()
+    second.correct_storm(storm => { storm.rainfall[0].inches = 3 })
+    expect call_list(open_board(second)) == "Up, Low, Pond"
+    expect mail_to("ann", since) == ["- Up needs a check after Second."]
+  })
+}
+
+test "nor does one that's reopened or entered later" {
+  play(() => {
+    (first, second) = first_and_second()
+    close_now(first)
+    second.ann.send(second.report("Up", :all_clear, time: "09:00"))
+    expect answer_at(first, "Up") == :silent
+    first.eve.send(Server.closing.reopen(first.storm_id))
+    expect answer_at(first, "Up") == :silent and reports_at(first, "Up").is_empty()
+    third = first.after_rain(3, ended_at: at("08:00"), name: "Third")
+    expect call_list(open_board(third)) == "Up, Low, Pond"
+  })
+}
+
+test "unable to reach stays where it was sent, and outranks an all clear that was seen earlier" {
+  play(() => {
+    (first, second) = first_and_second()
+    second.ann.send(second.report("Up", :unreachable, time: "10:00"))
+    expect call_list(open_board(first)) == "Up, Low, Pond"
+    first.ann.send(first.report("Up", :all_clear, time: "09:00"))
+    expect answer_at(first, "Up") == :all_clear and answer_at(second, "Up") == :unreachable
+    expect reports_at(second, "Up").map(it => it.finding) == [:all_clear, :unreachable]
+    first.ann.send(first.report("Up", :all_clear, time: "11:00"))
+    expect answer_at(first, "Up") == :all_clear and answer_at(second, "Up") == :all_clear
+  })
+}
+
+test "a concern stays where it was sent, and an all clear doesn't end it in either roll call" {
+  play(() => {
+    (first, second) = first_and_second()
+    second.ann.send(second.report("Up", :concern, time: "08:00"))
+    expect reports_at(first, "Up").is_empty()
+    first.ann.send(first.report("Up", :all_clear, time: "09:00"))
+    for roll in [copy first, copy second] {
+      expect answer_at(roll, "Up") == :concern and concerns_above(roll, "Low") == ["Up"]
+    }
+
+    resolve_all(second)
+    expect answer_at(first, "Up") == :all_clear and answer_at(second, "Up") == :all_clear
+  })
+}
+
+test "a recorded all clear stays where it was given, and a refused one is saved nowhere" {
+  play(() => {
+    (first, second) = first_and_second()
+    first.eve.send(first.record("Pond", :all_clear, "09:00", source: :state_inspection))
+    expect call_list(open_board(second)) == "Up, Low, Pond"
+    expect first.bo.send(first.report("Up", :all_clear, time: "09:00")) fails e
+      and e.message == "That isn't one of your dams."
+    expect first.ann.send(first.report("Up", :all_clear, time: "12:30")) fails e
+      and e.message.starts_with("That's in the future.")
+
+    // First would have taken each of these.
+    expect second.ann.send(second.report("Up", :all_clear, time: "06:30")) fails e
+      and e.message.starts_with("That's before the storm ended")
+    close_now(second)
+    expect second.ann.send(second.report("Up", :all_clear, time: "09:00")) fails e
+      and e.message.starts_with("This roll call has been closed.")
+    expect reports_at(first, "Up").is_empty() and reports_at(second, "Up").is_empty()
+  })
+}
+
+test "it stops a closing of the other roll call, and the next owner reads its note in neither" {
+  play(() => {
+    (first, second) = first_and_second()
+    stale = closing_as_seen(second)
+    first.ann.send(first.report("Up", :all_clear, time: "09:00", note: "Spillway clear"))
+    expect second.eve.send(stale) fails e and e.code == "changed_elsewhere"
+    expect seen_of_up(first.ann).map(it => it.note?.text)
+      == [some("Spillway clear"), some("Spillway clear")]
+
+    bo_id = people.id_of(first.eve, "bo")
+    first.change_dam("Up", dam => { dam.owner_id = bo_id })
+    expect seen_of_up(first.bo).map(it => (it.finding, it.note))
+      == [(:all_clear, none), (:all_clear, none)]
+    tab = first.bo.open_tab("/")
+    expect tab.received_text().contains("all_clear")
+      and not tab.received_text().contains("Spillway")
+  })
+}
+
+// Every report on Up that's on this owner's screen, under any storm.
+fn seen_of_up(owner: scenarios.TestClient) -> List<history.ShownReport> {
+  shown = owner.send(Server.checks.mine()).storms.flat_map(storm => storm.checks)
+  shown.filter(check => check.dam_name == "Up").flat_map(check => check.reports)
+}
+
+// ## Beyond the ticket's cases
+
+test "an all clear doesn't reach a storm that hadn't ended when the dam was seen" {
+  play(() => {
+    (first, second) = first_and_second()
+    first.ann.send(first.report("Up", :all_clear, time: "06:59"))
+    first.bo.send(first.report("Low", :all_clear, time: "07:00"))
+    expect call_list(open_board(first)) == "Pond" and call_list(open_board(second)) == "Up, Pond"
+    expect reports_at(second, "Up").is_empty()
+    second.correct_storm(storm => { storm.ended_at = at("06:30") })
+    expect answer_at(second, "Up") == :silent
+  })
+}
+
+test "a roll call asks a dam that had a concern there, but not one that's flagged or has answered" {
+  play(() => {
+    (first, second) = first_and_second(second_in_x: 1, second_in_y: 1)
+    second.eve.send(second.record("Up", :concern, "08:00"))
+    if each(false, true) {
+      second.bo.send(second.report("Low", :unreachable, time: "08:00"))
+    }
+
+    before = reports_at(second, "Low")
+    first.bo.send(first.report("Low", :all_clear, time: "09:00"))
+    expect reports_at(second, "Low") == before
+
+    resolve_all(second)
+    first.ann.send(first.report("Up", :all_clear, time: "09:00"))
+    expect answer_at(second, "Up") == :all_clear
+  })
+}
+
+test "an all clear spreads from a roll call that only warned its owner, to each that asks" {
+  play(() => {
+    (first, second) = first_and_second(second_in_y: 1)
+    third = first.after_rain(2, ended_at: at("08:00"), name: "Third")
+    second.ann.send(second.report("Up", :concern))
+    second.bo.send(second.report("Low", :all_clear, time: "09:00"))
+    for roll in [first, second, third] { expect reports_at(roll, "Low").size == 1 }
+  })
+}
+
+test "an all clear and the other roll call's closing can't both get in first" {
+  play(() => {
+    (first, second) = first_and_second()
+    (report, closing, turn) = (first.report("Up", :all_clear), closing_as_seen(second), each(0, 1))
+    statuses = tasks.map_index(2, i => {
+      if i == turn {
+        first.ann.post_call(report).status()
+      } else {
+        second.eve.post_call(closing).status()
+      }
+    })
+
+    is_closed = second.eve.send(Server.boards.board(second.storm_id)).closed_at is not none
+    expect statuses[turn] == 200 and statuses[1 - turn] == if is_closed { 200 } else { 400 }
+    expect reports_at(first, "Up").size == 1
+    expect reports_at(second, "Up").size == if is_closed { 0 } else { 1 }
+  })
+}
+
+test "it's saved in both roll calls or neither, and once, even if the server or its disk fails" {
+  play(() => {
+    (first, second) = first_and_second()
+    (same_call, report) =
+      (first.ann.with_header("idempotency-key", "k1"), first.report("Up", :all_clear))
+    _ = simulate(() => same_call.post_call(report))
+    expect reports_at(first, "Up").size == reports_at(second, "Up").size
+    same_call.send(report)
+    kill()
+    start([])
+    expect reports_at(first, "Up").size == 1 and reports_at(second, "Up").size == 1
+  })
+}
