@@ -124,8 +124,8 @@ pub fn storm_to_answer(db: State, user: User, storm_id: Str, dam_id: Str) -> Sto
   storm
 }
 
-// Returns the open storms that ask the user about this dam, by its rainfall or because it reported a
-// concern there. They're by id, newest first.
+// Returns the open storms that ask the user about this dam, by its rainfall or because it reported
+// a concern there. They're by id, newest first.
 pub fn storms_asking(db: State, user: User, dam_id: Str) -> Map<Text, Storm> {
   dam = db.dams.get(dam_id) else return Map()
   if dam.owner_id != user.id { return Map() }

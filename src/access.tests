@@ -70,9 +70,9 @@ test "no other owner can tell what a note or a reason says, even once it's their
 }
 
 fn write_notes(valley: Valley, note: Str) -> Reply {
-  valley.ann.send(valley.report("Beaver", :concern))
+  _ = valley.ann.send(valley.report("Beaver", :concern))
   valley.eve.send(Server.concerns.resolve(open_ids(valley)[0], note))
-  valley.ann.send(valley.report("High Lake", :concern, note: note))
+  _ = valley.ann.send(valley.report("High Lake", :concern, note: note))
   valley.ann.post_call(valley.report("Beaver", :concern, note: note))
 }
 
@@ -153,8 +153,8 @@ fn report_on_own_dam(admin: TestClient, owner: TestClient, name: Str) {
   }
 
   storm_id = admin.send(Server.storms.add(storm))
-  owner.send(Server.checks.send_report(storm_id, dam_id, :all_clear, :earlier(storm.ended_at)))
-  owner.send(
+  _ = owner.send(Server.checks.send_report(storm_id, dam_id, :all_clear, :earlier(storm.ended_at)))
+  _ = owner.send(
     Server.checks.send_report(storm_id, next_id, :concern, :just_now, note: "{name}'s note")
   )
   admin.send(Server.recording.record(storm_id, dam_id, :unreachable, storm.ended_at, :owner))

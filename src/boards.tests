@@ -33,7 +33,7 @@ test "a concern moves the silent dams below it to the top, while the engineer wa
   play(() => {
     valley = Valley.after_storm()
     tab = open_board(valley)
-    valley.bo.send(valley.report("Summit", :concern))
+    _ = valley.bo.send(valley.report("Summit", :concern))
     expect becomes_true(15s, () => call_list(tab) == "Orchard, High Lake, Beaver, Mill, Lone Pond")
     expect tab.texts(css(".ranked .flag")) == ["Below the concern at Summit"]
     expect counts(tab) == "5 1 0 0 1"
@@ -62,8 +62,8 @@ test "reports that come in at once are all counted, and unreachable dams are lis
 test "a dam is back on the call list if its all clear turns out to be from during the storm" {
   play(() => {
     valley = Valley.after_storm()
-    valley.ann.send(valley.report("High Lake", :all_clear, time: "07:00"))
-    valley.ann.send(valley.report("Beaver", :all_clear, time: "08:00"))
+    _ = valley.ann.send(valley.report("High Lake", :all_clear, time: "07:00"))
+    _ = valley.ann.send(valley.report("Beaver", :all_clear, time: "08:00"))
     valley.correct_storm(storm => { storm.ended_at = at("07:30") })
     expect call_list(open_board(valley)) == "High Lake, Summit, Mill, Orchard, Lone Pond"
   })
@@ -85,8 +85,8 @@ test "a storm that affects no dam says so" {
 test "the rivers are drawn from top to bottom, and are red just below a concern" {
   play(() => {
     valley = Valley.after_storm()
-    valley.ann.send(valley.report("Beaver", :concern))
-    valley.cy.send(valley.report("Mill", :all_clear))
+    _ = valley.ann.send(valley.report("Beaver", :concern))
+    _ = valley.cy.send(valley.report("Mill", :all_clear))
     tab = open_board(valley)
     expect tab.texts(css(".river button")).join(", ")
       == "High Lake, Quarry, Beaver, Mill, Town, Summit, Orchard"
@@ -108,8 +108,8 @@ test "the rivers are drawn from top to bottom, and are red just below a concern"
 test "a table has every answer, and shows the flag on a dam that's cleared" {
   play(() => {
     valley = Valley.after_storm()
-    valley.ann.send(valley.report("Orchard", :all_clear))
-    valley.bo.send(valley.report("Summit", :concern))
+    _ = valley.ann.send(valley.report("Orchard", :all_clear))
+    _ = valley.bo.send(valley.report("Summit", :concern))
     tab = open_board(valley)
     tab.click("Every answer")
     expect tab.texts(css("tbody button")).join(",")

@@ -110,6 +110,9 @@ spec fn is_due(db: State, user_id: Text, storm_id: Text, storm: Storm, check: Ch
     and check.concerns_above.is_empty() != meaning.is_flagged(db, check.dam_id)
 }
 
+// The storms that a report was saved for, beginning with the one that it was sent for.
+pub data Answered { storm_names: List<Text> }
+
 export mutation send_report(
   user: User,
   edit db: State,
@@ -119,7 +122,7 @@ export mutation send_report(
   finding: Finding,
   inspected: Inspected,
   note: Note = "",
-) {
+) -> Answered {
   spec seen_at = if inspected is :earlier(time) { time } else { old tx.now }
   claim succeeds
     == (meaning.may_report(old db, user.id, storm_id, dam_id)
@@ -163,6 +166,8 @@ export mutation send_report(
   for other_id, _ in others {
     save(edit db, edit tx, Report { ..report, storm_id: other_id }, note)
   }
+
+  Answered { storm_names: [Text(storm.name)] + others.map((_, other) => Text(other.name)) }
 }
 
 // Returns the other storms that this report answers. An inspection says nothing about a storm that

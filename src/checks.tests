@@ -55,7 +55,7 @@ test "an all clear has to be from between the storm's end and now" {
       and e.message.starts_with("That's before the storm ended")
     expect valley.ann.send(valley.report("Beaver", :all_clear, time: "10:00")) fails e
       and e.message.starts_with("That's in the future")
-    valley.ann.send(valley.report("Beaver", :all_clear, time: "06:00"))
+    _ = valley.ann.send(valley.report("Beaver", :all_clear, time: "06:00"))
     expect check_at(valley.ann, "Beaver").answer == :all_clear
   })
 }
@@ -63,7 +63,7 @@ test "an all clear has to be from between the storm's end and now" {
 test "an all clear stops counting if the storm turns out to have ended after it" {
   play(() => {
     valley = Valley.after_storm()
-    valley.ann.send(valley.report("Beaver", :all_clear, time: "07:00"))
+    _ = valley.ann.send(valley.report("Beaver", :all_clear, time: "07:00"))
     valley.correct_storm(storm => { storm.ended_at = at("07:30") })
     beaver = check_at(valley.ann, "Beaver")
     expect beaver.answer == :silent and beaver.reports[0].too_early == :before_storm_ended
@@ -73,8 +73,8 @@ test "an all clear stops counting if the storm turns out to have ended after it"
 test "a concern warns the owners below it, who may then report, and outlasts a lower reading" {
   play(() => {
     valley = Valley.after_storm()
-    valley.cy.send(valley.report("Mill", :all_clear))
-    valley.ann.send(valley.report("High Lake", :concern, time: "03:00"))
+    _ = valley.cy.send(valley.report("Mill", :all_clear))
+    _ = valley.ann.send(valley.report("High Lake", :concern, time: "03:00"))
     valley.correct_storm(storm => { storm.rainfall[0].inches = 0 })
     expect check_at(valley.ann, "High Lake").answer == :concern
     for name in ["Mill", "Town"] {
@@ -82,14 +82,14 @@ test "a concern warns the owners below it, who may then report, and outlasts a l
     }
 
     expect check_at(valley.ann, "Beaver").concerns_above.is_empty()
-    valley.bo.send(valley.report("Quarry", :all_clear))
+    _ = valley.bo.send(valley.report("Quarry", :all_clear))
   })
 }
 
 test "an open concern doesn't bring anyone into a later storm that missed them" {
   play(() => {
     valley = Valley.after_storm()
-    valley.ann.send(valley.report("High Lake", :concern))
+    _ = valley.ann.send(valley.report("High Lake", :concern))
     shower = storms.Details {
       ..march_storm(),
       rainfall: [CountyRain { county: "Birch", inches: 0.5 }],
@@ -104,7 +104,7 @@ test "an open concern doesn't bring anyone into a later storm that missed them" 
 test "a dam's new owner takes over its check, but can't read the last owner's note" {
   play(() => {
     valley = Valley.after_storm()
-    valley.ann.send(valley.report("Beaver", :unreachable, note: "The gate's code is 1234."))
+    _ = valley.ann.send(valley.report("Beaver", :unreachable, note: "The gate's code is 1234."))
     expect check_at(valley.ann, "Beaver").reports[0].note?.text == "The gate's code is 1234."
     bo_id = people.id_of(valley.eve, "bo")
     valley.change_dam("Beaver", dam => { dam.owner_id = bo_id })
@@ -121,7 +121,7 @@ test "a report is saved once, even if the server crashes or its disk fails" {
     (same_call, report) =
       (valley.ann.with_header("idempotency-key", "k1"), valley.report("Beaver", :concern))
     _ = simulate(() => same_call.post_call(report))
-    same_call.send(report)
+    _ = same_call.send(report)
     kill()
     start([])
     expect check_at(valley.ann, "Beaver").reports.size == 1

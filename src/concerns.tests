@@ -18,8 +18,8 @@ pub fn open_ids(valley: Valley) -> List<Text> {
 test "a concern flags every dam downstream, even one that's cleared, until it's resolved" {
   play(() => {
     valley = Valley.after_storm()
-    valley.cy.send(valley.report("Mill", :all_clear))
-    valley.ann.send(valley.report("High Lake", :concern, note: "Muddy seepage."))
+    _ = valley.cy.send(valley.report("Mill", :all_clear))
+    _ = valley.ann.send(valley.report("High Lake", :concern, note: "Muddy seepage."))
     tab = open_board(valley)
     expect tab.is_visible("Concern at High Lake") and tab.is_visible("Muddy seepage.")
     expect tab.texts(css(".chain button")) == ["Quarry", "Mill", "Town"]
@@ -33,7 +33,7 @@ test "a concern flags every dam downstream, even one that's cleared, until it's 
     expect valley.ann.open_tab("/").is_visible("It's a spring.")
     expect valley.ann.send(valley.report("High Lake", :all_clear, time: "07:00")) fails e
       and e.message.starts_with("That's before the concern was seen")
-    valley.ann.send(valley.report("High Lake", :all_clear, time: "08:30"))
+    _ = valley.ann.send(valley.report("High Lake", :all_clear, time: "08:30"))
     expect check_at(valley.ann, "High Lake").answer == :all_clear
   })
 }
@@ -41,8 +41,8 @@ test "a concern flags every dam downstream, even one that's cleared, until it's 
 test "an owner can't end their own concern, and its dam can't be removed" {
   play(() => {
     valley = Valley.after_storm()
-    valley.bo.send(valley.report("Summit", :concern))
-    valley.bo.send(valley.report("Summit", :all_clear, time: "08:30"))
+    _ = valley.bo.send(valley.report("Summit", :concern))
+    _ = valley.bo.send(valley.report("Summit", :all_clear, time: "08:30"))
     expect valley.bo.send(Server.concerns.resolve(open_ids(valley)[0], "Fine.")) fails e
       and e.kind is :forbidden
     removing = Server.dams.remove(valley.dam_id("Summit"), Seen.of(valley.details("Summit")))
@@ -55,9 +55,9 @@ test "an owner can't end their own concern, and its dam can't be removed" {
 test "a concern is resolved once, and a second at the same dam stays open" {
   play(() => {
     valley = Valley.after_storm()
-    valley.bo.send(valley.report("Summit", :concern))
+    _ = valley.bo.send(valley.report("Summit", :concern))
     resolving = Server.concerns.resolve(open_ids(valley)[0], "Debris cleared.")
-    valley.bo.send(valley.report("Summit", :concern, time: "08:30"))
+    _ = valley.bo.send(valley.report("Summit", :concern, time: "08:30"))
     valley.eve.send(resolving)
     expect valley.eve.send(resolving) fails e
       and e.message == "That concern has already been resolved."
@@ -68,8 +68,8 @@ test "a concern is resolved once, and a second at the same dam stays open" {
 test "a concern that's still open ranks the next storm's dams too" {
   play(() => {
     var valley = Valley.after_storm()
-    valley.bo.send(valley.report("Summit", :concern))
-    valley.ann.send(valley.report("High Lake", :all_clear))
+    _ = valley.bo.send(valley.report("Summit", :concern))
+    _ = valley.ann.send(valley.report("High Lake", :all_clear))
     second = storms.Details { ..march_storm(), name: "Second storm", ended_at: at("08:30") }
     valley.storm_id = valley.eve.send(Server.storms.add(second))
     tab = open_board(valley)
@@ -82,7 +82,7 @@ test "a concern that's still open ranks the next storm's dams too" {
 test "the flags follow a correction to the river" {
   play(() => {
     valley = Valley.after_storm()
-    valley.bo.send(valley.report("Summit", :concern))
+    _ = valley.bo.send(valley.report("Summit", :concern))
     beaver = valley.dam_id("Beaver")
     valley.change_dam("Summit", dam => { dam.next_id = beaver })
     expect call_list(open_board(valley)) == "Beaver, Mill, High Lake, Orchard, Lone Pond"
@@ -92,7 +92,7 @@ test "the flags follow a correction to the river" {
 test "a dam's next owner can't read why a concern was resolved" {
   play(() => {
     valley = Valley.after_storm()
-    valley.bo.send(valley.report("Summit", :concern))
+    _ = valley.bo.send(valley.report("Summit", :concern))
     valley.eve.send(Server.concerns.resolve(open_ids(valley)[0], "Bo's crack is harmless."))
     cy_id = people.id_of(valley.eve, "cy")
     valley.change_dam("Summit", dam => { dam.owner_id = cy_id })
@@ -104,9 +104,9 @@ test "a dam's next owner can't read why a concern was resolved" {
 test "a river with a concern is drawn first, and the concern that flags the most is listed first" {
   play(() => {
     valley = Valley.after_storm()
-    valley.ann.send(valley.report("Orchard", :concern))
+    _ = valley.ann.send(valley.report("Orchard", :concern))
     expect open_board(valley).texts(css(".river button"))[0] == "Summit"
-    valley.ann.send(valley.report("Beaver", :concern))
+    _ = valley.ann.send(valley.report("Beaver", :concern))
     expect open_board(valley).texts(css(".concern-card h2"))
       == ["Concern at Beaver", "Concern at Orchard"]
   })
@@ -115,7 +115,7 @@ test "a river with a concern is drawn first, and the concern that flags the most
 test "a dam that had too little rain stays in sight once its concern is resolved" {
   play(() => {
     valley = Valley.after_storm()
-    valley.bo.send(valley.report("Summit", :concern, note: "A crack."))
+    _ = valley.bo.send(valley.report("Summit", :concern, note: "A crack."))
     valley.correct_storm(storm => { storm.rainfall[0].inches = 1 })
     valley.eve.send(Server.concerns.resolve(open_ids(valley)[0], "Patched. Keep an eye on it."))
 
@@ -127,7 +127,7 @@ test "a dam that had too little rain stays in sight once its concern is resolved
     expect tab.texts(css("dialog .note")) == ["A crack.", "Patched. Keep an eye on it."]
 
     expect valley.bo.open_tab("/").is_visible("Patched. Keep an eye on it.")
-    valley.bo.send(valley.report("Summit", :concern, time: "08:30", note: "It's opened again."))
+    _ = valley.bo.send(valley.report("Summit", :concern, time: "08:30", note: "It's opened again."))
     expect check_at(valley.ann, "Orchard").concerns_above == ["Summit"]
   })
 }

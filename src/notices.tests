@@ -48,7 +48,7 @@ test "a storm mails just the owners that it affected, once each" {
 test "a correction mails only those whom it asks for something new" {
   play(() => {
     valley = Valley.after_storm()
-    valley.ann.send(valley.report("Beaver", :all_clear, time: "07:00"))
+    _ = valley.ann.send(valley.report("Beaver", :all_clear, time: "07:00"))
     since = once_mail_has_gone()
     valley.correct_storm(storm => {
       storm.rainfall[0].inches = 4
@@ -67,7 +67,7 @@ test "a correction mails only those whom it asks for something new" {
 test "a concern mails the engineers and the owners below it, even if the server is killed" {
   play(() => {
     (valley, since) = (Valley.after_storm(), once_mail_has_gone())
-    valley.bo.send(valley.report("Summit", :concern))
+    _ = valley.bo.send(valley.report("Summit", :concern))
     kill()
     start([])
     for name in ["eve", "admin"] {
@@ -95,7 +95,7 @@ test "an owner gets one mail for each recorded answer, and the dam's next owner 
     valley.eve.send(valley.record("Up", :all_clear, "06:00"))
     valley.eve.send(valley.record("Up", :all_clear, "08:00"))
     valley.eve.send(valley.record("Up", :unreachable, "07:00"))
-    valley.ann.send(valley.report("Up", :all_clear))
+    _ = valley.ann.send(valley.report("Up", :all_clear))
     cy_id = people.id_of(valley.eve, "cy")
     valley.change_dam("Up", dam => { dam.owner_id = cy_id })
     expect mail_to("ann", since) == [
@@ -114,7 +114,7 @@ test "the engineers are told that an owner reported a concern only if one did" {
     if is_recorded {
       valley.eve.send(valley.record("Up", :concern, "08:00"))
     } else {
-      valley.ann.send(valley.report("Up", :concern))
+      _ = valley.ann.send(valley.report("Up", :concern))
     }
 
     mail = whole_mail_to("admin", since)

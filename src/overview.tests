@@ -20,12 +20,12 @@ test "a new server tells the engineer where to begin" {
 test "the first screen sums up each open roll call, and lists the closed ones" {
   play(() => {
     var valley = Valley.after_storm()
-    for name in ["Beaver", "Orchard"] { valley.ann.send(valley.report(name, :all_clear)) }
-    valley.cy.send(valley.report("Mill", :unreachable))
+    for name in ["Beaver", "Orchard"] { _ = valley.ann.send(valley.report(name, :all_clear)) }
+    _ = valley.cy.send(valley.report("Mill", :unreachable))
     close_now(valley)
     second = storms.Details { ..march_storm(), name: "Second storm", ended_at: at("07:00") }
     valley.storm_id = valley.eve.send(Server.storms.add(second))
-    valley.bo.send(valley.report("Summit", :concern))
+    _ = valley.bo.send(valley.report("Summit", :concern))
 
     tab = valley.eve.open_tab("/")
     expect tab.texts(css(".open-storm h2")) == ["Second storm"] and counts(tab) == "5 1 0 0 1"

@@ -6,7 +6,7 @@ import server/backend { Tx, User }
 import server/private_rows { Private }
 import ./access
 import ./account
-import ./checks { Inspected, Note, checks_in }
+import ./checks { Answered, Inspected, Note, checks_in }
 import ./history
 import ./lookups
 import ./model/report { Finding }
@@ -64,7 +64,7 @@ pub proof fn mine_keeps_secrets(one: State, other: State, user: User) {
 
 pub data Sent { storm_id: Text, dam_id: Text, finding: Finding, inspected: Inspected, note: Note }
 
-// A report is accepted in both, or is refused in the same words.
+// A report gets the same reply in both, or is refused in the same words.
 pub fn send_report_keeps_secrets(
   edit one: State,
   edit other: State,
@@ -75,19 +75,19 @@ pub fn send_report_keeps_secrets(
   claim result
 
   spec are_alike = differ_in_secrets(one, other, user)
-  first = refusal(() => send(user, edit one, edit tx, sent))
-  second = refusal(() => send(user, edit other, edit tx, sent))
+  first = outcome(() => send(user, edit one, edit tx, sent))
+  second = outcome(() => send(user, edit other, edit tx, sent))
   proof_only(not are_alike or identical(first, second))
 }
 
-fn send(user: User, edit db: State, edit tx: Tx, sent: Sent) {
+fn send(user: User, edit db: State, edit tx: Tx, sent: Sent) -> Answered {
   Sent { storm_id, dam_id, finding, inspected, note } = sent
   checks.send_report(user, edit db, edit tx, storm_id, dam_id, finding, inspected, note: note)
 }
 
-fn refusal<E>(call: fn() fails E) -> E? {
-  call() catch failure { return some(failure) }
-  none
+fn outcome<E>(call: fn() -> Answered fails E) -> (Answered?, E?) {
+  reply = call() catch failure { return (none, some(failure)) }
+  (some(reply), none)
 }
 
 // ## What they call

@@ -52,7 +52,7 @@ test "a recorded all clear counts from the storm's end, even at a dam with no ow
 test "someone else's concern at a dam that wasn't asked warns everyone, and keeps its secrets" {
   play(() => {
     valley = Valley.with_pond().after_rain(3, in_x: 1)
-    valley.bo.send(valley.report("Low", :all_clear))
+    _ = valley.bo.send(valley.report("Low", :all_clear))
     (since, sheriff) = (once_mail_has_gone(), NamedSource.someone_else("County sheriff"))
     valley.eve.send(
       valley.record("Up", :concern, "08:00", source: sheriff, note: "Water over the crest")
@@ -139,16 +139,16 @@ fn named(name: Str) -> Text {
 test "the answer is what was seen latest, whoever sent it and whenever" {
   play(() => {
     valley = noon_after_rain()
-    valley.ann.send(valley.report("Up", :all_clear, time: "10:00"))
+    _ = valley.ann.send(valley.report("Up", :all_clear, time: "10:00"))
     valley.eve.send(valley.record("Up", :unreachable, "07:00"))
     expect reports_at(valley, "Up").size == 2 and answer_at(valley, "Up") == :all_clear
     valley.eve.send(valley.record("Up", :unreachable, "10:00"))
     expect answer_at(valley, "Up") == :unreachable
-    valley.ann.send(valley.report("Up", :all_clear, time: "09:00"))
+    _ = valley.ann.send(valley.report("Up", :all_clear, time: "09:00"))
     expect answer_at(valley, "Up") == :unreachable
-    valley.ann.send(valley.report("Up", :all_clear, time: "11:00"))
+    _ = valley.ann.send(valley.report("Up", :all_clear, time: "11:00"))
     expect answer_at(valley, "Up") == :all_clear
-    valley.ann.send(valley.report("Up", :unreachable, time: "08:00"))
+    _ = valley.ann.send(valley.report("Up", :unreachable, time: "08:00"))
     expect answer_at(valley, "Up") == :all_clear
   })
 }

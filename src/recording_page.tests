@@ -12,7 +12,7 @@ with scenarios, test_tabs
 test "a recorded answer says who recorded it and its source, and an owner's own doesn't" {
   play(() => {
     valley = noon_after_rain()
-    valley.ann.send(valley.report("Up", :unreachable, note: "The bridge is out."))
+    _ = valley.ann.send(valley.report("Up", :unreachable, note: "The bridge is out."))
     valley.eve.send(valley.record("Up", :all_clear, "09:00", note: "She walked in."))
     senders: List<Text> = [
       "Recorded by eve, Mar 1, 2027, 12:00 PM · Source: The owner",
@@ -36,7 +36,7 @@ test "a concern's card names someone else, whom the dam's owner isn't shown" {
   play(() => {
     valley = noon_after_rain()
     valley.eve.send(valley.record("Up", :concern, "08:00", source: :someone_else("County sheriff")))
-    valley.bo.send(valley.report("Low", :concern))
+    _ = valley.bo.send(valley.report("Low", :concern))
     tab = open_board(valley)
     expect tab.texts(css(".concern-card .recorded"))
       == ["Recorded by eve · Source: Someone else (County sheriff)"]
@@ -175,7 +175,7 @@ test "she withdraws an answer in the drawer, and its owner sees that without the
 test "only a recorded answer that isn't a concern has the button, and only in an open roll call" {
   play(() => {
     valley = noon_after_rain()
-    valley.ann.send(valley.report("Up", :all_clear))
+    _ = valley.ann.send(valley.report("Up", :all_clear))
     valley.eve.send(valley.record("Up", :concern, "08:00"))
     resolve_all(valley)
     valley.eve.send(valley.record("Up", :all_clear, "09:00"))

@@ -346,7 +346,9 @@ fn send(rolls: [Valley], model: Model, step: Step) {
   match step {
     :report(roll, site, finding, time) => {
       owner = if model.dams[Int(site)].owner == :ann { rolls[0].ann } else { rolls[0].bo }
-      owner.send(rolls[Int(roll)].report(site.label, finding, time: time.label))
+      told = owner.send(rolls[Int(roll)].report(site.label, finding, time: time.label))
+      expect told.storm_names
+        == model.answered_by(roll, site, finding, time).map(it => Text(it.label))
     }
     :record(roll, site, finding, time, source) => {
       named: NamedSource = match source {

@@ -1,7 +1,7 @@
 // An owner's all clear answers every open roll call that asks the dam. The dams are Up, Low and
 // Pond. First ended at six and Second at seven, and it's now noon.
 import tasks
-import test_tabs
+import test_tabs { css }
 import server/scenarios { kill, start }
 import ./boards { call_list, counts, open_board }
 import ./checks
@@ -26,7 +26,8 @@ fn first_and_second(second_in_x: Rainfall = 3, second_in_y: Rainfall = 3) -> (Va
 test "one all clear answers both storms, and sends no mail" {
   play(() => {
     ((first, second), since) = (first_and_second(), once_mail_has_gone())
-    first.ann.send(first.report("Up", :all_clear, time: "09:00", note: "Spillway clear"))
+    told = first.ann.send(first.report("Up", :all_clear, time: "09:00", note: "Spillway clear"))
+    expect told.storm_names == ["First", "Second"]
     expect first.ann.open_tab("/").is_visible("The state isn't waiting for any report from you.")
     for roll in [copy first, copy second] {
       expect call_list(open_board(roll)) == "Low, Pond"
@@ -37,7 +38,8 @@ test "one all clear answers both storms, and sends no mail" {
     }
 
     low = second.dam_id("Low")
-    second.bo.send(Server.checks.send_report(second.storm_id, low, :all_clear, :just_now))
+    bo_told = second.bo.send(Server.checks.send_report(second.storm_id, low, :all_clear, :just_now))
+    expect bo_told.storm_names == ["Second", "First"]
     expect reports_at(first, "Low")[0].inspected_at == reports_at(second, "Low")[0].inspected_at
     for roll in [first, second] {
       tab = open_board(roll)
@@ -51,7 +53,8 @@ test "one all clear answers both storms, and sends no mail" {
 test "a roll call that only later comes to ask the dam doesn't pick it up" {
   play(() => {
     ((first, second), since) = (first_and_second(second_in_x: 1), once_mail_has_gone())
-    first.ann.send(first.report("Up", :all_clear, time: "09:00"))
+    told = first.ann.send(first.report("Up", :all_clear, time: "09:00"))
+    expect told.storm_names == ["First"]
     expect reports_at(second, "Up").is_empty()
     second.correct_storm(storm => { storm.rainfall[0].inches = 3 })
     expect call_list(open_board(second)) == "Up, Low, Pond"
@@ -63,7 +66,8 @@ test "nor does one that's reopened or entered later" {
   play(() => {
     (first, second) = first_and_second()
     close_now(first)
-    second.ann.send(second.report("Up", :all_clear, time: "09:00"))
+    told = second.ann.send(second.report("Up", :all_clear, time: "09:00"))
+    expect told.storm_names == ["Second"]
     expect answer_at(first, "Up") == :silent
     first.eve.send(Server.closing.reopen(first.storm_id))
     expect answer_at(first, "Up") == :silent and reports_at(first, "Up").is_empty()
@@ -75,12 +79,14 @@ test "nor does one that's reopened or entered later" {
 test "unable to reach stays where it was sent, and outranks an all clear that was seen earlier" {
   play(() => {
     (first, second) = first_and_second()
-    second.ann.send(second.report("Up", :unreachable, time: "10:00"))
+    told = second.ann.send(second.report("Up", :unreachable, time: "10:00"))
+    expect told.storm_names == ["Second"]
     expect call_list(open_board(first)) == "Up, Low, Pond"
-    first.ann.send(first.report("Up", :all_clear, time: "09:00"))
+    told_again = first.ann.send(first.report("Up", :all_clear, time: "09:00"))
+    expect told_again.storm_names == ["First", "Second"]
     expect answer_at(first, "Up") == :all_clear and answer_at(second, "Up") == :unreachable
     expect reports_at(second, "Up").map(it => it.finding) == [:all_clear, :unreachable]
-    first.ann.send(first.report("Up", :all_clear, time: "11:00"))
+    _ = first.ann.send(first.report("Up", :all_clear, time: "11:00"))
     expect answer_at(first, "Up") == :all_clear and answer_at(second, "Up") == :all_clear
   })
 }
@@ -88,9 +94,10 @@ test "unable to reach stays where it was sent, and outranks an all clear that wa
 test "a concern stays where it was sent, and an all clear doesn't end it in either roll call" {
   play(() => {
     (first, second) = first_and_second()
-    second.ann.send(second.report("Up", :concern, time: "08:00"))
+    told = second.ann.send(second.report("Up", :concern, time: "08:00"))
+    expect told.storm_names == ["Second"]
     expect reports_at(first, "Up").is_empty()
-    first.ann.send(first.report("Up", :all_clear, time: "09:00"))
+    _ = first.ann.send(first.report("Up", :all_clear, time: "09:00"))
     for roll in [copy first, copy second] {
       expect answer_at(roll, "Up") == :concern and concerns_above(roll, "Low") == ["Up"]
     }
@@ -124,7 +131,7 @@ test "it stops a closing of the other roll call, and the next owner reads its no
   play(() => {
     (first, second) = first_and_second()
     stale = closing_as_seen(second)
-    first.ann.send(first.report("Up", :all_clear, time: "09:00", note: "Spillway clear"))
+    _ = first.ann.send(first.report("Up", :all_clear, time: "09:00", note: "Spillway clear"))
     expect second.eve.send(stale) fails e and e.code == "changed_elsewhere"
     expect seen_of_up(first.ann).map(it => it.note?.text)
       == [some("Spillway clear"), some("Spillway clear")]
@@ -145,13 +152,36 @@ fn seen_of_up(owner: scenarios.TestClient) -> List<history.ShownReport> {
   shown.filter(check => check.dam_name == "Up").flat_map(check => check.reports)
 }
 
+test "the form says which storms it answered, and the screen lists the report under each" {
+  play(() => {
+    (first, _) = first_and_second()
+    (finding, time, answered, listed) = each(
+      ("All clear", "09:00", "First and Second", 2),
+      ("All clear", "06:30", "First", 1),
+      ("Unable to reach", "09:00", "First", 1),
+    )
+
+    tab = first.ann.open_tab("/")
+    tab.click(css(".storms > :last-child .check button"))  // The newest storm is at the top.
+    tab.click(finding)
+    tab.click("Earlier")
+    tab.type("Date and time", "2027-03-01T{time}")
+    tab.type("Notes, if any", "Spillway clear")
+    tab.click("Send report")
+    expect tab.is_visible("Your report on Up has been sent. It answered {answered}.")
+    expect tab.count(css(".reports .note"), showing: "Spillway clear") == listed
+    expect tab.count(css(".badge"), showing: "Check needed") == 2 - listed
+  })
+}
+
 // ## Beyond the ticket's cases
 
 test "an all clear doesn't reach a storm that hadn't ended when the dam was seen" {
   play(() => {
     (first, second) = first_and_second()
-    first.ann.send(first.report("Up", :all_clear, time: "06:59"))
-    first.bo.send(first.report("Low", :all_clear, time: "07:00"))
+    told = first.ann.send(first.report("Up", :all_clear, time: "06:59"))
+    expect told.storm_names == ["First"]
+    _ = first.bo.send(first.report("Low", :all_clear, time: "07:00"))
     expect call_list(open_board(first)) == "Pond" and call_list(open_board(second)) == "Up, Pond"
     expect reports_at(second, "Up").is_empty()
     second.correct_storm(storm => { storm.ended_at = at("06:30") })
@@ -164,15 +194,15 @@ test "a roll call asks a dam that had a concern there, but not one that's flagge
     (first, second) = first_and_second(second_in_x: 1, second_in_y: 1)
     second.eve.send(second.record("Up", :concern, "08:00"))
     if each(false, true) {
-      second.bo.send(second.report("Low", :unreachable, time: "08:00"))
+      _ = second.bo.send(second.report("Low", :unreachable, time: "08:00"))
     }
 
     before = reports_at(second, "Low")
-    first.bo.send(first.report("Low", :all_clear, time: "09:00"))
+    _ = first.bo.send(first.report("Low", :all_clear, time: "09:00"))
     expect reports_at(second, "Low") == before
 
     resolve_all(second)
-    first.ann.send(first.report("Up", :all_clear, time: "09:00"))
+    _ = first.ann.send(first.report("Up", :all_clear, time: "09:00"))
     expect answer_at(second, "Up") == :all_clear
   })
 }
@@ -181,8 +211,9 @@ test "an all clear spreads from a roll call that only warned its owner, to each 
   play(() => {
     (first, second) = first_and_second(second_in_y: 1)
     third = first.after_rain(2, ended_at: at("08:00"), name: "Third")
-    second.ann.send(second.report("Up", :concern))
-    second.bo.send(second.report("Low", :all_clear, time: "09:00"))
+    _ = second.ann.send(second.report("Up", :concern))
+    told = second.bo.send(second.report("Low", :all_clear, time: "09:00"))
+    expect told.storm_names == ["Second", "Third", "First"]
     for roll in [first, second, third] { expect reports_at(roll, "Low").size == 1 }
   })
 }
@@ -213,7 +244,7 @@ test "it's saved in both roll calls or neither, and once, even if the server or 
       (first.ann.with_header("idempotency-key", "k1"), first.report("Up", :all_clear))
     _ = simulate(() => same_call.post_call(report))
     expect reports_at(first, "Up").size == reports_at(second, "Up").size
-    same_call.send(report)
+    expect same_call.send(report).storm_names == ["First", "Second"]
     kill()
     start([])
     expect reports_at(first, "Up").size == 1 and reports_at(second, "Up").size == 1

@@ -23,12 +23,12 @@ test "once a concern is resolved, its dam is unanswered in both roll calls" {
   play(() => {
     first = Valley.after_storm()
     second = first.after_another_storm()
-    second.bo.send(second.report("Summit", each(:all_clear, :unreachable), time: "07:00"))
-    first.bo.send(first.report("Summit", :concern))
+    _ = second.bo.send(second.report("Summit", each(:all_clear, :unreachable), time: "07:00"))
+    _ = first.bo.send(first.report("Summit", :concern))
     resolve_concern(first)
     expect answer_at(first, "Summit") == :silent and answer_at(second, "Summit") == :silent
 
-    second.bo.send(second.report("Summit", :all_clear, time: "08:30"))
+    _ = second.bo.send(second.report("Summit", :all_clear, time: "08:30"))
     expect answer_at(first, "Summit") == :all_clear and answer_at(second, "Summit") == :all_clear
   })
 }
@@ -37,7 +37,7 @@ test "an all clear from before a concern was seen is refused in the other roll c
   play(() => {
     first = Valley.after_storm()
     second = first.after_another_storm()
-    first.bo.send(first.report("Summit", :concern))
+    _ = first.bo.send(first.report("Summit", :concern))
     stale = second.report("Summit", :all_clear, time: "07:59")
     expect second.bo.send(stale) fails e and e.message.starts_with("That's before the concern")
     resolve_concern(first)
@@ -50,8 +50,8 @@ test "an all clear is marked as not counting when the other roll call has a late
   play(() => {
     first = Valley.after_storm()
     second = first.after_another_storm()
-    second.bo.send(second.report("Summit", :all_clear, time: "07:00"))
-    first.bo.send(first.report("Summit", :concern))
+    _ = second.bo.send(second.report("Summit", :all_clear, time: "07:00"))
+    _ = first.bo.send(first.report("Summit", :concern))
     expect answer_at(second, "Summit") == :concern
     record = second.eve.send(Server.follow_up.record(second.storm_id, second.dam_id("Summit")))
     expect record.reports.map(report => report.too_early) == [some(:before_concern)]

@@ -11,7 +11,7 @@
 import calls { Edit, ExportCall }
 import time
 import server/scenarios { TestClient, move_clock }
-import ./checks
+import ./checks { Answered }
 import ./dams { Details }
 import ./model/dam { Inches }
 import ./model/report { Finding }
@@ -143,7 +143,7 @@ pub fn Valley.report(
   finding: Finding,
   time: Str = "08:00",
   note: Str = "I looked.",
-) -> ExportCall<()> {
+) -> ExportCall<Answered> {
   Server.checks.send_report(@storm_id, @dam_id(name), finding, :earlier(at(time)), note: note)
 }
 

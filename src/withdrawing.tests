@@ -22,7 +22,7 @@ fn withdraw_newest(valley: Valley, name: Str) -> ExportCall<()> {
 test "a dam stands as its other reports leave it, and its owner is asked again if there are none" {
   play(() => {
     valley = noon_after_rain()
-    valley.ann.send(valley.report("Up", :unreachable, time: "07:00"))
+    _ = valley.ann.send(valley.report("Up", :unreachable, time: "07:00"))
     for name in ["Up", "Low"] { valley.eve.send(valley.record(name, :all_clear, "09:00")) }
     since = once_mail_has_gone()
     valley.eve.send(withdraw_newest(valley, "Up"))
@@ -46,7 +46,7 @@ test "only an engineer withdraws, once, and never an owner's report, a concern o
   play(() => {
     valley = noon_after_rain()
     valley.eve.send(valley.record("Up", :all_clear, "09:00"))
-    valley.bo.send(valley.report("Low", :all_clear))
+    _ = valley.bo.send(valley.report("Low", :all_clear))
     valley.eve.send(valley.record("Pond", :unreachable, "09:00"))
     twice = withdraw_newest(valley, "Pond")
     valley.eve.send(twice)
@@ -85,7 +85,7 @@ test "only an engineer withdraws, once, and never an owner's report, a concern o
 test "a withdrawal doesn't bring back a report that a resolved concern set aside" {
   play(() => {
     valley = noon_after_rain()
-    valley.ann.send(valley.report("Up", :unreachable, time: "11:00"))
+    _ = valley.ann.send(valley.report("Up", :unreachable, time: "11:00"))
     valley.eve.send(valley.record("Up", :concern, "08:00", source: :state_inspection))
     expect valley.eve.send(valley.record("Up", :all_clear, "07:30")) fails e
       and e.message.starts_with("That's before the concern was seen")

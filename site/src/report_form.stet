@@ -1,5 +1,6 @@
 // The form that an owner answers with, often on a phone at the dam.
 import calls
+import locale
 import widgets/toasts
 import ../../src/checks
 import ../../src/model/report { Finding }
@@ -38,8 +39,9 @@ pub view ReportForm(storm_id: Text, dam_id: Text, dam_name: Text, on.close) {
       check_still_just_now()
 
       // allow(unchecked-edit): The form starts blank, and adds a report without replacing any.
-      await Server.checks.send_report(storm_id, dam_id, form)
-      toasts.show("Your report on {dam_name} has been sent.", kind: :success)
+      answered = await Server.checks.send_report(storm_id, dam_id, form)
+      storms = locale.list(answered.storm_names)
+      toasts.show("Your report on {dam_name} has been sent. It answered {storms}.", kind: :success)
       on.close()
     }
   >
