@@ -127,6 +127,11 @@ pub fn storm_to_answer(db: State, user: User, storm_id: Str, dam_id: Str) -> Sto
 // Returns the open storms that ask the user about this dam, by its rainfall or because it reported
 // a concern there. They're by id, newest first.
 pub fn storms_asking(db: State, user: User, dam_id: Str) -> Map<Text, Storm> {
+  claim every id: Text {
+    is_asking = meaning.owns(db, user.id, dam_id) and meaning.asks(db, id, dam_id)
+    identical(result.get(id), if is_asking { db.storms.row(id) } else { none })
+  }
+
   dam = db.dams.get(dam_id) else return Map()
   if dam.owner_id != user.id { return Map() }
   concerns = concerns_at(db, user, dam_id)

@@ -130,18 +130,46 @@ export mutation send_report(
       and (finding != :concern or not note.is_blank())
       and (finding != :all_clear or meaning.could_clear(old db, storm_id, dam_id, seen_at)))
 
-  // What's saved is what was sent.
+  spec sent = Report {
+    storm_id,
+    dam_id,
+    reporter_id: user.id,
+    finding,
+    inspected_at: seen_at,
+    filed_at: old tx.now,
+  }
+
+  // It's saved in each roll call that it reaches, and in no other.
   claim if succeeds {
-    any id: Text {
-      (old db).reports.row(id) is none
-        and db.reports.row(id) == Report {
-          storm_id,
-          dam_id,
-          reporter_id: user.id,
-          finding,
-          inspected_at: seen_at,
-          filed_at: old tx.now,
-        }
+    every reached_id: Text {
+      meaning.reaches(old db, sent, reached_id)
+        == any id: Text { meaning.added(old db, db, id)?.storm_id == reached_id }
+    }
+  }
+
+  // What's saved is what was sent, once in each, with a note that's the owner's.
+  claim adds_only_copies(old db, db, sent, note)
+
+  // It never lands on another dam, in a closed roll call, or in one that it's too early for. Nor
+  // does it spread to one that doesn't ask the dam.
+  claim every id: Text {
+    if meaning.added(old db, db, id) is some(saved) {
+      saved.dam_id == dam_id
+        and meaning.open_storm(old db, saved.storm_id) is not none
+        and (finding != :all_clear or meaning.could_clear(old db, saved.storm_id, dam_id, seen_at))
+        and (saved.storm_id == storm_id or meaning.asks(old db, saved.storm_id, dam_id))
+    }
+  }
+
+  // A report that's refused is saved nowhere.
+  claim if fails { identical(db, old db) }
+
+  // The owner is told the names of just the storms that it reaches.
+  claim if succeeds {
+    every name: Text {
+      result.storm_names.has(name) == any id: Text {
+        meaning.reaches(old db, sent, id) and (old db).storms.row(id)?.name == name
+      }
     }
   }
 
@@ -164,6 +192,17 @@ export mutation send_report(
   others = also_answered(db, user, report)
   save(edit db, edit tx, report, note)
   for other_id, _ in others {
+    invariant every id: Text {
+      (old db).reports.row(id) is none or db.reports.row(id) is not none
+    }
+
+    invariant every done_id: Text {
+      (done_id == storm_id or (others.has(done_id) and not _rest.has(done_id)))
+        == any id: Text { meaning.added(old db, db, id)?.storm_id == done_id }
+    }
+
+    invariant adds_only_copies(old db, db, report, note)
+
     save(edit db, edit tx, Report { ..report, storm_id: other_id }, note)
   }
 
@@ -173,6 +212,13 @@ export mutation send_report(
 // Returns the other storms that this report answers. An inspection says nothing about a storm that
 // hadn't ended yet.
 fn also_answered(db: State, user: User, report: Report) -> Map<Text, Storm> {
+  claim if meaning.owns(db, user.id, report.dam_id) {
+    every id: Text {
+      is_other = id != report.storm_id and meaning.reaches(db, report, id)
+      identical(result.get(id), if is_other { db.storms.row(id) } else { none })
+    }
+  }
+
   if report.finding != :all_clear { return Map() }
   var storms = access.storms_asking(db, user, report.dam_id)
   storms.retain((id, storm) => id != report.storm_id and storm.ended_at <= report.inspected_at)
@@ -183,6 +229,20 @@ fn save(edit db: State, edit tx: Tx, report: Report, note: Note) {
   id = tx.new_id()
   db.reports.insert(id, report)
   db.notes.insert(id, Private(report.reporter_id, Text(note)))
+}
+
+// Whether each new report differs from `sent` only in its storm, has its note, and is the only new
+// one for that storm.
+spec fn adds_only_copies(before: State, after: State, sent: Report, note: Text) -> Bool {
+  every id: Text {
+    if meaning.added(before, after, id) is some(saved) {
+      saved == Report { ..sent, storm_id: saved.storm_id }
+        and identical(after.notes.row(id), some(Private(sent.reporter_id, note)))
+        and every other: Text {
+          if meaning.added(before, after, other)?.storm_id == saved.storm_id { other == id }
+        }
+    }
+  }
 }
 
 fn check_time(report: Report, storm: Storm, concerns: [Report]) {

@@ -148,6 +148,27 @@ pub spec fn could_clear(db: State, storm_id: Text, dam_id: Text, inspected_at: M
     }
 }
 
+// Whether this roll call is open, and asks about the dam.
+pub spec fn asks(db: State, storm_id: Text, dam_id: Text) -> Bool {
+  open_storm(db, storm_id) is some(storm)
+    and db.dams.row(dam_id) is some(dam)
+    and (is_asked(storm, dam) or reported_concern(db.reports, storm_id, dam_id))
+}
+
+// Whether an owner's report, once it's accepted, belongs in this roll call.
+pub spec fn reaches(db: State, sent: Report, storm_id: Text) -> Bool {
+  storm_id == sent.storm_id
+    or (sent.finding == :all_clear
+      and asks(db, storm_id, sent.dam_id)
+      and db.storms.row(storm_id) is some(storm)
+      and storm.ended_at <= sent.inspected_at)
+}
+
+// This is none unless a change added a report with this id.
+pub spec fn added(before: State, after: State, id: Text) -> Report? {
+  if before.reports.row(id) is none { after.reports.row(id) } else { none }
+}
+
 // ## The whole state
 
 // The dam's answer, or none if it isn't on the roll.
