@@ -44,6 +44,19 @@ async function holdRollCall() {
   const { standings } = await call("boards/board", { storm_id });
   await call("closing/close", { storm_id, seen: standings });
   assert.equal((await call("overview/all")).closed[0].tally.silent, damCount);
+  await answerSeveralStorms(details, dam_id);
+}
+
+// One all clear, with the longest note, answers each open storm and leaves the closed one alone.
+async function answerSeveralStorms(details, dam_id) {
+  const names = Array.from({ length: 10 }, (_, i) => "🌊".repeat(79) + i);
+  let storm_id;
+  for (const name of names) storm_id = await call("storms/add", { details: { ...details, name } });
+  const report = { storm_id, dam_id, finding: "all_clear", inspected: "just_now", note: "🌊".repeat(2000) };
+  assert.deepEqual((await call("checks/send_report", report)).storm_names, names.toReversed());
+  const { open, closed } = await call("overview/all");
+  assert.deepEqual(open.map(storm => storm.tally.all_clear), names.map(() => 1));
+  assert.equal(closed[0].tally.all_clear, 0);
 }
 
 // Each text is as long as it may be, in the widest characters. The dam ends up unanswered again.
