@@ -1,6 +1,6 @@
 # After the Storm
 
-A dam safety roll call, written in Stet. A state engineer lists the dams, and after a storm enters its rainfall by county. The owners that it affected are mailed, and report all clear, a concern, or that they can't reach the site. She can also record what she's told by phone, or what the state saw, and withdraw a mistake. Her board follows the reports as they come in. It ranks the silent dams by what lies downstream, draws each river, and flags every dam below a concern.
+A dam safety roll call, written in Stet. A state engineer lists the dams, and after a storm enters its rainfall by county. The owners that it affected are mailed, and report all clear, a concern, or that they can't reach the site. One all clear answers every open roll call that asks the dam, if that storm had ended when the dam was seen. The engineer can also record what she's told by phone, or what the state saw, and withdraw a mistake. Her board follows the reports as they come in. It ranks the silent dams by what lies downstream, draws each river, and flags every dam below a concern.
 
 NOTES.md has the rules.
 
@@ -36,7 +36,8 @@ These go from the saved rows to the server's reply, however many roll calls are 
 - **The call list** has each dam that's asked and silent, once, and no other. Those below a concern come first, and then those with the most dams beneath them. The unreachable dams are listed likewise.
 - **The tally** counts every dam as it stands.
 - **Closing.** The board gives the page each answer and flag, to send back. A roll call closes just when those are still right, dam by dam, and its concerns are resolved. It's kept as it stood. That the page sends back the ones that it showed is only tested.
-- **A report** is accepted just when its owner is shown that check, its time is allowed, and a concern has a note. Its finding and time are saved as they were sent.
+- **A report** is accepted just when its owner is shown that check, its time is allowed, and a concern has a note. Its finding, time and note are saved as they were sent, and one that's refused is saved nowhere.
+- **Several storms.** An owner's all clear is also saved, once, in each other open roll call that asks the dam and whose storm had ended when the dam was seen, and in no other. It has the same dam, name, time and note there, and the note is still theirs. Their other findings are saved only where they were sent. The reply names each of those storms, and no other. The order of the names, that the page shows them, that no mail is sent, that a recorded answer doesn't spread, and that a roll call doesn't pick up a report later are only tested.
 - **A recorded answer** is accepted just when its dam is listed, its time is allowed, a concern has a note, and "Someone else" gives only a concern. Its finding, time and source are saved as they were entered. It can be withdrawn just when it isn't a concern and hasn't been already. A dam's list of reports gives a source just for those that were recorded, and marks just those that were withdrawn. The names, notes and reasons beside them are only tested.
 
 ### Proved in part
@@ -49,7 +50,7 @@ These go from the saved rows to the server's reply, however many roll calls are 
 That a river never runs in a circle or to an unlisted dam, and that an owner sets nobody else's name, are checked on every change.
 
 ### Only tested
-Everything else is only tested. That includes the page, the import, edits to dams, the engineers' first screen, that a board is never refused, what a closed roll call shows, ties in the ranking, the totals by county, which owners are shown as disabled, and the names and figures beside a dam. One test compares the server and its mail with a plain model of two roll calls, on generated steps. Another holds and closes a roll call of 8,000 dams. No test has hundreds of people online at once.
+Everything else is only tested. That includes the page, the import, edits to dams, the engineers' first screen, that a board is never refused, what a closed roll call shows, ties in the ranking, the totals by county, which owners are shown as disabled, and the names and figures beside a dam. One test compares the server and its mail with a plain model of two roll calls, on generated steps. Another holds and closes a roll call of 8,000 dams, and then answers ten at once. No test has hundreds of people online at once.
 
 Each open concern slows every owner's screen and report. With 8,000 dams, 300 owners' screens took 0.6 seconds in all to refresh with 50 concerns open, and 3.6 seconds with 200.
 
