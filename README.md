@@ -37,7 +37,7 @@ These go from the saved rows to the server's reply, however many roll calls are 
 - **The tally** counts every dam as it stands.
 - **Closing.** The board gives the page each answer and flag, to send back. A roll call closes just when those are still right, dam by dam, and its concerns are resolved. It's kept as it stood. That the page sends back the ones that it showed is only tested.
 - **A report** is accepted just when its owner is shown that check, its time is allowed, and a concern has a note. Its finding, time and note are saved as they were sent, and one that's refused is saved nowhere.
-- **Several storms.** An owner's all clear is also saved, once, in each other open roll call that asks the dam and whose storm had ended when the dam was seen, and in no other. It has the same dam, name, time and note there, and the note is still theirs. Their other findings are saved only where they were sent. The reply names each of those storms, and no other. The order of the names, that the page shows them, that no mail is sent, that a recorded answer doesn't spread, and that a roll call doesn't pick up a report later are only tested.
+- **Several storms.** An owner's all clear is also saved, once, in each other open roll call that asks the dam and whose storm had ended when the dam was seen, and in no other. It has the same dam, name, time and note there, and the note is still theirs. Their other findings are saved only where they were sent. The reply names each storm that the report was saved for, and no other. The order of the names, that the page shows them, that no mail is sent, that a recorded answer doesn't spread, and that a roll call doesn't pick up a report later are only tested.
 - **A recorded answer** is accepted just when its dam is listed, its time is allowed, a concern has a note, and "Someone else" gives only a concern. Its finding, time and source are saved as they were entered. It can be withdrawn just when it isn't a concern and hasn't been already. A dam's list of reports gives a source just for those that were recorded, and marks just those that were withdrawn. The names, notes and reasons beside them are only tested.
 
 ### Proved in part
