@@ -2,7 +2,7 @@
 
 A dam safety roll call, written in Stet. A state engineer lists the dams, and after a storm enters its rainfall by county. The owners that it affected are mailed, and report all clear, a concern, or that they can't reach the site. One all clear answers every open roll call that asks the dam, if that storm had ended when the dam was seen. The engineer can also record what she's told by phone, or what the state saw, and withdraw a mistake. Her board follows the reports as they come in. It ranks the silent dams by what lies downstream, draws each river, and flags every dam below a concern.
 
-NOTES.md has the rules.
+NOTES.md has the rules, and REVIEWS.md has what a review found.
 
 ## Trying it
 
@@ -14,43 +14,46 @@ Sign in at http://127.0.0.1:8080. Under Dams, choose Import and paste in docs/sa
 Anyone can join, but sees nothing until a dam is listed in their name. Admins make people engineers, and can demote or disable each other.
 
 ## When the clocks go back
-A time that's typed in the repeated hour could be either of two, and the app can't ask which, so it takes the safe side. A storm's end is the second, unless that's still in the future, and a report's time is the first. So an end can be saved an hour late, and a good all clear from that hour can be refused. Its owner has to look again, and choose "Just now" or a time after that hour. An engineer who records an answer has no "Just now", so she needs a time after that hour. An "unable to reach" that's typed in the second is taken as the first too, so an all clear from the hour in between outranks it. A correction that doesn't touch the end never moves it, so to move an end that was saved as the first of the two, type it again.
+A time that's typed in the repeated hour could be either of two, and the app can't ask which, so it takes the safe side. A storm's end is the second, unless that's still in the future, and a report's time is the first. So an end can be saved an hour late, and a good all clear from that hour can be refused. Its owner has to look again, and choose "Just now" or a time after that hour. An engineer who records an answer has no "Just now", so she needs a time after that hour. An "unable to reach" or a concern that's typed in the second is taken as the first too, so an all clear from the hour in between is taken to be later than it. A correction that doesn't touch the end never moves it, so to move an end that was saved as the first of the two, type it again.
 
 ## How sure each rule is
-The proofs take Stet's store and its sign-in on trust, and say nothing of a call that panics.
+The proofs are about the server, so what the page shows and sends is only tested. They believe the times that people give. They take Stet's store and its sign-in on trust, and say nothing of a call that panics.
 
 ### Proved of every change
 - Owners report only for their own dams, and in their own name. Any other report is an engineer's, in her own name and with its source.
 - No all clear is saved from before the storm ended, and no inspection or storm's end is in the future.
 - No report or note is changed or removed, except that a concern can be resolved, and any other recorded answer can be withdrawn, once and for good. No storm is deleted.
-- An owner's note, and why their concern was resolved, belong to them. A recorded answer's note and reason, and who "Someone else" was, belong to the engineers.
+- An owner's note, and why their concern was resolved, are saved as private to that owner and the engineers. A recorded answer's note and reason, and who "Someone else" was, are saved as private to the engineers.
 - Only an engineer changes dams or storms, logs a call, records or withdraws an answer, resolves a concern or closes a roll call.
-- A closed roll call takes no reports, withdrawals or corrections, and isn't rewritten. While a concern is open, its roll call isn't closed and its dam isn't removed.
+- A closed roll call takes no reports, withdrawals or corrections, and isn't rewritten unless an engineer reopens it. While a concern is open, its roll call isn't closed and its dam isn't removed.
 
 ### Proved of an open roll call
 These go from the saved rows to the server's reply, however many roll calls are open.
 - **Who is asked.** An owner is asked about a dam just when it's theirs, and its county's reading reaches its trigger or it has reported a concern for that storm. They're also shown their dams that have a report for that storm, or are below a concern on that roll, and no one else's.
-- **The answer.** A dam that reported a concern shows it until it's resolved. Otherwise, of the reports that count and were sent since its last concern, the one that was seen latest makes it all clear or unreachable, and a tie goes to the one sent last. An all clear doesn't count if it's from before the storm ended, or before a concern from any storm was seen. A withdrawn answer changes nothing, and the word of "Someone else" clears no dam. No dam is clear while it has an open concern, and once that's resolved the dam has no answer in any open roll call where it has had no report since.
+- **The answer.** A dam that reported a concern shows it until it's resolved. Otherwise the report that was seen latest, of those that count, makes it all clear or unreachable. A tie goes to the one sent last. While a dam has an open concern from another storm, its all clear shows as a concern.
+- **What doesn't count.** An all clear never clears a dam if it's from before the storm ended, or from before a concern there was seen, in any storm. A withdrawn answer changes nothing, and the word of "Someone else" clears no dam.
+- **Once a concern is resolved,** reports that were sent before the concern no longer count, in any open roll call. Those that were sent while it was open still can, so resolving it may make the dam all clear at once.
 - **Flags.** Every open concern is on the board, at its own dam, and with its source if it was recorded. It flags every dam downstream, however far and whatever it has answered, and no other.
 - **Nothing drops out of sight.** A listed dam that has a report for the storm is on the board, even if the report no longer counts. One that reported a concern for it has an answer or is on the call list, whatever its rainfall.
 - **The call list** has each dam that's asked and silent, once, and no other. Those below a concern come first, and then those with the most dams beneath them. The unreachable dams are listed likewise.
 - **The tally** counts every dam as it stands.
-- **Closing.** The board gives the page each answer and flag, to send back. A roll call closes just when those are still right, dam by dam, and its concerns are resolved. It's kept as it stood. That the page sends back the ones that it showed is only tested.
+- **Closing.** The board gives the page each answer and flag, to send back. A roll call closes just when those are still right, dam by dam, and its concerns are resolved. It's kept as it stood.
 - **A report** is accepted just when its owner is shown that check, its time is allowed, and a concern has a note. Its finding, time and note are saved as they were sent, and one that's refused is saved nowhere.
-- **Several storms.** An owner's all clear is also saved, once, in each other open roll call that asks the dam and whose storm had ended when the dam was seen, and in no other. It has the same dam, name, time and note there, and the note is still theirs. Their other findings are saved only where they were sent. The reply names each storm that the report was saved for, and no other. The order of the names, that the page shows them, that no mail is sent, that a recorded answer doesn't spread, and that a roll call doesn't pick up a report later are only tested.
-- **A recorded answer** is accepted just when its dam is listed, its time is allowed, a concern has a note, and "Someone else" gives only a concern. Its finding, time and source are saved as they were entered. It can be withdrawn just when it isn't a concern and hasn't been already. A dam's list of reports gives a source just for those that were recorded, and marks just those that were withdrawn. The names, notes and reasons beside them are only tested.
+- **Several storms.** An owner's all clear is also saved, once, in each other open roll call that asks the dam and whose storm had ended when the dam was seen, and in no other. It has the same dam, name, time and private note there. Their other findings are saved only where they were sent. The reply names just the storms that the report was saved for. It's only tested that an all clear sends no mail, that a recorded answer doesn't spread, and that a roll call doesn't pick up a report later.
+- **A recorded answer** is accepted just when its dam is listed, its time is allowed, a concern has a note, and "Someone else" gives only a concern. Its finding, time and source are saved as they were entered. It can be withdrawn just when it isn't a concern and hasn't been already.
 
 ### Proved in part
 - **Readings.** In a new storm, each county finds just the reading that was entered for it. Which spellings are one county is left to Stet's `unicode.name_key`. A correction goes through the same proved function, but saving it is only tested.
-- **Times.** The proofs go by the time that a report gives, and "Just now" is when it reaches the server. That the page doesn't send an all clear as "Just now" over five minutes after that was chosen is only tested. So is finding the two moments that a repeated time could be, and that a correction leaves an untouched end alone. Given the two, a new storm is proved to end at the later one that has passed.
-- **Mail.** Of the dams that a change touches, just the owners of those on a call list are due a request. Each owner below an open concern is due a warning. The engineers' warning is of an owner's concern just when it wasn't recorded. Finding the touched dams and the engineers, mailing each notice once, and the owner's mail about a recorded answer, are only tested.
-- **Notes.** Only one function can read a saved note, a reason or who "Someone else" was, and it never gives an owner what belongs to another or to the engineers. Nor does any reply or refusal from the three calls that give an owner the app's data depend on one. A new call has to be added to src/privacy.stet, though a test tries every route by itself. That no mail has a note or that name is only tested.
+- **A dam's list of reports.** Each report in it is marked as recorded or withdrawn just when it was. It's only tested that the list is complete, reaches the right screen, and has the right findings, times, names, notes and reasons.
+- **Times.** "Just now" is when the report reaches the server, which for an all clear can be five minutes after it was chosen. That the page holds back a later one is only tested. When the clocks go back, a new storm is proved to end at the later of the two moments that has passed. Finding those two, and that a correction leaves an untouched end alone, are only tested.
+- **Mail.** Only the owner of a dam on a call list is picked for a request, and each owner below an open concern is picked for a warning. A recorded concern is never put to the engineers as an owner's. It's only tested that each mail is then sent, once and with the right words, that every engineer is warned, and that an owner is told of a recorded answer. If the mail relay rejects an address or its mailbox is full, that mail is dropped, and only the server's log says so.
+- **Notes.** An owner is never shown a note, a reason or a name that's private to someone else, and the app's replies and refusals to owners give no hint of one. That's proved of the three calls that give an owner the app's data. A new call has to be added to src/privacy.stet, though a test tries every route by itself. That private text isn't copied anywhere else, such as into a mail, is only tested.
 
 ### Checked as it runs
 That a river never runs in a circle or to an unlisted dam, and that an owner sets nobody else's name, are checked on every change.
 
 ### Only tested
-Everything else is only tested. That includes the page, the import, edits to dams, the engineers' first screen, that a board is never refused, what a closed roll call shows, ties in the ranking, the totals by county, which owners are shown as disabled, and the names and figures beside a dam. One test compares the server and its mail with a plain model of two roll calls, on generated steps. Another holds and closes a roll call of 8,000 dams, and then answers ten at once. No test has hundreds of people online at once.
+Everything else is only tested. That includes the page, the import, edits to dams, logged calls, that resolving a concern ends just that one, the engineers' first screen, that a board is never refused, what a closed roll call shows, ties in the ranking, the order of the storms in a report's reply, a concern's note on its card, the totals by county, which owners are shown as disabled, and the names and figures beside a dam. One test compares the server and its mail with a plain model of two roll calls, on generated steps. Another holds and closes a roll call of 8,000 dams, and then answers ten at once. No test has hundreds of people online at once.
 
 Each open concern slows every owner's screen and report. With 8,000 dams, 300 owners' screens took 0.6 seconds in all to refresh with 50 concerns open, and 3.6 seconds with 200.
 
