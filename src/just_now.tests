@@ -1,9 +1,10 @@
 // How "Just now" is dated. The dams are Up, Low and Pond. First ended at six, and it's now noon.
-import test_tabs { css }
+import test_tabs { BrowserTab, css }
 import server/scenarios { TestHost, wait }
 import ./boards { call_list, open_board }
 import ./checks { check_at }
 import ./main { play }
+import ./model/report { Finding }
 import ./recording { reports_at }
 import ./valley { Valley, at }
 
@@ -22,13 +23,10 @@ test "it doesn't clear a storm that ended after it was chosen, whatever the phon
   play(() => {
     first = Valley.with_pond().after_rain(3, name: "First")
     (phone, tab) = (phone_with_clock(each(0s, 1h, -1h)), first.ann.open_tab("/"))
-    phone.run_function(() => {
-      for label in ["Report on Up", "All clear", "Just now"] { tab.click(label) }
-    })
-
+    press_on(phone, tab, ["Report on Up", "All clear", "Just now"])
     wait(4m)
     second = first.after_rain(3, ended_at: at("12:03"), name: "Second")
-    phone.run_function(() => tab.click("Send report"))
+    press_on(phone, tab, ["Send report"])
     expect tab.is_visible("Your report on Up has been sent. It answered First.")
     [listed] = reports_at(first, "Up") else panic("it isn't listed once")
     expect is_in_minute(listed.inspected_at, "12:00") and is_in_minute(listed.filed_at, "12:04")
@@ -56,5 +54,79 @@ test "it's refused if the end is corrected to after it was chosen, and can be ch
     up = check_at(valley.ann, "Up")
     expect up.answer == :all_clear and is_in_minute(up.reports[0].inspected_at, "12:20")
     expect up.reports[0].note?.text == "Spillway clear"
+  })
+}
+
+// What can happen between choosing "Just now" and sending the report.
+type Delay = a_moment | four_minutes | two_hours | no_signal | choose_again | clock_set_back
+type Delays = List<Delay> where it.size <= 4
+type Offset = Int where -90 <= it <= 90
+
+test "an all clear is dated from the look, and bad news from when it's sent" (
+  finding: Finding,
+  minutes_fast: Offset,
+  delays: Delays,
+) {
+  set_time_limit(3m)
+  check_date(finding, 1m * minutes_fast, delays)
+}
+
+test "nor does a wrong clock date it later, once it has been held back or the clock is set" {
+  set_time_limit(3m)
+  check_date(:all_clear, each(1h, -1h), [each(:two_hours, :four_minutes), each(Delay.all)])
+}
+
+fn check_date(finding: Finding, ahead_by: Duration, delays: [Delay]) {
+  play(() => {
+    valley = Valley.with_pond().after_rain(3)
+    (phone, tab) = (phone_with_clock(ahead_by), valley.ann.open_tab("/"))
+    press_on(phone, tab, ["Report on Up", "Just now"])
+    var looked_at = Clock.now()
+    phone.run_function(() => {
+      tab.click(css("input[value='{finding.name}']"))
+      tab.type(css("textarea"), "I looked.")
+    })
+
+    for delay in delays {
+      match delay {
+        :a_moment => wait(20s)
+        :four_minutes => wait(4m)
+        :two_hours => wait(2h, jumps: 4)
+        :clock_set_back => phone.move_clock(-3m)
+        :choose_again => {
+          press_on(phone, tab, ["Just now"])
+          looked_at = Clock.now()
+        }
+        :no_signal => {
+          tab.set_network(:offline, optional: true)
+          press_on(phone, tab, ["Send report"])
+          wait(45s)
+          tab.set_network(:ok)
+        }
+      }
+    }
+
+    sent_at = Clock.now()
+    is_held = finding == :all_clear and sent_at - looked_at > 5m
+    if not tab.is_checked("Earlier") {
+      press_on(phone, tab, ["Send report"])
+      expect reports_at(valley, "Up").is_empty() == is_held
+    }
+
+    if is_held { press_on(phone, tab, ["Send report"]) }
+
+    [saved] = reports_at(valley, "Up") else panic("it wasn't saved once")
+    due = if finding == :all_clear { looked_at } else { sent_at }
+    expect saved.inspected_at <= due + 1s
+
+    // The time that they confirm is to the minute, and by their own clock.
+    slow_by = max(0s, Clock.now() - phone.run_function(() => Clock.now()))
+    expect saved.inspected_at >= due - if is_held { slow_by + 61s } else { 1s }
+  })
+}
+
+fn press_on(phone: TestHost, tab: BrowserTab, labels: [Str]) {
+  phone.run_function(() => {
+    for label in labels { tab.click(label) }
   })
 }
