@@ -1,7 +1,7 @@
 # Notes
 
 ## Open questions
-- **Should an all clear be listed under a storm that ended after the dam was seen?** The ticket says that it goes to every open roll call that asks the dam, but such an inspection never counts for that storm, and would be refused there. So it isn't saved there, the owner isn't told that it answered that storm, and they're still asked.
+There are none.
 
 ## Rules that always hold
 ### Who may see and do what
@@ -52,7 +52,8 @@
 
 ### Reports
 - An inspection at the very moment that the storm ended counts. A concern, or being unable to reach the site, counts from any time.
-- If an all clear is sent over five minutes after "Just now" was chosen, the page holds it back, and offers the time of that choice to confirm. Other findings go at once.
+- A "Just now" all clear is dated from when that was last chosen, even on a device whose clock is wrong, and is weighed as if that time had been typed. Other findings are dated as they arrive.
+- If an all clear is sent over five minutes after "Just now" was chosen, the page holds it back, and offers the time of that choice to confirm, by the device's clock. Unless they type another, it's never dated later than that choice, even if that clock is fast. Other findings go at once.
 - A concern needs a note.
 - Being unable to reach the site is an answer, so the dam leaves the call list. It goes on a second list, in the same order, and never counts as clear.
 - Being below a concern doesn't put a dam on the call list. Its owner is warned, and may report in a roll call that shows that concern as an answer.
@@ -68,6 +69,7 @@
 
 ### Several roll calls at once
 - An owner's all clear that's accepted is also their report in every other open roll call that asks the dam, and whose storm had ended when the dam was seen. That's so even if the dam has an answer there. It's listed once in each, with the same time, name and note, and is weighed like any other report. It sends no mail.
+- It isn't saved or listed for a storm that ended after the dam was seen, so that storm's roll call still asks.
 - Being below a concern, or staying on a roll only because of an answer, isn't being asked.
 - That goes by the roll calls as they are when it's sent. One that's entered, reopened or corrected later, or only later comes to ask the dam, doesn't pick it up.
 - A concern, an unable to reach and a recorded answer are saved only in the roll call that they were given in.

@@ -13,6 +13,9 @@ Sign in at http://127.0.0.1:8080. Under Dams, choose Import and paste in docs/sa
 
 Anyone can join, but sees nothing until a dam is listed in their name. Admins make people engineers, and can demote or disable each other.
 
+## "Just now"
+An all clear is dated from when "Just now" was chosen. The page says how long ago that was, and the server counts back from its own clock, so the device's may be wrong. Time that's lost on the way to the server can't be known, so the date is late by that much, and a storm that ended within it is cleared. That's usually under a second, but on a poor connection the page keeps trying for 30. Nor can the page tell how long a device slept if its clock is also set back meanwhile.
+
 ## When the clocks go back
 A time that's typed in the repeated hour could be either of two, and the app can't ask which, so it takes the safe side. A storm's end is the second, unless that's still in the future, and a report's time is the first. So an end can be saved an hour late, and a good all clear from that hour can be refused. Its owner has to look again, and choose "Just now" or a time after that hour. An engineer who records an answer has no "Just now", so she needs a time after that hour. An "unable to reach" or a concern that's typed in the second is taken as the first too, so an all clear from the hour in between is taken to be later than it. A correction that doesn't touch the end never moves it, so to move an end that was saved as the first of the two, type it again.
 
@@ -45,7 +48,7 @@ These go from the saved rows to the server's reply, however many roll calls are 
 ### Proved in part
 - **Readings.** In a new storm, each county finds just the reading that was entered for it. Which spellings are one county is left to Stet's `unicode.name_key`. A correction goes through the same proved function, but saving it is only tested.
 - **A dam's list of reports.** Each report in it is marked as recorded or withdrawn just when it was. It's only tested that the list is complete, reaches the right screen, and has the right findings, times, names, notes and reasons.
-- **Times.** "Just now" is when the report reaches the server, which for an all clear can be five minutes after it was chosen. That the page holds back a later one is only tested. When the clocks go back, a new storm is proved to end at the later of the two moments that has passed. Finding those two, and that a correction leaves an untouched end alone, are only tested.
+- **Times.** An all clear is dated no later than the page says that "Just now" was chosen, and answers no storm that ended after that. That the page measures this rightly, and holds one back after five minutes, is only tested. When the clocks go back, a new storm is proved to end at the later of the two moments that has passed. Finding those two, and that a correction leaves an untouched end alone, are only tested.
 - **Mail.** Only the owner of a dam on a call list is picked for a request, and each owner below an open concern is picked for a warning. A recorded concern is never put to the engineers as an owner's. It's only tested that each mail is then sent, once and with the right words, that every engineer is warned, and that an owner is told of a recorded answer. If the mail relay rejects an address or its mailbox is full, that mail is dropped, and only the server's log says so.
 - **Notes.** An owner is never shown a note, a reason or a name that's private to someone else, and the app's replies and refusals to owners give no hint of one. That's proved of the three calls that give an owner the app's data. A new call has to be added to src/privacy.stet, though a test tries every route by itself. That private text isn't copied anywhere else, such as into a mail, is only tested.
 

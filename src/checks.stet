@@ -1,5 +1,6 @@
 // What an owner is asked to check, and how they answer.
 import calls
+import time
 import server/backend { Tx, User }
 import server/private_rows { Private }
 import ./access
@@ -14,6 +15,8 @@ pub type Note = Text where it.char_count() <= 2_000, "Keep it to 2,000 character
 
 // `just_now` goes by the server's clock, so it works on a phone whose own is wrong.
 pub type Inspected = just_now | earlier(Moment)
+
+pub type Elapsed = time.Milliseconds where it >= 0s
 
 // One of an owner's dams, in one storm.
 pub data Check {
@@ -113,6 +116,8 @@ spec fn is_due(db: State, user_id: Text, storm_id: Text, storm: Storm, check: Ch
 // The storms that a report was saved for, beginning with the one that it was sent for.
 pub data Answered { storm_names: List<Text> }
 
+// If the time comes from choosing "Just now", `chosen_ago` says how long ago that was. A phone can
+// measure that even if its clock is wrong.
 export mutation send_report(
   user: User,
   edit db: State,
@@ -122,8 +127,14 @@ export mutation send_report(
   finding: Finding,
   inspected: Inspected,
   note: Note = "",
+  chosen_ago: Elapsed? = none,
 ) -> Answered {
-  spec seen_at = if inspected is :earlier(time) { time } else { old tx.now }
+  spec stated = if inspected is :earlier(typed) { typed } else { old tx.now }
+  spec seen_at = match chosen_ago {
+    some(ago) if finding == :all_clear and old tx.now - ago < stated => old tx.now - ago
+    else => stated
+  }
+
   claim succeeds
     == (meaning.may_report(old db, user.id, storm_id, dam_id)
       and seen_at <= old tx.now
@@ -161,6 +172,16 @@ export mutation send_report(
     }
   }
 
+  // An all clear never answers a storm that ended after "Just now" was chosen.
+  claim if finding == :all_clear and chosen_ago is some(ago) {
+    every id: Text {
+      if meaning.added(old db, db, id) is some(saved) {
+        (old db).storms.row(saved.storm_id) is some(answered)
+          and answered.ended_at <= old tx.now - ago
+      }
+    }
+  }
+
   // A report that's refused is saved nowhere.
   claim if fails { identical(db, old db) }
 
@@ -174,7 +195,11 @@ export mutation send_report(
   }
 
   storm = access.storm_to_answer(db, user, storm_id, dam_id)
-  inspected_at = if inspected is :earlier(time) { time } else { tx.now }
+  var inspected_at = if inspected is :earlier(typed) { typed } else { tx.now }
+  if finding == :all_clear and chosen_ago is some(ago) {
+    inspected_at = min(inspected_at, tx.now - ago)
+  }
+
   report = Report {
     storm_id,
     dam_id,
@@ -184,7 +209,8 @@ export mutation send_report(
     filed_at: tx.now,
   }
 
-  check_time(report, storm, access.concerns_at(db, user, dam_id))
+  time_field = if inspected is :just_now { "inspected" } else { "inspected.earlier" }
+  check_time(report, storm, access.concerns_at(db, user, dam_id), time_field)
   if finding == :concern and note.is_blank() {
     fail calls.invalid("Say what you saw, so that the engineer can judge it.", field: "note")
   }
@@ -245,13 +271,13 @@ spec fn adds_only_copies(before: State, after: State, sent: Report, note: Text) 
   }
 }
 
-fn check_time(report: Report, storm: Storm, concerns: [Report]) {
+fn check_time(report: Report, storm: Storm, concerns: [Report], field: Str) {
   if report.inspected_at > report.filed_at {
-    fail calls.invalid("That's in the future. Report once you've been.", field: "inspected.earlier")
+    fail calls.invalid("That's in the future. Report once you've been.", field: field)
   }
 
   if report.too_early(storm.ended_at, concerns) is some(reason) {
-    fail calls.invalid(refusal(reason), field: "inspected.earlier")
+    fail calls.invalid(refusal(reason), field: field)
   }
 }
 

@@ -57,8 +57,47 @@ test "it's refused if the end is corrected to after it was chosen, and can be ch
   })
 }
 
+test "a time that they type stands, even if it's after they had chosen it" {
+  play(() => {
+    valley = Valley.with_pond().after_rain(3)
+    tab = valley.ann.open_tab("/")
+    for label in ["Report on Up", "All clear", "Just now"] { tab.click(label) }
+    wait(9m)
+    tab.click(each("Earlier", "Send report"))
+    tab.type("Date and time", "2027-03-01T12:08")
+    tab.click("Send report")
+    expect reports_at(valley, "Up").map(it => it.inspected_at) == [at("12:08")]
+  })
+}
+
+test "it's weighed against what was seen since it was chosen" {
+  play(() => {
+    valley = Valley.with_pond().after_rain(3)
+    tab = valley.ann.open_tab("/")
+    for label in ["Report on Up", "All clear", "Just now"] { tab.click(label) }
+    wait(4m)
+    finding: Finding = each(:concern, :unreachable)
+    valley.eve.send(valley.record("Up", finding, "12:02"))
+    tab.click("Send report")
+    expect check_at(valley.ann, "Up").answer.name == finding.name
+    expect tab.is_visible("That's before the concern was seen, so it can't count as all clear.")
+      == (finding == :concern)
+  })
+}
+
+test "the time that a phone spends asleep counts, though its steady clock stops" {
+  play(() => {
+    valley = Valley.with_pond().after_rain(3)
+    tab = valley.ann.open_tab("/")
+    for label in ["Report on Up", "All clear", "Just now"] { tab.click(label) }
+    scenarios.move_clock(4m)
+    tab.click("Send report")
+    expect is_in_minute(reports_at(valley, "Up")[0].inspected_at, "12:00")
+  })
+}
+
 // What can happen between choosing "Just now" and sending the report.
-type Delay = a_moment | four_minutes | two_hours | no_signal | choose_again | clock_set_back
+type Delay = a_moment | four_minutes | six_minutes | no_signal | choose_again | clock_set_back
 type Delays = List<Delay> where it.size <= 4
 type Offset = Int where -90 <= it <= 90
 
@@ -73,7 +112,7 @@ test "an all clear is dated from the look, and bad news from when it's sent" (
 
 test "nor does a wrong clock date it later, once it has been held back or the clock is set" {
   set_time_limit(3m)
-  check_date(:all_clear, each(1h, -1h), [each(:two_hours, :four_minutes), each(Delay.all)])
+  check_date(:all_clear, each(1h, -1h), [each(:six_minutes, :four_minutes), each(Delay.all)])
 }
 
 fn check_date(finding: Finding, ahead_by: Duration, delays: [Delay]) {
@@ -88,22 +127,8 @@ fn check_date(finding: Finding, ahead_by: Duration, delays: [Delay]) {
     })
 
     for delay in delays {
-      match delay {
-        :a_moment => wait(20s)
-        :four_minutes => wait(4m)
-        :two_hours => wait(2h, jumps: 4)
-        :clock_set_back => phone.move_clock(-3m)
-        :choose_again => {
-          press_on(phone, tab, ["Just now"])
-          looked_at = Clock.now()
-        }
-        :no_signal => {
-          tab.set_network(:offline, optional: true)
-          press_on(phone, tab, ["Send report"])
-          wait(45s)
-          tab.set_network(:ok)
-        }
-      }
+      phone.run_function(() => go_through(delay, phone, tab))
+      if delay == :choose_again { looked_at = Clock.now() }
     }
 
     sent_at = Clock.now()
@@ -123,6 +148,22 @@ fn check_date(finding: Finding, ahead_by: Duration, delays: [Delay]) {
     slow_by = max(0s, Clock.now() - phone.run_function(() => Clock.now()))
     expect saved.inspected_at >= due - if is_held { slow_by + 61s } else { 1s }
   })
+}
+
+fn go_through(delay: Delay, phone: TestHost, tab: BrowserTab) {
+  match delay {
+    :a_moment => wait(20s)
+    :four_minutes => wait(4m)
+    :six_minutes => wait(6m)
+    :clock_set_back => phone.move_clock(-3m)
+    :choose_again => tab.click("Just now")
+    :no_signal => {
+      tab.set_network(:offline, optional: true)
+      tab.click("Send report")
+      wait(45s)
+      tab.set_network(:ok)
+    }
+  }
 }
 
 fn press_on(phone: TestHost, tab: BrowserTab, labels: [Str]) {

@@ -6,7 +6,7 @@ import server/backend { Tx, User }
 import server/private_rows { Private }
 import ./access
 import ./account
-import ./checks { Answered, Inspected, Note, checks_in }
+import ./checks { Answered, Elapsed, Inspected, Note, checks_in }
 import ./history
 import ./lookups
 import ./model/report { Finding }
@@ -62,7 +62,14 @@ pub proof fn mine_keeps_secrets(one: State, other: State, user: User) {
   }
 }
 
-pub data Sent { storm_id: Text, dam_id: Text, finding: Finding, inspected: Inspected, note: Note }
+pub data Sent {
+  storm_id: Text,
+  dam_id: Text,
+  finding: Finding,
+  inspected: Inspected,
+  note: Note,
+  chosen_ago: Elapsed?,
+}
 
 // A report gets the same reply in both, or is refused in the same words.
 pub fn send_report_keeps_secrets(
@@ -85,8 +92,18 @@ pub fn send_report_keeps_secrets(
 }
 
 fn send(user: User, edit db: State, edit tx: Tx, sent: Sent) -> Answered {
-  Sent { storm_id, dam_id, finding, inspected, note } = sent
-  checks.send_report(user, edit db, edit tx, storm_id, dam_id, finding, inspected, note: note)
+  Sent { storm_id, dam_id, finding, inspected, note, chosen_ago } = sent
+  checks.send_report(
+    user,
+    edit db,
+    edit tx,
+    storm_id,
+    dam_id,
+    finding,
+    inspected,
+    note: note,
+    chosen_ago: chosen_ago,
+  )
 }
 
 fn outcome<E>(call: fn() -> Answered fails E) -> (Answered?, E?) {

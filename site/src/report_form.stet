@@ -14,19 +14,31 @@ table hint(finding: Finding) -> Str {
 
 const just_now_lasts = 5m
 
+// The wall clock can be set back, and the steady one may stop while a phone sleeps, so this goes by
+// whichever has moved further.
+type Stopwatch { wall: Moment, steady: MonotonicTime }
+
+fn Stopwatch.new() -> Stopwatch { Stopwatch { wall: Clock.now(), steady: Clock.monotonic() } }
+
+fn Stopwatch.elapsed(self) -> Duration { max(Clock.now() - @wall, Clock.monotonic() - @steady) }
+
 // Nothing is chosen to begin with, so that a look from last night isn't sent as "just now".
 pub view ReportForm(storm_id: Text, dam_id: Text, dam_name: Text, on.close) {
   var chosen: Finding? = none
   var is_earlier = false
-  var just_now_at: Moment? = none  // when they chose it, by the device's clock
+  var since_just_now: Stopwatch? = none  // none once they give a time of their own
   var suggested_time: Moment? = none
 
-  // The server dates "just now" as it arrives, which may be hours later if there's no signal at the
-  // dam. Bad news counts from any time, so only an all clear is held back.
-  fn check_still_just_now() {
-    chosen_at = @just_now_at else return
-    if @is_earlier or @chosen != :all_clear or Clock.now() - chosen_at <= just_now_lasts { return }
-    @suggested_time = chosen_at
+  fn choose_just_now() {
+    @is_earlier = false
+    @since_just_now = Stopwatch()
+  }
+
+  // It may be hours before it's sent, if there's no signal at the dam. Bad news is never held back.
+  fn check_still_just_now(chosen_ago: Duration?) {
+    ago = chosen_ago else return
+    if @is_earlier or @chosen != :all_clear or ago <= just_now_lasts { return }
+    @suggested_time = Clock.now() - ago
     @is_earlier = true
     fail calls.invalid(
       "That wasn't sent. You chose “Just now” a while ago, so check the time and send it again."
@@ -36,10 +48,11 @@ pub view ReportForm(storm_id: Text, dam_id: Text, dam_name: Text, on.close) {
   <form
     key={dam_id}
     on.submit={
-      check_still_just_now()
+      chosen_ago = @since_just_now.map(watch => watch.elapsed())
+      check_still_just_now(chosen_ago)
 
       // allow(unchecked-edit): The form starts blank, and adds a report without replacing any.
-      answered = await Server.checks.send_report(storm_id, dam_id, form)
+      answered = await Server.checks.send_report(storm_id, dam_id, form, chosen_ago: chosen_ago)
       storms = locale.list(answered.storm_names)
       toasts.show("Your report on {dam_name} has been sent. It answered {storms}.", kind: :success)
       on.close()
@@ -75,15 +88,14 @@ pub view ReportForm(storm_id: Text, dam_id: Text, dam_name: Text, on.close) {
       </legend>
       <div class="row times">
         <label>
+          // Choosing it afresh, after another look, is a click but not a change.
           <input
             type="radio"
             name="inspected"
             value="just_now"
             required
-            on.change={
-              @is_earlier = false
-              @just_now_at = Clock.now()
-            }
+            on.change={choose_just_now()}
+            on.click={choose_just_now()}
           />
           "Just now"
         </label>
@@ -94,7 +106,10 @@ pub view ReportForm(storm_id: Text, dam_id: Text, dam_name: Text, on.close) {
             value="earlier"
             required
             checked={@suggested_time is not none}
-            on.change={@is_earlier = true}
+            on.change={
+              @is_earlier = true
+              @since_just_now = none
+            }
           />
           "Earlier"
         </label>
@@ -104,7 +119,13 @@ pub view ReportForm(storm_id: Text, dam_id: Text, dam_name: Text, on.close) {
       <div class="time">
         <label>
           "Date and time"
-          <input type="datetime-local" name="inspected.earlier" value={@suggested_time} required/>
+          <input
+            type="datetime-local"
+            name="inspected.earlier"
+            value={@suggested_time}
+            required
+            on.input={@since_just_now = none}
+          />
         </label>
       </div>
     }
