@@ -110,3 +110,46 @@ fn add_column(edit headings: Text, edit cells: Text, column: Column, heading: St
 
   cells.add(",{cell}")
 }
+
+test "ditto marks are refused at the line of the first, and lose no dam" {
+  play(() => {
+    eve = Valley.with_pond().eve
+    (lines, first_mark) = each(
+      (["name,county,inches,downstream", "A,X,2,", `B,",2,`, `C,",3,`, "D,Y,2,"].join("\n"), 3),
+      (
+        [
+          "name,county,inches,downstream,owner,phone,remarks",
+          `L,X,2,,,,"`,
+          `M,X,2,,,,"`,
+          "N,X,2,,,,ok",
+        ].join("\n"),
+        2,
+      ),
+    )
+
+    rows = lines.replace(",", each(",", "\t"))
+    expect eve.send(Server.importing.add_dams(rows)) fails e
+      and e.message.starts_with("Line {first_mark}: ")
+    expect eve.send(Server.dams.list()).size == 3
+  })
+}
+
+test "a cell may have quotes and commas, if it stays on its line" {
+  play(() => {
+    eve = Valley.with_pond().eve
+    lines = ["name,county,inches,downstream", `"Smith, No. 2",X,2,`, `"The ""Old"" Mill",X,3,`]
+    expect eve.send(Server.importing.add_dams(lines.join("\n"))) == 2
+    expect eve.send(Server.dams.list())[3..].map(dam => dam.name)
+      == ["Smith, No. 2", `The "Old" Mill`]
+  })
+}
+
+test "a dam whose name has a line break is refused, even if it's sent straight to the server" {
+  play(() => {
+    eve = Valley.with_pond().eve
+    expect eve.send(Server.dams.add(Details { name: "A\nB", county: "X", trigger: 2 })) fails e
+      and e.kind is :invalid
+      and e.field == "name"
+    expect eve.send(Server.dams.list()).size == 3
+  })
+}
