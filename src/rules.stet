@@ -1,4 +1,5 @@
 // The tests that `State.rules` and `State.invariants` put to every change, which name each one.
+import ../share/one_line { is_one_line }
 import ./model/report { Report }
 import ./model/river
 import ./state { State, engineers_only }
@@ -122,6 +123,12 @@ pub fn closings_are_settled(before: State, after: State) -> Bool {
 }
 
 // ## Dams
+
+// This isn't in their types, since a dam that an earlier release saved may have a line break.
+pub fn names_are_one_line(before: State, after: State) -> Bool {
+  after.dams.all_new_values(before.dams, dam => dam.name, name => is_one_line(name))
+    and after.dams.all_new_values(before.dams, dam => dam.county, county => is_one_line(county))
+}
 
 pub fn has_no_loose_ends(before: State, after: State) -> Bool {
   after.dams.all_changes(before.dams, (id, _, dam) => match dam {

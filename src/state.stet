@@ -193,6 +193,12 @@ pub State is saved_state.Stored {
     )
     proved require kept_settled
 
+    kept_lines = tx.keeps_rule(
+      "a dam's name and county are each on one line",
+      rules.names_are_one_line(before, after),
+    )
+    proved require kept_lines
+
     // This one is written out here, where the prover can follow it through the loops that edit
     // dams.
     concerns_stay = dams.all_changes(before.dams, (id, _, dam) => {

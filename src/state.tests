@@ -10,13 +10,14 @@ fn dam_named(name: dam.DamName, next_id: Text? = none) -> Dam {
 
 fn storm_ending(end: Int) -> Storm { Storm("March", hour(end), []) }
 
-// Ann owns three dams, and has reported a concern after a storm that ended at six. Eve has recorded
+// Ann owns four dams, and has reported a concern after a storm that ended at six. Eve has recorded
 // some answers.
 fn sample_state() -> State {
   var sample = State {}
   sample.dams.insert("upper", dam_named("Upper", next_id: "lower"))
   sample.dams.insert("lower", dam_named("Lower"))
   sample.dams.insert("spare", dam_named("Spare"))
+  sample.dams.insert("garbled", Dam { ..dam_named("Old\nMill"), county: "2,\nC" })
   sample.storms.insert("march", storm_ending(6))
   sample.storms.insert("february", storm_ending(3))
   sample.storms.insert("january", storm_ending(1))
@@ -56,6 +57,18 @@ test "only an engineer can change the list of dams" {
   expect is_allowed("ann", role, db => db.dams.put(each("upper", "new"), dam_named("New")))
     == (role == engineer)
   expect is_allowed("ann", role, db => db.dams.remove("spare")) == (role == engineer)
+}
+
+test "a dam isn't given a name or a county with a line break, but may keep one that it has" {
+  (id, sound) = (each("upper", "new", "garbled"), dam_named("New"))
+  expect is_allowed("eve", engineer, db => db.dams.put(id, sound))
+  for broken in [Dam { ..sound, name: "A\nB" }, Dam { ..sound, county: "A\rB" }] {
+    expect not is_allowed("eve", engineer, db => db.dams.put(id, broken))
+  }
+
+  expect is_allowed("eve", engineer, db => {
+    _ = db.dams.update("garbled", dam => { dam.next_id = "lower" })
+  })
 }
 
 test "the next dam downstream is a listed dam" {
