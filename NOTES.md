@@ -28,6 +28,7 @@ There are none.
 - A roll call closes only on the answers and flags that the engineer was shown.
 - A closed roll call takes no reports, withdrawals or corrections, and one can't be closed while a concern that was reported in it is open.
 - A dam that has an open concern can't be removed.
+- An import adds one dam for each line of dams, or adds none.
 - The next dam downstream is always a listed dam, and a river never runs in a circle.
 
 ## Other rules
@@ -39,6 +40,8 @@ There are none.
 - A dam's answer stands when its owner changes, and the new owner isn't asked again.
 - A change to a dam applies at once to every open roll call. When one is removed, those above it lead to the one below it.
 - An import only adds dams, and adds none if any row is wrong.
+- An import is refused if a cell in any column, even a heading or one that's ignored, runs over the end of a line. It names the line where the first such cell begins.
+- A dam's name and county, and who "Someone else" was, can't have a line break, even at their ends. That's any character that Unicode ends a line at. A dam that was saved with one stays listed, but an edit of it has to take the break out.
 - An import ignores other columns only if it has both `owner` and `phone`. Otherwise one that has text is refused, since it may be one of those under another heading.
 
 ### Storms

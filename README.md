@@ -11,6 +11,8 @@ NOTES.md has the rules, and REVIEWS.md has what a review found.
 
 Sign in at http://127.0.0.1:8080. Under Dams, choose Import and paste in docs/sample-dams.csv. Invite an owner under People, and give them a few dams, or take some yourself. Then enter a storm. `SMTP=log` prints the mail in place of sending it.
 
+Each dam in an import has to be on one line. A ditto mark (") opens a quoted cell that would swallow the lines below it, so any cell that runs over the end of a line is refused. A real two-line cell is refused too, even in a column that's ignored.
+
 Anyone can join, but sees nothing until a dam is listed in their name. Admins make people engineers, and can demote or disable each other.
 
 ## "Just now"
@@ -26,6 +28,7 @@ The proofs are about the server, so what the page shows and sends is only tested
 - Owners report only for their own dams, and in their own name. Any other report is an engineer's, in her own name and with its source.
 - No all clear is saved from before the storm ended, and no inspection or storm's end is in the future.
 - No report or note is changed or removed, except that a concern can be resolved, and any other recorded answer can be withdrawn, once and for good. No storm is deleted.
+- No dam is given a name or a county that has a line break.
 - An owner's note, and why their concern was resolved, are saved as private to that owner and the engineers. A recorded answer's note and reason, and who "Someone else" was, are saved as private to the engineers.
 - Only an engineer changes dams or storms, logs a call, records or withdraws an answer, resolves a concern or closes a roll call.
 - A closed roll call takes no reports, withdrawals or corrections, and isn't rewritten unless an engineer reopens it. While a concern is open, its roll call isn't closed and its dam isn't removed.
@@ -56,7 +59,7 @@ These go from the saved rows to the server's reply, however many roll calls are 
 That a river never runs in a circle or to an unlisted dam, and that an owner sets nobody else's name, are checked on every change.
 
 ### Only tested
-Everything else is only tested. That includes the page, the import, edits to dams, logged calls, that resolving a concern ends just that one, the engineers' first screen, that a board is never refused, what a closed roll call shows, ties in the ranking, the order of the storms in a report's reply, a concern's note on its card, the totals by county, which owners are shown as disabled, and the names and figures beside a dam. One test compares the server and its mail with a plain model of two roll calls, on generated steps. Another holds and closes a roll call of 8,000 dams, and then answers ten at once. No test has hundreds of people online at once.
+Everything else is only tested. That includes the page, that an import adds a dam for each line or none, edits to dams, logged calls, that resolving a concern ends just that one, the engineers' first screen, that a board is never refused, what a closed roll call shows, ties in the ranking, the order of the storms in a report's reply, a concern's note on its card, the totals by county, which owners are shown as disabled, and the names and figures beside a dam. One test compares the server and its mail with a plain model of two roll calls, on generated steps. Another holds and closes a roll call of 8,000 dams, and then answers ten at once. No test has hundreds of people online at once.
 
 Each open concern slows every owner's screen and report. With 8,000 dams, 300 owners' screens took 0.6 seconds in all to refresh with 50 concerns open, and 3.6 seconds with 200.
 

@@ -3,6 +3,7 @@ import calls { Edit, Seen }
 import fields
 import unicode
 import server/backend { Staff, Tx }
+import ../share/one_line { is_one_line }
 import ./access
 import ./account
 import ./meaning
@@ -96,6 +97,14 @@ export mutation remove(staff: Staff, edit db: State, id: Text, seen: Seen<Detail
 
 pub fn save(edit db: State, tx: Tx, id: Str, details: Details) {
   Details { name, county, trigger, next_id, owner_id, phone } = details
+  if not is_one_line(name) {
+    fail calls.invalid("A name can't have a line break.", field: "name")
+  }
+
+  if not is_one_line(county) {
+    fail calls.invalid("A county can't have a line break.", field: "county")
+  }
+
   if db.dams.find(it => it.place, (place_key(name), place_key(county))) is some((other_id, _))
       and other_id != id {
     fail calls.invalid("That county already has a dam by this name.", field: "name")

@@ -3,6 +3,7 @@
 import calls { CallError }
 import csv
 import server/backend { Staff, Tx }
+import ../share/one_line { is_one_line }
 import ./access
 import ./dams { Details }
 import ./model/dam { County, DamName, Phone, Trigger, place_key }
@@ -22,6 +23,9 @@ Row is csv.Csv
 
 const needed_headings: [Str] = ["name", "county", "inches", "downstream"]
 const optional_headings: [Str] = ["owner", "phone"]
+
+// A stray quote can hide which of these the rows have.
+const separators: [csv.Separator] = [',', '\t', ';', '|']
 
 data NumberedRow { line: Int, row: Row, stray_heading: Text? }
 
@@ -57,6 +61,15 @@ fn problem(line: Int, message: Str) -> CallError {
 }
 
 fn read_rows(text: Str) -> List<NumberedRow> {
+  for i, line in text.lines() {
+    if separators.any(separator => runs_over(line, separator)) {
+      fail problem(
+        i + 1,
+        "A cell runs over the end of the line. If it's a ditto mark (\"), write out what it stands for.",
+      )
+    }
+  }
+
   found = parse(text) catch e {
     fail calls.invalid("Those rows can't be read: {e}", field: "rows")
   }
@@ -66,6 +79,13 @@ fn read_rows(text: Str) -> List<NumberedRow> {
   }
 
   found
+}
+
+// CSV lets a quoted cell take in the lines below it, so two ditto marks would swallow a dam. Each
+// line has to stand by itself.
+fn runs_over(line: Str, separator: csv.Separator) -> Bool {
+  rows = csv.rows(line, separator) catch e { return e.kind == :unclosed_quote }
+  rows.any(cells => cells.any(cell => not is_one_line(cell)))
 }
 
 fn parse(text: Str) -> List<NumberedRow> {

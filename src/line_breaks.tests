@@ -57,6 +57,16 @@ test "so it does wherever a ditto mark is, and whichever quote comes after it" {
   })
 }
 
+test "a quote in the headings is named, though it hides the separator" {
+  play(() => {
+    check_import(signed_in("admin"), Sheet {
+      headings: Line { column: :downstream, cell: :unclosed },
+      lines: [Line { column: :inches, cell: :unclosed }],
+      separator: :tab,
+    })
+  })
+}
+
 fn check_import(admin: TestClient, sheet: Sheet) {
   end = if sheet.has_crlf { "\r\n" } else { "\n" }
   var text = "", number = 0

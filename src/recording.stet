@@ -3,6 +3,7 @@
 import calls
 import server/backend { Staff, Tx }
 import server/private_rows { Private }
+import ../share/one_line { is_one_line }
 import ./access
 import ./checks { Note }
 import ./concerns { Reason }
@@ -12,7 +13,8 @@ import ./model/storm { Storm }
 import ./state { State, engineers_only }
 
 pub type Informant = Text
-  where not it.is_blank() and it.char_count() <= 100, "Say who it was, in up to 100 characters."
+  where not it.is_blank() and it.char_count() <= 100 and is_one_line(it),
+    "Say who it was, on one line of up to 100 characters."
 
 // A `Source`, with the name that's saved apart from the report.
 pub type NamedSource = owner | state_inspection | someone_else(Informant)
