@@ -1,9 +1,10 @@
 // An owner who can't report on a dam is told to phone. The dams are Up, Low and Pond.
 import test_tabs { BrowserTab, css }
 import server/scenarios { becomes_true }
-import ./closing { resolve_all }
+import ./closing { close_now, resolve_all }
 import ./main { play }
 import ./people
+import ./recording
 import ./valley { Valley }
 
 with scenarios, test_tabs
@@ -34,4 +35,51 @@ test "an owner is told to phone whenever a dam has no form, even if it goes as t
     expect becomes_true(15s, () => says_to_phone(ann_tab))
     expect ann_tab.texts(css(".check h3")) == ["Up"] and ann_tab.is_visible("Check needed")
   })
+}
+
+data DrawnStorm { rains_in_x: Bool, rains_in_y: Bool, then: Sequel }
+type Sequel = nothing_more | closed | concern_at_up | resolved_at_up | recorded_at_low
+type DrawnStorms = List<DrawnStorm> where it.size <= 2
+
+test "the screen says to phone just when a concern at one of their dams would be refused" (
+  storms: DrawnStorms,
+  owns_up: Bool,
+  owns_low: Bool,
+  owns_pond: Bool,
+) {
+  set_time_limit(3m)
+  play(() => {
+    valley = Valley.with_pond()
+    var owned = List<Text>()
+    for (name, is_theirs) in [("Up", owns_up), ("Low", owns_low), ("Pond", owns_pond)] {
+      if not is_theirs { continue }
+      cy_id = people.id_of(valley.eve, "cy")
+      valley.change_dam(name, dam => { dam.owner_id = cy_id })
+      owned.push(name)
+    }
+
+    rolls = storms.map(storm => roll_call_after(valley, storm))
+    is_told = says_to_phone(valley.cy.open_tab("/"))
+
+    // A concern opens the way for the dams below it, so those are tried first.
+    expect is_told == owned.reversed().any(
+      name => rolls.all(roll => valley.cy.post_call(roll.report(name, :concern)).status() != 200)
+    )
+  })
+}
+
+fn roll_call_after(valley: Valley, storm: DrawnStorm) -> Valley {
+  roll = valley.after_rain(
+    if storm.rains_in_y { 3 } else { 1 },
+    in_x: if storm.rains_in_x { 3 } else { 1 },
+  )
+  match storm.then {
+    :nothing_more => {}
+    :closed => close_now(roll)
+    :concern_at_up | :resolved_at_up => roll.eve.send(roll.record("Up", :concern, "08:00"))
+    :recorded_at_low => roll.eve.send(roll.record("Low", :all_clear, "08:00"))
+  }
+
+  if storm.then == :resolved_at_up { resolve_all(roll) }
+  roll
 }
