@@ -60,7 +60,7 @@ There are none.
 - A concern needs a note.
 - Being unable to reach the site is an answer, so the dam leaves the call list. It goes on a second list, in the same order, and never counts as clear.
 - Being below a concern doesn't put a dam on the call list. Its owner is warned, and may report in a roll call that shows that concern as an answer.
-- An owner can't report on a dam that no open roll call involves, and is told to phone. One who is writing a concern when the roll call closes loses the form, and is shown what they had typed.
+- An owner can't report on a dam that no open roll call involves. Whenever they have such a dam, even beside others that they're asked about, their screen says to phone the engineer, and to call 911 first if it may be failing. One who is writing a concern when the roll call closes, or stops involving the dam, loses the form, and is shown what they had typed.
 - There's no limit on an owner's reports. Each concern is mailed, and has to be resolved, by itself. An engineer can disable an owner who abuses that.
 - Unless a concern is open, the dam's answer is the all clear or unable to reach that was seen latest, of those that count. A tie goes to the one sent last.
 - A resolved concern sets aside every report that was sent before it, whenever that was seen. So its dam is unanswered again in every open roll call that asks it, unless it has had a report in that one since. An all clear from before the concern was seen doesn't count, for any storm.

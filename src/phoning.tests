@@ -4,7 +4,6 @@ import server/scenarios { becomes_true }
 import ./closing { close_now, resolve_all }
 import ./main { play }
 import ./people
-import ./recording
 import ./valley { Valley }
 
 with scenarios, test_tabs

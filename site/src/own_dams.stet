@@ -20,6 +20,12 @@ pub view OwnDamsPage(mine: OwnDams) {
       }
     </p>
   </hgroup>
+  if has_dam_without_form(mine) {
+    <p class="alert">
+      <Icon name={icons.phone}/>
+      "If you're worried about a dam that you can't report on here, phone the engineer. If it may be failing, call 911 first."
+    </p>
+  }
   if mine.dams.is_empty() {
     <p class="empty">
       "No dams are listed in your name yet. Ask the state's engineer to add yours."
@@ -40,6 +46,11 @@ pub view OwnDamsPage(mine: OwnDams) {
       </aside>
     </div>
   }
+}
+
+fn has_dam_without_form(mine: OwnDams) -> Bool {
+  with_form = Set.of(mine.storms.flat_map(storm => storm.checks.map(check => check.dam_id)))
+  mine.dams.any(dam => not with_form.has(dam.id))
 }
 
 view StormSection(storm: StormChecks) {
