@@ -1,0 +1,60 @@
+// An "unable to reach" from before the storm ended, at six. The dams are Up, Low and Pond.
+import test_tabs { css }
+import time
+import server/scenarios
+import ./boards { call_list, open_board }
+import ./main { play }
+import ./notices { mail_to, once_mail_has_gone }
+import ./recording { concerns_above, noon_after_rain, reports_at }
+import ./two_storms { answer_at }
+import ./valley { at }
+
+with scenarios, test_tabs
+
+test "it's refused, whether it's sent or recorded, but a concern counts from any time" {
+  play(() => {
+    valley = noon_after_rain()
+    expect valley.bo.send(valley.report("Low", :unreachable, time: "05:59")) fails e
+      and e.message
+        == "That's before the storm ended, so it can't count as unable to reach. Please try again once it's safe."
+    long_ago = time.parse("1990-01-01T00:00:00Z") else panic("that's a time")
+    recording = Server.recording.record(
+      valley.storm_id,
+      valley.dam_id("Pond"),
+      :unreachable,
+      long_ago,
+      :owner,
+    )
+    expect valley.eve.send(recording) fails e
+      and e.message.starts_with("That's before the storm ended")
+    expect call_list(open_board(valley)) == "Up, Low, Pond"
+    expect reports_at(valley, "Low").is_empty() and reports_at(valley, "Pond").is_empty()
+
+    _ = valley.ann.send(valley.report("Up", :concern, time: "01:00"))
+    expect concerns_above(valley, "Low") == ["Up"]
+  })
+}
+
+test "it counts from the very end, and not while a corrected end leaves it too early" {
+  play(() => {
+    valley = noon_after_rain()
+    _ = valley.bo.send(valley.report("Low", :unreachable, time: "06:00"))
+    expect answer_at(valley, "Low") == :unreachable
+
+    since = once_mail_has_gone()
+    valley.correct_storm(storm => { storm.ended_at = at("07:00") })
+    (board, own) = (open_board(valley), valley.bo.open_tab("/"))
+    expect call_list(board) == "Up, Low, Pond"
+    expect mail_to("bo", since) == ["- Low needs a check after March storm."]
+    expect own.is_visible("The state is waiting for 1 report from you.")
+    board.click(css(".unanswered button", text: "Low"))
+    for tab in [board, own] {
+      expect tab.texts(css(".reports .badge")) == ["Unable to reach"]
+      expect tab.is_visible("This doesn't count, since it's from before the storm ended.")
+    }
+
+    valley.correct_storm(storm => { storm.ended_at = at("06:00") })
+    expect answer_at(valley, "Low") == :unreachable
+      and reports_at(valley, "Low")[0].too_early is none
+  })
+}
