@@ -102,6 +102,17 @@ export query board(staff: Staff, db: State, storm_id: Text) -> Board {
     }
   }
 
+  // A dam that's asked is on the call list until there's a concern there, or a report from since
+  // the storm ended.
+  claim if succeeds and meaning.open_storm(db, storm_id) is some(open) {
+    every id, dam in db.dams.contents() {
+      if meaning.is_asked(open, dam)
+          and meaning.has_only_early_reports(db.reports, storm_id, open, id) {
+        result.unanswered.map(it => it.id).has(id)
+      }
+    }
+  }
+
   storm = access.any_storm(db, staff, storm_id)
   lines = access.whole_roll(db, staff, storm_id, storm)
   closed_at = access.closed_at(db, staff, storm_id)

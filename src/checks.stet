@@ -139,7 +139,7 @@ export mutation send_report(
     == (meaning.may_report(old db, user.id, storm_id, dam_id)
       and seen_at <= old tx.now
       and (finding != :concern or not note.is_blank())
-      and (finding != :all_clear or meaning.could_clear(old db, storm_id, dam_id, seen_at)))
+      and meaning.is_late_enough(old db, storm_id, dam_id, finding, seen_at))
 
   spec sent = Report {
     storm_id,
@@ -167,7 +167,7 @@ export mutation send_report(
     if meaning.added(old db, db, id) is some(saved) {
       saved.dam_id == dam_id
         and meaning.open_storm(old db, saved.storm_id) is not none
-        and (finding != :all_clear or meaning.could_clear(old db, saved.storm_id, dam_id, seen_at))
+        and meaning.is_late_enough(old db, saved.storm_id, dam_id, finding, seen_at)
         and (saved.storm_id == storm_id or meaning.asks(old db, saved.storm_id, dam_id))
     }
   }

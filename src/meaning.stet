@@ -4,7 +4,7 @@
 part meaning_lemmas
 
 import ./model/dam { Dam }
-import ./model/report { Answer, Report, due_answer }
+import ./model/report { Answer, Finding, Report, due_answer }
 import ./model/river
 import ./model/roll { Flag, Line, Standings, Tally }
 import ./model/storm { Storm }
@@ -52,6 +52,22 @@ pub spec fn reported_concern(reports: ReportTable, storm_id: Text, dam_id: Text)
       and report.storm_id == storm_id
       and report.dam_id == dam_id
       and report.finding == :concern
+  }
+}
+
+// Whether each of the dam's reports for this storm is from before it ended, and isn't an open
+// concern.
+pub spec fn has_only_early_reports(
+  reports: ReportTable,
+  storm_id: Text,
+  storm: Storm,
+  dam_id: Text,
+) -> Bool {
+  every id: Text {
+    if reports.row(id) is some(report) and report.storm_id == storm_id and report.dam_id == dam_id {
+      report.inspected_at < storm.ended_at
+        and (report.finding != :concern or report.resolution is not none)
+    }
   }
 }
 
@@ -136,9 +152,23 @@ pub spec fn is_saved(db: State, report: Report) -> Bool {
   any id: Text { db.reports.row(id) == report }
 }
 
-// Whether an inspection at this time is late enough for an all clear. The concerns may be from any
-// storm.
-pub spec fn could_clear(db: State, storm_id: Text, dam_id: Text, inspected_at: Moment) -> Bool {
+// Whether a report with this finding and time is late enough to count.
+pub spec fn is_late_enough(
+  db: State,
+  storm_id: Text,
+  dam_id: Text,
+  finding: Finding,
+  inspected_at: Moment,
+) -> Bool {
+  match finding {
+    :concern => true
+    :unreachable => db.storms.row(storm_id) is some(storm) and inspected_at >= storm.ended_at
+    :all_clear => could_clear(db, storm_id, dam_id, inspected_at)
+  }
+}
+
+// The concerns may be from any storm.
+spec fn could_clear(db: State, storm_id: Text, dam_id: Text, inspected_at: Moment) -> Bool {
   db.storms.row(storm_id) is some(storm)
     and inspected_at >= storm.ended_at
     and every other: Report {

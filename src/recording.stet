@@ -43,7 +43,7 @@ export mutation record(
       and (finding == :concern or source is :owner | :state_inspection)
       and seen_at <= old tx.now
       and (finding != :concern or not note.is_blank())
-      and (finding != :all_clear or meaning.could_clear(old db, storm_id, dam_id, seen_at)))
+      and meaning.is_late_enough(old db, storm_id, dam_id, finding, seen_at))
 
   // What's saved is what she entered, in her name.
   claim if succeeds {

@@ -111,6 +111,17 @@ test "it agrees on which all clears reach the other roll call" {
   ])
 }
 
+test "it agrees on a try that's too early, or that a correction leaves too early" {
+  compare_after_each([
+    :report(:second, :top, :unreachable, :six),
+    :record(:second, :foot, :unreachable, :six, :owner),
+    :report(:march, :top, :unreachable, :six),
+    :record(:march, :middle, :unreachable, :half_past, :owner),
+    :correct(:march, :eight, :usual),
+    :correct(:march, :six, :usual),
+  ])
+}
+
 fn compare_after_each(steps: [Step]) {
   play(() => {
     rolls = start_roll_calls()
@@ -220,8 +231,8 @@ fn Model.asks(self, roll: Roll, site: Site) -> Bool {
 }
 
 fn Model.is_stale(self, roll: Roll, site: Site, finding: Finding, time: Time) -> Bool {
-  finding == :all_clear
-    and (Int(time) < Int(@storms[Int(roll)].ended) or not @concerns_after(site, time).is_empty())
+  (finding != :concern and Int(time) < Int(@storms[Int(roll)].ended))
+    or (finding == :all_clear and not @concerns_after(site, time).is_empty())
 }
 
 fn Model.concerns_after(self, site: Site, time: Time) -> List<ModelReport> {
@@ -248,8 +259,8 @@ fn Model.answer(self, roll: Roll, site: Site) -> Answer? {
     if sent.finding == :concern and not sent.is_open { in_force.clear() }
     if sent.roll != roll or sent.is_withdrawn { continue }
     if sent.is_open { return :concern }
-    is_timely =
-      Int(sent.time) >= Int(ended) and @concerns_after(site, sent.time).all(it => it.is_open)
+    if Int(sent.time) < Int(ended) { continue }
+    is_timely = @concerns_after(site, sent.time).all(it => it.is_open)
     if sent.finding == :unreachable or (sent.finding == :all_clear and is_timely) {
       in_force.push(sent)
     }

@@ -60,7 +60,7 @@ pub fn reports_are_timely(before: State, after: State, now: Moment) -> Bool {
     report => (report.storm_id, report.finding, report.inspected_at),
     ((storm_id, finding, inspected_at)) => {
       storm = after.storms.get(storm_id) else return false
-      inspected_at <= now and (finding != :all_clear or inspected_at >= storm.ended_at)
+      inspected_at <= now and (finding == :concern or inspected_at >= storm.ended_at)
     },
   )
 }

@@ -159,7 +159,7 @@ pub State is saved_state.Stored {
     proved require kept_informants
 
     kept_timely = tx.keeps_rule(
-      "an inspection is in the past, and an all clear is from after the storm",
+      "an inspection is in the past, and only a concern is from before the storm ended",
       rules.reports_are_timely(before, after, tx.now),
     )
     proved require kept_timely

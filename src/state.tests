@@ -29,6 +29,7 @@ fn sample_state() -> State {
   sample.reports.insert("mistake", withdrawn(recorded(:all_clear)))
   sample.reports.insert("tip", recorded(:concern))
   sample.reports.insert("old", Report { ..recorded(:all_clear), storm_id: "january" })
+  sample.reports.insert("early", Report { ..recorded(:unreachable), inspected_at: hour(1) })
   sample.informants.insert("tip", Private(engineers_only, "A hiker"))
   sample
 }
@@ -136,10 +137,16 @@ test "a recorded answer's note, reason and informant belong to the engineers" {
   expect not is_allowed("eve", engineer, db => db.informants.put("tip", Private(owner_id, "Di")))
 }
 
-test "an inspection is in the past, and an all clear is from after the storm" {
-  expect is_allowed("ann", db => db.reports.put("new", found(:all_clear, each(6, 12))))
-  expect not is_allowed("ann", db => db.reports.put("new", found(:all_clear, each(5, 13))))
+test "an inspection is in the past, and only a concern is from before the storm ended" {
+  finding: report.Finding = each(:all_clear, :unreachable)
+  expect is_allowed("ann", db => db.reports.put("new", found(finding, each(6, 12))))
+  expect not is_allowed("ann", db => db.reports.put("new", found(finding, each(5, 13))))
   expect is_allowed("ann", db => db.reports.put("new", found(:concern, 5)))
+}
+
+test "a recorded answer that's saved, but is too early to count, can still be withdrawn" {
+  early = withdrawn(Report { ..recorded(:unreachable), inspected_at: hour(1) })
+  expect is_allowed("eve", engineer, db => db.reports.put("early", early))
 }
 
 test "nobody can change or remove a report or its note" {

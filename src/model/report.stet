@@ -55,6 +55,13 @@ pub fn answer_from(reports: [Report], ended_at: Moment) -> Answer {
     }
   }
 
+  // Only a concern can answer for a dam that nobody has been to, or tried to, since the storm.
+  claim if result != :silent and result != :concern {
+    any report in reports {
+      report.finding != :concern and report.inspected_at >= ended_at
+    }
+  }
+
   // No dam is cleared by the word of someone else, or by a withdrawn answer.
   claim if result == :all_clear {
     any report in reports {
@@ -153,10 +160,13 @@ spec fn is_in_force(reports: [Report], ended_at: Moment, at: Int, filed: Int) ->
 
 pub spec fn counts(report: Report, reports: [Report], ended_at: Moment) -> Bool {
   if report.withdrawal is not none { return false }
-  report.finding != :all_clear
-    or (report.inspected_at >= ended_at and every other in reports {
+  match report.finding {
+    :concern => true
+    :unreachable => report.inspected_at >= ended_at
+    :all_clear => report.inspected_at >= ended_at and every other in reports {
       if other.finding == :concern { other.inspected_at <= report.inspected_at }
-    })
+    }
+  }
 }
 
 // Resolving a concern never clears a dam, or brings back an earlier answer. It's unanswered until
@@ -171,13 +181,25 @@ pub proof fn resolved_concern_needs_another_look(reports: [Report], ended_at: Mo
   claim answer_from(reports, ended_at) == :silent
 }
 
-// An all clear from too early doesn't take a dam off the call list, as clear or as unreachable.
-pub proof fn early_all_clear_is_no_answer(reports: [Report], ended_at: Moment) {
+// No report from before the storm ended takes a dam off the call list, other than a concern.
+pub proof fn early_reports_are_no_answer(reports: [Report], ended_at: Moment) {
   require every report in reports {
-    report.finding == :all_clear and report.inspected_at < ended_at
+    report.finding != :concern and report.inspected_at < ended_at
   }
 
   claim answer_from(reports, ended_at) == :silent
+}
+
+// Nor does it change the answer that the dam's other reports give.
+pub proof fn early_report_changes_nothing(
+  earlier: List<Report>,
+  early: Report,
+  later: List<Report>,
+  ended_at: Moment,
+) {
+  require early.inspected_at < ended_at and early.finding != :concern
+
+  claim due_answer(earlier + [early] + later, ended_at) == due_answer(earlier + later, ended_at)
 }
 
 // A mistake that's withdrawn leaves no trace on the answer.
