@@ -17,6 +17,7 @@ There are none.
 - A dam is asked just when its county's rainfall is at least the rainfall that calls for a check there, or it has reported a concern in that roll call. A recorded answer is a report like any other, here and below.
 - A listed dam that reported a concern in an open roll call stays on that roll, and is on its call list whenever it has no answer.
 - An inspection made before the storm ended never counts as all clear for that storm, even if the end is corrected afterward.
+- No report dated before a storm ended, other than a concern, takes a dam off its call list.
 - No dam is ever cleared by the word of "Someone else", who can only raise a concern, or by a withdrawn answer.
 - A concern flags every dam downstream, even ones already cleared. It does so in every open roll call, for as long as it's open.
 - Only an engineer ends a concern, and she says why. An owner's later all clear doesn't.
@@ -54,7 +55,8 @@ There are none.
 - A roll call can be closed with dams unseen, after a warning. It's then shown to engineers as it stood, and not at all to owners. Reopening it works it out again from today's dams.
 
 ### Reports
-- An inspection at the very moment that the storm ended counts. A concern, or being unable to reach the site, counts from any time.
+- An all clear or an unable to reach from before the storm ended is refused, whether it's sent or recorded. The very moment of the end counts. A concern counts from any time.
+- One that's already saved, or that a corrected end leaves too early, stays listed and is marked as not counting. The dam stands as its other reports leave it, though a closed roll call keeps the answer that it was closed with.
 - A "Just now" all clear is dated from when that was last chosen, even on a device whose clock is wrong, and is weighed as if that time had been typed. Other findings are dated as they arrive.
 - If an all clear is sent over five minutes after "Just now" was chosen, the page holds it back, and offers the time of that choice to confirm, by the device's clock. Unless they type another, it's never dated later than that choice, even if that clock is fast. Other findings go at once.
 - A concern needs a note.
@@ -87,7 +89,7 @@ There are none.
 - Any engineer can withdraw one, with a reason of up to 2,000 characters, not blank. It's then marked "Withdrawn", with who did that and when, and the dam stands as its other reports leave it.
 
 ### Mail
-- An owner is mailed when one of their dams comes onto a call list, or falls below a new concern. Every engineer is mailed each concern.
+- An owner is mailed when one of their dams comes onto a call list, or falls below a new concern. Starting a new release mails nobody, even if its rules put a dam back on one. Every engineer is mailed each concern.
 - Whoever owns a dam when an answer is recorded gets one mail, naming the dam and the finding. A withdrawal mails nobody, unless it puts the dam back on the call list.
 - No mail has a note in it, names "Someone else", or says that an owner reported what an engineer recorded. There are no reminders, and a disabled account gets none.
 - Wherever an open roll call shows a disabled owner beside a dam, it adds "Account disabled". The dam's rank is the same. Enabling them removes the words, and sends no mail. A closed roll call doesn't show them.

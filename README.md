@@ -19,14 +19,14 @@ Anyone can join, but sees nothing until a dam is listed in their name. Admins ma
 An all clear is dated from when "Just now" was chosen. The page says how long ago that was, and the server counts back from its own clock, so the device's may be wrong. Time that's lost on the way to the server can't be known, so the date is late by that much, and a storm that ended within it is cleared. That's usually under a second, but on a poor connection the page keeps trying for 30. Nor can the page tell how long a device slept if its clock is also set back meanwhile.
 
 ## When the clocks go back
-A time that's typed in the repeated hour could be either of two, and the app can't ask which, so it takes the safe side. A storm's end is the second, unless that's still in the future, and a report's time is the first. So an end can be saved an hour late, and a good all clear from that hour can be refused. Its owner has to look again, and choose "Just now" or a time after that hour. An engineer who records an answer has no "Just now", so she needs a time after that hour. An "unable to reach" or a concern that's typed in the second is taken as the first too, so an all clear from the hour in between is taken to be later than it. A correction that doesn't touch the end never moves it, so to move an end that was saved as the first of the two, type it again.
+A time that's typed in the repeated hour could be either of two, and the app can't ask which, so it takes the safe side. A storm's end is the second, unless that's still in the future, and a report's time is the first. So an end can be saved an hour late, and a good all clear or "unable to reach" from that hour can be refused. Its owner has to go again, and choose "Just now" or a time after that hour. An engineer who records an answer has no "Just now", so she needs a time after that hour. An "unable to reach" or a concern that's typed in the second is taken as the first too, so an all clear from the hour in between is taken to be later than it. A correction that doesn't touch the end never moves it, so to move an end that was saved as the first of the two, type it again.
 
 ## How sure each rule is
 The proofs are about the server, so what the page shows and sends is only tested. They believe the times that people give. They take Stet's store and its sign-in on trust, and say nothing of a call that panics.
 
 ### Proved of every change
 - Owners report only for their own dams, and in their own name. Any other report is an engineer's, in her own name and with its source.
-- No all clear is saved from before the storm ended, and no inspection or storm's end is in the future.
+- No all clear or "unable to reach" is saved from before the storm ended, and no inspection or storm's end is in the future.
 - No report or note is changed or removed, except that a concern can be resolved, and any other recorded answer can be withdrawn, once and for good. No storm is deleted.
 - No dam is given a name or a county that has a line break.
 - An owner's note, and why their concern was resolved, are saved as private to that owner and the engineers. A recorded answer's note and reason, and who "Someone else" was, are saved as private to the engineers.
@@ -37,7 +37,7 @@ The proofs are about the server, so what the page shows and sends is only tested
 These go from the saved rows to the server's reply, however many roll calls are open.
 - **Who is asked.** An owner is asked about a dam just when it's theirs, and its county's reading reaches its trigger or it has reported a concern for that storm. They're also shown their dams that have a report for that storm, or are below a concern on that roll, and no one else's.
 - **The answer.** A dam that reported a concern shows it until it's resolved. Otherwise the report that was seen latest, of those that count, makes it all clear or unreachable. A tie goes to the one sent last. While a dam has an open concern from another storm, its all clear shows as a concern.
-- **What doesn't count.** An all clear never clears a dam if it's from before the storm ended, or from before a concern there was seen, in any storm. A withdrawn answer changes nothing, and the word of "Someone else" clears no dam.
+- **What doesn't count.** An all clear never clears a dam if it's from before the storm ended, or from before a concern there was seen, in any storm. Nothing from before the storm ended takes a dam off the call list, other than an open concern. A withdrawn answer changes nothing, and the word of "Someone else" clears no dam.
 - **Once a concern is resolved,** reports that were sent before the concern no longer count, in any open roll call. Those that were sent while it was open still can, so resolving it may make the dam all clear at once.
 - **Flags.** Every open concern is on the board, at its own dam, and with its source if it was recorded. It flags every dam downstream, however far and whatever it has answered, and no other.
 - **Nothing drops out of sight.** A listed dam that has a report for the storm is on the board, even if the report no longer counts. One that reported a concern for it has an answer or is on the call list, whatever its rainfall.

@@ -140,6 +140,14 @@ export query board(staff: Staff, db: State, storm_id: Text) -> Board {
     meaning.flags_have_sources(db, storm_id, storm, lines)
   }
 
+  prove every id: Text {
+    if meaning.has_only_early_reports(db.reports, storm_id, storm, id) {
+      meaning.answer(db, storm_id, storm, id) == :silent
+    }
+  } by {
+    meaning.early_reports_leave_silent(db, storm_id, storm, id)
+  }
+
   Board {
     name: storm.name,
     ended_at: storm.ended_at,

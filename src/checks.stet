@@ -277,11 +277,12 @@ fn check_time(report: Report, storm: Storm, concerns: [Report], field: Str) {
   }
 
   if report.too_early(storm.ended_at, concerns) is some(reason) {
-    fail calls.invalid(refusal(reason), field: field)
+    fail calls.invalid(refusal(reason, report.finding), field: field)
   }
 }
 
-pub table refusal(reason: TooEarly) -> Str {
-  :before_storm_ended => "That's before the storm ended, so it can't count as all clear. Please look again."
-  :before_concern     => "That's before the concern was seen, so it can't count as all clear."
+pub table refusal(reason: TooEarly, finding: Finding) -> Str {
+  :before_storm_ended | :unreachable => "That's before the storm ended, so it can't count as unable to reach. Please try again once it's safe."
+  :before_storm_ended | _            => "That's before the storm ended, so it can't count as all clear. Please look again."
+  :before_concern     | _            => "That's before the concern was seen, so it can't count as all clear."
 }

@@ -63,6 +63,8 @@ pub spec fn has_only_early_reports(
   storm: Storm,
   dam_id: Text,
 ) -> Bool {
+  opaque
+
   every id: Text {
     if reports.row(id) is some(report) and report.storm_id == storm_id and report.dam_id == dam_id {
       report.inspected_at < storm.ended_at

@@ -127,3 +127,17 @@ proof fn counts_agree(
   pigeonhole(lines.filter(of_line), line => line.dam_id, ids.filter(of_id))
   pigeonhole(ids.filter(of_id), id => id, lines.filter(of_line).map(line => line.dam_id))
 }
+
+pub proof fn early_reports_leave_silent(db: State, storm_id: Text, storm: Storm, dam_id: Text) {
+  require has_only_early_reports(db.reports, storm_id, storm, dam_id)
+
+  claim answer(db, storm_id, storm, dam_id) == :silent
+
+  prove every report in evidence(db.reports, storm_id, dam_id) {
+    if report.finding == :concern {
+      report.resolution is not none
+    } else {
+      report.inspected_at < storm.ended_at
+    }
+  }
+}

@@ -100,7 +100,7 @@ fn check_time(report: Report, storm: Storm, concerns: [Report]) {
   }
 
   if report.too_early(storm.ended_at, concerns) is some(reason) {
-    fail calls.invalid(checks.refusal(reason), field: "seen_at")
+    fail calls.invalid(checks.refusal(reason, report.finding), field: "seen_at")
   }
 }
 

@@ -24,15 +24,16 @@ pub data Report {
 
 pub fn Report.is_open_concern(self) -> Bool { @finding == :concern and @resolution is none }
 
-// Why an all clear doesn't count.
+// Why a report doesn't count.
 pub type TooEarly = before_storm_ended | before_concern
 
-// Returns none if the report is late enough to count. Bad news counts whenever it was seen.
+// Returns none if the report is late enough to count. A concern counts whenever it was seen.
 // `reports` has the same dam's concerns, from any storm.
 pub fn Report.too_early(self, ended_at: Moment, reports: [Report]) -> TooEarly? {
-  if @finding != :all_clear { return none }
+  if @finding == :concern { return none }
   if @inspected_at < ended_at { return :before_storm_ended }
-  if reports.any(other => other.finding == :concern and other.inspected_at > @inspected_at) {
+  if @finding == :all_clear
+      and reports.any(other => other.finding == :concern and other.inspected_at > @inspected_at) {
     return :before_concern
   }
 

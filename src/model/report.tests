@@ -42,7 +42,14 @@ test "otherwise what was seen latest stands, and a tie goes to what was sent las
 }
 
 test "an all clear that doesn't count doesn't outrank an earlier try" {
-  expect answer([found(:all_clear, 5), found(:unreachable, 4)]) == :unreachable
+  concern = resolved(found(:concern, 9))
+  expect answer([concern, found(:all_clear, 8), found(:unreachable, 7)]) == :unreachable
+}
+
+test "a try counts from the moment that the storm ended" {
+  expect answer([found(:all_clear, 5), found(:unreachable, 4)]) == :silent
+  expect answer([Report { ..found(:unreachable, 6), inspected_at: hour(6) - 1ms }]) == :silent
+  expect answer([found(:unreachable, 6), found(:unreachable, 5)]) == :unreachable
 }
 
 test "a resolved concern sets aside what was sent before it, even if that was seen later" {
