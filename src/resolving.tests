@@ -3,8 +3,10 @@ import test_tabs { BrowserTab, css }
 import server/scenarios { becomes_true }
 import ./boards { counts, open_board }
 import ./main { play }
+import ./model/report { Answer, Finding }
 import ./recording { noon_after_rain }
 import ./two_storms { answer_at }
+import ./valley { Valley, at }
 
 with scenarios, test_tabs
 
@@ -52,4 +54,66 @@ test "of two concerns, the first leaves a concern, and the second leaves what wa
     tab.click("Resolve it")
     expect answer_at(valley, "Up") == :unreachable and counts(tab) == "2 0 1 0 0"
   })
+}
+
+// ## Whatever has been reported
+
+table promise(standing: Answer?) -> Str {
+  none               => "Up will not be asked."
+  some(:silent)      => "Up will go on the call list."
+  some(:concern)     => "Up will still have a concern."
+  some(:unreachable) => "Up will be unable to reach."
+  some(:all_clear)   => "Up will be all clear."
+}
+
+type Hour = Int where 6 <= it <= 9
+data Entry { finding: Finding, hour: Hour, is_for_other: Bool }
+type Entries = List<Entry> where it.size <= 4
+
+test "resolving leaves the dam as the dialog said, in the roll call on the screen" (
+  is_asked: Bool,
+  is_from_other: Bool,
+  before: Entries,
+  after: Entries,
+) {
+  set_time_limit(5m)
+  concern = Entry { finding: :concern, hour: 7, is_for_other: is_from_other }
+  _ = resolve_each(is_asked, before + [concern] + after)
+}
+
+test "another storm's concern can leave it in each of the five ways" {
+  other = Entry { finding: :concern, hour: 7, is_for_other: true }
+  own = Entry { finding: each(Finding.all), hour: 8, is_for_other: false }
+  expect resolve_each(false, [other, own])[0]?.name == own.finding.name
+  expect resolve_each(false, [own, other]).last()
+    == some(if own.finding == :concern { some(:silent) } else { none })
+}
+
+// Records these for Up, resolves each concern from one board, and returns how each left the dam.
+fn resolve_each(is_asked: Bool, entries: [Entry]) -> List<Answer?> {
+  var standings = List<Answer?>()
+  play(() => {
+    other = noon_after_rain()
+    shown = other.after_rain(3, ended_at: at("07:00"), in_x: if is_asked { 3 } else { 1 })
+    for entry in entries {
+      roll = if entry.is_for_other { other } else { shown }
+      _ = roll.eve.post_call(roll.record("Up", entry.finding, "0{entry.hour}:00"))
+    }
+
+    tab = open_board(shown)
+    for _ in 0..entries.count(entry => entry.finding == :concern) {
+      begin_resolving(tab)
+      said = tab.texts(css("dialog")).join(" ")
+      tab.click("Resolve it")
+      standing = answer_at(shown, "Up")
+      for possible in [none] + Answer.all.map(answer => some(answer)) {
+        expect said.contains(promise(possible)) == (possible == standing)
+      }
+
+      expect said.contains("stop flagging") == (tab.count(css(".concern-card")) == 0)
+      standings.push(standing)
+    }
+  })
+
+  standings
 }
