@@ -21,6 +21,7 @@ There are none.
 - No dam is ever cleared by the word of "Someone else", who can only raise a concern, or by a withdrawn answer.
 - A concern flags every dam downstream, even ones already cleared. It does so in every open roll call, for as long as it's open.
 - Only an engineer ends a concern, and she says why. An owner's later all clear doesn't.
+- Resolving a concern leaves its dam as the Resolve dialog said, if nothing has changed since.
 - Unanswered dams below a concern come first, and then those with the most dams beneath them. That's every dam on the way down the river, whether or not the storm affected it.
 - Nobody can change or remove a report or its note. A recorded all clear or unable to reach can be withdrawn, once, and then stays listed but never counts again. An owner's own report can't be, and nor can a concern.
 - An all clear never spreads to another dam, to a closed roll call, or to one that doesn't ask the dam.
@@ -66,6 +67,7 @@ There are none.
 - There's no limit on an owner's reports. Each concern is mailed, and has to be resolved, by itself. An engineer can disable an owner who abuses that.
 - Unless a concern is open, the dam's answer is the all clear or unable to reach that was seen latest, of those that count. A tie goes to the one sent last.
 - A resolved concern sets aside every report that was sent before it, whenever that was seen. So its dam is unanswered again in every open roll call that asks it, unless it has had a report in that one since. An all clear from before the concern was seen doesn't count, for any storm.
+- The Resolve dialog says how the dam will stand in the roll call on the screen, even for another storm's concern: all clear, unable to reach, on the call list, still a concern, or not asked. It also says whether another concern there keeps the dams below flagged. It follows changes while it's open and keeps what's typed, and a change doesn't stop her from confirming.
 - While a dam's concern from another storm is open, its owner is still asked, and their all clear shows as a concern.
 - A dam stays on the roll while it has an answer, even if its rainfall is corrected downward. If it has reports but none counts, and none was a concern, it's off the roll, but is still shown to the engineers and its owner, who may report again.
 - A tie in the ranking goes to the dam whose rain is furthest over its trigger, and then by name. No reading counts as no rain.

@@ -50,6 +50,16 @@ pub fn whole_roll(db: State, _: Staff, storm_id: Str, storm: Storm) -> List<Line
     else roll.relevant(lookups.roll_of(db, storm_id, storm, db.dams.all().keys()))
 }
 
+// This is worked out from today's rows, so it's for an open roll call.
+pub fn line_for(db: State, _: Staff, storm_id: Str, storm: Storm, dam_id: Text) -> Line {
+  claim if succeeds {
+    result.dam_id == dam_id and meaning.is_true(db, storm_id, storm, result)
+  }
+
+  lookups.roll_of(db, storm_id, storm, [dam_id]).first_where(line => line.dam_id == dam_id)
+    else fail calls.not_found("That dam isn't on the list.")
+}
+
 pub fn counties_in_roll(db: State, staff: Staff, storm_id: Str) -> List<County> {
   db.closings.read(storm_id, closing => closing.counties) else counties(db, staff)
 }

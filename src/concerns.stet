@@ -1,11 +1,11 @@
 // The concerns that are open, and how an engineer resolves one.
 import calls
-import server/backend { Staff, Tx, User }
+import server/backend { Now, Staff, Tx, User }
 import server/private_rows { Private }
 import ./access
 import ./history { ShownRecording }
 import ./meaning
-import ./model/report { Resolution }
+import ./model/report { Answer, Report, Resolution }
 import ./model/river
 import ./state { State, engineers_only }
 
@@ -67,6 +67,32 @@ spec fn is_placed(db: State, concern: Concern) -> Bool {
   meaning.open_concern(db, concern.id)?.dam_id == concern.dam_id
     and meaning.open_concern(db, concern.id)?.source == concern.recording?.source
     and river.lists_downstream(concern.flagged_ids, db.dams.contents(), concern.dam_id)
+}
+
+// How resolving a concern would leave its dam in one roll call.
+pub data Outlook {
+  answer: Answer?,  // none if it wouldn't be on the roll
+  has_concern: Bool,
+}
+
+// This resolves it in a copy of the rows, so that the roll call's own rules give the answer. The
+// concern may be from another storm.
+export query outlook(staff: Staff, db: State, now: Now, storm_id: Text, id: Text) -> Outlook {
+  storm = access.open_storm(db, staff, storm_id)
+  report = db.reports.get(id) else fail calls.not_found("There's no such concern.")
+  var trial = copy db
+
+  // allow(lost-edit): It's a dry run.
+  trial.reports.put(id, Report {
+    ..report,
+    resolution: Resolution { engineer_id: staff.id, at: now },
+  })
+
+  line = access.line_for(trial, staff, storm_id, storm, report.dam_id)
+  Outlook {
+    answer: if line.is_on_roll() { line.answer } else { none },
+    has_concern: line.has_concern,
+  }
 }
 
 // What a report says never changes, so its id is enough to say what the engineer saw. A newer

@@ -4,6 +4,7 @@ import server/scenarios { becomes_true }
 import ./boards { counts, open_board }
 import ./main { play }
 import ./model/report { Answer, Finding }
+import ./notices { mail_to, once_mail_has_gone }
 import ./recording { noon_after_rain }
 import ./two_storms { answer_at }
 import ./valley { Valley, at }
@@ -53,6 +54,43 @@ test "of two concerns, the first leaves a concern, and the second leaves what wa
     expect says(tab, "Up will be unable to reach.")
     tab.click("Resolve it")
     expect answer_at(valley, "Up") == :unreachable and counts(tab) == "2 0 1 0 0"
+  })
+}
+
+test "it keeps up with a correction and more concerns, even if its card moves" {
+  play(() => {
+    valley = noon_after_rain()
+    _ = valley.bo.send(valley.report("Low", :concern, time: "08:00"))
+    _ = valley.bo.send(valley.report("Low", :all_clear, time: "09:00"))
+    tab = open_board(valley)
+    begin_resolving(tab)
+    expect says(
+      tab,
+      "In this roll call, Low will be all clear. It will stop flagging the dams below.",
+    )
+    valley.correct_storm(storm => { storm.ended_at = at("10:00") })
+    expect becomes_true(15s, () => says(tab, "Low will go on the call list."))
+    _ = valley.ann.send(valley.report("Up", :concern))
+    _ = valley.bo.send(valley.report("Low", :concern))
+    expect becomes_true(
+      15s,
+      () => says(tab, "Low will still have a concern. Another concern there is open"),
+    )
+    expect tab.texts(css(".concern-card h2"))[0] == "Concern at Up"
+    expect tab.value("What was found or done") == "It's a spring."
+    tab.click("Resolve it")
+    expect tab.texts(css(".concern-card h2")) == ["Concern at Up", "Concern at Low"]
+  })
+}
+
+test "asking what will happen resolves nothing and mails nobody" {
+  play(() => {
+    valley = noon_after_rain()
+    _ = valley.ann.send(valley.report("Up", :concern))
+    (tab, since) = (open_board(valley), once_mail_has_gone())
+    begin_resolving(tab)
+    tab.click("Cancel")
+    expect answer_at(valley, "Up") == :concern and mail_to("ann", since).is_empty()
   })
 }
 

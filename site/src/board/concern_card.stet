@@ -4,6 +4,7 @@ import locale
 import widgets/dialog
 import ../../../src/boards { BoardDam }
 import ../../../src/concerns { Concern }
+import ../../../src/model/report { Answer }
 import ../badges { AnswerBadge }
 import ../report_list { source_of }
 import ./dam_facts { Contact, FlagMark, is_flagged }
@@ -57,16 +58,40 @@ pub view ConcernCard(concern: Concern, storm_id: Text, dams: Map<Text, BoardDam>
     }
   </div>
   if @is_resolving {
-    <ResolveDialog concern={concern} dam_name={dam.name} on.close={@is_resolving = false}/>
+    <ResolveDialog
+      concern={concern}
+      storm_id={storm_id}
+      dam_name={dam.name}
+      on.close={@is_resolving = false}
+    />
   }
 }
 
-view ResolveDialog(concern: Concern, dam_name: Text, on.close) {
+table prospect(answer: Answer?) -> Str {
+  some(:all_clear)   => "will be all clear"
+  some(:unreachable) => "will be unable to reach"
+  some(:silent)      => "will go on the call list"
+  some(:concern)     => "will still have a concern"
+  none               => "will not be asked"
+}
+
+// `storm_id` is the roll call on the screen, which needn't be the concern's.
+view ResolveDialog(concern: Concern, storm_id: Text, dam_name: Text, on.close) {
+  live outlook = Server.concerns.outlook(storm_id, concern.id)
+
   <dialog.Dialog aria-label="Resolve a concern" on.close={on.close()}>
     <form key={concern.id} on.submit={await Server.concerns.resolve(concern.id, form)}>
       <h2>"Resolve the concern at {dam_name}?"</h2>
-      <p>
-        "It will stop flagging the dams below. That doesn't make the dam all clear, which takes another look."
+      <p role="status">
+        if @outlook is some(outlook) {
+          "In this roll call, "
+          <strong>"{dam_name} {prospect(outlook.answer)}."</strong>
+          if outlook.has_concern {
+            " Another concern there is open, so the dams below stay flagged."
+          } else {
+            " It will stop flagging the dams below."
+          }
+        }
       </p>
       <div>
         <label>
@@ -82,7 +107,7 @@ view ResolveDialog(concern: Concern, dam_name: Text, on.close) {
       </div>
       <footer>
         <button type="button" on.click={on.close()}>"Cancel"</button>
-        <button class="primary">"Resolve it"</button>
+        <button class="primary" disabled={@outlook is none}>"Resolve it"</button>
       </footer>
     </form>
   </dialog.Dialog>
