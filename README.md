@@ -2,7 +2,7 @@
 
 A dam safety roll call, written in Stet. A state engineer lists the dams, and after a storm enters its rainfall by county. The owners that it affected are mailed, and report all clear, a concern, or that they can't reach the site. One all clear answers every open roll call that asks the dam, if that storm had ended when the dam was seen. The engineer can also record what she's told by phone, or what the state saw, and withdraw a mistake. Her board follows the reports as they come in. It ranks the silent dams by what lies downstream, draws each river, and flags every dam below a concern.
 
-NOTES.md has the rules, and REVIEWS.md has what a review found.
+NOTES.md has the rules, and REVIEWS.md has what the reviews found at the time.
 
 ## Trying it
 
@@ -39,6 +39,7 @@ These go from the saved rows to the server's reply, however many roll calls are 
 - **The answer.** A dam that reported a concern shows it until it's resolved. Otherwise the report that was seen latest, of those that count, makes it all clear or unreachable. A tie goes to the one sent last. While a dam has an open concern from another storm, its all clear shows as a concern.
 - **What doesn't count.** An all clear never clears a dam if it's from before the storm ended, or from before a concern there was seen, in any storm. Nothing from before the storm ended takes a dam off the call list, other than an open concern. A withdrawn answer changes nothing, and the word of "Someone else" clears no dam.
 - **Once a concern is resolved,** reports that were sent before the concern no longer count, in any open roll call. Those that were sent while it was open still can, so resolving it may make the dam all clear at once.
+- **Resolving.** Just that concern is resolved. If nothing has changed since, the dam then stands as the server told the Resolve dialog that it would, in any open roll call. That the dialog is never refused that answer, puts it into the right words and keeps up is only tested.
 - **Flags.** Every open concern is on the board, at its own dam, and with its source if it was recorded. It flags every dam downstream, however far and whatever it has answered, and no other.
 - **Nothing drops out of sight.** A listed dam that has a report for the storm is on the board, even if the report no longer counts. One that reported a concern for it has an answer or is on the call list, whatever its rainfall.
 - **The call list** has each dam that's asked and silent, once, and no other. Those below a concern come first, and then those with the most dams beneath them. The unreachable dams are listed likewise.
@@ -59,7 +60,7 @@ These go from the saved rows to the server's reply, however many roll calls are 
 That a river never runs in a circle or to an unlisted dam, and that an owner sets nobody else's name, are checked on every change.
 
 ### Only tested
-Everything else is only tested. That includes the page, that an import adds a dam for each line or none, edits to dams, logged calls, that resolving a concern ends just that one, the engineers' first screen, that a board is never refused, what a closed roll call shows, ties in the ranking, the order of the storms in a report's reply, a concern's note on its card, the totals by county, which owners are shown as disabled, and the names and figures beside a dam. One test compares the server and its mail with a plain model of two roll calls, on generated steps. Another holds and closes a roll call of 8,000 dams, and then answers ten at once. No test has hundreds of people online at once.
+Everything else is only tested. That includes the page, that an import adds a dam for each line or none, edits to dams, logged calls, the engineers' first screen, that a board is never refused, what a closed roll call shows, ties in the ranking, the order of the storms in a report's reply, a concern's note on its card, the totals by county, which owners are shown as disabled, and the names and figures beside a dam. One test compares the server and its mail with a plain model of two roll calls, on generated steps. Another holds and closes a roll call of 8,000 dams, and then answers ten at once. No test has hundreds of people online at once.
 
 Each open concern slows every owner's screen and report. With 8,000 dams, 300 owners' screens took 0.6 seconds in all to refresh with 50 concerns open, and 3.6 seconds with 200.
 

@@ -78,6 +78,18 @@ pub data Outlook {
 // This resolves it in a copy of the rows, so that the roll call's own rules give the answer. The
 // concern may be from another storm.
 export query outlook(staff: Staff, db: State, now: Now, storm_id: Text, id: Text) -> Outlook {
+  // Resolving leaves the dam just as this says, whoever does it and whenever.
+  claim if succeeds {
+    every after: State {
+      if meaning.resolves(db, after, id) {
+        meaning.open_storm(db, storm_id) is some(open)
+          and db.reports.row(id) is some(concern)
+          and result.answer == meaning.standing(after, storm_id, open, concern.dam_id)
+          and result.has_concern == meaning.has_open_concern(after.reports, concern.dam_id)
+      }
+    }
+  }
+
   storm = access.open_storm(db, staff, storm_id)
   report = db.reports.get(id) else fail calls.not_found("There's no such concern.")
   var trial = copy db
@@ -89,6 +101,16 @@ export query outlook(staff: Staff, db: State, now: Now, storm_id: Text, id: Text
   })
 
   line = access.line_for(trial, staff, storm_id, storm, report.dam_id)
+  prove every after: State {
+    if meaning.resolves(db, after, id) {
+      meaning.answer(after, storm_id, storm, line.dam_id) == line.answer
+        and meaning.has_open_concern(after.reports, line.dam_id) == line.has_concern
+        and meaning.reported_concern(after.reports, storm_id, line.dam_id) == line.had_concern
+    }
+  } by {
+    meaning.resolutions_agree(db, trial, after, id, storm_id, storm, line.dam_id)
+  }
+
   Outlook {
     answer: if line.is_on_roll() { line.answer } else { none },
     has_concern: line.has_concern,
@@ -98,6 +120,11 @@ export query outlook(staff: Staff, db: State, now: Now, storm_id: Text, id: Text
 // What a report says never changes, so its id is enough to say what the engineer saw. A newer
 // concern at the same dam has another id, and stays open.
 export mutation resolve(staff: Staff, edit db: State, edit tx: Tx, id: Text, reason: Reason) {
+  claim succeeds == (meaning.open_concern(old db, id) is not none)
+  claim if succeeds {
+    meaning.resolves(old db, db, id) and identical(db.storms, (old db).storms)
+  }
+
   var report = db.reports.get(id) else fail calls.not_found("There's no such concern.")
   if not report.is_open_concern() {
     fail calls.invalid("That concern has already been resolved.")

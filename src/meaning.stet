@@ -201,6 +201,16 @@ pub spec fn added(before: State, after: State, id: Text) -> Report? {
   if before.reports.row(id) is none { after.reports.row(id) } else { none }
 }
 
+// Whether `after` has the same dams and reports as `before`, except that this one is resolved. That
+// may be by anyone, at any time.
+pub spec fn resolves(before: State, after: State, id: Text) -> Bool {
+  identical(after.dams, before.dams)
+    and after.reports.differs_only_at(before.reports, id)
+    and before.reports.row(id) is some(report)
+    and after.reports.row(id)?.resolution is some(resolution)
+    and after.reports.row(id) == Report { ..report, resolution }
+}
+
 // ## The whole state
 
 // The dam's answer, or none if it isn't on the roll.

@@ -141,3 +141,45 @@ pub proof fn early_reports_leave_silent(db: State, storm_id: Text, storm: Storm,
     }
   }
 }
+
+// It makes no difference who resolves a concern, or when.
+pub proof fn resolutions_agree(
+  db: State,
+  one: State,
+  other: State,
+  id: Text,
+  storm_id: Text,
+  storm: Storm,
+  dam_id: Text,
+) {
+  require resolves(db, one, id) and resolves(db, other, id)
+
+  claim answer(one, storm_id, storm, dam_id) == answer(other, storm_id, storm, dam_id)
+  claim reported_concern(one.reports, storm_id, dam_id)
+    == reported_concern(other.reports, storm_id, dam_id)
+  claim has_open_concern(one.reports, dam_id) == has_open_concern(other.reports, dam_id)
+
+  rows = one.reports.entries().filter(row => bears_on(row.1, storm_id, dam_id))
+  other_rows = other.reports.entries().filter(row => bears_on(row.1, storm_id, dam_id))
+  (ids, other_ids) = (rows.map(row => row.0), other_rows.map(row => row.0))
+  prove rows.strictly_sorted((a, b) => a.0 < b.0)
+    and other_rows.strictly_sorted((a, b) => a.0 < b.0)
+  prove every key: Text {
+    ids.has(key) == (one.reports.row(key) is some(it) and bears_on(it, storm_id, dam_id))
+  }
+
+  prove every key: Text {
+    other_ids.has(key) == (other.reports.row(key) is some(it) and bears_on(it, storm_id, dam_id))
+  }
+
+  same_members_sorted(ids, other_ids, (a, b) => a < b)
+  prove every i in 0..rows.size {
+    one.reports.row(ids[i]) == rows[i].1 and other.reports.row(ids[i]) == other_rows[i].1
+  }
+
+  report.resolver_changes_nothing(
+    evidence(one.reports, storm_id, dam_id),
+    evidence(other.reports, storm_id, dam_id),
+    storm.ended_at,
+  )
+}

@@ -214,3 +214,14 @@ pub proof fn withdrawn_answer_changes_nothing(
 
   claim due_answer(earlier + [mistake] + later, ended_at) == due_answer(earlier + later, ended_at)
 }
+
+// The answer depends on whether each concern is resolved, but not on who did that or when.
+pub proof fn resolver_changes_nothing(one: [Report], other: [Report], ended_at: Moment) {
+  require one.size == other.size
+  require every i, report in one {
+    other[i] == Report { ..report, resolution: other[i].resolution }
+      and (other[i].resolution is none) == (report.resolution is none)
+  }
+
+  claim due_answer(one, ended_at) == due_answer(other, ended_at)
+}
