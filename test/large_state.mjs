@@ -27,6 +27,8 @@ try {
 }
 
 async function holdRollCall() {
+  const dittos = `${damRows()}\nB,",2,,\nC,",3,,`;
+  await assert.rejects(call("importing/add_dams", { rows: dittos }), new RegExp(`Line ${damCount + 2}: `));
   assert.equal(await call("importing/add_dams", { rows: damRows() }), damCount);
   const rainfall = (await call("storms/counties")).map(({ county }) => ({ county, inches: 4 }));
   const details = { name: "Statewide", ended_at: "2020-01-01T00:00:00Z", rainfall };
@@ -39,6 +41,7 @@ async function holdRollCall() {
   assert.deepEqual(unanswered.slice(0, tally.flagged).map(dam => dam.id), concerns[0].flagged_ids);
   assert.equal((await call("overview/all")).open[0].first_to_call, "Dam 1");
 
+  assert.equal((await call("concerns/outlook", { storm_id, id: concerns[0].id })).answer, "silent");
   await call("concerns/resolve", { id: concerns[0].id, reason: "A spring." });
   await recordAndWithdraw(storm_id, dam_id);
   const { standings } = await call("boards/board", { storm_id });
@@ -53,7 +56,8 @@ async function answerSeveralStorms(details, dam_id) {
   let storm_id;
   for (const name of names) storm_id = await call("storms/add", { details: { ...details, name } });
   const report = { storm_id, dam_id, finding: "all_clear", inspected: "just_now", note: "🌊".repeat(2000) };
-  assert.deepEqual((await call("checks/send_report", report)).storm_names, names.toReversed());
+  await assert.rejects(call("checks/send_report", { ...report, chosen_ago: 1e12 }), /before the storm ended/);
+  assert.deepEqual((await call("checks/send_report", { ...report, chosen_ago: 0 })).storm_names, names.toReversed());
   const { open, closed } = await call("overview/all");
   assert.deepEqual(open.map(storm => storm.tally.all_clear), names.map(() => 1));
   assert.equal(closed[0].tally.all_clear, 0);
