@@ -1,6 +1,6 @@
 // What the Resolve dialog says will become of a dam. The dams are Up, Low and Pond.
 import test_tabs { BrowserTab, css }
-import server/scenarios { becomes_true }
+import server/scenarios { becomes_true, wait }
 import ./boards { counts, open_board }
 import ./main { play }
 import ./model/report { Answer, Finding }
@@ -66,7 +66,7 @@ test "it keeps up with a correction and more concerns, even if its card moves" {
     begin_resolving(tab)
     expect says(
       tab,
-      "In this roll call, Low will be all clear. It will stop flagging the dams below.",
+      "In this roll call, Low will be all clear. The concern will stop flagging the dams below.",
     )
     valley.correct_storm(storm => { storm.ended_at = at("10:00") })
     expect becomes_true(15s, () => says(tab, "Low will go on the call list."))
@@ -80,6 +80,22 @@ test "it keeps up with a correction and more concerns, even if its card moves" {
     expect tab.value("What was found or done") == "It's a spring."
     tab.click("Resolve it")
     expect tab.texts(css(".concern-card h2")) == ["Concern at Up", "Concern at Low"]
+  })
+}
+
+test "she can't confirm until the dialog has said, and it does once the connection is back" {
+  play(() => {
+    valley = noon_after_rain()
+    _ = valley.ann.send(valley.report("Up", :concern))
+    tab = open_board(valley)
+    tab.set_network(:offline)
+    begin_resolving(tab)
+    wait(2m)
+    expect tab.is_disabled("Resolve it")
+    tab.set_network(:ok)
+    expect becomes_true(45s, () => says(tab, "Up will go on the call list."))
+    tab.click("Resolve it")
+    expect answer_at(valley, "Up") == :silent
   })
 }
 

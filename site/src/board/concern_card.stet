@@ -89,7 +89,7 @@ view ResolveDialog(concern: Concern, storm_id: Text, dam_name: Text, on.close) {
           if outlook.has_concern {
             " Another concern there is open, so the dams below stay flagged."
           } else {
-            " It will stop flagging the dams below."
+            " The concern will stop flagging the dams below."
           }
         }
       </p>
