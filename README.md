@@ -70,7 +70,7 @@ Each open concern slows every owner's screen and report. With 8,000 dams, 300 ow
 - src/model/ has the rules of a roll call, as plain functions. Start at roll.stet.
 - src/state.stet and src/rules.stet say what's saved and how it may change. src/access.stet says who may see it.
 - src/meaning.stet says what the saved rows mean, and the claims on a reply are in its terms. The rules for an answer and a river are at the ends of src/model/report.stet and river.stet.
-- The rest of src/ is what the page calls, and the mail. An owner reports in checks.stet, and an engineer records and withdraws in recording.stet. The tests share the valley that's drawn in src/valley.tests.
+- The rest of src/ is what the page calls, and the mail. An owner reports in checks.stet, and an engineer records and withdraws in recording.stet. The tests share the two valleys that are drawn in src/testing/.
 - site/src/ is the page, and its board/ is the engineer's roll call.
 
 The page uses Stet's look, data_table, icons, dialog, toasts, tabs, menus and combobox. The rivers don't use tree_view, which would put the outlet on top and fold branches away, or zoomable, since they run down the page and fit a phone. The call list isn't a data_table, because its order is the point and shouldn't be changed. The same dams are in one on the next tab.

@@ -8,7 +8,9 @@ import ./concerns { open_ids }
 import ./dams { Details }
 import ./main { play }
 import ./people { invited }
-import ./valley { Valley, at, march_storm }
+import ./testing/large_valley
+import ./testing/small_valley
+import ./testing/valley { Valley, at }
 import ./storms
 import ./checks
 import ./importing
@@ -52,7 +54,7 @@ test "no other owner can tell what a note or a reason says, even once it's their
     with scenarios {
   set_time_limit(5m)
   two_worlds.run(play, worlds => {
-    valley = Valley.after_storm()
+    valley = large_valley.after_storm()
     _ = worlds.secretly_either(
       owner: valley.ann,
       outsiders: [copy valley.bo, copy valley.cy, anonymous()],
@@ -80,7 +82,7 @@ test "no owner can tell a recorded answer's note or reason, or who someone else 
     with scenarios {
   set_time_limit(5m)
   two_worlds.run(play, worlds => {
-    valley = Valley.with_pond().after_rain(3)
+    valley = small_valley.after_storm()
     _ = worlds.secretly_either(
       owner: valley.eve,
       outsiders: [copy valley.ann, copy valley.bo, anonymous()],
@@ -148,7 +150,7 @@ fn report_on_own_dam(admin: TestClient, owner: TestClient, name: Str) {
   upper = Details { name: "Upper {name}", county: name, trigger: 1, next_id, owner_id }
   dam_id = admin.send(Server.dams.add(upper))
   storm = storms.Details {
-    ..march_storm(),
+    ..large_valley.storm(),
     rainfall: [storms.CountyRain { county: name, inches: 2 }],
   }
 
@@ -171,7 +173,7 @@ fn tidy_up(admin: TestClient, name: Str) {
   breached = Details { name: "Breached", county: name, trigger: 1 }
   admin.send(Server.dams.remove(admin.send(Server.dams.add(breached)), Seen.of(breached)))
 
-  storm_id = admin.send(Server.storms.add(march_storm(), second_end: at("07:00")))
+  storm_id = admin.send(Server.storms.add(large_valley.storm(), second_end: at("07:00")))
   admin.send(
     Server.closing.close(storm_id, Seen.of(admin.send(Server.boards.board(storm_id)).standings))
   )

@@ -1,10 +1,11 @@
-// The engineers' board. Each expected order is worked out by hand from the picture in valley.tests.
+// The engineers' board. Each expected order is worked out by hand from large_valley.tests' picture.
 import tasks
 import test_tabs { BrowserTab, css }
 import server/scenarios { becomes_true }
 import ./dams { column }
 import ./main { play }
-import ./valley { Valley, at }
+import ./testing/large_valley
+import ./testing/valley { Valley, at }
 import ./importing
 
 with scenarios, test_tabs
@@ -18,7 +19,7 @@ pub fn counts(tab: BrowserTab) -> Text { tab.texts(css(".counts dd")).join(" ") 
 
 test "the affected dams are ranked by how many lie beneath them" {
   play(() => {
-    tab = open_board(Valley.after_storm())
+    tab = open_board(large_valley.after_storm())
     expect call_list(tab) == "High Lake, Beaver, Summit, Mill, Orchard, Lone Pond"
     expect tab.texts(css(".rank")).join(" ") == "1 2 3 4 5 6"
     expect tab.texts(css(".beneath strong")).join(" ") == "3 2 1 1 0 0"
@@ -31,7 +32,7 @@ test "the affected dams are ranked by how many lie beneath them" {
 
 test "a concern moves the silent dams below it to the top, while the engineer watches" {
   play(() => {
-    valley = Valley.after_storm()
+    valley = large_valley.after_storm()
     tab = open_board(valley)
     _ = valley.bo.send(valley.report("Summit", :concern))
     expect becomes_true(15s, () => call_list(tab) == "Orchard, High Lake, Beaver, Mill, Lone Pond")
@@ -42,7 +43,7 @@ test "a concern moves the silent dams below it to the top, while the engineer wa
 
 test "reports that come in at once are all counted, and unreachable dams are listed apart" {
   play(() => {
-    valley = Valley.after_storm()
+    valley = large_valley.after_storm()
     sending = [
       (copy valley.ann, valley.report("High Lake", :concern)),
       (copy valley.ann, valley.report("Beaver", :unreachable)),
@@ -61,7 +62,7 @@ test "reports that come in at once are all counted, and unreachable dams are lis
 
 test "a dam is back on the call list if its all clear turns out to be from during the storm" {
   play(() => {
-    valley = Valley.after_storm()
+    valley = large_valley.after_storm()
     _ = valley.ann.send(valley.report("High Lake", :all_clear, time: "07:00"))
     _ = valley.ann.send(valley.report("Beaver", :all_clear, time: "08:00"))
     valley.correct_storm(storm => { storm.ended_at = at("07:30") })
@@ -71,7 +72,7 @@ test "a dam is back on the call list if its all clear turns out to be from durin
 
 test "a storm that affects no dam says so" {
   play(() => {
-    valley = Valley.after_storm()
+    valley = large_valley.after_storm()
     valley.correct_storm(storm => {
       for edit row in storm.rainfall { row.inches = 0.5 }
     })
@@ -84,7 +85,7 @@ test "a storm that affects no dam says so" {
 
 test "the rivers are drawn from top to bottom, and are red just below a concern" {
   play(() => {
-    valley = Valley.after_storm()
+    valley = large_valley.after_storm()
     _ = valley.ann.send(valley.report("Beaver", :concern))
     _ = valley.cy.send(valley.report("Mill", :all_clear))
     tab = open_board(valley)
@@ -107,7 +108,7 @@ test "the rivers are drawn from top to bottom, and are red just below a concern"
 
 test "a table has every answer, and shows the flag on a dam that's cleared" {
   play(() => {
-    valley = Valley.after_storm()
+    valley = large_valley.after_storm()
     _ = valley.ann.send(valley.report("Orchard", :all_clear))
     _ = valley.bo.send(valley.report("Summit", :concern))
     tab = open_board(valley)
@@ -122,7 +123,7 @@ test "a table has every answer, and shows the flag on a dam that's cleared" {
 
 test "a county that has no reading is pointed out" {
   play(() => {
-    valley = Valley.after_storm()
+    valley = large_valley.after_storm()
     expect open_board(valley).count(css(".alert")) == 0
     valley.correct_storm(storm => { storm.rainfall[2].inches = none })
     tab = open_board(valley)
@@ -135,7 +136,7 @@ test "a county that has no reading is pointed out" {
 
 test "a long call list and many rivers are shown in part, until the rest are asked for" {
   play(() => {
-    valley = Valley.after_storm()
+    valley = large_valley.after_storm()
     pairs = List.filled_by(10, i => "Upper {i},Alder,1,Lower {i}\nLower {i},Alder,1,")
     _ = valley.eve.send(
       Server.importing.add_dams("name,county,inches,downstream\n{pairs.join("\n")}")

@@ -4,7 +4,8 @@ import ./account { joined }
 import ./main { play }
 import ./people
 import ./storms { CountyRain }
-import ./valley { Valley, at, march_storm }
+import ./testing/large_valley
+import ./testing/valley { Valley, at }
 
 with scenarios
 
@@ -20,7 +21,7 @@ pub fn check_at(owner: TestClient, name: Str) -> Check {
 
 test "only the owners that a storm affected are asked, and only about those dams" {
   play(() => {
-    valley = Valley.after_storm()
+    valley = large_valley.after_storm()
     expect names_for(valley.ann) == ["High Lake", "Beaver", "Orchard"]
     expect names_for(valley.bo) == ["Summit"] and names_for(valley.cy) == ["Mill"]
     expect joined("mal").send(Server.checks.mine()) == OwnDams { storms: [], dams: [] }
@@ -34,7 +35,7 @@ test "only the owners that a storm affected are asked, and only about those dams
 
 test "nobody but its owner can report for a dam, not even an engineer" {
   play(() => {
-    valley = Valley.after_storm()
+    valley = large_valley.after_storm()
     for other in [copy valley.bo, copy valley.eve, joined("mal")] {
       for name in ["High Lake", "Lone Pond"] {
         expect other.send(valley.report(name, :all_clear)) fails e
@@ -50,7 +51,7 @@ test "nobody but its owner can report for a dam, not even an engineer" {
 
 test "an all clear has to be from between the storm's end and now" {
   play(() => {
-    valley = Valley.after_storm()
+    valley = large_valley.after_storm()
     expect valley.ann.send(valley.report("Beaver", :all_clear, time: "05:59")) fails e
       and e.message.starts_with("That's before the storm ended")
     expect valley.ann.send(valley.report("Beaver", :all_clear, time: "10:00")) fails e
@@ -62,7 +63,7 @@ test "an all clear has to be from between the storm's end and now" {
 
 test "an all clear stops counting if the storm turns out to have ended after it" {
   play(() => {
-    valley = Valley.after_storm()
+    valley = large_valley.after_storm()
     _ = valley.ann.send(valley.report("Beaver", :all_clear, time: "07:00"))
     valley.correct_storm(storm => { storm.ended_at = at("07:30") })
     beaver = check_at(valley.ann, "Beaver")
@@ -72,7 +73,7 @@ test "an all clear stops counting if the storm turns out to have ended after it"
 
 test "a concern warns the owners below it, who may then report, and outlasts a lower reading" {
   play(() => {
-    valley = Valley.after_storm()
+    valley = large_valley.after_storm()
     _ = valley.cy.send(valley.report("Mill", :all_clear))
     _ = valley.ann.send(valley.report("High Lake", :concern, time: "03:00"))
     valley.correct_storm(storm => { storm.rainfall[0].inches = 0 })
@@ -88,10 +89,10 @@ test "a concern warns the owners below it, who may then report, and outlasts a l
 
 test "an open concern doesn't bring anyone into a later storm that missed them" {
   play(() => {
-    valley = Valley.after_storm()
+    valley = large_valley.after_storm()
     _ = valley.ann.send(valley.report("High Lake", :concern))
     shower = storms.Details {
-      ..march_storm(),
+      ..large_valley.storm(),
       rainfall: [CountyRain { county: "Birch", inches: 0.5 }],
     }
 
@@ -103,7 +104,7 @@ test "an open concern doesn't bring anyone into a later storm that missed them" 
 
 test "a dam's new owner takes over its check, but can't read the last owner's note" {
   play(() => {
-    valley = Valley.after_storm()
+    valley = large_valley.after_storm()
     _ = valley.ann.send(valley.report("Beaver", :unreachable, note: "The gate's code is 1234."))
     expect check_at(valley.ann, "Beaver").reports[0].note?.text == "The gate's code is 1234."
     bo_id = people.id_of(valley.eve, "bo")
@@ -117,7 +118,7 @@ test "a dam's new owner takes over its check, but can't read the last owner's no
 
 test "a report is saved once, even if the server crashes or its disk fails" {
   play(() => {
-    valley = Valley.after_storm()
+    valley = large_valley.after_storm()
     (same_call, report) =
       (valley.ann.with_header("idempotency-key", "k1"), valley.report("Beaver", :concern))
     _ = simulate(() => same_call.post_call(report))

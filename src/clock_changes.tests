@@ -6,7 +6,8 @@ import ./account { sign_in_by_form }
 import ./checks { check_at }
 import ./main { play }
 import ./storms
-import ./valley { Valley, at }
+import ./testing/small_valley
+import ./testing/valley { Valley, at }
 
 with scenarios, test_tabs
 
@@ -46,7 +47,7 @@ fn saved_end(valley: Valley) -> Moment {
 
 test "a storm's end is the second 1:30, and an all clear is from the first 1:45" {
   play(() => {
-    valley = enter_storm(Valley.up_and_low(), new_york, "2026-11-01T01:30")
+    valley = enter_storm(small_valley.without_pond(), new_york, "2026-11-01T01:30")
     tab = open_in(new_york, "ann", "/")
     for label in ["Report on Up", "All clear", "Earlier"] { tab.click(label) }
     tab.type("Date and time", "2026-11-01T01:45")
@@ -64,7 +65,7 @@ test "a storm's end is the second 1:30, and an all clear is from the first 1:45"
 test "a correction that doesn't touch the end never moves it" {
   play(() => {
     ended_at = utc(each("2026-11-01T05:30", "2026-11-01T06:30")) + each(0s, 20s)
-    valley = Valley.up_and_low().after_rain(3, ended_at: ended_at)
+    valley = small_valley.without_pond().after(small_valley.storm(ended_at: ended_at))
     correct_field(valley, new_york, "Inches in Y", "4")
     saved = valley.eve.send(Server.storms.one(valley.storm_id))
     expect saved.ended_at == ended_at and saved.rainfall[1].inches == 4
@@ -91,9 +92,9 @@ table Typed      | zone: Str             | local: Str         | latest: Str {
 test "in any zone, a typed end is the last moment at which the clocks showed that time" {
   set_time_limit(3m)
   play(() => {
-    (typed, valley) = (Typed.all[each(0..Typed.all.size)], Valley.up_and_low())
+    (typed, valley) = (Typed.all[each(0..Typed.all.size)], small_valley.without_pond())
     expect saved_end(enter_storm(valley, typed.zone, typed.local)) == utc(typed.latest)
-    corrected = valley.after_rain(3)
+    corrected = valley.after(small_valley.storm())
     correct_field(corrected, typed.zone, "When it ended", typed.local)
     expect saved_end(corrected) == utc(typed.latest)
   })
@@ -102,7 +103,7 @@ test "in any zone, a typed end is the last moment at which the clocks showed tha
 test "an end that's typed again is the second of the two, whichever was saved" {
   play(() => {
     ended_at = utc(each("2026-11-01T05:30", "2026-11-01T06:30"))
-    valley = Valley.up_and_low().after_rain(3, ended_at: ended_at)
+    valley = small_valley.without_pond().after(small_valley.storm(ended_at: ended_at))
     tab = open_in(new_york, "eve", "/storms/{valley.storm_id}/correct")
     for text in ["2026-11-01T01:03", "2026-11-01T01:30"] { tab.type("When it ended", text) }
     tab.click("Save")
@@ -114,7 +115,7 @@ test "a typed end is the first of the two while the second is still to come" {
   play(() => {
     (now, due) = each(("05:45", "05:30"), ("06:25", "05:30"), ("06:31", "06:30"))
     move_clock(utc("2027-11-07T{now}") - at("12:00"))
-    valley = enter_storm(Valley.up_and_low(), new_york, "2027-11-07T01:30")
+    valley = enter_storm(small_valley.without_pond(), new_york, "2027-11-07T01:30")
     expect saved_end(valley) == utc("2027-11-07T{due}")
 
     // Nor does it move once the second has come.
@@ -126,7 +127,7 @@ test "a typed end is the first of the two while the second is still to come" {
 
 test "a typed end is still the second of the two after a reload" {
   play(() => {
-    valley = Valley.up_and_low().after_rain(3)
+    valley = small_valley.without_pond().after(small_valley.storm())
     tab = open_in(new_york, "eve", "/storms/{valley.storm_id}/correct")
     tab.type("When it ended", "2026-11-01T01:30")
     tab.reload()

@@ -9,7 +9,9 @@ import ./follow_up
 import ./main { play }
 import ./model/report { Answer, Finding }
 import ./people
-import ./valley { Valley }
+import ./testing/large_valley
+import ./testing/small_valley
+import ./testing/valley { Valley }
 
 with scenarios, test_tabs
 
@@ -23,7 +25,7 @@ pub fn close_now(valley: Valley) { valley.eve.send(closing_as_seen(valley)) }
 
 test "a closed roll call stays as it stood, until it's reopened" {
   play(() => {
-    valley = Valley.after_storm()
+    valley = large_valley.after_storm()
     _ = valley.ann.send(valley.report("Beaver", :all_clear))
     _ = valley.ann.send(valley.report("Orchard", :unreachable))
     tab = open_board(valley)
@@ -43,7 +45,7 @@ test "a closed roll call stays as it stood, until it's reopened" {
 
 test "a closed roll call asks nobody, and takes no reports or corrections" {
   play(() => {
-    valley = Valley.after_storm()
+    valley = large_valley.after_storm()
     close_now(valley)
     expect valley.ann.send(Server.checks.mine()).storms.is_empty()
     expect valley.ann.send(valley.report("Beaver", :concern)) fails e
@@ -56,7 +58,7 @@ test "a closed roll call asks nobody, and takes no reports or corrections" {
 
 test "a roll call isn't closed over an answer that the engineer hasn't seen, or an open concern" {
   play(() => {
-    valley = Valley.after_storm()
+    valley = large_valley.after_storm()
     stale = closing_as_seen(valley)
     _ = valley.ann.send(valley.report("Beaver", :unreachable))
     expect valley.eve.send(stale) fails e and e.code == "changed_elsewhere"
@@ -67,7 +69,7 @@ test "a roll call isn't closed over an answer that the engineer hasn't seen, or 
 }
 
 fn one_clear_and_one_unreachable() -> Valley {
-  valley = Valley.up_and_low().after_rain(3)
+  valley = small_valley.without_pond().after(small_valley.storm())
   _ = valley.ann.send(valley.report("Up", :all_clear))
   _ = valley.bo.send(valley.report("Low", :unreachable))
   valley
@@ -118,10 +120,10 @@ test "the page says that the answers changed while she was asked, and lets her t
 
 test "a later storm's concern doesn't discredit an all clear in a closed roll call" {
   play(() => {
-    first = Valley.after_storm()
+    first = large_valley.after_storm()
     _ = first.bo.send(first.report("Summit", :all_clear, time: "06:10"))
     close_now(first)
-    second = first.after_another_storm()
+    second = first.after(large_valley.second_storm())
     _ = second.bo.send(second.report("Summit", :concern))
     record = first.eve.send(Server.follow_up.record(first.storm_id, first.dam_id("Summit")))
     expect record.reports.map(report => report.too_early) == [none]
@@ -130,7 +132,7 @@ test "a later storm's concern doesn't discredit an all clear in a closed roll ca
 
 test "a closed roll call lists the counties that had dams then, and not today's" {
   play(() => {
-    valley = Valley.after_storm()
+    valley = large_valley.after_storm()
     valley.change_dam("Lone Pond", dam => { dam.county = "Dale" })
     close_now(valley)
     valley.change_dam("Lone Pond", dam => { dam.county = "Elm" })
@@ -149,7 +151,7 @@ fn invite_di(valley: Valley) -> Text {
 
 test "a closed roll call still names an owner whose invitation has been withdrawn" {
   play(() => {
-    valley = Valley.after_storm()
+    valley = large_valley.after_storm()
     di_id = invite_di(valley)
     close_now(valley)
     valley.change_dam("Lone Pond", dam => { dam.owner_id = none })
@@ -174,8 +176,8 @@ type Meanwhile =
 test "a roll call closes just when each dam's answer and flag are as she saw them" {
   set_time_limit(5m)
   play(() => {
-    first = Valley.after_storm()
-    second = first.after_another_storm()
+    first = large_valley.after_storm()
+    second = first.after(large_valley.second_storm())
     _ = first.ann.send(first.report("High Lake", :all_clear))
     _ = first.ann.send(first.report("Orchard", :unreachable))
     _ = second.ann.send(second.report("Beaver", :concern))
@@ -242,7 +244,7 @@ type Changes = List<Change> where it.size <= 8
 test "nothing that happens later changes what a closed roll call shows" (changes: Changes) {
   set_time_limit(5m)
   play(() => {
-    first = Valley.after_storm()
+    first = large_valley.after_storm()
     di_id = invite_di(first)
     first.change_dam("Town", dam => { dam.county = "Dale" })
     _ = first.bo.send(first.report("Summit", :all_clear, time: "06:10"))
@@ -251,7 +253,7 @@ test "nothing that happens later changes what a closed roll call shows" (changes
     _ = first.ann.send(first.report("Beaver", :all_clear, time: "06:20"))
     close_now(first)
 
-    (as_closed, second) = (all_shown(first), first.after_another_storm())
+    (as_closed, second) = (all_shown(first), first.after(large_valley.second_storm()))
     for change in changes {
       make_change(second, di_id, change) catch e { expect e.kind is :invalid | :not_found }
       expect all_shown(first) == as_closed

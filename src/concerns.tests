@@ -5,8 +5,8 @@ import ./boards { call_list, counts, open_board }
 import ./checks { check_at }
 import ./dams
 import ./main { play }
-import ./storms
-import ./valley { Valley, at, march_storm }
+import ./testing/large_valley
+import ./testing/valley { Valley, at }
 import ./people
 
 with scenarios, test_tabs
@@ -17,7 +17,7 @@ pub fn open_ids(valley: Valley) -> List<Text> {
 
 test "a concern flags every dam downstream, even one that's cleared, until it's resolved" {
   play(() => {
-    valley = Valley.after_storm()
+    valley = large_valley.after_storm()
     _ = valley.cy.send(valley.report("Mill", :all_clear))
     _ = valley.ann.send(valley.report("High Lake", :concern, note: "Muddy seepage."))
     tab = open_board(valley)
@@ -40,7 +40,7 @@ test "a concern flags every dam downstream, even one that's cleared, until it's 
 
 test "an owner can't end their own concern, and its dam can't be removed" {
   play(() => {
-    valley = Valley.after_storm()
+    valley = large_valley.after_storm()
     _ = valley.bo.send(valley.report("Summit", :concern))
     _ = valley.bo.send(valley.report("Summit", :all_clear, time: "08:30"))
     expect valley.bo.send(Server.concerns.resolve(open_ids(valley)[0], "Fine.")) fails e
@@ -54,7 +54,7 @@ test "an owner can't end their own concern, and its dam can't be removed" {
 
 test "a concern is resolved once, and a second at the same dam stays open" {
   play(() => {
-    valley = Valley.after_storm()
+    valley = large_valley.after_storm()
     _ = valley.bo.send(valley.report("Summit", :concern))
     resolving = Server.concerns.resolve(open_ids(valley)[0], "Debris cleared.")
     _ = valley.bo.send(valley.report("Summit", :concern, time: "08:30"))
@@ -67,11 +67,10 @@ test "a concern is resolved once, and a second at the same dam stays open" {
 
 test "a concern that's still open ranks the next storm's dams too" {
   play(() => {
-    var valley = Valley.after_storm()
+    var valley = large_valley.after_storm()
     _ = valley.bo.send(valley.report("Summit", :concern))
     _ = valley.ann.send(valley.report("High Lake", :all_clear))
-    second = storms.Details { ..march_storm(), name: "Second storm", ended_at: at("08:30") }
-    valley.storm_id = valley.eve.send(Server.storms.add(second))
+    valley = valley.after(large_valley.storm(name: "Second storm", ended_at: at("08:30")))
     tab = open_board(valley)
     expect call_list(tab) == "Orchard, High Lake, Beaver, Summit, Mill, Lone Pond"
     expect tab.is_visible("Reported after March storm")
@@ -81,7 +80,7 @@ test "a concern that's still open ranks the next storm's dams too" {
 
 test "the flags follow a correction to the river" {
   play(() => {
-    valley = Valley.after_storm()
+    valley = large_valley.after_storm()
     _ = valley.bo.send(valley.report("Summit", :concern))
     beaver = valley.dam_id("Beaver")
     valley.change_dam("Summit", dam => { dam.next_id = beaver })
@@ -91,7 +90,7 @@ test "the flags follow a correction to the river" {
 
 test "a dam's next owner can't read why a concern was resolved" {
   play(() => {
-    valley = Valley.after_storm()
+    valley = large_valley.after_storm()
     _ = valley.bo.send(valley.report("Summit", :concern))
     valley.eve.send(Server.concerns.resolve(open_ids(valley)[0], "Bo's crack is harmless."))
     cy_id = people.id_of(valley.eve, "cy")
@@ -103,7 +102,7 @@ test "a dam's next owner can't read why a concern was resolved" {
 
 test "a river with a concern is drawn first, and the concern that flags the most is listed first" {
   play(() => {
-    valley = Valley.after_storm()
+    valley = large_valley.after_storm()
     _ = valley.ann.send(valley.report("Orchard", :concern))
     expect open_board(valley).texts(css(".river button"))[0] == "Summit"
     _ = valley.ann.send(valley.report("Beaver", :concern))
@@ -114,7 +113,7 @@ test "a river with a concern is drawn first, and the concern that flags the most
 
 test "a dam that had too little rain stays in sight once its concern is resolved" {
   play(() => {
-    valley = Valley.after_storm()
+    valley = large_valley.after_storm()
     _ = valley.bo.send(valley.report("Summit", :concern, note: "A crack."))
     valley.correct_storm(storm => { storm.rainfall[0].inches = 1 })
     valley.eve.send(Server.concerns.resolve(open_ids(valley)[0], "Patched. Keep an eye on it."))

@@ -4,7 +4,7 @@ import server/scenarios
 import ./account { joined, signed_in }
 import ./main { play }
 import ./people
-import ./valley { Valley }
+import ./testing/large_valley
 
 with scenarios
 
@@ -17,7 +17,7 @@ test "the list of dams starts empty, and is only for engineers" with test_tabs {
 
 test "a dam can't lead to itself, or to one above it" {
   play(() => {
-    valley = Valley()
+    valley = large_valley.before_storm()
     for name in ["Town", "Mill", "High Lake"] {
       upper_id = valley.dam_id(name)
       expect valley.change_dam("Town", dam => { dam.next_id = upper_id }) fails e
@@ -28,7 +28,7 @@ test "a dam can't lead to itself, or to one above it" {
 
 test "two engineers who each close half of a circle can't both succeed" {
   play(() => {
-    valley = Valley()
+    valley = large_valley.before_storm()
     (engineers, names) = ([copy valley.eve, signed_in("admin")], ["Town", "Orchard"])
     changes = List.filled_by(2, i => {
       saved = valley.details(names[i])
@@ -44,7 +44,7 @@ test "two engineers who each close half of a circle can't both succeed" {
 
 test "a name is used once in a county, however it's typed" {
   play(() => {
-    eve = Valley().eve
+    eve = large_valley.before_storm().eve
     expect eve.send(Server.dams.add(Details {
       name: " mill",
       county: "BIRCH ",
@@ -58,7 +58,7 @@ test "a name is used once in a county, however it's typed" {
 
 test "removing a dam joins the river around it, and nothing can lead to it again" {
   play(() => {
-    valley = Valley()
+    valley = large_valley.before_storm()
     mill = valley.dam_id("Mill")
     valley.eve.send(Server.dams.remove(mill, Seen.of(valley.details("Mill"))))
     for name in ["Quarry", "Beaver"] {
@@ -72,7 +72,7 @@ test "removing a dam joins the river around it, and nothing can lead to it again
 
 test "a dam's owner always has an account" {
   play(() => {
-    valley = Valley()
+    valley = large_valley.before_storm()
     expect valley.change_dam("Town", dam => { dam.owner_id = "nobody" }) fails e
       and e.message == "That person no longer has an account."
 
@@ -93,7 +93,7 @@ pub fn column(tab: BrowserTab, number: Int) -> List<Text> {
 
 test "the list shows each dam's county, owner and trigger, and what's below it" with test_tabs {
   play(() => {
-    tab = Valley().eve.open_tab("/dams")
+    tab = large_valley.before_storm().eve.open_tab("/dams")
     columns = List.filled_by(6, i => column(tab, i + 1).join(","))
     expect columns == [
       "Beaver,High Lake,Lone Pond,Mill,Orchard,Quarry,Summit,Town",
@@ -108,7 +108,7 @@ test "the list shows each dam's county, owner and trigger, and what's below it" 
 
 test "an engineer adds a dam, after a mistake is explained" with test_tabs {
   play(() => {
-    valley = Valley()
+    valley = large_valley.before_storm()
     tab = valley.eve.open_tab("/dams")
     tab.click("Add a dam")
     tab.type("Name", "Aspen")
@@ -130,7 +130,7 @@ test "an engineer adds a dam, after a mistake is explained" with test_tabs {
 
 test "an engineer unlinks a dam, and then removes it" with test_tabs {
   play(() => {
-    valley = Valley()
+    valley = large_valley.before_storm()
     tab = valley.eve.open_tab("/dams")
     tab.click("Summit")
     expect tab.value("Next dam downstream") == "Orchard (Birch)"
@@ -146,7 +146,7 @@ test "an engineer unlinks a dam, and then removes it" with test_tabs {
 
 test "a form that's out of date doesn't undo another engineer's change" with test_tabs {
   play(() => {
-    valley = Valley()
+    valley = large_valley.before_storm()
     tab = signed_in("admin").open_tab("/dams/{valley.dam_id("Mill")}")
     tab.type("Phone to call", "555-0111")
     valley.change_dam("Mill", dam => { dam.phone = "555-0122" })

@@ -6,7 +6,9 @@ import ./closing { close_now, resolve_all }
 import ./main { play }
 import ./notices { mail_to, once_mail_has_gone }
 import ./people
-import ./valley { Valley }
+import ./testing/large_valley
+import ./testing/small_valley
+import ./testing/valley { Valley }
 
 with scenarios, test_tabs
 
@@ -16,9 +18,9 @@ fn set_ann_disabled(valley: Valley, is_disabled: Bool) {
 
 test "the call list says that an owner is disabled, until she's enabled, which mails nobody" {
   play(() => {
-    before = Valley.up_and_low()
+    before = small_valley.without_pond()
     set_ann_disabled(before, true)
-    valley = before.after_rain(3)
+    valley = before.after(small_valley.storm())
     tab = open_board(valley)
     expect call_list(tab) == "Up, Low"
     expect tab.texts(css(".contact > span")) == ["ann", "Account disabled", "bo"]
@@ -44,7 +46,7 @@ fn mentions(tab: BrowserTab) -> (Int, Int, Int) {
 
 test "the words are beside each mention of a disabled owner, but only in an open roll call" {
   play(() => {
-    valley = Valley.after_storm()
+    valley = large_valley.after_storm()
     _ = valley.ann.send(valley.report("High Lake", :concern))
     _ = valley.ann.send(valley.report("Beaver", :unreachable))
     (is_disabled, is_closed) = (each(true, false), each(false, true))

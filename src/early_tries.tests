@@ -5,15 +5,16 @@ import server/scenarios
 import ./boards { call_list, open_board }
 import ./main { play }
 import ./notices { mail_to, once_mail_has_gone }
-import ./recording { concerns_above, noon_after_rain, reports_at }
+import ./recording { concerns_above, reports_at }
 import ./two_storms { answer_at }
-import ./valley { at }
+import ./testing/small_valley
+import ./testing/valley { at }
 
 with scenarios, test_tabs
 
 test "it's refused, whether it's sent or recorded, but a concern counts from any time" {
   play(() => {
-    valley = noon_after_rain()
+    valley = small_valley.after_storm()
     expect valley.bo.send(valley.report("Low", :unreachable, time: "05:59")) fails e
       and e.message
         == "That's before the storm ended, so it can't count as unable to reach. Please try again once it's safe."
@@ -37,7 +38,7 @@ test "it's refused, whether it's sent or recorded, but a concern counts from any
 
 test "it counts from the very end, and not while a corrected end leaves it too early" {
   play(() => {
-    valley = noon_after_rain()
+    valley = small_valley.after_storm()
     _ = valley.bo.send(valley.report("Low", :unreachable, time: "06:00"))
     expect answer_at(valley, "Low") == :unreachable
 

@@ -6,13 +6,13 @@ import ./closing { resolve_all }
 import ./main { play }
 import ./model/report { Finding }
 import ./model/storm { Rainfall }
-import ./valley { Valley }
+import ./testing/small_valley
 
 with scenarios, test_tabs
 
 test "a cleared dam below a concern is marked, and isn't green until that's resolved" {
   play(() => {
-    valley = Valley.up_and_low().after_rain(3)
+    valley = small_valley.without_pond().after(small_valley.storm())
     _ = valley.bo.send(valley.report("Low", :all_clear))
     _ = valley.ann.send(valley.report("Up", :concern))
     tab = open_board(valley)
@@ -47,7 +47,7 @@ test "whatever a dam has said, it's marked just while it's flagged, and is then 
   set_time_limit(3m)
   play(() => {
     (said, is_flagged) = (Said.all[each(0..Said.all.size)], each(true, false))
-    valley = Valley.up_and_low().after_rain(said.inches)
+    valley = small_valley.without_pond().after(small_valley.storm(in_y: said.inches))
     if said.finding is some(finding) { _ = valley.bo.send(valley.report("Low", finding)) }
     if is_flagged { _ = valley.ann.send(valley.report("Up", :concern)) }
 

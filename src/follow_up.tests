@@ -4,13 +4,13 @@ import ./account { signed_in }
 import ./boards { counts, open_board }
 import ./closing { close_now }
 import ./main { play }
-import ./valley { Valley }
+import ./testing/large_valley
 
 with scenarios, test_tabs
 
 test "another engineer sees the last call to a dam, which stays unanswered" {
   play(() => {
-    valley = Valley.after_storm()
+    valley = large_valley.after_storm()
     (tab, other) = (open_board(valley), signed_in("admin").open_tab("/storms/{valley.storm_id}"))
     tab.click(css(".ranked button", text: "Summit"))
     tab.click("Nobody picked up")
@@ -27,7 +27,7 @@ test "another engineer sees the last call to a dam, which stays unanswered" {
 
 test "an engineer reads all of a dam's reports, newest first" {
   play(() => {
-    valley = Valley.after_storm()
+    valley = large_valley.after_storm()
     _ = valley.ann.send(valley.report("Beaver", :all_clear, time: "07:00", note: "Dry."))
     _ = valley.ann.send(valley.report("Beaver", :unreachable, note: "The bridge is out."))
     _ = valley.ann.send(valley.report("Orchard", :all_clear))
@@ -41,7 +41,7 @@ test "an engineer reads all of a dam's reports, newest first" {
 
 test "no call is logged once the roll call is closed" {
   play(() => {
-    valley = Valley.after_storm()
+    valley = large_valley.after_storm()
     close_now(valley)
     tab = open_board(valley)
     tab.click(css(".ranked button", text: "Summit"))

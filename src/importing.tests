@@ -3,13 +3,14 @@ import server/scenarios
 import ./account { signed_in }
 import ./main { play }
 import ./people
-import ./valley { Valley }
+import ./testing/large_valley
+import ./testing/small_valley
 
 with scenarios
 
 test "an engineer pastes rows that lead to each other, and to a listed dam" with test_tabs {
   play(() => {
-    valley = Valley()
+    valley = large_valley.before_storm()
     tab = valley.eve.open_tab("/dams/import")
     rows = "Name,County,Inches,Downstream,Owner,Phone\nTop,Dale,1.5,middle,Bo@example.com,555-0111\nMiddle,Dale,2,Town,,"
     tab.type("Rows, beginning with their headings", rows.replace(",", each(",", "\t")))
@@ -33,7 +34,7 @@ fn importing(rows: Str) -> calls.ExportCall<Int> {
 
 test "a wrong row is pointed out, and nothing is added" {
   play(() => {
-    eve = Valley().eve
+    eve = large_valley.before_storm().eve
     mistakes: [(Str, Str)] = [
       ("", "Paste a row of headings"),
       ("A,Dale,1,,\nB,Dale,lots,,", "line 3"),
@@ -64,7 +65,7 @@ test "the sample that the README suggests can be imported" {
 
 test "owners aren't dropped because their column has another heading" {
   play(() => {
-    eve = Valley().eve
+    eve = large_valley.before_storm().eve
     rows = "Name,County,Inches,Downstream,Owner email\nTop,Dale,1,,bo@example.com"
     expect eve.send(Server.importing.add_dams(rows)) fails e and e.message.contains("owner email")
     expect eve.send(Server.dams.list()).size == 8
@@ -76,7 +77,7 @@ type Column = absent | headed | misnamed | unnamed
 
 test "an import keeps every owner and phone that's pasted, or adds nothing" {
   play(() => {
-    valley = Valley()
+    valley = large_valley.before_storm()
     (owner, phone, has_height) = (each(Column.all), each(Column.all), each(false, true))
 
     // A spreadsheet's empty columns are often pasted too.
@@ -113,7 +114,7 @@ fn add_column(edit headings: Text, edit cells: Text, column: Column, heading: St
 
 test "ditto marks are refused at the line of the first, and lose no dam" {
   play(() => {
-    eve = Valley.with_pond().eve
+    eve = small_valley.before_storm().eve
     (lines, first_mark) = each(
       (["name,county,inches,downstream", "A,X,2,", `B,",2,`, `C,",3,`, "D,Y,2,"].join("\n"), 3),
       (
@@ -136,7 +137,7 @@ test "ditto marks are refused at the line of the first, and lose no dam" {
 
 test "a cell may have quotes and commas, if it stays on its line" {
   play(() => {
-    eve = Valley.with_pond().eve
+    eve = small_valley.before_storm().eve
     lines = ["name,county,inches,downstream", `"Smith, No. 2",X,2,`, `"The ""Old"" Mill",X,3,`]
     expect eve.send(Server.importing.add_dams(lines.join("\n"))) == 2
     expect eve.send(Server.dams.list())[3..].map(dam => dam.name)
@@ -146,7 +147,7 @@ test "a cell may have quotes and commas, if it stays on its line" {
 
 test "a dam whose name has a line break is refused, even if it's sent straight to the server" {
   play(() => {
-    eve = Valley.with_pond().eve
+    eve = small_valley.before_storm().eve
     expect eve.send(Server.dams.add(Details { name: "A\nB", county: "X", trigger: 2 })) fails e
       and e.kind is :invalid
       and e.field == "name"

@@ -6,7 +6,8 @@ import ./checks { check_at }
 import ./main { play }
 import ./model/report { Finding }
 import ./recording { reports_at }
-import ./valley { Valley, at }
+import ./testing/small_valley
+import ./testing/valley { Valley, at }
 
 with scenarios, test_tabs
 
@@ -21,11 +22,11 @@ fn is_in_minute(moment: Moment, time: Str) -> Bool { at(time) <= moment < at(tim
 
 test "it doesn't clear a storm that ended after it was chosen, whatever the phone's clock says" {
   play(() => {
-    first = Valley.with_pond().after_rain(3, name: "First")
+    first = small_valley.after_storm(name: "First")
     (phone, tab) = (phone_with_clock(each(0s, 1h, -1h)), first.ann.open_tab("/"))
     press_on(phone, tab, ["Report on Up", "All clear", "Just now"])
     wait(4m)
-    second = first.after_rain(3, ended_at: at("12:03"), name: "Second")
+    second = first.after(small_valley.storm(name: "Second", ended_at: at("12:03")))
     press_on(phone, tab, ["Send report"])
     expect tab.is_visible("Your report on Up has been sent. It answered First.")
     [listed] = reports_at(first, "Up") else panic("it isn't listed once")
@@ -36,7 +37,7 @@ test "it doesn't clear a storm that ended after it was chosen, whatever the phon
 
 test "it's refused if the end is corrected to after it was chosen, and can be chosen afresh" {
   play(() => {
-    valley = Valley.with_pond().after_rain(3)
+    valley = small_valley.after_storm()
     tab = valley.ann.open_tab("/")
     for label in ["Report on Up", "All clear", "Just now"] { tab.click(label) }
     tab.type("Notes, if any", "Spillway clear")
@@ -59,7 +60,7 @@ test "it's refused if the end is corrected to after it was chosen, and can be ch
 
 test "a time that they type stands, even if it's after they had chosen it" {
   play(() => {
-    valley = Valley.with_pond().after_rain(3)
+    valley = small_valley.after_storm()
     tab = valley.ann.open_tab("/")
     for label in ["Report on Up", "All clear", "Just now"] { tab.click(label) }
     wait(9m)
@@ -72,7 +73,7 @@ test "a time that they type stands, even if it's after they had chosen it" {
 
 test "it's weighed against what was seen since it was chosen" {
   play(() => {
-    valley = Valley.with_pond().after_rain(3)
+    valley = small_valley.after_storm()
     tab = valley.ann.open_tab("/")
     for label in ["Report on Up", "All clear", "Just now"] { tab.click(label) }
     wait(4m)
@@ -87,7 +88,7 @@ test "it's weighed against what was seen since it was chosen" {
 
 test "the time that a phone spends asleep counts, though its steady clock stops" {
   play(() => {
-    valley = Valley.with_pond().after_rain(3)
+    valley = small_valley.after_storm()
     tab = valley.ann.open_tab("/")
     for label in ["Report on Up", "All clear", "Just now"] { tab.click(label) }
     scenarios.move_clock(4m)
@@ -117,7 +118,7 @@ test "nor does a wrong clock date it later, once it has been held back or the cl
 
 fn check_date(finding: Finding, ahead_by: Duration, delays: [Delay]) {
   play(() => {
-    valley = Valley.with_pond().after_rain(3)
+    valley = small_valley.after_storm()
     (phone, tab) = (phone_with_clock(ahead_by), valley.ann.open_tab("/"))
     press_on(phone, tab, ["Report on Up", "Just now"])
     var looked_at = Clock.now()

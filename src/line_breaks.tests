@@ -7,7 +7,8 @@ import ./dams { Details }
 import ./importing
 import ./main { play }
 import ./recording { reports_at }
-import ./valley { Valley }
+import ./testing/small_valley
+import ./testing/valley { Valley }
 
 with scenarios
 
@@ -117,7 +118,7 @@ fn written(take values: List<Text>, line: Line, separator: Separator, end: Str) 
 
 test "no line break gets into a dam's name or county, or into who someone else was" {
   play(() => {
-    valley = Valley.with_pond().after_rain(3)
+    valley = small_valley.after_storm()
     (id, saved, listed) =
       (valley.dam_id("Up"), valley.details("Up"), valley.eve.send(Server.dams.list()))
     for end in ["\n", "\r\n", "\r", "\u{b}", "\u{c}", "\u{85}", "\u{2028}", "\u{2029}"] {

@@ -1,8 +1,10 @@
-import server/scenarios { Checkpoint, checkpoint, kill, last_as_reply, start, wait }
+import server/scenarios { Checkpoint, checkpoint, kill, last_as_reply, set_peer, start, wait }
 import ./main { play }
 import ./people
 import ./storms
-import ./valley { Valley, at, march_storm }
+import ./testing/large_valley
+import ./testing/small_valley
+import ./testing/valley { Valley, at }
 
 with scenarios
 
@@ -34,8 +36,8 @@ pub fn once_mail_has_gone() -> Checkpoint {
 
 test "a storm mails just the owners that it affected, once each" {
   play(() => {
-    (valley, since) = (Valley(), once_mail_has_gone())
-    var storm = march_storm()
+    (valley, since) = (large_valley.before_storm(), once_mail_has_gone())
+    var storm = large_valley.storm()
     storm.rainfall[1].inches = 1
     _ = valley.eve.send(Server.storms.add(storm))
     expect mail_to("ann", since)
@@ -47,7 +49,7 @@ test "a storm mails just the owners that it affected, once each" {
 
 test "a correction mails only those whom it asks for something new" {
   play(() => {
-    valley = Valley.after_storm()
+    valley = large_valley.after_storm()
     _ = valley.ann.send(valley.report("Beaver", :all_clear, time: "07:00"))
     since = once_mail_has_gone()
     valley.correct_storm(storm => {
@@ -66,9 +68,13 @@ test "a correction mails only those whom it asks for something new" {
 
 test "a concern mails the engineers and the owners below it, even if the server is killed" {
   play(() => {
-    (valley, since) = (Valley.after_storm(), once_mail_has_gone())
+    (valley, since) = (large_valley.after_storm(), once_mail_has_gone())
+
+    // The mail is all still waiting at the kill. One that the relay had just taken would go twice.
+    set_peer("smtp", :down, optional: true)
     _ = valley.bo.send(valley.report("Summit", :concern))
     kill()
+    set_peer("smtp", :ok)
     start([])
     for name in ["eve", "admin"] {
       expect mail_to(name, since) == ["- There's a concern at Summit, in Alder."]
@@ -81,16 +87,16 @@ test "a concern mails the engineers and the owners below it, even if the server 
 
 test "someone whose account is disabled gets no mail" {
   play(() => {
-    (valley, since) = (Valley(), once_mail_has_gone())
+    (valley, since) = (large_valley.before_storm(), once_mail_has_gone())
     valley.eve.send(Server.people.set_disabled(people.id_of(valley.eve, "bo"), true))
-    _ = valley.eve.send(Server.storms.add(march_storm()))
+    _ = valley.eve.send(Server.storms.add(large_valley.storm()))
     expect mail_to("bo", since).is_empty()
   })
 }
 
 test "an owner gets one mail for each recorded answer, and the dam's next owner gets none" {
   play(() => {
-    (valley, since) = (Valley.with_pond().after_rain(3), once_mail_has_gone())
+    (valley, since) = (small_valley.after_storm(), once_mail_has_gone())
     valley.eve.send(valley.record("Pond", :all_clear, "09:00", source: :state_inspection))
     valley.eve.send(valley.record("Up", :all_clear, "06:00"))
     valley.eve.send(valley.record("Up", :all_clear, "08:00"))
@@ -109,7 +115,8 @@ test "an owner gets one mail for each recorded answer, and the dam's next owner 
 
 test "the engineers are told that an owner reported a concern only if one did" {
   play(() => {
-    (valley, since) = (Valley.up_and_low().after_rain(3), once_mail_has_gone())
+    (valley, since) =
+      (small_valley.without_pond().after(small_valley.storm()), once_mail_has_gone())
     is_recorded = each(false, true)
     if is_recorded {
       valley.eve.send(valley.record("Up", :concern, "08:00"))

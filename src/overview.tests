@@ -6,25 +6,25 @@ import ./closing { close_now }
 import ./main { play }
 import ./people
 import ./storms
-import ./valley { Valley, at, march_storm }
+import ./testing/large_valley
+import ./testing/valley { Valley, at }
 
 with scenarios, test_tabs
 
 test "a new server tells the engineer where to begin" {
   play(() => {
     expect signed_in("admin").open_tab("/").is_visible("Begin with the dams")
-    expect Valley().eve.open_tab("/").is_visible("No roll call is open")
+    expect large_valley.before_storm().eve.open_tab("/").is_visible("No roll call is open")
   })
 }
 
 test "the first screen sums up each open roll call, and lists the closed ones" {
   play(() => {
-    var valley = Valley.after_storm()
+    var valley = large_valley.after_storm()
     for name in ["Beaver", "Orchard"] { _ = valley.ann.send(valley.report(name, :all_clear)) }
     _ = valley.cy.send(valley.report("Mill", :unreachable))
     close_now(valley)
-    second = storms.Details { ..march_storm(), name: "Second storm", ended_at: at("07:00") }
-    valley.storm_id = valley.eve.send(Server.storms.add(second))
+    valley = valley.after(large_valley.storm(name: "Second storm", ended_at: at("07:00")))
     _ = valley.bo.send(valley.report("Summit", :concern))
 
     tab = valley.eve.open_tab("/")
@@ -36,7 +36,7 @@ test "the first screen sums up each open roll call, and lists the closed ones" {
 
 test "an engineer who is listed as a dam's owner is asked about it" {
   play(() => {
-    valley = Valley.after_storm()
+    valley = large_valley.after_storm()
     eve_id = people.id_of(valley.eve, "eve")
     valley.change_dam("Lone Pond", dam => { dam.owner_id = eve_id })
     tab = valley.eve.open_tab("/")
@@ -47,10 +47,10 @@ test "an engineer who is listed as a dam's owner is asked about it" {
 
 test "the storm that ended last comes first, whenever it was entered" {
   play(() => {
-    eve = Valley.after_storm().eve
+    eve = large_valley.after_storm().eve
     for end in ["08:00", "01:00"] {
       _ = eve.send(Server.storms.add(storms.Details {
-        ..march_storm(),
+        ..large_valley.storm(),
         name: end,
         ended_at: at(end),
       }))

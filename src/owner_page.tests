@@ -4,13 +4,14 @@ import server/scenarios { becomes_true, wait }
 import ./account { joined, sign_in_by_form }
 import ./checks { check_at }
 import ./main { play }
-import ./valley { Valley, at }
+import ./testing/large_valley
+import ./testing/valley { Valley, at }
 
 with scenarios, test_tabs
 
 test "an owner sees which dams to check and why, and a newcomer sees none" {
   play(() => {
-    tab = Valley.after_storm().bo.open_tab("/")
+    tab = large_valley.after_storm().bo.open_tab("/")
     expect tab.is_visible("The state is waiting for 1 report from you.")
     expect tab.is_visible("Mar 1, 2027, 6:00 AM")
     expect tab.texts(css(".check h3")) == ["Summit"]
@@ -23,7 +24,7 @@ test "an owner sees which dams to check and why, and a newcomer sees none" {
 
 test "an all clear is sent once, whatever the network does" {
   play(() => {
-    ann = Valley.after_storm().ann
+    ann = large_valley.after_storm().ann
     tab = ann.open_tab("/")
     tab.click("Report on Beaver")
     tab.click("All clear")
@@ -39,7 +40,7 @@ test "an all clear is sent once, whatever the network does" {
 
 test "an owner's mistakes are explained, and times are in their own zone" {
   play(() => {
-    ann = Valley.after_storm().ann
+    ann = large_valley.after_storm().ann
     tab = open_blank_tab()
     tab.set_time_zone("America/New_York")
     tab.visit("/")
@@ -66,7 +67,7 @@ test "an owner's mistakes are explained, and times are in their own zone" {
 
 test "an owner who has reported all clear is warned of a concern above, but not sent its note" {
   play(() => {
-    valley = Valley.after_storm()
+    valley = large_valley.after_storm()
     _ = valley.cy.send(valley.report("Mill", :all_clear))
     tab = valley.cy.open_tab("/")
     _ = valley.ann.send(valley.report("High Lake", :concern, note: "Muddy seepage."))
@@ -79,7 +80,7 @@ test "an owner who has reported all clear is warned of a concern above, but not 
 
 test "a look from during the storm isn't sent later as just now" {
   play(() => {
-    valley = Valley.after_storm()
+    valley = large_valley.after_storm()
     tab = valley.bo.open_tab("/")
     tab.click("Report on Summit")
     tab.click("All clear")
@@ -104,7 +105,7 @@ test "a look from during the storm isn't sent later as just now" {
 test "however long a report waits, it's saved once, and an all clear has the time of the look" {
   set_time_limit(3m)
   play(() => {
-    bo = Valley.after_storm().bo
+    bo = large_valley.after_storm().bo
     (tab, finding) = (bo.open_tab("/"), each("All clear", "Concern", "Unable to reach"))
     (delay, is_offline) = (each(4m, 6m, 15m), each(false, true))
     tab.click("Report on Summit")

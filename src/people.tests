@@ -6,7 +6,7 @@ import ./main { play }
 import ./people
 import ./reset
 import ./roles { Role }
-import ./valley { Valley }
+import ./testing/large_valley
 
 // Returns someone whom the admin has invited, and their account's id.
 pub fn invited(name: Str, role: Role = :owner) -> (TestClient, Text) {
@@ -65,7 +65,7 @@ test "an admin can disable another, even the first, but not themselves" with sce
 
 test "the list says how many dams each person has" with scenarios, test_tabs {
   play(() => {
-    tab = Valley().eve.open_tab("/people")
+    tab = large_valley.before_storm().eve.open_tab("/people")
     expect column(tab, 1) == ["Admin", "ann", "bo", "cy", "eve"]
     expect column(tab, 4) == ["0", "3", "2", "2", "0"]
   })

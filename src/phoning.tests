@@ -4,7 +4,8 @@ import server/scenarios { becomes_true }
 import ./closing { close_now, resolve_all }
 import ./main { play }
 import ./people
-import ./valley { Valley }
+import ./testing/small_valley
+import ./testing/valley { Valley }
 
 with scenarios, test_tabs
 
@@ -16,7 +17,7 @@ fn says_to_phone(tab: BrowserTab) -> Bool {
 
 test "an owner is told to phone whenever a dam has no form, even if it goes as they write" {
   play(() => {
-    valley = Valley.with_pond().after_rain(1)
+    valley = small_valley.after_storm(in_y: 1)
     (ann_tab, bo_tab) = (valley.ann.open_tab("/"), valley.bo.open_tab("/"))
     expect says_to_phone(bo_tab) and not says_to_phone(ann_tab)
 
@@ -48,7 +49,7 @@ test "the screen says to phone just when a concern at one of their dams would be
 ) {
   set_time_limit(3m)
   play(() => {
-    valley = Valley.with_pond()
+    valley = small_valley.before_storm()
     var owned = List<Text>()
     for (name, is_theirs) in [("Up", owns_up), ("Low", owns_low), ("Pond", owns_pond)] {
       if not is_theirs { continue }
@@ -68,9 +69,11 @@ test "the screen says to phone just when a concern at one of their dams would be
 }
 
 fn roll_call_after(valley: Valley, storm: DrawnStorm) -> Valley {
-  roll = valley.after_rain(
-    if storm.rains_in_y { 3 } else { 1 },
-    in_x: if storm.rains_in_x { 3 } else { 1 },
+  roll = valley.after(
+    small_valley.storm(
+      in_x: if storm.rains_in_x { 3 } else { 1 },
+      in_y: if storm.rains_in_y { 3 } else { 1 },
+    )
   )
   match storm.then {
     :nothing_more => {}

@@ -11,11 +11,10 @@ import ./main { play }
 import ./notices { mail_to, once_mail_has_gone, whole_mail_to }
 import ./people
 import ./two_storms { answer_at }
-import ./valley { Valley, at }
+import ./testing/small_valley
+import ./testing/valley { Valley, at }
 
 with scenarios, test_tabs
-
-pub fn noon_after_rain() -> Valley { Valley.with_pond().after_rain(3) }
 
 // As an engineer sees them, with the newest first.
 pub fn reports_at(valley: Valley, name: Str) -> List<ShownReport> {
@@ -29,7 +28,7 @@ pub fn concerns_above(valley: Valley, name: Str) -> List<Text> {
 
 test "a recorded all clear counts from the storm's end, even at a dam with no owner" {
   play(() => {
-    (valley, since) = (noon_after_rain(), once_mail_has_gone())
+    (valley, since) = (small_valley.after_storm(), once_mail_has_gone())
     expect valley.eve.send(valley.record("Up", :all_clear, "05:59")) fails e
       and e.message.starts_with("That's before the storm ended")
     valley.eve.send(valley.record("Up", :all_clear, "06:00"))
@@ -51,7 +50,7 @@ test "a recorded all clear counts from the storm's end, even at a dam with no ow
 
 test "someone else's concern at a dam that wasn't asked warns everyone, and keeps its secrets" {
   play(() => {
-    valley = Valley.with_pond().after_rain(3, in_x: 1)
+    valley = small_valley.after_storm(in_x: 1)
     _ = valley.bo.send(valley.report("Low", :all_clear))
     (since, sheriff) = (once_mail_has_gone(), NamedSource.someone_else("County sheriff"))
     valley.eve.send(
@@ -83,7 +82,7 @@ test "someone else's concern at a dam that wasn't asked warns everyone, and keep
 
 test "an answer that breaks a rule is refused, saves nothing and mails nobody" {
   play(() => {
-    (valley, since) = (noon_after_rain(), once_mail_has_gone())
+    (valley, since) = (small_valley.after_storm(), once_mail_has_gone())
     sheriff = NamedSource.someone_else("County sheriff")
     for (call, why) in [
       (valley.record("Up", :all_clear, "09:00", source: sheriff), "can only raise a concern"),
@@ -111,7 +110,7 @@ test "an answer that breaks a rule is refused, saves nothing and mails nobody" {
 
 test "the server needs a time, and a name of 1 to 100 characters for someone else" {
   play(() => {
-    valley = noon_after_rain()
+    valley = small_valley.after_storm()
     start = `{"storm_id":"`
       + valley.storm_id
       + `","dam_id":"`
@@ -138,7 +137,7 @@ fn named(name: Str) -> Text {
 
 test "the answer is what was seen latest, whoever sent it and whenever" {
   play(() => {
-    valley = noon_after_rain()
+    valley = small_valley.after_storm()
     _ = valley.ann.send(valley.report("Up", :all_clear, time: "10:00"))
     valley.eve.send(valley.record("Up", :unreachable, "07:00"))
     expect reports_at(valley, "Up").size == 2 and answer_at(valley, "Up") == :all_clear
@@ -155,7 +154,7 @@ test "the answer is what was seen latest, whoever sent it and whenever" {
 
 test "another engineer's answer stops a closing, and a closed roll call says who recorded it" {
   play(() => {
-    valley = noon_after_rain()
+    valley = small_valley.after_storm()
     valley.eve.send(Server.people.set_disabled(people.id_of(valley.eve, "ann"), true))
     (stale, since) = (closing_as_seen(valley), once_mail_has_gone())
     signed_in("admin").send(valley.record("Up", :all_clear, "09:00"))
@@ -170,8 +169,8 @@ test "another engineer's answer stops a closing, and a closed roll call says who
 
 test "a recorded all clear is for one roll call, but a recorded concern flags dams in both" {
   play(() => {
-    first = noon_after_rain()
-    second = first.after_rain(3, ended_at: at("06:30"))
+    first = small_valley.after_storm()
+    second = first.after(small_valley.storm(ended_at: at("06:30")))
     first.eve.send(first.record("Low", :all_clear, "09:00"))
     expect call_list(open_board(first)) == "Up, Pond"
     expect call_list(open_board(second)) == "Up, Low, Pond"
@@ -184,7 +183,7 @@ test "a recorded all clear is for one roll call, but a recorded concern flags da
 
 test "an engineer who becomes an owner can't read what she recorded, even at her own dam" {
   play(() => {
-    valley = noon_after_rain()
+    valley = small_valley.after_storm()
     eve_id = people.id_of(valley.eve, "eve")
     valley.change_dam("Up", dam => { dam.owner_id = eve_id })
     valley.eve.send(valley.record("Up", :concern, "08:00", source: :someone_else("A hiker")))

@@ -4,14 +4,15 @@ import server/scenarios { becomes_true, wait }
 import ./boards { call_list, counts, open_board }
 import ./closing { close_now, resolve_all }
 import ./main { play }
-import ./recording { noon_after_rain, reports_at }
-import ./valley { Valley, at }
+import ./recording { reports_at }
+import ./testing/small_valley
+import ./testing/valley { Valley, at }
 
 with scenarios, test_tabs
 
 test "a recorded answer says who recorded it and its source, and an owner's own doesn't" {
   play(() => {
-    valley = noon_after_rain()
+    valley = small_valley.after_storm()
     _ = valley.ann.send(valley.report("Up", :unreachable, note: "The bridge is out."))
     valley.eve.send(valley.record("Up", :all_clear, "09:00", note: "She walked in."))
     senders: List<Text> = [
@@ -34,7 +35,7 @@ test "a recorded answer says who recorded it and its source, and an owner's own 
 
 test "a concern's card names someone else, whom the dam's owner isn't shown" {
   play(() => {
-    valley = noon_after_rain()
+    valley = small_valley.after_storm()
     valley.eve.send(valley.record("Up", :concern, "08:00", source: :someone_else("County sheriff")))
     _ = valley.bo.send(valley.report("Low", :concern))
     tab = open_board(valley)
@@ -66,7 +67,7 @@ fn fill_in(tab: BrowserTab, finding: Str, time: Str, source: Str) {
 
 test "an answer is recorded once from a dam's drawer, and the next form starts blank" {
   play(() => {
-    valley = noon_after_rain()
+    valley = small_valley.after_storm()
     tab = open_board(valley)
     tab.click(css(".ranked button", text: "Pond"))
     tab.click("Record an answer for Pond")
@@ -91,7 +92,7 @@ test "an answer is recorded once from a dam's drawer, and the next form starts b
 
 test "she picks a dam that isn't on the board, and each refusal keeps what she typed" {
   play(() => {
-    valley = Valley.with_pond().after_rain(3, in_x: 1)
+    valley = small_valley.after_storm(in_x: 1)
     tab = open_board(valley)
     tab.click("Record an answer")
     tab.type("Dam", "u")
@@ -125,7 +126,7 @@ fn refused(tab: BrowserTab, why: Str) {
 
 test "what she typed stays if the roll call closes meanwhile, and then she can't record" {
   play(() => {
-    valley = noon_after_rain()
+    valley = small_valley.after_storm()
     tab = open_board(valley)
     tab.click(css(".ranked button", text: "Up"))
     tab.click("Record an answer for Up")
@@ -145,7 +146,7 @@ test "what she typed stays if the roll call closes meanwhile, and then she can't
 
 test "she withdraws an answer in the drawer, and its owner sees that without the reason" {
   play(() => {
-    valley = noon_after_rain()
+    valley = small_valley.after_storm()
     valley.eve.send(valley.record("Up", :all_clear, "09:00", note: ""))
     valley.eve.send(valley.record("Up", :unreachable, "07:00", note: ""))
     tab = open_board(valley)
@@ -174,7 +175,7 @@ test "she withdraws an answer in the drawer, and its owner sees that without the
 
 test "only a recorded answer that isn't a concern has the button, and only in an open roll call" {
   play(() => {
-    valley = noon_after_rain()
+    valley = small_valley.after_storm()
     _ = valley.ann.send(valley.report("Up", :all_clear))
     valley.eve.send(valley.record("Up", :concern, "08:00"))
     resolve_all(valley)

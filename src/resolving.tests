@@ -5,9 +5,9 @@ import ./boards { counts, open_board }
 import ./main { play }
 import ./model/report { Answer, Finding }
 import ./notices { mail_to, once_mail_has_gone }
-import ./recording { noon_after_rain }
 import ./two_storms { answer_at }
-import ./valley { Valley, at }
+import ./testing/small_valley
+import ./testing/valley { Valley, at }
 
 with scenarios, test_tabs
 
@@ -21,7 +21,7 @@ fn begin_resolving(tab: BrowserTab) {
 
 test "the dialog keeps up with a report that arrives, and keeps the reason" {
   play(() => {
-    valley = noon_after_rain()
+    valley = small_valley.after_storm()
     _ = valley.ann.send(valley.report("Up", :concern, time: "08:00"))
     tab = open_board(valley)
     begin_resolving(tab)
@@ -37,7 +37,7 @@ test "the dialog keeps up with a report that arrives, and keeps the reason" {
 
 test "of two concerns, the first leaves a concern, and the second leaves what was sent since" {
   play(() => {
-    valley = noon_after_rain()
+    valley = small_valley.after_storm()
     for time in ["08:00", "09:00"] {
       _ = valley.ann.send(valley.report("Up", :concern, time: time))
     }
@@ -59,7 +59,7 @@ test "of two concerns, the first leaves a concern, and the second leaves what wa
 
 test "it keeps up with a correction and more concerns, even if its card moves" {
   play(() => {
-    valley = noon_after_rain()
+    valley = small_valley.after_storm()
     _ = valley.bo.send(valley.report("Low", :concern, time: "08:00"))
     _ = valley.bo.send(valley.report("Low", :all_clear, time: "09:00"))
     tab = open_board(valley)
@@ -85,7 +85,7 @@ test "it keeps up with a correction and more concerns, even if its card moves" {
 
 test "she can't confirm until the dialog has said, and it does once the connection is back" {
   play(() => {
-    valley = noon_after_rain()
+    valley = small_valley.after_storm()
     _ = valley.ann.send(valley.report("Up", :concern))
     tab = open_board(valley)
     tab.set_network(:offline)
@@ -101,7 +101,7 @@ test "she can't confirm until the dialog has said, and it does once the connecti
 
 test "asking what will happen resolves nothing and mails nobody" {
   play(() => {
-    valley = noon_after_rain()
+    valley = small_valley.after_storm()
     _ = valley.ann.send(valley.report("Up", :concern))
     (tab, since) = (open_board(valley), once_mail_has_gone())
     begin_resolving(tab)
@@ -147,8 +147,9 @@ test "another storm's concern can leave it in each of the five ways" {
 fn resolve_each(is_asked: Bool, entries: [Entry]) -> List<Answer?> {
   var standings = List<Answer?>()
   play(() => {
-    other = noon_after_rain()
-    shown = other.after_rain(3, ended_at: at("07:00"), in_x: if is_asked { 3 } else { 1 })
+    other = small_valley.after_storm()
+    shown =
+      other.after(small_valley.storm(in_x: if is_asked { 3 } else { 1 }, ended_at: at("07:00")))
     for entry in entries {
       roll = if entry.is_for_other { other } else { shown }
       _ = roll.eve.post_call(roll.record("Up", entry.finding, "0{entry.hour}:00"))

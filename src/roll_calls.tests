@@ -5,7 +5,6 @@ import server/scenarios { TestClient }
 import ./boards
 import ./closing { close_now }
 import ./concerns
-import ./dams { Details }
 import ./follow_up
 import ./main { play }
 import ./model/dam { DamName, Trigger }
@@ -15,8 +14,8 @@ import ./notices { mail_to, once_mail_has_gone }
 import ./overview
 import ./people { id_of, invited }
 import ./recording { NamedSource, reports_at }
-import ./storms
-import ./valley { Valley, at, march_storm }
+import ./testing/large_valley
+import ./testing/valley { Valley, at }
 
 with scenarios
 
@@ -333,23 +332,14 @@ fn Model.notices(self, owner: Owner) -> List<ModelNotice> {
 // ## The server
 
 fn start_roll_calls() -> List<Valley> {
-  ((eve, _), (ann, owner_id)) = (invited("eve", :engineer), invited("ann"))
+  valley = Valley()
   var next_id: Text? = none
   for site in Site.all.reversed() {
-    details = Details {
-      name: site.label,
-      county: "Alder",
-      trigger: site.trigger,
-      next_id,
-      owner_id,
-    }
-
-    next_id = eve.send(Server.dams.add(details))
+    next_id = valley.add_dam(site.label, "Alder", site.trigger, owner: "ann", next_id: next_id)
   }
 
-  storm_id = eve.send(Server.storms.add(march_storm()))
-  first = Valley { eve, ann, bo: invited("bo").0, cy: invited("cy").0, storm_id }
-  [copy first, first.after_another_storm()]
+  first = valley.after(large_valley.storm())
+  [copy first, first.after(large_valley.second_storm())]
 }
 
 fn send(rolls: [Valley], model: Model, step: Step) {

@@ -6,7 +6,8 @@ import ./closing { resolve_all }
 import ./main { play }
 import ./model/storm { Rainfall }
 import ./notices { mail_to, once_mail_has_gone }
-import ./valley { Valley, at }
+import ./testing/small_valley
+import ./testing/valley { Valley, at }
 
 with scenarios, test_tabs
 
@@ -18,7 +19,7 @@ fn report_concerns(valley: Valley) {
 test "a dam that had a concern is asked for another look, whatever its rainfall" {
   play(() => {
     in_y: Rainfall? = each(some(1), none)
-    valley = Valley.up_and_low().after_rain(in_y)
+    valley = small_valley.without_pond().after(small_valley.storm(in_y: in_y))
     report_concerns(valley)
     since = once_mail_has_gone()
     resolve_all(valley)
@@ -46,8 +47,8 @@ test "a dam that had a concern is asked for another look, whatever its rainfall"
 
 test "it isn't added to another roll call" {
   play(() => {
-    first = Valley.up_and_low().after_rain(1)
-    second = first.after_rain(1)
+    first = small_valley.without_pond().after(small_valley.storm(in_y: 1))
+    second = first.after(small_valley.storm(in_y: 1))
     report_concerns(first)
     resolve_all(first)
     expect call_list(open_board(second)) == "Up"
@@ -56,7 +57,7 @@ test "it isn't added to another roll call" {
 
 test "a dam that was only flagged isn't asked when its all clear stops counting" {
   play(() => {
-    valley = Valley.up_and_low().after_rain(1)
+    valley = small_valley.without_pond().after(small_valley.storm(in_y: 1))
     _ = valley.ann.send(valley.report("Up", :concern))
     _ = valley.bo.send(valley.report("Low", :all_clear, time: "07:00"))
     valley.correct_storm(storm => { storm.ended_at = at("07:30") })

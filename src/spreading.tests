@@ -13,13 +13,16 @@ import ./notices { mail_to, once_mail_has_gone }
 import ./people
 import ./recording { concerns_above, reports_at }
 import ./two_storms { answer_at }
-import ./valley { Valley, at }
+import ./testing/small_valley
+import ./testing/valley { Valley, at }
 
 with scenarios, test_tabs
 
 fn first_and_second(second_in_x: Rainfall = 3, second_in_y: Rainfall = 3) -> (Valley, Valley) {
-  first = Valley.with_pond().after_rain(3, name: "First")
-  second = first.after_rain(second_in_y, ended_at: at("07:00"), in_x: second_in_x, name: "Second")
+  first = small_valley.after_storm(name: "First")
+  second = first.after(
+    small_valley.storm(in_x: second_in_x, in_y: second_in_y, name: "Second", ended_at: at("07:00"))
+  )
   (first, second)
 }
 
@@ -71,7 +74,7 @@ test "nor does one that's reopened or entered later" {
     expect answer_at(first, "Up") == :silent
     first.eve.send(Server.closing.reopen(first.storm_id))
     expect answer_at(first, "Up") == :silent and reports_at(first, "Up").is_empty()
-    third = first.after_rain(3, ended_at: at("08:00"), name: "Third")
+    third = first.after(small_valley.storm(name: "Third", ended_at: at("08:00")))
     expect call_list(open_board(third)) == "Up, Low, Pond"
   })
 }
@@ -210,7 +213,7 @@ test "a roll call asks a dam that had a concern there, but not one that's flagge
 test "an all clear spreads from a roll call that only warned its owner, to each that asks" {
   play(() => {
     (first, second) = first_and_second(second_in_y: 1)
-    third = first.after_rain(2, ended_at: at("08:00"), name: "Third")
+    third = first.after(small_valley.storm(in_y: 2, name: "Third", ended_at: at("08:00")))
     _ = second.ann.send(second.report("Up", :concern))
     told = second.bo.send(second.report("Low", :all_clear, time: "09:00"))
     expect told.storm_names == ["Second", "Third", "First"]

@@ -1,13 +1,14 @@
 import test_tabs { css }
 import server/scenarios
 import ./main { play }
-import ./valley { Valley, at, march_storm }
+import ./testing/large_valley
+import ./testing/valley { Valley, at }
 
 with scenarios
 
 test "an engineer enters a storm, and later adds a reading" with test_tabs {
   play(() => {
-    eve = Valley().eve
+    eve = large_valley.before_storm().eve
     tab = eve.open_tab("/storms/new")
     tab.type("Name", "Thaw")
     tab.type("When it ended", "2027-03-01T06:00")
@@ -37,9 +38,9 @@ test "an engineer enters a storm, and later adds a reading" with test_tabs {
 
 test "a county can't have two readings" {
   play(() => {
-    var storm = march_storm()
+    var storm = large_valley.storm()
     storm.rainfall.push(CountyRain { county: "ALDER", inches: 9 })
-    expect Valley().eve.send(Server.storms.add(storm)) fails e
+    expect large_valley.before_storm().eve.send(Server.storms.add(storm)) fails e
       and e.message == "A county can only have one reading."
   })
 }

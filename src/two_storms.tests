@@ -6,7 +6,8 @@ import ./concerns { open_ids }
 import ./follow_up
 import ./main { play }
 import ./model/report { Answer }
-import ./valley { Valley }
+import ./testing/large_valley
+import ./testing/valley { Valley }
 
 with scenarios
 
@@ -21,8 +22,8 @@ fn resolve_concern(valley: Valley) {
 
 test "once a concern is resolved, its dam is unanswered in both roll calls" {
   play(() => {
-    first = Valley.after_storm()
-    second = first.after_another_storm()
+    first = large_valley.after_storm()
+    second = first.after(large_valley.second_storm())
     _ = second.bo.send(second.report("Summit", each(:all_clear, :unreachable), time: "07:00"))
     _ = first.bo.send(first.report("Summit", :concern))
     resolve_concern(first)
@@ -35,8 +36,8 @@ test "once a concern is resolved, its dam is unanswered in both roll calls" {
 
 test "an all clear from before a concern was seen is refused in the other roll call too" {
   play(() => {
-    first = Valley.after_storm()
-    second = first.after_another_storm()
+    first = large_valley.after_storm()
+    second = first.after(large_valley.second_storm())
     _ = first.bo.send(first.report("Summit", :concern))
     stale = second.report("Summit", :all_clear, time: "07:59")
     expect second.bo.send(stale) fails e and e.message.starts_with("That's before the concern")
@@ -48,8 +49,8 @@ test "an all clear from before a concern was seen is refused in the other roll c
 
 test "an all clear is marked as not counting when the other roll call has a later concern" {
   play(() => {
-    first = Valley.after_storm()
-    second = first.after_another_storm()
+    first = large_valley.after_storm()
+    second = first.after(large_valley.second_storm())
     _ = second.bo.send(second.report("Summit", :all_clear, time: "07:00"))
     _ = first.bo.send(first.report("Summit", :concern))
     expect answer_at(second, "Summit") == :concern

@@ -9,9 +9,10 @@ import ./checks { check_at }
 import ./closing { close_now, closing_as_seen, resolve_all }
 import ./main { play }
 import ./notices { mail_to, once_mail_has_gone }
-import ./recording { concerns_above, noon_after_rain, reports_at }
+import ./recording { concerns_above, reports_at }
 import ./two_storms { answer_at }
-import ./valley { Valley, at }
+import ./testing/small_valley
+import ./testing/valley { Valley, at }
 
 with scenarios, test_tabs
 
@@ -21,7 +22,7 @@ fn withdraw_newest(valley: Valley, name: Str) -> ExportCall<()> {
 
 test "a dam stands as its other reports leave it, and its owner is asked again if there are none" {
   play(() => {
-    valley = noon_after_rain()
+    valley = small_valley.after_storm()
     _ = valley.ann.send(valley.report("Up", :unreachable, time: "07:00"))
     for name in ["Up", "Low"] { valley.eve.send(valley.record(name, :all_clear, "09:00")) }
     since = once_mail_has_gone()
@@ -44,7 +45,7 @@ test "a dam stands as its other reports leave it, and its owner is asked again i
 
 test "only an engineer withdraws, once, and never an owner's report, a concern or a closed answer" {
   play(() => {
-    valley = noon_after_rain()
+    valley = small_valley.after_storm()
     valley.eve.send(valley.record("Up", :all_clear, "09:00"))
     _ = valley.bo.send(valley.report("Low", :all_clear))
     valley.eve.send(valley.record("Pond", :unreachable, "09:00"))
@@ -84,7 +85,7 @@ test "only an engineer withdraws, once, and never an owner's report, a concern o
 
 test "a withdrawal doesn't bring back a report that a resolved concern set aside" {
   play(() => {
-    valley = noon_after_rain()
+    valley = small_valley.after_storm()
     _ = valley.ann.send(valley.report("Up", :unreachable, time: "11:00"))
     valley.eve.send(valley.record("Up", :concern, "08:00", source: :state_inspection))
     expect valley.eve.send(valley.record("Up", :all_clear, "07:30")) fails e
@@ -100,7 +101,7 @@ test "a withdrawal doesn't bring back a report that a resolved concern set aside
 
 test "a dam that wasn't asked leaves the roll again, but its withdrawn answer stays in sight" {
   play(() => {
-    valley = Valley.with_pond().after_rain(3, in_x: 1)
+    valley = small_valley.after_storm(in_x: 1)
     valley.eve.send(valley.record("Up", :all_clear, "09:00"))
     expect counts(open_board(valley)) == "1 0 0 1 0"
     since = once_mail_has_gone()
@@ -113,7 +114,7 @@ test "a dam that wasn't asked leaves the roll again, but its withdrawn answer st
 
 test "an all clear can be withdrawn after a correction has left it before the storm's end" {
   play(() => {
-    valley = noon_after_rain()
+    valley = small_valley.after_storm()
     valley.eve.send(valley.record("Up", :all_clear, "06:30"))
     valley.correct_storm(storm => { storm.ended_at = at("07:00") })
     valley.eve.send(withdraw_newest(valley, "Up"))
@@ -124,7 +125,7 @@ test "an all clear can be withdrawn after a correction has left it before the st
 
 test "of two withdrawals and a closing at the same time, just one goes through" {
   play(() => {
-    (valley, admin) = (noon_after_rain(), signed_in("admin"))
+    (valley, admin) = (small_valley.after_storm(), signed_in("admin"))
     valley.eve.send(valley.record("Up", :all_clear, "09:00"))
     sending = [
       (copy valley.eve, withdraw_newest(valley, "Up")),
