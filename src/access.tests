@@ -72,10 +72,10 @@ test "no other owner can tell what a note or a reason says, even once it's their
 }
 
 fn write_notes(valley: Valley, note: Str) -> Reply {
-  _ = valley.ann.send(valley.report("Beaver", :concern))
+  valley.report("Beaver", :concern)
   valley.eve.send(Server.concerns.resolve(open_ids(valley)[0], note))
-  _ = valley.ann.send(valley.report("High Lake", :concern, note: note))
-  valley.ann.post_call(valley.report("Beaver", :concern, note: note))
+  valley.report("High Lake", :concern, note: note)
+  valley.ann.post_call(valley.report_call("Beaver", :concern, note: note))
 }
 
 test "no owner can tell a recorded answer's note or reason, or who someone else was"
@@ -101,10 +101,10 @@ test "no owner can tell a recorded answer's note or reason, or who someone else 
 }
 
 fn record_secret(valley: Valley, secret: Str) -> Reply {
-  concern = valley.record("Up", :concern, "08:00", source: :someone_else(secret), note: secret)
+  concern = valley.record_call("Up", :concern, "08:00", source: :someone_else(secret), note: secret)
   valley.eve.send(concern)
   valley.eve.send(Server.concerns.resolve(open_ids(valley)[0], secret))
-  valley.eve.send(valley.record("Low", :all_clear, "08:00", note: secret))
+  valley.record("Low", :all_clear, "08:00", note: secret)
   valley.eve.send(Server.recording.withdraw(reports_at(valley, "Low")[0].id, secret))
   valley.eve.post_call(concern)
 }

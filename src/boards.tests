@@ -34,7 +34,7 @@ test "a concern moves the silent dams below it to the top, while the engineer wa
   play(() => {
     valley = large_valley.after_storm()
     tab = open_board(valley)
-    _ = valley.bo.send(valley.report("Summit", :concern))
+    valley.report("Summit", :concern)
     expect becomes_true(15s, () => call_list(tab) == "Orchard, High Lake, Beaver, Mill, Lone Pond")
     expect tab.texts(css(".ranked .flag")) == ["Below the concern at Summit"]
     expect counts(tab) == "5 1 0 0 1"
@@ -45,10 +45,10 @@ test "reports that come in at once are all counted, and unreachable dams are lis
   play(() => {
     valley = large_valley.after_storm()
     sending = [
-      (copy valley.ann, valley.report("High Lake", :concern)),
-      (copy valley.ann, valley.report("Beaver", :unreachable)),
-      (copy valley.cy, valley.report("Mill", :unreachable)),
-      (copy valley.bo, valley.report("Summit", :all_clear)),
+      (copy valley.ann, valley.report_call("High Lake", :concern)),
+      (copy valley.ann, valley.report_call("Beaver", :unreachable)),
+      (copy valley.cy, valley.report_call("Mill", :unreachable)),
+      (copy valley.bo, valley.report_call("Summit", :all_clear)),
     ]
 
     _ = tasks.map_index(sending.size, i => sending[i].0.post_call(sending[i].1))
@@ -63,8 +63,8 @@ test "reports that come in at once are all counted, and unreachable dams are lis
 test "a dam is back on the call list if its all clear turns out to be from during the storm" {
   play(() => {
     valley = large_valley.after_storm()
-    _ = valley.ann.send(valley.report("High Lake", :all_clear, time: "07:00"))
-    _ = valley.ann.send(valley.report("Beaver", :all_clear, time: "08:00"))
+    valley.report("High Lake", :all_clear, time: "07:00")
+    valley.report("Beaver", :all_clear, time: "08:00")
     valley.correct_storm(storm => { storm.ended_at = at("07:30") })
     expect call_list(open_board(valley)) == "High Lake, Summit, Mill, Orchard, Lone Pond"
   })
@@ -86,8 +86,8 @@ test "a storm that affects no dam says so" {
 test "the rivers are drawn from top to bottom, and are red just below a concern" {
   play(() => {
     valley = large_valley.after_storm()
-    _ = valley.ann.send(valley.report("Beaver", :concern))
-    _ = valley.cy.send(valley.report("Mill", :all_clear))
+    valley.report("Beaver", :concern)
+    valley.report("Mill", :all_clear)
     tab = open_board(valley)
     expect tab.texts(css(".river button")).join(", ")
       == "High Lake, Quarry, Beaver, Mill, Town, Summit, Orchard"
@@ -109,8 +109,8 @@ test "the rivers are drawn from top to bottom, and are red just below a concern"
 test "a table has every answer, and shows the flag on a dam that's cleared" {
   play(() => {
     valley = large_valley.after_storm()
-    _ = valley.ann.send(valley.report("Orchard", :all_clear))
-    _ = valley.bo.send(valley.report("Summit", :concern))
+    valley.report("Orchard", :all_clear)
+    valley.report("Summit", :concern)
     tab = open_board(valley)
     tab.click("Every answer")
     expect tab.texts(css("tbody button")).join(",")

@@ -25,7 +25,7 @@ test "only the owners that a storm affected are asked, and only about those dams
     expect names_for(valley.ann) == ["High Lake", "Beaver", "Orchard"]
     expect names_for(valley.bo) == ["Summit"] and names_for(valley.cy) == ["Mill"]
     expect joined("mal").send(Server.checks.mine()) == OwnDams { storms: [], dams: [] }
-    expect valley.bo.send(valley.report("Quarry", :all_clear)) fails e
+    expect valley.report("Quarry", :all_clear) fails e
       and e.message.starts_with("This storm doesn't call for a check at that dam.")
 
     valley.correct_storm(storm => { storm.rainfall[0].inches = 4 })
@@ -38,12 +38,12 @@ test "nobody but its owner can report for a dam, not even an engineer" {
     valley = large_valley.after_storm()
     for other in [copy valley.bo, copy valley.eve, joined("mal")] {
       for name in ["High Lake", "Lone Pond"] {
-        expect other.send(valley.report(name, :all_clear)) fails e
+        expect other.send(valley.report_call(name, :all_clear)) fails e
           and e.message == "That isn't one of your dams."
       }
     }
 
-    expect anonymous().send(valley.report("High Lake", :all_clear)) fails e
+    expect anonymous().send(valley.report_call("High Lake", :all_clear)) fails e
       and e.kind is :signed_out
     expect check_at(valley.ann, "High Lake").reports.is_empty()
   })
@@ -52,11 +52,11 @@ test "nobody but its owner can report for a dam, not even an engineer" {
 test "an all clear has to be from between the storm's end and now" {
   play(() => {
     valley = large_valley.after_storm()
-    expect valley.ann.send(valley.report("Beaver", :all_clear, time: "05:59")) fails e
+    expect valley.report("Beaver", :all_clear, time: "05:59") fails e
       and e.message.starts_with("That's before the storm ended")
-    expect valley.ann.send(valley.report("Beaver", :all_clear, time: "10:00")) fails e
+    expect valley.report("Beaver", :all_clear, time: "10:00") fails e
       and e.message.starts_with("That's in the future")
-    _ = valley.ann.send(valley.report("Beaver", :all_clear, time: "06:00"))
+    valley.report("Beaver", :all_clear, time: "06:00")
     expect check_at(valley.ann, "Beaver").answer == :all_clear
   })
 }
@@ -64,7 +64,7 @@ test "an all clear has to be from between the storm's end and now" {
 test "an all clear stops counting if the storm turns out to have ended after it" {
   play(() => {
     valley = large_valley.after_storm()
-    _ = valley.ann.send(valley.report("Beaver", :all_clear, time: "07:00"))
+    valley.report("Beaver", :all_clear, time: "07:00")
     valley.correct_storm(storm => { storm.ended_at = at("07:30") })
     beaver = check_at(valley.ann, "Beaver")
     expect beaver.answer == :silent and beaver.reports[0].too_early == :before_storm_ended
@@ -74,8 +74,8 @@ test "an all clear stops counting if the storm turns out to have ended after it"
 test "a concern warns the owners below it, who may then report, and outlasts a lower reading" {
   play(() => {
     valley = large_valley.after_storm()
-    _ = valley.cy.send(valley.report("Mill", :all_clear))
-    _ = valley.ann.send(valley.report("High Lake", :concern, time: "03:00"))
+    valley.report("Mill", :all_clear)
+    valley.report("High Lake", :concern, time: "03:00")
     valley.correct_storm(storm => { storm.rainfall[0].inches = 0 })
     expect check_at(valley.ann, "High Lake").answer == :concern
     for name in ["Mill", "Town"] {
@@ -83,14 +83,14 @@ test "a concern warns the owners below it, who may then report, and outlasts a l
     }
 
     expect check_at(valley.ann, "Beaver").concerns_above.is_empty()
-    _ = valley.bo.send(valley.report("Quarry", :all_clear))
+    valley.report("Quarry", :all_clear)
   })
 }
 
 test "an open concern doesn't bring anyone into a later storm that missed them" {
   play(() => {
     valley = large_valley.after_storm()
-    _ = valley.ann.send(valley.report("High Lake", :concern))
+    valley.report("High Lake", :concern)
     shower = storms.Details {
       ..large_valley.storm(),
       rainfall: [CountyRain { county: "Birch", inches: 0.5 }],
@@ -105,14 +105,15 @@ test "an open concern doesn't bring anyone into a later storm that missed them" 
 test "a dam's new owner takes over its check, but can't read the last owner's note" {
   play(() => {
     valley = large_valley.after_storm()
-    _ = valley.ann.send(valley.report("Beaver", :unreachable, note: "The gate's code is 1234."))
+    valley.report("Beaver", :unreachable, note: "The gate's code is 1234.")
     expect check_at(valley.ann, "Beaver").reports[0].note?.text == "The gate's code is 1234."
     bo_id = people.id_of(valley.eve, "bo")
     valley.change_dam("Beaver", dam => { dam.owner_id = bo_id })
 
     expect check_at(valley.bo, "Beaver").reports[0].note is none
     expect not names_for(valley.ann).has("Beaver")
-    expect valley.ann.send(valley.report("Beaver", :all_clear)) fails e and e.kind is :not_found
+    expect valley.ann.send(valley.report_call("Beaver", :all_clear)) fails e
+      and e.kind is :not_found
   })
 }
 
@@ -120,7 +121,7 @@ test "a report is saved once, even if the server crashes or its disk fails" {
   play(() => {
     valley = large_valley.after_storm()
     (same_call, report) =
-      (valley.ann.with_header("idempotency-key", "k1"), valley.report("Beaver", :concern))
+      (valley.ann.with_header("idempotency-key", "k1"), valley.report_call("Beaver", :concern))
     _ = simulate(() => same_call.post_call(report))
     _ = same_call.send(report)
     kill()

@@ -26,8 +26,8 @@ pub fn close_now(valley: Valley) { valley.eve.send(closing_as_seen(valley)) }
 test "a closed roll call stays as it stood, until it's reopened" {
   play(() => {
     valley = large_valley.after_storm()
-    _ = valley.ann.send(valley.report("Beaver", :all_clear))
-    _ = valley.ann.send(valley.report("Orchard", :unreachable))
+    valley.report("Beaver", :all_clear)
+    valley.report("Orchard", :unreachable)
     tab = open_board(valley)
     tab.click("Close roll call")
     expect tab.has_text(css("dialog"), "Nobody has seen 5 dams since the storm.")
@@ -48,7 +48,7 @@ test "a closed roll call asks nobody, and takes no reports or corrections" {
     valley = large_valley.after_storm()
     close_now(valley)
     expect valley.ann.send(Server.checks.mine()).storms.is_empty()
-    expect valley.ann.send(valley.report("Beaver", :concern)) fails e
+    expect valley.report("Beaver", :concern) fails e
       and e.message == "This roll call has been closed. If you're worried, phone the engineer."
     expect valley.correct_storm(storm => { storm.name = "Other" }) fails e
       and e.message == "This roll call has been closed."
@@ -60,9 +60,9 @@ test "a roll call isn't closed over an answer that the engineer hasn't seen, or 
   play(() => {
     valley = large_valley.after_storm()
     stale = closing_as_seen(valley)
-    _ = valley.ann.send(valley.report("Beaver", :unreachable))
+    valley.report("Beaver", :unreachable)
     expect valley.eve.send(stale) fails e and e.code == "changed_elsewhere"
-    _ = valley.ann.send(valley.report("Beaver", :concern))
+    valley.report("Beaver", :concern)
     expect not open_board(valley).is_visible("Close roll call")
     expect close_now(valley) fails e and e.message.starts_with("Resolve this storm's concerns")
   })
@@ -70,14 +70,14 @@ test "a roll call isn't closed over an answer that the engineer hasn't seen, or 
 
 fn one_clear_and_one_unreachable() -> Valley {
   valley = small_valley.without_pond().after(small_valley.storm())
-  _ = valley.ann.send(valley.report("Up", :all_clear))
-  _ = valley.bo.send(valley.report("Low", :unreachable))
+  valley.report("Up", :all_clear)
+  valley.report("Low", :unreachable)
   valley
 }
 
 fn swap_answers(valley: Valley) {
-  _ = valley.ann.send(valley.report("Up", :unreachable))
-  _ = valley.bo.send(valley.report("Low", :all_clear))
+  valley.report("Up", :unreachable)
+  valley.report("Low", :all_clear)
 }
 
 test "two answers that cancel out stop a closing, but a repeated one or a call doesn't" {
@@ -88,7 +88,7 @@ test "two answers that cancel out stop a closing, but a repeated one or a call d
     expect valley.eve.send(stale) fails e and e.code == "changed_elsewhere"
 
     fresh = closing_as_seen(valley)
-    _ = valley.bo.send(valley.report("Low", :all_clear, time: "09:00"))
+    valley.report("Low", :all_clear, time: "09:00")
     valley.eve.send(Server.follow_up.log_call(valley.storm_id, valley.dam_id("Up"), :spoke))
     valley.eve.send(fresh)
     expect open_board(valley).is_visible("Reopen")
@@ -121,10 +121,10 @@ test "the page says that the answers changed while she was asked, and lets her t
 test "a later storm's concern doesn't discredit an all clear in a closed roll call" {
   play(() => {
     first = large_valley.after_storm()
-    _ = first.bo.send(first.report("Summit", :all_clear, time: "06:10"))
+    first.report("Summit", :all_clear, time: "06:10")
     close_now(first)
     second = first.after(large_valley.second_storm())
-    _ = second.bo.send(second.report("Summit", :concern))
+    second.report("Summit", :concern)
     record = first.eve.send(Server.follow_up.record(first.storm_id, first.dam_id("Summit")))
     expect record.reports.map(report => report.too_early) == [none]
   })
@@ -178,9 +178,9 @@ test "a roll call closes just when each dam's answer and flag are as she saw the
   play(() => {
     first = large_valley.after_storm()
     second = first.after(large_valley.second_storm())
-    _ = first.ann.send(first.report("High Lake", :all_clear))
-    _ = first.ann.send(first.report("Orchard", :unreachable))
-    _ = second.ann.send(second.report("Beaver", :concern))
+    first.report("High Lake", :all_clear)
+    first.report("Orchard", :unreachable)
+    second.report("Beaver", :concern)
 
     (seen, stale) = (answers_and_flags(first), closing_as_seen(first))
     one = each(0..Meanwhile.all.size)
@@ -205,15 +205,15 @@ fn answers_and_flags(valley: Valley) -> List<(Text, Answer?, List<Text>)> {
 
 fn let_happen(first: Valley, second: Valley, change: Meanwhile) {
   match change {
-    :clear_to_unreachable => _ = first.ann.send(first.report("High Lake", :unreachable))
-    :unreachable_to_clear => _ = first.ann.send(first.report("Orchard", :all_clear))
+    :clear_to_unreachable => first.report("High Lake", :unreachable)
+    :unreachable_to_clear => first.report("Orchard", :all_clear)
     :dam_joins => first.change_dam("Quarry", dam => { dam.trigger = 3 })
     :dam_leaves => first.change_dam("Lone Pond", dam => { dam.trigger = 9 })
     :flags_move => {
       summit_id = first.dam_id("Summit")
       first.change_dam("Beaver", dam => { dam.next_id = summit_id })
     }
-    :second_concern_above => _ = second.cy.send(second.report("Mill", :concern))
+    :second_concern_above => second.report("Mill", :concern)
     :call_logged =>
       first.eve.send(Server.follow_up.log_call(first.storm_id, first.dam_id("Mill"), :spoke))
     :dry_dam_rerouted => {
@@ -247,10 +247,10 @@ test "nothing that happens later changes what a closed roll call shows" (changes
     first = large_valley.after_storm()
     di_id = invite_di(first)
     first.change_dam("Town", dam => { dam.county = "Dale" })
-    _ = first.bo.send(first.report("Summit", :all_clear, time: "06:10"))
-    _ = first.ann.send(first.report("Beaver", :concern, time: "06:10"))
+    first.report("Summit", :all_clear, time: "06:10")
+    first.report("Beaver", :concern, time: "06:10")
     resolve_all(first)
-    _ = first.ann.send(first.report("Beaver", :all_clear, time: "06:20"))
+    first.report("Beaver", :all_clear, time: "06:20")
     close_now(first)
 
     (as_closed, second) = (all_shown(first), first.after(large_valley.second_storm()))
@@ -281,7 +281,7 @@ fn make_change(valley: Valley, di_id: Str, change: Change) {
   match change {
     :report(site, finding) => {
       owner = if site == :summit { valley.bo } else { valley.ann }
-      _ = owner.send(valley.report(site.dam, finding))
+      _ = owner.send(valley.report_call(site.dam, finding))
     }
     :resolve_concerns => resolve_all(valley)
     :rewrite(site) => valley.change_dam(site.dam, dam => {

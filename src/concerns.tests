@@ -18,8 +18,8 @@ pub fn open_ids(valley: Valley) -> List<Text> {
 test "a concern flags every dam downstream, even one that's cleared, until it's resolved" {
   play(() => {
     valley = large_valley.after_storm()
-    _ = valley.cy.send(valley.report("Mill", :all_clear))
-    _ = valley.ann.send(valley.report("High Lake", :concern, note: "Muddy seepage."))
+    valley.report("Mill", :all_clear)
+    valley.report("High Lake", :concern, note: "Muddy seepage.")
     tab = open_board(valley)
     expect tab.is_visible("Concern at High Lake") and tab.is_visible("Muddy seepage.")
     expect tab.texts(css(".chain button")) == ["Quarry", "Mill", "Town"]
@@ -31,9 +31,9 @@ test "a concern flags every dam downstream, even one that's cleared, until it's 
     tab.click("Resolve it")
     expect counts(tab) == "5 0 0 1 0" and call_list(tab).starts_with("High Lake")
     expect valley.ann.open_tab("/").is_visible("It's a spring.")
-    expect valley.ann.send(valley.report("High Lake", :all_clear, time: "07:00")) fails e
+    expect valley.report("High Lake", :all_clear, time: "07:00") fails e
       and e.message.starts_with("That's before the concern was seen")
-    _ = valley.ann.send(valley.report("High Lake", :all_clear, time: "08:30"))
+    valley.report("High Lake", :all_clear, time: "08:30")
     expect check_at(valley.ann, "High Lake").answer == :all_clear
   })
 }
@@ -41,8 +41,8 @@ test "a concern flags every dam downstream, even one that's cleared, until it's 
 test "an owner can't end their own concern, and its dam can't be removed" {
   play(() => {
     valley = large_valley.after_storm()
-    _ = valley.bo.send(valley.report("Summit", :concern))
-    _ = valley.bo.send(valley.report("Summit", :all_clear, time: "08:30"))
+    valley.report("Summit", :concern)
+    valley.report("Summit", :all_clear, time: "08:30")
     expect valley.bo.send(Server.concerns.resolve(open_ids(valley)[0], "Fine.")) fails e
       and e.kind is :forbidden
     removing = Server.dams.remove(valley.dam_id("Summit"), Seen.of(valley.details("Summit")))
@@ -55,9 +55,9 @@ test "an owner can't end their own concern, and its dam can't be removed" {
 test "a concern is resolved once, and a second at the same dam stays open" {
   play(() => {
     valley = large_valley.after_storm()
-    _ = valley.bo.send(valley.report("Summit", :concern))
+    valley.report("Summit", :concern)
     resolving = Server.concerns.resolve(open_ids(valley)[0], "Debris cleared.")
-    _ = valley.bo.send(valley.report("Summit", :concern, time: "08:30"))
+    valley.report("Summit", :concern, time: "08:30")
     valley.eve.send(resolving)
     expect valley.eve.send(resolving) fails e
       and e.message == "That concern has already been resolved."
@@ -68,8 +68,8 @@ test "a concern is resolved once, and a second at the same dam stays open" {
 test "a concern that's still open ranks the next storm's dams too" {
   play(() => {
     var valley = large_valley.after_storm()
-    _ = valley.bo.send(valley.report("Summit", :concern))
-    _ = valley.ann.send(valley.report("High Lake", :all_clear))
+    valley.report("Summit", :concern)
+    valley.report("High Lake", :all_clear)
     valley = valley.after(large_valley.storm(name: "Second storm", ended_at: at("08:30")))
     tab = open_board(valley)
     expect call_list(tab) == "Orchard, High Lake, Beaver, Summit, Mill, Lone Pond"
@@ -81,7 +81,7 @@ test "a concern that's still open ranks the next storm's dams too" {
 test "the flags follow a correction to the river" {
   play(() => {
     valley = large_valley.after_storm()
-    _ = valley.bo.send(valley.report("Summit", :concern))
+    valley.report("Summit", :concern)
     beaver = valley.dam_id("Beaver")
     valley.change_dam("Summit", dam => { dam.next_id = beaver })
     expect call_list(open_board(valley)) == "Beaver, Mill, High Lake, Orchard, Lone Pond"
@@ -91,7 +91,7 @@ test "the flags follow a correction to the river" {
 test "a dam's next owner can't read why a concern was resolved" {
   play(() => {
     valley = large_valley.after_storm()
-    _ = valley.bo.send(valley.report("Summit", :concern))
+    valley.report("Summit", :concern)
     valley.eve.send(Server.concerns.resolve(open_ids(valley)[0], "Bo's crack is harmless."))
     cy_id = people.id_of(valley.eve, "cy")
     valley.change_dam("Summit", dam => { dam.owner_id = cy_id })
@@ -103,9 +103,9 @@ test "a dam's next owner can't read why a concern was resolved" {
 test "a river with a concern is drawn first, and the concern that flags the most is listed first" {
   play(() => {
     valley = large_valley.after_storm()
-    _ = valley.ann.send(valley.report("Orchard", :concern))
+    valley.report("Orchard", :concern)
     expect open_board(valley).texts(css(".river button"))[0] == "Summit"
-    _ = valley.ann.send(valley.report("Beaver", :concern))
+    valley.report("Beaver", :concern)
     expect open_board(valley).texts(css(".concern-card h2"))
       == ["Concern at Beaver", "Concern at Orchard"]
   })
@@ -114,7 +114,7 @@ test "a river with a concern is drawn first, and the concern that flags the most
 test "a dam that had too little rain stays in sight once its concern is resolved" {
   play(() => {
     valley = large_valley.after_storm()
-    _ = valley.bo.send(valley.report("Summit", :concern, note: "A crack."))
+    valley.report("Summit", :concern, note: "A crack.")
     valley.correct_storm(storm => { storm.rainfall[0].inches = 1 })
     valley.eve.send(Server.concerns.resolve(open_ids(valley)[0], "Patched. Keep an eye on it."))
 
@@ -126,7 +126,7 @@ test "a dam that had too little rain stays in sight once its concern is resolved
     expect tab.texts(css("dialog .note")) == ["A crack.", "Patched. Keep an eye on it."]
 
     expect valley.bo.open_tab("/").is_visible("Patched. Keep an eye on it.")
-    _ = valley.bo.send(valley.report("Summit", :concern, time: "08:30", note: "It's opened again."))
+    valley.report("Summit", :concern, time: "08:30", note: "It's opened again.")
     expect check_at(valley.ann, "Orchard").concerns_above == ["Summit"]
   })
 }

@@ -47,8 +47,8 @@ fn mentions(tab: BrowserTab) -> (Int, Int, Int) {
 test "the words are beside each mention of a disabled owner, but only in an open roll call" {
   play(() => {
     valley = large_valley.after_storm()
-    _ = valley.ann.send(valley.report("High Lake", :concern))
-    _ = valley.ann.send(valley.report("Beaver", :unreachable))
+    valley.report("High Lake", :concern)
+    valley.report("Beaver", :unreachable)
     (is_disabled, is_closed) = (each(true, false), each(false, true))
     set_ann_disabled(valley, is_disabled)
     if is_closed {

@@ -15,7 +15,7 @@ with scenarios, test_tabs
 test "it's refused, whether it's sent or recorded, but a concern counts from any time" {
   play(() => {
     valley = small_valley.after_storm()
-    expect valley.bo.send(valley.report("Low", :unreachable, time: "05:59")) fails e
+    expect valley.report("Low", :unreachable, time: "05:59") fails e
       and e.message
         == "That's before the storm ended, so it can't count as unable to reach. Please try again once it's safe."
     long_ago = time.parse("1990-01-01T00:00:00Z") else panic("that's a time")
@@ -31,7 +31,7 @@ test "it's refused, whether it's sent or recorded, but a concern counts from any
     expect call_list(open_board(valley)) == "Up, Low, Pond"
     expect reports_at(valley, "Low").is_empty() and reports_at(valley, "Pond").is_empty()
 
-    _ = valley.ann.send(valley.report("Up", :concern, time: "01:00"))
+    valley.report("Up", :concern, time: "01:00")
     expect concerns_above(valley, "Low") == ["Up"]
   })
 }
@@ -39,7 +39,7 @@ test "it's refused, whether it's sent or recorded, but a concern counts from any
 test "it counts from the very end, and not while a corrected end leaves it too early" {
   play(() => {
     valley = small_valley.after_storm()
-    _ = valley.bo.send(valley.report("Low", :unreachable, time: "06:00"))
+    valley.report("Low", :unreachable, time: "06:00")
     expect answer_at(valley, "Low") == :unreachable
 
     since = once_mail_has_gone()

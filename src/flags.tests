@@ -13,8 +13,8 @@ with scenarios, test_tabs
 test "a cleared dam below a concern is marked, and isn't green until that's resolved" {
   play(() => {
     valley = small_valley.without_pond().after(small_valley.storm())
-    _ = valley.bo.send(valley.report("Low", :all_clear))
-    _ = valley.ann.send(valley.report("Up", :concern))
+    valley.report("Low", :all_clear)
+    valley.report("Up", :concern)
     tab = open_board(valley)
     for low in [css(".chain li"), css(".river li:last-child")] {
       for words in ["Low", "All clear", "Below a concern"] { expect tab.has_text(low, words) }
@@ -48,8 +48,8 @@ test "whatever a dam has said, it's marked just while it's flagged, and is then 
   play(() => {
     (said, is_flagged) = (Said.all[each(0..Said.all.size)], each(true, false))
     valley = small_valley.without_pond().after(small_valley.storm(in_y: said.inches))
-    if said.finding is some(finding) { _ = valley.bo.send(valley.report("Low", finding)) }
-    if is_flagged { _ = valley.ann.send(valley.report("Up", :concern)) }
+    if said.finding is some(finding) { valley.report("Low", finding) }
+    if is_flagged { valley.report("Up", :concern) }
 
     (tab, may_be_green) = (open_board(valley), said == :all_clear and not is_flagged)
     expect has_green(tab) == may_be_green

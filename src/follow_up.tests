@@ -28,9 +28,9 @@ test "another engineer sees the last call to a dam, which stays unanswered" {
 test "an engineer reads all of a dam's reports, newest first" {
   play(() => {
     valley = large_valley.after_storm()
-    _ = valley.ann.send(valley.report("Beaver", :all_clear, time: "07:00", note: "Dry."))
-    _ = valley.ann.send(valley.report("Beaver", :unreachable, note: "The bridge is out."))
-    _ = valley.ann.send(valley.report("Orchard", :all_clear))
+    valley.report("Beaver", :all_clear, time: "07:00", note: "Dry.")
+    valley.report("Beaver", :unreachable, note: "The bridge is out.")
+    valley.report("Orchard", :all_clear)
     tab = open_board(valley)
     tab.click(css(".ranked button", text: "Beaver"))
     expect tab.texts(css("dialog .note")) == ["The bridge is out.", "Dry."]

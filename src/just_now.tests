@@ -78,7 +78,7 @@ test "it's weighed against what was seen since it was chosen" {
     for label in ["Report on Up", "All clear", "Just now"] { tab.click(label) }
     wait(4m)
     finding: Finding = each(:concern, :unreachable)
-    valley.eve.send(valley.record("Up", finding, "12:02"))
+    valley.record("Up", finding, "12:02")
     tab.click("Send report")
     expect check_at(valley.ann, "Up").answer.name == finding.name
     expect tab.is_visible("That's before the concern was seen, so it can't count as all clear.")

@@ -50,7 +50,7 @@ test "a storm mails just the owners that it affected, once each" {
 test "a correction mails only those whom it asks for something new" {
   play(() => {
     valley = large_valley.after_storm()
-    _ = valley.ann.send(valley.report("Beaver", :all_clear, time: "07:00"))
+    valley.report("Beaver", :all_clear, time: "07:00")
     since = once_mail_has_gone()
     valley.correct_storm(storm => {
       storm.rainfall[0].inches = 4
@@ -72,7 +72,7 @@ test "a concern mails the engineers and the owners below it, even if the server 
 
     // The mail is all still waiting at the kill. One that the relay had just taken would go twice.
     set_peer("smtp", :down, optional: true)
-    _ = valley.bo.send(valley.report("Summit", :concern))
+    valley.report("Summit", :concern)
     kill()
     set_peer("smtp", :ok)
     start([])
@@ -97,11 +97,11 @@ test "someone whose account is disabled gets no mail" {
 test "an owner gets one mail for each recorded answer, and the dam's next owner gets none" {
   play(() => {
     (valley, since) = (small_valley.after_storm(), once_mail_has_gone())
-    valley.eve.send(valley.record("Pond", :all_clear, "09:00", source: :state_inspection))
-    valley.eve.send(valley.record("Up", :all_clear, "06:00"))
-    valley.eve.send(valley.record("Up", :all_clear, "08:00"))
-    valley.eve.send(valley.record("Up", :unreachable, "07:00"))
-    _ = valley.ann.send(valley.report("Up", :all_clear))
+    valley.record("Pond", :all_clear, "09:00", source: :state_inspection)
+    valley.record("Up", :all_clear, "06:00")
+    valley.record("Up", :all_clear, "08:00")
+    valley.record("Up", :unreachable, "07:00")
+    valley.report("Up", :all_clear)
     cy_id = people.id_of(valley.eve, "cy")
     valley.change_dam("Up", dam => { dam.owner_id = cy_id })
     expect mail_to("ann", since) == [
@@ -118,11 +118,7 @@ test "the engineers are told that an owner reported a concern only if one did" {
     (valley, since) =
       (small_valley.without_pond().after(small_valley.storm()), once_mail_has_gone())
     is_recorded = each(false, true)
-    if is_recorded {
-      valley.eve.send(valley.record("Up", :concern, "08:00"))
-    } else {
-      _ = valley.ann.send(valley.report("Up", :concern))
-    }
+    if is_recorded { valley.record("Up", :concern, "08:00") } else { valley.report("Up", :concern) }
 
     mail = whole_mail_to("admin", since)
     expect mail.contains("An engineer has recorded a concern") == is_recorded

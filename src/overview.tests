@@ -21,11 +21,11 @@ test "a new server tells the engineer where to begin" {
 test "the first screen sums up each open roll call, and lists the closed ones" {
   play(() => {
     var valley = large_valley.after_storm()
-    for name in ["Beaver", "Orchard"] { _ = valley.ann.send(valley.report(name, :all_clear)) }
-    _ = valley.cy.send(valley.report("Mill", :unreachable))
+    for name in ["Beaver", "Orchard"] { valley.report(name, :all_clear) }
+    valley.report("Mill", :unreachable)
     close_now(valley)
     valley = valley.after(large_valley.storm(name: "Second storm", ended_at: at("07:00")))
-    _ = valley.bo.send(valley.report("Summit", :concern))
+    valley.report("Summit", :concern)
 
     tab = valley.eve.open_tab("/")
     expect tab.texts(css(".open-storm h2")) == ["Second storm"] and counts(tab) == "5 1 0 0 1"

@@ -68,9 +68,9 @@ test "an owner's mistakes are explained, and times are in their own zone" {
 test "an owner who has reported all clear is warned of a concern above, but not sent its note" {
   play(() => {
     valley = large_valley.after_storm()
-    _ = valley.cy.send(valley.report("Mill", :all_clear))
+    valley.report("Mill", :all_clear)
     tab = valley.cy.open_tab("/")
-    _ = valley.ann.send(valley.report("High Lake", :concern, note: "Muddy seepage."))
+    valley.report("High Lake", :concern, note: "Muddy seepage.")
     expect becomes_true(15s, () => tab.texts(css(".check h3")) == ["Mill", "Town"])
     expect tab.count(css(".alert"), showing: "There's a concern upstream, at High Lake.") == 2
     expect tab.is_visible("The state isn't waiting for any report from you.")

@@ -21,7 +21,7 @@ test "an owner is told to phone whenever a dam has no form, even if it goes as t
     (ann_tab, bo_tab) = (valley.ann.open_tab("/"), valley.bo.open_tab("/"))
     expect says_to_phone(bo_tab) and not says_to_phone(ann_tab)
 
-    _ = valley.ann.send(valley.report("Up", :concern))
+    valley.report("Up", :concern)
     expect becomes_true(15s, () => bo_tab.is_visible("Report on Low"))
     expect not says_to_phone(bo_tab)
     for label in ["Report on Low", "Concern"] { bo_tab.click(label) }
@@ -63,7 +63,9 @@ test "the screen says to phone just when a concern at one of their dams would be
 
     // A concern opens the way for the dams below it, so those are tried first.
     expect is_told == owned.reversed().any(
-      name => rolls.all(roll => valley.cy.post_call(roll.report(name, :concern)).status() != 200)
+      name => rolls.all(
+        roll => valley.cy.post_call(roll.report_call(name, :concern)).status() != 200
+      )
     )
   })
 }
@@ -78,8 +80,8 @@ fn roll_call_after(valley: Valley, storm: DrawnStorm) -> Valley {
   match storm.then {
     :nothing_more => {}
     :closed => close_now(roll)
-    :concern_at_up | :resolved_at_up => roll.eve.send(roll.record("Up", :concern, "08:00"))
-    :recorded_at_low => roll.eve.send(roll.record("Low", :all_clear, "08:00"))
+    :concern_at_up | :resolved_at_up => roll.record("Up", :concern, "08:00")
+    :recorded_at_low => roll.record("Low", :all_clear, "08:00")
   }
 
   if storm.then == :resolved_at_up { resolve_all(roll) }

@@ -29,10 +29,10 @@ pub fn concerns_above(valley: Valley, name: Str) -> List<Text> {
 test "a recorded all clear counts from the storm's end, even at a dam with no owner" {
   play(() => {
     (valley, since) = (small_valley.after_storm(), once_mail_has_gone())
-    expect valley.eve.send(valley.record("Up", :all_clear, "05:59")) fails e
+    expect valley.record("Up", :all_clear, "05:59") fails e
       and e.message.starts_with("That's before the storm ended")
-    valley.eve.send(valley.record("Up", :all_clear, "06:00"))
-    valley.eve.send(valley.record("Pond", :all_clear, "09:00", source: :state_inspection))
+    valley.record("Up", :all_clear, "06:00")
+    valley.record("Pond", :all_clear, "09:00", source: :state_inspection)
     tab = open_board(valley)
     expect call_list(tab) == "Low" and counts(tab) == "1 0 0 2 0"
     expect mail_to("ann", since)
@@ -51,11 +51,9 @@ test "a recorded all clear counts from the storm's end, even at a dam with no ow
 test "someone else's concern at a dam that wasn't asked warns everyone, and keeps its secrets" {
   play(() => {
     valley = small_valley.after_storm(in_x: 1)
-    _ = valley.bo.send(valley.report("Low", :all_clear))
+    valley.report("Low", :all_clear)
     (since, sheriff) = (once_mail_has_gone(), NamedSource.someone_else("County sheriff"))
-    valley.eve.send(
-      valley.record("Up", :concern, "08:00", source: sheriff, note: "Water over the crest")
-    )
+    valley.record("Up", :concern, "08:00", source: sheriff, note: "Water over the crest")
     expect concerns_above(valley, "Low") == ["Up"]
     expect mail_to("bo", since) == ["- Low is below the concern at Up."]
     expect mail_to("ann", since) == ["- An engineer recorded a concern for Up, after March storm."]
@@ -85,11 +83,14 @@ test "an answer that breaks a rule is refused, saves nothing and mails nobody" {
     (valley, since) = (small_valley.after_storm(), once_mail_has_gone())
     sheriff = NamedSource.someone_else("County sheriff")
     for (call, why) in [
-      (valley.record("Up", :all_clear, "09:00", source: sheriff), "can only raise a concern"),
-      (valley.record("Up", :unreachable, "09:00", source: sheriff), "can only raise a concern"),
-      (valley.record("Up", :concern, "09:00", note: " "), "A concern needs a note."),
-      (valley.record("Up", :all_clear, "12:30"), "That's in the future."),
-      (valley.record("Up", :concern, "12:30"), "That's in the future."),
+      (valley.record_call("Up", :all_clear, "09:00", source: sheriff), "can only raise a concern"),
+      (
+        valley.record_call("Up", :unreachable, "09:00", source: sheriff),
+        "can only raise a concern",
+      ),
+      (valley.record_call("Up", :concern, "09:00", note: " "), "A concern needs a note."),
+      (valley.record_call("Up", :all_clear, "12:30"), "That's in the future."),
+      (valley.record_call("Up", :concern, "12:30"), "That's in the future."),
       (
         Server.recording.record(valley.storm_id, "gone", :unreachable, at("09:00"), :owner),
         "isn't on the list",
@@ -98,7 +99,7 @@ test "an answer that breaks a rule is refused, saves nothing and mails nobody" {
       expect valley.eve.send(call) fails e and e.message.contains(why)
     }
 
-    sound = valley.record("Up", :all_clear, "09:00")
+    sound = valley.record_call("Up", :all_clear, "09:00")
     expect valley.ann.send(sound) fails e and e.kind is :forbidden
     expect anonymous().send(sound) fails e and e.kind is :signed_out
     close_now(valley)
@@ -138,16 +139,16 @@ fn named(name: Str) -> Text {
 test "the answer is what was seen latest, whoever sent it and whenever" {
   play(() => {
     valley = small_valley.after_storm()
-    _ = valley.ann.send(valley.report("Up", :all_clear, time: "10:00"))
-    valley.eve.send(valley.record("Up", :unreachable, "07:00"))
+    valley.report("Up", :all_clear, time: "10:00")
+    valley.record("Up", :unreachable, "07:00")
     expect reports_at(valley, "Up").size == 2 and answer_at(valley, "Up") == :all_clear
-    valley.eve.send(valley.record("Up", :unreachable, "10:00"))
+    valley.record("Up", :unreachable, "10:00")
     expect answer_at(valley, "Up") == :unreachable
-    _ = valley.ann.send(valley.report("Up", :all_clear, time: "09:00"))
+    valley.report("Up", :all_clear, time: "09:00")
     expect answer_at(valley, "Up") == :unreachable
-    _ = valley.ann.send(valley.report("Up", :all_clear, time: "11:00"))
+    valley.report("Up", :all_clear, time: "11:00")
     expect answer_at(valley, "Up") == :all_clear
-    _ = valley.ann.send(valley.report("Up", :unreachable, time: "08:00"))
+    valley.report("Up", :unreachable, time: "08:00")
     expect answer_at(valley, "Up") == :all_clear
   })
 }
@@ -157,7 +158,7 @@ test "another engineer's answer stops a closing, and a closed roll call says who
     valley = small_valley.after_storm()
     valley.eve.send(Server.people.set_disabled(people.id_of(valley.eve, "ann"), true))
     (stale, since) = (closing_as_seen(valley), once_mail_has_gone())
-    signed_in("admin").send(valley.record("Up", :all_clear, "09:00"))
+    signed_in("admin").send(valley.record_call("Up", :all_clear, "09:00"))
     expect mail_to("ann", since).is_empty()
     expect valley.eve.send(stale) fails e and e.code == "changed_elsewhere"
     close_now(valley)
@@ -171,12 +172,12 @@ test "a recorded all clear is for one roll call, but a recorded concern flags da
   play(() => {
     first = small_valley.after_storm()
     second = first.after(small_valley.storm(ended_at: at("06:30")))
-    first.eve.send(first.record("Low", :all_clear, "09:00"))
+    first.record("Low", :all_clear, "09:00")
     expect call_list(open_board(first)) == "Up, Pond"
     expect call_list(open_board(second)) == "Up, Low, Pond"
-    first.eve.send(first.record("Up", :concern, "09:00"))
+    first.record("Up", :concern, "09:00")
     expect concerns_above(first, "Low") == ["Up"] and concerns_above(second, "Low") == ["Up"]
-    expect second.eve.send(second.record("Up", :all_clear, "08:59")) fails e
+    expect second.record("Up", :all_clear, "08:59") fails e
       and e.message.starts_with("That's before the concern was seen")
   })
 }
@@ -186,7 +187,7 @@ test "an engineer who becomes an owner can't read what she recorded, even at her
     valley = small_valley.after_storm()
     eve_id = people.id_of(valley.eve, "eve")
     valley.change_dam("Up", dam => { dam.owner_id = eve_id })
-    valley.eve.send(valley.record("Up", :concern, "08:00", source: :someone_else("A hiker")))
+    valley.record("Up", :concern, "08:00", source: :someone_else("A hiker"))
     resolve_all(valley)
     before = check_at(valley.eve, "Up").reports[0]
     expect before.recording?.informant == "A hiker" and before.resolution?.reason == "Mended."

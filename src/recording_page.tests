@@ -13,8 +13,8 @@ with scenarios, test_tabs
 test "a recorded answer says who recorded it and its source, and an owner's own doesn't" {
   play(() => {
     valley = small_valley.after_storm()
-    _ = valley.ann.send(valley.report("Up", :unreachable, note: "The bridge is out."))
-    valley.eve.send(valley.record("Up", :all_clear, "09:00", note: "She walked in."))
+    valley.report("Up", :unreachable, note: "The bridge is out.")
+    valley.record("Up", :all_clear, "09:00", note: "She walked in.")
     senders: List<Text> = [
       "Recorded by eve, Mar 1, 2027, 12:00 PM · Source: The owner",
       "Sent by ann, Mar 1, 2027, 12:00 PM",
@@ -36,8 +36,8 @@ test "a recorded answer says who recorded it and its source, and an owner's own 
 test "a concern's card names someone else, whom the dam's owner isn't shown" {
   play(() => {
     valley = small_valley.after_storm()
-    valley.eve.send(valley.record("Up", :concern, "08:00", source: :someone_else("County sheriff")))
-    _ = valley.bo.send(valley.report("Low", :concern))
+    valley.record("Up", :concern, "08:00", source: :someone_else("County sheriff"))
+    valley.report("Low", :concern)
     tab = open_board(valley)
     expect tab.texts(css(".concern-card .recorded"))
       == ["Recorded by eve · Source: Someone else (County sheriff)"]
@@ -147,8 +147,8 @@ test "what she typed stays if the roll call closes meanwhile, and then she can't
 test "she withdraws an answer in the drawer, and its owner sees that without the reason" {
   play(() => {
     valley = small_valley.after_storm()
-    valley.eve.send(valley.record("Up", :all_clear, "09:00", note: ""))
-    valley.eve.send(valley.record("Up", :unreachable, "07:00", note: ""))
+    valley.record("Up", :all_clear, "09:00", note: "")
+    valley.record("Up", :unreachable, "07:00", note: "")
     tab = open_board(valley)
     tab.click(css(".river button", text: "Up"))
     tab.click("Withdraw “All clear” from Mar 1, 2027, 9:00 AM")
@@ -176,10 +176,10 @@ test "she withdraws an answer in the drawer, and its owner sees that without the
 test "only a recorded answer that isn't a concern has the button, and only in an open roll call" {
   play(() => {
     valley = small_valley.after_storm()
-    _ = valley.ann.send(valley.report("Up", :all_clear))
-    valley.eve.send(valley.record("Up", :concern, "08:00"))
+    valley.report("Up", :all_clear)
+    valley.record("Up", :concern, "08:00")
     resolve_all(valley)
-    valley.eve.send(valley.record("Up", :all_clear, "09:00"))
+    valley.record("Up", :all_clear, "09:00")
     is_closed = each(false, true)
     if is_closed { close_now(valley) }
     tab = open_board(valley)

@@ -22,11 +22,11 @@ fn begin_resolving(tab: BrowserTab) {
 test "the dialog keeps up with a report that arrives, and keeps the reason" {
   play(() => {
     valley = small_valley.after_storm()
-    _ = valley.ann.send(valley.report("Up", :concern, time: "08:00"))
+    valley.report("Up", :concern, time: "08:00")
     tab = open_board(valley)
     begin_resolving(tab)
     expect says(tab, "Up will go on the call list.")
-    _ = valley.ann.send(valley.report("Up", :all_clear, time: "09:00"))
+    valley.report("Up", :all_clear, time: "09:00")
     expect becomes_true(15s, () => says(tab, "Up will be all clear."))
     expect not says(tab, "call list") and not says(tab, "another look")
     expect tab.value("What was found or done") == "It's a spring."
@@ -38,11 +38,9 @@ test "the dialog keeps up with a report that arrives, and keeps the reason" {
 test "of two concerns, the first leaves a concern, and the second leaves what was sent since" {
   play(() => {
     valley = small_valley.after_storm()
-    for time in ["08:00", "09:00"] {
-      _ = valley.ann.send(valley.report("Up", :concern, time: time))
-    }
+    for time in ["08:00", "09:00"] { valley.report("Up", :concern, time: time) }
 
-    _ = valley.ann.send(valley.report("Up", :unreachable, time: "10:00"))
+    valley.report("Up", :unreachable, time: "10:00")
     tab = open_board(valley)
     tab.click(css(".concern-card:nth-child({each(1, 2)}) button.end"))
     tab.type("What was found or done", "It's a spring.")
@@ -60,8 +58,8 @@ test "of two concerns, the first leaves a concern, and the second leaves what wa
 test "it keeps up with a correction and more concerns, even if its card moves" {
   play(() => {
     valley = small_valley.after_storm()
-    _ = valley.bo.send(valley.report("Low", :concern, time: "08:00"))
-    _ = valley.bo.send(valley.report("Low", :all_clear, time: "09:00"))
+    valley.report("Low", :concern, time: "08:00")
+    valley.report("Low", :all_clear, time: "09:00")
     tab = open_board(valley)
     begin_resolving(tab)
     expect says(
@@ -70,8 +68,8 @@ test "it keeps up with a correction and more concerns, even if its card moves" {
     )
     valley.correct_storm(storm => { storm.ended_at = at("10:00") })
     expect becomes_true(15s, () => says(tab, "Low will go on the call list."))
-    _ = valley.ann.send(valley.report("Up", :concern))
-    _ = valley.bo.send(valley.report("Low", :concern))
+    valley.report("Up", :concern)
+    valley.report("Low", :concern)
     expect becomes_true(
       15s,
       () => says(tab, "Low will still have a concern. Another concern there is open"),
@@ -86,7 +84,7 @@ test "it keeps up with a correction and more concerns, even if its card moves" {
 test "she can't confirm until the dialog has said, and it does once the connection is back" {
   play(() => {
     valley = small_valley.after_storm()
-    _ = valley.ann.send(valley.report("Up", :concern))
+    valley.report("Up", :concern)
     tab = open_board(valley)
     tab.set_network(:offline)
     begin_resolving(tab)
@@ -102,7 +100,7 @@ test "she can't confirm until the dialog has said, and it does once the connecti
 test "asking what will happen resolves nothing and mails nobody" {
   play(() => {
     valley = small_valley.after_storm()
-    _ = valley.ann.send(valley.report("Up", :concern))
+    valley.report("Up", :concern)
     (tab, since) = (open_board(valley), once_mail_has_gone())
     begin_resolving(tab)
     tab.click("Cancel")
@@ -152,7 +150,7 @@ fn resolve_each(is_asked: Bool, entries: [Entry]) -> List<Answer?> {
       other.after(small_valley.storm(in_x: if is_asked { 3 } else { 1 }, ended_at: at("07:00")))
     for entry in entries {
       roll = if entry.is_for_other { other } else { shown }
-      _ = roll.eve.post_call(roll.record("Up", entry.finding, "0{entry.hour}:00"))
+      _ = roll.eve.post_call(roll.record_call("Up", entry.finding, "0{entry.hour}:00"))
     }
 
     tab = open_board(shown)

@@ -347,7 +347,7 @@ fn send(rolls: [Valley], model: Model, step: Step) {
   match step {
     :report(roll, site, finding, time) => {
       owner = if model.dams[Int(site)].owner == :ann { rolls[0].ann } else { rolls[0].bo }
-      told = owner.send(rolls[Int(roll)].report(site.label, finding, time: time.label))
+      told = owner.send(rolls[Int(roll)].report_call(site.label, finding, time: time.label))
       expect told.storm_names
         == model.answered_by(roll, site, finding, time).map(it => Text(it.label))
     }
@@ -358,7 +358,7 @@ fn send(rolls: [Valley], model: Model, step: Step) {
         :someone_else => :someone_else("A hiker")
       }
 
-      eve.send(rolls[Int(roll)].record(site.label, finding, time.label, source: named))
+      rolls[Int(roll)].record(site.label, finding, time.label, source: named)
     }
     :withdraw(roll, site) => {
       listed = reports_at(rolls[Int(roll)], site.label)

@@ -12,8 +12,8 @@ import ./testing/valley { Valley, at }
 with scenarios, test_tabs
 
 fn report_concerns(valley: Valley) {
-  _ = valley.ann.send(valley.report("Up", :concern, time: "08:00"))
-  _ = valley.bo.send(valley.report("Low", :concern, time: "09:00"))
+  valley.report("Up", :concern, time: "08:00")
+  valley.report("Low", :concern, time: "09:00")
 }
 
 test "a dam that had a concern is asked for another look, whatever its rainfall" {
@@ -38,9 +38,9 @@ test "a dam that had a concern is asked for another look, whatever its rainfall"
     expect own.texts(css(".reason"))
       == ["A concern was reported here, so the dam needs another look, whatever its rainfall."]
 
-    expect valley.bo.send(valley.report("Low", :all_clear, time: "08:30")) fails e
+    expect valley.report("Low", :all_clear, time: "08:30") fails e
       and e.message.starts_with("That's before the concern was seen")
-    _ = valley.bo.send(valley.report("Low", :all_clear, time: "10:00"))
+    valley.report("Low", :all_clear, time: "10:00")
     expect counts(open_board(valley)) == "1 0 0 1 0"
   })
 }
@@ -58,8 +58,8 @@ test "it isn't added to another roll call" {
 test "a dam that was only flagged isn't asked when its all clear stops counting" {
   play(() => {
     valley = small_valley.without_pond().after(small_valley.storm(in_y: 1))
-    _ = valley.ann.send(valley.report("Up", :concern))
-    _ = valley.bo.send(valley.report("Low", :all_clear, time: "07:00"))
+    valley.report("Up", :concern)
+    valley.report("Low", :all_clear, time: "07:00")
     valley.correct_storm(storm => { storm.ended_at = at("07:30") })
     tab = open_board(valley)
     expect tab.texts(css(".chain button")) == ["Low"]

@@ -29,7 +29,8 @@ fn first_and_second(second_in_x: Rainfall = 3, second_in_y: Rainfall = 3) -> (Va
 test "one all clear answers both storms, and sends no mail" {
   play(() => {
     ((first, second), since) = (first_and_second(), once_mail_has_gone())
-    told = first.ann.send(first.report("Up", :all_clear, time: "09:00", note: "Spillway clear"))
+    told =
+      first.ann.send(first.report_call("Up", :all_clear, time: "09:00", note: "Spillway clear"))
     expect told.storm_names == ["First", "Second"]
     expect first.ann.open_tab("/").is_visible("The state isn't waiting for any report from you.")
     for roll in [copy first, copy second] {
@@ -56,7 +57,7 @@ test "one all clear answers both storms, and sends no mail" {
 test "a roll call that only later comes to ask the dam doesn't pick it up" {
   play(() => {
     ((first, second), since) = (first_and_second(second_in_x: 1), once_mail_has_gone())
-    told = first.ann.send(first.report("Up", :all_clear, time: "09:00"))
+    told = first.ann.send(first.report_call("Up", :all_clear, time: "09:00"))
     expect told.storm_names == ["First"]
     expect reports_at(second, "Up").is_empty()
     second.correct_storm(storm => { storm.rainfall[0].inches = 3 })
@@ -69,7 +70,7 @@ test "nor does one that's reopened or entered later" {
   play(() => {
     (first, second) = first_and_second()
     close_now(first)
-    told = second.ann.send(second.report("Up", :all_clear, time: "09:00"))
+    told = second.ann.send(second.report_call("Up", :all_clear, time: "09:00"))
     expect told.storm_names == ["Second"]
     expect answer_at(first, "Up") == :silent
     first.eve.send(Server.closing.reopen(first.storm_id))
@@ -82,14 +83,14 @@ test "nor does one that's reopened or entered later" {
 test "unable to reach stays where it was sent, and outranks an all clear that was seen earlier" {
   play(() => {
     (first, second) = first_and_second()
-    told = second.ann.send(second.report("Up", :unreachable, time: "10:00"))
+    told = second.ann.send(second.report_call("Up", :unreachable, time: "10:00"))
     expect told.storm_names == ["Second"]
     expect call_list(open_board(first)) == "Up, Low, Pond"
-    told_again = first.ann.send(first.report("Up", :all_clear, time: "09:00"))
+    told_again = first.ann.send(first.report_call("Up", :all_clear, time: "09:00"))
     expect told_again.storm_names == ["First", "Second"]
     expect answer_at(first, "Up") == :all_clear and answer_at(second, "Up") == :unreachable
     expect reports_at(second, "Up").map(it => it.finding) == [:all_clear, :unreachable]
-    _ = first.ann.send(first.report("Up", :all_clear, time: "11:00"))
+    first.report("Up", :all_clear, time: "11:00")
     expect answer_at(first, "Up") == :all_clear and answer_at(second, "Up") == :all_clear
   })
 }
@@ -97,10 +98,10 @@ test "unable to reach stays where it was sent, and outranks an all clear that wa
 test "a concern stays where it was sent, and an all clear doesn't end it in either roll call" {
   play(() => {
     (first, second) = first_and_second()
-    told = second.ann.send(second.report("Up", :concern, time: "08:00"))
+    told = second.ann.send(second.report_call("Up", :concern, time: "08:00"))
     expect told.storm_names == ["Second"]
     expect reports_at(first, "Up").is_empty()
-    _ = first.ann.send(first.report("Up", :all_clear, time: "09:00"))
+    first.report("Up", :all_clear, time: "09:00")
     for roll in [copy first, copy second] {
       expect answer_at(roll, "Up") == :concern and concerns_above(roll, "Low") == ["Up"]
     }
@@ -113,18 +114,18 @@ test "a concern stays where it was sent, and an all clear doesn't end it in eith
 test "a recorded all clear stays where it was given, and a refused one is saved nowhere" {
   play(() => {
     (first, second) = first_and_second()
-    first.eve.send(first.record("Pond", :all_clear, "09:00", source: :state_inspection))
+    first.record("Pond", :all_clear, "09:00", source: :state_inspection)
     expect call_list(open_board(second)) == "Up, Low, Pond"
-    expect first.bo.send(first.report("Up", :all_clear, time: "09:00")) fails e
+    expect first.bo.send(first.report_call("Up", :all_clear, time: "09:00")) fails e
       and e.message == "That isn't one of your dams."
-    expect first.ann.send(first.report("Up", :all_clear, time: "12:30")) fails e
+    expect first.report("Up", :all_clear, time: "12:30") fails e
       and e.message.starts_with("That's in the future.")
 
     // First would have taken each of these.
-    expect second.ann.send(second.report("Up", :all_clear, time: "06:30")) fails e
+    expect second.report("Up", :all_clear, time: "06:30") fails e
       and e.message.starts_with("That's before the storm ended")
     close_now(second)
-    expect second.ann.send(second.report("Up", :all_clear, time: "09:00")) fails e
+    expect second.report("Up", :all_clear, time: "09:00") fails e
       and e.message.starts_with("This roll call has been closed.")
     expect reports_at(first, "Up").is_empty() and reports_at(second, "Up").is_empty()
   })
@@ -134,7 +135,7 @@ test "it stops a closing of the other roll call, and the next owner reads its no
   play(() => {
     (first, second) = first_and_second()
     stale = closing_as_seen(second)
-    _ = first.ann.send(first.report("Up", :all_clear, time: "09:00", note: "Spillway clear"))
+    first.report("Up", :all_clear, time: "09:00", note: "Spillway clear")
     expect second.eve.send(stale) fails e and e.code == "changed_elsewhere"
     expect seen_of_up(first.ann).map(it => it.note?.text)
       == [some("Spillway clear"), some("Spillway clear")]
@@ -182,9 +183,9 @@ test "the form says which storms it answered, and the screen lists the report un
 test "an all clear doesn't reach a storm that hadn't ended when the dam was seen" {
   play(() => {
     (first, second) = first_and_second()
-    told = first.ann.send(first.report("Up", :all_clear, time: "06:59"))
+    told = first.ann.send(first.report_call("Up", :all_clear, time: "06:59"))
     expect told.storm_names == ["First"]
-    _ = first.bo.send(first.report("Low", :all_clear, time: "07:00"))
+    first.report("Low", :all_clear, time: "07:00")
     expect call_list(open_board(first)) == "Pond" and call_list(open_board(second)) == "Up, Pond"
     expect reports_at(second, "Up").is_empty()
     second.correct_storm(storm => { storm.ended_at = at("06:30") })
@@ -195,17 +196,15 @@ test "an all clear doesn't reach a storm that hadn't ended when the dam was seen
 test "a roll call asks a dam that had a concern there, but not one that's flagged or has answered" {
   play(() => {
     (first, second) = first_and_second(second_in_x: 1, second_in_y: 1)
-    second.eve.send(second.record("Up", :concern, "08:00"))
-    if each(false, true) {
-      _ = second.bo.send(second.report("Low", :unreachable, time: "08:00"))
-    }
+    second.record("Up", :concern, "08:00")
+    if each(false, true) { second.report("Low", :unreachable, time: "08:00") }
 
     before = reports_at(second, "Low")
-    _ = first.bo.send(first.report("Low", :all_clear, time: "09:00"))
+    first.report("Low", :all_clear, time: "09:00")
     expect reports_at(second, "Low") == before
 
     resolve_all(second)
-    _ = first.ann.send(first.report("Up", :all_clear, time: "09:00"))
+    first.report("Up", :all_clear, time: "09:00")
     expect answer_at(second, "Up") == :all_clear
   })
 }
@@ -214,8 +213,8 @@ test "an all clear spreads from a roll call that only warned its owner, to each 
   play(() => {
     (first, second) = first_and_second(second_in_y: 1)
     third = first.after(small_valley.storm(in_y: 2, name: "Third", ended_at: at("08:00")))
-    _ = second.ann.send(second.report("Up", :concern))
-    told = second.bo.send(second.report("Low", :all_clear, time: "09:00"))
+    second.report("Up", :concern)
+    told = second.bo.send(second.report_call("Low", :all_clear, time: "09:00"))
     expect told.storm_names == ["Second", "Third", "First"]
     for roll in [first, second, third] { expect reports_at(roll, "Low").size == 1 }
   })
@@ -224,7 +223,8 @@ test "an all clear spreads from a roll call that only warned its owner, to each 
 test "an all clear and the other roll call's closing can't both get in first" {
   play(() => {
     (first, second) = first_and_second()
-    (report, closing, turn) = (first.report("Up", :all_clear), closing_as_seen(second), each(0, 1))
+    (report, closing, turn) =
+      (first.report_call("Up", :all_clear), closing_as_seen(second), each(0, 1))
     statuses = tasks.map_index(2, i => {
       if i == turn {
         first.ann.post_call(report).status()
@@ -244,7 +244,7 @@ test "it's saved in both roll calls or neither, and once, even if the server or 
   play(() => {
     (first, second) = first_and_second()
     (same_call, report) =
-      (first.ann.with_header("idempotency-key", "k1"), first.report("Up", :all_clear))
+      (first.ann.with_header("idempotency-key", "k1"), first.report_call("Up", :all_clear))
     _ = simulate(() => same_call.post_call(report))
     expect reports_at(first, "Up").size == reports_at(second, "Up").size
     expect same_call.send(report).storm_names == ["First", "Second"]

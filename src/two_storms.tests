@@ -24,12 +24,12 @@ test "once a concern is resolved, its dam is unanswered in both roll calls" {
   play(() => {
     first = large_valley.after_storm()
     second = first.after(large_valley.second_storm())
-    _ = second.bo.send(second.report("Summit", each(:all_clear, :unreachable), time: "07:00"))
-    _ = first.bo.send(first.report("Summit", :concern))
+    second.report("Summit", each(:all_clear, :unreachable), time: "07:00")
+    first.report("Summit", :concern)
     resolve_concern(first)
     expect answer_at(first, "Summit") == :silent and answer_at(second, "Summit") == :silent
 
-    _ = second.bo.send(second.report("Summit", :all_clear, time: "08:30"))
+    second.report("Summit", :all_clear, time: "08:30")
     expect answer_at(first, "Summit") == :all_clear and answer_at(second, "Summit") == :all_clear
   })
 }
@@ -38,8 +38,8 @@ test "an all clear from before a concern was seen is refused in the other roll c
   play(() => {
     first = large_valley.after_storm()
     second = first.after(large_valley.second_storm())
-    _ = first.bo.send(first.report("Summit", :concern))
-    stale = second.report("Summit", :all_clear, time: "07:59")
+    first.report("Summit", :concern)
+    stale = second.report_call("Summit", :all_clear, time: "07:59")
     expect second.bo.send(stale) fails e and e.message.starts_with("That's before the concern")
     resolve_concern(first)
     close_now(first)
@@ -51,8 +51,8 @@ test "an all clear is marked as not counting when the other roll call has a late
   play(() => {
     first = large_valley.after_storm()
     second = first.after(large_valley.second_storm())
-    _ = second.bo.send(second.report("Summit", :all_clear, time: "07:00"))
-    _ = first.bo.send(first.report("Summit", :concern))
+    second.report("Summit", :all_clear, time: "07:00")
+    first.report("Summit", :concern)
     expect answer_at(second, "Summit") == :concern
     record = second.eve.send(Server.follow_up.record(second.storm_id, second.dam_id("Summit")))
     expect record.reports.map(report => report.too_early) == [some(:before_concern)]

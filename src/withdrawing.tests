@@ -23,8 +23,8 @@ fn withdraw_newest(valley: Valley, name: Str) -> ExportCall<()> {
 test "a dam stands as its other reports leave it, and its owner is asked again if there are none" {
   play(() => {
     valley = small_valley.after_storm()
-    _ = valley.ann.send(valley.report("Up", :unreachable, time: "07:00"))
-    for name in ["Up", "Low"] { valley.eve.send(valley.record(name, :all_clear, "09:00")) }
+    valley.report("Up", :unreachable, time: "07:00")
+    for name in ["Up", "Low"] { valley.record(name, :all_clear, "09:00") }
     since = once_mail_has_gone()
     valley.eve.send(withdraw_newest(valley, "Up"))
     signed_in("admin").send(withdraw_newest(valley, "Low"))
@@ -46,14 +46,14 @@ test "a dam stands as its other reports leave it, and its owner is asked again i
 test "only an engineer withdraws, once, and never an owner's report, a concern or a closed answer" {
   play(() => {
     valley = small_valley.after_storm()
-    valley.eve.send(valley.record("Up", :all_clear, "09:00"))
-    _ = valley.bo.send(valley.report("Low", :all_clear))
-    valley.eve.send(valley.record("Pond", :unreachable, "09:00"))
+    valley.record("Up", :all_clear, "09:00")
+    valley.report("Low", :all_clear)
+    valley.record("Pond", :unreachable, "09:00")
     twice = withdraw_newest(valley, "Pond")
     valley.eve.send(twice)
-    valley.eve.send(valley.record("Pond", :concern, "09:00"))
+    valley.record("Pond", :concern, "09:00")
     resolve_all(valley)
-    valley.eve.send(valley.record("Pond", :concern, "10:00"))
+    valley.record("Pond", :concern, "10:00")
     (since, before) =
       (once_mail_has_gone(), ["Up", "Low", "Pond"].map(it => reports_at(valley, it)))
 
@@ -86,11 +86,11 @@ test "only an engineer withdraws, once, and never an owner's report, a concern o
 test "a withdrawal doesn't bring back a report that a resolved concern set aside" {
   play(() => {
     valley = small_valley.after_storm()
-    _ = valley.ann.send(valley.report("Up", :unreachable, time: "11:00"))
-    valley.eve.send(valley.record("Up", :concern, "08:00", source: :state_inspection))
-    expect valley.eve.send(valley.record("Up", :all_clear, "07:30")) fails e
+    valley.report("Up", :unreachable, time: "11:00")
+    valley.record("Up", :concern, "08:00", source: :state_inspection)
+    expect valley.record("Up", :all_clear, "07:30") fails e
       and e.message.starts_with("That's before the concern was seen")
-    valley.eve.send(valley.record("Up", :all_clear, "10:00"))
+    valley.record("Up", :all_clear, "10:00")
     expect answer_at(valley, "Up") == :concern and concerns_above(valley, "Low") == ["Up"]
     resolve_all(valley)
     expect answer_at(valley, "Up") == :all_clear
@@ -102,7 +102,7 @@ test "a withdrawal doesn't bring back a report that a resolved concern set aside
 test "a dam that wasn't asked leaves the roll again, but its withdrawn answer stays in sight" {
   play(() => {
     valley = small_valley.after_storm(in_x: 1)
-    valley.eve.send(valley.record("Up", :all_clear, "09:00"))
+    valley.record("Up", :all_clear, "09:00")
     expect counts(open_board(valley)) == "1 0 0 1 0"
     since = once_mail_has_gone()
     valley.eve.send(withdraw_newest(valley, "Up"))
@@ -115,7 +115,7 @@ test "a dam that wasn't asked leaves the roll again, but its withdrawn answer st
 test "an all clear can be withdrawn after a correction has left it before the storm's end" {
   play(() => {
     valley = small_valley.after_storm()
-    valley.eve.send(valley.record("Up", :all_clear, "06:30"))
+    valley.record("Up", :all_clear, "06:30")
     valley.correct_storm(storm => { storm.ended_at = at("07:00") })
     valley.eve.send(withdraw_newest(valley, "Up"))
     valley.correct_storm(storm => { storm.ended_at = at("06:00") })
@@ -126,7 +126,7 @@ test "an all clear can be withdrawn after a correction has left it before the st
 test "of two withdrawals and a closing at the same time, just one goes through" {
   play(() => {
     (valley, admin) = (small_valley.after_storm(), signed_in("admin"))
-    valley.eve.send(valley.record("Up", :all_clear, "09:00"))
+    valley.record("Up", :all_clear, "09:00")
     sending = [
       (copy valley.eve, withdraw_newest(valley, "Up")),
       (copy admin, withdraw_newest(valley, "Up")),

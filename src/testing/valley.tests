@@ -4,7 +4,7 @@ import calls { Edit, ExportCall }
 import time
 import server/scenarios { TestClient }
 import ../checks { Answered }
-import ../dams { Details }
+import ../dams { Details, ListedDam }
 import ../model/dam { Inches }
 import ../model/report { Finding }
 import ../people { invited }
@@ -50,9 +50,11 @@ pub fn Valley.add_dam(
   }))
 }
 
-pub fn Valley.dam_id(self, name: Str) -> Text {
-  @eve.send(Server.dams.list()).first_where(dam => dam.name == name)?.id else panic("no such dam")
+fn Valley.listed(self, name: Str) -> ListedDam {
+  @eve.send(Server.dams.list()).first_where(dam => dam.name == name) else panic("no such dam")
 }
+
+pub fn Valley.dam_id(self, name: Str) -> Text { @listed(name).id }
 
 pub fn Valley.details(self, name: Str) -> Details { @eve.send(Server.dams.one(@dam_id(name))) }
 
@@ -80,8 +82,33 @@ pub fn Valley.correct_storm(self, make_edit: fn(edit storms.Details)) {
   _ = @eve.send(Server.storms.correct(@storm_id, Edit.of(saved, edited)))
 }
 
-// Returns the call that makes this report, for someone to send.
+// ## Reports
+
+// Whoever owns the dam sends this.
 pub fn Valley.report(
+  self,
+  name: Str,
+  finding: Finding,
+  time: Str = "08:00",
+  note: Str = "I looked.",
+) {
+  _ = @owner_of(name).send(@report_call(name, finding, time: time, note: note))
+}
+
+// Eve records this.
+pub fn Valley.record(
+  self,
+  name: Str,
+  finding: Finding,
+  time: Str,
+  source: NamedSource = :owner,
+  note: Str = "I looked.",
+) {
+  @eve.send(@record_call(name, finding, time, source: source, note: note))
+}
+
+// These two only make the call, for a scene that picks who sends it, or reads the reply.
+pub fn Valley.report_call(
   self,
   name: Str,
   finding: Finding,
@@ -91,8 +118,7 @@ pub fn Valley.report(
   Server.checks.send_report(@storm_id, @dam_id(name), finding, :earlier(at(time)), note: note)
 }
 
-// The same for an answer that an engineer records.
-pub fn Valley.record(
+pub fn Valley.record_call(
   self,
   name: Str,
   finding: Finding,
@@ -101,4 +127,13 @@ pub fn Valley.record(
   note: Str = "I looked.",
 ) -> ExportCall<()> {
   Server.recording.record(@storm_id, @dam_id(name), finding, at(time), source, note: note)
+}
+
+fn Valley.owner_of(self, name: Str) -> TestClient {
+  match @listed(name).owner {
+    "ann" => @ann
+    "bo" => @bo
+    "cy" => @cy
+    else => panic("none of the valley's owners has that dam")
+  }
 }
