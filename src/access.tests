@@ -4,20 +4,19 @@ import server/request_search
 import server/scenarios { Reply, TestClient, anonymous }
 import server/two_worlds
 import ./account { joined, signed_in }
-import ./concerns { open_ids }
+import ./boards
+import ./checks
+import ./closing
 import ./dams { Details }
+import ./follow_up
+import ./importing
 import ./main { play }
 import ./people { invited }
+import ./recording
+import ./storms
 import ./testing/large_valley
 import ./testing/small_valley
 import ./testing/valley { Valley, at }
-import ./storms
-import ./checks
-import ./importing
-import ./closing { closing_as_seen }
-import ./boards
-import ./follow_up
-import ./recording { reports_at }
 
 // This fails if a user can see or change what's another's, or use what's only for staff. It finds
 // each export by itself.
@@ -62,8 +61,7 @@ test "no other owner can tell what a note or a reason says, even once it's their
       () => write_notes(valley, "Muddy seepage."),
     )
 
-    bo_id = people.id_of(valley.eve, "bo")
-    valley.change_dam("Beaver", dam => { dam.owner_id = bo_id })
+    valley.give_dam("Beaver", to: "bo")
     rows = "name,county,inches,downstream\nSpy,Birch,1,Beaver"
     for outsider in [copy valley.bo, copy valley.cy, anonymous()] {
       expect outsider.send(Server.importing.add_dams(rows)) fails _
@@ -73,7 +71,7 @@ test "no other owner can tell what a note or a reason says, even once it's their
 
 fn write_notes(valley: Valley, note: Str) -> Reply {
   valley.report("Beaver", :concern)
-  valley.eve.send(Server.concerns.resolve(open_ids(valley)[0], note))
+  valley.resolve_all(reason: note)
   valley.report("High Lake", :concern, note: note)
   valley.ann.post_call(valley.report_call("Beaver", :concern, note: note))
 }
@@ -90,9 +88,8 @@ test "no owner can tell a recorded answer's note or reason, or who someone else 
       () => record_secret(valley, "A neighbor"),
     )
 
-    bo_id = people.id_of(valley.eve, "bo")
-    valley.change_dam("Up", dam => { dam.owner_id = bo_id })
-    (rows, close) = ("name,county,inches,downstream\nSpy,X,1,Up", closing_as_seen(valley))
+    valley.give_dam("Up", to: "bo")
+    (rows, close) = ("name,county,inches,downstream\nSpy,X,1,Up", valley.close_call())
     for outsider in [copy valley.ann, copy valley.bo, anonymous()] {
       expect outsider.send(Server.importing.add_dams(rows)) fails _
       expect outsider.send(close) fails _
@@ -103,9 +100,9 @@ test "no owner can tell a recorded answer's note or reason, or who someone else 
 fn record_secret(valley: Valley, secret: Str) -> Reply {
   concern = valley.record_call("Up", :concern, "08:00", source: :someone_else(secret), note: secret)
   valley.eve.send(concern)
-  valley.eve.send(Server.concerns.resolve(open_ids(valley)[0], secret))
+  valley.resolve_all(reason: secret)
   valley.record("Low", :all_clear, "08:00", note: secret)
-  valley.eve.send(Server.recording.withdraw(reports_at(valley, "Low")[0].id, secret))
+  valley.eve.send(Server.recording.withdraw(valley.reports_at("Low")[0].id, secret))
   valley.eve.post_call(concern)
 }
 

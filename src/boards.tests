@@ -1,21 +1,13 @@
 // The engineers' board. Each expected order is worked out by hand from large_valley.tests' picture.
 import tasks
-import test_tabs { BrowserTab, css }
+import test_tabs { css }
 import server/scenarios { becomes_true }
-import ./dams { column }
+import ./importing
 import ./main { play }
 import ./testing/large_valley
-import ./testing/valley { Valley, at }
-import ./importing
+import ./testing/screens { call_list, column, counts, open_board }
 
 with scenarios, test_tabs
-
-pub fn open_board(valley: Valley) -> BrowserTab { valley.eve.open_tab("/storms/{valley.storm_id}") }
-
-pub fn call_list(tab: BrowserTab) -> Text { tab.texts(css(".unanswered h3")).join(", ") }
-
-// No answer, concern, unable to reach, all clear, and below a concern.
-pub fn counts(tab: BrowserTab) -> Text { tab.texts(css(".counts dd")).join(" ") }
 
 test "the affected dams are ranked by how many lie beneath them" {
   play(() => {
@@ -65,7 +57,7 @@ test "a dam is back on the call list if its all clear turns out to be from durin
     valley = large_valley.after_storm()
     valley.report("High Lake", :all_clear, time: "07:00")
     valley.report("Beaver", :all_clear, time: "08:00")
-    valley.correct_storm(storm => { storm.ended_at = at("07:30") })
+    valley.correct_end("07:30")
     expect call_list(open_board(valley)) == "High Lake, Summit, Mill, Orchard, Lone Pond"
   })
 }

@@ -2,22 +2,13 @@
 import server/scenarios { TestClient, anonymous, kill, start }
 import ./account { joined }
 import ./main { play }
-import ./people
 import ./storms { CountyRain }
 import ./testing/large_valley
-import ./testing/valley { Valley, at }
+import ./testing/valley { at, check_at, checks_of }
 
 with scenarios
 
-fn checks_of(owner: TestClient) -> List<Check> {
-  owner.send(Server.checks.mine()).storms.flat_map(storm => storm.checks)
-}
-
 fn names_for(owner: TestClient) -> List<Text> { checks_of(owner).map(it => it.dam_name) }
-
-pub fn check_at(owner: TestClient, name: Str) -> Check {
-  checks_of(owner).first_where(it => it.dam_name == name) else panic("they aren't asked that")
-}
 
 test "only the owners that a storm affected are asked, and only about those dams" {
   play(() => {
@@ -65,7 +56,7 @@ test "an all clear stops counting if the storm turns out to have ended after it"
   play(() => {
     valley = large_valley.after_storm()
     valley.report("Beaver", :all_clear, time: "07:00")
-    valley.correct_storm(storm => { storm.ended_at = at("07:30") })
+    valley.correct_end("07:30")
     beaver = check_at(valley.ann, "Beaver")
     expect beaver.answer == :silent and beaver.reports[0].too_early == :before_storm_ended
   })
@@ -107,8 +98,7 @@ test "a dam's new owner takes over its check, but can't read the last owner's no
     valley = large_valley.after_storm()
     valley.report("Beaver", :unreachable, note: "The gate's code is 1234.")
     expect check_at(valley.ann, "Beaver").reports[0].note?.text == "The gate's code is 1234."
-    bo_id = people.id_of(valley.eve, "bo")
-    valley.change_dam("Beaver", dam => { dam.owner_id = bo_id })
+    valley.give_dam("Beaver", to: "bo")
 
     expect check_at(valley.bo, "Beaver").reports[0].note is none
     expect not names_for(valley.ann).has("Beaver")

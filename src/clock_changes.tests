@@ -3,11 +3,10 @@ import test_tabs { BrowserTab, css, open_blank_tab }
 import time
 import server/scenarios { move_clock }
 import ./account { sign_in_by_form }
-import ./checks { check_at }
 import ./main { play }
 import ./storms
 import ./testing/small_valley
-import ./testing/valley { Valley, at }
+import ./testing/valley { Valley, at, check_at }
 
 with scenarios, test_tabs
 

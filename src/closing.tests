@@ -1,27 +1,19 @@
-import calls { ExportCall }
+import calls
 import test_tabs { css }
 import server/scenarios { becomes_true }
-import ./boards { call_list, open_board }
+import ./boards
 import ./checks
-import ./concerns { open_ids }
 import ./dams
 import ./follow_up
 import ./main { play }
 import ./model/report { Answer, Finding }
 import ./people
 import ./testing/large_valley
+import ./testing/screens { call_list, open_board }
 import ./testing/small_valley
 import ./testing/valley { Valley }
 
 with scenarios, test_tabs
-
-// Looks at the board, and returns the call that closes the roll call on what it showed.
-pub fn closing_as_seen(valley: Valley) -> ExportCall<()> {
-  board = valley.eve.send(Server.boards.board(valley.storm_id))
-  Server.closing.close(valley.storm_id, Seen.of(board.standings))
-}
-
-pub fn close_now(valley: Valley) { valley.eve.send(closing_as_seen(valley)) }
 
 test "a closed roll call stays as it stood, until it's reopened" {
   play(() => {
@@ -33,7 +25,7 @@ test "a closed roll call stays as it stood, until it's reopened" {
     expect tab.has_text(css("dialog"), "Nobody has seen 5 dams since the storm.")
     tab.click("Close it")
 
-    valley.eve.send(Server.dams.remove(valley.dam_id("Mill"), Seen.of(valley.details("Mill"))))
+    valley.remove_dam("Mill")
     valley.change_dam("Town", dam => { dam.trigger = 1 })
     tab.reload()
     expect call_list(tab) == "High Lake, Summit, Mill, Lone Pond"
@@ -46,25 +38,25 @@ test "a closed roll call stays as it stood, until it's reopened" {
 test "a closed roll call asks nobody, and takes no reports or corrections" {
   play(() => {
     valley = large_valley.after_storm()
-    close_now(valley)
+    valley.close()
     expect valley.ann.send(Server.checks.mine()).storms.is_empty()
     expect valley.report("Beaver", :concern) fails e
       and e.message == "This roll call has been closed. If you're worried, phone the engineer."
     expect valley.correct_storm(storm => { storm.name = "Other" }) fails e
       and e.message == "This roll call has been closed."
-    expect close_now(valley) fails e and e.message == "This roll call has been closed."
+    expect valley.close() fails e and e.message == "This roll call has been closed."
   })
 }
 
 test "a roll call isn't closed over an answer that the engineer hasn't seen, or an open concern" {
   play(() => {
     valley = large_valley.after_storm()
-    stale = closing_as_seen(valley)
+    stale = valley.close_call()
     valley.report("Beaver", :unreachable)
     expect valley.eve.send(stale) fails e and e.code == "changed_elsewhere"
     valley.report("Beaver", :concern)
     expect not open_board(valley).is_visible("Close roll call")
-    expect close_now(valley) fails e and e.message.starts_with("Resolve this storm's concerns")
+    expect valley.close() fails e and e.message.starts_with("Resolve this storm's concerns")
   })
 }
 
@@ -83,13 +75,13 @@ fn swap_answers(valley: Valley) {
 test "two answers that cancel out stop a closing, but a repeated one or a call doesn't" {
   play(() => {
     valley = one_clear_and_one_unreachable()
-    stale = closing_as_seen(valley)
+    stale = valley.close_call()
     swap_answers(valley)
     expect valley.eve.send(stale) fails e and e.code == "changed_elsewhere"
 
-    fresh = closing_as_seen(valley)
+    fresh = valley.close_call()
     valley.report("Low", :all_clear, time: "09:00")
-    valley.eve.send(Server.follow_up.log_call(valley.storm_id, valley.dam_id("Up"), :spoke))
+    valley.log_call("Up")
     valley.eve.send(fresh)
     expect open_board(valley).is_visible("Reopen")
   })
@@ -122,11 +114,10 @@ test "a later storm's concern doesn't discredit an all clear in a closed roll ca
   play(() => {
     first = large_valley.after_storm()
     first.report("Summit", :all_clear, time: "06:10")
-    close_now(first)
+    first.close()
     second = first.after(large_valley.second_storm())
     second.report("Summit", :concern)
-    record = first.eve.send(Server.follow_up.record(first.storm_id, first.dam_id("Summit")))
-    expect record.reports.map(report => report.too_early) == [none]
+    expect first.reports_at("Summit").map(report => report.too_early) == [none]
   })
 }
 
@@ -134,9 +125,9 @@ test "a closed roll call lists the counties that had dams then, and not today's"
   play(() => {
     valley = large_valley.after_storm()
     valley.change_dam("Lone Pond", dam => { dam.county = "Dale" })
-    close_now(valley)
+    valley.close()
     valley.change_dam("Lone Pond", dam => { dam.county = "Elm" })
-    counties = valley.eve.send(Server.boards.board(valley.storm_id)).counties
+    counties = valley.board().counties
     expect counties.map(row => row.county) == ["Alder", "Birch", "Cedar", "Dale"]
   })
 }
@@ -144,19 +135,18 @@ test "a closed roll call lists the counties that had dams then, and not today's"
 // Gives Lone Pond to someone who never accepts, and returns their id.
 fn invite_di(valley: Valley) -> Text {
   valley.eve.send(Server.people.invite("di", "di@example.com", :owner))
-  di_id = people.id_of(valley.eve, "di")
-  valley.change_dam("Lone Pond", dam => { dam.owner_id = di_id })
-  di_id
+  valley.give_dam("Lone Pond", to: "di")
+  people.id_of(valley.eve, "di")
 }
 
 test "a closed roll call still names an owner whose invitation has been withdrawn" {
   play(() => {
     valley = large_valley.after_storm()
     di_id = invite_di(valley)
-    close_now(valley)
+    valley.close()
     valley.change_dam("Lone Pond", dam => { dam.owner_id = none })
     valley.eve.send(Server.people.withdraw(di_id))
-    board = valley.eve.send(Server.boards.board(valley.storm_id))
+    board = valley.board()
     expect board.dams.first_where(dam => dam.name == "Lone Pond")?.owner == "di"
   })
 }
@@ -182,7 +172,7 @@ test "a roll call closes just when each dam's answer and flag are as she saw the
     first.report("Orchard", :unreachable)
     second.report("Beaver", :concern)
 
-    (seen, stale) = (answers_and_flags(first), closing_as_seen(first))
+    (seen, stale) = (answers_and_flags(first), first.close_call())
     one = each(0..Meanwhile.all.size)
     for i in [one, each(one..Meanwhile.all.size)] { let_happen(first, second, Meanwhile.all[i]) }
     if answers_and_flags(first) == seen {
@@ -190,14 +180,14 @@ test "a roll call closes just when each dam's answer and flag are as she saw the
     } else {
       expect first.eve.send(stale) fails e and e.code == "changed_elsewhere"
       seen_again = answers_and_flags(first)
-      close_now(first)
+      first.close()
       expect answers_and_flags(first) == seen_again
     }
   })
 }
 
 fn answers_and_flags(valley: Valley) -> List<(Text, Answer?, List<Text>)> {
-  valley.eve.send(Server.boards.board(valley.storm_id)).dams
+  valley.board().dams
     .filter(dam => dam.answer is not none or not dam.concerns_above.is_empty())
     .sorted_by(dam => dam.name[..])
     .map(dam => (dam.name, dam.answer, dam.concerns_above.sorted()))
@@ -214,8 +204,7 @@ fn let_happen(first: Valley, second: Valley, change: Meanwhile) {
       first.change_dam("Beaver", dam => { dam.next_id = summit_id })
     }
     :second_concern_above => second.report("Mill", :concern)
-    :call_logged =>
-      first.eve.send(Server.follow_up.log_call(first.storm_id, first.dam_id("Mill"), :spoke))
+    :call_logged => first.log_call("Mill")
     :dry_dam_rerouted => {
       town_id = first.dam_id("Town")
       first.change_dam("Quarry", dam => { dam.next_id = town_id })
@@ -249,9 +238,9 @@ test "nothing that happens later changes what a closed roll call shows" (changes
     first.change_dam("Town", dam => { dam.county = "Dale" })
     first.report("Summit", :all_clear, time: "06:10")
     first.report("Beaver", :concern, time: "06:10")
-    resolve_all(first)
+    first.resolve_all()
     first.report("Beaver", :all_clear, time: "06:20")
-    close_now(first)
+    first.close()
 
     (as_closed, second) = (all_shown(first), first.after(large_valley.second_storm()))
     for change in changes {
@@ -262,13 +251,9 @@ test "nothing that happens later changes what a closed roll call shows" (changes
 }
 
 fn all_shown(valley: Valley) -> (boards.Board, List<follow_up.DamRecord>) {
-  board = valley.eve.send(Server.boards.board(valley.storm_id))
+  board = valley.board()
   records = board.dams.map(dam => valley.eve.send(Server.follow_up.record(valley.storm_id, dam.id)))
   (board, records)
-}
-
-pub fn resolve_all(valley: Valley) {
-  for id in open_ids(valley) { valley.eve.send(Server.concerns.resolve(id, "Mended.")) }
 }
 
 fn make_change(valley: Valley, di_id: Str, change: Change) {
@@ -283,13 +268,11 @@ fn make_change(valley: Valley, di_id: Str, change: Change) {
       owner = if site == :summit { valley.bo } else { valley.ann }
       _ = owner.send(valley.report_call(site.dam, finding))
     }
-    :resolve_concerns => resolve_all(valley)
+    :resolve_concerns => valley.resolve_all()
     :rewrite(site) => valley.change_dam(site.dam, dam => {
       dam = dams.Details { name: dam.name, county: "Elm", trigger: 9 }
     })
-    :remove(site) => valley.eve.send(
-      Server.dams.remove(valley.dam_id(site.dam), Seen.of(valley.details(site.dam)))
-    )
+    :remove(site) => valley.remove_dam(site.dam)
     :move_town => valley.change_dam("Town", dam => { dam.county = "Fir" })
     :withdraw_di => valley.eve.send(Server.people.withdraw(di_id))
   }

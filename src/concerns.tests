@@ -1,19 +1,12 @@
-import calls { Seen }
+import calls
 import test_tabs { css }
 import server/scenarios
-import ./boards { call_list, counts, open_board }
-import ./checks { check_at }
-import ./dams
 import ./main { play }
 import ./testing/large_valley
-import ./testing/valley { Valley, at }
-import ./people
+import ./testing/screens { call_list, counts, open_board }
+import ./testing/valley { at, check_at }
 
 with scenarios, test_tabs
-
-pub fn open_ids(valley: Valley) -> List<Text> {
-  valley.eve.send(Server.boards.board(valley.storm_id)).concerns.map(it => it.id)
-}
 
 test "a concern flags every dam downstream, even one that's cleared, until it's resolved" {
   play(() => {
@@ -43,10 +36,9 @@ test "an owner can't end their own concern, and its dam can't be removed" {
     valley = large_valley.after_storm()
     valley.report("Summit", :concern)
     valley.report("Summit", :all_clear, time: "08:30")
-    expect valley.bo.send(Server.concerns.resolve(open_ids(valley)[0], "Fine.")) fails e
+    expect valley.bo.send(Server.concerns.resolve(valley.open_concern_ids()[0], "Fine.")) fails e
       and e.kind is :forbidden
-    removing = Server.dams.remove(valley.dam_id("Summit"), Seen.of(valley.details("Summit")))
-    expect valley.eve.send(removing) fails e
+    expect valley.remove_dam("Summit") fails e
       and e.message == "This dam has an open concern. Resolve that first."
     expect counts(open_board(valley)) == "5 1 0 0 1"
   })
@@ -56,7 +48,7 @@ test "a concern is resolved once, and a second at the same dam stays open" {
   play(() => {
     valley = large_valley.after_storm()
     valley.report("Summit", :concern)
-    resolving = Server.concerns.resolve(open_ids(valley)[0], "Debris cleared.")
+    resolving = Server.concerns.resolve(valley.open_concern_ids()[0], "Debris cleared.")
     valley.report("Summit", :concern, time: "08:30")
     valley.eve.send(resolving)
     expect valley.eve.send(resolving) fails e
@@ -92,9 +84,8 @@ test "a dam's next owner can't read why a concern was resolved" {
   play(() => {
     valley = large_valley.after_storm()
     valley.report("Summit", :concern)
-    valley.eve.send(Server.concerns.resolve(open_ids(valley)[0], "Bo's crack is harmless."))
-    cy_id = people.id_of(valley.eve, "cy")
-    valley.change_dam("Summit", dam => { dam.owner_id = cy_id })
+    valley.resolve_all(reason: "Bo's crack is harmless.")
+    valley.give_dam("Summit", to: "cy")
     expect check_at(valley.cy, "Summit").reports[0].resolution is some(resolution)
       and resolution.reason is none
   })
@@ -116,7 +107,7 @@ test "a dam that had too little rain stays in sight once its concern is resolved
     valley = large_valley.after_storm()
     valley.report("Summit", :concern, note: "A crack.")
     valley.correct_storm(storm => { storm.rainfall[0].inches = 1 })
-    valley.eve.send(Server.concerns.resolve(open_ids(valley)[0], "Patched. Keep an eye on it."))
+    valley.resolve_all(reason: "Patched. Keep an eye on it.")
 
     tab = open_board(valley)
     expect call_list(tab) == "Beaver, Mill, Summit, Orchard, Lone Pond"

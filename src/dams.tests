@@ -1,10 +1,11 @@
 import tasks
-import test_tabs { BrowserTab, css }
+import test_tabs { css }
 import server/scenarios
 import ./account { joined, signed_in }
 import ./main { play }
 import ./people
 import ./testing/large_valley
+import ./testing/screens { column }
 
 with scenarios
 
@@ -60,7 +61,7 @@ test "removing a dam joins the river around it, and nothing can lead to it again
   play(() => {
     valley = large_valley.before_storm()
     mill = valley.dam_id("Mill")
-    valley.eve.send(Server.dams.remove(mill, Seen.of(valley.details("Mill"))))
+    valley.remove_dam("Mill")
     for name in ["Quarry", "Beaver"] {
       expect valley.details(name).next_id == valley.dam_id("Town")
     }
@@ -77,19 +78,13 @@ test "a dam's owner always has an account" {
       and e.message == "That person no longer has an account."
 
     valley.eve.send(Server.people.invite("di", "di@example.com", :owner))
-    di_id = people.id_of(valley.eve, "di")
-    valley.change_dam("Town", dam => { dam.owner_id = di_id })
-    expect valley.eve.send(Server.people.withdraw(di_id)) fails e
+    valley.give_dam("Town", to: "di")
+    expect valley.eve.send(Server.people.withdraw(people.id_of(valley.eve, "di"))) fails e
       and e.message == "They're listed as a dam's owner. Give it another owner first."
   })
 }
 
 // ## Through the page
-
-// Returns the text of each cell in one column of the screen's table. The first column is 1.
-pub fn column(tab: BrowserTab, number: Int) -> List<Text> {
-  tab.texts(css("tbody tr > :nth-child({number})"))
-}
 
 test "the list shows each dam's county, owner and trigger, and what's below it" with test_tabs {
   play(() => {

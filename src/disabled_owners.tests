@@ -1,32 +1,25 @@
 // An owner whose account is disabled gets no mail and can't sign in, so the board has to say so.
 import test_tabs { BrowserTab, css }
 import server/scenarios { becomes_true }
-import ./boards { call_list, open_board }
-import ./closing { close_now, resolve_all }
 import ./main { play }
-import ./notices { mail_to, once_mail_has_gone }
-import ./people
 import ./testing/large_valley
+import ./testing/mail { mail_to, once_mail_has_gone }
+import ./testing/screens { call_list, open_board }
 import ./testing/small_valley
-import ./testing/valley { Valley }
 
 with scenarios, test_tabs
-
-fn set_ann_disabled(valley: Valley, is_disabled: Bool) {
-  valley.eve.send(Server.people.set_disabled(people.id_of(valley.eve, "ann"), is_disabled))
-}
 
 test "the call list says that an owner is disabled, until she's enabled, which mails nobody" {
   play(() => {
     before = small_valley.without_pond()
-    set_ann_disabled(before, true)
+    before.set_disabled("ann", true)
     valley = before.after(small_valley.storm())
     tab = open_board(valley)
     expect call_list(tab) == "Up, Low"
     expect tab.texts(css(".contact > span")) == ["ann", "Account disabled", "bo"]
 
     since = once_mail_has_gone()
-    set_ann_disabled(valley, false)
+    valley.set_disabled("ann", false)
     expect becomes_true(15s, () => tab.texts(css(".contact > span")) == ["ann", "bo"])
     for name in ["ann", "bo", "eve", "admin"] { expect mail_to(name, since).is_empty() }
   })
@@ -50,10 +43,10 @@ test "the words are beside each mention of a disabled owner, but only in an open
     valley.report("High Lake", :concern)
     valley.report("Beaver", :unreachable)
     (is_disabled, is_closed) = (each(true, false), each(false, true))
-    set_ann_disabled(valley, is_disabled)
+    valley.set_disabled("ann", is_disabled)
     if is_closed {
-      resolve_all(valley)
-      close_now(valley)
+      valley.resolve_all()
+      valley.close()
     }
 
     // Each of her three dams is on the first two tabs, and the drawer opens over the second.

@@ -2,13 +2,11 @@
 import test_tabs { css }
 import time
 import server/scenarios
-import ./boards { call_list, open_board }
 import ./main { play }
-import ./notices { mail_to, once_mail_has_gone }
-import ./recording { concerns_above, reports_at }
-import ./two_storms { answer_at }
+import ./recording
+import ./testing/mail { mail_to, once_mail_has_gone }
+import ./testing/screens { call_list, open_board }
 import ./testing/small_valley
-import ./testing/valley { at }
 
 with scenarios, test_tabs
 
@@ -29,10 +27,10 @@ test "it's refused, whether it's sent or recorded, but a concern counts from any
     expect valley.eve.send(recording) fails e
       and e.message.starts_with("That's before the storm ended")
     expect call_list(open_board(valley)) == "Up, Low, Pond"
-    expect reports_at(valley, "Low").is_empty() and reports_at(valley, "Pond").is_empty()
+    expect valley.reports_at("Low").is_empty() and valley.reports_at("Pond").is_empty()
 
     valley.report("Up", :concern, time: "01:00")
-    expect concerns_above(valley, "Low") == ["Up"]
+    expect valley.concerns_above("Low") == ["Up"]
   })
 }
 
@@ -40,10 +38,10 @@ test "it counts from the very end, and not while a corrected end leaves it too e
   play(() => {
     valley = small_valley.after_storm()
     valley.report("Low", :unreachable, time: "06:00")
-    expect answer_at(valley, "Low") == :unreachable
+    expect valley.answer_at("Low") == :unreachable
 
     since = once_mail_has_gone()
-    valley.correct_storm(storm => { storm.ended_at = at("07:00") })
+    valley.correct_end("07:00")
     (board, own) = (open_board(valley), valley.bo.open_tab("/"))
     expect call_list(board) == "Up, Low, Pond"
     expect mail_to("bo", since) == ["- Low needs a check after March storm."]
@@ -54,8 +52,7 @@ test "it counts from the very end, and not while a corrected end leaves it too e
       expect tab.is_visible("This doesn't count, since it's from before the storm ended.")
     }
 
-    valley.correct_storm(storm => { storm.ended_at = at("06:00") })
-    expect answer_at(valley, "Low") == :unreachable
-      and reports_at(valley, "Low")[0].too_early is none
+    valley.correct_end("06:00")
+    expect valley.answer_at("Low") == :unreachable and valley.reports_at("Low")[0].too_early is none
   })
 }

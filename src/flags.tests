@@ -1,11 +1,10 @@
 // A dam that's below a concern mustn't look safe, even if it's been cleared.
 import test_tabs { BrowserTab, css }
 import server/scenarios { becomes_true }
-import ./boards { open_board }
-import ./closing { resolve_all }
 import ./main { play }
 import ./model/report { Finding }
 import ./model/storm { Rainfall }
+import ./testing/screens { open_board }
 import ./testing/small_valley
 
 with scenarios, test_tabs
@@ -23,7 +22,7 @@ test "a cleared dam below a concern is marked, and isn't green until that's reso
     expect not tab.has_text(css(".river li:first-child"), "Below a concern")
     expect tab.count(css(".chain .success")) == 0 and tab.count(css("circle.all_clear")) == 0
 
-    resolve_all(valley)
+    valley.resolve_all()
     expect becomes_true(15s, () => tab.count(css("circle.all_clear")) == 1)
     expect tab.texts(css(".river li:last-child small")) == ["All clear"]
   })

@@ -1,10 +1,9 @@
 import test_tabs { css }
 import server/scenarios { becomes_true }
 import ./account { signed_in }
-import ./boards { counts, open_board }
-import ./closing { close_now }
 import ./main { play }
 import ./testing/large_valley
+import ./testing/screens { counts, open_board }
 
 with scenarios, test_tabs
 
@@ -42,11 +41,10 @@ test "an engineer reads all of a dam's reports, newest first" {
 test "no call is logged once the roll call is closed" {
   play(() => {
     valley = large_valley.after_storm()
-    close_now(valley)
+    valley.close()
     tab = open_board(valley)
     tab.click(css(".ranked button", text: "Summit"))
     expect tab.is_visible("No call has been logged.") and not tab.is_visible("Left a message")
-    logging = Server.follow_up.log_call(valley.storm_id, valley.dam_id("Summit"), :spoke)
-    expect valley.eve.send(logging) fails e and e.message == "This roll call has been closed."
+    expect valley.log_call("Summit") fails e and e.message == "This roll call has been closed."
   })
 }

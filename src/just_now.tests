@@ -1,13 +1,11 @@
 // How "Just now" is dated. The dams are Up, Low and Pond. First ended at six, and it's now noon.
 import test_tabs { BrowserTab, css }
 import server/scenarios { TestHost, wait }
-import ./boards { call_list, open_board }
-import ./checks { check_at }
 import ./main { play }
 import ./model/report { Finding }
-import ./recording { reports_at }
+import ./testing/screens { call_list, open_board }
 import ./testing/small_valley
-import ./testing/valley { Valley, at }
+import ./testing/valley { at, check_at }
 
 with scenarios, test_tabs
 
@@ -29,9 +27,9 @@ test "it doesn't clear a storm that ended after it was chosen, whatever the phon
     second = first.after(small_valley.storm(name: "Second", ended_at: at("12:03")))
     press_on(phone, tab, ["Send report"])
     expect tab.is_visible("Your report on Up has been sent. It answered First.")
-    [listed] = reports_at(first, "Up") else panic("it isn't listed once")
+    [listed] = first.reports_at("Up") else panic("it isn't listed once")
     expect is_in_minute(listed.inspected_at, "12:00") and is_in_minute(listed.filed_at, "12:04")
-    expect reports_at(second, "Up").is_empty() and call_list(open_board(second)) == "Up, Low, Pond"
+    expect second.reports_at("Up").is_empty() and call_list(open_board(second)) == "Up, Low, Pond"
   })
 }
 
@@ -42,9 +40,9 @@ test "it's refused if the end is corrected to after it was chosen, and can be ch
     for label in ["Report on Up", "All clear", "Just now"] { tab.click(label) }
     tab.type("Notes, if any", "Spillway clear")
     wait(4m)
-    valley.correct_storm(storm => { storm.ended_at = at("12:03") })
+    valley.correct_end("12:03")
     tab.click("Send report")
-    expect reports_at(valley, "Up").is_empty()
+    expect valley.reports_at("Up").is_empty()
     expect tab.texts(css(".field-error"))
       == ["That's before the storm ended, so it can't count as all clear. Please look again."]
     expect tab.value("Notes, if any") == "Spillway clear"
@@ -67,7 +65,7 @@ test "a time that they type stands, even if it's after they had chosen it" {
     tab.click(each("Earlier", "Send report"))
     tab.type("Date and time", "2027-03-01T12:08")
     tab.click("Send report")
-    expect reports_at(valley, "Up").map(it => it.inspected_at) == [at("12:08")]
+    expect valley.reports_at("Up").map(it => it.inspected_at) == [at("12:08")]
   })
 }
 
@@ -93,7 +91,7 @@ test "the time that a phone spends asleep counts, though its steady clock stops"
     for label in ["Report on Up", "All clear", "Just now"] { tab.click(label) }
     scenarios.move_clock(4m)
     tab.click("Send report")
-    expect is_in_minute(reports_at(valley, "Up")[0].inspected_at, "12:00")
+    expect is_in_minute(valley.reports_at("Up")[0].inspected_at, "12:00")
   })
 }
 
@@ -136,12 +134,12 @@ fn check_date(finding: Finding, ahead_by: Duration, delays: [Delay]) {
     is_held = finding == :all_clear and sent_at - looked_at > 5m
     if not tab.is_checked("Earlier") {
       press_on(phone, tab, ["Send report"])
-      expect reports_at(valley, "Up").is_empty() == is_held
+      expect valley.reports_at("Up").is_empty() == is_held
     }
 
     if is_held { press_on(phone, tab, ["Send report"]) }
 
-    [saved] = reports_at(valley, "Up") else panic("it wasn't saved once")
+    [saved] = valley.reports_at("Up") else panic("it wasn't saved once")
     due = if finding == :all_clear { looked_at } else { sent_at }
     expect saved.inspected_at <= due + 1s
 

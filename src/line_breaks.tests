@@ -6,7 +6,6 @@ import ./account { signed_in }
 import ./dams { Details }
 import ./importing
 import ./main { play }
-import ./recording { reports_at }
 import ./testing/small_valley
 import ./testing/valley { Valley }
 
@@ -136,7 +135,7 @@ test "no line break gets into a dam's name or county, or into who someone else w
       }
     }
 
-    expect valley.eve.send(Server.dams.list()) == listed and reports_at(valley, "Up").is_empty()
+    expect valley.eve.send(Server.dams.list()) == listed and valley.reports_at("Up").is_empty()
     expect status_of_tip(valley, "A B") == 200
   })
 }

@@ -1,38 +1,12 @@
-import server/scenarios { Checkpoint, checkpoint, kill, last_as_reply, set_peer, start, wait }
+import server/scenarios { kill, set_peer, start }
 import ./main { play }
-import ./people
 import ./storms
 import ./testing/large_valley
+import ./testing/mail { mail_to, once_mail_has_gone, whole_mail_to }
 import ./testing/small_valley
-import ./testing/valley { Valley, at }
+import ./testing/valley { at }
 
 with scenarios
-
-// Returns the listed lines of each mail that they've been sent.
-pub fn mail_to(name: Str, since: Checkpoint) -> List<Text> {
-  wait(30s)
-  sent = since.outgoing_calls("MAIL {name}@example.com")
-  List.filled_by(sent.size, i => {
-    body = copy last_as_reply(sent[..=i]).body
-    expect not body.contains("I looked.")  // That's the note on each of these scenes' reports.
-    body.lines().filter(line => line.starts_with("- ")).join(" ")
-  })
-}
-
-// Returns all of every mail that they've been sent.
-pub fn whole_mail_to(name: Str, since: Checkpoint) -> Text {
-  wait(30s)
-  sent = since.outgoing_calls("MAIL {name}@example.com")
-  List
-    .filled_by(sent.size, i => last_as_reply(sent[..=i]))
-    .map(it => it.header_text + it.body)
-    .join("\n")
-}
-
-pub fn once_mail_has_gone() -> Checkpoint {
-  wait(30s)
-  checkpoint()
-}
 
 test "a storm mails just the owners that it affected, once each" {
   play(() => {
@@ -60,8 +34,7 @@ test "a correction mails only those whom it asks for something new" {
     expect mail_to("bo", since) == ["- Quarry needs a check after March storm."]
     expect mail_to("ann", since) == ["- Beaver needs a check after March storm."]
     expect mail_to("cy", since).is_empty()
-    cy_id = people.id_of(valley.eve, "cy")
-    valley.change_dam("Lone Pond", dam => { dam.owner_id = cy_id })
+    valley.give_dam("Lone Pond", to: "cy")
     expect mail_to("cy", since) == ["- Lone Pond needs a check after March storm."]
   })
 }
@@ -88,7 +61,7 @@ test "a concern mails the engineers and the owners below it, even if the server 
 test "someone whose account is disabled gets no mail" {
   play(() => {
     (valley, since) = (large_valley.before_storm(), once_mail_has_gone())
-    valley.eve.send(Server.people.set_disabled(people.id_of(valley.eve, "bo"), true))
+    valley.set_disabled("bo", true)
     _ = valley.eve.send(Server.storms.add(large_valley.storm()))
     expect mail_to("bo", since).is_empty()
   })
@@ -102,8 +75,7 @@ test "an owner gets one mail for each recorded answer, and the dam's next owner 
     valley.record("Up", :all_clear, "08:00")
     valley.record("Up", :unreachable, "07:00")
     valley.report("Up", :all_clear)
-    cy_id = people.id_of(valley.eve, "cy")
-    valley.change_dam("Up", dam => { dam.owner_id = cy_id })
+    valley.give_dam("Up", to: "cy")
     expect mail_to("ann", since) == [
       "- An engineer recorded an all clear for Up, after March storm.",
       "- An engineer recorded an all clear for Up, after March storm.",

@@ -1,13 +1,11 @@
 import test_tabs { css }
 import server/scenarios
 import ./account { signed_in }
-import ./boards { counts }
-import ./closing { close_now }
 import ./main { play }
-import ./people
 import ./storms
 import ./testing/large_valley
-import ./testing/valley { Valley, at }
+import ./testing/screens { counts }
+import ./testing/valley { at }
 
 with scenarios, test_tabs
 
@@ -23,7 +21,7 @@ test "the first screen sums up each open roll call, and lists the closed ones" {
     var valley = large_valley.after_storm()
     for name in ["Beaver", "Orchard"] { valley.report(name, :all_clear) }
     valley.report("Mill", :unreachable)
-    close_now(valley)
+    valley.close()
     valley = valley.after(large_valley.storm(name: "Second storm", ended_at: at("07:00")))
     valley.report("Summit", :concern)
 
@@ -37,8 +35,7 @@ test "the first screen sums up each open roll call, and lists the closed ones" {
 test "an engineer who is listed as a dam's owner is asked about it" {
   play(() => {
     valley = large_valley.after_storm()
-    eve_id = people.id_of(valley.eve, "eve")
-    valley.change_dam("Lone Pond", dam => { dam.owner_id = eve_id })
+    valley.give_dam("Lone Pond", to: "eve")
     tab = valley.eve.open_tab("/")
     tab.click("Your dams")
     expect tab.texts(css(".check h3")) == ["Lone Pond"]

@@ -2,10 +2,9 @@
 import test_tabs { css, open_blank_tab }
 import server/scenarios { becomes_true, wait }
 import ./account { joined, sign_in_by_form }
-import ./checks { check_at }
 import ./main { play }
 import ./testing/large_valley
-import ./testing/valley { Valley, at }
+import ./testing/valley { at, check_at }
 
 with scenarios, test_tabs
 
@@ -88,7 +87,7 @@ test "a look from during the storm isn't sent later as just now" {
     tab.set_network(:offline)  // There's no signal at the dam.
     tab.click("Send report")
     wait(20m)
-    valley.correct_storm(storm => { storm.ended_at = at("09:15") })
+    valley.correct_end("09:15")
     tab.set_network(:ok)
     tab.click("Send report")
     wait(45s)

@@ -1,12 +1,12 @@
-import test_tabs { open_tab }
+import test_tabs
 import server/scenarios { TestClient, anonymous, checkpoint }
 import ./account { mailed_code, signed_in }
-import ./dams { column }
 import ./main { play }
 import ./people
 import ./reset
 import ./roles { Role }
 import ./testing/large_valley
+import ./testing/screens { column }
 
 // Returns someone whom the admin has invited, and their account's id.
 pub fn invited(name: Str, role: Role = :owner) -> (TestClient, Text) {

@@ -1,9 +1,7 @@
 // An owner who can't report on a dam is told to phone. The dams are Up, Low and Pond.
 import test_tabs { BrowserTab, css }
 import server/scenarios { becomes_true }
-import ./closing { close_now, resolve_all }
 import ./main { play }
-import ./people
 import ./testing/small_valley
 import ./testing/valley { Valley }
 
@@ -26,12 +24,11 @@ test "an owner is told to phone whenever a dam has no form, even if it goes as t
     expect not says_to_phone(bo_tab)
     for label in ["Report on Low", "Concern"] { bo_tab.click(label) }
     bo_tab.type("What did you see?", "Seepage at the toe.")
-    resolve_all(valley)
+    valley.resolve_all()
     expect becomes_true(15s, () => not bo_tab.is_visible("Send report"))
     expect bo_tab.has_text(css("body"), "Seepage at the toe.") and says_to_phone(bo_tab)
 
-    ann_id = people.id_of(valley.eve, "ann")
-    valley.change_dam("Low", dam => { dam.owner_id = ann_id })
+    valley.give_dam("Low", to: "ann")
     expect becomes_true(15s, () => says_to_phone(ann_tab))
     expect ann_tab.texts(css(".check h3")) == ["Up"] and ann_tab.is_visible("Check needed")
   })
@@ -53,8 +50,7 @@ test "the screen says to phone just when a concern at one of their dams would be
     var owned = List<Text>()
     for (name, is_theirs) in [("Up", owns_up), ("Low", owns_low), ("Pond", owns_pond)] {
       if not is_theirs { continue }
-      cy_id = people.id_of(valley.eve, "cy")
-      valley.change_dam(name, dam => { dam.owner_id = cy_id })
+      valley.give_dam(name, to: "cy")
       owned.push(name)
     }
 
@@ -79,11 +75,11 @@ fn roll_call_after(valley: Valley, storm: DrawnStorm) -> Valley {
   )
   match storm.then {
     :nothing_more => {}
-    :closed => close_now(roll)
+    :closed => roll.close()
     :concern_at_up | :resolved_at_up => roll.record("Up", :concern, "08:00")
     :recorded_at_low => roll.record("Low", :all_clear, "08:00")
   }
 
-  if storm.then == :resolved_at_up { resolve_all(roll) }
+  if storm.then == :resolved_at_up { roll.resolve_all() }
   roll
 }

@@ -2,29 +2,15 @@
 import test_tabs
 import server/scenarios { anonymous }
 import ./account { signed_in }
-import ./boards { call_list, counts, open_board }
-import ./checks { check_at }
-import ./closing { close_now, closing_as_seen, resolve_all }
-import ./follow_up
-import ./history { ShownRecording, ShownReport }
+import ./history { ShownRecording }
 import ./main { play }
-import ./notices { mail_to, once_mail_has_gone, whole_mail_to }
 import ./people
-import ./two_storms { answer_at }
+import ./testing/mail { mail_to, once_mail_has_gone, whole_mail_to }
+import ./testing/screens { call_list, counts, open_board }
 import ./testing/small_valley
-import ./testing/valley { Valley, at }
+import ./testing/valley { at, check_at }
 
 with scenarios, test_tabs
-
-// As an engineer sees them, with the newest first.
-pub fn reports_at(valley: Valley, name: Str) -> List<ShownReport> {
-  valley.eve.send(Server.follow_up.record(valley.storm_id, valley.dam_id(name))).reports
-}
-
-pub fn concerns_above(valley: Valley, name: Str) -> List<Text> {
-  board = valley.eve.send(Server.boards.board(valley.storm_id))
-  board.dams.first_where(dam => dam.name == name)?.concerns_above else panic("it isn't shown")
-}
 
 test "a recorded all clear counts from the storm's end, even at a dam with no owner" {
   play(() => {
@@ -41,10 +27,10 @@ test "a recorded all clear counts from the storm's end, even at a dam with no ow
     [shown] = check_at(valley.ann, "Up").reports else panic("it isn't listed once")
     expect shown.finding == :all_clear and shown.inspected_at == at("06:00") and shown.note is none
     expect shown.recording == ShownRecording { engineer: "eve", source: :owner, informant: none }
-    expect reports_at(valley, "Up")[0].note?.text == "I looked."
+    expect valley.reports_at("Up")[0].note?.text == "I looked."
 
-    valley.correct_storm(storm => { storm.ended_at = at("07:00") })
-    expect call_list(open_board(valley)) == "Up, Low" and answer_at(valley, "Pond") == :all_clear
+    valley.correct_end("07:00")
+    expect call_list(open_board(valley)) == "Up, Low" and valley.answer_at("Pond") == :all_clear
   })
 }
 
@@ -54,20 +40,19 @@ test "someone else's concern at a dam that wasn't asked warns everyone, and keep
     valley.report("Low", :all_clear)
     (since, sheriff) = (once_mail_has_gone(), NamedSource.someone_else("County sheriff"))
     valley.record("Up", :concern, "08:00", source: sheriff, note: "Water over the crest")
-    expect concerns_above(valley, "Low") == ["Up"]
+    expect valley.concerns_above("Low") == ["Up"]
     expect mail_to("bo", since) == ["- Low is below the concern at Up."]
     expect mail_to("ann", since) == ["- An engineer recorded a concern for Up, after March storm."]
     for name in ["eve", "admin"] {
       expect mail_to(name, since) == ["- There's a concern at Up, in X."]
     }
 
-    expect close_now(valley) fails e and e.message.starts_with("Resolve this storm's concerns")
+    expect valley.close() fails e and e.message.starts_with("Resolve this storm's concerns")
     (ann_tab, bo_tab) = (valley.ann.open_tab("/"), valley.bo.open_tab("/"))
-    resolve_all(valley)
+    valley.resolve_all()
     expect call_list(open_board(valley)) == "Up"
     ann_tab.reload()
-    bo_id = people.id_of(valley.eve, "bo")
-    valley.change_dam("Up", dam => { dam.owner_id = bo_id })
+    valley.give_dam("Up", to: "bo")
     bo_tab.reload()
 
     for tab in [ann_tab, bo_tab] { expect tab.received_text().contains("someone_else") }
@@ -102,9 +87,9 @@ test "an answer that breaks a rule is refused, saves nothing and mails nobody" {
     sound = valley.record_call("Up", :all_clear, "09:00")
     expect valley.ann.send(sound) fails e and e.kind is :forbidden
     expect anonymous().send(sound) fails e and e.kind is :signed_out
-    close_now(valley)
+    valley.close()
     expect valley.eve.send(sound) fails e and e.message == "This roll call has been closed."
-    expect reports_at(valley, "Up").is_empty()
+    expect valley.reports_at("Up").is_empty()
     for name in ["ann", "bo", "eve", "admin"] { expect mail_to(name, since).is_empty() }
   })
 }
@@ -128,7 +113,7 @@ test "the server needs a time, and a name of 1 to 100 characters for someone els
       expect status == if is_accepted { 200 } else { 400 }
     }
 
-    expect reports_at(valley, "Up").size == 1
+    expect valley.reports_at("Up").size == 1
   })
 }
 
@@ -141,29 +126,29 @@ test "the answer is what was seen latest, whoever sent it and whenever" {
     valley = small_valley.after_storm()
     valley.report("Up", :all_clear, time: "10:00")
     valley.record("Up", :unreachable, "07:00")
-    expect reports_at(valley, "Up").size == 2 and answer_at(valley, "Up") == :all_clear
+    expect valley.reports_at("Up").size == 2 and valley.answer_at("Up") == :all_clear
     valley.record("Up", :unreachable, "10:00")
-    expect answer_at(valley, "Up") == :unreachable
+    expect valley.answer_at("Up") == :unreachable
     valley.report("Up", :all_clear, time: "09:00")
-    expect answer_at(valley, "Up") == :unreachable
+    expect valley.answer_at("Up") == :unreachable
     valley.report("Up", :all_clear, time: "11:00")
-    expect answer_at(valley, "Up") == :all_clear
+    expect valley.answer_at("Up") == :all_clear
     valley.report("Up", :unreachable, time: "08:00")
-    expect answer_at(valley, "Up") == :all_clear
+    expect valley.answer_at("Up") == :all_clear
   })
 }
 
 test "another engineer's answer stops a closing, and a closed roll call says who recorded it" {
   play(() => {
     valley = small_valley.after_storm()
-    valley.eve.send(Server.people.set_disabled(people.id_of(valley.eve, "ann"), true))
-    (stale, since) = (closing_as_seen(valley), once_mail_has_gone())
+    valley.set_disabled("ann", true)
+    (stale, since) = (valley.close_call(), once_mail_has_gone())
     signed_in("admin").send(valley.record_call("Up", :all_clear, "09:00"))
     expect mail_to("ann", since).is_empty()
     expect valley.eve.send(stale) fails e and e.code == "changed_elsewhere"
-    close_now(valley)
-    expect answer_at(valley, "Up") == :all_clear
-    expect reports_at(valley, "Up")[0].recording
+    valley.close()
+    expect valley.answer_at("Up") == :all_clear
+    expect valley.reports_at("Up")[0].recording
       == ShownRecording { engineer: "Admin", source: :owner, informant: none }
   })
 }
@@ -176,7 +161,7 @@ test "a recorded all clear is for one roll call, but a recorded concern flags da
     expect call_list(open_board(first)) == "Up, Pond"
     expect call_list(open_board(second)) == "Up, Low, Pond"
     first.record("Up", :concern, "09:00")
-    expect concerns_above(first, "Low") == ["Up"] and concerns_above(second, "Low") == ["Up"]
+    expect first.concerns_above("Low") == ["Up"] and second.concerns_above("Low") == ["Up"]
     expect second.record("Up", :all_clear, "08:59") fails e
       and e.message.starts_with("That's before the concern was seen")
   })
@@ -185,14 +170,13 @@ test "a recorded all clear is for one roll call, but a recorded concern flags da
 test "an engineer who becomes an owner can't read what she recorded, even at her own dam" {
   play(() => {
     valley = small_valley.after_storm()
-    eve_id = people.id_of(valley.eve, "eve")
-    valley.change_dam("Up", dam => { dam.owner_id = eve_id })
+    valley.give_dam("Up", to: "eve")
     valley.record("Up", :concern, "08:00", source: :someone_else("A hiker"))
-    resolve_all(valley)
+    valley.resolve_all()
     before = check_at(valley.eve, "Up").reports[0]
     expect before.recording?.informant == "A hiker" and before.resolution?.reason == "Mended."
 
-    signed_in("admin").send(Server.people.set_role(eve_id, :owner))
+    signed_in("admin").send(Server.people.set_role(people.id_of(valley.eve, "eve"), :owner))
     after = check_at(signed_in("eve"), "Up").reports[0]
     expect after.recording
       == ShownRecording { engineer: "eve", source: :someone_else, informant: none }

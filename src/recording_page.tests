@@ -1,12 +1,10 @@
 // Recorded answers, as the engineers and the owners see them.
 import test_tabs { BrowserTab, css, role }
 import server/scenarios { becomes_true, wait }
-import ./boards { call_list, counts, open_board }
-import ./closing { close_now, resolve_all }
 import ./main { play }
-import ./recording { reports_at }
+import ./testing/screens { call_list, counts, open_board }
 import ./testing/small_valley
-import ./testing/valley { Valley, at }
+import ./testing/valley { at }
 
 with scenarios, test_tabs
 
@@ -77,7 +75,7 @@ test "an answer is recorded once from a dam's drawer, and the next form starts b
     wait(45s)
     expect tab.texts(css(".sender"))
       == ["Recorded by eve, Mar 1, 2027, 12:00 PM · Source: State inspection"]
-    expect reports_at(valley, "Pond").map(it => it.inspected_at) == [at("09:00")]
+    expect valley.reports_at("Pond").map(it => it.inspected_at) == [at("09:00")]
     tab.click("Close")
     expect call_list(tab) == "Up, Low" and counts(tab) == "2 0 0 1 0"
 
@@ -86,7 +84,7 @@ test "an answer is recorded once from a dam's drawer, and the next form starts b
     expect tab.value(seen_field) == "" and tab.count(css("input:checked")) == 0
     for label in ["All clear", "The owner"] { tab.click(role(:radio, label)) }
     tab.click("Record it")
-    expect tab.count(css(".field-error")) == 1 and reports_at(valley, "Up").is_empty()
+    expect tab.count(css(".field-error")) == 1 and valley.reports_at("Up").is_empty()
   })
 }
 
@@ -132,7 +130,7 @@ test "what she typed stays if the roll call closes meanwhile, and then she can't
     tab.click("Record an answer for Up")
     fill_in(tab, "Concern", "09:00", "The owner")
     tab.type("Note", "A slide.")
-    close_now(valley)
+    valley.close()
     expect becomes_true(15s, () => tab.count(css(".alert"), showing: "was closed") == 1)
     tab.click("Record it")
     expect tab.has_text(css(".form-error"), "This roll call has been closed.")
@@ -178,10 +176,10 @@ test "only a recorded answer that isn't a concern has the button, and only in an
     valley = small_valley.after_storm()
     valley.report("Up", :all_clear)
     valley.record("Up", :concern, "08:00")
-    resolve_all(valley)
+    valley.resolve_all()
     valley.record("Up", :all_clear, "09:00")
     is_closed = each(false, true)
-    if is_closed { close_now(valley) }
+    if is_closed { valley.close() }
     tab = open_board(valley)
     tab.click(css(".river button", text: "Up"))
     expect tab.count(css(".reports li")) == 3

@@ -1,13 +1,12 @@
 // What the Resolve dialog says will become of a dam. The dams are Up, Low and Pond.
 import test_tabs { BrowserTab, css }
 import server/scenarios { becomes_true, wait }
-import ./boards { counts, open_board }
 import ./main { play }
 import ./model/report { Answer, Finding }
-import ./notices { mail_to, once_mail_has_gone }
-import ./two_storms { answer_at }
+import ./testing/mail { mail_to, once_mail_has_gone }
+import ./testing/screens { counts, open_board }
 import ./testing/small_valley
-import ./testing/valley { Valley, at }
+import ./testing/valley { at }
 
 with scenarios, test_tabs
 
@@ -31,7 +30,7 @@ test "the dialog keeps up with a report that arrives, and keeps the reason" {
     expect not says(tab, "call list") and not says(tab, "another look")
     expect tab.value("What was found or done") == "It's a spring."
     tab.click("Resolve it")
-    expect answer_at(valley, "Up") == :all_clear and counts(tab) == "2 0 0 1 0"
+    expect valley.answer_at("Up") == :all_clear and counts(tab) == "2 0 0 1 0"
   })
 }
 
@@ -46,12 +45,12 @@ test "of two concerns, the first leaves a concern, and the second leaves what wa
     tab.type("What was found or done", "It's a spring.")
     expect says(tab, "Up will still have a concern.")
     tab.click("Resolve it")
-    expect answer_at(valley, "Up") == :concern and counts(tab) == "2 1 0 0 1"
+    expect valley.answer_at("Up") == :concern and counts(tab) == "2 1 0 0 1"
 
     begin_resolving(tab)
     expect says(tab, "Up will be unable to reach.")
     tab.click("Resolve it")
-    expect answer_at(valley, "Up") == :unreachable and counts(tab) == "2 0 1 0 0"
+    expect valley.answer_at("Up") == :unreachable and counts(tab) == "2 0 1 0 0"
   })
 }
 
@@ -66,7 +65,7 @@ test "it keeps up with a correction and more concerns, even if its card moves" {
       tab,
       "In this roll call, Low will be all clear. The concern will stop flagging the dams below.",
     )
-    valley.correct_storm(storm => { storm.ended_at = at("10:00") })
+    valley.correct_end("10:00")
     expect becomes_true(15s, () => says(tab, "Low will go on the call list."))
     valley.report("Up", :concern)
     valley.report("Low", :concern)
@@ -93,7 +92,7 @@ test "she can't confirm until the dialog has said, and it does once the connecti
     tab.set_network(:ok)
     expect becomes_true(45s, () => says(tab, "Up will go on the call list."))
     tab.click("Resolve it")
-    expect answer_at(valley, "Up") == :silent
+    expect valley.answer_at("Up") == :silent
   })
 }
 
@@ -104,7 +103,7 @@ test "asking what will happen resolves nothing and mails nobody" {
     (tab, since) = (open_board(valley), once_mail_has_gone())
     begin_resolving(tab)
     tab.click("Cancel")
-    expect answer_at(valley, "Up") == :concern and mail_to("ann", since).is_empty()
+    expect valley.answer_at("Up") == :concern and mail_to("ann", since).is_empty()
   })
 }
 
@@ -158,7 +157,7 @@ fn resolve_each(is_asked: Bool, entries: [Entry]) -> List<Answer?> {
       begin_resolving(tab)
       said = tab.texts(css("dialog")).join(" ")
       tab.click("Resolve it")
-      standing = answer_at(shown, "Up")
+      standing = shown.answer_at("Up")
       for possible in [none] + Answer.all.map(answer => some(answer)) {
         expect said.contains(promise(possible)) == (possible == standing)
       }

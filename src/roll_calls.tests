@@ -1,20 +1,18 @@
 // Plays generated steps on the server, with two roll calls, and on a plain model of NOTES.md. This
 // covers what the proofs don't: that each edit is saved as it was meant, the first screen, the
 // names on a flag, and which change sends which mail.
-import server/scenarios { TestClient }
-import ./boards
-import ./closing { close_now }
+import server/scenarios
+import ./closing
 import ./concerns
-import ./follow_up
 import ./main { play }
 import ./model/dam { DamName, Trigger }
 import ./model/report { Answer, Finding, Source }
 import ./model/storm { Rainfall }
-import ./notices { mail_to, once_mail_has_gone }
 import ./overview
-import ./people { id_of, invited }
-import ./recording { NamedSource, reports_at }
+import ./people { id_of }
+import ./recording { NamedSource }
 import ./testing/large_valley
+import ./testing/mail { mail_to, once_mail_has_gone }
 import ./testing/valley { Valley, at }
 
 with scenarios
@@ -361,13 +359,12 @@ fn send(rolls: [Valley], model: Model, step: Step) {
       rolls[Int(roll)].record(site.label, finding, time.label, source: named)
     }
     :withdraw(roll, site) => {
-      listed = reports_at(rolls[Int(roll)], site.label)
+      listed = rolls[Int(roll)].reports_at(site.label)
       newest = listed.first_where(it => it.recording is not none and it.withdrawal is none)
       if newest is some(mistake) { eve.send(Server.recording.withdraw(mistake.id, "Oops.")) }
     }
     :resolve(roll, site) => {
-      record = Server.follow_up.record(rolls[Int(roll)].storm_id, rolls[0].dam_id(site.label))
-      for sent in eve.send(record).reports {
+      for sent in rolls[Int(roll)].reports_at(site.label) {
         if sent.finding == :concern and sent.resolution is none {
           eve.send(Server.concerns.resolve(sent.id, "Mended."))
         }
@@ -387,18 +384,18 @@ fn send(rolls: [Valley], model: Model, step: Step) {
     }
     :close_or_reopen(roll) if model.storms[Int(roll)].is_closed =>
       eve.send(Server.closing.reopen(rolls[Int(roll)].storm_id))
-    :close_or_reopen(roll) => close_now(rolls[Int(roll)])
+    :close_or_reopen(roll) => rolls[Int(roll)].close()
   }
 }
 
 fn compare_list(valley: Valley, model: Model, roll: Roll, site: Site) {
   due = model.reports.filter(it => it.roll == roll and it.site == site).reversed()
-  expect reports_at(valley, site.label).map(it => (it.finding, it.inspected_at))
+  expect valley.reports_at(site.label).map(it => (it.finding, it.inspected_at))
     == due.map(it => (it.finding, at(it.time.label)))
 }
 
 fn compare_board(valley: Valley, model: Model, roll: Roll) {
-  board = valley.eve.send(Server.boards.board(valley.storm_id))
+  board = valley.board()
   first_screen = valley.eve.send(Server.overview.all())
   is_closed = model.storms[Int(roll)].is_closed
   summaries = if is_closed { first_screen.closed } else { first_screen.open }

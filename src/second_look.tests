@@ -1,13 +1,12 @@
 // A dam that had too little rain, but reported a concern, needs another look once that's resolved.
 import test_tabs { css }
 import server/scenarios
-import ./boards { call_list, counts, open_board }
-import ./closing { resolve_all }
 import ./main { play }
 import ./model/storm { Rainfall }
-import ./notices { mail_to, once_mail_has_gone }
+import ./testing/mail { mail_to, once_mail_has_gone }
+import ./testing/screens { call_list, counts, open_board }
 import ./testing/small_valley
-import ./testing/valley { Valley, at }
+import ./testing/valley { Valley }
 
 with scenarios, test_tabs
 
@@ -22,14 +21,14 @@ test "a dam that had a concern is asked for another look, whatever its rainfall"
     valley = small_valley.without_pond().after(small_valley.storm(in_y: in_y))
     report_concerns(valley)
     since = once_mail_has_gone()
-    resolve_all(valley)
+    valley.resolve_all()
 
     tab = open_board(valley)
     expect call_list(tab) == "Up, Low" and counts(tab) == "2 0 0 0 0"
     tab.click("Close roll call")
     expect tab.has_text(css("dialog"), "Nobody has seen 2 dams since the storm.")
     expect mail_to("bo", since) == ["- Low needs a check after March storm."]
-    counties = valley.eve.send(Server.boards.board(valley.storm_id)).counties
+    counties = valley.board().counties
     expect counties.map(row => row.dams_asked) == [1, 0]
 
     own = valley.bo.open_tab("/")
@@ -50,7 +49,7 @@ test "it isn't added to another roll call" {
     first = small_valley.without_pond().after(small_valley.storm(in_y: 1))
     second = first.after(small_valley.storm(in_y: 1))
     report_concerns(first)
-    resolve_all(first)
+    first.resolve_all()
     expect call_list(open_board(second)) == "Up"
   })
 }
@@ -60,7 +59,7 @@ test "a dam that was only flagged isn't asked when its all clear stops counting"
     valley = small_valley.without_pond().after(small_valley.storm(in_y: 1))
     valley.report("Up", :concern)
     valley.report("Low", :all_clear, time: "07:00")
-    valley.correct_storm(storm => { storm.ended_at = at("07:30") })
+    valley.correct_end("07:30")
     tab = open_board(valley)
     expect tab.texts(css(".chain button")) == ["Low"]
     expect call_list(tab) == "" and counts(tab) == "0 1 0 0 1"

@@ -3,18 +3,15 @@
 import tasks
 import test_tabs { css }
 import server/scenarios { kill, start }
-import ./boards { call_list, counts, open_board }
 import ./checks
-import ./closing { close_now, closing_as_seen, resolve_all }
+import ./closing
 import ./history { SignedNote }
 import ./main { play }
 import ./model/storm { Rainfall }
-import ./notices { mail_to, once_mail_has_gone }
-import ./people
-import ./recording { concerns_above, reports_at }
-import ./two_storms { answer_at }
+import ./testing/mail { mail_to, once_mail_has_gone }
+import ./testing/screens { call_list, counts, open_board }
 import ./testing/small_valley
-import ./testing/valley { Valley, at }
+import ./testing/valley { Valley, at, checks_of }
 
 with scenarios, test_tabs
 
@@ -35,7 +32,7 @@ test "one all clear answers both storms, and sends no mail" {
     expect first.ann.open_tab("/").is_visible("The state isn't waiting for any report from you.")
     for roll in [copy first, copy second] {
       expect call_list(open_board(roll)) == "Low, Pond"
-      [listed] = reports_at(roll, "Up") else panic("it isn't listed once")
+      [listed] = roll.reports_at("Up") else panic("it isn't listed once")
       expect listed.finding == :all_clear and listed.inspected_at == at("09:00")
       expect listed.note == SignedNote { author: "ann", text: "Spillway clear" }
       expect listed.recording is none
@@ -44,7 +41,7 @@ test "one all clear answers both storms, and sends no mail" {
     low = second.dam_id("Low")
     bo_told = second.bo.send(Server.checks.send_report(second.storm_id, low, :all_clear, :just_now))
     expect bo_told.storm_names == ["Second", "First"]
-    expect reports_at(first, "Low")[0].inspected_at == reports_at(second, "Low")[0].inspected_at
+    expect first.reports_at("Low")[0].inspected_at == second.reports_at("Low")[0].inspected_at
     for roll in [first, second] {
       tab = open_board(roll)
       expect call_list(tab) == "Pond" and counts(tab) == "1 0 0 2 0"
@@ -59,7 +56,7 @@ test "a roll call that only later comes to ask the dam doesn't pick it up" {
     ((first, second), since) = (first_and_second(second_in_x: 1), once_mail_has_gone())
     told = first.ann.send(first.report_call("Up", :all_clear, time: "09:00"))
     expect told.storm_names == ["First"]
-    expect reports_at(second, "Up").is_empty()
+    expect second.reports_at("Up").is_empty()
     second.correct_storm(storm => { storm.rainfall[0].inches = 3 })
     expect call_list(open_board(second)) == "Up, Low, Pond"
     expect mail_to("ann", since) == ["- Up needs a check after Second."]
@@ -69,12 +66,12 @@ test "a roll call that only later comes to ask the dam doesn't pick it up" {
 test "nor does one that's reopened or entered later" {
   play(() => {
     (first, second) = first_and_second()
-    close_now(first)
+    first.close()
     told = second.ann.send(second.report_call("Up", :all_clear, time: "09:00"))
     expect told.storm_names == ["Second"]
-    expect answer_at(first, "Up") == :silent
+    expect first.answer_at("Up") == :silent
     first.eve.send(Server.closing.reopen(first.storm_id))
-    expect answer_at(first, "Up") == :silent and reports_at(first, "Up").is_empty()
+    expect first.answer_at("Up") == :silent and first.reports_at("Up").is_empty()
     third = first.after(small_valley.storm(name: "Third", ended_at: at("08:00")))
     expect call_list(open_board(third)) == "Up, Low, Pond"
   })
@@ -88,10 +85,10 @@ test "unable to reach stays where it was sent, and outranks an all clear that wa
     expect call_list(open_board(first)) == "Up, Low, Pond"
     told_again = first.ann.send(first.report_call("Up", :all_clear, time: "09:00"))
     expect told_again.storm_names == ["First", "Second"]
-    expect answer_at(first, "Up") == :all_clear and answer_at(second, "Up") == :unreachable
-    expect reports_at(second, "Up").map(it => it.finding) == [:all_clear, :unreachable]
+    expect first.answer_at("Up") == :all_clear and second.answer_at("Up") == :unreachable
+    expect second.reports_at("Up").map(it => it.finding) == [:all_clear, :unreachable]
     first.report("Up", :all_clear, time: "11:00")
-    expect answer_at(first, "Up") == :all_clear and answer_at(second, "Up") == :all_clear
+    expect first.answer_at("Up") == :all_clear and second.answer_at("Up") == :all_clear
   })
 }
 
@@ -100,14 +97,14 @@ test "a concern stays where it was sent, and an all clear doesn't end it in eith
     (first, second) = first_and_second()
     told = second.ann.send(second.report_call("Up", :concern, time: "08:00"))
     expect told.storm_names == ["Second"]
-    expect reports_at(first, "Up").is_empty()
+    expect first.reports_at("Up").is_empty()
     first.report("Up", :all_clear, time: "09:00")
     for roll in [copy first, copy second] {
-      expect answer_at(roll, "Up") == :concern and concerns_above(roll, "Low") == ["Up"]
+      expect roll.answer_at("Up") == :concern and roll.concerns_above("Low") == ["Up"]
     }
 
-    resolve_all(second)
-    expect answer_at(first, "Up") == :all_clear and answer_at(second, "Up") == :all_clear
+    second.resolve_all()
+    expect first.answer_at("Up") == :all_clear and second.answer_at("Up") == :all_clear
   })
 }
 
@@ -124,24 +121,23 @@ test "a recorded all clear stays where it was given, and a refused one is saved 
     // First would have taken each of these.
     expect second.report("Up", :all_clear, time: "06:30") fails e
       and e.message.starts_with("That's before the storm ended")
-    close_now(second)
+    second.close()
     expect second.report("Up", :all_clear, time: "09:00") fails e
       and e.message.starts_with("This roll call has been closed.")
-    expect reports_at(first, "Up").is_empty() and reports_at(second, "Up").is_empty()
+    expect first.reports_at("Up").is_empty() and second.reports_at("Up").is_empty()
   })
 }
 
 test "it stops a closing of the other roll call, and the next owner reads its note in neither" {
   play(() => {
     (first, second) = first_and_second()
-    stale = closing_as_seen(second)
+    stale = second.close_call()
     first.report("Up", :all_clear, time: "09:00", note: "Spillway clear")
     expect second.eve.send(stale) fails e and e.code == "changed_elsewhere"
     expect seen_of_up(first.ann).map(it => it.note?.text)
       == [some("Spillway clear"), some("Spillway clear")]
 
-    bo_id = people.id_of(first.eve, "bo")
-    first.change_dam("Up", dam => { dam.owner_id = bo_id })
+    first.give_dam("Up", to: "bo")
     expect seen_of_up(first.bo).map(it => (it.finding, it.note))
       == [(:all_clear, none), (:all_clear, none)]
     tab = first.bo.open_tab("/")
@@ -152,8 +148,7 @@ test "it stops a closing of the other roll call, and the next owner reads its no
 
 // Every report on Up that's on this owner's screen, under any storm.
 fn seen_of_up(owner: scenarios.TestClient) -> List<history.ShownReport> {
-  shown = owner.send(Server.checks.mine()).storms.flat_map(storm => storm.checks)
-  shown.filter(check => check.dam_name == "Up").flat_map(check => check.reports)
+  checks_of(owner).filter(check => check.dam_name == "Up").flat_map(check => check.reports)
 }
 
 test "the form says which storms it answered, and the screen lists the report under each" {
@@ -187,9 +182,9 @@ test "an all clear doesn't reach a storm that hadn't ended when the dam was seen
     expect told.storm_names == ["First"]
     first.report("Low", :all_clear, time: "07:00")
     expect call_list(open_board(first)) == "Pond" and call_list(open_board(second)) == "Up, Pond"
-    expect reports_at(second, "Up").is_empty()
-    second.correct_storm(storm => { storm.ended_at = at("06:30") })
-    expect answer_at(second, "Up") == :silent
+    expect second.reports_at("Up").is_empty()
+    second.correct_end("06:30")
+    expect second.answer_at("Up") == :silent
   })
 }
 
@@ -199,13 +194,13 @@ test "a roll call asks a dam that had a concern there, but not one that's flagge
     second.record("Up", :concern, "08:00")
     if each(false, true) { second.report("Low", :unreachable, time: "08:00") }
 
-    before = reports_at(second, "Low")
+    before = second.reports_at("Low")
     first.report("Low", :all_clear, time: "09:00")
-    expect reports_at(second, "Low") == before
+    expect second.reports_at("Low") == before
 
-    resolve_all(second)
+    second.resolve_all()
     first.report("Up", :all_clear, time: "09:00")
-    expect answer_at(second, "Up") == :all_clear
+    expect second.answer_at("Up") == :all_clear
   })
 }
 
@@ -216,15 +211,14 @@ test "an all clear spreads from a roll call that only warned its owner, to each 
     second.report("Up", :concern)
     told = second.bo.send(second.report_call("Low", :all_clear, time: "09:00"))
     expect told.storm_names == ["Second", "Third", "First"]
-    for roll in [first, second, third] { expect reports_at(roll, "Low").size == 1 }
+    for roll in [first, second, third] { expect roll.reports_at("Low").size == 1 }
   })
 }
 
 test "an all clear and the other roll call's closing can't both get in first" {
   play(() => {
     (first, second) = first_and_second()
-    (report, closing, turn) =
-      (first.report_call("Up", :all_clear), closing_as_seen(second), each(0, 1))
+    (report, closing, turn) = (first.report_call("Up", :all_clear), second.close_call(), each(0, 1))
     statuses = tasks.map_index(2, i => {
       if i == turn {
         first.ann.post_call(report).status()
@@ -233,10 +227,10 @@ test "an all clear and the other roll call's closing can't both get in first" {
       }
     })
 
-    is_closed = second.eve.send(Server.boards.board(second.storm_id)).closed_at is not none
+    is_closed = second.board().closed_at is not none
     expect statuses[turn] == 200 and statuses[1 - turn] == if is_closed { 200 } else { 400 }
-    expect reports_at(first, "Up").size == 1
-    expect reports_at(second, "Up").size == if is_closed { 0 } else { 1 }
+    expect first.reports_at("Up").size == 1
+    expect second.reports_at("Up").size == if is_closed { 0 } else { 1 }
   })
 }
 
@@ -246,10 +240,10 @@ test "it's saved in both roll calls or neither, and once, even if the server or 
     (same_call, report) =
       (first.ann.with_header("idempotency-key", "k1"), first.report_call("Up", :all_clear))
     _ = simulate(() => same_call.post_call(report))
-    expect reports_at(first, "Up").size == reports_at(second, "Up").size
+    expect first.reports_at("Up").size == second.reports_at("Up").size
     expect same_call.send(report).storm_names == ["First", "Second"]
     kill()
     start([])
-    expect reports_at(first, "Up").size == 1 and reports_at(second, "Up").size == 1
+    expect first.reports_at("Up").size == 1 and second.reports_at("Up").size == 1
   })
 }

@@ -2,7 +2,7 @@ import test_tabs { css }
 import server/scenarios
 import ./main { play }
 import ./testing/large_valley
-import ./testing/valley { Valley, at }
+import ./testing/valley { at }
 
 with scenarios
 

@@ -4,20 +4,17 @@ import tasks
 import test_tabs
 import server/scenarios
 import ./account { signed_in }
-import ./boards { call_list, counts, open_board }
-import ./checks { check_at }
-import ./closing { close_now, closing_as_seen, resolve_all }
 import ./main { play }
-import ./notices { mail_to, once_mail_has_gone }
-import ./recording { concerns_above, reports_at }
-import ./two_storms { answer_at }
+import ./recording
+import ./testing/mail { mail_to, once_mail_has_gone }
+import ./testing/screens { call_list, counts, open_board }
 import ./testing/small_valley
-import ./testing/valley { Valley, at }
+import ./testing/valley { Valley, at, check_at }
 
 with scenarios, test_tabs
 
 fn withdraw_newest(valley: Valley, name: Str) -> ExportCall<()> {
-  Server.recording.withdraw(reports_at(valley, name)[0].id, "The wrong dam.")
+  Server.recording.withdraw(valley.reports_at(name)[0].id, "The wrong dam.")
 }
 
 test "a dam stands as its other reports leave it, and its owner is asked again if there are none" {
@@ -29,7 +26,7 @@ test "a dam stands as its other reports leave it, and its owner is asked again i
     valley.eve.send(withdraw_newest(valley, "Up"))
     signed_in("admin").send(withdraw_newest(valley, "Low"))
 
-    expect answer_at(valley, "Up") == :unreachable and call_list(open_board(valley)) == "Low, Pond"
+    expect valley.answer_at("Up") == :unreachable and call_list(open_board(valley)) == "Low, Pond"
     expect mail_to("bo", since) == ["- Low needs a check after March storm."]
     for name in ["ann", "eve", "admin"] { expect mail_to(name, since).is_empty() }
     for (owner, name, engineer) in [
@@ -38,7 +35,7 @@ test "a dam stands as its other reports leave it, and its owner is asked again i
     ] {
       withdrawal = check_at(owner, name).reports[0].withdrawal else panic("it isn't marked")
       expect withdrawal.engineer == engineer and withdrawal.reason is none
-      expect reports_at(valley, name)[0].withdrawal?.reason == "The wrong dam."
+      expect valley.reports_at(name)[0].withdrawal?.reason == "The wrong dam."
     }
   })
 }
@@ -52,10 +49,9 @@ test "only an engineer withdraws, once, and never an owner's report, a concern o
     twice = withdraw_newest(valley, "Pond")
     valley.eve.send(twice)
     valley.record("Pond", :concern, "09:00")
-    resolve_all(valley)
+    valley.resolve_all()
     valley.record("Pond", :concern, "10:00")
-    (since, before) =
-      (once_mail_has_gone(), ["Up", "Low", "Pond"].map(it => reports_at(valley, it)))
+    (since, before) = (once_mail_has_gone(), ["Up", "Low", "Pond"].map(it => valley.reports_at(it)))
 
     for (call, why) in [
       (twice, "That answer has already been withdrawn."),
@@ -73,12 +69,12 @@ test "only an engineer withdraws, once, and never an owner's report, a concern o
       expect valley.eve.post("/_calls/recording/withdraw", body).status() == 400
     }
 
-    expect ["Up", "Low", "Pond"].map(it => reports_at(valley, it)) == before
-    resolve_all(valley)
-    close_now(valley)
+    expect ["Up", "Low", "Pond"].map(it => valley.reports_at(it)) == before
+    valley.resolve_all()
+    valley.close()
     expect valley.eve.send(withdraw_newest(valley, "Up")) fails e
       and e.message == "This roll call has been closed."
-    expect reports_at(valley, "Up") == before[0]
+    expect valley.reports_at("Up") == before[0]
     for name in ["ann", "bo", "eve", "admin"] { expect mail_to(name, since).is_empty() }
   })
 }
@@ -91,9 +87,9 @@ test "a withdrawal doesn't bring back a report that a resolved concern set aside
     expect valley.record("Up", :all_clear, "07:30") fails e
       and e.message.starts_with("That's before the concern was seen")
     valley.record("Up", :all_clear, "10:00")
-    expect answer_at(valley, "Up") == :concern and concerns_above(valley, "Low") == ["Up"]
-    resolve_all(valley)
-    expect answer_at(valley, "Up") == :all_clear
+    expect valley.answer_at("Up") == :concern and valley.concerns_above("Low") == ["Up"]
+    valley.resolve_all()
+    expect valley.answer_at("Up") == :all_clear
     valley.eve.send(withdraw_newest(valley, "Up"))
     expect call_list(open_board(valley)) == "Up, Low, Pond"
   })
@@ -116,10 +112,10 @@ test "an all clear can be withdrawn after a correction has left it before the st
   play(() => {
     valley = small_valley.after_storm()
     valley.record("Up", :all_clear, "06:30")
-    valley.correct_storm(storm => { storm.ended_at = at("07:00") })
+    valley.correct_end("07:00")
     valley.eve.send(withdraw_newest(valley, "Up"))
-    valley.correct_storm(storm => { storm.ended_at = at("06:00") })
-    expect answer_at(valley, "Up") == :silent
+    valley.correct_end("06:00")
+    expect valley.answer_at("Up") == :silent
   })
 }
 
@@ -130,7 +126,7 @@ test "of two withdrawals and a closing at the same time, just one goes through" 
     sending = [
       (copy valley.eve, withdraw_newest(valley, "Up")),
       (copy admin, withdraw_newest(valley, "Up")),
-      (copy admin, closing_as_seen(valley)),
+      (copy admin, valley.close_call()),
     ]
 
     first = each(0..3)
@@ -140,8 +136,8 @@ test "of two withdrawals and a closing at the same time, just one goes through" 
     })
 
     expect statuses.count(it => it == 200) == 1 and statuses.all(it => it < 500)
-    is_closed = valley.eve.send(Server.boards.board(valley.storm_id)).closed_at is not none
-    expect answer_at(valley, "Up") == if is_closed { :all_clear } else { :silent }
-    expect (reports_at(valley, "Up")[0].withdrawal is none) == is_closed
+    is_closed = valley.board().closed_at is not none
+    expect valley.answer_at("Up") == if is_closed { :all_clear } else { :silent }
+    expect (valley.reports_at("Up")[0].withdrawal is none) == is_closed
   })
 }
