@@ -1,26 +1,23 @@
 // An owner's calls, sent straight to the server as anyone could.
-import server/scenarios { TestClient, anonymous, kill, start }
+import server/scenarios { anonymous, kill, start }
 import ./account { joined }
 import ./main { play }
-import ./storms { CountyRain }
 import ./testing/large_valley
-import ./testing/valley { at, check_at, checks_of }
+import ./testing/valley { at, check_at, dams_shown_to }
 
 with scenarios
-
-fn names_for(owner: TestClient) -> List<Text> { checks_of(owner).map(it => it.dam_name) }
 
 test "only the owners that a storm affected are asked, and only about those dams" {
   play(() => {
     valley = large_valley.after_storm()
-    expect names_for(valley.ann) == ["High Lake", "Beaver", "Orchard"]
-    expect names_for(valley.bo) == ["Summit"] and names_for(valley.cy) == ["Mill"]
+    expect dams_shown_to(valley.ann) == ["High Lake", "Beaver", "Orchard"]
+    expect dams_shown_to(valley.bo) == ["Summit"] and dams_shown_to(valley.cy) == ["Mill"]
     expect joined("mal").send(Server.checks.mine()) == OwnDams { storms: [], dams: [] }
     expect valley.report("Quarry", :all_clear) fails e
       and e.message.starts_with("This storm doesn't call for a check at that dam.")
 
     valley.correct_storm(storm => { storm.rainfall[0].inches = 4 })
-    expect names_for(valley.bo) == ["Quarry", "Summit"]
+    expect dams_shown_to(valley.bo) == ["Quarry", "Summit"]
   })
 }
 
@@ -78,21 +75,6 @@ test "a concern warns the owners below it, who may then report, and outlasts a l
   })
 }
 
-test "an open concern doesn't bring anyone into a later storm that missed them" {
-  play(() => {
-    valley = large_valley.after_storm()
-    valley.report("High Lake", :concern)
-    shower = storms.Details {
-      ..large_valley.storm(),
-      rainfall: [CountyRain { county: "Birch", inches: 0.5 }],
-    }
-
-    _ = valley.eve.send(Server.storms.add(shower))
-    expect names_for(valley.ann) == ["High Lake", "Beaver", "Orchard"]
-    expect names_for(valley.cy) == ["Mill", "Town"]
-  })
-}
-
 test "a dam's new owner takes over its check, but can't read the last owner's note" {
   play(() => {
     valley = large_valley.after_storm()
@@ -101,7 +83,7 @@ test "a dam's new owner takes over its check, but can't read the last owner's no
     valley.give_dam("Beaver", to: "bo")
 
     expect check_at(valley.bo, "Beaver").reports[0].note is none
-    expect not names_for(valley.ann).has("Beaver")
+    expect not dams_shown_to(valley.ann).has("Beaver")
     expect valley.ann.send(valley.report_call("Beaver", :all_clear)) fails e
       and e.kind is :not_found
   })

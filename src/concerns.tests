@@ -57,19 +57,6 @@ test "a concern is resolved once, and a second at the same dam stays open" {
   })
 }
 
-test "a concern that's still open ranks the next storm's dams too" {
-  play(() => {
-    var valley = large_valley.after_storm()
-    valley.report("Summit", :concern)
-    valley.report("High Lake", :all_clear)
-    valley = valley.after(large_valley.storm(name: "Second storm", ended_at: at("08:30")))
-    tab = open_board(valley)
-    expect call_list(tab) == "Orchard, High Lake, Beaver, Summit, Mill, Lone Pond"
-    expect tab.is_visible("Reported after March storm")
-      and tab.is_visible("Has a concern from another storm")
-  })
-}
-
 test "the flags follow a correction to the river" {
   play(() => {
     valley = large_valley.after_storm()

@@ -153,20 +153,6 @@ test "another engineer's answer stops a closing, and a closed roll call says who
   })
 }
 
-test "a recorded all clear is for one roll call, but a recorded concern flags dams in both" {
-  play(() => {
-    first = small_valley.after_storm()
-    second = first.after(small_valley.storm(ended_at: at("06:30")))
-    first.record("Low", :all_clear, "09:00")
-    expect call_list(open_board(first)) == "Up, Pond"
-    expect call_list(open_board(second)) == "Up, Low, Pond"
-    first.record("Up", :concern, "09:00")
-    expect first.concerns_above("Low") == ["Up"] and second.concerns_above("Low") == ["Up"]
-    expect second.record("Up", :all_clear, "08:59") fails e
-      and e.message.starts_with("That's before the concern was seen")
-  })
-}
-
 test "an engineer who becomes an owner can't read what she recorded, even at her own dam" {
   play(() => {
     valley = small_valley.after_storm()

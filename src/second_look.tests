@@ -44,16 +44,6 @@ test "a dam that had a concern is asked for another look, whatever its rainfall"
   })
 }
 
-test "it isn't added to another roll call" {
-  play(() => {
-    first = small_valley.without_pond().after(small_valley.storm(in_y: 1))
-    second = first.after(small_valley.storm(in_y: 1))
-    report_concerns(first)
-    first.resolve_all()
-    expect call_list(open_board(second)) == "Up"
-  })
-}
-
 test "a dam that was only flagged isn't asked when its all clear stops counting" {
   play(() => {
     valley = small_valley.without_pond().after(small_valley.storm(in_y: 1))

@@ -207,6 +207,8 @@ pub fn checks_of(owner: TestClient) -> List<Check> {
   owner.send(Server.checks.mine()).storms.flat_map(storm => storm.checks)
 }
 
+pub fn dams_shown_to(owner: TestClient) -> List<Text> { checks_of(owner).map(it => it.dam_name) }
+
 pub fn check_at(owner: TestClient, name: Str) -> Check {
   checks_of(owner).first_where(it => it.dam_name == name) else panic("they aren't shown that dam")
 }
