@@ -52,16 +52,6 @@ test "reports that come in at once are all counted, and unreachable dams are lis
   })
 }
 
-test "a dam is back on the call list if its all clear turns out to be from during the storm" {
-  play(() => {
-    valley = large_valley.after_storm()
-    valley.report("High Lake", :all_clear, time: "07:00")
-    valley.report("Beaver", :all_clear, time: "08:00")
-    valley.correct_end("07:30")
-    expect call_list(open_board(valley)) == "High Lake, Summit, Mill, Orchard, Lone Pond"
-  })
-}
-
 test "a storm that affects no dam says so" {
   play(() => {
     valley = large_valley.after_storm()

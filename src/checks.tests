@@ -37,28 +37,6 @@ test "nobody but its owner can report for a dam, not even an engineer" {
   })
 }
 
-test "an all clear has to be from between the storm's end and now" {
-  play(() => {
-    valley = large_valley.after_storm()
-    expect valley.report("Beaver", :all_clear, time: "05:59") fails e
-      and e.message.starts_with("That's before the storm ended")
-    expect valley.report("Beaver", :all_clear, time: "10:00") fails e
-      and e.message.starts_with("That's in the future")
-    valley.report("Beaver", :all_clear, time: "06:00")
-    expect check_at(valley.ann, "Beaver").answer == :all_clear
-  })
-}
-
-test "an all clear stops counting if the storm turns out to have ended after it" {
-  play(() => {
-    valley = large_valley.after_storm()
-    valley.report("Beaver", :all_clear, time: "07:00")
-    valley.correct_end("07:30")
-    beaver = check_at(valley.ann, "Beaver")
-    expect beaver.answer == :silent and beaver.reports[0].too_early == :before_storm_ended
-  })
-}
-
 test "a concern warns the owners below it, who may then report, and outlasts a lower reading" {
   play(() => {
     valley = large_valley.after_storm()

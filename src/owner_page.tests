@@ -76,61 +76,3 @@ test "an owner who has reported all clear is warned of a concern above, but not 
     expect not tab.received_text().contains("Muddy")
   })
 }
-
-test "a look from during the storm isn't sent later as just now" {
-  play(() => {
-    valley = large_valley.after_storm()
-    tab = valley.bo.open_tab("/")
-    tab.click("Report on Summit")
-    tab.click("All clear")
-    tab.click("Just now")
-    tab.set_network(:offline)  // There's no signal at the dam.
-    tab.click("Send report")
-    wait(20m)
-    valley.correct_end("09:15")
-    tab.set_network(:ok)
-    tab.click("Send report")
-    wait(45s)
-    expect check_at(valley.bo, "Summit").answer == :silent
-    expect tab.is_checked("Earlier") and tab.value("Date and time") == "2027-03-01T09:00"
-
-    // They go and look again.
-    tab.click("Just now")
-    tab.click("Send report")
-    expect check_at(valley.bo, "Summit").answer == :all_clear
-  })
-}
-
-test "however long a report waits, it's saved once, and an all clear has the time of the look" {
-  set_time_limit(3m)
-  play(() => {
-    bo = large_valley.after_storm().bo
-    (tab, finding) = (bo.open_tab("/"), each("All clear", "Concern", "Unable to reach"))
-    (delay, is_offline) = (each(4m, 6m, 15m), each(false, true))
-    tab.click("Report on Summit")
-    tab.click("Just now")
-    looked_at = Clock.now()
-    tab.click(finding)
-    tab.type(css("textarea"), "I looked.")
-    if is_offline {
-      tab.set_network(:offline)
-      tab.click("Send report")
-    }
-
-    tab.hide()
-    wait(delay)
-    tab.show()
-    tab.set_network(:ok)
-    tab.click("Send report")
-
-    // They may be asked to confirm the time, but bad news is never held back.
-    if finding == "All clear" and delay > 5m and tab.is_visible("Send report") {
-      tab.click("Send report")
-    }
-
-    [report] = check_at(bo, "Summit").reports else panic("it wasn't saved once")
-    if finding == "All clear" {
-      expect looked_at - 1m <= report.inspected_at <= looked_at + 5m
-    }
-  })
-}

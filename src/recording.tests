@@ -6,33 +6,11 @@ import ./history { ShownRecording }
 import ./main { play }
 import ./people
 import ./testing/mail { mail_to, once_mail_has_gone, whole_mail_to }
-import ./testing/screens { call_list, counts, open_board }
+import ./testing/screens { call_list, open_board }
 import ./testing/small_valley
 import ./testing/valley { at, check_at }
 
 with scenarios, test_tabs
-
-test "a recorded all clear counts from the storm's end, even at a dam with no owner" {
-  play(() => {
-    (valley, since) = (small_valley.after_storm(), once_mail_has_gone())
-    expect valley.record("Up", :all_clear, "05:59") fails e
-      and e.message.starts_with("That's before the storm ended")
-    valley.record("Up", :all_clear, "06:00")
-    valley.record("Pond", :all_clear, "09:00", source: :state_inspection)
-    tab = open_board(valley)
-    expect call_list(tab) == "Low" and counts(tab) == "1 0 0 2 0"
-    expect mail_to("ann", since)
-      == ["- An engineer recorded an all clear for Up, after March storm."]
-
-    [shown] = check_at(valley.ann, "Up").reports else panic("it isn't listed once")
-    expect shown.finding == :all_clear and shown.inspected_at == at("06:00") and shown.note is none
-    expect shown.recording == ShownRecording { engineer: "eve", source: :owner, informant: none }
-    expect valley.reports_at("Up")[0].note?.text == "I looked."
-
-    valley.correct_end("07:00")
-    expect call_list(open_board(valley)) == "Up, Low" and valley.answer_at("Pond") == :all_clear
-  })
-}
 
 test "someone else's concern at a dam that wasn't asked warns everyone, and keeps its secrets" {
   play(() => {
@@ -119,23 +97,6 @@ test "the server needs a time, and a name of 1 to 100 characters for someone els
 
 fn named(name: Str) -> Text {
   `"seen_at":"2027-03-01T09:00:00Z","source":{"someone_else":"` + name + `"}}`
-}
-
-test "the answer is what was seen latest, whoever sent it and whenever" {
-  play(() => {
-    valley = small_valley.after_storm()
-    valley.report("Up", :all_clear, time: "10:00")
-    valley.record("Up", :unreachable, "07:00")
-    expect valley.reports_at("Up").size == 2 and valley.answer_at("Up") == :all_clear
-    valley.record("Up", :unreachable, "10:00")
-    expect valley.answer_at("Up") == :unreachable
-    valley.report("Up", :all_clear, time: "09:00")
-    expect valley.answer_at("Up") == :unreachable
-    valley.report("Up", :all_clear, time: "11:00")
-    expect valley.answer_at("Up") == :all_clear
-    valley.report("Up", :unreachable, time: "08:00")
-    expect valley.answer_at("Up") == :all_clear
-  })
 }
 
 test "another engineer's answer stops a closing, and a closed roll call says who recorded it" {

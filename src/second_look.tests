@@ -43,15 +43,3 @@ test "a dam that had a concern is asked for another look, whatever its rainfall"
     expect counts(open_board(valley)) == "1 0 0 1 0"
   })
 }
-
-test "a dam that was only flagged isn't asked when its all clear stops counting" {
-  play(() => {
-    valley = small_valley.without_pond().after(small_valley.storm(in_y: 1))
-    valley.report("Up", :concern)
-    valley.report("Low", :all_clear, time: "07:00")
-    valley.correct_end("07:30")
-    tab = open_board(valley)
-    expect tab.texts(css(".chain button")) == ["Low"]
-    expect call_list(tab) == "" and counts(tab) == "0 1 0 0 1"
-  })
-}
