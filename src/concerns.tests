@@ -44,19 +44,6 @@ test "an owner can't end their own concern, and its dam can't be removed" {
   })
 }
 
-test "a concern is resolved once, and a second at the same dam stays open" {
-  play(() => {
-    valley = large_valley.after_storm()
-    valley.report("Summit", :concern)
-    resolving = Server.concerns.resolve(valley.open_concern_ids()[0], "Debris cleared.")
-    valley.report("Summit", :concern, time: "08:30")
-    valley.eve.send(resolving)
-    expect valley.eve.send(resolving) fails e
-      and e.message == "That concern has already been resolved."
-    expect check_at(valley.ann, "Orchard").concerns_above == ["Summit"]
-  })
-}
-
 test "the flags follow a correction to the river" {
   play(() => {
     valley = large_valley.after_storm()
@@ -86,25 +73,5 @@ test "a river with a concern is drawn first, and the concern that flags the most
     valley.report("Beaver", :concern)
     expect open_board(valley).texts(css(".concern-card h2"))
       == ["Concern at Beaver", "Concern at Orchard"]
-  })
-}
-
-test "a dam that had too little rain stays in sight once its concern is resolved" {
-  play(() => {
-    valley = large_valley.after_storm()
-    valley.report("Summit", :concern, note: "A crack.")
-    valley.correct_storm(storm => { storm.rainfall[0].inches = 1 })
-    valley.resolve_all(reason: "Patched. Keep an eye on it.")
-
-    tab = open_board(valley)
-    expect call_list(tab) == "Beaver, Mill, Summit, Orchard, Lone Pond"
-    tab.click("Every answer")
-    expect tab.texts(css("tbody button")).has("Summit")
-    tab.click(css("tbody button", text: "Summit"))
-    expect tab.texts(css("dialog .note")) == ["A crack.", "Patched. Keep an eye on it."]
-
-    expect valley.bo.open_tab("/").is_visible("Patched. Keep an eye on it.")
-    valley.report("Summit", :concern, time: "08:30", note: "It's opened again.")
-    expect check_at(valley.ann, "Orchard").concerns_above == ["Summit"]
   })
 }

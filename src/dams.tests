@@ -1,11 +1,17 @@
+import calls { Edit }
+import json
 import tasks
 import test_tabs { css }
 import server/scenarios
 import ./account { joined, signed_in }
+import ./dams { Details }
+import ./importing
 import ./main { play }
 import ./people
 import ./testing/large_valley
 import ./testing/screens { column }
+import ./testing/small_valley
+import ./testing/valley { Valley }
 
 with scenarios
 
@@ -82,6 +88,55 @@ test "a dam's owner always has an account" {
     expect valley.eve.send(Server.people.withdraw(people.id_of(valley.eve, "di"))) fails e
       and e.message == "They're listed as a dam's owner. Give it another owner first."
   })
+}
+
+// ## Line breaks
+
+test "a dam whose name has a line break is refused, even if it's sent straight to the server" {
+  play(() => {
+    eve = small_valley.before_storm().eve
+    expect eve.send(Server.dams.add(Details { name: "A\nB", county: "X", trigger: 2 })) fails e
+      and e.kind is :invalid
+      and e.field == "name"
+    expect eve.send(Server.dams.list()).size == 3
+  })
+}
+
+test "no line break gets into a dam's name or county, or into who someone else was" {
+  play(() => {
+    valley = small_valley.after_storm()
+    (id, saved, listed) =
+      (valley.dam_id("Up"), valley.details("Up"), valley.eve.send(Server.dams.list()))
+    for end in ["\n", "\r\n", "\r", "\u{b}", "\u{c}", "\u{85}", "\u{2028}", "\u{2029}"] {
+      for text in ["A{end}B", "{end}A", "A{end}"] {
+        for details in [Details { ..saved, name: text }, Details { ..saved, county: text }] {
+          expect valley.eve.send(Server.dams.add(details)) fails e and e.kind is :invalid
+          expect valley.eve.send(Server.dams.change(id, Edit.of(saved, details))) fails e
+            and e.kind is :invalid
+          rows = "name,county,inches,downstream\n\"{details.name}\",\"{details.county}\",2,"
+          expect valley.eve.send(Server.importing.add_dams(rows)) fails e
+            and e.message.starts_with("Line 2: ")
+        }
+
+        expect status_of_tip(valley, text) == 400
+      }
+    }
+
+    expect valley.eve.send(Server.dams.list()) == listed and valley.reports_at("Up").is_empty()
+    expect status_of_tip(valley, "A B") == 200
+  })
+}
+
+fn status_of_tip(valley: Valley, informant: Str) -> Int {
+  body = `{"storm_id":"`
+    + valley.storm_id
+    + `","dam_id":"`
+    + valley.dam_id("Up")
+    + `","finding":"concern","note":"A slide.","seen_at":"2027-03-01T09:00:00Z",`
+    + `"source":{"someone_else":`
+    + json.encode(Text(informant))
+    + "}}"
+  valley.eve.post("/_calls/recording/record", body).status()
 }
 
 // ## Through the page

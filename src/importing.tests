@@ -1,6 +1,10 @@
+// Adding many dams at once, from rows that are pasted.
+import calls
 import test_tabs
-import server/scenarios
+import server/scenarios { TestClient }
 import ./account { signed_in }
+import ./dams { Details }
+import ./importing
 import ./main { play }
 import ./people
 import ./testing/large_valley
@@ -63,6 +67,8 @@ test "the sample that the README suggests can be imported" {
   })
 }
 
+// ## No owner or phone is dropped
+
 test "owners aren't dropped because their column has another heading" {
   play(() => {
     eve = large_valley.before_storm().eve
@@ -73,12 +79,12 @@ test "owners aren't dropped because their column has another heading" {
 }
 
 // How a spreadsheet has a column that an import can do without.
-type Column = absent | headed | misnamed | unnamed
+type Heading = absent | headed | misnamed | unnamed
 
 test "an import keeps every owner and phone that's pasted, or adds nothing" {
   play(() => {
     valley = large_valley.before_storm()
-    (owner, phone, has_height) = (each(Column.all), each(Column.all), each(false, true))
+    (owner, phone, has_height) = (each(Heading.all), each(Heading.all), each(false, true))
 
     // A spreadsheet's empty columns are often pasted too.
     var headings = "name,county,inches,downstream,", cells = "Top,Dale,1,,"
@@ -101,7 +107,7 @@ test "an import keeps every owner and phone that's pasted, or adds nothing" {
   })
 }
 
-fn add_column(edit headings: Text, edit cells: Text, column: Column, heading: Str, cell: Str) {
+fn add_column(edit headings: Text, edit cells: Text, column: Heading, heading: Str, cell: Str) {
   match column {
     :absent => return
     :headed => headings.add(",{heading}")
@@ -111,6 +117,9 @@ fn add_column(edit headings: Text, edit cells: Text, column: Column, heading: St
 
   cells.add(",{cell}")
 }
+
+// ## Each dam is on one line
+// A cell that ran over the end of a line would swallow the dams that it covered.
 
 test "ditto marks are refused at the line of the first, and lose no dam" {
   play(() => {
@@ -145,12 +154,106 @@ test "a cell may have quotes and commas, if it stays on its line" {
   })
 }
 
-test "a dam whose name has a line break is refused, even if it's sent straight to the server" {
+table Column | heading: Str {
+  name       | "name"
+  county     | "county"
+  inches     | "inches"
+  downstream | "downstream"
+  owner      | "owner"
+  phone      | "phone"
+  remarks    | "remarks"
+}
+
+// How one of a line's cells is written. The others are plain.
+type Cell = plain | quoted | ditto | unclosed | two_lines | carriage_return
+type Separator = comma | tab | semicolon
+data Line { column: Column, cell: Cell, follows_blank: Bool = false }
+type Lines = List<Line> where 1 <= it.size <= 5
+
+data Sheet {
+  headings: Line = Line { column: :name, cell: :plain },
+  lines: Lines,
+  separator: Separator,
+  has_crlf: Bool = false,
+  ends_last_line: Bool = false,
+}
+
+test "an import adds a dam for each line, or names the first cell that runs over" (sheet: Sheet) {
   play(() => {
-    eve = small_valley.before_storm().eve
-    expect eve.send(Server.dams.add(Details { name: "A\nB", county: "X", trigger: 2 })) fails e
-      and e.kind is :invalid
-      and e.field == "name"
-    expect eve.send(Server.dams.list()).size == 3
+    // Most drawn headings run over, which would hide the lines below them.
+    headings = Line { ..sheet.headings, cell: each(:plain, sheet.headings.cell) }
+    check_import(signed_in("admin"), Sheet { ..sheet, headings })
+  })
+}
+
+test "the first ditto mark is named in any column, whichever quote comes after it" {
+  play(() => {
+    (admin, separator) = (signed_in("admin"), each(Separator.all))
+    for first in Column.all {
+      for second in Column.all {
+        for cell in [Cell.ditto, Cell.quoted] {
+          lines: Lines = [Line { column: first, cell: :ditto }, Line { column: second, cell }]
+          check_import(admin, Sheet { lines, separator })
+        }
+      }
+    }
+  })
+}
+
+test "a quote in the headings is named, though it hides the separator" {
+  play(() => {
+    check_import(signed_in("admin"), Sheet {
+      headings: Line { column: :downstream, cell: :unclosed },
+      lines: [Line { column: :inches, cell: :unclosed }],
+      separator: :tab,
+    })
+  })
+}
+
+fn check_import(admin: TestClient, sheet: Sheet) {
+  end = if sheet.has_crlf { "\r\n" } else { "\n" }
+  var text = "", number = 0
+  var runs_over_at: Int? = none
+  for i, line in [sheet.headings] + sheet.lines {
+    if i > 0 { text.add(end) }
+    if line.follows_blank { text.add(end) }
+    number += if line.follows_blank { 2 } else { 1 }
+    if line.cell is not :plain | :quoted and runs_over_at is none { runs_over_at = number }
+    values: List<Text> = if i == 0 {
+      Column.all.map(column => Text(column.heading))
+    } else {
+      ["Dam {i}", "County {i}", "{i}", "", "", "555-010{i}", "Earth"]
+    }
+
+    text.add(written(values, line, sheet.separator, end))
+  }
+
+  if sheet.ends_last_line { text.add(end) }
+  importing = Server.importing.add_dams(text)
+  if runs_over_at is some(first) {
+    expect admin.send(importing) fails e and e.message.starts_with("Line {first}: A cell runs over")
+    expect admin.send(Server.dams.list()).is_empty()
+  } else {
+    expect admin.send(importing) == sheet.lines.size
+    expect admin.send(Server.dams.list()).map(dam => "{dam.name}, {dam.county}, {dam.trigger}")
+      == List.filled_by(sheet.lines.size, i => "Dam {i + 1}, County {i + 1}, {i + 1}.00")
+  }
+}
+
+fn written(take values: List<Text>, line: Line, separator: Separator, end: Str) -> Text {
+  value = copy values[Int(line.column)]
+  values[Int(line.column)] = match line.cell {
+    :plain => value
+    :quoted => "\"{value}\""
+    :ditto => "\""
+    :unclosed => "\"{value}"
+    :two_lines => "\"{value}{end}more\""
+    :carriage_return => "\"{value}\rmore\""
+  }
+
+  values.join(match separator {
+    :comma => ","
+    :tab => "\t"
+    :semicolon => ";"
   })
 }

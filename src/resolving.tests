@@ -1,14 +1,83 @@
-// What the Resolve dialog says will become of a dam. The dams are Up, Low and Pond.
+// Resolving a concern, after which its dam needs another look.
+import calls
 import test_tabs { BrowserTab, css }
 import server/scenarios { becomes_true, wait }
 import ./main { play }
 import ./model/report { Answer, Finding }
+import ./model/storm { Rainfall }
+import ./testing/large_valley
 import ./testing/mail { mail_to, once_mail_has_gone }
-import ./testing/screens { counts, open_board }
+import ./testing/screens { call_list, counts, open_board }
 import ./testing/small_valley
-import ./testing/valley { at }
+import ./testing/valley { at, check_at }
+import ./concerns
 
 with scenarios, test_tabs
+
+test "a concern is resolved once, and a second at the same dam stays open" {
+  play(() => {
+    valley = large_valley.after_storm()
+    valley.report("Summit", :concern)
+    resolving = Server.concerns.resolve(valley.open_concern_ids()[0], "Debris cleared.")
+    valley.report("Summit", :concern, time: "08:30")
+    valley.eve.send(resolving)
+    expect valley.eve.send(resolving) fails e
+      and e.message == "That concern has already been resolved."
+    expect check_at(valley.ann, "Orchard").concerns_above == ["Summit"]
+  })
+}
+
+test "a dam that had a concern is asked for another look, whatever its rainfall" {
+  play(() => {
+    in_y: Rainfall? = each(some(1), none)
+    valley = small_valley.without_pond().after(small_valley.storm(in_y: in_y))
+    valley.report("Up", :concern, time: "08:00")
+    valley.report("Low", :concern, time: "09:00")
+    since = once_mail_has_gone()
+    valley.resolve_all()
+
+    tab = open_board(valley)
+    expect call_list(tab) == "Up, Low" and counts(tab) == "2 0 0 0 0"
+    tab.click("Close roll call")
+    expect tab.has_text(css("dialog"), "Nobody has seen 2 dams since the storm.")
+    expect mail_to("bo", since) == ["- Low needs a check after March storm."]
+    counties = valley.board().counties
+    expect counties.map(row => row.dams_asked) == [1, 0]
+
+    own = valley.bo.open_tab("/")
+    expect own.is_visible("The state is waiting for 1 report from you.")
+    expect own.is_visible("Check needed")
+    expect own.texts(css(".reason"))
+      == ["A concern was reported here, so the dam needs another look, whatever its rainfall."]
+
+    expect valley.report("Low", :all_clear, time: "08:30") fails e
+      and e.message.starts_with("That's before the concern was seen")
+    valley.report("Low", :all_clear, time: "10:00")
+    expect counts(open_board(valley)) == "1 0 0 1 0"
+  })
+}
+
+test "a dam that had too little rain stays in sight once its concern is resolved" {
+  play(() => {
+    valley = large_valley.after_storm()
+    valley.report("Summit", :concern, note: "A crack.")
+    valley.correct_storm(storm => { storm.rainfall[0].inches = 1 })
+    valley.resolve_all(reason: "Patched. Keep an eye on it.")
+
+    tab = open_board(valley)
+    expect call_list(tab) == "Beaver, Mill, Summit, Orchard, Lone Pond"
+    tab.click("Every answer")
+    expect tab.texts(css("tbody button")).has("Summit")
+    tab.click(css("tbody button", text: "Summit"))
+    expect tab.texts(css("dialog .note")) == ["A crack.", "Patched. Keep an eye on it."]
+
+    expect valley.bo.open_tab("/").is_visible("Patched. Keep an eye on it.")
+    valley.report("Summit", :concern, time: "08:30", note: "It's opened again.")
+    expect check_at(valley.ann, "Orchard").concerns_above == ["Summit"]
+  })
+}
+
+// ## What the dialog says will become of the dam
 
 fn says(tab: BrowserTab, words: Str) -> Bool { tab.has_text(css("dialog"), words) }
 
@@ -107,7 +176,7 @@ test "asking what will happen resolves nothing and mails nobody" {
   })
 }
 
-// ## Whatever has been reported
+// ## The dialog is right, whatever has been reported
 
 table promise(standing: Answer?) -> Str {
   none               => "Up will not be asked."
