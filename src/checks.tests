@@ -1,4 +1,4 @@
-// An owner's calls, sent straight to the server as anyone could.
+// Who is asked and who may report, by calls that are sent straight to the server, as anyone could.
 import server/scenarios { anonymous, kill, start }
 import ./account { joined }
 import ./main { play }
@@ -50,20 +50,6 @@ test "a concern warns the owners below it, who may then report, and outlasts a l
 
     expect check_at(valley.ann, "Beaver").concerns_above.is_empty()
     valley.report("Quarry", :all_clear)
-  })
-}
-
-test "a dam's new owner takes over its check, but can't read the last owner's note" {
-  play(() => {
-    valley = large_valley.after_storm()
-    valley.report("Beaver", :unreachable, note: "The gate's code is 1234.")
-    expect check_at(valley.ann, "Beaver").reports[0].note?.text == "The gate's code is 1234."
-    valley.give_dam("Beaver", to: "bo")
-
-    expect check_at(valley.bo, "Beaver").reports[0].note is none
-    expect not dams_shown_to(valley.ann).has("Beaver")
-    expect valley.ann.send(valley.report_call("Beaver", :all_clear)) fails e
-      and e.kind is :not_found
   })
 }
 

@@ -1,4 +1,4 @@
-import calls
+// Closing a roll call, which keeps it as it stood, and opening it again.
 import test_tabs { css }
 import server/scenarios { becomes_true }
 import ./boards

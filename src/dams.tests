@@ -1,3 +1,4 @@
+// The engineers' list of dams.
 import calls { Edit }
 import json
 import tasks

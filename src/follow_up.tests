@@ -1,3 +1,4 @@
+// A dam's drawer on the board, with its reports and the calls to its owner.
 import test_tabs { css }
 import server/scenarios { becomes_true }
 import ./account { signed_in }

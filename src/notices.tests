@@ -1,3 +1,4 @@
+// Who is mailed, and when.
 import server/scenarios { kill, set_peer, start }
 import ./main { play }
 import ./storms

@@ -1,3 +1,4 @@
+// The engineers' first screen.
 import test_tabs { css }
 import server/scenarios
 import ./account { signed_in }

@@ -1,7 +1,7 @@
 // Resolving a concern, after which its dam needs another look.
-import calls
 import test_tabs { BrowserTab, css }
 import server/scenarios { becomes_true, wait }
+import ./concerns
 import ./main { play }
 import ./model/report { Answer, Finding }
 import ./model/storm { Rainfall }
@@ -10,7 +10,6 @@ import ./testing/mail { mail_to, once_mail_has_gone }
 import ./testing/screens { call_list, counts, open_board }
 import ./testing/small_valley
 import ./testing/valley { at, check_at }
-import ./concerns
 
 with scenarios, test_tabs
 

@@ -1,6 +1,5 @@
 // Several roll calls are open at once: which of them an all clear answers, and what a concern in
 // one does to the others.
-import calls
 import tasks
 import test_tabs { css }
 import server/scenarios { kill, start }

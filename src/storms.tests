@@ -1,3 +1,4 @@
+// Entering a storm, and correcting it.
 import test_tabs { css }
 import server/scenarios
 import ./main { play }

@@ -1,7 +1,7 @@
-// An engineer withdraws an answer that was recorded by mistake, in recording.tests' valley.
+// An engineer withdraws an answer that was recorded by mistake.
 import calls { ExportCall }
 import tasks
-import test_tabs
+import test_tabs { css }
 import server/scenarios
 import ./account { signed_in }
 import ./main { play }
@@ -139,5 +139,54 @@ test "of two withdrawals and a closing at the same time, just one goes through" 
     is_closed = valley.board().closed_at is not none
     expect valley.answer_at("Up") == if is_closed { :all_clear } else { :silent }
     expect (valley.reports_at("Up")[0].withdrawal is none) == is_closed
+  })
+}
+
+// ## Through the page
+
+test "she withdraws an answer in the drawer, and its owner sees that without the reason" {
+  play(() => {
+    valley = small_valley.after_storm()
+    valley.record("Up", :all_clear, "09:00", note: "")
+    valley.record("Up", :unreachable, "07:00", note: "")
+    tab = open_board(valley)
+    tab.click(css(".river button", text: "Up"))
+    tab.click("Withdraw “All clear” from Mar 1, 2027, 9:00 AM")
+    tab.type("Reason", " ")
+    tab.click("Withdraw it")
+    expect tab.has_text(css(".field-error"), "Say why")
+    tab.type("Reason", "That was Low.")
+    tab.click("Withdraw it")
+    expect tab.count(css("dialog")) == 1 and counts(tab) == "2 0 1 0 0"
+    expect tab.texts(css(".decision .note")) == ["That was Low."]
+    expect tab.count(css(".reports button")) == 1
+
+    own = valley.ann.open_tab("/")
+    for shown in [tab, own] {
+      expect shown.texts(css(".reports .badge")) == ["Unable to reach", "Withdrawn"]
+      expect shown.texts(css(".reports del")) == ["All clear"]
+      expect shown.texts(css(".decision small")) == ["Withdrawn by eve, Mar 1, 2027, 12:00 PM"]
+      expect shown.count(css(".badge.success")) == 0
+    }
+
+    expect own.count(css(".reports button")) == 0 and not own.received_text().contains("That was")
+  })
+}
+
+test "only a recorded answer that isn't a concern has the button, and only in an open roll call" {
+  play(() => {
+    valley = small_valley.after_storm()
+    valley.report("Up", :all_clear)
+    valley.record("Up", :concern, "08:00")
+    valley.resolve_all()
+    valley.record("Up", :all_clear, "09:00")
+    is_closed = each(false, true)
+    if is_closed { valley.close() }
+    tab = open_board(valley)
+    tab.click(css(".river button", text: "Up"))
+    expect tab.count(css(".reports li")) == 3
+    expect tab.count(css(".reports button")) == if is_closed { 0 } else { 1 }
+    expect tab.texts(css(".sender"))[0]
+      == "Recorded by eve, Mar 1, 2027, 12:00 PM · Source: The owner"
   })
 }
