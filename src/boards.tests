@@ -6,6 +6,7 @@ import ./importing
 import ./main { play }
 import ./testing/large_valley
 import ./testing/screens { call_list, column, counts, open_board }
+import ./testing/small_valley
 
 with scenarios, test_tabs
 
@@ -113,6 +114,22 @@ test "a county that has no reading is pointed out" {
     tab.click("Rainfall")
     expect tab.texts(css("tbody tr > *")).join(" ")
       == "Alder 3.50 2 Birch 2.50 3 Cedar No reading 0"
+  })
+}
+
+test "up to four counties that have no reading are named, and more are counted" {
+  play(() => {
+    valley = small_valley.after_storm()
+    for county in ["A", "B", "C", "D"] { _ = valley.add_dam("Mill", county, 2) }
+    expect open_board(valley).has_text(
+      css(".alert"),
+      "There's no reading for A, B, C, and D, so no owner there has been asked because of rain.",
+    )
+    _ = valley.add_dam("Mill", "E", 2)
+    expect open_board(valley).has_text(
+      css(".alert"),
+      "There's no reading for 5 counties, so no owner there has been asked because of rain.",
+    )
   })
 }
 

@@ -68,6 +68,19 @@ test "a river with a concern is drawn first, and the concern that flags the most
   })
 }
 
+test "a concern at a dam with no owner and nothing below it says so, and flags nothing" {
+  play(() => {
+    valley = small_valley.after_storm()
+    valley.record("Pond", :concern, "08:00")
+    tab = open_board(valley)
+    for words in ["No owner to ask", "No listed dam lies below it."] {
+      expect tab.has_text(css(".concern-card"), words)
+    }
+
+    expect counts(tab) == "2 1 0 0 0"
+  })
+}
+
 // ## A dam that's below a concern mustn't look safe, even if it's been cleared
 
 test "a cleared dam below a concern is marked, and isn't green until that's resolved" {

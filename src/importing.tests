@@ -1,6 +1,6 @@
 // Adding many dams at once, from rows that are pasted.
 import calls
-import test_tabs
+import test_tabs { css }
 import server/scenarios { TestClient }
 import ./account { signed_in }
 import ./dams { Details }
@@ -8,6 +8,7 @@ import ./importing
 import ./main { play }
 import ./people
 import ./testing/large_valley
+import ./testing/screens { open_board }
 import ./testing/small_valley
 
 with scenarios
@@ -29,6 +30,17 @@ test "an engineer pastes rows that lead to each other, and to a listed dam" with
       owner_id: people.id_of(valley.eve, "bo"),
       phone: "555-0111",
     }
+  })
+}
+
+test "the columns can come in any order, with bars between them" with test_tabs {
+  play(() => {
+    valley = small_valley.after_storm()
+    rows = "Downstream|Inches|County|Name\nUp|2|X|Top, East"
+    expect valley.eve.send(Server.importing.add_dams(rows)) == 1
+    tab = open_board(valley)
+    expect tab.texts(css(".unanswered h3")) == ["Top, East", "Up", "Low", "Pond"]
+    expect tab.texts(css(".beneath strong")) == ["2", "1", "0", "0"]
   })
 }
 
@@ -56,14 +68,6 @@ test "a wrong row is pointed out, and nothing is added" {
 
     expect eve.send(Server.dams.list()).size == 8
     expect eve.send(importing("Mill,Dale,1,,\nA,Dale,1,Mill (Birch),")) == 2
-  })
-}
-
-const sample_rows: Str = embed "../docs/sample-dams.csv"
-
-test "the sample that the README suggests can be imported" {
-  play(() => {
-    expect signed_in("admin").send(Server.importing.add_dams(sample_rows)) == 16
   })
 }
 

@@ -122,6 +122,38 @@ test "a look from during the storm isn't sent later as just now" {
   })
 }
 
+test "one that's held back and changed to a concern keeps the time that was offered" {
+  play(() => {
+    valley = small_valley.after_storm()
+    tab = valley.ann.open_tab("/")
+    for label in ["Report on Up", "All clear", "Just now"] { tab.click(label) }
+    wait(6m)
+    tab.click("Send report")
+    expect valley.reports_at("Up").is_empty() and tab.value("Date and time") == "2027-03-01T12:00"
+
+    tab.click("Concern")
+    tab.type("What did you see?", "Seepage")
+    tab.click("Send report")
+    [listed] = valley.reports_at("Up") else panic("it isn't listed once")
+    expect listed.finding == :concern
+    expect is_in_minute(listed.inspected_at, "12:00") and is_in_minute(listed.filed_at, "12:06")
+  })
+}
+
+test "the offered time is still there if they choose again, and then go back to Earlier" {
+  play(() => {
+    valley = small_valley.after_storm()
+    tab = valley.ann.open_tab("/")
+    for label in ["Report on Up", "All clear", "Just now"] { tab.click(label) }
+    wait(6m)
+    for label in ["Send report", "Just now"] { tab.click(label) }
+    expect tab.is_checked("Just now") and tab.is_focused("Just now")
+    expect not tab.is_visible("Date and time")
+    tab.click("Earlier")
+    expect tab.value("Date and time") == "2027-03-01T12:00"
+  })
+}
+
 test "however long a report waits, it's saved once, and an all clear has the time of the look" {
   set_time_limit(3m)
   play(() => {

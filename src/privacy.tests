@@ -1,6 +1,6 @@
 // Who can read a note, a reason or someone else's name, once a dam or a role has changed hands.
 // access.tests tries every route for a leak of one.
-import test_tabs
+import test_tabs { css }
 import server/scenarios
 import ./account { signed_in }
 import ./history { ShownRecording }
@@ -23,6 +23,19 @@ test "a dam's new owner takes over its check, but can't read the last owner's no
     expect not dams_shown_to(valley.ann).has("Beaver")
     expect valley.ann.send(valley.report_call("Beaver", :all_clear)) fails e
       and e.kind is :not_found
+  })
+}
+
+test "the new owner's screen has the open concern, but not its note" {
+  play(() => {
+    valley = small_valley.after_storm()
+    valley.report("Up", :concern, note: "Seepage")
+    valley.give_dam("Up", to: "bo")
+    (tab, up) = (valley.bo.open_tab("/"), css(".check[aria-label='Up']"))
+    expect tab.texts(css(".check h3")) == ["Low", "Up"]
+    expect tab.has_text(up, "The concern at this dam stays open until an engineer resolves it.")
+    expect tab.has_text(up, "Sent by an earlier owner, whose notes are private")
+    expect not tab.screen().contains("Seepage") and not tab.received_text().contains("Seepage")
   })
 }
 

@@ -75,6 +75,26 @@ test "a recorded all clear counts from the storm's end, even at a dam with no ow
   })
 }
 
+test "a time in the future is refused before a missing note, in each sender's own words" {
+  play(() => {
+    valley = small_valley.after_storm()
+    expect valley.report("Up", :concern, time: "12:30", note: "") fails e
+      and e.field == "inspected.earlier"
+      and e.message == "That's in the future. Report once you've been."
+    expect valley.record("Up", :concern, "12:30", note: "") fails e
+      and e.field == "seen_at"
+      and e.message == "That's in the future."
+
+    expect valley.report("Up", :concern, time: "08:00", note: "") fails e
+      and e.field == "note"
+      and e.message == "Say what you saw, so that the engineer can judge it."
+    expect valley.record("Up", :concern, "08:00", note: "") fails e
+      and e.field == "note"
+      and e.message == "Say what was seen. A concern needs a note."
+    expect valley.reports_at("Up").is_empty()
+  })
+}
+
 // ## When the end is corrected
 
 test "an all clear stops counting if the storm turns out to have ended after it" {
