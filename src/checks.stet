@@ -1,22 +1,15 @@
 // What an owner is asked to check, and how they answer.
 import calls
-import time
 import server/backend { Tx, User }
 import server/private_rows { Private }
 import ./access
+import ./filing { ChosenAgo, Inspected }
 import ./history { ShownReport }
 import ./meaning
 import ./model/dam { Inches }
-import ./model/report { Answer, Finding, Report, TooEarly }
+import ./model/report { Answer, Finding, Note, Report }
 import ./model/storm { Storm }
 import ./state { State }
-
-pub type Note = Text where it.char_count() <= 2_000, "Keep it to 2,000 characters."
-
-// `just_now` goes by the server's clock, so it works on a phone whose own is wrong.
-pub type Inspected = just_now | earlier(Moment)
-
-pub type Elapsed = time.Milliseconds where it >= 0s
 
 // One of an owner's dams, in one storm.
 pub data Check {
@@ -116,8 +109,6 @@ spec fn is_due(db: State, user_id: Text, storm_id: Text, storm: Storm, check: Ch
 // The storms that a report was saved for, beginning with the one that it was sent for.
 pub data Answered { storm_names: List<Text> }
 
-// If the time comes from choosing "Just now", `chosen_ago` says how long ago that was. A phone can
-// measure that even if its clock is wrong.
 export mutation send_report(
   user: User,
   edit db: State,
@@ -127,7 +118,7 @@ export mutation send_report(
   finding: Finding,
   inspected: Inspected,
   note: Note = "",
-  chosen_ago: Elapsed? = none,
+  chosen_ago: ChosenAgo? = none,
 ) -> Answered {
   spec stated = if inspected is :earlier(typed) { typed } else { old tx.now }
   spec seen_at = match chosen_ago {
@@ -195,25 +186,17 @@ export mutation send_report(
   }
 
   storm = access.storm_to_answer(db, user, storm_id, dam_id)
-  var inspected_at = if inspected is :earlier(typed) { typed } else { tx.now }
-  if finding == :all_clear and chosen_ago is some(ago) {
-    inspected_at = min(inspected_at, tx.now - ago)
-  }
-
   report = Report {
     storm_id,
     dam_id,
     reporter_id: user.id,
     finding,
-    inspected_at,
+    inspected_at: filing.time_seen(finding, inspected, chosen_ago, tx.now),
     filed_at: tx.now,
   }
 
-  time_field = if inspected is :just_now { "inspected" } else { "inspected.earlier" }
-  check_time(report, storm, access.concerns_at(db, user, dam_id), time_field)
-  if finding == :concern and note.is_blank() {
-    fail calls.invalid("Say what you saw, so that the engineer can judge it.", field: "note")
-  }
+  concerns = access.concerns_at(db, user, dam_id)
+  filing.check(report, note, storm, concerns, :owner, filing.time_field(inspected))
 
   others = also_answered(db, user, report)
   save(edit db, edit tx, report, note)
@@ -269,20 +252,4 @@ spec fn adds_only_copies(before: State, after: State, sent: Report, note: Text) 
         }
     }
   }
-}
-
-fn check_time(report: Report, storm: Storm, concerns: [Report], field: Str) {
-  if report.inspected_at > report.filed_at {
-    fail calls.invalid("That's in the future. Report once you've been.", field: field)
-  }
-
-  if report.too_early(storm.ended_at, concerns) is some(reason) {
-    fail calls.invalid(refusal(reason, report.finding), field: field)
-  }
-}
-
-pub table refusal(reason: TooEarly, finding: Finding) -> Str {
-  :before_storm_ended | :unreachable => "That's before the storm ended, so it can't count as unable to reach. Please try again once it's safe."
-  :before_storm_ended | _            => "That's before the storm ended, so it can't count as all clear. Please look again."
-  :before_concern     | _            => "That's before the concern was seen, so it can't count as all clear."
 }

@@ -5,12 +5,9 @@ import server/private_rows { Private }
 import ./access
 import ./history { ShownRecording }
 import ./meaning
-import ./model/report { Answer, Report, Resolution }
+import ./model/report { Answer, Reason, Report, Resolution }
 import ./model/river
 import ./state { State, engineers_only }
-
-pub type Reason = Text
-  where not it.is_blank() and it.char_count() <= 2_000, "Say why, in up to 2,000 characters."
 
 pub data Concern {
   key id: Text,

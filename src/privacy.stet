@@ -6,10 +6,11 @@ import server/backend { Tx, User }
 import server/private_rows { Private }
 import ./access
 import ./account
-import ./checks { Answered, Elapsed, Inspected, Note, checks_in }
+import ./checks { Answered, checks_in }
+import ./filing { ChosenAgo, Inspected }
 import ./history
 import ./lookups
-import ./model/report { Finding }
+import ./model/report { Finding, Note }
 import ./model/storm { Storm }
 import ./state { State, engineers_only }
 
@@ -68,7 +69,7 @@ pub data Sent {
   finding: Finding,
   inspected: Inspected,
   note: Note,
-  chosen_ago: Elapsed?,
+  chosen_ago: ChosenAgo?,
 }
 
 // A report gets the same reply in both, or is refused in the same words.

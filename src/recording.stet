@@ -5,10 +5,9 @@ import server/backend { Staff, Tx }
 import server/private_rows { Private }
 import ../share/one_line { is_one_line }
 import ./access
-import ./checks { Note }
-import ./concerns { Reason }
+import ./filing
 import ./meaning
-import ./model/report { Finding, Report, Source, Withdrawal }
+import ./model/report { Finding, Note, Reason, Report, Source, Withdrawal }
 import ./model/storm { Storm }
 import ./state { State, engineers_only }
 
@@ -81,26 +80,14 @@ export mutation record(
     source: without_name(source),
   }
 
-  check_time(report, storm, access.all_concerns_at(db, staff, dam_id))
-  if finding == :concern and note.is_blank() {
-    fail calls.invalid("Say what was seen. A concern needs a note.", field: "note")
-  }
+  concerns = access.all_concerns_at(db, staff, dam_id)
+  filing.check(report, note, storm, concerns, :engineer, "seen_at")
 
   id = tx.new_id()
   db.reports.insert(id, report)
   db.notes.insert(id, Private(engineers_only, Text(note)))
   if source is :someone_else(name) {
     db.informants.insert(id, Private(engineers_only, Text(name)))
-  }
-}
-
-fn check_time(report: Report, storm: Storm, concerns: [Report]) {
-  if report.inspected_at > report.filed_at {
-    fail calls.invalid("That's in the future.", field: "seen_at")
-  }
-
-  if report.too_early(storm.ended_at, concerns) is some(reason) {
-    fail calls.invalid(checks.refusal(reason, report.finding), field: "seen_at")
   }
 }
 

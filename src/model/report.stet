@@ -5,6 +5,12 @@ pub type Finding = all_clear | concern | unreachable
 // Whose word an engineer recorded.
 pub type Source = owner | state_inspection | someone_else
 
+// A form shows the message that follows each `where`. A reason is for resolving or withdrawing.
+pub type Note = Text where it.char_count() <= 2_000, "Keep it to 2,000 characters."
+
+pub type Reason = Text
+  where not it.is_blank() and it.char_count() <= 2_000, "Say why, in up to 2,000 characters."
+
 pub data Resolution { engineer_id: Text, at: Moment }
 pub data Withdrawal { engineer_id: Text, at: Moment }
 
