@@ -5,6 +5,7 @@ import widgets/toasts
 import ../../src/checks
 import ../../src/model/report { Finding }
 import ./badges { AnswerIcon, as_answer }
+import ./time_choice { TimeChoice }
 
 table hint(finding: Finding) -> Str {
   :all_clear   => "I looked, and nothing is wrong"
@@ -12,44 +13,23 @@ table hint(finding: Finding) -> Str {
   :unreachable => "I can't get there safely"
 }
 
-const just_now_lasts = 5m
-
-// The wall clock can be set back, and the steady one may stop while a phone sleeps, so this goes by
-// whichever has moved further.
-type Stopwatch { wall: Moment, steady: MonotonicTime }
-
-fn Stopwatch.new() -> Stopwatch { Stopwatch { wall: Clock.now(), steady: Clock.monotonic() } }
-
-fn Stopwatch.elapsed(self) -> Duration { max(Clock.now() - @wall, Clock.monotonic() - @steady) }
-
 // Nothing is chosen to begin with, so that a look from last night isn't sent as "just now".
 pub view ReportForm(storm_id: Text, dam_id: Text, dam_name: Text, on.close) {
   var chosen: Finding? = none
-  var is_earlier = false
-  var since_just_now: Stopwatch? = none  // none once they give a time of their own
-  var suggested_time: Moment? = none
-
-  fn choose_just_now() {
-    @is_earlier = false
-    @since_just_now = Stopwatch()
-  }
-
-  // It may be hours before it's sent, if there's no signal at the dam. Bad news is never held back.
-  fn check_still_just_now(chosen_ago: Duration?) {
-    ago = chosen_ago else return
-    if @is_earlier or @chosen != :all_clear or ago <= just_now_lasts { return }
-    @suggested_time = Clock.now() - ago
-    @is_earlier = true
-    fail calls.invalid(
-      "That wasn't sent. You chose “Just now” a while ago, so check the time and send it again."
-    )
-  }
+  var time = TimeChoice()
 
   <form
     key={dam_id}
     on.submit={
-      chosen_ago = @since_just_now.map(watch => watch.elapsed())
-      check_still_just_now(chosen_ago)
+      // It may be hours before it's sent, if there's no signal at the dam. Bad news is never held
+      // back.
+      if @chosen == :all_clear and @time.hold_back_if_lapsed() {
+        fail calls.invalid(
+          "That wasn't sent. You chose “Just now” a while ago, so check the time and send it again."
+        )
+      }
+
+      chosen_ago = @time.chosen_ago()
 
       // allow(unchecked-edit): The form starts blank, and adds a report without replacing any.
       answered = await Server.checks.send_report(storm_id, dam_id, form, chosen_ago: chosen_ago)
@@ -82,7 +62,7 @@ pub view ReportForm(storm_id: Text, dam_id: Text, dam_name: Text, on.close) {
       </div>
     </fieldset>
     // A new key starts these over, with Earlier chosen.
-    <fieldset name="inspected" key={@suggested_time}>
+    <fieldset name="inspected" key={@time.offered}>
       <legend>
         if @chosen == :unreachable { "When did you try?" } else { "When did you inspect it?" }
       </legend>
@@ -94,8 +74,8 @@ pub view ReportForm(storm_id: Text, dam_id: Text, dam_name: Text, on.close) {
             name="inspected"
             value="just_now"
             required
-            on.change={choose_just_now()}
-            on.click={choose_just_now()}
+            on.change={@time.choose_just_now()}
+            on.click={@time.choose_just_now()}
           />
           "Just now"
         </label>
@@ -105,26 +85,23 @@ pub view ReportForm(storm_id: Text, dam_id: Text, dam_name: Text, on.close) {
             name="inspected"
             value="earlier"
             required
-            checked={@suggested_time is not none}
-            on.change={
-              @is_earlier = true
-              @since_just_now = none
-            }
+            checked={@time.offered is not none}
+            on.change={@time.choose_own_time()}
           />
           "Earlier"
         </label>
       </div>
     </fieldset>
-    if @is_earlier {
+    if @time.needs_field() {
       <div class="time">
         <label>
           "Date and time"
           <input
             type="datetime-local"
             name="inspected.earlier"
-            value={@suggested_time}
+            value={@time.offered}
             required
-            on.input={@since_just_now = none}
+            on.input={@time.choose_own_time()}
           />
         </label>
       </div>
