@@ -134,8 +134,8 @@ pub fn storm_to_answer(db: State, user: User, storm_id: Str, dam_id: Str) -> Sto
   storm
 }
 
-// Returns the open storms that ask the user about this dam, by its rainfall or because it reported
-// a concern there. They're by id, newest first.
+// Returns the open storms that ask the user about this dam, because it's affected or reported a
+// concern there. They're by id, newest first.
 pub fn storms_asking(db: State, user: User, dam_id: Str) -> Map<Text, Storm> {
   claim every id: Text {
     is_asking = meaning.owns(db, user.id, dam_id) and meaning.asks(db, id, dam_id)

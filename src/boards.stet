@@ -1,5 +1,6 @@
 // A storm's roll call, as the engineers see it.
 import fields
+import json { Json }
 import server/backend { Staff }
 import ./access
 import ./account
@@ -33,9 +34,12 @@ pub BoardDam is fields.Fields
 
 pub data RankedDam { key id: Text, last_call: ShownCall? }
 
-pub data CountyTotal { key county: Text, inches: Inches?, dams_asked: Int }
+pub data CountyTotal { key county: Text, inches: Inches?, dams_affected: Int }
 
 pub CountyTotal is fields.Fields
+
+// A page that was opened before a release still expects the old name.
+pub CountyTotal is Json { dams_affected as "dams_asked" }
 
 // The concerns and the two ranked lists refer to `dams` by id.
 pub data Board {
@@ -102,11 +106,11 @@ export query board(staff: Staff, db: State, storm_id: Text) -> Board {
     }
   }
 
-  // A dam that's asked is on the call list until there's a concern there, or a report from since
+  // A dam that's affected is on the call list until there's a concern there, or a report from since
   // the storm ended.
   claim if succeeds and meaning.open_storm(db, storm_id) is some(open) {
     every id, dam in db.dams.contents() {
-      if meaning.is_asked(open, dam)
+      if meaning.is_affected(open, dam)
           and meaning.has_only_early_reports(db.reports, storm_id, open, id) {
         result.unanswered.map(it => it.id).has(id)
       }
@@ -166,15 +170,15 @@ export query board(staff: Staff, db: State, storm_id: Text) -> Board {
 }
 
 fn county_totals(rainfall: [CountyRain], lines: [Line]) -> List<CountyTotal> {
-  var asked = Map<Text, Int>()
+  var affected = Map<Text, Int>()
   for line in lines {
-    if line.is_asked { asked.get_or_insert(place_key(line.dam.county), 0) += 1 }
+    if line.is_affected { affected.get_or_insert(place_key(line.dam.county), 0) += 1 }
   }
 
   rainfall.map(row => CountyTotal {
     county: row.county,
     inches: row.inches,
-    dams_asked: asked.get(place_key(row.county)) else 0,
+    dams_affected: affected.get(place_key(row.county)) else 0,
   })
 }
 
@@ -191,12 +195,7 @@ fn board_dams(db: State, lines: [Line]) -> List<BoardDam> {
   claim result.size == lines.size
   claim every i, line in lines {
     result[i].id == line.dam_id
-      and result[i].answer
-        == (if line.is_asked or line.had_concern or line.answer != :silent {
-          some(line.answer)
-        } else {
-          none
-        })
+      and result[i].answer == (if roll.belongs_on_roll(line) { some(line.answer) } else { none })
       and result[i].has_concern == line.has_concern
       and result[i].concerns_above.is_empty() != meaning.has_source(line, lines)
   }
@@ -216,7 +215,7 @@ fn BoardDam.new(db: State, dam_names: Map<Text, Text>, line: Line) -> BoardDam {
     owner_id: line.dam.owner_id,
     phone: line.dam.phone,
     next_id: line.dam.next_id,
-    answer: if line.is_on_roll() { line.answer } else { none },
+    answer: line.standing(),
     has_concern: line.has_concern,
     concerns_above: line.concerns_above.filter_map(id => dam_names.get(id)),
     dams_below: line.dams_below,

@@ -1,5 +1,5 @@
 // What an owner is asked to check, and how they answer.
-import calls
+import json { Json }
 import server/backend { Tx, User }
 import server/private_rows { Private }
 import ./access
@@ -18,13 +18,16 @@ pub data Check {
   county: Text,
   trigger: Inches,
   rainfall: Inches?,
-  is_asked: Bool,    // by its rainfall
-  is_waiting: Bool,  // It's on the call list.
+  is_affected: Bool,  // Its rainfall calls for a check.
+  is_waiting: Bool,   // It's on the call list.
   answer: Answer,
   has_concern: Bool,
   concerns_above: List<Text>,  // dams' names
   reports: List<ShownReport>,
 }
+
+// A page that was opened before a release still expects the old name.
+pub Check is Json { is_affected as "is_asked" }
 
 pub data StormChecks { key id: Text, name: Text, ended_at: Moment, checks: List<Check> }
 pub data OwnDam { key id: Text, name: Text, county: Text, trigger: Inches, next_name: Text? }
@@ -86,7 +89,7 @@ pub fn checks_in(db: State, user: User, storm_id: Str, storm: Storm) -> List<Che
     county: line.dam.county,
     trigger: line.dam.trigger,
     rainfall: line.rainfall,
-    is_asked: line.is_asked,
+    is_affected: line.is_affected,
     is_waiting: line.is_on_call_list(),
     answer: line.answer,
     has_concern: line.has_concern,
@@ -99,7 +102,7 @@ spec fn is_due(db: State, user_id: Text, storm_id: Text, storm: Storm, check: Ch
   db.dams.row(check.dam_id) is some(dam)
     and dam.owner_id == user_id
     and meaning.is_involved(db, storm_id, storm, check.dam_id)
-    and check.is_asked == meaning.is_asked(storm, dam)
+    and check.is_affected == meaning.is_affected(storm, dam)
     and check.is_waiting == (meaning.standing(db, storm_id, storm, check.dam_id) == :silent)
     and check.answer == meaning.answer(db, storm_id, storm, check.dam_id)
     and check.has_concern == meaning.has_open_concern(db.reports, check.dam_id)

@@ -108,10 +108,7 @@ export query outlook(staff: Staff, db: State, now: Now, storm_id: Text, id: Text
     meaning.resolutions_agree(db, trial, after, id, storm_id, storm, line.dam_id)
   }
 
-  Outlook {
-    answer: if line.is_on_roll() { line.answer } else { none },
-    has_concern: line.has_concern,
-  }
+  Outlook { answer: line.standing(), has_concern: line.has_concern }
 }
 
 // What a report says never changes, so its id is enough to say what the engineer saw. A newer

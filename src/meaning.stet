@@ -10,7 +10,8 @@ import ./model/roll { Flag, Line, Standings, Tally }
 import ./model/storm { Storm }
 import ./state { ReportTable, State }
 
-pub spec fn is_asked(storm: Storm, dam: Dam) -> Bool {
+// This goes by rainfall alone.
+pub spec fn is_affected(storm: Storm, dam: Dam) -> Bool {
   storm.rain_in(dam.county) is some(rain) and rain >= dam.trigger
 }
 
@@ -53,6 +54,11 @@ pub spec fn reported_concern(reports: ReportTable, storm_id: Text, dam_id: Text)
       and report.dam_id == dam_id
       and report.finding == :concern
   }
+}
+
+pub spec fn is_asked(db: State, storm_id: Text, storm: Storm, dam_id: Text) -> Bool {
+  db.dams.row(dam_id) is some(dam)
+    and (is_affected(storm, dam) or reported_concern(db.reports, storm_id, dam_id))
 }
 
 // Whether each of the dam's reports for this storm is from before it ended, and isn't an open
@@ -107,7 +113,7 @@ pub spec fn answer(db: State, storm_id: Text, storm: Storm, dam_id: Text) -> Ans
 pub spec fn is_true(db: State, storm_id: Text, storm: Storm, line: Line) -> Bool {
   db.dams.row(line.dam_id) == line.dam
     and line.rainfall == storm.rain_in(line.dam.county)
-    and line.is_asked == is_asked(storm, line.dam)
+    and line.is_affected == is_affected(storm, line.dam)
     and line.answer == answer(db, storm_id, storm, line.dam_id)
     and line.has_concern == has_open_concern(db.reports, line.dam_id)
     and line.has_report == has_report(db.reports, storm_id, line.dam_id)
@@ -131,7 +137,7 @@ pub spec fn owns(db: State, user_id: Text, dam_id: Text) -> Bool {
 // Whether the dam's owner is shown this storm, and may report for it.
 pub spec fn is_involved(db: State, storm_id: Text, storm: Storm, dam_id: Text) -> Bool {
   db.dams.row(dam_id) is some(dam)
-    and (is_asked(storm, dam)
+    and (is_affected(storm, dam)
       or answer(db, storm_id, storm, dam_id) != :silent
       or has_report(db.reports, storm_id, dam_id)
       or any upper_id: Text {
@@ -182,9 +188,7 @@ spec fn could_clear(db: State, storm_id: Text, dam_id: Text, inspected_at: Momen
 
 // Whether this roll call is open, and asks about the dam.
 pub spec fn asks(db: State, storm_id: Text, dam_id: Text) -> Bool {
-  open_storm(db, storm_id) is some(storm)
-    and db.dams.row(dam_id) is some(dam)
-    and (is_asked(storm, dam) or reported_concern(db.reports, storm_id, dam_id))
+  open_storm(db, storm_id) is some(storm) and is_asked(db, storm_id, storm, dam_id)
 }
 
 // Whether an owner's report, once it's accepted, belongs in this roll call.
@@ -215,10 +219,9 @@ pub spec fn resolves(before: State, after: State, id: Text) -> Bool {
 
 // The dam's answer, or none if it isn't on the roll.
 pub spec fn standing(db: State, storm_id: Text, storm: Storm, dam_id: Text) -> Answer? {
-  dam = try db.dams.row(dam_id)
+  if db.dams.row(dam_id) is none { return none }
   given = answer(db, storm_id, storm, dam_id)
-  is_due = is_asked(storm, dam) or reported_concern(db.reports, storm_id, dam_id)
-  if is_due or given != :silent { given } else { none }
+  if is_asked(db, storm_id, storm, dam_id) or given != :silent { given } else { none }
 }
 
 // Whether each dam that's on the roll, is flagged, or has a concern or a report has one line, and

@@ -83,7 +83,7 @@ pub proof fn tally_misses_nothing(db: State, storm_id: Text, storm: Storm, lines
   counts_agree(
     lines,
     ids,
-    line => (line.is_asked or line.had_concern) and line.answer == :silent,
+    line => roll.belongs_on_roll(line) and line.answer == :silent,
     id => standing(db, storm_id, storm, id) == :silent,
   )
   counts_agree(

@@ -1,6 +1,6 @@
 // Who has to be told what. Many changes can ask an owner for a check: a new storm, a correction, a
 // lower trigger or a new owner. So no mutation decides that. After every change, this compares the
-// notices that stand with those that stood before, and mails the new ones.
+// notices that are due with those that were due before, and mails the new ones.
 import server/backend { Tx }
 import ./letters { Letter }
 import ./lookups
@@ -12,7 +12,7 @@ import ./state { State }
 
 // No mail has a note in it, since mail is forwarded and left on screens.
 table Kind         | subject: Str                             | request: Str {
-  asked            | "Please check your dam"                  | "Once it's safe, inspect each of these and tell us what you found. Only an inspection made after the storm ended can count as all clear."
+  needs_check      | "Please check your dam"                  | "Once it's safe, inspect each of these and tell us what you found. Only an inspection made after the storm ended can count as all clear."
   flagged          | "There's a concern upstream of your dam" | "More water may be coming, even if you've reported all clear."
   concern          | "An owner has reported a concern"        | "Every dam downstream of it has been flagged."
   recorded_concern | "An engineer has recorded a concern"     | "Every dam downstream of it has been flagged."
@@ -27,9 +27,9 @@ pub fn send_new(before: State, after: State, edit tx: Tx) {
   if dam_ids.is_empty() { return }
   send_receipts(before, after, edit tx)
   engineer_ids = tx.members.list().items.filter(it => roles.is_engineer(it.role)).map(it => it.id)
-  already_sent = standing(before, dam_ids, engineer_ids)
+  already_sent = notices_due(before, dam_ids, engineer_ids)
   var lists = Map<(Text, Kind), Text>()
-  for notice, line in standing(after, dam_ids, engineer_ids) {
+  for notice, line in notices_due(after, dam_ids, engineer_ids) {
     if already_sent.has(notice) { continue }
     lists.get_or_insert((notice.member_id, notice.kind), "").add("- {line}\n")
   }
@@ -44,7 +44,7 @@ pub fn send_new(before: State, after: State, edit tx: Tx) {
 }
 
 // Tells an owner what was recorded for their dam, so that they can catch a mistake. That isn't a
-// notice that stands, or the dam's next owner would be sent it too.
+// notice that stays due, or the dam's next owner would be sent it too.
 fn send_receipts(before: State, after: State, edit tx: Tx) {
   var recorded = List<Report>()
   _ = after.reports.all_changes(before.reports, (_, earlier, report) => {
@@ -95,7 +95,7 @@ fn touched_dams(before: State, after: State) -> List<Text> {
 }
 
 // Returns each notice with its line in a mail.
-fn standing(db: State, dam_ids: [Text], engineer_ids: [Text]) -> Map<Notice, Text> {
+fn notices_due(db: State, dam_ids: [Text], engineer_ids: [Text]) -> Map<Notice, Text> {
   var notices = Map<Notice, Text>()
   add_warnings(edit notices, db, engineer_ids)
   add_requests(edit notices, db, dam_ids)
@@ -175,7 +175,7 @@ fn add_requests(edit notices: Map<Notice, Text>, db: State, dam_ids: [Text]) {
 
       if not (touched.has(line.dam_id) and line.is_on_call_list()) { continue }
       member_id = line.dam.owner_id else continue
-      notice = Notice { member_id, kind: :asked, cause_id, dam_id: line.dam_id }
+      notice = Notice { member_id, kind: :needs_check, cause_id, dam_id: line.dam_id }
       notices[notice] = "{line.dam.name} needs a check after {storm.name}."
     }
   }
@@ -183,9 +183,9 @@ fn add_requests(edit notices: Map<Notice, Text>, db: State, dam_ids: [Text]) {
 
 // ## The rules, for claims
 
-// An owner is asked about each of their dams that's on an open storm's call list.
+// An owner is sent a request for each of their dams that's on an open storm's call list.
 spec fn is_request(db: State, dam_ids: [Text], notice: Notice) -> Bool {
-  notice.kind == :asked
+  notice.kind == :needs_check
     and dam_ids.has(notice.dam_id)
     and meaning.owns(db, notice.member_id, notice.dam_id)
     and meaning.open_storm(db, notice.cause_id) is some(storm)
@@ -200,7 +200,7 @@ spec fn is_warning(db: State, engineer_ids: [Text], notice: Notice) -> Bool {
     and report.resolution is none
     and db.dams.row(report.dam_id) is not none
     and match notice.kind {
-      :asked => false
+      :needs_check => false
       :concern | :recorded_concern => engineer_ids.has(notice.member_id)
         and notice.dam_id == report.dam_id
         and (notice.kind == :concern) == (report.source is none)

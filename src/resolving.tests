@@ -41,7 +41,7 @@ test "a dam that had a concern is asked for another look, whatever its rainfall"
     expect tab.has_text(css("dialog"), "Nobody has seen 2 dams since the storm.")
     expect mail_to("bo", since) == ["- Low needs a check after March storm."]
     counties = valley.board().counties
-    expect counties.map(row => row.dams_asked) == [1, 0]
+    expect counties.map(row => row.dams_affected) == [1, 0]
 
     own = valley.bo.open_tab("/")
     expect own.is_visible("The state is waiting for 1 report from you.")
@@ -190,14 +190,14 @@ data Entry { finding: Finding, hour: Hour, is_for_other: Bool }
 type Entries = List<Entry> where it.size <= 4
 
 test "resolving leaves the dam as the dialog said, in the roll call on the screen" (
-  is_asked: Bool,
+  is_affected: Bool,
   is_from_other: Bool,
   before: Entries,
   after: Entries,
 ) {
   set_time_limit(5m)
   concern = Entry { finding: :concern, hour: 7, is_for_other: is_from_other }
-  _ = resolve_each(is_asked, before + [concern] + after)
+  _ = resolve_each(is_affected, before + [concern] + after)
 }
 
 test "another storm's concern can leave it in each of the five ways" {
@@ -209,12 +209,12 @@ test "another storm's concern can leave it in each of the five ways" {
 }
 
 // Records these for Up, resolves each concern from one board, and returns how each left the dam.
-fn resolve_each(is_asked: Bool, entries: [Entry]) -> List<Answer?> {
+fn resolve_each(is_affected: Bool, entries: [Entry]) -> List<Answer?> {
   var standings = List<Answer?>()
   play(() => {
     other = small_valley.after_storm()
     shown =
-      other.after(small_valley.storm(in_x: if is_asked { 3 } else { 1 }, ended_at: at("07:00")))
+      other.after(small_valley.storm(in_x: if is_affected { 3 } else { 1 }, ended_at: at("07:00")))
     for entry in entries {
       roll = if entry.is_for_other { other } else { shown }
       _ = roll.eve.post_call(roll.record_call("Up", entry.finding, "0{entry.hour}:00"))

@@ -116,7 +116,7 @@ view CheckCard(storm_id: Text, check: Check) {
 }
 
 fn reason_for(check: Check) -> Text {
-  if check.is_asked and check.rainfall is some(inches) {
+  if check.is_affected and check.rainfall is some(inches) {
     return "{inches} in of rain fell in {check.county}, and {check.trigger} in calls for a check."
   }
 

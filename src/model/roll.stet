@@ -1,5 +1,6 @@
 // A storm's roll call: where each dam stands, and the order to call the silent ones in. It's worked
 // out afresh from the facts, so a correction to any of them can't leave it behind.
+import server/store
 import ./dam { Dam, Inches }
 import ./report { Answer, Report, answer_from, due_answer }
 import ./river { Dams }
@@ -19,7 +20,7 @@ pub data Line {
   key dam_id: Text,
   dam: Dam,
   rainfall: Rainfall?,
-  is_asked: Bool,  // by its rainfall
+  is_affected: Bool,  // Its rainfall calls for a check.
   answer: Answer,
   has_concern: Bool,
   concerns_above: List<Text>,  // dam ids
@@ -28,13 +29,23 @@ pub data Line {
   had_concern: Bool = false,  // for this storm, whether or not it's resolved
 }
 
+// A closed roll call keeps its lines.
+pub Line is store.Row { is_affected as "is_asked" }
+
 pub fn Line.is_flagged(self) -> Bool { not @concerns_above.is_empty() }
 
-// A dam that has answered stays on the roll, even if a correction lowers its rainfall. One that has
-// had a concern stays for good, so that it gets another look.
-pub fn Line.is_on_roll(self) -> Bool { @is_asked or @had_concern or @answer != :silent }
+// A dam that has had a concern is asked for good, so that it gets another look.
+fn Line.is_asked(self) -> Bool { @is_affected or @had_concern }
+
+// One that has answered stays on the roll, even if a correction lowers its rainfall.
+fn Line.is_on_roll(self) -> Bool { @is_asked() or @answer != :silent }
 
 pub fn Line.is_on_call_list(self) -> Bool { @is_on_roll() and @answer == :silent }
+
+// Its answer, or none if it isn't on the roll.
+pub fn Line.standing(self) -> Answer? {
+  if @is_on_roll() { @answer } else { none }
+}
 
 // One whose report no longer counts may be off the roll, but what was sent can still be read.
 fn Line.is_in_sight(self) -> Bool { @is_on_roll() or @has_report }
@@ -53,10 +64,11 @@ pub fn lines(facts: Facts) -> List<Line> {
       and line.has_concern == facts.concerned.has(line.dam_id)
   }
 
-  // A dam is asked just when its county had enough rain to call for a check.
+  // A dam is affected just when its county had enough rain to call for a check.
   claim every line in result {
     facts.dams.get(line.dam_id) is some(dam)
-      and line.is_asked == (facts.storm.rain_in(dam.county) is some(rain) and rain >= dam.trigger)
+      and line.is_affected
+        == (facts.storm.rain_in(dam.county) is some(rain) and rain >= dam.trigger)
   }
 
   // A concern flags every dam downstream and no other, whatever they've answered.
@@ -113,7 +125,7 @@ pub fn lines(facts: Facts) -> List<Line> {
     dam_id: id,
     dam,
     rainfall: facts.storm.rain_in(dam.county),
-    is_asked: facts.storm.affects(dam),
+    is_affected: facts.storm.affects(dam),
     answer: facts.answer_at(id),
     has_concern: facts.concerned.has(id),
     concerns_above: river.sources_above(threats, id),
@@ -150,12 +162,7 @@ pub fn involved(roll: [Line]) -> List<Line> {
       upper.answer == :concern and line.concerns_above.has(upper.dam_id)
     }
 
-    result.has(line)
-      == (line.is_asked
-        or line.had_concern
-        or line.answer != :silent
-        or line.has_report
-        or is_below_concern)
+    result.has(line) == (belongs_on_roll(line) or line.has_report or is_below_concern)
   }
 
   sources = Set.of(roll.filter(line => line.answer == :concern).map(line => line.dam_id))
@@ -168,9 +175,7 @@ pub fn relevant(roll: [Line]) -> List<Line> {
   claim every line in result { roll.has(line) }
   claim if roll.all_distinct(line => line.dam_id) { result.all_distinct(line => line.dam_id) }
   claim every line in roll {
-    if line.is_asked
-        or line.had_concern
-        or line.answer != :silent
+    if belongs_on_roll(line)
         or line.has_report
         or line.has_concern
         or not line.concerns_above.is_empty() {
@@ -191,12 +196,7 @@ pub fn relevant(roll: [Line]) -> List<Line> {
 
 // Returns the dams on the roll that have this answer, with the most urgent first.
 pub fn ranked(roll: [Line], answer: Answer) -> List<Line> {
-  claim is_permutation(
-    result,
-    roll.filter(
-      line => line.answer == answer and (line.is_asked or line.had_concern or answer != :silent)
-    ),
-  )
+  claim is_permutation(result, roll.filter(line => line.answer == answer and belongs_on_roll(line)))
 
   // Those below a concern come first, and then those with the most dams beneath them.
   claim every later in 0..result.size {
@@ -228,7 +228,7 @@ pub data Tally { silent: Size, concern: Size, unreachable: Size, all_clear: Size
 pub fn Tally.new(roll: [Line]) -> Tally {
   // Each dam on the roll is counted once.
   claim result.silent + result.concern + result.unreachable + result.all_clear
-    == roll.count(line => line.is_asked or line.had_concern or line.answer != :silent)
+    == roll.count(line => belongs_on_roll(line))
 
   Tally {
     silent: roll.count(line => line.is_on_call_list()),
@@ -251,9 +251,9 @@ pub fn Standings.new(roll: [Line]) -> Standings {
   claim every id: Text {
     match result.answers.get(id) {
       some(answer) => any line in roll {
-        line.dam_id == id and line.is_on_roll() and line.answer == answer
+        line.dam_id == id and belongs_on_roll(line) and line.answer == answer
       }
-      none => every line in roll { line.dam_id != id or not line.is_on_roll() }
+      none => every line in roll { line.dam_id != id or not belongs_on_roll(line) }
     }
   }
 
@@ -270,4 +270,11 @@ pub fn Standings.new(roll: [Line]) -> Standings {
       source_id,
     }))),
   }
+}
+
+// ## The rules, for claims
+// These call none of the code above, so that one slip can't change both.
+
+pub spec fn belongs_on_roll(line: Line) -> Bool {
+  line.is_affected or line.had_concern or line.answer != :silent
 }

@@ -36,7 +36,8 @@ pub view DamTable(dams: List<BoardDam>, on.pick: Text) {
 
 pub view RainfallTable(counties: List<CountyTotal>) {
   live columns = [
-    column("county", "County"), column("inches", "Rain (in)"), column("dams_asked", "Dams asked"),
+    column("county", "County"), column("inches", "Rain (in)"),
+    column("dams_affected", "Dams asked"),
   ]
   live table = data_table.table(counties, row => row.county, @columns, default_sort: "-inches")
 
