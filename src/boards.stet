@@ -10,6 +10,7 @@ import ./meaning
 import ./model/dam { Inches, place_key }
 import ./model/report { Answer }
 import ./model/roll { Line, Standings, Tally }
+import ./model/storm { Storm }
 import ./state { State }
 import ./storms { CountyRain }
 
@@ -60,61 +61,11 @@ export query board(staff: Staff, db: State, storm_id: Text) -> Board {
     meaning.is_tally(db, storm_id, open, result.tally)
       and meaning.are_standings(db, storm_id, open, result.standings)
       and concerns.is_every_open_concern(db, result.concerns)
-      and meaning.is_ranking(db, storm_id, open, :silent, result.unanswered.map(dam => dam.id))
-      and meaning.is_ranking(
-        db,
-        storm_id,
-        open,
-        :unreachable,
-        result.unreachable.map(dam => dam.id),
-      )
-  }
-
-  // Each dam is shown as it stands, and none that's on the roll or flagged is left out.
-  claim if succeeds and meaning.open_storm(db, storm_id) is some(open) {
-    every dam in result.dams {
-      dam.answer == meaning.standing(db, storm_id, open, dam.id)
-        and dam.has_concern == meaning.has_open_concern(db.reports, dam.id)
-        and dam.concerns_above.is_empty() != meaning.is_flagged(db, dam.id)
-    }
-      and every id in db.dams.contents().keys() {
-        if meaning.standing(db, storm_id, open, id) is not none or meaning.is_flagged(db, id) {
-          any dam in result.dams { dam.id == id }
-        }
-      }
-  }
-
-  // No report for this storm, and no open concern, drops out of sight for want of its dam's line.
-  claim if succeeds and meaning.open_storm(db, storm_id) is not none {
-    every id in db.dams.contents().keys() {
-      if meaning.has_report(db.reports, storm_id, id) or meaning.has_open_concern(db.reports, id) {
-        any dam in result.dams { dam.id == id }
-      }
-    }
-  }
-
-  // A dam that has had trouble is never forgotten. It has an answer, or it's on the call list.
-  claim if succeeds and meaning.open_storm(db, storm_id) is not none {
-    every id in db.dams.contents().keys() {
-      if meaning.reported_concern(db.reports, storm_id, id) {
-        any dam in result.dams {
-          dam.id == id
-            and dam.answer is not none
-            and (dam.answer != :silent or result.unanswered.map(it => it.id).has(id))
-        }
-      }
-    }
-  }
-
-  // A dam that's affected is on the call list until there's a concern there, or a report from since
-  // the storm ended.
-  claim if succeeds and meaning.open_storm(db, storm_id) is some(open) {
-    every id, dam in db.dams.contents() {
-      if meaning.is_affected(open, dam)
-          and meaning.has_only_early_reports(db.reports, storm_id, open, id) {
-        result.unanswered.map(it => it.id).has(id)
-      }
-    }
+      and ranks_both_lists(db, storm_id, open, result)
+      and shows_dams_as_they_stand(db, storm_id, open, result)
+      and keeps_reports_in_sight(db, storm_id, result)
+      and never_forgets_trouble(db, storm_id, result)
+      and calls_until_heard_from(db, storm_id, open, result)
   }
 
   storm = access.any_storm(db, staff, storm_id)
@@ -122,36 +73,7 @@ export query board(staff: Staff, db: State, storm_id: Text) -> Board {
   closed_at = access.closed_at(db, staff, storm_id)
   (silent, unreachable) = (roll.ranked(lines, :silent), roll.ranked(lines, :unreachable))
   standings = Standings(lines)
-  prove if closed_at is none {
-    meaning.is_tally(db, storm_id, storm, Tally(lines))
-      and meaning.are_standings(db, storm_id, storm, standings)
-      and meaning.is_ranking(db, storm_id, storm, :silent, silent.map(line => line.dam_id))
-      and meaning.is_ranking(
-        db,
-        storm_id,
-        storm,
-        :unreachable,
-        unreachable.map(line => line.dam_id),
-      )
-      and every line in lines {
-        meaning.is_flagged(db, line.dam_id) == meaning.has_source(line, lines)
-      }
-  } by {
-    meaning.tally_misses_nothing(db, storm_id, storm, lines)
-    meaning.standings_miss_nothing(db, storm_id, storm, lines)
-    meaning.ranking_misses_nothing(db, storm_id, storm, lines, :silent)
-    meaning.ranking_misses_nothing(db, storm_id, storm, lines, :unreachable)
-    meaning.flags_have_sources(db, storm_id, storm, lines)
-  }
-
-  prove every id: Text {
-    if meaning.has_only_early_reports(db.reports, storm_id, storm, id) {
-      meaning.answer(db, storm_id, storm, id) == :silent
-    }
-  } by {
-    meaning.early_reports_leave_silent(db, storm_id, storm, id)
-  }
-
+  proof meaning.board_misses_nothing(db, storm_id, storm, lines)
   Board {
     name: storm.name,
     ended_at: storm.ended_at,
@@ -219,5 +141,59 @@ fn BoardDam.new(db: State, dam_names: Map<Text, Text>, line: Line) -> BoardDam {
     has_concern: line.has_concern,
     concerns_above: line.concerns_above.filter_map(id => dam_names.get(id)),
     dams_below: line.dams_below,
+  }
+}
+
+// ## The rules, for claims
+
+spec fn ranks_both_lists(db: State, storm_id: Text, storm: Storm, shown: Board) -> Bool {
+  meaning.is_ranking(db, storm_id, storm, :silent, shown.unanswered.map(dam => dam.id))
+    and meaning.is_ranking(db, storm_id, storm, :unreachable, shown.unreachable.map(dam => dam.id))
+}
+
+// Each dam is shown as it stands, and none that's on the roll or flagged is left out.
+spec fn shows_dams_as_they_stand(db: State, storm_id: Text, storm: Storm, shown: Board) -> Bool {
+  every dam in shown.dams {
+    dam.answer == meaning.standing(db, storm_id, storm, dam.id)
+      and dam.has_concern == meaning.has_open_concern(db.reports, dam.id)
+      and dam.concerns_above.is_empty() != meaning.is_flagged(db, dam.id)
+  }
+    and every id in db.dams.contents().keys() {
+      if meaning.standing(db, storm_id, storm, id) is not none or meaning.is_flagged(db, id) {
+        any dam in shown.dams { dam.id == id }
+      }
+    }
+}
+
+// No report for this storm, and no open concern, drops out of sight for want of its dam's line.
+spec fn keeps_reports_in_sight(db: State, storm_id: Text, shown: Board) -> Bool {
+  every id in db.dams.contents().keys() {
+    if meaning.has_report(db.reports, storm_id, id) or meaning.has_open_concern(db.reports, id) {
+      any dam in shown.dams { dam.id == id }
+    }
+  }
+}
+
+// A dam that has reported a concern has an answer, or it's on the call list.
+spec fn never_forgets_trouble(db: State, storm_id: Text, shown: Board) -> Bool {
+  every id in db.dams.contents().keys() {
+    if meaning.reported_concern(db.reports, storm_id, id) {
+      any dam in shown.dams {
+        dam.id == id
+          and dam.answer is not none
+          and (dam.answer != :silent or shown.unanswered.map(it => it.id).has(id))
+      }
+    }
+  }
+}
+
+// An affected dam is on the call list until there's a concern there, or a report from since the
+// storm ended.
+spec fn calls_until_heard_from(db: State, storm_id: Text, storm: Storm, shown: Board) -> Bool {
+  every id, dam in db.dams.contents() {
+    if meaning.is_affected(storm, dam)
+        and meaning.has_only_early_reports(db.reports, storm_id, storm, id) {
+      shown.unanswered.map(it => it.id).has(id)
+    }
   }
 }

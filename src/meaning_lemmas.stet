@@ -1,6 +1,45 @@
 // The steps from a whole roll's lines to what the board shows of them.
 part of meaning
 
+// All the steps that `boards.board` needs. A closed roll call's lines needn't be whole any more.
+pub proof fn board_misses_nothing(db: State, storm_id: Text, storm: Storm, lines: List<Line>) {
+  require roll.ranked(lines, :silent) returns _
+  require roll.ranked(lines, :unreachable) returns _
+  require Standings(lines) returns _
+
+  claim if is_whole_roll(db, storm_id, storm, lines) {
+    silent = roll.ranked(lines, :silent).map(line => line.dam_id)
+    unreachable = roll.ranked(lines, :unreachable).map(line => line.dam_id)
+    is_tally(db, storm_id, storm, Tally(lines))
+      and are_standings(db, storm_id, storm, Standings(lines))
+      and is_ranking(db, storm_id, storm, :silent, silent)
+      and is_ranking(db, storm_id, storm, :unreachable, unreachable)
+      and every line in lines { is_flagged(db, line.dam_id) == has_source(line, lines) }
+  }
+
+  claim every id: Text {
+    if has_only_early_reports(db.reports, storm_id, storm, id) {
+      answer(db, storm_id, storm, id) == :silent
+    }
+  }
+
+  if is_whole_roll(db, storm_id, storm, lines) {
+    tally_misses_nothing(db, storm_id, storm, lines)
+    standings_miss_nothing(db, storm_id, storm, lines)
+    ranking_misses_nothing(db, storm_id, storm, lines, :silent)
+    ranking_misses_nothing(db, storm_id, storm, lines, :unreachable)
+    flags_have_sources(db, storm_id, storm, lines)
+  }
+
+  prove every id: Text {
+    if has_only_early_reports(db.reports, storm_id, storm, id) {
+      answer(db, storm_id, storm, id) == :silent
+    }
+  } by {
+    early_reports_leave_silent(db, storm_id, storm, id)
+  }
+}
+
 proof fn shows_flag(db: State, line: Line) {
   about names_threats(db, line)
   claim if names_threats(db, line) {
@@ -8,7 +47,7 @@ proof fn shows_flag(db: State, line: Line) {
   }
 }
 
-pub proof fn ranking_misses_nothing(
+proof fn ranking_misses_nothing(
   db: State,
   storm_id: Text,
   storm: Storm,
@@ -52,7 +91,7 @@ pub spec fn has_source(line: Line, lines: [Line]) -> Bool {
 }
 
 // The board names a concern by its dam's line, so it would lose a flag if that line were missing.
-pub proof fn flags_have_sources(db: State, storm_id: Text, storm: Storm, lines: List<Line>) {
+proof fn flags_have_sources(db: State, storm_id: Text, storm: Storm, lines: List<Line>) {
   require is_whole_roll(db, storm_id, storm, lines)
 
   claim every line in lines { is_flagged(db, line.dam_id) == has_source(line, lines) }
@@ -74,7 +113,7 @@ pub proof fn same_standings_are_equal(one: Standings, other: Standings) {
 }
 
 // A whole roll leaves out some dams, but none that the tally should count.
-pub proof fn tally_misses_nothing(db: State, storm_id: Text, storm: Storm, lines: List<Line>) {
+proof fn tally_misses_nothing(db: State, storm_id: Text, storm: Storm, lines: List<Line>) {
   require is_whole_roll(db, storm_id, storm, lines)
 
   claim is_tally(db, storm_id, storm, Tally(lines))
@@ -128,7 +167,7 @@ proof fn counts_agree(
   pigeonhole(ids.filter(of_id), id => id, lines.filter(of_line).map(line => line.dam_id))
 }
 
-pub proof fn early_reports_leave_silent(db: State, storm_id: Text, storm: Storm, dam_id: Text) {
+proof fn early_reports_leave_silent(db: State, storm_id: Text, storm: Storm, dam_id: Text) {
   require has_only_early_reports(db.reports, storm_id, storm, dam_id)
 
   claim answer(db, storm_id, storm, dam_id) == :silent
