@@ -54,55 +54,14 @@ pub type Answer = silent | concern | unreachable | all_clear
 // look.
 pub fn answer_from(reports: [Report], ended_at: Moment) -> Answer {
   claim result == due_answer(reports, ended_at)
-
-  // An inspection made before the storm ended never counts as all clear.
-  claim if result == :all_clear {
-    any report in reports {
-      report.finding == :all_clear and report.inspected_at >= ended_at
-    }
-  }
-
-  // Only a concern can answer for a dam that nobody has been to, or tried to, since the storm.
-  claim if result != :silent and result != :concern {
-    any report in reports {
-      report.finding != :concern and report.inspected_at >= ended_at
-    }
-  }
-
-  // No dam is cleared by the word of someone else, or by a withdrawn answer.
-  claim if result == :all_clear {
-    any report in reports {
-      report.finding == :all_clear
-        and report.inspected_at >= ended_at
-        and report.source != :someone_else
-        and report.withdrawal is none
-    }
-  }
-
-  // At a dam that has had no concern, stale good news never hides that it can't be reached now.
-  claim if result == :all_clear and reports.all(report => report.finding != :concern) {
-    every tried in reports {
-      if tried.finding == :unreachable and tried.withdrawal is none {
-        any it in reports {
-          it.finding == :all_clear and it.inspected_at >= tried.inspected_at
-        }
-      }
-    }
-  }
+  claim if result == :all_clear { has_sound_all_clear(reports, ended_at) }
+  claim if result == :all_clear { hides_no_later_try(reports) }
+  claim if result != :silent and result != :concern { has_visit_since(reports, ended_at) }
+  claim if ends_with_fresh_all_clear(reports, ended_at) { result == :all_clear }
 
   // Nothing that's reported afterward hides a concern.
   claim (result == :concern)
-    == any report in reports { report.finding == :concern and report.resolution is none }
-
-  // At a dam that has had no concern, an all clear from after the storm does count, unless it's
-  // withdrawn or something else was seen later.
-  claim if reports.last() is some(last)
-      and last.finding == :all_clear
-      and last.inspected_at >= ended_at
-      and last.withdrawal is none
-      and reports.all(it => it.finding != :concern and it.inspected_at <= last.inspected_at) {
-    result == :all_clear
-  }
+    == any it in reports { it.finding == :concern and it.resolution is none }
 
   concerns = reports.filter(report => report.finding == :concern)
   if concerns.any(concern => concern.is_open_concern()) { return :concern }
@@ -174,6 +133,50 @@ pub spec fn counts(report: Report, reports: [Report], ended_at: Moment) -> Bool 
       if other.finding == :concern { other.inspected_at <= report.inspected_at }
     }
   }
+}
+
+// ## The harms, for claims
+// These are worded apart from `due_answer`, so that they don't share a mistake in the rule.
+
+// No dam is cleared by an inspection made before the storm ended, by the word of someone else, or
+// by a withdrawn answer.
+spec fn has_sound_all_clear(reports: [Report], ended_at: Moment) -> Bool {
+  any report in reports {
+    report.finding == :all_clear
+      and report.inspected_at >= ended_at
+      and report.source != :someone_else
+      and report.withdrawal is none
+  }
+}
+
+// At a dam that has had no concern, stale good news never hides that it can't be reached now.
+spec fn hides_no_later_try(reports: [Report]) -> Bool {
+  if reports.all(report => report.finding != :concern) {
+    every tried in reports {
+      if tried.finding == :unreachable and tried.withdrawal is none {
+        any it in reports {
+          it.finding == :all_clear and it.inspected_at >= tried.inspected_at
+        }
+      }
+    }
+  }
+}
+
+// Only a concern can answer for a dam that nobody has been to, or tried to, since the storm.
+spec fn has_visit_since(reports: [Report], ended_at: Moment) -> Bool {
+  any report in reports {
+    report.finding != :concern and report.inspected_at >= ended_at
+  }
+}
+
+// At a dam that has had no concern, an all clear from after the storm does count, unless it's
+// withdrawn or something else was seen later.
+spec fn ends_with_fresh_all_clear(reports: [Report], ended_at: Moment) -> Bool {
+  reports.last() is some(last)
+    and last.finding == :all_clear
+    and last.inspected_at >= ended_at
+    and last.withdrawal is none
+    and reports.all(it => it.finding != :concern and it.inspected_at <= last.inspected_at)
 }
 
 // Resolving a concern never clears a dam, or brings back an earlier answer. It's unanswered until

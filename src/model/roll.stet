@@ -50,75 +50,17 @@ pub fn Line.standing(self) -> Answer? {
 // One whose report no longer counts may be off the roll, but what was sent can still be read.
 fn Line.is_in_sight(self) -> Bool { @is_on_roll() or @has_report }
 
-// Returns a line for every dam.
+// Returns one line for every dam.
 pub fn lines(facts: Facts) -> List<Line> {
   claim every id, _ in facts.dams {
     any line in result { line.dam_id == id }
   }
 
-  // No dam has two lines, and each line is about the dam that it names.
   claim result.all_distinct(line => line.dam_id)
-  claim every line in result {
-    facts.dams.get(line.dam_id) == line.dam
-      and line.rainfall == facts.storm.rain_in(line.dam.county)
-      and line.has_concern == facts.concerned.has(line.dam_id)
-  }
-
-  // A dam is affected just when its county had enough rain to call for a check.
-  claim every line in result {
-    facts.dams.get(line.dam_id) is some(dam)
-      and line.is_affected
-        == (facts.storm.rain_in(dam.county) is some(rain) and rain >= dam.trigger)
-  }
-
-  // A concern flags every dam downstream and no other, whatever they've answered.
-  claim every line in result {
-    every upper_id: Text {
-      line.concerns_above.has(upper_id)
-        == (facts.concerned.has(upper_id)
-          and river.flows_to(SpecMap.of(facts.dams), upper_id, line.dam_id))
-    }
-  }
-
-  // Each answer follows from the dam's reports, but an open concern overrules an all clear.
-  claim every line in result {
-    due = due_answer(facts.reports.get(line.dam_id) else [], facts.storm.ended_at)
-    line.answer == if due == :all_clear and line.has_concern { :concern } else { due }
-  }
-
-  claim every line in result {
-    line.has_report
-      == any report in facts.reports.get(line.dam_id) else [] { report.storm_id == facts.storm_id }
-  }
-
-  claim every line in result {
-    line.had_concern == any report in facts.reports.get(line.dam_id) else [] {
-      report.storm_id == facts.storm_id and report.finding == :concern
-    }
-  }
-
-  // Silence is never taken for an answer.
-  claim every line in result {
-    if line.answer != :silent {
-      facts.reports.get(line.dam_id) is some(reports) and not reports.is_empty()
-    }
-  }
-
-  // Nobody is told that a dam is clear while it has a concern, or unless someone has found it so
-  // since the storm ended.
-  claim every line in result {
-    if line.answer == :all_clear {
-      not facts.concerned.has(line.dam_id)
-        and facts.reports.get(line.dam_id) is some(reports)
-        and any report in reports {
-          report.finding == :all_clear and report.inspected_at >= facts.storm.ended_at
-        }
-    }
-  }
-
-  claim every line in result {
-    river.counts_downstream(line.dams_below, SpecMap.of(facts.dams), line.dam_id)
-  }
+  claim every line in result { describes_dam(facts, line) }
+  claim every line in result { follows_river(facts, line) }
+  claim every line in result { follows_reports(facts, line) }
+  claim every line in result { has_grounds(facts, line) }
 
   threats = river.threats(facts.dams, facts.concerned)
   facts.dams.map((id, dam) => Line {
@@ -277,4 +219,47 @@ pub fn Standings.new(roll: [Line]) -> Standings {
 
 pub spec fn belongs_on_roll(line: Line) -> Bool {
   line.is_affected or line.had_concern or line.answer != :silent
+}
+
+// The line is about the dam that it names, which is affected just when its county had enough rain
+// to call for a check.
+spec fn describes_dam(facts: Facts, line: Line) -> Bool {
+  rainfall = facts.storm.rain_in(line.dam.county)
+  facts.dams.get(line.dam_id) == line.dam
+    and line.rainfall == rainfall
+    and line.is_affected == (rainfall is some(rain) and rain >= line.dam.trigger)
+    and line.has_concern == facts.concerned.has(line.dam_id)
+}
+
+// A concern flags every dam downstream and no other, whatever they've answered.
+spec fn follows_river(facts: Facts, line: Line) -> Bool {
+  river.counts_downstream(line.dams_below, SpecMap.of(facts.dams), line.dam_id)
+    and every upper_id: Text {
+      line.concerns_above.has(upper_id)
+        == (facts.concerned.has(upper_id)
+          and river.flows_to(SpecMap.of(facts.dams), upper_id, line.dam_id))
+    }
+}
+
+// The answer follows from the dam's reports, but an open concern overrules an all clear.
+spec fn follows_reports(facts: Facts, line: Line) -> Bool {
+  reports = facts.reports.get(line.dam_id) else []
+  due = due_answer(reports, facts.storm.ended_at)
+  line.answer == (if due == :all_clear and line.has_concern { :concern } else { due })
+    and line.has_report == any it in reports { it.storm_id == facts.storm_id }
+    and line.had_concern
+      == any it in reports { it.storm_id == facts.storm_id and it.finding == :concern }
+}
+
+// Silence is never taken for an answer. Nobody is told that a dam is clear while it has a concern,
+// or unless someone has found it so since the storm ended.
+spec fn has_grounds(facts: Facts, line: Line) -> Bool {
+  if line.answer == :silent { return true }
+  reports = facts.reports.get(line.dam_id) else return false
+  not reports.is_empty()
+    and if line.answer == :all_clear {
+      not facts.concerned.has(line.dam_id) and any report in reports {
+        report.finding == :all_clear and report.inspected_at >= facts.storm.ended_at
+      }
+    }
 }
