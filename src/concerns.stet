@@ -48,24 +48,6 @@ pub fn all_open(db: State, staff: Staff) -> List<Concern> {
   found.sorted_by(concern => -concern.flagged_ids.size)
 }
 
-pub spec fn is_every_open_concern(db: State, concerns: [Concern]) -> Bool {
-  opaque
-
-  every id: Text {
-    (meaning.open_concern(db, id) is not none) == any concern in concerns { concern.id == id }
-  } and every concern in concerns { is_placed(db, concern) }
-}
-
-// Whether it's at the dam that it was reported for, has its source if it was recorded, and lists
-// just the dams below it.
-spec fn is_placed(db: State, concern: Concern) -> Bool {
-  opaque
-
-  meaning.open_concern(db, concern.id)?.dam_id == concern.dam_id
-    and meaning.open_concern(db, concern.id)?.source == concern.recording?.source
-    and river.lists_downstream(concern.flagged_ids, db.dams.contents(), concern.dam_id)
-}
-
 // How resolving a concern would leave its dam in one roll call.
 pub data Outlook {
   answer: Answer?,  // none if it wouldn't be on the roll
@@ -75,17 +57,7 @@ pub data Outlook {
 // This resolves it in a copy of the rows, so that the roll call's own rules give the answer. The
 // concern may be from another storm.
 export query outlook(staff: Staff, db: State, now: Now, storm_id: Text, id: Text) -> Outlook {
-  // Resolving leaves the dam just as this says, whoever does it and whenever.
-  claim if succeeds {
-    every after: State {
-      if meaning.resolves(db, after, id) {
-        meaning.open_storm(db, storm_id) is some(open)
-          and db.reports.row(id) is some(concern)
-          and result.answer == meaning.standing(after, storm_id, open, concern.dam_id)
-          and result.has_concern == meaning.has_open_concern(after.reports, concern.dam_id)
-      }
-    }
-  }
+  claim if succeeds { comes_true(db, storm_id, id, result) }
 
   storm = access.open_storm(db, staff, storm_id)
   report = db.reports.get(id) else fail calls.not_found("There's no such concern.")
@@ -98,16 +70,7 @@ export query outlook(staff: Staff, db: State, now: Now, storm_id: Text, id: Text
   })
 
   line = access.line_for(trial, staff, storm_id, storm, report.dam_id)
-  prove every after: State {
-    if meaning.resolves(db, after, id) {
-      meaning.answer(after, storm_id, storm, line.dam_id) == line.answer
-        and meaning.has_open_concern(after.reports, line.dam_id) == line.has_concern
-        and meaning.reported_concern(after.reports, storm_id, line.dam_id) == line.had_concern
-    }
-  } by {
-    meaning.resolutions_agree(db, trial, after, id, storm_id, storm, line.dam_id)
-  }
-
+  proof meaning.any_resolution_agrees(db, trial, id, storm_id, storm, line.dam_id)
   Outlook { answer: line.standing(), has_concern: line.has_concern }
 }
 
@@ -128,4 +91,36 @@ export mutation resolve(staff: Staff, edit db: State, edit tx: Tx, id: Text, rea
   reader = if report.source is none { report.reporter_id } else { engineers_only }
   db.reasons.insert(id, Private(reader, Text(reason)))
   db.reports.put(id, report)
+}
+
+// ## The rules, for claims
+
+pub spec fn is_every_open_concern(db: State, concerns: [Concern]) -> Bool {
+  opaque
+
+  every id: Text {
+    (meaning.open_concern(db, id) is not none) == any concern in concerns { concern.id == id }
+  } and every concern in concerns { is_placed(db, concern) }
+}
+
+// Whether it's at the dam that it was reported for, has its source if it was recorded, and lists
+// just the dams below it.
+spec fn is_placed(db: State, concern: Concern) -> Bool {
+  opaque
+
+  meaning.open_concern(db, concern.id)?.dam_id == concern.dam_id
+    and meaning.open_concern(db, concern.id)?.source == concern.recording?.source
+    and river.lists_downstream(concern.flagged_ids, db.dams.contents(), concern.dam_id)
+}
+
+// Resolving the concern leaves its dam just as the outlook says, whoever does it and whenever.
+spec fn comes_true(db: State, storm_id: Text, id: Text, told: Outlook) -> Bool {
+  every after: State {
+    if meaning.resolves(db, after, id) {
+      meaning.open_storm(db, storm_id) is some(open)
+        and db.reports.row(id) is some(concern)
+        and told.answer == meaning.standing(after, storm_id, open, concern.dam_id)
+        and told.has_concern == meaning.has_open_concern(after.reports, concern.dam_id)
+    }
+  }
 }

@@ -181,8 +181,42 @@ proof fn early_reports_leave_silent(db: State, storm_id: Text, storm: Storm, dam
   }
 }
 
-// It makes no difference who resolves a concern, or when.
-pub proof fn resolutions_agree(
+// It makes no difference who resolves a concern, or when, so one trial stands for them all.
+pub proof fn any_resolution_agrees(
+  db: State,
+  trial: State,
+  id: Text,
+  storm_id: Text,
+  storm: Storm,
+  dam_id: Text,
+) {
+  require resolves(db, trial, id)
+
+  claim every after: State {
+    if resolves(db, after, id) { leave_dam_alike(trial, after, storm_id, storm, dam_id) }
+  }
+
+  prove every after: State {
+    if resolves(db, after, id) { leave_dam_alike(trial, after, storm_id, storm, dam_id) }
+  } by {
+    resolutions_agree(db, trial, after, id, storm_id, storm, dam_id)
+  }
+}
+
+pub spec fn leave_dam_alike(
+  one: State,
+  other: State,
+  storm_id: Text,
+  storm: Storm,
+  dam_id: Text,
+) -> Bool {
+  answer(one, storm_id, storm, dam_id) == answer(other, storm_id, storm, dam_id)
+    and reported_concern(one.reports, storm_id, dam_id)
+      == reported_concern(other.reports, storm_id, dam_id)
+    and has_open_concern(one.reports, dam_id) == has_open_concern(other.reports, dam_id)
+}
+
+proof fn resolutions_agree(
   db: State,
   one: State,
   other: State,
@@ -193,10 +227,7 @@ pub proof fn resolutions_agree(
 ) {
   require resolves(db, one, id) and resolves(db, other, id)
 
-  claim answer(one, storm_id, storm, dam_id) == answer(other, storm_id, storm, dam_id)
-  claim reported_concern(one.reports, storm_id, dam_id)
-    == reported_concern(other.reports, storm_id, dam_id)
-  claim has_open_concern(one.reports, dam_id) == has_open_concern(other.reports, dam_id)
+  claim leave_dam_alike(one, other, storm_id, storm, dam_id)
 
   rows = one.reports.entries().filter(row => bears_on(row.1, storm_id, dam_id))
   other_rows = other.reports.entries().filter(row => bears_on(row.1, storm_id, dam_id))

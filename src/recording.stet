@@ -36,28 +36,15 @@ export mutation record(
   source: NamedSource,
   note: Note = "",
 ) {
-  claim succeeds
-    == (meaning.open_storm(old db, storm_id) is not none
-      and (old db).dams.row(dam_id) is not none
-      and (finding == :concern or source is :owner | :state_inspection)
-      and seen_at <= old tx.now
-      and (finding != :concern or not note.is_blank())
-      and meaning.is_late_enough(old db, storm_id, dam_id, finding, seen_at))
+  claim succeeds == may_record(old db, storm_id, dam_id, finding, seen_at, source, note, old tx.now)
 
   // What's saved is what she entered, in her name.
   claim if succeeds {
     any id: Text {
-      (old db).reports.row(id) is none
-        and db.reports.row(id) is some(saved)
+      meaning.added(old db, db, id) is some(saved)
         and (saved.storm_id, saved.dam_id, saved.reporter_id) == (storm_id, dam_id, old tx.user_id)
         and (saved.finding, saved.inspected_at, saved.filed_at) == (finding, seen_at, old tx.now)
-        and saved.resolution is none
-        and saved.withdrawal is none
-        and match source {
-          :owner => saved.source == :owner
-          :state_inspection => saved.source == :state_inspection
-          :someone_else(_) => saved.source == :someone_else
-        }
+        and is_new_from(source, saved)
     }
   }
 
@@ -93,13 +80,7 @@ export mutation record(
 
 // What a report says never changes, so its id is enough to say what the engineer saw.
 export mutation withdraw(staff: Staff, edit db: State, edit tx: Tx, id: Text, reason: Reason) {
-  claim succeeds
-    == ((old db).reports.row(id) is some(saved)
-      and meaning.open_storm(old db, saved.storm_id) is not none
-      and saved.source is not none
-      and saved.finding != :concern
-      and saved.withdrawal is none)
-
+  claim succeeds == may_withdraw(old db, id)
   claim if succeeds {
     db.reports.row(id)?.withdrawal == Withdrawal { engineer_id: staff.id, at: old tx.now }
       and db.reports.differs_only_at((old db).reports, id)
@@ -122,4 +103,41 @@ export mutation withdraw(staff: Staff, edit db: State, edit tx: Tx, id: Text, re
   report.withdrawal = Withdrawal { engineer_id: staff.id, at: tx.now }
   db.reasons.insert(id, Private(engineers_only, Text(reason)))
   db.reports.put(id, report)
+}
+
+// ## The rules, for claims
+
+spec fn may_record(
+  db: State,
+  storm_id: Text,
+  dam_id: Text,
+  finding: Finding,
+  seen_at: Moment,
+  source: NamedSource,
+  note: Text,
+  now: Moment,
+) -> Bool {
+  meaning.open_storm(db, storm_id) is not none
+    and db.dams.row(dam_id) is not none
+    and (finding == :concern or source is :owner | :state_inspection)
+    and seen_at <= now
+    and (finding != :concern or not note.is_blank())
+    and meaning.is_late_enough(db, storm_id, dam_id, finding, seen_at)
+}
+
+// Whether it has this source, and is neither resolved nor withdrawn.
+spec fn is_new_from(source: NamedSource, saved: Report) -> Bool {
+  saved.resolution is none and saved.withdrawal is none and match source {
+    :owner => saved.source == :owner
+    :state_inspection => saved.source == :state_inspection
+    :someone_else(_) => saved.source == :someone_else
+  }
+}
+
+spec fn may_withdraw(db: State, id: Text) -> Bool {
+  db.reports.row(id) is some(saved)
+    and meaning.open_storm(db, saved.storm_id) is not none
+    and saved.source is not none
+    and saved.finding != :concern
+    and saved.withdrawal is none
 }
