@@ -1,5 +1,7 @@
-// Who may see and do what. An export gets its rows from here, by showing who is asking. Only the
-// server can make a `Staff`, and it only makes one for an engineer.
+// Who may see and do what. An export gets each dam, storm or report that it shows or decides on
+// from here, by showing who is asking. It only reads those tables itself to count rows, or to keep
+// the dams' names and links sound. Only the server can make a `Staff`, and it only makes one for an
+// engineer.
 import calls
 import server/backend { Staff, User }
 import server/private_rows { Private }
@@ -73,11 +75,13 @@ pub fn final_tally(db: State, _: Staff, storm_id: Str) -> Tally? {
   db.closings.read(storm_id, closing => Tally(closing.lines))
 }
 
+pub fn any_report(db: State, _: Staff, id: Str) -> Report? { db.reports.get(id) }
+
 // These are by report id.
 pub fn open_concerns(db: State, _: Staff) -> Map<Text, Report> { lookups.open_concerns(db.reports) }
 
-// They're from every storm, and may be resolved.
-pub fn all_concerns_at(db: State, _: Staff, dam_id: Str) -> List<Report> {
+// These are a dam's, from every storm, and may be resolved.
+pub fn concerns_for_engineer(db: State, _: Staff, dam_id: Str) -> List<Report> {
   claim every report: Report {
     result.has(report)
       == (report.dam_id == dam_id and report.finding == :concern and meaning.is_saved(db, report))
@@ -144,7 +148,7 @@ pub fn storms_asking(db: State, user: User, dam_id: Str) -> Map<Text, Storm> {
 
   dam = db.dams.get(dam_id) else return Map()
   if dam.owner_id != user.id { return Map() }
-  concerns = concerns_at(db, user, dam_id)
+  concerns = concerns_for_user(db, user, dam_id)
   var storms = open_storms(db, user)
   storms.retain((id, storm) => storm.affects(dam) or concerns.any(it => it.storm_id == id))
   storms
@@ -167,8 +171,8 @@ pub fn reports_on(db: State, user: User, storm_id: Str, dam_id: Str) -> Map<Text
   }
 }
 
-// The same goes for these, which are from every storm.
-pub fn concerns_at(db: State, user: User, dam_id: Str) -> List<Report> {
+// The same as `concerns_for_engineer`, but for anyone, so a stranger to the dam gets none.
+pub fn concerns_for_user(db: State, user: User, dam_id: Str) -> List<Report> {
   claim if meaning.owns(db, user.id, dam_id) {
     every report: Report {
       result.has(report)
@@ -185,7 +189,7 @@ pub fn concerns_at(db: State, user: User, dam_id: Str) -> List<Report> {
 
 // Leaves out any that were sent after the roll call was closed.
 pub fn concerns_known_to(db: State, user: User, storm_id: Str, dam_id: Str) -> List<Report> {
-  concerns = concerns_at(db, user, dam_id)
+  concerns = concerns_for_user(db, user, dam_id)
   closed = db.closings.read(storm_id, closing => closing.at) else return concerns
   concerns.filter(concern => concern.filed_at <= closed)
 }

@@ -158,7 +158,7 @@ fn report_on_own_dam(admin: TestClient, owner: TestClient, name: Str) {
   )
   admin.send(Server.recording.record(storm_id, dam_id, :unreachable, storm.ended_at, :owner))
   admin.send(Server.recording.record(storm_id, dam_id, :all_clear, at("07:00"), :state_inspection))
-  mistake = admin.send(Server.follow_up.record(storm_id, dam_id)).reports[0]
+  mistake = admin.send(Server.follow_up.reports_and_calls(storm_id, dam_id)).reports[0]
   admin.send(Server.recording.withdraw(mistake.id, "The wrong dam."))
   hiker = recording.NamedSource.someone_else("A hiker")
   admin.send(Server.recording.record(storm_id, next_id, :concern, at("07:00"), hiker, note: "Mud."))

@@ -126,7 +126,7 @@ export mutation send_report(
     filed_at: tx.now,
   }
 
-  concerns = access.concerns_at(db, user, dam_id)
+  concerns = access.concerns_for_user(db, user, dam_id)
   filing.check(report, note, storm, concerns, :owner, filing.time_field(inspected))
 
   others = also_answered(db, user, report)

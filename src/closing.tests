@@ -250,10 +250,12 @@ test "nothing that happens later changes what a closed roll call shows" (changes
   })
 }
 
-fn all_shown(valley: Valley) -> (boards.Board, List<follow_up.DamRecord>) {
+fn all_shown(valley: Valley) -> (boards.Board, List<follow_up.ReportsAndCalls>) {
   board = valley.board()
-  records = board.dams.map(dam => valley.eve.send(Server.follow_up.record(valley.storm_id, dam.id)))
-  (board, records)
+  drawers = board.dams.map(
+    dam => valley.eve.send(Server.follow_up.reports_and_calls(valley.storm_id, dam.id))
+  )
+  (board, drawers)
 }
 
 fn make_change(valley: Valley, di_id: Str, change: Change) {

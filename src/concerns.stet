@@ -60,7 +60,7 @@ export query outlook(staff: Staff, db: State, now: Now, storm_id: Text, id: Text
   claim if succeeds { comes_true(db, storm_id, id, result) }
 
   storm = access.open_storm(db, staff, storm_id)
-  report = db.reports.get(id) else fail calls.not_found("There's no such concern.")
+  report = access.any_report(db, staff, id) else fail calls.not_found("There's no such concern.")
   var trial = copy db
 
   // allow(lost-edit): It's a dry run.
@@ -82,7 +82,8 @@ export mutation resolve(staff: Staff, edit db: State, edit tx: Tx, id: Text, rea
     meaning.resolves(old db, db, id) and identical(db.storms, (old db).storms)
   }
 
-  var report = db.reports.get(id) else fail calls.not_found("There's no such concern.")
+  var report =
+    access.any_report(db, staff, id) else fail calls.not_found("There's no such concern.")
   if not report.is_open_concern() {
     fail calls.invalid("That concern has already been resolved.")
   }

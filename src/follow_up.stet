@@ -1,4 +1,4 @@
-// Following up on one dam in a roll call: what its owner has sent, and who has phoned them.
+// Following up on one dam in a roll call: what has been reported, and who has phoned its owner.
 import server/backend { Staff, Tx, User }
 import ./access
 import ./account
@@ -9,11 +9,16 @@ import ./state { State }
 pub data ShownCall { engineer: Text, at: Moment, outcome: Outcome }
 
 // Both lists have the newest first.
-pub data DamRecord { reports: List<ShownReport>, calls: List<ShownCall> }
+pub data ReportsAndCalls { reports: List<ShownReport>, calls: List<ShownCall> }
 
-export query record(staff: Staff, db: State, storm_id: Text, dam_id: Text) -> DamRecord {
+export query reports_and_calls(
+  staff: Staff,
+  db: State,
+  storm_id: Text,
+  dam_id: Text,
+) -> ReportsAndCalls {
   storm = access.any_storm(db, staff, storm_id)
-  DamRecord {
+  ReportsAndCalls {
     reports: history.of_dam(db, User.of_staff(staff), storm_id, storm, dam_id),
     calls: calls_about(db, staff, storm_id, dam_id),
   }

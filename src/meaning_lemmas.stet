@@ -1,5 +1,7 @@
-// The steps from a whole roll's lines to what the board shows of them.
+// The lemmas that the claims on the board, on closing and on the Resolve dialog rely on.
 part of meaning
+
+// ## From a whole roll's lines to what the board shows of them
 
 // All the steps that `boards.board` needs. A closed roll call's lines needn't be whole any more.
 pub proof fn board_misses_nothing(db: State, storm_id: Text, storm: Storm, lines: List<Line>) {
@@ -167,6 +169,8 @@ proof fn counts_agree(
   pigeonhole(ids.filter(of_id), id => id, lines.filter(of_line).map(line => line.dam_id))
 }
 
+// ## Reports from before the storm ended leave a dam unanswered
+
 proof fn early_reports_leave_silent(db: State, storm_id: Text, storm: Storm, dam_id: Text) {
   require has_only_early_reports(db.reports, storm_id, storm, dam_id)
 
@@ -181,7 +185,9 @@ proof fn early_reports_leave_silent(db: State, storm_id: Text, storm: Storm, dam
   }
 }
 
-// It makes no difference who resolves a concern, or when, so one trial stands for them all.
+// ## It makes no difference who resolves a concern, or when
+
+// So one trial stands for them all.
 pub proof fn any_resolution_agrees(
   db: State,
   trial: State,

@@ -46,16 +46,8 @@ pub fn send_new(before: State, after: State, edit tx: Tx) {
 // Tells an owner what was recorded for their dam, so that they can catch a mistake. That isn't a
 // notice that stays due, or the dam's next owner would be sent it too.
 fn send_receipts(before: State, after: State, edit tx: Tx) {
-  var recorded = List<Report>()
-  _ = after.reports.all_changes(before.reports, (_, earlier, report) => {
-    if earlier is none and report is some(added) and added.source is not none {
-      recorded.push(added)
-    }
-
-    true
-  })
-
-  for report in recorded {
+  for (report, is_new) in changed_reports(before, after) {
+    if not is_new or report.source is none { continue }
     dam = after.dams.get(report.dam_id) else continue
     member_id = dam.owner_id else continue
     storm = after.storms.get(report.storm_id) else continue
@@ -80,18 +72,31 @@ fn touched_dams(before: State, after: State) -> List<Text> {
     and after.closings.all_changes(before.closings, (_, _, _) => false)
   if not same_storms { return after.dams.all().keys() }
 
+  changed_dam_ids(before, after) + changed_reports(before, after).map(((it, _)) => it.dam_id)
+}
+
+// The store has no loop over just the rows that a change touched, and comparing whole tables would
+// slow every change. `all_changes` visits just those rows, for as long as it's answered true, so
+// this and `changed_reports` use it as that loop.
+fn changed_dam_ids(before: State, after: State) -> List<Text> {
   var ids = List<Text>()
   _ = after.dams.all_changes(before.dams, (id, _, _) => {
     ids.push(id)
     true
   })
 
-  _ = after.reports.all_changes(before.reports, (_, _, report) => {
-    if report is some(saved) { ids.push(saved.dam_id) }
+  ids
+}
+
+// Returns each as it is now, and whether it's new.
+fn changed_reports(before: State, after: State) -> List<(Report, Bool)> {
+  var changed = List<(Report, Bool)>()
+  _ = after.reports.all_changes(before.reports, (_, earlier, report) => {
+    if report is some(saved) { changed.push((saved, earlier is none)) }
     true
   })
 
-  ids
+  changed
 }
 
 // Returns each notice with its line in a mail.

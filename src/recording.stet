@@ -67,7 +67,7 @@ export mutation record(
     source: without_name(source),
   }
 
-  concerns = access.all_concerns_at(db, staff, dam_id)
+  concerns = access.concerns_for_engineer(db, staff, dam_id)
   filing.check(report, note, storm, concerns, :engineer, "seen_at")
 
   id = tx.new_id()
@@ -86,7 +86,7 @@ export mutation withdraw(staff: Staff, edit db: State, edit tx: Tx, id: Text, re
       and db.reports.differs_only_at((old db).reports, id)
   }
 
-  var report = db.reports.get(id) else fail calls.not_found("There's no such answer.")
+  var report = access.any_report(db, staff, id) else fail calls.not_found("There's no such answer.")
   _ = access.open_storm(db, staff, report.storm_id)
   if report.source is none {
     fail calls.invalid("An owner's own report can't be withdrawn.")

@@ -34,15 +34,17 @@ pub fn reports_are_own(before: State, after: State, user_id: Str) -> Bool {
   )
 }
 
-// A private row's owner decides who can read it.
-pub fn notes_are_own(before: State, after: State, user_id: Str) -> Bool {
+// A private row's owner decides who can read it. A note belongs to the owner who sent the report,
+// or to the engineers if it was recorded.
+pub fn notes_have_right_owners(before: State, after: State, user_id: Str) -> Bool {
   after.notes.all_changes(before.notes, (id, _, note) => {
     is_recorded = after.reports.get(id)?.source is not none
     note is none or note?.owner == if is_recorded { engineers_only } else { user_id }
   })
 }
 
-pub fn reasons_are_reporters(before: State, after: State) -> Bool {
+// So does the reason that it was resolved or withdrawn.
+pub fn reasons_have_right_owners(before: State, after: State) -> Bool {
   after.reasons.all_changes(before.reasons, (id, _, reason) => {
     owner = reason?.owner else return true
     report = after.reports.get(id) else return false

@@ -140,17 +140,17 @@ pub State is saved_state.Stored {
     )
     proved require kept_own_dams
 
-    kept_own_notes = tx.keeps_rule(
+    kept_notes = tx.keeps_rule(
       "a note belongs to the owner who wrote it, or to the engineers if it's recorded",
-      rules.notes_are_own(before, after, tx.user_id),
+      rules.notes_have_right_owners(before, after, tx.user_id),
     )
-    proved require kept_own_notes
+    proved require kept_notes
 
-    kept_own_reasons = tx.keeps_rule(
+    kept_reasons = tx.keeps_rule(
       "a reason belongs to the owner who made the report, or to the engineers if it's recorded",
-      rules.reasons_are_reporters(before, after),
+      rules.reasons_have_right_owners(before, after),
     )
-    proved require kept_own_reasons
+    proved require kept_reasons
 
     kept_informants = tx.keeps_rule(
       "who someone else was belongs to the engineers",

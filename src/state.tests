@@ -156,12 +156,12 @@ test "nobody can change or remove a report or its note" {
   expect not is_allowed("ann", role, db => db.notes.put("seep", Private("ann", "It's fine.")))
 }
 
-test "a note belongs to whoever wrote it" {
+test "an owner's note belongs to them" {
   expect is_allowed("ann", db => db.notes.put("new", Private("ann", "Dry.")))
   expect not is_allowed("ann", db => db.notes.put("new", Private("bo", "Dry.")))
 }
 
-test "why a concern was resolved belongs to whoever reported it" {
+test "why an owner's concern was resolved belongs to them" {
   owner_id = each("ann", "bo", "eve")
   expect is_allowed("eve", engineer, db => db.reasons.put("seep", Private(owner_id, "Fine.")))
     == (owner_id == "ann")

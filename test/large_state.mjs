@@ -75,7 +75,7 @@ async function recordAndWithdraw(storm_id, dam_id) {
 
   await call("recording/record", { ...answer, finding: "all_clear", source: "state_inspection" });
   assert.equal((await call("overview/all")).open[0].tally.all_clear, 1);
-  const [mistake] = (await call("follow_up/record", { storm_id, dam_id })).reports;
+  const [mistake] = (await call("follow_up/reports_and_calls", { storm_id, dam_id })).reports;
   await call("recording/withdraw", { id: mistake.id, reason: text });
 }
 

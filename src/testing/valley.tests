@@ -197,7 +197,7 @@ pub fn Valley.open_concern_ids(self) -> List<Text> { @board().concerns.map(it =>
 
 // Gives the newest first.
 pub fn Valley.reports_at(self, name: Str) -> List<ShownReport> {
-  @eve.send(Server.follow_up.record(@storm_id, @dam_id(name))).reports
+  @eve.send(Server.follow_up.reports_and_calls(@storm_id, @dam_id(name))).reports
 }
 
 // ## What an owner is sent

@@ -12,7 +12,7 @@ import ../report_list { ReportList }
 import ./dam_facts { Contact, Warnings, is_flagged, outcome_label, rain_summary }
 
 pub view DamSheet(storm_id: Text, dam: BoardDam, is_open: Bool, on.record, on.close) {
-  live record = Server.follow_up.record(storm_id, dam.id)
+  live loaded = Server.follow_up.reports_and_calls(storm_id, dam.id)
   var mistake: ShownReport? = none
 
   <dialog.Sheet side={:right} aria-label={dam.name} on.close={on.close()}>
@@ -32,13 +32,13 @@ pub view DamSheet(storm_id: Text, dam: BoardDam, is_open: Bool, on.record, on.cl
         <Contact dam={dam}/>
         if is_open { <a class="end" href="/dams/{dam.id}">"Edit dam"</a> }
       </p>
-      if @record is some(record) {
+      if @loaded is some(loaded) {
         <h3>"Reports"</h3>
-        if record.reports.is_empty() {
+        if loaded.reports.is_empty() {
           <p class="muted">"There's no report for this storm."</p>
         } else {
           <ReportList
-            reports={record.reports}
+            reports={loaded.reports}
             may_withdraw={is_open}
             on.withdraw={@mistake = value}
           />
@@ -52,7 +52,7 @@ pub view DamSheet(storm_id: Text, dam: BoardDam, is_open: Bool, on.record, on.cl
         }
         <h3>"Calls to the owner"</h3>
         if is_open { <CallButtons storm_id={storm_id} dam_id={dam.id}/> }
-        <CallLog calls={record.calls}/>
+        <CallLog calls={loaded.calls}/>
       }
     </div>
   </dialog.Sheet>
