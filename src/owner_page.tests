@@ -22,6 +22,13 @@ test "an owner sees which dams to check and why, and a newcomer sees none" {
   })
 }
 
+test "an owner whose dams no storm involves is told so, under a sun" {
+  play(() => {
+    tab = small_valley.after_storm(in_y: 1).bo.open_tab("/")
+    expect tab.texts(css(".empty > svg + p")) == ["No storm calls for a check at your dams."]
+  })
+}
+
 test "an all clear is sent once, whatever the network does" {
   play(() => {
     ann = large_valley.after_storm().ann

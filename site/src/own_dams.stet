@@ -34,7 +34,10 @@ pub view OwnDamsPage(mine: OwnDams) {
     <div class="with-aside">
       <div class="stack storms">
         if mine.storms.is_empty() {
-          <p class="empty"><Icon name={icons.sun}/>"No storm calls for a check at your dams."</p>
+          <div class="empty">
+            <Icon name={icons.sun}/>
+            <p>"No storm calls for a check at your dams."</p>
+          </div>
         }
         for storm in mine.storms { <StormSection storm={storm}/> }
       </div>
