@@ -1,76 +1,89 @@
 # After the Storm
 
-A dam safety roll call, written in Stet. A state engineer lists the dams, and after a storm enters its rainfall by county. The owners that it affected are mailed, and report all clear, a concern, or that they can't reach the site. One all clear answers every open roll call that asks the dam, if that storm had ended when the dam was seen. The engineer can also record what she's told by phone, or what the state saw, and withdraw a mistake. Her board follows the reports as they come in. It ranks the silent dams by what lies downstream, draws each river, and flags every dam below a concern.
+After the Storm is a web app that helps a state's dam safety engineers find out, after heavy rain, which dams are safe and whom to phone first.
 
-NOTES.md has the rules, and REVIEWS.md has what the reviews found at the time.
+An engineer lists the dams, each with the rainfall that calls for a check and the next dam downstream. After a storm she enters the rainfall by county, which starts a *roll call*. The owners of the affected dams are mailed, and each reports all clear, a concern, or that they can't reach the dam. She can also record what she's told by phone. The dams that haven't answered make up her *call list*, with those below a concern first, and then those with the most dams beneath them. A concern flags every dam downstream until she resolves it.
 
-## Trying it
+## Try a roll call
+You need Stet, and Node 22.15 or later. In this folder, build the server and start it:
 
     stet build
     SMTP=log ADMIN_EMAIL=you@example.com ADMIN_PASSWORD=choose-a-password tmp/main
 
-Sign in at http://127.0.0.1:8080. Under Dams, choose Import and paste in docs/sample-dams.csv. Invite an owner under People, and give them a few dams, or take some yourself. Then enter a storm. `SMTP=log` prints the mail in place of sending it.
+It saves in the folder data/, so remove that to start afresh. `SMTP=log` prints the mail in place of sending it.
 
-Each dam in an import has to be on one line. A ditto mark (") opens a quoted cell that would swallow the lines below it, so any cell that runs over the end of a line is refused. A real two-line cell is refused too, even in a column that's ignored.
+1. Open http://127.0.0.1:8080, and sign in with that address and password.
+2. Choose **Dams** and then **Import**. Paste in all of docs/sample-dams.csv, and press **Import**. That adds 16 dams.
+3. Choose **Storms** and then **Enter a storm**. Give it a name, and say that it ended a few hours ago. Enter 3 inches for Tamarack and for Orrin, leave the other counties blank, and press **Start the roll call**. The call list is under "No answer yet":
 
-Anyone can join, but sees nothing until a dam is listed in their name. Admins make people engineers, and can demote or disable each other.
+       Camp Winona Lake, Beaver Meadow, Hemlock Reservoir, Foundry Pond, Pruitt Farm Pond, Whitcomb Mill, Old Ice Pond
 
-## "Just now"
-An all clear is dated from when "Just now" was chosen. The page says how long ago that was, and the server counts back from its own clock, so the device's may be wrong. Time that's lost on the way to the server can't be known, so the date is late by that much, and a storm that ended within it is cleared. That's usually under a second, but on a poor connection the page keeps trying for 30. Nor can the page tell how long a device slept if its clock is also set back meanwhile.
+4. Suppose that an inspector finds seepage. Choose **Hemlock Reservoir** in the list, and then **Record an answer**. Choose **Concern** and **State inspection**, say that it was seen an hour ago, type a note, and press **Record it**.
+5. Close the dam's panel. The concern has flagged Slate Quarry Pond, Whitcomb Mill and Eastbridge Waterworks. Only Whitcomb Mill had enough rain to be asked, and it's now the first to call:
 
-## When the clocks go back
-A time that's typed in the repeated hour could be either of two, and the app can't ask which, so it takes the safe side. A storm's end is the second, unless that's still in the future, and a report's time is the first. So an end can be saved an hour late, and a good all clear or "unable to reach" from that hour can be refused. Its owner has to go again, and choose "Just now" or a time after that hour. An engineer who records an answer has no "Just now", so she needs a time after that hour. An "unable to reach" or a concern that's typed in the second is taken as the first too, so an all clear from the hour in between is taken to be later than it. A correction that doesn't touch the end never moves it, so to move an end that was saved as the first of the two, type it again.
+       Whitcomb Mill, Camp Winona Lake, Beaver Meadow, Foundry Pond, Pruitt Farm Pond, Old Ice Pond
 
-## How sure each rule is
-The proofs are about the server, so what the page shows and sends is only tested. They believe the times that people give. They take Stet's store and its sign-in on trust, and say nothing of a call that panics.
+6. The sample's dams have no owners, so to see an owner's side, take one. Under **Dams**, choose **Whitcomb Mill**, make yourself its **Owner**, and press **Save**. **Your dams** now warns you of the concern upstream, and has a **Report** button.
 
-### Proved of every change
-- Owners report only for their own dams, and in their own name. Any other report is an engineer's, in her own name and with its source.
-- No all clear or "unable to reach" is saved from before the storm ended, and no inspection or storm's end is in the future.
-- No report or note is changed or removed, except that a concern can be resolved, and any other recorded answer can be withdrawn, once and for good. No storm is deleted.
-- No dam is given a name or a county that has a line break.
-- An owner's note, and why their concern was resolved, are saved as private to that owner and the engineers. A recorded answer's note and reason, and who "Someone else" was, are saved as private to the engineers.
-- Only an engineer changes dams or storms, logs a call, records or withdraws an answer, resolves a concern or closes a roll call.
-- A closed roll call takes no reports, withdrawals or corrections, and isn't rewritten unless an engineer reopens it. While a concern is open, its roll call isn't closed and its dam isn't removed.
+When every concern has been resolved, **Close roll call** keeps the roll call as it stands.
 
-### Proved of an open roll call
-These go from the saved rows to the server's reply, however many roll calls are open.
-- **Who is asked.** An owner is asked about a dam just when it's theirs, and its county's reading reaches its trigger or it has reported a concern for that storm. They're also shown their dams that have a report for that storm, or are below a concern on that roll, and no one else's.
-- **The answer.** A dam that reported a concern shows it until it's resolved. Otherwise the report that was seen latest, of those that count, makes it all clear or unreachable. A tie goes to the one sent last. While a dam has an open concern from another storm, its all clear shows as a concern.
-- **What doesn't count.** An all clear never clears a dam if it's from before the storm ended, or from before a concern there was seen, in any storm. Nothing from before the storm ended takes a dam off the call list, other than an open concern. A withdrawn answer changes nothing, and the word of "Someone else" clears no dam.
-- **Once a concern is resolved,** reports that were sent before the concern no longer count, in any open roll call. Those that were sent while it was open still can, so resolving it may make the dam all clear at once.
-- **Resolving.** Just that concern is resolved. If nothing has changed since, the dam then stands as the server told the Resolve dialog that it would, in any open roll call. That the dialog is never refused that answer, puts it into the right words and keeps up is only tested.
-- **Flags.** Every open concern is on the board, at its own dam, and with its source if it was recorded. It flags every dam downstream, however far and whatever it has answered, and no other.
-- **Nothing drops out of sight.** A listed dam that has a report for the storm is on the board, even if the report no longer counts. One that reported a concern for it has an answer or is on the call list, whatever its rainfall.
-- **The call list** has each dam that's asked and silent, once, and no other. Those below a concern come first, and then those with the most dams beneath them. The unreachable dams are listed likewise.
-- **The tally** counts every dam as it stands.
-- **Closing.** The board gives the page each answer and flag, to send back. A roll call closes just when those are still right, dam by dam, and its concerns are resolved. It's kept as it stood.
-- **A report** is accepted just when its owner is shown that check, its time is allowed, and a concern has a note. Its finding, time and note are saved as they were sent, and one that's refused is saved nowhere.
-- **Several storms.** An owner's all clear is also saved, once, in each other open roll call that asks the dam and whose storm had ended when the dam was seen, and in no other. It has the same dam, name, time and private note there. Their other findings are saved only where they were sent. The reply names just the storms that the report was saved for. It's only tested that an all clear sends no mail, that a recorded answer doesn't spread, and that a roll call doesn't pick up a report later.
-- **A recorded answer** is accepted just when its dam is listed, its time is allowed, a concern has a note, and "Someone else" gives only a concern. Its finding, time and source are saved as they were entered. It can be withdrawn just when it isn't a concern and hasn't been already.
+In real use, you invite owners and other engineers under **People**. Anyone can also join by themselves, but sees nothing until a dam is listed in their name. Admins make people engineers, and can demote or disable each other.
 
-### Proved in part
-- **Readings.** In a new storm, each county finds just the reading that was entered for it. Which spellings are one county is left to Stet's `unicode.name_key`. A correction goes through the same proved function, but saving it is only tested.
-- **A dam's list of reports.** Each report in it is marked as recorded or withdrawn just when it was. It's only tested that the list is complete, reaches the right screen, and has the right findings, times, names, notes and reasons.
-- **Times.** An all clear is dated no later than the page says that "Just now" was chosen, and answers no storm that ended after that. That the page measures this rightly, and holds one back after five minutes, is only tested. When the clocks go back, a new storm is proved to end at the later of the two moments that has passed. Finding those two, and that a correction leaves an untouched end alone, are only tested.
-- **Mail.** Only the owner of a dam on a call list is picked for a request, and each owner below an open concern is picked for a warning. A recorded concern is never put to the engineers as an owner's. It's only tested that each mail is then sent, once and with the right words, that every engineer is warned, and that an owner is told of a recorded answer. If the mail relay rejects an address or its mailbox is full, that mail is dropped, and only the server's log says so.
-- **Notes.** An owner is never shown a note, a reason or a name that's private to someone else, and the app's replies and refusals to owners give no hint of one. That's proved of the three calls that give an owner the app's data. A new call has to be added to src/privacy.stet, though a test tries every route by itself. That private text isn't copied anywhere else, such as into a mail, is only tested.
+## Limits that you should know
+**Answers**
+- Once a concern is resolved, the reports that were sent before it are set aside, and the dam's list of reports doesn't mark them. So an older all clear that's sent afterward can hide a newer "unable to reach".
+- A "Just now" all clear is dated late by however long it takes to reach the server, and clears a storm that ended in that time. That's usually under a second, but can be 30 on a poor connection. It's also late if the device's clock is set back while it sleeps.
+- When the clocks go back, the app can't tell which of the two hours a typed time is in. It may save a storm's end an hour late and refuse a good report from that hour, so give a time after it. It may also take an all clear to be later than a concern or an "unable to reach" that really came after it.
 
-### Checked as it runs
-That a river never runs in a circle or to an unlisted dam, and that an owner sets nobody else's name, are checked on every change.
+**Lists**
+- Reopening a roll call drops any dam that has been removed since it closed, for good.
+- The list of closed roll calls has no column for concerns.
+- The call list doesn't mark an owner whose invitation is unused or has expired, though that owner can't sign in to report.
+- Ties by name, and the County filter, go by capital letters. So "Zion" comes before "de Soto", and "Alder" and "ALDER" are filtered apart.
+- Two dams that have one name, in different counties, can look alike to their owner.
+- Each dam in an import has to be on one line. A cell that runs onto the next is refused, and so is a ditto mark ("), which would swallow the lines below it.
+
+**Mail and load**
+- If the mail relay rejects an address, or its mailbox is full, that mail is dropped, and only the server's log says so. A mail can arrive twice if the server is killed while it's sending.
+- Each open concern slows every owner's screen and report. In a trial with 8,000 dams and 600 owners online, reports were quick with 100 concerns open, but with 200 some were turned away.
+
+## What is proved, and what is only tested
+Stet proves the rules below for every input. The proofs are about the server, so what the page shows and sends is only tested. They believe the times that people give, take Stet's store and sign-in on trust, and say nothing of a call that crashes.
+
+### Proved
+- **Owners report only for their own dams.** Only an engineer changes dams or storms, records or withdraws an answer, resolves a concern or closes a roll call.
+- **Owners can't read other owners' notes,** or the notes and names that are kept for the engineers. None of the three calls that give an owner the app's data gives a hint of one. That none gets into a mail is only tested.
+- **The right dams are asked.** A dam is asked just when its county's rainfall calls for a check, or it has reported a concern for that storm. An owner is shown each of their dams that's asked, and nobody else's. Which spellings are one county is left to Stet's library.
+- **No dam is cleared on poor grounds.** It isn't cleared while it has an open concern, or by an inspection from before the storm ended or a concern was seen, by a withdrawn answer, or by the word of "Someone else". Each dam's answer in an open roll call is the one that NOTES.md's rules give it.
+- **A concern flags every dam downstream,** and no other, whatever those have answered. Every open concern is on the board of every open roll call.
+- **The call list is complete and in order.** It has each dam that's asked and has no answer, once. Those below a concern come first, and then those with the most dams beneath them. The counts at the top of the board are right too. The order of ties is only tested.
+- **A report is accepted just when the rules allow it,** and its finding and time are saved as they were given. An owner's all clear also answers each other open roll call that asks the dam, if that storm had ended when the dam was seen. An owner's report that's refused is saved nowhere.
+- **The record stands.** No report or note is changed or removed, except that a concern can be resolved, and any other recorded answer withdrawn.
+- **Resolving a concern does what the engineer was told,** if nothing has changed meanwhile. That the dialog puts the server's answer into the right words is only tested.
+- **A roll call closes only on the answers and flags that the engineer was shown,** and once its concerns are resolved. It then takes no more reports until it's reopened.
+
+### Checked on every change
+The server refuses any change that would make a river run in a circle or to an unlisted dam, or that would let an owner set someone else's name.
 
 ### Only tested
-Everything else is only tested. That includes the page, that an import adds a dam for each line or none, edits to dams, logged calls, the engineers' first screen, that a board is never refused, what a closed roll call shows, ties in the ranking, the order of the storms in a report's reply, a concern's note on its card, the totals by county, which owners are shown as disabled, and the names and figures beside a dam. One test compares the server and its mail with a plain model of two roll calls, on generated steps. Another holds and closes a roll call of 8,000 dams, and then answers ten at once. No test has hundreds of people online at once.
+Everything else is only tested. That includes:
+- the page, and how it measures "Just now" and reads a typed time
+- that mail is sent, to the right people and with the right words
+- imports, edits to dams, corrections to storms and logged calls
+- the engineers' first screen, a dam's list of reports, the totals by county and what a closed roll call shows
+- that the server never refuses an engineer her board
 
-Each open concern slows every owner's screen and report. With 8,000 dams, 300 owners' screens took 0.6 seconds in all to refresh with 50 concerns open, and 3.6 seconds with 200.
+One test compares the server and its mail with a plain model of two roll calls, on generated steps. Another holds a roll call of 8,000 dams. No test has hundreds of people online at once.
 
-`stet prove` proves the claims. `stet test --scripts` runs the tests, which need Node 22.15 or later and Chromium.
+`stet prove` runs the proofs. `stet test --scripts` runs the tests, which need Chromium.
 
-## Finding your way
-- src/model/ has the rules of a roll call, as plain functions. Start at roll.stet.
-- src/state.stet and src/rules.stet say what's saved and how it may change. src/access.stet says who may see it.
-- src/meaning.stet says what the saved rows mean, and the claims on a reply are in its terms. The rules for an answer and a river are at the ends of src/model/report.stet and river.stet.
-- The rest of src/ is what the page calls, and the mail. An owner reports in checks.stet, and an engineer records and withdraws in recording.stet. The tests share the two valleys that are drawn in src/testing/.
+## Finding your way in the code
+NOTES.md has the rules that the program has to keep, and AGENTS.md says how to work on it.
+- src/model/ works out a roll call with plain functions. Start at roll.stet.
+- src/state.stet and src/rules.stet say what's saved and how it may change, and src/access.stet says who may see it.
+- The page calls most of the other files in src/. An owner reports in checks.stet, an engineer records an answer in recording.stet, and filing.stet checks both. The board comes from boards.stet, and notices.stet decides who is mailed.
+- src/meaning.stet says what the saved rows mean, and the claims on a reply are written in its terms.
+- Each .tests file has the tests for one subject, and src/testing/ has the helpers that they share. src/readme.tests plays the example above.
 - site/src/ is the page, and its board/ is the engineer's roll call.
 
 The page uses Stet's look, data_table, icons, dialog, toasts, tabs, menus and combobox. The rivers don't use tree_view, which would put the outlet on top and fold branches away, or zoomable, since they run down the page and fit a phone. The call list isn't a data_table, because its order is the point and shouldn't be changed. The same dams are in one on the next tab.

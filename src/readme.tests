@@ -35,5 +35,11 @@ test "a new server gets from the sample dams to a call list, and a concern reord
       == ["Slate Quarry Pond", "Whitcomb Mill", "Eastbridge Waterworks"]
     expect call_list(tab)
       == "Whitcomb Mill, Camp Winona Lake, Beaver Meadow, Foundry Pond, Pruitt Farm Pond, Old Ice Pond"
+
+    for label in ["Dams", "Whitcomb Mill"] { tab.click(label) }
+    tab.type("Owner", "admin")
+    for label in ["Admin (admin@example.com)", "Save", "Your dams"] { tab.click(label) }
+    expect tab.has_text(css(".check"), "There's a concern upstream, at Hemlock Reservoir.")
+    expect tab.is_visible("Report on Whitcomb Mill")
   })
 }
