@@ -122,8 +122,11 @@ fn set_up_users(name: Str) -> Customer {
   number = access_test.names.find(name) else panic("that's one of the names")
   ((clerk, _), (leaver, leaver_id)) =
     (invited("clerk-{number}", :engineer), invited("left-{number}", :engineer))
-  report_on_own_dam(admin, user, name)
+  mistake_id = report_on_own_dam(admin, user, name)
   tidy_up(admin, name)
+
+  // This only works once, so it comes last, for everyone else to try first.
+  admin.send(Server.recording.withdraw(mistake_id, "The wrong dam."))
   Customer {
     people: [user],
     staff: [copy admin, copy clerk],  // They may see every user's data.
@@ -139,8 +142,9 @@ fn set_up_users(name: Str) -> Customer {
 
 // Each owner gets a county of their own, or the second one's storm would rightly affect the first.
 // The concern is at the foot of the river, since the two set-ups have to send closings of the same
-// size, and the second's would have the first's flags as well as its own.
-fn report_on_own_dam(admin: TestClient, owner: TestClient, name: Str) {
+// size, and the second's would have the first's flags as well as its own. Returns the id of a
+// recorded answer to withdraw.
+fn report_on_own_dam(admin: TestClient, owner: TestClient, name: Str) -> Text {
   owner_id = people.id_of(admin, name)
   lower = Details { name: "Lower {name}", county: name, trigger: 1, owner_id }
   next_id = admin.send(Server.dams.add(lower))
@@ -159,9 +163,9 @@ fn report_on_own_dam(admin: TestClient, owner: TestClient, name: Str) {
   admin.send(Server.recording.record(storm_id, dam_id, :unreachable, storm.ended_at, :owner))
   admin.send(Server.recording.record(storm_id, dam_id, :all_clear, at("07:00"), :state_inspection))
   mistake = admin.send(Server.follow_up.reports_and_calls(storm_id, dam_id)).reports[0]
-  admin.send(Server.recording.withdraw(mistake.id, "The wrong dam."))
   hiker = recording.NamedSource.someone_else("A hiker")
   admin.send(Server.recording.record(storm_id, next_id, :concern, at("07:00"), hiker, note: "Mud."))
+  mistake.id
 }
 
 // Sends the calls that the tests can't make up by themselves.

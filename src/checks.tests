@@ -3,6 +3,7 @@ import server/scenarios { anonymous, kill, start }
 import ./account { joined }
 import ./main { play }
 import ./testing/large_valley
+import ./testing/mail { once_mail_has_gone }
 import ./testing/valley { at, check_at, dams_shown_to }
 
 with scenarios
@@ -56,6 +57,7 @@ test "a concern warns the owners below it, who may then report, and outlasts a l
 test "a report is saved once, even if the server crashes or its disk fails" {
   play(() => {
     valley = large_valley.after_storm()
+    _ = once_mail_has_gone()  // so that the faults fall on the report, and not on the storm's mail
     (same_call, report) =
       (valley.ann.with_header("idempotency-key", "k1"), valley.report_call("Beaver", :concern))
     _ = simulate(() => same_call.post_call(report))
